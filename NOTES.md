@@ -1,0 +1,15 @@
+# Notes
+
+## Open questions
+- **Should the old room ring on after a change?** Here it doesn't. The next room fades in as if the singer had been there all along, and the old one is gone when the change ends. Letting it ring would make a change last as long as the old room's tail, and leave a hole while the new room fills.
+- **Does "drops out" cover a pure tone that two rooms cancel?** Here it doesn't. A change keeps the rooms' combined power steady, but if they return one frequency in opposite phase, that frequency dips on the way, as in any crossfade.
+- **Is a short wait before a change acceptable?** Here a change starts up to two periods after its cue, which is at most 43 ms at 48 kHz for blocks of up to 1,024 samples. That lets a long tail be worked out ahead in large partitions, for a fraction of the work. The audio itself is never delayed.
+
+## What must always hold
+1. A steady room sounds as plain convolution would, from its first sample to the end of its tail.
+2. Changing rooms never clicks, however many cues interrupt each other.
+3. The reverberation never drops out during a change.
+4. A change ends in the room that was cued last, after as long as the cue asked for.
+5. No block takes more work than the budget, whatever the cues.
+6. A room is turned down only if it could break the budget, and turning it down changes nothing.
+7. Playing a block or giving a cue never allocates, hangs or crashes the mixer.

@@ -1,0 +1,19 @@
+// Test signals, and the plain convolution that the library is compared with.
+
+import random
+
+// White noise between -1 and 1.
+pub fn noise(size: Size, seed: Int) -> List<F32> {
+  var rng = random.new(seed)
+  List.filled_by(size, _ => F32(2.0 * rng.float() - 1.0))
+}
+
+// One sample of the convolution, straight from its definition.
+pub fn convolved_at(input: [F32], response: [F32], time: Int) -> F64 {
+  var sum = 0.0
+  for delay in max(0, time + 1 - input.size)..min(response.size, time + 1) {
+    sum += F64(response[delay]) * F64(input[time - delay])
+  }
+
+  sum
+}

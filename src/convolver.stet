@@ -1,0 +1,116 @@
+// Convolves a stream with one stretch of each room's response, in partitions of equal size, by
+// overlap-save. The work for one hop is `hear`, then `convolve` for every partition, then `finish`,
+// and a caller may spread those calls over several blocks.
+
+import ./fourier { Bins, Transform }
+
+// The size of a partition, which is also how many samples go in and come out at a time.
+pub type Hop = Int where 1 <= it <= 1 << 20
+
+// The smallest transform that fits two hops.
+pub fn bins_for(hop: Hop) -> Bins { 1 << max(1, (hop - 1).bit_width()) }
+
+// A convolution under way.
+type Voice { sum: List<F32>, output: List<F32> }
+
+pub type Convolver {
+  hop: Hop,
+  // How many partitions the longest room has.
+  pub readonly partitions: Size,
+  transform: Transform,
+  // The spectra of each room's partitions, end to end.
+  filters: List<List<F32>>,
+  // A ring with a spectrum of the input for each partition. All the rooms share it, so any of them
+  // can join in with its whole tail already ringing.
+  history: List<F32>,
+  newest: Size = 0,
+  previous_hop: List<F32>,
+  voice: Voice,
+}
+
+// Covers the samples of each response from `start` up to `end`, as if they began at `start`.
+pub fn Convolver.new(hop: Hop, responses: [List<F32>], start: Size, end: Size) -> Convolver {
+  require start <= end
+
+  var transform = Transform.new(bins_for(hop))
+  var filters = List<List<F32>>()
+  for response in responses {
+    stretch = response[min(start, response.size)..min(end, response.size)]
+    filters.push(filter_of(stretch, hop, edit transform))
+  }
+
+  width = 2 * transform.bins
+  partitions = (end - start).ceil_div(hop)
+  Convolver {
+    hop,
+    partitions,
+    transform,
+    filters,
+    history: silence(partitions * width),
+    previous_hop: silence(hop),
+    voice: Voice { sum: silence(width), output: silence(hop) },
+  }
+}
+
+fn silence(size: Size) -> List<F32> { List.filled(size, F32(0)) }
+
+fn filter_of(response: [F32], hop: Hop, edit transform: Transform) -> List<F32> {
+  width = 2 * transform.bins
+  partitions = response.size.ceil_div(hop)
+  var filter = silence(partitions * width)
+  for partition in 0..partitions {
+    samples = response[partition * hop..min((partition + 1) * hop, response.size)]
+    edit spectrum = filter[partition * width..(partition + 1) * width]
+    spectrum[..samples.size].copy_from(samples)
+    transform.forward(edit spectrum)
+  }
+
+  filter
+}
+
+// Takes the next hop of input.
+pub fn Convolver.hear(edit self, samples: [F32]) {
+  require samples.size == @hop
+
+  if @partitions == 0 { return }
+  bins = @transform.bins
+  @newest = (if @newest == 0 { @partitions } else { @newest }) - 1
+
+  // The last two hops meet in the middle of the window, so the output will start there too.
+  edit window = @history[@newest * 2 * bins..(@newest + 1) * 2 * bins]
+  window.fill(0.0)
+  window[bins - @hop..bins].copy_from(@previous_hop)
+  window[bins..bins + @hop].copy_from(samples)
+  @transform.forward(edit window)
+  @previous_hop.copy_from(samples)
+}
+
+// Adds what a room's partitions from `first` up to `end` contribute to this hop.
+pub fn Convolver.convolve(edit self, room: Size, first: Size, end: Size) {
+  require room < @filters.size, first <= end <= @partitions
+
+  width = 2 * @transform.bins
+  filter = @filters[room]
+  for partition in first..min(end, filter.size / width) {
+    slot = (@newest + partition) % @partitions
+    heard = @history[slot * width..(slot + 1) * width]
+    fourier.add_product(edit @voice.sum, heard, filter[partition * width..(partition + 1) * width])
+  }
+}
+
+// Turns what has been added up into this hop's output.
+pub fn Convolver.finish(edit self) {
+  if @partitions == 0 { return }
+  @voice.finish(edit @transform)
+}
+
+// The hop that was last finished.
+pub fn Convolver.output(self) -> [F32] { @voice.output }
+
+simd fn Voice.finish(edit self, edit transform: Transform) {
+  transform.inverse(edit @sum)
+  scale = 1.0 / F32(transform.bins)
+  samples = @sum[transform.bins..transform.bins + @output.size]
+  for at in 0..@output.size { @output[at] = scale * samples[at] }
+  @sum.fill(0.0)
+}

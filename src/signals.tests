@@ -17,3 +17,12 @@ pub fn convolved_at(input: [F32], response: [F32], time: Int) -> F64 {
 
   sum
 }
+
+// A synthetic room, which is noise that dies away by `decibels` over its length.
+pub fn room_response(size: Size, decibels: F64, seed: Int) -> List<F32> {
+  samples = noise(size, seed)
+  List.filled_by(size, at => samples[at] * F32(10.0.pow(-decibels / 20.0 * F64(at) / F64(size))))
+}
+
+// The square root of the sum of the squares.
+pub fn norm(samples: [F32]) -> F64 { samples.sum(sample => F64(sample) * F64(sample)).sqrt() }

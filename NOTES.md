@@ -13,3 +13,9 @@
 5. No block takes more work than the budget, whatever the cues.
 6. A room is turned down only if it could break the budget, and turning it down changes nothing.
 7. Playing a block or giving a cue never allocates, hangs or crashes the mixer.
+
+## Other rules
+- A cue that's replaced before its change is due to start is never heard. That happens when two cues come within one period.
+- A cue for the room that's already steady does nothing. A cue for the room that's being entered starts that change afresh from where it had got to, with the new length, so a mixer should send each cue once.
+- Rooms are played at the level they were recorded at, and a change takes their echoes to be unrelated. So a change between two copies of one response swells by 3 dB at halfway.
+- An empty response is a silent room, which a cue can use to fade the reverberation out.

@@ -1,13 +1,17 @@
 // A convolution reverb that moves from one room to another without a click.
 //
 // Before the show, load each room into a Setup. Then start a Reverb for each performer, and call
-// `process` for each block.
+// `process` for each block and `cue` for each change of room.
 
 import ./src/convolver { Convolver, Hop }
+import ./src/fader { Cue, Fader }
 import ./src/layout { Layout }
 
 // The largest block, in samples.
 export const max_block_size = 1 << 20
+
+// A change that's asked to be quicker takes this many samples, since it would click otherwise.
+export const shortest_change = fader.shortest_change
 
 // Why a call was refused. A call that's refused changes nothing.
 pub type Refusal =
@@ -15,6 +19,8 @@ pub type Refusal =
   | bad_block_size
   // No room was loaded with this number.
   | unknown_room
+  // A change can't take a negative number of samples.
+  | negative_length
 
 // The rooms of a show.
 pub type Setup { layout: Layout, responses: List<List<F32>> = [], longest: Size = 0 }
@@ -34,7 +40,7 @@ export fn Setup.load(edit self, response: [F32]) -> Int {
 // One performer's reverberation. It doesn't depend on the Setup that started it.
 pub type Reverb {
   layout: Layout,
-  room: Size,
+  fader: Fader,
   head: Convolver,
   tail: Convolver,
   // This period's input, which the tail hears when the next one starts.
@@ -50,31 +56,63 @@ export fn Setup.start(self, room: Int) -> Reverb fails Refusal {
   head_size = @layout.head_size(@longest)
   Reverb {
     layout: @layout,
-    room,
+    fader: Fader.new(@responses.size, room),
     head: Convolver.new(@layout.block, @responses, 0, head_size),
     tail: Convolver.new(@layout.period, @responses, head_size, @longest),
     gathered: List.filled(@layout.period, F32(0)),
   }
 }
 
+// Changes to a room over `length` samples, starting from whatever can be heard, even in the middle
+// of another change. Returns how many more samples will be played before the change starts.
+export fn Reverb.cue(edit self, room: Int, length: Int) -> Int fails Refusal {
+  if not 0 <= room < @fader.rooms() { fail :unknown_room }
+  if length < 0 { fail :negative_length }
+
+  @fader.cue(Cue { room, length: max(length, shortest_change) })
+  @layout.cue_delay(@block_index)
+}
+
 // Replaces a block of audio with its reverberation, with no delay and none of the dry signal.
 export fn Reverb.process(edit self, edit block: [F32]) fails Refusal {
   if block.size != @layout.block { fail :bad_block_size }
 
-  if @block_index == 0 {
-    @tail.finish()
-    @tail.hear(@gathered)
-  }
-
-  (first, end) = @layout.share(@tail.partitions, @block_index)
-  @tail.convolve(@room, first, end)
+  if @block_index == 0 { @start_period() }
+  @prepare_tail()
 
   offset = @block_index * block.size
   @gathered[offset..offset + block.size].copy_from(block)
   @head.hear(block)
-  @head.convolve(@room, 0, @head.partitions)
-  @head.finish()
+  @head.convolve(@fader.playing, 0, @head.partitions)
+  @head.finish(@fader.playing)
 
-  for at in 0..block.size { block[at] = @head.output()[at] + @tail.output()[offset + at] }
+  @mix(edit block, offset)
   @block_index = (@block_index + 1) % @layout.blocks_per_period
+}
+
+fn Reverb.start_period(edit self) {
+  @fader.start_period(@layout.period)
+  @tail.finish(@fader.playing)
+  @tail.hear(@gathered)
+  if @fader.playing.fold is some(fold) { @head.fold(fold, 0, @head.partitions) }
+}
+
+// Does this block's share of the tail that the next period will play.
+fn Reverb.prepare_tail(edit self) {
+  (first, end) = @layout.share(@tail.partitions, @block_index)
+  if @fader.upcoming.fold is some(fold) { @tail.fold(fold, first, end) }
+  @tail.convolve(@fader.upcoming, first, end)
+}
+
+// Writes the sound of the block that starts `offset` samples into the period.
+fn Reverb.mix(self, edit block: [F32], offset: Size) {
+  (head, tail) = (@head.entering_sound(), @tail.entering_sound()[offset..])
+  for at in 0..block.size { block[at] = head[at] + tail[at] }
+
+  change = @fader.playing.change else return
+  (old_head, old_tail) = (@head.leaving_sound(), @tail.leaving_sound()[offset..])
+  for at in 0..block.size {
+    gains = change.gains(offset + at)
+    block[at] = F32(gains.entering) * block[at] + F32(gains.leaving) * (old_head[at] + old_tail[at])
+  }
 }

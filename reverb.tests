@@ -1,3 +1,4 @@
+import random
 import ./src/signals { convolved_at, noise, norm, room_response }
 
 // A short period brings the head, the tail and many periods within reach of a short test.
@@ -66,4 +67,122 @@ test "a bad block size or room is refused" {
   var reverb = setup.start(0), block = noise(each(0, 3, 5), 2)
   expect reverb.process(edit block) fails :bad_block_size
   expect reverb == setup.start(0)
+}
+
+test "a bad cue is refused, and leaves the cue before it in place" {
+  var reverb = small_setup(4, 16, [noise(9, 1), noise(9, 2)]).start(0)
+  _ = reverb.cue(1, 600)
+  before = copy reverb
+  expect reverb.cue(each(-1, 2), 600) fails :unknown_room
+  expect reverb.cue(0, -1) fails :negative_length
+  expect reverb == before
+}
+
+// A cue, and how many blocks are played after it.
+type Room = Int where 0 <= it < 4
+type ShortLength = Int where 0 <= it <= 900
+type Pause = Int where 0 <= it <= 25
+data Step { room: Room, length: ShortLength, blocks: Pause }
+
+// A cue as the mixer knows it, with the sample at which it was told that the change would start.
+data Planned { room: Room, start: Int, length: Int }
+
+// One is all head, one is silent, and two have tails of different lengths.
+fn four_rooms() -> List<List<F32>> { [noise(90, 1), noise(11, 2), noise(150, 3), []] }
+
+fn Reverb.perform(edit self, input: [F32], steps: [Step]) -> (List<F32>, List<Planned>) {
+  var output = List<F32>(), plan = List<Planned>()
+  for step in steps {
+    now = output.size
+    start = now + @cue(step.room, step.length)
+    plan.push(Planned { room: step.room, start, length: max(step.length, 512) })
+    output.append(@play(input[now..now + step.blocks * @layout.block]))
+  }
+
+  output.append(@play(input[output.size..]))
+  (output, plan)
+}
+
+// The plain model has a gain for every room. A change moves them from where they were toward its
+// room along an S-curve, and scales them so that their squares add up to 1.
+fn plain_gains(from: [F64], cue: Planned, time: Int) -> List<F64> {
+  progress = min(F64(time - cue.start) / F64(cue.length), 1.0)
+  moved = 3.0 * progress.powi(2) - 2.0 * progress.powi(3)
+  gains = List.filled_by(4, room => (1.0 - moved) * from[room] + moved * F64(Int(room == cue.room)))
+  level = gains.sum(gain => gain * gain).sqrt()
+  gains.map(gain => gain / level)
+}
+
+fn plain_output(input: [F32], rooms: [List<F32>], plan: [Planned]) -> List<F64> {
+  var from: List<F64> = [1.0, 0.0, 0.0, 0.0], current = Planned { room: 0, start: 0, length: 1 }
+  var output = List<F64>()
+  for time in 0..input.size {
+    if plan.last_where(cue => cue.start == time) is some(cue) {
+      from = plain_gains(from, current, time)
+      current = cue
+    }
+
+    var sample = 0.0
+    for room, gain in plain_gains(from, current, time) {
+      if gain != 0.0 { sample += gain * convolved_at(input, rooms[room], time) }
+    }
+
+    output.push(sample)
+  }
+
+  output
+}
+
+fn expect_plain_changes(block: SmallBlock, steps: [Step]) {
+  var reverb = small_setup(block, 16, four_rooms()).start(0)
+  input = noise((steps.sum(step => step.blocks) * block + 1000).round_up(block), 9)
+  (output, plan) = reverb.perform(input, steps)
+  for time, expected in plain_output(input, four_rooms(), plan) {
+    expect F64(output[time]).is_near(expected, 2e-5)
+  }
+}
+
+type FewSteps = List<Step> where it.size <= 8
+
+test "changes are a crossfade of plain convolutions" (block: SmallBlock, steps: FewSteps) {
+  expect_plain_changes(block, steps)
+}
+
+test "a change can be interrupted at any block, for any room" {
+  first = Step { room: 2, length: 0, blocks: each(0, 1, 2, 3, 23, 24, 25) }
+  second = Step { room: each(0..4), length: 600, blocks: 25 }
+  expect_plain_changes(each(5, 20), [first, Step { ..first, room: 1, blocks: 17 }, second])
+}
+
+// Plays a held note, and cues a random room every few blocks.
+fn held_note_with_cues(note: [F32], rooms: [List<F32>], longest_pause: Int) -> List<F32> {
+  var reverb = small_setup(8, 32, rooms).start(0), rng = random.new(longest_pause)
+  var output = reverb.play(note[..400])
+  while output.size < note.size {
+    _ = reverb.cue(rng.below(rooms.size), rng.below(700))
+    end = min(output.size + 8 * (1 + rng.below(longest_pause)), note.size)
+    output.append(reverb.play(note[output.size..end]))
+  }
+
+  output[400..]
+}
+
+test "a held note never clicks, however often the cues come" {
+  // With a constant input, each room gives a constant, so any step in the output is from a change.
+  rooms = [100, 7, 300].map(size => List.filled(size, F32(1) / F32(size)))
+  opposite = rooms[2].map(sample => -sample)
+  output =
+    held_note_with_cues(List.filled(20_000, F32(1)), rooms + [opposite], each(1, 10, 40, 150))
+
+  // Four gains that move a distance of 3 / 512 can move their sum by twice that.
+  for time in 1..output.size { expect output[time].is_near(output[time - 1], 0.012) }
+  expect output.any(sample => sample < 0.99)
+}
+
+test "the level holds through changes between rooms that are equally loud" {
+  rooms = [1, 2, 3].map(seed => noise(300, seed))
+  output = held_note_with_cues(noise(20_000, 9), rooms, each(1, 10, 40, 150))
+
+  // Each room gives a level of 10 / sqrt(3), which wanders by some 5% over this many samples.
+  for chunk in output.chunks(400) { expect (norm(chunk) / 20.0 / 5.77).is_near(1.0, 0.2) }
 }

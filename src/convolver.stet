@@ -2,6 +2,7 @@
 // overlap-save. The work for one hop is `hear`, then `convolve` for every partition, then `finish`,
 // and a caller may spread those calls over several blocks.
 
+import ./fader { Fold, Gains, Scene }
 import ./fourier { Bins, Transform }
 
 // The size of a partition, which is also how many samples go in and come out at a time.
@@ -25,7 +26,10 @@ pub type Convolver {
   history: List<F32>,
   newest: Size = 0,
   previous_hop: List<F32>,
-  voice: Voice,
+  // The spectra of the response that a change leaves behind. It's as long as the longest room's.
+  blend: List<F32>,
+  entering: Voice,
+  leaving: Voice,
 }
 
 // Covers the samples of each response from `start` up to `end`, as if they began at `start`.
@@ -48,7 +52,9 @@ pub fn Convolver.new(hop: Hop, responses: [List<F32>], start: Size, end: Size) -
     filters,
     history: silence(partitions * width),
     previous_hop: silence(hop),
-    voice: Voice { sum: silence(width), output: silence(hop) },
+    blend: silence(partitions * width),
+    entering: Voice { sum: silence(width), output: silence(hop) },
+    leaving: Voice { sum: silence(width), output: silence(hop) },
   }
 }
 
@@ -85,27 +91,57 @@ pub fn Convolver.hear(edit self, samples: [F32]) {
   @previous_hop.copy_from(samples)
 }
 
-// Adds what a room's partitions from `first` up to `end` contribute to this hop.
-pub fn Convolver.convolve(edit self, room: Size, first: Size, end: Size) {
-  require room < @filters.size, first <= end <= @partitions
+// Folds a room into the blend's partitions from `first` up to `end`.
+pub fn Convolver.fold(edit self, fold: Fold, first: Size, end: Size) {
+  require fold.room < @filters.size, first <= end <= @partitions
 
   width = 2 * @transform.bins
-  filter = @filters[room]
-  for partition in first..min(end, filter.size / width) {
+  filter = @filters[fold.room]
+  spectra = filter[min(first * width, filter.size)..min(end * width, filter.size)]
+  mix_into(edit @blend[first * width..end * width], spectra, fold.gains)
+}
+
+// The room may end before the blend does.
+simd fn mix_into(edit blend: [F32], room: [F32], gains: Gains) {
+  require room.size <= blend.size
+
+  (leaving, entering) = (F32(gains.leaving), F32(gains.entering))
+  for at in 0..room.size { blend[at] = leaving * blend[at] + entering * room[at] }
+  for at in room.size..blend.size { blend[at] = leaving * blend[at] }
+}
+
+// Adds what the partitions from `first` up to `end` contribute to this hop.
+pub fn Convolver.convolve(edit self, scene: Scene, first: Size, end: Size) {
+  require scene.room < @filters.size, first <= end <= @partitions
+
+  width = 2 * @transform.bins
+  filter = @filters[scene.room]
+  for partition in first..end {
     slot = (@newest + partition) % @partitions
     heard = @history[slot * width..(slot + 1) * width]
-    fourier.add_product(edit @voice.sum, heard, filter[partition * width..(partition + 1) * width])
+    (from, to) = (partition * width, (partition + 1) * width)
+    if to <= filter.size {
+      fourier.add_product(edit @entering.sum, heard, filter[from..to])
+    }
+
+    if scene.change is not none {
+      fourier.add_product(edit @leaving.sum, heard, @blend[from..to])
+    }
   }
 }
 
-// Turns what has been added up into this hop's output.
-pub fn Convolver.finish(edit self) {
+// Turns what has been added up for a scene into this hop's output.
+pub fn Convolver.finish(edit self, scene: Scene) {
   if @partitions == 0 { return }
-  @voice.finish(edit @transform)
+  @entering.finish(edit @transform)
+  if scene.change is not none { @leaving.finish(edit @transform) }
 }
 
-// The hop that was last finished.
-pub fn Convolver.output(self) -> [F32] { @voice.output }
+// The sound of the scene's room, in the hop that was last finished.
+pub fn Convolver.entering_sound(self) -> [F32] { @entering.output }
+
+// The sound of the blend, if that scene had a change.
+pub fn Convolver.leaving_sound(self) -> [F32] { @leaving.output }
 
 simd fn Voice.finish(edit self, edit transform: Transform) {
   transform.inverse(edit @sum)

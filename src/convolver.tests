@@ -1,3 +1,4 @@
+import ./fader { Change }
 import ./signals { convolved_at, noise }
 
 expect [1, 2, 3, 64, 65, 441].map(hop => bins_for(hop)) == [2, 2, 4, 64, 128, 512]
@@ -15,11 +16,32 @@ test "each room's stretch is convolved, however its partitions are shared out" {
   for time in 0..input.size by hop {
     middle = time % (convolver.partitions + 1)
     convolver.hear(input[time..time + hop])
-    convolver.convolve(room, 0, middle)
-    convolver.convolve(room, middle, convolver.partitions)
-    convolver.finish()
-    for at, sample in convolver.output() {
+    convolver.convolve(Scene { room }, 0, middle)
+    convolver.convolve(Scene { room }, middle, convolver.partitions)
+    convolver.finish(Scene { room })
+    for at, sample in convolver.entering_sound() {
       expect F64(sample).is_near(convolved_at(input, stretch, time + at), 1e-5)
+    }
+  }
+}
+
+test "a blend sounds like the rooms that were folded into it" {
+  (long, short, input) = (noise(50, 1), noise(23, 2), noise(120, 3))
+  var convolver = Convolver.new(8, [long, short], 0, 50)
+  convolver.fold(Fold { room: 0, gains: Gains { leaving: 0.0, entering: 1.0 } }, 0, 7)
+  for (first, end) in [(0, 2), (2, 5), (5, 7)] {
+    convolver.fold(Fold { room: 1, gains: Gains { leaving: 0.6, entering: 0.8 } }, first, end)
+  }
+
+  scene = Scene { room: 1, change: Change { length: 600, remaining: 600, likeness: 0.8 } }
+  for time in 0..input.size by 8 {
+    convolver.hear(input[time..time + 8])
+    convolver.convolve(scene, 0, 7)
+    convolver.finish(scene)
+    for at, sample in convolver.leaving_sound() {
+      (in_long, in_short) =
+        (convolved_at(input, long, time + at), convolved_at(input, short, time + at))
+      expect F64(sample).is_near(0.6 * in_long + 0.8 * in_short, 1e-5)
     }
   }
 }

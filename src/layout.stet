@@ -33,3 +33,12 @@ pub fn Layout.share(self, partitions: Size, block: Size) -> (Size, Size) {
   first = min(block * most, partitions)
   (first, min(first + most, partitions))
 }
+
+// How many samples are played between a cue and the start of its change, if the cue comes just
+// before this block of a period. It waits for a period to start, and its tail then takes that
+// period.
+pub fn Layout.cue_delay(self, block: Size) -> Size {
+  require block < @blocks_per_period
+
+  if block == 0 { @period } else { 2 * @period - block * @block }
+}

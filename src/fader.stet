@@ -1,0 +1,105 @@
+// Decides how loud each room is, from the cues. It handles no audio.
+//
+// A change is always a crossfade between two things: the room that's being entered, and a blend of
+// whatever could be heard when the change began. Convolution is linear, so that blend is itself a
+// response. A cue that interrupts a change folds both sides into a new blend at the gains that they
+// had reached. The sound is then the same as before, and there are still only two convolutions.
+
+import ./convolver { Hop }
+
+// A quicker change would itself be heard as a click. This is about 10 ms at 48 kHz.
+pub const shortest_change = 512
+
+// How many samples a change takes.
+pub type Length = Int where shortest_change <= it
+pub type Fraction = F64 where 0.0 <= it <= 1.0
+
+pub data Cue { room: Size, length: Length }
+pub data Gains { leaving: F64, entering: F64 }
+
+pub data Change {
+  length: Length,
+  // How many samples of it are left when the period starts.
+  remaining: Int,
+  // The gain that the room being entered already has in the blend.
+  likeness: Fraction,
+} where 0 < remaining <= length
+
+// Says to replace the blend with `gains.leaving` of itself and `gains.entering` of a room.
+pub data Fold { room: Size, gains: Gains }
+
+// What's heard during one period. A change's first period starts with a fold.
+pub data Scene { room: Size, change: Change? = none, fold: Fold? = none }
+
+// The gains at a point in a change. Different rooms' echoes are unrelated, so it's their powers
+// that add up, while the part that the blend has in common with the new room adds up in amplitude.
+// The gains keep the total power at 1.
+fn crossfade(progress: Fraction, likeness: Fraction) -> Gains {
+  // The curve starts and ends level, since a sharp corner in a gain can be heard as a soft tick.
+  entering = progress * progress * (3.0 - 2.0 * progress)
+  leaving = 1.0 - entering
+  level = (1.0 - 2.0 * leaving * entering * (1.0 - likeness)).sqrt()
+  Gains { leaving: leaving / level, entering: entering / level }
+}
+
+// The gains `offset` samples into the period.
+pub fn Change.gains(self, offset: Size) -> Gains {
+  if offset >= @remaining { return Gains { leaving: 0.0, entering: 1.0 } }
+  crossfade(F64(@length - @remaining + offset) / F64(@length), @likeness)
+}
+
+pub fn Scene.gains(self, offset: Size) -> Gains {
+  change = @change else return Gains { leaving: 0.0, entering: 1.0 }
+  change.gains(offset)
+}
+
+// The next period's scene, if no cue comes.
+fn Scene.after(self, period: Hop) -> Scene {
+  if @change is some(change) and change.remaining > period {
+    Scene { room: @room, change: Change { ..change, remaining: change.remaining - period } }
+  } else {
+    Scene { room: @room }
+  }
+}
+
+pub type Fader {
+  pub readonly playing: Scene,
+  // The next period's scene is settled a period ahead, since its tail is worked out during this
+  // one.
+  pub readonly upcoming: Scene,
+  waiting: Cue? = none,
+  // Each room's gain in the upcoming scene's blend.
+  blend: List<F64>,
+}
+
+pub fn Fader.new(rooms: Size, room: Size) -> Fader {
+  require room < rooms
+
+  Fader { playing: Scene { room }, upcoming: Scene { room }, blend: List.filled(rooms, 0.0) }
+}
+
+pub fn Fader.rooms(self) -> Size { @blend.size }
+
+// Replaces any cue that's still waiting for a period to start.
+pub fn Fader.cue(edit self, cue: Cue) {
+  require cue.room < @rooms()
+
+  @waiting = cue
+}
+
+pub fn Fader.start_period(edit self, period: Hop) {
+  @playing = @upcoming
+  @upcoming = @playing.after(period)
+
+  cue = @waiting.take() else return
+  if cue.room == @upcoming.room and @upcoming.change is none { return }
+
+  fold = Fold { room: @upcoming.room, gains: @upcoming.gains(0) }
+  for edit gain in @blend { gain *= fold.gains.leaving }
+  @blend[fold.room] += fold.gains.entering
+
+  // Rounding can take a gain just past 1.
+  likeness = min(@blend[cue.room], 1.0)
+  change = Change { length: cue.length, remaining: cue.length, likeness }
+  @upcoming = Scene { room: cue.room, change, fold }
+}

@@ -19,3 +19,4 @@
 - A cue for the room that's already steady does nothing. A cue for the room that's being entered starts that change afresh from where it had got to, with the new length, so a mixer should send each cue once.
 - Rooms are played at the level they were recorded at, and a change takes their echoes to be unrelated. So a change between two copies of one response swells by 3 dB at halfway.
 - An empty response is a silent room, which a cue can use to fade the reverberation out.
+- A sample that's more than 300 dB below full scale (1e-15) counts as silence.

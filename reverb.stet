@@ -6,6 +6,7 @@
 import ./src/convolver { Convolver, Hop }
 import ./src/fader { Cue, Fader }
 import ./src/layout { Layout }
+import ./src/samples
 
 // The largest block, in samples.
 export const max_block_size = 1 << 20
@@ -21,6 +22,14 @@ pub type Refusal =
   | unknown_room
   // A change can't take a negative number of samples.
   | negative_length
+  // The response's sample at this index is a NaN, an infinity, or beyond 2^32 either way.
+  | bad_sample(Size)
+
+// What happened in a block.
+pub data Played {
+  // How many of its samples were played as silence, being NaNs, infinities, or beyond 2^32.
+  silenced: Size,
+}
 
 // The rooms of a show.
 pub type Setup { layout: Layout, responses: List<List<F32>> = [], longest: Size = 0 }
@@ -31,7 +40,11 @@ export fn Setup.new(block_size: Int) -> Setup fails Refusal {
 }
 
 // Copies in a room's impulse response, and returns the room's number. They count up from 0.
-export fn Setup.load(edit self, response: [F32]) -> Int {
+export fn Setup.load(edit self, response: [F32]) -> Int fails Refusal {
+  if response.find_where(sample => not samples.is_playable(sample)) is some(at) {
+    fail :bad_sample(at)
+  }
+
   @responses.push(response)
   @longest = max(@longest, response.size)
   @responses.size - 1
@@ -74,12 +87,14 @@ export fn Reverb.cue(edit self, room: Int, length: Int) -> Int fails Refusal {
 }
 
 // Replaces a block of audio with its reverberation, with no delay and none of the dry signal.
-export fn Reverb.process(edit self, edit block: [F32]) fails Refusal {
+export fn Reverb.process(edit self, edit block: [F32]) -> Played fails Refusal {
   if block.size != @layout.block { fail :bad_block_size }
 
   if @block_index == 0 { @start_period() }
   @prepare_tail()
 
+  // Refusing the block would make one bad sample into a dropout.
+  silenced = samples.clean(edit block)
   offset = @block_index * block.size
   @gathered[offset..offset + block.size].copy_from(block)
   @head.hear(block)
@@ -88,6 +103,7 @@ export fn Reverb.process(edit self, edit block: [F32]) fails Refusal {
 
   @mix(edit block, offset)
   @block_index = (@block_index + 1) % @layout.blocks_per_period
+  Played { silenced }
 }
 
 fn Reverb.start_period(edit self) {

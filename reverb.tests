@@ -12,7 +12,7 @@ fn small_setup(block: Hop, period: Hop, responses: [List<F32>]) -> Setup {
 fn Reverb.play(edit self, input: [F32]) -> List<F32> {
   var audio = copy input
   audio.grow_to(input.size.round_up(@layout.block), 0.0)
-  for at in 0..audio.size by @layout.block { @process(edit audio[at..at + @layout.block]) }
+  for at in 0..audio.size by @layout.block { _ = @process(edit audio[at..at + @layout.block]) }
   audio
 }
 
@@ -185,4 +185,32 @@ test "the level holds through changes between rooms that are equally loud" {
 
   // Each room gives a level of 10 / sqrt(3), which wanders by some 5% over this many samples.
   for chunk in output.chunks(400) { expect (norm(chunk) / 20.0 / 5.77).is_near(1.0, 0.2) }
+}
+
+fn bad_samples() -> List<F32> { [F32.nan(), F32.infinity(), -F32.infinity(), 4.3e9, -3e38] }
+
+test "a room with a bad sample is refused" {
+  var setup = small_setup(4, 16, [noise(9, 1)]), response = noise(90, 2)
+  before = copy setup
+  response[70] = each(bad_samples())
+  expect setup.load(response) fails :bad_sample(70)
+  expect setup == before
+}
+
+test "bad samples in a block are counted and played as silence" {
+  setup = small_setup(4, 16, [noise(90, 1)])
+  bad = each(bad_samples())
+  var reverb = setup.start(0), block: List<F32> = [0.5, bad, -0.25, bad]
+  expect reverb.process(edit block).silenced == 2
+
+  var clean = setup.start(0)
+  after = noise(200, 2)
+  expect block + reverb.play(after) == clean.play([F32(0.5), 0.0, -0.25, 0.0] + after)
+}
+
+test "the loudest samples that are allowed don't overflow" {
+  loudest = List.filled(5000, samples.max_sample)
+  var reverb = small_setup(512, 1024, [loudest, loudest]).start(0)
+  _ = reverb.cue(1, 5000)
+  expect reverb.play(loudest + loudest).all(sample => sample.is_finite() and sample > 0.0)
 }

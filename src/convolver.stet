@@ -4,6 +4,7 @@
 
 import ./fader { Fold, Gains, Scene }
 import ./fourier { Bins, Transform }
+import ./samples { flush, flushed }
 
 // The size of a partition, which is also how many samples go in and come out at a time.
 pub type Hop = Int where 1 <= it <= 1 << 20
@@ -65,18 +66,19 @@ fn filter_of(response: [F32], hop: Hop, edit transform: Transform) -> List<F32> 
   partitions = response.size.ceil_div(hop)
   var filter = silence(partitions * width)
   for partition in 0..partitions {
-    samples = response[partition * hop..min((partition + 1) * hop, response.size)]
+    part = response[partition * hop..min((partition + 1) * hop, response.size)]
     edit spectrum = filter[partition * width..(partition + 1) * width]
-    spectrum[..samples.size].copy_from(samples)
+    spectrum[..part.size].copy_from(part)
     transform.forward(edit spectrum)
+    flush(edit spectrum)
   }
 
   filter
 }
 
 // Takes the next hop of input.
-pub fn Convolver.hear(edit self, samples: [F32]) {
-  require samples.size == @hop
+pub fn Convolver.hear(edit self, input: [F32]) {
+  require input.size == @hop
 
   if @partitions == 0 { return }
   bins = @transform.bins
@@ -86,9 +88,10 @@ pub fn Convolver.hear(edit self, samples: [F32]) {
   edit window = @history[@newest * 2 * bins..(@newest + 1) * 2 * bins]
   window.fill(0.0)
   window[bins - @hop..bins].copy_from(@previous_hop)
-  window[bins..bins + @hop].copy_from(samples)
+  window[bins..bins + @hop].copy_from(input)
   @transform.forward(edit window)
-  @previous_hop.copy_from(samples)
+  flush(edit window)
+  @previous_hop.copy_from(input)
 }
 
 // Folds a room into the blend's partitions from `first` up to `end`.
@@ -106,8 +109,11 @@ simd fn mix_into(edit blend: [F32], room: [F32], gains: Gains) {
   require room.size <= blend.size
 
   (leaving, entering) = (F32(gains.leaving), F32(gains.entering))
-  for at in 0..room.size { blend[at] = leaving * blend[at] + entering * room[at] }
-  for at in room.size..blend.size { blend[at] = leaving * blend[at] }
+  for at in 0..room.size {
+    blend[at] = flushed(leaving * blend[at] + entering * room[at])
+  }
+
+  for at in room.size..blend.size { blend[at] = flushed(leaving * blend[at]) }
 }
 
 // Adds what the partitions from `first` up to `end` contribute to this hop.
@@ -146,7 +152,7 @@ pub fn Convolver.leaving_sound(self) -> [F32] { @leaving.output }
 simd fn Voice.finish(edit self, edit transform: Transform) {
   transform.inverse(edit @sum)
   scale = 1.0 / F32(transform.bins)
-  samples = @sum[transform.bins..transform.bins + @output.size]
-  for at in 0..@output.size { @output[at] = scale * samples[at] }
+  sound = @sum[transform.bins..transform.bins + @output.size]
+  for at in 0..@output.size { @output[at] = scale * sound[at] }
   @sum.fill(0.0)
 }

@@ -1,5 +1,5 @@
 import ./fader { Change }
-import ./signals { convolved_at, noise }
+import ./signals { convolved_at, noise, room_response }
 
 expect [1, 2, 3, 64, 65, 441].map(hop => bins_for(hop)) == [2, 2, 4, 64, 128, 512]
 
@@ -43,5 +43,18 @@ test "a blend sounds like the rooms that were folded into it" {
         (convolved_at(input, long, time + at), convolved_at(input, short, time + at))
       expect F64(sample).is_near(0.6 * in_long + 0.8 * in_short, 1e-5)
     }
+  }
+}
+
+test "a sound, a tail or a blend that dies away leaves no numbers small enough to be slow" {
+  room = each(0, 1)
+  dying = room_response(400, 900.0, 1)
+  var convolver = Convolver.new(8, [dying, []], 0, 400)
+  convolver.fold(Fold { room: 0, gains: Gains { leaving: 0.0, entering: 1.0 } }, 0, 50)
+  for hop in dying.chunks(8) {
+    convolver.hear(hop)
+    convolver.fold(Fold { room, gains: Gains { leaving: 0.1, entering: 1e-9 } }, 0, 50)
+    stored = convolver.history + convolver.filters[0] + convolver.blend
+    expect stored.all(value => value == 0.0 or value * value >= F32.smallest_normal())
   }
 }

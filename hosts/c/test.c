@@ -19,7 +19,10 @@ static reverb_F32Slice rooms[ROOMS];
 static reverb_Reverb start_in(int room, size_t block_size) {
   reverb_SetupOrRefusal setup = reverb_Setup_new((int64_t)block_size);
   EXPECT(setup.kind == reverb_SetupOrRefusal_ok);
-  for (int each = 0; each < ROOMS; each++) EXPECT(reverb_Setup_load(&setup.ok, rooms[each]) == each);
+  for (int each = 0; each < ROOMS; each++) {
+    reverb_IntOrRefusal loaded = reverb_Setup_load(&setup.ok, rooms[each]);
+    EXPECT(loaded.kind == reverb_IntOrRefusal_ok && loaded.ok == each);
+  }
 
   reverb_ReverbOrRefusal reverb = reverb_Setup_start(&setup.ok, room);
   EXPECT(reverb.kind == reverb_ReverbOrRefusal_ok);
@@ -28,8 +31,8 @@ static reverb_Reverb start_in(int room, size_t block_size) {
 }
 
 static void process(reverb_Reverb *reverb, float *block, size_t size) {
-  reverb_NothingOrRefusal played = reverb_Reverb_process(reverb, (reverb_MutableF32Slice){block, size});
-  EXPECT(played.kind == reverb_NothingOrRefusal_ok);
+  reverb_PlayedOrRefusal played = reverb_Reverb_process(reverb, (reverb_MutableF32Slice){block, size});
+  EXPECT(played.kind == reverb_PlayedOrRefusal_ok && played.ok.silenced == 0);
 }
 
 static float *new_noise(size_t size, uint64_t seed) {

@@ -1,0 +1,31 @@
+// Keeps out the numbers that would ruin the sound, or stall the processor.
+
+// This leaves room for audio that's scaled like 32-bit integers, and is small enough that no sum in
+// a transform overflows.
+pub const max_sample: F32 = 4_294_967_296.0
+
+// About 300 dB below full scale. Many processors are dozens of times slower on the subnormal
+// numbers that a dying sound ends in, and the product of two numbers this large is never one.
+const quietest: F32 = 1e-15
+
+// False for a NaN or an infinity too. One of those would silence or ruin a whole tail.
+pub inline fn is_playable(sample: F32) -> Bool { sample.abs() <= max_sample }
+
+pub inline fn flushed(value: F32) -> F32 {
+  if value.abs() < quietest { 0.0 } else { value }
+}
+
+pub simd fn flush(edit values: [F32]) {
+  for at in 0..values.size { values[at] = flushed(values[at]) }
+}
+
+// Silences the samples that can't be played, and returns how many there were.
+pub simd fn clean(edit block: [F32]) -> Size {
+  var silenced = 0
+  for at in 0..block.size {
+    silenced += Int(not is_playable(block[at]))
+    block[at] = if is_playable(block[at]) { flushed(block[at]) } else { 0.0 }
+  }
+
+  silenced
+}

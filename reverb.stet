@@ -3,10 +3,12 @@
 // Before the show, load each room into a Setup. Then start a Reverb for each performer, and call
 // `process` for each block and `cue` for each change of room.
 
+import ./src/budget
 import ./src/convolver { Convolver, Hop }
 import ./src/fader { Cue, Fader }
 import ./src/layout { Layout }
 import ./src/samples
+import ./src/work
 
 // The largest block, in samples.
 export const max_block_size = 1 << 20
@@ -24,31 +26,45 @@ pub type Refusal =
   | negative_length
   // The response's sample at this index is a NaN, an infinity, or beyond 2^32 either way.
   | bad_sample(Size)
+  // With this room, a block could take this much work, which is more than the budget.
+  | over_budget(Int)
 
 // What happened in a block.
 pub data Played {
+  // The work that it took, which is never more than the budget.
+  work: Int,
   // How many of its samples were played as silence, being NaNs, infinities, or beyond 2^32.
   silenced: Size,
 }
 
 // The rooms of a show.
-pub type Setup { layout: Layout, responses: List<List<F32>> = [], longest: Size = 0 }
+pub type Setup { layout: Layout, budget: Int, responses: List<List<F32>> = [], longest: Size = 0 }
 
-export fn Setup.new(block_size: Int) -> Setup fails Refusal {
+// `budget` is the most work that one performer's block may take. A unit of work is about one
+// complex multiply-add.
+export fn Setup.new(block_size: Int, budget: Int) -> Setup fails Refusal {
   block = Hop.of(block_size) else fail :bad_block_size
-  Setup { layout: Layout.new(block) }
+  Setup { layout: Layout.new(block), budget }
 }
 
-// Copies in a room's impulse response, and returns the room's number. They count up from 0.
+// Copies in a room's impulse response, and returns the room's number. They count up from 0. The
+// room is turned down if some series of cues among it and the earlier rooms could break the budget.
 export fn Setup.load(edit self, response: [F32]) -> Int fails Refusal {
   if response.find_where(sample => not samples.is_playable(sample)) is some(at) {
     fail :bad_sample(at)
   }
 
+  longest = max(@longest, response.size)
+  needed = budget.peak_work(@layout, longest, @responses.size + 1)
+  if needed > @budget { fail :over_budget(needed) }
+
   @responses.push(response)
-  @longest = max(@longest, response.size)
+  @longest = longest
   @responses.size - 1
 }
+
+// The most work that a block can take with the rooms that are loaded, whatever the cues.
+export fn Setup.peak_work(self) -> Int { budget.peak_work(@layout, @longest, @responses.size) }
 
 // One performer's reverberation. It doesn't depend on the Setup that started it.
 pub type Reverb {
@@ -90,45 +106,50 @@ export fn Reverb.cue(edit self, room: Int, length: Int) -> Int fails Refusal {
 export fn Reverb.process(edit self, edit block: [F32]) -> Played fails Refusal {
   if block.size != @layout.block { fail :bad_block_size }
 
-  if @block_index == 0 { @start_period() }
-  @prepare_tail()
+  var done = if @block_index == 0 { @start_period() } else { 0 }
+  done += @prepare_tail()
 
   // Refusing the block would make one bad sample into a dropout.
   silenced = samples.clean(edit block)
   offset = @block_index * block.size
   @gathered[offset..offset + block.size].copy_from(block)
-  @head.hear(block)
-  @head.convolve(@fader.playing, 0, @head.partitions)
-  @head.finish(@fader.playing)
+  done += @head.hear(block)
+  done += @head.convolve(@fader.playing, 0, @head.partitions)
+  done += @head.finish(@fader.playing)
 
-  @mix(edit block, offset)
+  done += @mix(edit block, offset)
   @block_index = (@block_index + 1) % @layout.blocks_per_period
-  Played { silenced }
+  Played { work: done, silenced }
 }
 
-fn Reverb.start_period(edit self) {
+// This and the helpers below return the work that they did.
+fn Reverb.start_period(edit self) -> Int {
   @fader.start_period(@layout.period)
-  @tail.finish(@fader.playing)
-  @tail.hear(@gathered)
-  if @fader.playing.fold is some(fold) { @head.fold(fold, 0, @head.partitions) }
+  var done = if @fader.upcoming.fold is none { 0 } else { @fader.rooms() * work.room_gain }
+  done += @tail.finish(@fader.playing)
+  done += @tail.hear(@gathered)
+  if @fader.playing.fold is some(fold) { done += @head.fold(fold, 0, @head.partitions) }
+  done
 }
 
 // Does this block's share of the tail that the next period will play.
-fn Reverb.prepare_tail(edit self) {
+fn Reverb.prepare_tail(edit self) -> Int {
   (first, end) = @layout.share(@tail.partitions, @block_index)
-  if @fader.upcoming.fold is some(fold) { @tail.fold(fold, first, end) }
-  @tail.convolve(@fader.upcoming, first, end)
+  folding = if @fader.upcoming.fold is some(fold) { @tail.fold(fold, first, end) } else { 0 }
+  folding + @tail.convolve(@fader.upcoming, first, end)
 }
 
 // Writes the sound of the block that starts `offset` samples into the period.
-fn Reverb.mix(self, edit block: [F32], offset: Size) {
+fn Reverb.mix(self, edit block: [F32], offset: Size) -> Int {
   (head, tail) = (@head.entering_sound(), @tail.entering_sound()[offset..])
   for at in 0..block.size { block[at] = head[at] + tail[at] }
 
-  change = @fader.playing.change else return
+  change = @fader.playing.change else return block.size * work.sample
   (old_head, old_tail) = (@head.leaving_sound(), @tail.leaving_sound()[offset..])
   for at in 0..block.size {
     gains = change.gains(offset + at)
     block[at] = F32(gains.entering) * block[at] + F32(gains.leaving) * (old_head[at] + old_tail[at])
   }
+
+  block.size * (work.sample + work.crossfade)
 }

@@ -1,9 +1,11 @@
 import random
 import ./src/signals { convolved_at, noise, norm, room_response }
 
+const no_limit = Int.max_value()
+
 // A short period brings the head, the tail and many periods within reach of a short test.
 fn small_setup(block: Hop, period: Hop, responses: [List<F32>]) -> Setup {
-  var setup = Setup { layout: Layout.new(block, period) }
+  var setup = Setup { layout: Layout.new(block, period), budget: no_limit }
   for response in responses { _ = setup.load(response) }
   setup
 }
@@ -33,7 +35,7 @@ test "a steady room is plain convolution" (block: SmallBlock, size: u8, other_si
 }
 
 test "a steady room is plain convolution at a mixer's block sizes" {
-  var setup = Setup.new(each(1, 32, 48, 441, 1024, 1500))
+  var setup = Setup.new(each(1, 32, 48, 441, 1024, 1500), no_limit)
   response = room_response(5200, 60.0, 1)
   var reverb = setup.start(setup.load(response))
   input = noise(200, 2)
@@ -60,7 +62,7 @@ test "the far end of a tail is as exact as its start, though it's 140 dB quieter
 }
 
 test "a bad block size or room is refused" {
-  expect Setup.new(each(-1, 0, max_block_size + 1)) fails :bad_block_size
+  expect Setup.new(each(-1, 0, max_block_size + 1), no_limit) fails :bad_block_size
   setup = small_setup(4, 16, [noise(9, 1)])
   expect setup.start(each(-1, 1)) fails :unknown_room
 
@@ -213,4 +215,71 @@ test "the loudest samples that are allowed don't overflow" {
   var reverb = small_setup(512, 1024, [loudest, loudest]).start(0)
   _ = reverb.cue(1, 5000)
   expect reverb.play(loudest + loudest).all(sample => sample.is_finite() and sample > 0.0)
+}
+
+// Gives the cues, and returns the work of the hardest block.
+fn Reverb.hardest_block(edit self, steps: [Step]) -> Int {
+  var hardest = 0, block = List.filled(@layout.block, F32(0))
+  for step in steps {
+    _ = @cue(step.room % @fader.rooms(), step.length)
+    for _ in 0..step.blocks { hardest = max(hardest, @process(edit block).work) }
+  }
+
+  hardest
+}
+
+test "no block breaks the budget, whichever rooms were let in" (
+  block: SmallBlock,
+  limit: u16,
+  sizes: [u8; 4],
+  steps: [Step],
+) {
+  var setup = Setup { layout: Layout.new(block, 16), budget: limit }
+  for size in sizes {
+    before = copy setup
+    _ = setup.load(noise(size, 1)) catch :over_budget(needed) {
+      expect needed > limit and setup == before
+    }
+  }
+
+  if setup.responses.is_empty() { return }
+  var reverb = setup.start(0)
+  expect reverb.hardest_block(steps) <= limit
+}
+
+test "the peak is reached, so no room is turned down needlessly" (
+  block: SmallBlock,
+  sizes: [u8; 4],
+  last: Room,
+) {
+  setup = small_setup(block, 16, sizes[..last + 1].sorted().map(size => noise(size, 1)))
+  var reverb = setup.start(0)
+  to_longest = Step { room: last, length: 900, blocks: setup.layout.blocks_per_period }
+  expect reverb.hardest_block([to_longest, to_longest]) == setup.peak_work()
+}
+
+test "a room that fits by itself is turned down if its overlap with another wouldn't" {
+  (cathedral, closet) = (noise(48_000, 1), noise(10, 2))
+  var measured = Setup.new(64, no_limit)
+  _ = measured.load(cathedral)
+  alone = measured.peak_work()
+  _ = measured.load(closet)
+  together = measured.peak_work()
+
+  var too_small = Setup.new(64, alone - 1)
+  expect too_small.load(cathedral) fails :over_budget(alone)
+  expect too_small.load(closet) == 0
+
+  (first, second) = each((cathedral, closet), (closet, cathedral))
+  var tight = Setup.new(64, each(alone, together - 1))
+  expect tight.load(first) == 0
+  expect tight.load(second) fails :over_budget(together)
+
+  var enough = Setup.new(64, together)
+  expect enough.load(first) == 0 and enough.load(second) == 1
+}
+
+test "a budget of nothing turns down every room" {
+  var setup = Setup.new(64, each(0, -1, Int.min_value()))
+  expect setup.load([]) fails :over_budget(128)
 }

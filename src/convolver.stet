@@ -1,10 +1,11 @@
 // Convolves a stream with one stretch of each room's response, in partitions of equal size, by
 // overlap-save. The work for one hop is `hear`, then `convolve` for every partition, then `finish`,
-// and a caller may spread those calls over several blocks.
+// and a caller may spread those calls over several blocks. Each returns the work that it did.
 
 import ./fader { Fold, Gains, Scene }
 import ./fourier { Bins, Transform }
 import ./samples { flush, flushed }
+import ./work
 
 // The size of a partition, which is also how many samples go in and come out at a time.
 pub type Hop = Int where 1 <= it <= 1 << 20
@@ -77,10 +78,10 @@ fn filter_of(response: [F32], hop: Hop, edit transform: Transform) -> List<F32> 
 }
 
 // Takes the next hop of input.
-pub fn Convolver.hear(edit self, input: [F32]) {
+pub fn Convolver.hear(edit self, input: [F32]) -> Int {
   require input.size == @hop
 
-  if @partitions == 0 { return }
+  if @partitions == 0 { return 0 }
   bins = @transform.bins
   @newest = (if @newest == 0 { @partitions } else { @newest }) - 1
 
@@ -92,16 +93,18 @@ pub fn Convolver.hear(edit self, input: [F32]) {
   @transform.forward(edit window)
   flush(edit window)
   @previous_hop.copy_from(input)
+  work.transform(bins)
 }
 
 // Folds a room into the blend's partitions from `first` up to `end`.
-pub fn Convolver.fold(edit self, fold: Fold, first: Size, end: Size) {
+pub fn Convolver.fold(edit self, fold: Fold, first: Size, end: Size) -> Int {
   require fold.room < @filters.size, first <= end <= @partitions
 
   width = 2 * @transform.bins
   filter = @filters[fold.room]
   spectra = filter[min(first * width, filter.size)..min(end * width, filter.size)]
   mix_into(edit @blend[first * width..end * width], spectra, fold.gains)
+  (end - first) * work.partition(@transform.bins)
 }
 
 // The room may end before the blend does.
@@ -117,30 +120,36 @@ simd fn mix_into(edit blend: [F32], room: [F32], gains: Gains) {
 }
 
 // Adds what the partitions from `first` up to `end` contribute to this hop.
-pub fn Convolver.convolve(edit self, scene: Scene, first: Size, end: Size) {
+pub fn Convolver.convolve(edit self, scene: Scene, first: Size, end: Size) -> Int {
   require scene.room < @filters.size, first <= end <= @partitions
 
   width = 2 * @transform.bins
   filter = @filters[scene.room]
+  var products = 0
   for partition in first..end {
     slot = (@newest + partition) % @partitions
     heard = @history[slot * width..(slot + 1) * width]
     (from, to) = (partition * width, (partition + 1) * width)
     if to <= filter.size {
       fourier.add_product(edit @entering.sum, heard, filter[from..to])
+      products += 1
     }
 
     if scene.change is not none {
       fourier.add_product(edit @leaving.sum, heard, @blend[from..to])
+      products += 1
     }
   }
+
+  products * work.partition(@transform.bins)
 }
 
 // Turns what has been added up for a scene into this hop's output.
-pub fn Convolver.finish(edit self, scene: Scene) {
-  if @partitions == 0 { return }
-  @entering.finish(edit @transform)
-  if scene.change is not none { @leaving.finish(edit @transform) }
+pub fn Convolver.finish(edit self, scene: Scene) -> Int {
+  if @partitions == 0 { return 0 }
+  var done = @entering.finish(edit @transform)
+  if scene.change is not none { done += @leaving.finish(edit @transform) }
+  done
 }
 
 // The sound of the scene's room, in the hop that was last finished.
@@ -149,10 +158,11 @@ pub fn Convolver.entering_sound(self) -> [F32] { @entering.output }
 // The sound of the blend, if that scene had a change.
 pub fn Convolver.leaving_sound(self) -> [F32] { @leaving.output }
 
-simd fn Voice.finish(edit self, edit transform: Transform) {
+simd fn Voice.finish(edit self, edit transform: Transform) -> Int {
   transform.inverse(edit @sum)
   scale = 1.0 / F32(transform.bins)
   sound = @sum[transform.bins..transform.bins + @output.size]
   for at in 0..@output.size { @output[at] = scale * sound[at] }
   @sum.fill(0.0)
+  work.transform(transform.bins)
 }

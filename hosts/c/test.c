@@ -17,7 +17,7 @@ static const size_t room_sizes[ROOMS] = {SAMPLE_RATE * 3 / 10, SAMPLE_RATE * 2, 
 static reverb_F32Slice rooms[ROOMS];
 
 static reverb_Reverb start_in(int room, size_t block_size) {
-  reverb_SetupOrRefusal setup = reverb_Setup_new((int64_t)block_size);
+  reverb_SetupOrRefusal setup = reverb_Setup_new((int64_t)block_size, INT64_MAX);
   EXPECT(setup.kind == reverb_SetupOrRefusal_ok);
   for (int each = 0; each < ROOMS; each++) {
     reverb_IntOrRefusal loaded = reverb_Setup_load(&setup.ok, rooms[each]);

@@ -88,7 +88,7 @@ export fn Setup.start(self, room: Int) -> Reverb fails Refusal {
     fader: Fader.new(@responses.size, room),
     head: Convolver.new(@layout.block, @responses, 0, head_size),
     tail: Convolver.new(@layout.period, @responses, head_size, @longest),
-    gathered: List.filled(@layout.period, F32(0)),
+    gathered: samples.silence(@layout.period),
   }
 }
 

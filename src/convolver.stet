@@ -4,7 +4,7 @@
 
 import ./fader { Fold, Gains, Scene }
 import ./fourier { Bins, Transform }
-import ./samples { flush, flushed }
+import ./samples { flush, flushed, silence }
 import ./work
 
 // The size of a partition, which is also how many samples go in and come out at a time.
@@ -59,8 +59,6 @@ pub fn Convolver.new(hop: Hop, responses: [List<F32>], start: Size, end: Size) -
     leaving: Voice { sum: silence(width), output: silence(hop) },
   }
 }
-
-fn silence(size: Size) -> List<F32> { List.filled(size, F32(0)) }
 
 fn filter_of(response: [F32], hop: Hop, edit transform: Transform) -> List<F32> {
   width = 2 * transform.bins

@@ -11,6 +11,7 @@
 // like a window, as n real parts and then n imaginary parts.
 
 import math { pi }
+import ./samples { silence }
 
 // The number of complex numbers in a spectrum.
 pub type Bins = Int where 2 <= it <= 1 << 20
@@ -39,7 +40,7 @@ pub fn Transform.new(bins: Bins) -> Transform {
     factors = factors.flat_map(angle => [angle / 2.0, angle / 2.0 + pi])
   }
 
-  Transform { bins, passes, twiddles, scratch: List.filled(2 * bins, F32(0)) }
+  Transform { bins, passes, twiddles, scratch: silence(2 * bins) }
 }
 
 // Replaces a window with its spectrum.

@@ -29,3 +29,11 @@ pub simd fn clean(edit block: [F32]) -> Size {
 
   silenced
 }
+
+// A new list of zeros gets its pages from the system only when they're first used, which would be
+// on the audio thread. Writing something else first gets them now.
+pub fn silence(size: Size) -> List<F32> {
+  var values = List.filled(size, F32(1))
+  values.fill(0.0)
+  values
+}

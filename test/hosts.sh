@@ -3,5 +3,9 @@
 set -eu
 
 stet build --lib c reverb.stet -o dist/c
-cc -O2 -Wall -Wextra -iquote dist/c hosts/c/test.c dist/c/libreverb.a -pthread -lm -o dist/test
+for program in test bench; do
+  cc -O2 -Wall -Wextra -iquote dist/c hosts/c/$program.c dist/c/libreverb.a -pthread -lm -o dist/$program
+done
+
 dist/test
+dist/bench

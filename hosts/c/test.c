@@ -1,6 +1,7 @@
 // Tests the built library from C, with rooms of their real sizes.
 #include <stdio.h>
 #include <string.h>
+#include <sys/resource.h>
 #include "reverb.h"
 #include "synthetic.h"
 
@@ -16,23 +17,43 @@ enum { BEDROOM, HALL, CATHEDRAL, ROOMS };
 static const size_t room_sizes[ROOMS] = {SAMPLE_RATE * 3 / 10, SAMPLE_RATE * 2, SAMPLE_RATE * 10};
 static reverb_F32Slice rooms[ROOMS];
 
-static reverb_Reverb start_in(int room, size_t block_size) {
-  reverb_SetupOrRefusal setup = reverb_Setup_new((int64_t)block_size, INT64_MAX);
+static reverb_Setup load_rooms(size_t block_size, int64_t budget) {
+  reverb_SetupOrRefusal setup = reverb_Setup_new((int64_t)block_size, budget);
   EXPECT(setup.kind == reverb_SetupOrRefusal_ok);
   for (int each = 0; each < ROOMS; each++) {
     reverb_IntOrRefusal loaded = reverb_Setup_load(&setup.ok, rooms[each]);
     EXPECT(loaded.kind == reverb_IntOrRefusal_ok && loaded.ok == each);
   }
+  return setup.ok;
+}
 
-  reverb_ReverbOrRefusal reverb = reverb_Setup_start(&setup.ok, room);
+static reverb_Reverb start_in(int room, size_t block_size, int64_t budget) {
+  reverb_Setup setup = load_rooms(block_size, budget);
+  reverb_ReverbOrRefusal reverb = reverb_Setup_start(&setup, room);
   EXPECT(reverb.kind == reverb_ReverbOrRefusal_ok);
-  reverb_drop_Setup(&setup.ok);
+  reverb_drop_Setup(&setup);
   return reverb.ok;
 }
 
-static void process(reverb_Reverb *reverb, float *block, size_t size) {
+static int64_t least_budget(size_t block_size) {
+  reverb_Setup setup = load_rooms(block_size, INT64_MAX);
+  int64_t peak = reverb_Setup_peak_work(&setup);
+  reverb_drop_Setup(&setup);
+  return peak;
+}
+
+// Returns the work that the block took.
+static int64_t process(reverb_Reverb *reverb, float *block, size_t size) {
   reverb_PlayedOrRefusal played = reverb_Reverb_process(reverb, (reverb_MutableF32Slice){block, size});
   EXPECT(played.kind == reverb_PlayedOrRefusal_ok && played.ok.silenced == 0);
+  return played.ok.work;
+}
+
+// Returns how many samples are played before the change starts.
+static size_t cue(reverb_Reverb *reverb, int room, size_t length) {
+  reverb_IntOrRefusal cued = reverb_Reverb_cue(reverb, room, (int64_t)length);
+  EXPECT(cued.kind == reverb_IntOrRefusal_ok);
+  return (size_t)cued.ok;
 }
 
 static float *new_noise(size_t size, uint64_t seed) {
@@ -53,7 +74,7 @@ static void test_cathedral_is_plain_convolution(size_t block_size) {
   float *input = new_noise(input_size, 7), *audio = new_samples(size + block_size);
   memcpy(audio, input, input_size * sizeof *input);
 
-  reverb_Reverb reverb = start_in(CATHEDRAL, block_size);
+  reverb_Reverb reverb = start_in(CATHEDRAL, block_size, INT64_MAX);
   for (size_t at = 0; at < size; at += block_size) process(&reverb, audio + at, block_size);
 
   // Rounding is relative to what shares a partition, so the tolerance falls as the tail does.
@@ -67,9 +88,98 @@ static void test_cathedral_is_plain_convolution(size_t block_size) {
   free(audio);
 }
 
+// A pure tone bends by at most its amplitude times step^2 in a sample, and a click bends far more.
+static void test_held_note_never_clicks(size_t block_size) {
+  const double step = 2 * M_PI * 220 / SAMPLE_RATE;
+  size_t settled = rooms[CATHEDRAL].size + SAMPLE_RATE, size = settled + 5 * SAMPLE_RATE;
+  float *note = new_samples(size + block_size), *audio = new_samples(size + block_size);
+  for (size_t time = 0; time < size + block_size; time++) audio[time] = note[time] = (float)sin(step * (double)time);
+
+  int64_t budget = least_budget(block_size);
+  reverb_Reverb reverb = start_in(BEDROOM, block_size, budget);
+  uint64_t seed = block_size;
+  size_t next_cue = settled, arrival = 0, cues = 0;
+  int room = BEDROOM;
+  for (size_t at = 0; at < size; at += block_size) {
+    if (at >= next_cue && at < size - SAMPLE_RATE) {
+      room = (int)((next_noise(&seed) + 1) / 2 * ROOMS);
+      size_t length = cues++ % 3 == 0 ? 0 : (size_t)(fabs(next_noise(&seed)) * SAMPLE_RATE / 2);
+      arrival = at + cue(&reverb, room, length) + (length > reverb_shortest_change ? length : reverb_shortest_change);
+      next_cue = at + (size_t)(fabs(next_noise(&seed)) * SAMPLE_RATE / 10);
+    }
+    EXPECT(process(&reverb, audio + at, block_size) <= budget);
+  }
+
+  double loudest = 0, sharpest = 0;
+  for (size_t time = settled; time < size; time++) {
+    loudest = fmax(loudest, fabs(audio[time]));
+    sharpest = fmax(sharpest, fabs(audio[time] - 2 * audio[time - 1] + audio[time - 2]));
+  }
+  EXPECT(cues > 20 && loudest > 0.1 && sharpest < 1.5 * loudest * step * step);
+
+  // The last room has its whole tail from the moment that the change ends.
+  EXPECT(arrival < size);
+  for (size_t time = arrival; time < size; time += 499)
+    EXPECT(fabs(audio[time] - convolved_at(note, size, room, time)) < 1e-5);
+
+  reverb_drop_Reverb(&reverb);
+  free(note);
+  free(audio);
+}
+
+static long page_faults(void) {
+  struct rusage usage;
+  EXPECT(getrusage(RUSAGE_SELF, &usage) == 0);
+  return usage.ru_minflt;
+}
+
+// Memory that's allocated but never touched would be paged in by the audio thread.
+static void test_memory_is_ready_before_the_show(void) {
+  reverb_Reverb reverb = start_in(CATHEDRAL, 64, INT64_MAX);
+  float block[64] = {1};
+  long before = page_faults();
+  for (size_t at = 0; at < rooms[CATHEDRAL].size; at += 64) {
+    if (at % 6400 == 0) cue(&reverb, (int)(at / 6400 % ROOMS), SAMPLE_RATE);
+    for (int each = 0; each < 64; each++) block[each] = 0.5f;
+    process(&reverb, block, 64);
+  }
+
+  // The history and the blend have some 2,000 pages. A few faults may be for the library's code.
+  EXPECT(page_faults() - before < 20);
+  reverb_drop_Reverb(&reverb);
+}
+
+static void test_refusals(void) {
+  EXPECT(reverb_Setup_new(0, 1000).kind == reverb_SetupOrRefusal_failed);
+
+  int64_t needed = least_budget(64);
+  reverb_Setup setup = reverb_Setup_new(64, needed - 1).ok;
+  EXPECT(reverb_Setup_start(&setup, 0).kind == reverb_ReverbOrRefusal_failed);
+  EXPECT(reverb_Setup_load(&setup, rooms[CATHEDRAL]).kind == reverb_IntOrRefusal_ok);
+  EXPECT(reverb_Setup_load(&setup, rooms[BEDROOM]).kind == reverb_IntOrRefusal_ok);
+  reverb_IntOrRefusal third = reverb_Setup_load(&setup, rooms[HALL]);
+  EXPECT(third.kind == reverb_IntOrRefusal_failed && third.failed.kind == reverb_Refusal_over_budget);
+  EXPECT(third.failed.over_budget == needed);
+
+  reverb_Reverb reverb = reverb_Setup_start(&setup, 0).ok;
+  float block[64] = {NAN, INFINITY};
+  EXPECT(reverb_Reverb_cue(&reverb, 2, 1000).failed.kind == reverb_Refusal_unknown_room);
+  EXPECT(reverb_Reverb_process(&reverb, (reverb_MutableF32Slice){block, 63}).failed.kind == reverb_Refusal_bad_block_size);
+  EXPECT(reverb_Reverb_process(&reverb, (reverb_MutableF32Slice){block, 64}).ok.silenced == 2 && block[0] == 0);
+  reverb_drop_Reverb(&reverb);
+  reverb_drop_Setup(&setup);
+}
+
 int main(void) {
   for (int room = 0; room < ROOMS; room++)
     rooms[room] = (reverb_F32Slice){new_room(room_sizes[room], (uint64_t)room + 1), room_sizes[room]};
+
+  // This goes first, while malloc has no memory that an earlier test has touched.
+  test_memory_is_ready_before_the_show();
+  test_refusals();
+  test_held_note_never_clicks(64);
+  test_held_note_never_clicks(441);
+  test_held_note_never_clicks(2048);
 
   const size_t block_sizes[] = {1, 16, 64, 441, 512, 4096, reverb_max_block_size};
   for (size_t each = 0; each < sizeof block_sizes / sizeof *block_sizes; each++)

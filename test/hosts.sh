@@ -3,9 +3,12 @@
 set -eu
 
 stet build --lib c reverb.stet -o dist/c
-for program in test bench; do
+for program in test mixer bench; do
   cc -O2 -Wall -Wextra -iquote dist/c hosts/c/$program.c dist/c/libreverb.a -pthread -lm -o dist/$program
 done
 
 dist/test
+dist/mixer dist/song.wav > dist/mixer.txt
+diff test/mixer.expected dist/mixer.txt
+[ "$(wc -c < dist/song.wav)" -eq 960044 ]
 dist/bench

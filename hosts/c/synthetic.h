@@ -32,4 +32,12 @@ static inline float *new_room(size_t size, uint64_t seed) {
   return response;
 }
 
+// An A with a singer's vibrato and overtones, which is held for `length` seconds.
+static inline float held_note(double seconds, double length) {
+  double phase = 2 * M_PI * 220 * seconds + 0.7 * sin(2 * M_PI * 5.5 * seconds), sum = 0;
+  for (int overtone = 1; overtone <= 10; overtone++) sum += sin(overtone * phase) / overtone;
+  double loudness = fmax(0, fmin(1, fmin(seconds, length - seconds) / 0.08));
+  return (float)(0.5 * loudness * sum);
+}
+
 #endif

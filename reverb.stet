@@ -3,7 +3,7 @@
 // Before the show, load each room into a Setup. Then start a Reverb for each performer, and call
 // `process` for each block and `cue` for each change of room.
 
-import ./src/budget
+import ./src/budget { Show }
 import ./src/convolver { Convolver, Hop }
 import ./src/fader { Cue, Fader }
 import ./src/layout { Layout }
@@ -39,6 +39,11 @@ pub data Played {
 
 // The rooms of a show.
 pub type Setup { layout: Layout, budget: Int, responses: List<List<F32>> = [], longest: Size = 0 }
+  claim @responses.is_empty() or @show().most_work() <= @budget
+
+spec fn Setup.show(self) -> Show {
+  Show { layout: @layout, longest: @longest, rooms: @responses.size }
+}
 
 // `budget` is the most work that one performer's block may take. A unit of work is about one
 // complex multiply-add.
@@ -69,6 +74,8 @@ export fn Setup.peak_work(self) -> Int { budget.peak_work(@layout, @longest, @re
 // One performer's reverberation. It doesn't depend on the Setup that started it.
 pub type Reverb {
   layout: Layout,
+  budget: Int,
+  longest: Size,
   fader: Fader,
   head: Convolver,
   tail: Convolver,
@@ -76,6 +83,16 @@ pub type Reverb {
   gathered: List<F32>,
   // Which block of the period comes next.
   block_index: Size = 0,
+}
+  claim @head.hop == @layout.block and @tail.hop == @layout.period
+  claim @head.rooms() == @fader.rooms() and @tail.rooms() == @fader.rooms()
+  claim @gathered.size == @layout.period and @block_index < @layout.blocks_per_period
+  claim @head.partitions == @show().head_partitions()
+  claim @tail.partitions == @show().tail_partitions()
+  claim @show().most_work() <= @budget
+
+spec fn Reverb.show(self) -> Show {
+  Show { layout: @layout, longest: @longest, rooms: @fader.rooms() }
 }
 
 // Starts a reverb in the given room, in silence. This allocates all the memory that it will need.
@@ -85,6 +102,8 @@ export fn Setup.start(self, room: Int) -> Reverb fails Refusal {
   head_size = @layout.head_size(@longest)
   Reverb {
     layout: @layout,
+    budget: @budget,
+    longest: @longest,
     fader: Fader.new(@responses.size, room),
     head: Convolver.new(@layout.block, @responses, 0, head_size),
     tail: Convolver.new(@layout.period, @responses, head_size, @longest),
@@ -95,6 +114,11 @@ export fn Setup.start(self, room: Int) -> Reverb fails Refusal {
 // Changes to a room over `length` samples, starting from whatever can be heard, even in the middle
 // of another change. Returns how many more samples will be played before the change starts.
 export fn Reverb.cue(edit self, room: Int, length: Int) -> Int fails Refusal {
+  claim never panics
+  claim terminates
+  claim never allocates
+  claim never frees
+
   if not 0 <= room < @fader.rooms() { fail :unknown_room }
   if length < 0 { fail :negative_length }
 
@@ -104,6 +128,13 @@ export fn Reverb.cue(edit self, room: Int, length: Int) -> Int fails Refusal {
 
 // Replaces a block of audio with its reverberation, with no delay and none of the dry signal.
 export fn Reverb.process(edit self, edit block: [F32]) -> Played fails Refusal {
+  claim fails == (block.size != @layout.block)
+  claim if succeeds { result.work <= @budget }
+  claim never panics
+  claim terminates
+  claim never allocates
+  claim never frees
+
   if block.size != @layout.block { fail :bad_block_size }
 
   var done = if @block_index == 0 { @start_period() } else { 0 }
@@ -113,10 +144,7 @@ export fn Reverb.process(edit self, edit block: [F32]) -> Played fails Refusal {
   silenced = samples.clean(edit block)
   offset = @block_index * block.size
   @gathered[offset..offset + block.size].copy_from(block)
-  done += @head.hear(block)
-  done += @head.convolve(@fader.playing, 0, @head.partitions)
-  done += @head.finish(@fader.playing)
-
+  done += @convolve_head(block)
   done += @mix(edit block, offset)
   @block_index = (@block_index + 1) % @layout.blocks_per_period
   Played { work: done, silenced }
@@ -124,6 +152,8 @@ export fn Reverb.process(edit self, edit block: [F32]) -> Played fails Refusal {
 
 // This and the helpers below return the work that they did.
 fn Reverb.start_period(edit self) -> Int {
+  claim 0 <= result <= @show().start_work()
+
   @fader.start_period(@layout.period)
   var done = if @fader.upcoming.fold is none { 0 } else { @fader.rooms() * work.room_gain }
   done += @tail.finish(@fader.playing)
@@ -134,13 +164,29 @@ fn Reverb.start_period(edit self) -> Int {
 
 // Does this block's share of the tail that the next period will play.
 fn Reverb.prepare_tail(edit self) -> Int {
+  claim 0 <= result <= @show().tail_work()
+
   (first, end) = @layout.share(@tail.partitions, @block_index)
   folding = if @fader.upcoming.fold is some(fold) { @tail.fold(fold, first, end) } else { 0 }
   folding + @tail.convolve(@fader.upcoming, first, end)
 }
 
+fn Reverb.convolve_head(edit self, block: [F32]) -> Int {
+  require block.size == @layout.block
+
+  claim 0 <= result <= @show().head_work()
+
+  var done = @head.hear(block)
+  done += @head.convolve(@fader.playing, 0, @head.partitions)
+  done + @head.finish(@fader.playing)
+}
+
 // Writes the sound of the block that starts `offset` samples into the period.
 fn Reverb.mix(self, edit block: [F32], offset: Size) -> Int {
+  require block.size == @layout.block, offset + block.size <= @layout.period
+
+  claim 0 <= result <= @show().mix_work()
+
   (head, tail) = (@head.entering_sound(), @tail.entering_sound()[offset..])
   for at in 0..block.size { block[at] = head[at] + tail[at] }
 

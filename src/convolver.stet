@@ -17,7 +17,7 @@ pub fn bins_for(hop: Hop) -> Bins { 1 << max(1, (hop - 1).bit_width()) }
 type Voice { sum: List<F32>, output: List<F32> }
 
 pub type Convolver {
-  hop: Hop,
+  pub readonly hop: Hop,
   // How many partitions the longest room has.
   pub readonly partitions: Size,
   transform: Transform,
@@ -33,10 +33,30 @@ pub type Convolver {
   entering: Voice,
   leaving: Voice,
 }
+  claim @transform.bins == bins_for(@hop) and @hop <= @transform.bins
+  claim @history.size == @partitions * (2 * @transform.bins) and @blend.size == @history.size
+  claim @newest < max(@partitions, 1) and @previous_hop.size == @hop
+  claim @entering.sum.size == 2 * @transform.bins and @entering.output.size == @hop
+  claim @leaving.sum.size == 2 * @transform.bins and @leaving.output.size == @hop
+
+pub fn Convolver.rooms(self) -> Size { @filters.size }
+
+// The work of one pass over some partitions.
+pub spec fn pass_work(hop: Hop, partitions: Int) -> Int {
+  partitions * work.partition(bins_for(hop))
+}
+
+// The work of one transform, which a convolver with no partitions skips.
+pub spec fn transform_work(hop: Hop, partitions: Int) -> Int {
+  if partitions == 0 { 0 } else { work.transform(bins_for(hop)) }
+}
 
 // Covers the samples of each response from `start` up to `end`, as if they began at `start`.
 pub fn Convolver.new(hop: Hop, responses: [List<F32>], start: Size, end: Size) -> Convolver {
   require start <= end
+
+  claim result.hop == hop and result.rooms() == responses.size
+  claim result.partitions == (end - start).ceil_div(hop)
 
   var transform = Transform.new(bins_for(hop))
   var filters = List<List<F32>>()
@@ -79,6 +99,8 @@ fn filter_of(response: [F32], hop: Hop, edit transform: Transform) -> List<F32> 
 pub fn Convolver.hear(edit self, input: [F32]) -> Int {
   require input.size == @hop
 
+  claim result == transform_work(@hop, @partitions)
+
   if @partitions == 0 { return 0 }
   bins = @transform.bins
   @newest = (if @newest == 0 { @partitions } else { @newest }) - 1
@@ -96,7 +118,9 @@ pub fn Convolver.hear(edit self, input: [F32]) -> Int {
 
 // Folds a room into the blend's partitions from `first` up to `end`.
 pub fn Convolver.fold(edit self, fold: Fold, first: Size, end: Size) -> Int {
-  require fold.room < @filters.size, first <= end <= @partitions
+  require fold.room < @rooms(), first <= end <= @partitions
+
+  claim result == pass_work(@hop, end - first)
 
   width = 2 * @transform.bins
   filter = @filters[fold.room]
@@ -119,7 +143,9 @@ simd fn mix_into(edit blend: [F32], room: [F32], gains: Gains) {
 
 // Adds what the partitions from `first` up to `end` contribute to this hop.
 pub fn Convolver.convolve(edit self, scene: Scene, first: Size, end: Size) -> Int {
-  require scene.room < @filters.size, first <= end <= @partitions
+  require scene.room < @rooms(), first <= end <= @partitions
+
+  claim 0 <= result <= scene.voices() * pass_work(@hop, end - first)
 
   width = 2 * @transform.bins
   filter = @filters[scene.room]
@@ -144,6 +170,8 @@ pub fn Convolver.convolve(edit self, scene: Scene, first: Size, end: Size) -> In
 
 // Turns what has been added up for a scene into this hop's output.
 pub fn Convolver.finish(edit self, scene: Scene) -> Int {
+  claim result == scene.voices() * transform_work(@hop, @partitions)
+
   if @partitions == 0 { return 0 }
   var done = @entering.finish(edit @transform)
   if scene.change is not none { done += @leaving.finish(edit @transform) }
@@ -157,6 +185,8 @@ pub fn Convolver.entering_sound(self) -> [F32] { @entering.output }
 pub fn Convolver.leaving_sound(self) -> [F32] { @leaving.output }
 
 simd fn Voice.finish(edit self, edit transform: Transform) -> Int {
+  require @sum.size == 2 * transform.bins, @output.size <= transform.bins
+
   transform.inverse(edit @sum)
   scale = 1.0 / F32(transform.bins)
   sound = @sum[transform.bins..transform.bins + @output.size]

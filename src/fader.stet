@@ -35,12 +35,18 @@ pub data Scene { room: Size, change: Change? = none, fold: Fold? = none }
 // that add up, while the part that the blend has in common with the new room adds up in amplitude.
 // The gains keep the total power at 1.
 fn crossfade(progress: Fraction, likeness: Fraction) -> Gains {
-  // The curve starts and ends level, since a sharp corner in a gain can be heard as a soft tick.
-  entering = progress * progress * (3.0 - 2.0 * progress)
-  leaving = 1.0 - entering
-  level = (1.0 - 2.0 * leaving * entering * (1.0 - likeness)).sqrt()
+  claim 0.0 <= result.leaving <= 2.0 and 0.0 <= result.entering <= 2.0
+  claim (power(result.leaving, result.entering, likeness) - 1.0).abs() <= 1e-12
+
+  (leaving, entering) = (eased(1.0 - progress), eased(progress))
+  level = (leaving * leaving + entering * entering + 2.0 * leaving * entering * likeness).sqrt()
   Gains { leaving: leaving / level, entering: entering / level }
 }
+
+spec fn power(a: F64, b: F64, likeness: F64) -> F64 { a * a + b * b + 2.0 * a * b * likeness }
+
+// This curve starts and ends level, since a sharp corner in a gain can be heard as a soft tick.
+fn eased(progress: Fraction) -> F64 { progress * progress * (3.0 - 2.0 * progress) }
 
 // The gains `offset` samples into the period.
 pub fn Change.gains(self, offset: Size) -> Gains {
@@ -69,7 +75,21 @@ pub type Fader {
   pub readonly upcoming: Scene,
   waiting: Cue? = none,
   // Each room's gain in the upcoming scene's blend.
-  blend: List<F64>,
+  blend: List<Fraction>,
+}
+  claim @playing.is_among(@blend.size) and @upcoming.is_among(@blend.size)
+  claim if @waiting is some(cue) { cue.room < @blend.size }
+
+// How many convolutions the scene needs.
+pub spec fn Scene.voices(self) -> Int {
+  if @change is none { 1 } else { 2 }
+}
+
+// Whether the scene could come about with this many rooms. One room alone never changes.
+pub spec fn Scene.is_among(self, rooms: Int) -> Bool {
+  @room < rooms
+    and (if @fold is some(fold) { fold.room < rooms })
+    and (rooms > 1 or (@change is none and @fold is none))
 }
 
 pub fn Fader.new(rooms: Size, room: Size) -> Fader {
@@ -95,11 +115,13 @@ pub fn Fader.start_period(edit self, period: Hop) {
   if cue.room == @upcoming.room and @upcoming.change is none { return }
 
   fold = Fold { room: @upcoming.room, gains: @upcoming.gains(0) }
-  for edit gain in @blend { gain *= fold.gains.leaving }
-  @blend[fold.room] += fold.gains.entering
+  for room in 0..@blend.size {
+    added = if room == fold.room { fold.gains.entering } else { 0.0 }
 
-  // Rounding can take a gain just past 1.
-  likeness = min(@blend[cue.room], 1.0)
-  change = Change { length: cue.length, remaining: cue.length, likeness }
+    // Rounding can take a gain just past 1.
+    @blend[room] = min(@blend[room] * fold.gains.leaving + added, 1.0)
+  }
+
+  change = Change { length: cue.length, remaining: cue.length, likeness: @blend[cue.room] }
   @upcoming = Scene { room: cue.room, change, fold }
 }

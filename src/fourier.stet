@@ -22,7 +22,7 @@ pub type Transform {
   // Each pass has bins / 2 cosines here, and then as many sines.
   twiddles: List<F32>,
   scratch: List<F32>,
-}
+} where twiddles.size == passes * bins and scratch.size == 2 * bins
 
 pub fn Transform.new(bins: Bins) -> Transform {
   require bins.is_power_of_two()

@@ -39,6 +39,8 @@ pub data Played {
 
 // The rooms of a show.
 pub type Setup { layout: Layout, budget: Int, responses: List<List<F32>> = [], longest: Size = 0 }
+  claim every response in @responses { response.size <= @longest }
+  claim @longest == 0 or any response in @responses { response.size == @longest }
   claim @responses.is_empty() or @show().most_work() <= @budget
 
 spec fn Setup.show(self) -> Show {
@@ -48,6 +50,11 @@ spec fn Setup.show(self) -> Show {
 // `budget` is the most work that one performer's block may take. A unit of work is about one
 // complex multiply-add.
 export fn Setup.new(block_size: Int, budget: Int) -> Setup fails Refusal {
+  claim succeeds == (1 <= block_size <= max_block_size)
+  claim if succeeds {
+    result.layout.block == block_size and result.budget == budget
+  }
+
   block = Hop.of(block_size) else fail :bad_block_size
   Setup { layout: Layout.new(block), budget }
 }
@@ -55,6 +62,26 @@ export fn Setup.new(block_size: Int, budget: Int) -> Setup fails Refusal {
 // Copies in a room's impulse response, and returns the room's number. They count up from 0. The
 // room is turned down if some series of cues among it and the earlier rooms could break the budget.
 export fn Setup.load(edit self, response: [F32]) -> Int fails Refusal {
+  spec before = old self
+  spec with_it = Show {
+    ..before.show(),
+    longest: max(before.longest, response.size),
+    rooms: before.responses.size + 1,
+  }
+
+  claim succeeds
+    == (response.all(sample => sample.abs() <= 4_294_967_296.0) and with_it.most_work() <= @budget)
+  claim if fails { identical(self, before) }
+  claim @budget == before.budget and @layout == before.layout
+  claim if succeeds {
+    result == before.responses.size and @responses.size == result + 1
+  }
+
+  claim if succeeds {
+    identical(@responses[..result], before.responses[..])
+      and identical(@responses[result][..], response)
+  }
+
   if response.find_where(sample => not samples.is_playable(sample)) is some(at) {
     fail :bad_sample(at)
   }
@@ -90,6 +117,7 @@ pub type Reverb {
   claim @head.partitions == @show().head_partitions()
   claim @tail.partitions == @show().tail_partitions()
   claim @show().most_work() <= @budget
+  claim every method { @budget == old @budget and @layout == old @layout }
 
 spec fn Reverb.show(self) -> Show {
   Show { layout: @layout, longest: @longest, rooms: @fader.rooms() }
@@ -97,6 +125,10 @@ spec fn Reverb.show(self) -> Show {
 
 // Starts a reverb in the given room, in silence. This allocates all the memory that it will need.
 export fn Setup.start(self, room: Int) -> Reverb fails Refusal {
+  claim succeeds == (0 <= room < @responses.size)
+  claim if succeeds { result.budget == @budget and result.layout == @layout }
+  claim if succeeds { result.fader.rooms() == @responses.size }
+
   if not 0 <= room < @responses.size { fail :unknown_room }
 
   head_size = @layout.head_size(@longest)
@@ -114,6 +146,12 @@ export fn Setup.start(self, room: Int) -> Reverb fails Refusal {
 // Changes to a room over `length` samples, starting from whatever can be heard, even in the middle
 // of another change. Returns how many more samples will be played before the change starts.
 export fn Reverb.cue(edit self, room: Int, length: Int) -> Int fails Refusal {
+  claim succeeds == (0 <= room < @fader.rooms() and length >= 0)
+  claim if fails { identical(self, old self) }
+  claim if succeeds {
+    @fader.waiting is some(cue) and cue.room == room and cue.length == max(length, 512)
+  }
+
   claim never panics
   claim terminates
   claim never allocates

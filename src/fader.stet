@@ -37,6 +37,9 @@ pub data Scene { room: Size, change: Change? = none, fold: Fold? = none }
 fn crossfade(progress: Fraction, likeness: Fraction) -> Gains {
   claim 0.0 <= result.leaving <= 2.0 and 0.0 <= result.entering <= 2.0
   claim (power(result.leaving, result.entering, likeness) - 1.0).abs() <= 1e-12
+  claim if progress <= 1e-15 {
+    result.leaving.is_near(1.0, 1e-12) and result.entering <= 1e-12
+  }
 
   (leaving, entering) = (eased(1.0 - progress), eased(progress))
   level = (leaving * leaving + entering * entering + 2.0 * leaving * entering * likeness).sqrt()
@@ -50,6 +53,13 @@ fn eased(progress: Fraction) -> F64 { progress * progress * (3.0 - 2.0 * progres
 
 // The gains `offset` samples into the period.
 pub fn Change.gains(self, offset: Size) -> Gains {
+  claim (power(result.leaving, result.entering, @likeness) - 1.0).abs() <= 1e-12
+  claim if @remaining == @length and offset == 0 {
+    result.leaving.is_near(1.0, 1e-12) and result.entering.is_near(0.0, 1e-12)
+  }
+
+  claim if offset >= @remaining { result.leaving == 0.0 and result.entering == 1.0 }
+
   if offset >= @remaining { return Gains { leaving: 0.0, entering: 1.0 } }
   crossfade(F64(@length - @remaining + offset) / F64(@length), @likeness)
 }
@@ -73,7 +83,7 @@ pub type Fader {
   // The next period's scene is settled a period ahead, since its tail is worked out during this
   // one.
   pub readonly upcoming: Scene,
-  waiting: Cue? = none,
+  pub readonly waiting: Cue? = none,
   // Each room's gain in the upcoming scene's blend.
   blend: List<Fraction>,
 }
@@ -108,6 +118,30 @@ pub fn Fader.cue(edit self, cue: Cue) {
 }
 
 pub fn Fader.start_period(edit self, period: Hop) {
+  spec before = old @upcoming
+  spec left = if before.change is some(change) { change.remaining - period } else { 0 }
+  spec is_cued = old @waiting is some(cue) and (cue.room != before.room or left > 0)
+
+  claim identical(@playing, before) and @waiting is none
+
+  // A cue starts its change from the beginning, and folds in the gains that had been reached.
+  claim if is_cued and old @waiting is some(cue) {
+    @upcoming.room == cue.room
+      and @upcoming.change is some(change)
+      and change.length == cue.length
+      and change.remaining == cue.length
+      and @upcoming.fold is some(fold)
+      and fold.room == before.room
+      and identical(fold.gains, before.after(period).gains(0))
+  }
+
+  // Otherwise a change carries on until its time is up, and then its room is all that's left.
+  claim if not is_cued {
+    @upcoming.room == before.room
+      and @upcoming.fold is none
+      and if @upcoming.change is some(change) { change.remaining == left } else { left <= 0 }
+  }
+
   @playing = @upcoming
   @upcoming = @playing.after(period)
 

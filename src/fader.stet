@@ -142,6 +142,10 @@ pub fn Fader.start_period(edit self, period: Hop) {
       and if @upcoming.change is some(change) { change.remaining == left } else { left <= 0 }
   }
 
+  claim if not is_cued and @upcoming.change is some(change) and before.change is some(earlier) {
+    change.length == earlier.length and identical(change.likeness, earlier.likeness)
+  }
+
   @playing = @upcoming
   @upcoming = @playing.after(period)
 

@@ -1,3 +1,74 @@
 # reverb
 
-A convolution reverb for a live mixer written in C. It moves a performer from one room's sound to another's without a click.
+A convolution reverb for a live mixer written in C. It moves a performer from one room's sound to another's without a click, even when one cue interrupts another, and it turns down any room that could take a block over the mixer's budget.
+
+## Try it
+This builds the library and a small mixer. The mixer holds a note while it's moved from a bedroom toward a hall and then into a cathedral, and writes what you'd hear.
+
+    stet release reverb.stet --lib c -o dist/c
+    cc -O2 -iquote dist/c hosts/c/mixer.c dist/c/libreverb.a -pthread -lm -o dist/mixer
+    dist/mixer dist/song.wav
+
+## Call it
+dist/c/reverb.h describes each call. A result has a `kind`, and then either `ok` or the reason in `failed`. A call that's refused changes nothing.
+
+```c
+#include <stdio.h>
+#include "reverb.h"
+
+int main(void) {
+  static const float bedroom[] = {0.5f, 0.25f}, cathedral[48000] = {[2400] = 0.5f};
+
+  // Before the show, give the block size and the budget, load the rooms, and start in one of them.
+  reverb_SetupOrRefusal setup = reverb_Setup_new(64, 150000);
+  if (setup.kind != reverb_SetupOrRefusal_ok) return 1;
+  reverb_IntOrRefusal small = reverb_Setup_load(&setup.ok, (reverb_F32Slice){bedroom, 2});
+  reverb_IntOrRefusal large = reverb_Setup_load(&setup.ok, (reverb_F32Slice){cathedral, 48000});
+  if (small.kind != reverb_IntOrRefusal_ok || large.kind != reverb_IntOrRefusal_ok) return 1;
+  reverb_ReverbOrRefusal singer = reverb_Setup_start(&setup.ok, small.ok);
+  if (singer.kind != reverb_ReverbOrRefusal_ok) return 1;
+  reverb_drop_Setup(&setup.ok);
+
+  // On the audio thread, give any cue, and then turn each block into its reverberation.
+  if (reverb_Reverb_cue(&singer.ok, large.ok, 96000).kind != reverb_IntOrRefusal_ok) return 1;
+  float block[64] = {1};
+  reverb_PlayedOrRefusal played = reverb_Reverb_process(&singer.ok, (reverb_MutableF32Slice){block, 64});
+  if (played.kind != reverb_PlayedOrRefusal_ok) return 1;
+  printf("%.2f %.2f\n", block[0], block[1]);  // 0.50 0.25
+
+  reverb_drop_Reverb(&singer.ok);
+}
+```
+
+- **A Reverb is one channel,** with its own budget. Start one for each performer, or two for stereo. Its rooms are those that were loaded when it started. Use it from one thread at a time, so hand the operator's cues to the audio thread.
+- **A block** may have any size from 1 to 2^20 samples. It's replaced by its reverberation, with no delay. A NaN, an infinity or a sample beyond 2^32 is played as silence and counted in `silenced`, and a room that has one is refused.
+- **A cue** gives a room's number and the change's length in samples. Anything under 512 is stretched to 512, since it would click. The change starts after at most 2,048 samples, or one block if blocks are longer than 512, and `cue` returns exactly when. The new room comes in with its whole tail already ringing.
+- **The budget** is in units of about one complex multiply-add, at the prices in src/work.stet. Once there's a second room, a block has to have room for an interrupted change, which costs up to three times as much as the longest room alone. `reverb_Setup_peak_work` gives the budget that the loaded rooms need.
+
+hosts/c/bench.c, which is built like the mixer, shows what a unit costs on your machine. On a 2.7 GHz Xeon it's about 0.5 ns, and a ten-second room at 48 kHz takes:
+
+| Block | It lasts | Steady | Cued in every block | Budget needed |
+|-:|-:|-:|-:|-:|
+| 16 | 333 µs | 6 µs | 14 µs | 78,770 |
+| 64 | 1,333 µs | 19 µs | 44 µs | 145,154 |
+| 256 | 5,333 µs | 73 µs | 192 µs | 425,714 |
+
+Those are means. The hardest block takes about its budget's worth of time, and the system can add to that.
+
+## How it works
+A response's head is convolved in partitions of one block. Its tail is convolved in partitions of one *period*, which is about 1,024 samples, a share in each block (src/layout.stet). All the rooms share one history of the input. A change is an equal-power crossfade, and a cue that interrupts it folds what could be heard into one blended response, so there are never more than two convolutions (src/fader.stet).
+
+## What's proved
+- The work that's counted for a block is never over the budget, whatever the cues. The count is each step's price, as the code reports it.
+- A room is accepted exactly when its samples are playable and the limit worked out for a block, with that room, is within the budget. A room that's turned down changes nothing.
+- `process` and `cue` always return, and never panic, allocate or free. They refuse only a block of the wrong size, an unknown room or a negative length.
+- In the schedule of gains, a cue starts a change toward its room, unless that room is already steady. The change starts with all of the old sound and none of the new, is handed the gains that an interrupted change had reached, and ends when its length is up. Its two gains keep the power at 1, given how much of the new room the old sound already has. Tracking that amount, and applying the gains to the audio, are only tested.
+
+## What's only tested
+- The audio itself. A steady room is compared with plain convolution to the end of its tail, and changes with a plain crossfade of plain convolutions.
+- That gains move in small steps, so that a held note doesn't click, and that the level holds through changes.
+- That a change starts when `cue` said it would.
+- That some series of cues reaches a block's limit, so no room is turned down needlessly.
+- That bad samples do no harm, and that all the memory is paged in before the first block.
+
+How well the counted work follows real time is only measured. Running out of memory while loading or starting aborts the process, unless the call is made in `reverb_TRY`.

@@ -3,7 +3,7 @@
 set -eu
 
 stet build --lib c reverb.stet -o dist/c
-for program in test mixer bench; do
+for program in test mixer bench musical; do
   cc -O2 -Wall -Wextra -iquote dist/c hosts/c/$program.c dist/c/libreverb.a -pthread -lm -o dist/$program
 done
 

@@ -4,7 +4,7 @@
 // `process` for each block and `cue` for each change of room.
 
 import ./src/budget { Show }
-import ./src/convolver { Convolver, Hop }
+import ./src/convolver { Convolver, Filter, Hop }
 import ./src/fader { Cue, Fader }
 import ./src/layout { Layout }
 import ./src/samples
@@ -37,14 +37,17 @@ pub data Played {
   silenced: Size,
 }
 
+// A response of `size` samples, transformed once for all the performers.
+type LoadedRoom { size: Size, head: Filter, tail: Filter }
+
 // The rooms of a show.
-pub type Setup { layout: Layout, budget: Int, responses: List<List<F32>> = [], longest: Size = 0 }
-  claim every response in @responses { response.size <= @longest }
-  claim @longest == 0 or any response in @responses { response.size == @longest }
-  claim @responses.is_empty() or @show().most_work() <= @budget
+pub type Setup { layout: Layout, budget: Int, rooms: List<LoadedRoom> = [], longest: Size = 0 }
+  claim every room in @rooms { room.size <= @longest }
+  claim @longest == 0 or any room in @rooms { room.size == @longest }
+  claim @rooms.is_empty() or @show().most_work() <= @budget
 
 spec fn Setup.show(self) -> Show {
-  Show { layout: @layout, longest: @longest, rooms: @responses.size }
+  Show { layout: @layout, longest: @longest, rooms: @rooms.size }
 }
 
 // `budget` is the most work that one performer's block may take. A unit of work is about one
@@ -66,20 +69,17 @@ export fn Setup.load(edit self, response: [F32]) -> Int fails Refusal {
   spec with_it = Show {
     ..before.show(),
     longest: max(before.longest, response.size),
-    rooms: before.responses.size + 1,
+    rooms: before.rooms.size + 1,
   }
 
   claim succeeds
     == (response.all(sample => sample.abs() <= 4_294_967_296.0) and with_it.most_work() <= @budget)
   claim if fails { identical(self, before) }
   claim @budget == before.budget and @layout == before.layout
-  claim if succeeds {
-    result == before.responses.size and @responses.size == result + 1
-  }
+  claim if succeeds { result == before.rooms.size and @rooms.size == result + 1 }
 
   claim if succeeds {
-    identical(@responses[..result], before.responses[..])
-      and identical(@responses[result][..], response)
+    identical(@rooms[..result], before.rooms[..]) and @rooms[result].size == response.size
   }
 
   if response.find_where(sample => not samples.is_playable(sample)) is some(at) {
@@ -87,16 +87,22 @@ export fn Setup.load(edit self, response: [F32]) -> Int fails Refusal {
   }
 
   longest = max(@longest, response.size)
-  needed = budget.peak_work(@layout, longest, @responses.size + 1)
+  needed = budget.peak_work(@layout, longest, @rooms.size + 1)
   if needed > @budget { fail :over_budget(needed) }
 
-  @responses.push(response)
+  head_size = @layout.head_size(response.size)
+  @rooms.push(LoadedRoom {
+    size: response.size,
+    head: convolver.filter_of(response[..head_size], @layout.block),
+    tail: convolver.filter_of(response[head_size..], @layout.period),
+  })
+
   @longest = longest
-  @responses.size - 1
+  @rooms.size - 1
 }
 
 // The most work that a block can take with the rooms that are loaded, whatever the cues.
-export fn Setup.peak_work(self) -> Int { budget.peak_work(@layout, @longest, @responses.size) }
+export fn Setup.peak_work(self) -> Int { budget.peak_work(@layout, @longest, @rooms.size) }
 
 // One performer's reverberation. It doesn't depend on the Setup that started it.
 pub type Reverb {
@@ -125,20 +131,20 @@ spec fn Reverb.show(self) -> Show {
 
 // Starts a reverb in the given room, in silence. This allocates all the memory that it will need.
 export fn Setup.start(self, room: Int) -> Reverb fails Refusal {
-  claim succeeds == (0 <= room < @responses.size)
+  claim succeeds == (0 <= room < @rooms.size)
   claim if succeeds { result.budget == @budget and result.layout == @layout }
-  claim if succeeds { result.fader.rooms() == @responses.size }
+  claim if succeeds { result.fader.rooms() == @rooms.size }
 
-  if not 0 <= room < @responses.size { fail :unknown_room }
+  if not 0 <= room < @rooms.size { fail :unknown_room }
 
   head_size = @layout.head_size(@longest)
   Reverb {
     layout: @layout,
     budget: @budget,
     longest: @longest,
-    fader: Fader.new(@responses.size, room),
-    head: Convolver.new(@layout.block, @responses, 0, head_size),
-    tail: Convolver.new(@layout.period, @responses, head_size, @longest),
+    fader: Fader.new(@rooms.size, room),
+    head: Convolver.new(@layout.block, @rooms.map(each => each.head), head_size),
+    tail: Convolver.new(@layout.period, @rooms.map(each => each.tail), @longest - head_size),
     gathered: samples.silence(@layout.period),
   }
 }

@@ -242,7 +242,7 @@ test "no block breaks the budget, whichever rooms were let in" (
     }
   }
 
-  if setup.responses.is_empty() { return }
+  if setup.rooms.is_empty() { return }
   var reverb = setup.start(0)
   expect reverb.hardest_block(steps) <= limit
 }

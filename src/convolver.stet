@@ -13,6 +13,9 @@ pub type Hop = Int where 1 <= it <= 1 << 20
 // The smallest transform that fits two hops.
 pub fn bins_for(hop: Hop) -> Bins { 1 << max(1, (hop - 1).bit_width()) }
 
+// The spectra of a room's partitions, end to end. Every performer shares them.
+pub type Filter = Frozen<List<F32>>
+
 // A convolution under way.
 type Voice { sum: List<F32>, output: List<F32> }
 
@@ -21,8 +24,7 @@ pub type Convolver {
   // How many partitions the longest room has.
   pub readonly partitions: Size,
   transform: Transform,
-  // The spectra of each room's partitions, end to end.
-  filters: List<List<F32>>,
+  filters: List<Filter>,
   // A ring with a spectrum of the input for each partition. All the rooms share it, so any of them
   // can join in with its whole tail already ringing.
   history: List<F32>,
@@ -51,22 +53,14 @@ pub spec fn transform_work(hop: Hop, partitions: Int) -> Int {
   if partitions == 0 { 0 } else { work.transform(bins_for(hop)) }
 }
 
-// Covers the samples of each response from `start` up to `end`, as if they began at `start`.
-pub fn Convolver.new(hop: Hop, responses: [List<F32>], start: Size, end: Size) -> Convolver {
-  require start <= end
+// Takes a filter for each room. The longest was made from `longest` samples.
+pub fn Convolver.new(hop: Hop, take filters: List<Filter>, longest: Size) -> Convolver {
+  claim result.hop == hop and result.rooms() == filters.size
+  claim result.partitions == longest.ceil_div(hop)
 
-  claim result.hop == hop and result.rooms() == responses.size
-  claim result.partitions == (end - start).ceil_div(hop)
-
-  var transform = Transform.new(bins_for(hop))
-  var filters = List<List<F32>>()
-  for response in responses {
-    stretch = response[min(start, response.size)..min(end, response.size)]
-    filters.push(filter_of(stretch, hop, edit transform))
-  }
-
+  transform = Transform.new(bins_for(hop))
   width = 2 * transform.bins
-  partitions = (end - start).ceil_div(hop)
+  partitions = longest.ceil_div(hop)
   Convolver {
     hop,
     partitions,
@@ -80,7 +74,8 @@ pub fn Convolver.new(hop: Hop, responses: [List<F32>], start: Size, end: Size) -
   }
 }
 
-fn filter_of(response: [F32], hop: Hop, edit transform: Transform) -> List<F32> {
+pub fn filter_of(response: [F32], hop: Hop) -> Filter {
+  var transform = Transform.new(bins_for(hop))
   width = 2 * transform.bins
   partitions = response.size.ceil_div(hop)
   var filter = silence(partitions * width)
@@ -92,7 +87,7 @@ fn filter_of(response: [F32], hop: Hop, edit transform: Transform) -> List<F32> 
     flush(edit spectrum)
   }
 
-  filter
+  Frozen.of(filter)
 }
 
 // Takes the next hop of input.
@@ -123,7 +118,7 @@ pub fn Convolver.fold(edit self, fold: Fold, first: Size, end: Size) -> Int {
   claim result == pass_work(@hop, end - first)
 
   width = 2 * @transform.bins
-  filter = @filters[fold.room]
+  filter = @filters[fold.room].value
   spectra = filter[min(first * width, filter.size)..min(end * width, filter.size)]
   mix_into(edit @blend[first * width..end * width], spectra, fold.gains)
   (end - first) * work.partition(@transform.bins)
@@ -148,7 +143,7 @@ pub fn Convolver.convolve(edit self, scene: Scene, first: Size, end: Size) -> In
   claim 0 <= result <= scene.voices() * pass_work(@hop, end - first)
 
   width = 2 * @transform.bins
-  filter = @filters[scene.room]
+  filter = @filters[scene.room].value
   var products = 0
   for partition in first..end {
     slot = (@newest + partition) % @partitions

@@ -5,6 +5,7 @@
 
 import ./src/budget { Show }
 import ./src/convolver { Convolver, Filter, Hop }
+import ./src/crossfade
 import ./src/fader { Cue, Fader }
 import ./src/layout { Layout }
 import ./src/samples
@@ -114,12 +115,15 @@ pub type Reverb {
   tail: Convolver,
   // This period's input, which the tail hears when the next one starts.
   gathered: List<F32>,
+  // The sound that a change is leaving, for one block.
+  leaving: List<F32>,
   // Which block of the period comes next.
   block_index: Size = 0,
 }
   claim @head.hop == @layout.block and @tail.hop == @layout.period
   claim @head.rooms() == @fader.rooms() and @tail.rooms() == @fader.rooms()
   claim @gathered.size == @layout.period and @block_index < @layout.blocks_per_period
+  claim @leaving.size == @layout.block
   claim @head.partitions == @show().head_partitions()
   claim @tail.partitions == @show().tail_partitions()
   claim @show().most_work() <= @budget
@@ -146,6 +150,7 @@ export fn Setup.start(self, room: Int) -> Reverb fails Refusal {
     head: Convolver.new(@layout.block, @rooms.map(each => each.head), head_size),
     tail: Convolver.new(@layout.period, @rooms.map(each => each.tail), @longest - head_size),
     gathered: samples.silence(@layout.period),
+    leaving: samples.silence(@layout.block),
   }
 }
 
@@ -226,7 +231,7 @@ fn Reverb.convolve_head(edit self, block: [F32]) -> Int {
 }
 
 // Writes the sound of the block that starts `offset` samples into the period.
-fn Reverb.mix(self, edit block: [F32], offset: Size) -> Int {
+fn Reverb.mix(edit self, edit block: [F32], offset: Size) -> Int {
   require block.size == @layout.block, offset + block.size <= @layout.period
 
   claim 0 <= result <= @show().mix_work()
@@ -236,10 +241,7 @@ fn Reverb.mix(self, edit block: [F32], offset: Size) -> Int {
 
   change = @fader.playing.change else return block.size * work.sample
   (old_head, old_tail) = (@head.leaving_sound(), @tail.leaving_sound()[offset..])
-  for at in 0..block.size {
-    gains = change.gains(offset + at)
-    block[at] = F32(gains.entering) * block[at] + F32(gains.leaving) * (old_head[at] + old_tail[at])
-  }
-
+  for at in 0..block.size { @leaving[at] = old_head[at] + old_tail[at] }
+  crossfade.apply(change, offset, edit block, @leaving)
   block.size * (work.sample + work.crossfade)
 }

@@ -1,0 +1,24 @@
+import ./fader { Fraction, Length }
+
+fn expect_plain_gains(change: Change, offset: Size, size: Size) {
+  (ones, zeros) = (List.filled(size, F32(1)), List.filled(size, F32(0)))
+  var entering = copy ones, leaving = copy zeros
+  apply(change, offset, edit entering, zeros)
+  apply(change, offset, edit leaving, ones)
+  for at in 0..size {
+    plain = change.gains(offset + at)
+    tolerance = if offset + at < change.remaining { 5e-7 } else { 0.0 }
+    expect F64(entering[at]).is_near(plain.entering, tolerance)
+    expect F64(leaving[at]).is_near(plain.leaving, tolerance)
+  }
+}
+
+test "the gains are the plain ones" (length: Length, done: Size, likeness: Fraction, offset: u8) {
+  expect_plain_gains(Change { length, remaining: length - done % length, likeness }, offset, 70)
+}
+
+test "the gains are the plain ones to the end of a change, and exactly 1 and 0 after it" {
+  length = each(512, 1000, 144_000, Int.max_value())
+  change = Change { length, remaining: each(1, 100, 512), likeness: each(0.0, 0.3, 1.0) }
+  expect_plain_gains(change, each(0, 64, 600), 600)
+}

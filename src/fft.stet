@@ -1,0 +1,327 @@
+// Fourier transforms of real signals, arranged for convolution.
+//
+// A window of 2n samples is read as n complex numbers, with its first half as their real parts and
+// its second half as their imaginary parts. That is the window's polynomial modulo x^n - i, and its
+// spectrum is that polynomial's value at each of the n roots of x^n = i. Multiplying two spectra
+// bin by bin convolves their windows, except that what runs off the end comes back negated at the
+// start.
+//
+// Unlike the usual real transform, this needs no special bins for 0 Hz and the Nyquist frequency.
+// The bins are left in a scrambled order, since a convolution doesn't care.
+//
+// The transform goes down a tree of factors, splitting each x^m - c into x^(m/2) - sqrt(c) and
+// x^(m/2) + sqrt(c). The root is node 1, and node k's children are 2k and 2k + 1. It's done in
+// pieces, so that a caller can spread it over time, and use each leaf while it's in registers:
+// first `begin` for every column, and then `split_leaf` for every leaf in order. The inverse is
+// `join_leaf` for every leaf in order, and then `finish` for every column.
+
+import math { pi }
+import cpu/simd512
+import ./waves { Leaf, Row, Wave, leaf_bins, leaf_size }
+
+// The number of complex numbers in a spectrum.
+pub type Bins = Int where leaf_bins <= it <= 1 << 22
+
+// The twiddles for two depths of the tree: a node's own, and its first child's. The second child's
+// is always i times the first's.
+data Twiddles { own: Wave, child: Wave }
+
+// A complex number of length 1.
+data Turn { re: F32, im: F32 }
+
+// The twiddles of the nodes two and four depths below a leaf, which differ from lane to lane.
+data LeafTwiddles { upper: [[F32; 4]; 4], lower: Twiddles }
+
+pub type Transform {
+  pub readonly bins: Bins,
+  // How many parts the first pass splits the root into, which is 1, 2, 4 or 8.
+  radix: Size,
+  // How many leaves each of those parts has, which is a power of 8.
+  part_leaves: Size,
+  // Each node's twiddle, down to the leaves' children.
+  turns: List<Turn>,
+  leaf_twiddles: List<LeafTwiddles>,
+}
+
+pub fn Transform.new(bins: Bins) -> Transform {
+  require bins.is_power_of_two()
+
+  leaves = bins / leaf_bins
+  part_leaves = 1 << (max(leaves.trailing_zeros() - 1, 0) / 3 * 3)
+  Transform {
+    bins,
+    radix: leaves / part_leaves,
+    part_leaves,
+    turns: List.filled_by(4 * leaves, node => turn_of(max(node, 1))),
+    leaf_twiddles: List.filled_by(leaves, leaf => leaf_twiddles_of(leaves + leaf)),
+  }
+}
+
+// The square root of a node's c.
+fn turn_of(node: Size) -> Turn {
+  var angle = pi / 4.0
+  for depth in reverse 0..node.bit_width() - 1 {
+    angle = (angle + pi * F64((node >> depth) & 1)) / 2.0
+  }
+
+  Turn { re: F32(angle.cos()), im: F32(angle.sin()) }
+}
+
+fn leaf_twiddles_of(node: Size) -> LeafTwiddles {
+  var upper = [[F32(0); 4]; 4]
+  for lane in 0..4 {
+    (own, child) = (turn_of(4 * node + lane), turn_of(2 * (4 * node + lane)))
+    (upper[0][lane], upper[1][lane]) = (own.re, own.im)
+    (upper[2][lane], upper[3][lane]) = (child.re, child.im)
+  }
+
+  var lower = Twiddles { own: Wave.of(0.0, 0.0), child: Wave.of(0.0, 0.0) }
+  for lane in 0..16 {
+    (own, child) = (turn_of(16 * node + lane), turn_of(2 * (16 * node + lane)))
+    (lower.own.re[lane], lower.own.im[lane]) = (own.re, own.im)
+    (lower.child.re[lane], lower.child.im[lane]) = (child.re, child.im)
+  }
+
+  LeafTwiddles { upper, lower }
+}
+
+pub fn Transform.leaves(self) -> Size { @bins / leaf_bins }
+
+// How many pieces the first and last passes come in. Each is a wave from every part.
+pub fn Transform.columns(self) -> Size { 4 * @part_leaves }
+
+// Does some columns of the first pass, from a window into its spectrum.
+pub simd fn Transform.begin(self, window: [F32], edit spectrum: [F32], first: Size, end: Size) {
+  simd512.enable()
+  match @radix {
+    1 => @begin_parts<1>(window, edit spectrum, first, end)
+    2 => @begin_parts<2>(window, edit spectrum, first, end)
+    4 => @begin_parts<4>(window, edit spectrum, first, end)
+    else => @begin_parts<8>(window, edit spectrum, first, end)
+  }
+}
+
+inline fn Transform.begin_parts<n>(
+  self,
+  window: [F32],
+  edit spectrum: [F32],
+  first: Size,
+  end: Size,
+) {
+  stride = @part_leaves * leaf_bins
+  turns = @turns_below<n>(1)
+  for column in first..end {
+    var parts = [Wave.of(0.0, 0.0); n]
+    for part in 0..n {
+      at = 16 * column + part * stride
+      parts[part] = Wave { re: waves.load_row(window, at), im: waves.load_row(window, @bins + at) }
+    }
+
+    split(edit parts, turns)
+    for part in 0..n {
+      waves.store_wave(edit spectrum, 2 * (16 * column + part * stride), parts[part])
+    }
+  }
+}
+
+// Finishes the transform of one leaf, and returns it. Tiny numbers are flushed to zero.
+pub inline fn Transform.split_leaf(self, edit spectrum: [F32], leaf: Size) -> Leaf {
+  if @part_leaves > 1 and leaf % 8 == 0 { @split_above(edit spectrum, leaf) }
+
+  var bins = waves.load_leaf(spectrum, leaf * leaf_size)
+  split_twice(edit bins, @own_twiddles(leaf))
+  bins = waves.dealt(bins)
+  split_twice(edit bins, @leaf_twiddles[leaf].upper_twiddles())
+  bins = waves.dealt(bins)
+  split_twice(edit bins, @leaf_twiddles[leaf].lower)
+  for each in 0..4 { bins[each] = bins[each].flushed() }
+  bins
+}
+
+// Splits each node that starts with this leaf. Going depth first keeps them in the cache.
+simd fn Transform.split_above(self, edit spectrum: [F32], leaf: Size) {
+  simd512.enable()
+  for eights in reverse 1..@part_leaves.trailing_zeros() / 3 + 1 {
+    span = 1 << (3 * eights)
+    if leaf & (span - 1) != 0 { continue }
+
+    turns = @turns_below<8>((@leaves() + leaf) >> (3 * eights))
+    stride = span / 8 * leaf_size
+    for at in leaf * leaf_size..leaf * leaf_size + stride by 32 {
+      var parts = [Wave.of(0.0, 0.0); 8]
+      for part in 0..8 { parts[part] = waves.load_wave(spectrum, at + part * stride) }
+      split(edit parts, turns)
+      for part in 0..8 {
+        waves.store_wave(edit spectrum, at + part * stride, parts[part])
+      }
+    }
+  }
+}
+
+// Starts the inverse transform of one leaf, in the window that it will end in.
+pub inline fn Transform.join_leaf(self, edit window: [F32], leaf: Size, spectrum: Leaf) {
+  var bins = spectrum
+  join_twice(edit bins, @leaf_twiddles[leaf].lower)
+  bins = waves.collected(bins)
+  join_twice(edit bins, @leaf_twiddles[leaf].upper_twiddles())
+  bins = waves.collected(bins)
+  join_twice(edit bins, @own_twiddles(leaf))
+  for each in 0..4 {
+    @store(edit window, leaf * leaf_bins + 16 * each, bins[each])
+  }
+
+  if @part_leaves > 1 and leaf % 8 == 7 { @join_above(edit window, leaf + 1) }
+}
+
+// Joins each node whose last leaf is the one before `end`.
+simd fn Transform.join_above(self, edit window: [F32], end: Size) {
+  simd512.enable()
+  for eights in 1..@part_leaves.trailing_zeros() / 3 + 1 {
+    span = 1 << (3 * eights)
+    if end & (span - 1) != 0 { return }
+
+    turns = @turns_below<8>((@leaves() + end - span) >> (3 * eights))
+    (start, stride) = ((end - span) * leaf_bins, span / 8 * leaf_bins)
+    for at in start..start + stride by 16 {
+      var parts = [Wave.of(0.0, 0.0); 8]
+      for part in 0..8 { parts[part] = @load(window, at + part * stride) }
+      join(edit parts, turns)
+      for part in 0..8 { @store(edit window, at + part * stride, parts[part]) }
+    }
+  }
+}
+
+// Does some columns of the inverse's last pass. That only works out the window's second half, which
+// is all that a convolution keeps, and leaves it multiplied by the number of bins.
+pub simd fn Transform.finish(self, edit window: [F32], first: Size, end: Size) {
+  simd512.enable()
+  match @radix {
+    1 => {}
+    2 => @finish_parts<2>(edit window, first, end)
+    4 => @finish_parts<4>(edit window, first, end)
+    else => @finish_parts<8>(edit window, first, end)
+  }
+}
+
+inline fn Transform.finish_parts<n>(self, edit window: [F32], first: Size, end: Size) {
+  stride = @part_leaves * leaf_bins
+  turns = @turns_below<n>(1)
+  for column in first..end {
+    var parts = [Wave.of(0.0, 0.0); n]
+    for part in 0..n { parts[part] = @load(window, 16 * column + part * stride) }
+    join(edit parts, turns)
+    for part in 0..n {
+      waves.store_row(edit window, @bins + 16 * column + part * stride, parts[part].im)
+    }
+  }
+}
+
+inline fn Transform.load(self, window: [F32], at: Size) -> Wave {
+  Wave { re: waves.load_row(window, at), im: waves.load_row(window, @bins + at) }
+}
+
+inline fn Transform.store(self, edit window: [F32], at: Size, wave: Wave) {
+  waves.store_row(edit window, at, wave.re)
+  waves.store_row(edit window, @bins + at, wave.im)
+}
+
+// The twiddles that split a node into n parts: its own, its first child's, and the first child's of
+// each of its children.
+inline fn Transform.turns_below<n>(self, node: Size) -> [Wave; 4] {
+  var turns = [Wave.of(0.0, 0.0); 4]
+  if n >= 2 { turns[0] = @turn(node) }
+  if n >= 4 { turns[1] = @turn(2 * node) }
+  if n >= 8 {
+    (turns[2], turns[3]) = (@turn(4 * node), @turn(4 * node + 2))
+  }
+
+  turns
+}
+
+inline fn Transform.turn(self, node: Size) -> Wave { Wave.of(@turns[node].re, @turns[node].im) }
+
+inline fn Transform.own_twiddles(self, leaf: Size) -> Twiddles {
+  node = @leaves() + leaf
+  Twiddles { own: @turn(node), child: @turn(2 * node) }
+}
+
+inline fn LeafTwiddles.upper_twiddles(self) -> Twiddles {
+  Twiddles {
+    own: Wave { re: repeated(@upper[0]), im: repeated(@upper[1]) },
+    child: Wave { re: repeated(@upper[2]), im: repeated(@upper[3]) },
+  }
+}
+
+inline fn repeated(four: [F32; 4]) -> Row {
+  var row = [F32(0); 16]
+  for lane in 0..16 { row[lane] = four[lane % 4] }
+  row
+}
+
+inline fn split_twice(edit bins: Leaf, twiddles: Twiddles) {
+  split(edit bins, [twiddles.own, twiddles.child, twiddles.own, twiddles.own])
+}
+
+inline fn join_twice(edit bins: Leaf, twiddles: Twiddles) {
+  join(edit bins, [twiddles.own, twiddles.child, twiddles.own, twiddles.own])
+}
+
+// Goes down as many depths of the tree as it takes to make n parts.
+inline fn split<n>(edit parts: [Wave; n], turns: [Wave; 4]) {
+  for depth in 0..3 {
+    gap = n >> (depth + 1)
+    for low in 0..n {
+      if gap == 0 or low & gap != 0 { continue }
+      twiddle = twiddle_of(turns, (n + low) / (2 * gap))
+      (parts[low], parts[low + gap]) = waves.butterfly(parts[low], parts[low + gap], twiddle)
+    }
+  }
+}
+
+// Undoes `split`, apart from a factor of n.
+inline fn join<n>(edit parts: [Wave; n], turns: [Wave; 4]) {
+  for height in 0..3 {
+    gap = 1 << height
+    for low in 0..n {
+      if gap >= n or low & gap != 0 { continue }
+      twiddle = twiddle_of(turns, (n + low) / (2 * gap))
+      (parts[low], parts[low + gap]) =
+        waves.inverse_butterfly(parts[low], parts[low + gap], twiddle)
+    }
+  }
+}
+
+// The twiddle of a node from 1 to 7, counting from the one that `turns` were taken below.
+inline fn twiddle_of(turns: [Wave; 4], node: Size) -> Wave {
+  if node == 1 or node % 2 == 0 { turns[node / 2] } else { turns[node / 2].times_i() }
+}
+
+// The whole transform at once.
+pub simd fn Transform.forward(self, window: [F32], edit spectrum: [F32]) {
+  simd512.enable()
+  @begin(window, edit spectrum, 0, @columns())
+  for leaf in 0..@leaves() {
+    bins = @split_leaf(edit spectrum, leaf)
+    waves.store_leaf(edit spectrum, leaf * leaf_size, bins)
+  }
+}
+
+// The whole inverse at once.
+pub simd fn Transform.inverse(self, spectrum: [F32], edit window: [F32]) {
+  simd512.enable()
+  for leaf in 0..@leaves() {
+    @join_leaf(edit window, leaf, waves.load_leaf(spectrum, leaf * leaf_size))
+  }
+
+  @finish(edit window, 0, @columns())
+}
+
+// Adds the product of two spectra to `sum`, bin by bin.
+pub simd fn add_product(edit sum: [F32], a: [F32], b: [F32]) {
+  simd512.enable()
+  for at in 0..sum.size by leaf_size {
+    var bins = waves.load_leaf(sum, at)
+    waves.add_product(edit bins, waves.load_leaf(a, at), waves.load_leaf(b, at))
+    waves.store_leaf(edit sum, at, bins)
+  }
+}

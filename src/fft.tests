@@ -1,0 +1,36 @@
+import ./signals { convolved_at, noise }
+
+fn spectrum_of(window: [F32], transform: Transform) -> List<F32> {
+  var spectrum = List.filled(window.size, F32(0))
+  transform.forward(window, edit spectrum)
+  spectrum
+}
+
+fn second_half_of(spectrum: [F32], transform: Transform) -> List<F32> {
+  var window = List.filled(spectrum.size, F32(0))
+  transform.inverse(spectrum, edit window)
+  window[transform.bins..].map(sample => sample / F32(transform.bins))
+}
+
+test "the inverse undoes the transform" {
+  bins = 1 << each(6..=16)
+  (transform, window) = (Transform.new(bins), noise(2 * bins, 1))
+  for at, sample in second_half_of(spectrum_of(window, transform), transform) {
+    expect sample.is_near(window[bins + at], 1e-6)
+  }
+}
+
+test "multiplying spectra convolves their windows, and negates what wraps around" {
+  bins = 1 << each(6..=10)
+  transform = Transform.new(bins)
+  (a, b) = (noise(2 * bins, 1), noise(2 * bins, 2))
+  var product = List.filled(2 * bins, F32(0))
+  add_product(edit product, spectrum_of(a, transform), spectrum_of(b, transform))
+
+  // Rounding is relative to the sums, which grow with the square root of their length.
+  tolerance = 1e-5 * (F64(bins) / 256.0).sqrt()
+  for at, value in second_half_of(product, transform) {
+    expected = convolved_at(a, b, bins + at) - convolved_at(a, b, 3 * bins + at)
+    expect F64(value).is_near(expected, tolerance)
+  }
+}

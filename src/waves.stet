@@ -1,0 +1,168 @@
+// Complex numbers, sixteen at a time. It's all inline, so that they stay in vector registers.
+
+import ./samples
+
+pub type Row = [F32; 16]
+pub data Wave { re: Row, im: Row }
+
+// The most of a spectrum that's worked on in registers, which is 64 bins.
+pub type Leaf = [Wave; 4]
+
+pub const leaf_bins = 64
+
+// How many floats a leaf is stored in.
+pub const leaf_size = 128
+
+pub inline fn Wave.of(re: F32, im: F32) -> Wave { Wave { re: [re; 16], im: [im; 16] } }
+
+pub inline fn silent_leaf() -> Leaf { [Wave.of(0.0, 0.0); 4] }
+
+pub inline fn load_row(values: [F32], at: Size) -> Row {
+  require at + 16 <= values.size
+
+  var row = [F32(0); 16]
+  for lane in 0..16 { row[lane] = values[at + lane] }
+  row
+}
+
+pub inline fn store_row(edit values: [F32], at: Size, row: Row) {
+  require at + 16 <= values.size
+
+  for lane in 0..16 { values[at + lane] = row[lane] }
+}
+
+// A wave is stored as its real parts and then its imaginary parts.
+pub inline fn load_wave(values: [F32], at: Size) -> Wave {
+  require at + 32 <= values.size
+
+  Wave { re: load_row(values, at), im: load_row(values, at + 16) }
+}
+
+pub inline fn store_wave(edit values: [F32], at: Size, wave: Wave) {
+  require at + 32 <= values.size
+
+  store_row(edit values, at, wave.re)
+  store_row(edit values, at + 16, wave.im)
+}
+
+pub inline fn load_leaf(values: [F32], at: Size) -> Leaf {
+  require at + leaf_size <= values.size
+
+  var leaf = silent_leaf()
+  for each in 0..4 { leaf[each] = load_wave(values, at + 32 * each) }
+  leaf
+}
+
+pub inline fn store_leaf(edit values: [F32], at: Size, leaf: Leaf) {
+  require at + leaf_size <= values.size
+
+  for each in 0..4 { store_wave(edit values, at + 32 * each, leaf[each]) }
+}
+
+// Returns `self + a * b`.
+pub inline fn Wave.plus_product(self, a: Wave, b: Wave) -> Wave {
+  var re = [F32(0); 16], im = [F32(0); 16]
+  for lane in 0..16 {
+    re[lane] = a.re[lane].mul_add(b.re[lane], (-a.im[lane]).mul_add(b.im[lane], @re[lane]))
+    im[lane] = a.re[lane].mul_add(b.im[lane], a.im[lane].mul_add(b.re[lane], @im[lane]))
+  }
+
+  Wave { re, im }
+}
+
+// Adds the product of two leaves to `sum`, bin by bin.
+pub inline fn add_product(edit sum: Leaf, a: Leaf, b: Leaf) {
+  for each in 0..4 { sum[each] = sum[each].plus_product(a[each], b[each]) }
+}
+
+pub inline fn Wave.flushed(self) -> Wave {
+  var re = [F32(0); 16], im = [F32(0); 16]
+  for lane in 0..16 {
+    (re[lane], im[lane]) = (samples.flushed(@re[lane]), samples.flushed(@im[lane]))
+  }
+
+  Wave { re, im }
+}
+
+pub inline fn Wave.times_i(self) -> Wave {
+  var re = [F32(0); 16]
+  for lane in 0..16 { re[lane] = -@im[lane] }
+  Wave { re, im: @re }
+}
+
+// Returns `low + twiddle * high` and `low - twiddle * high`.
+pub inline fn butterfly(low: Wave, high: Wave, twiddle: Wave) -> (Wave, Wave) {
+  sum = low.plus_product(high, twiddle)
+  var re = [F32(0); 16], im = [F32(0); 16]
+  for lane in 0..16 {
+    re[lane] = low.re[lane].mul_add(2.0, -sum.re[lane])
+    im[lane] = low.im[lane].mul_add(2.0, -sum.im[lane])
+  }
+
+  (sum, Wave { re, im })
+}
+
+// Undoes `butterfly`, apart from a factor of 2.
+pub inline fn inverse_butterfly(sum: Wave, difference: Wave, twiddle: Wave) -> (Wave, Wave) {
+  var low = Wave.of(0.0, 0.0), high = Wave.of(0.0, 0.0)
+  for lane in 0..16 {
+    (re, im) = (sum.re[lane] - difference.re[lane], sum.im[lane] - difference.im[lane])
+    low.re[lane] = sum.re[lane] + difference.re[lane]
+    low.im[lane] = sum.im[lane] + difference.im[lane]
+    high.re[lane] = re.mul_add(twiddle.re[lane], im * twiddle.im[lane])
+    high.im[lane] = (-re).mul_add(twiddle.im[lane], im * twiddle.re[lane])
+  }
+
+  (low, high)
+}
+
+// Deals a leaf's bins out so that neighbors come from its four waves in turn. That brings bins that
+// were 4, 8 and 12 lanes apart into the same lane of different waves.
+pub inline fn dealt(leaf: Leaf) -> Leaf {
+  (a, c) = zip(leaf[0], leaf[2])
+  (b, d) = zip(leaf[1], leaf[3])
+  (first, second) = zip(a, b)
+  (third, fourth) = zip(c, d)
+  [first, second, third, fourth]
+}
+
+// Undoes `dealt`.
+pub inline fn collected(leaf: Leaf) -> Leaf {
+  (a, b) = unzip(leaf[0], leaf[1])
+  (c, d) = unzip(leaf[2], leaf[3])
+  (first, third) = unzip(a, c)
+  (second, fourth) = unzip(b, d)
+  [first, second, third, fourth]
+}
+
+inline fn zip(even: Wave, odd: Wave) -> (Wave, Wave) {
+  low = Wave { re: zip_row(even.re, odd.re, 0), im: zip_row(even.im, odd.im, 0) }
+  (low, Wave { re: zip_row(even.re, odd.re, 8), im: zip_row(even.im, odd.im, 8) })
+}
+
+inline fn zip_row(even: Row, odd: Row, first: Size) -> Row {
+  require first <= 8
+
+  var row = [F32(0); 16]
+  for lane in 0..16 {
+    row[lane] = if lane % 2 == 0 { even[first + lane / 2] } else { odd[first + lane / 2] }
+  }
+
+  row
+}
+
+inline fn unzip(low: Wave, high: Wave) -> (Wave, Wave) {
+  even = Wave { re: unzip_row(low.re, high.re, 0), im: unzip_row(low.im, high.im, 0) }
+  (even, Wave { re: unzip_row(low.re, high.re, 1), im: unzip_row(low.im, high.im, 1) })
+}
+
+inline fn unzip_row(low: Row, high: Row, first: Size) -> Row {
+  require first <= 1
+
+  var row = [F32(0); 16]
+  for lane in 0..16 {
+    row[lane] = if lane < 8 { low[2 * lane + first] } else { high[2 * lane - 16 + first] }
+  }
+
+  row
+}

@@ -3,11 +3,15 @@
 // Before the show, load each room into a Setup. Then start a Reverb for each performer, and call
 // `process` for each block and `cue` for each change of room.
 
-import ./src/budget { Show }
-import ./src/convolver { Convolver, Filter, Hop }
+import cpu/simd512
+import ./src/budget { Show, Task }
+import ./src/convolver { Convolver }
 import ./src/crossfade
 import ./src/fader { Cue, Fader }
-import ./src/layout { Layout }
+import ./src/fft { Transform }
+import ./src/layout { Layout, Span }
+import ./src/ring { Ring }
+import ./src/room { Room }
 import ./src/samples
 import ./src/work
 
@@ -38,18 +42,20 @@ pub data Played {
   silenced: Size,
 }
 
-// A response of `size` samples, transformed once for all the performers.
-type LoadedRoom { size: Size, head: Filter, tail: Filter }
-
 // The rooms of a show.
-pub type Setup { layout: Layout, budget: Int, rooms: List<LoadedRoom> = [], longest: Size = 0 }
+pub type Setup {
+  layout: Layout,
+  budget: Int,
+  rooms: List<Frozen<Room>> = [],
+  longest: Size = 0,
+  // One for each level that the longest room reaches.
+  transforms: List<Frozen<Transform>> = [],
+}
   claim every room in @rooms { room.size <= @longest }
   claim @longest == 0 or any room in @rooms { room.size == @longest }
-  claim @rooms.is_empty() or @show().most_work() <= @budget
+  claim @rooms.is_empty() or @show().peak_work() <= @budget
 
-spec fn Setup.show(self) -> Show {
-  Show { layout: @layout, longest: @longest, rooms: @rooms.size }
-}
+fn Setup.show(self) -> Show { Show.new(@layout, @longest, @rooms.size) }
 
 // `budget` is the most work that one performer's block may take. A unit of work is about one
 // complex multiply-add.
@@ -59,7 +65,7 @@ export fn Setup.new(block_size: Int, budget: Int) -> Setup fails Refusal {
     result.layout.block == block_size and result.budget == budget
   }
 
-  block = Hop.of(block_size) else fail :bad_block_size
+  block = Span.of(block_size) else fail :bad_block_size
   Setup { layout: Layout.new(block), budget }
 }
 
@@ -67,14 +73,10 @@ export fn Setup.new(block_size: Int, budget: Int) -> Setup fails Refusal {
 // room is turned down if some series of cues among it and the earlier rooms could break the budget.
 export fn Setup.load(edit self, response: [F32]) -> Int fails Refusal {
   spec before = old self
-  spec with_it = Show {
-    ..before.show(),
-    longest: max(before.longest, response.size),
-    rooms: before.rooms.size + 1,
-  }
+  spec with_it = Show.new(before.layout, max(before.longest, response.size), before.rooms.size + 1)
 
   claim succeeds
-    == (response.all(sample => sample.abs() <= 4_294_967_296.0) and with_it.most_work() <= @budget)
+    == (response.all(sample => sample.abs() <= 4_294_967_296.0) and with_it.peak_work() <= @budget)
   claim if fails { identical(self, before) }
   claim @budget == before.budget and @layout == before.layout
   claim if succeeds { result == before.rooms.size and @rooms.size == result + 1 }
@@ -88,50 +90,41 @@ export fn Setup.load(edit self, response: [F32]) -> Int fails Refusal {
   }
 
   longest = max(@longest, response.size)
-  needed = budget.peak_work(@layout, longest, @rooms.size + 1)
+  needed = Show.new(@layout, longest, @rooms.size + 1).peak_work()
   if needed > @budget { fail :over_budget(needed) }
 
-  head_size = @layout.head_size(response.size)
-  @rooms.push(LoadedRoom {
-    size: response.size,
-    head: convolver.filter_of(response[..head_size], @layout.block),
-    tail: convolver.filter_of(response[head_size..], @layout.period),
-  })
+  levels = @layout.levels(response.size)
+  for level in levels[min(@transforms.size, levels.size)..] {
+    @transforms.push(Frozen.of(Transform.new(level.bins)))
+  }
 
+  @rooms.push(Frozen.of(Room.new(response, levels, @transforms)))
   @longest = longest
   @rooms.size - 1
 }
 
 // The most work that a block can take with the rooms that are loaded, whatever the cues.
-export fn Setup.peak_work(self) -> Int { budget.peak_work(@layout, @longest, @rooms.size) }
+export fn Setup.peak_work(self) -> Int { @show().peak_work() }
 
 // One performer's reverberation. It doesn't depend on the Setup that started it.
 pub type Reverb {
   layout: Layout,
   budget: Int,
-  longest: Size,
+  rooms: List<Frozen<Room>>,
   fader: Fader,
-  head: Convolver,
-  tail: Convolver,
-  // This period's input, which the tail hears when the next one starts.
-  gathered: List<F32>,
-  // The sound that a change is leaving, for one block.
+  input: Ring,
+  // One for each level.
+  convolvers: List<Convolver>,
+  // The far levels' tasks for each block of a period.
+  schedule: List<List<Task>>,
+  // Each level adds its part of this period's sound to these.
+  entering: List<F32>,
   leaving: List<F32>,
   // Which block of the period comes next.
   block_index: Size = 0,
 }
-  claim @head.hop == @layout.block and @tail.hop == @layout.period
-  claim @head.rooms() == @fader.rooms() and @tail.rooms() == @fader.rooms()
-  claim @gathered.size == @layout.period and @block_index < @layout.blocks_per_period
-  claim @leaving.size == @layout.block
-  claim @head.partitions == @show().head_partitions()
-  claim @tail.partitions == @show().tail_partitions()
-  claim @show().most_work() <= @budget
+  claim @rooms.size == @fader.rooms() and @block_index < @layout.blocks_per_period
   claim every method { @budget == old @budget and @layout == old @layout }
-
-spec fn Reverb.show(self) -> Show {
-  Show { layout: @layout, longest: @longest, rooms: @fader.rooms() }
-}
 
 // Starts a reverb in the given room, in silence. This allocates all the memory that it will need.
 export fn Setup.start(self, room: Int) -> Reverb fails Refusal {
@@ -141,16 +134,22 @@ export fn Setup.start(self, room: Int) -> Reverb fails Refusal {
 
   if not 0 <= room < @rooms.size { fail :unknown_room }
 
-  head_size = @layout.head_size(@longest)
+  show = @show()
+  widest = show.levels.map(level => 2 * level.bins).max() else 0
   Reverb {
     layout: @layout,
     budget: @budget,
-    longest: @longest,
+    rooms: @rooms,
     fader: Fader.new(@rooms.size, room),
-    head: Convolver.new(@layout.block, @rooms.map(each => each.head), head_size),
-    tail: Convolver.new(@layout.period, @rooms.map(each => each.tail), @longest - head_size),
-    gathered: samples.silence(@layout.period),
-    leaving: samples.silence(@layout.block),
+    input: Ring.new(widest + @layout.period, @layout.block),
+    convolvers: List.filled_by(show.levels.size, index => {
+      level = show.levels[index]
+      stretch = if level.is_far { @layout.period } else { @layout.block }
+      Convolver.new(level, index, @transforms[index], @rooms.size, stretch)
+    }),
+    schedule: show.schedule(),
+    entering: samples.silence(@layout.period),
+    leaving: samples.silence(@layout.period),
   }
 }
 
@@ -186,62 +185,82 @@ export fn Reverb.process(edit self, edit block: [F32]) -> Played fails Refusal {
 
   if block.size != @layout.block { fail :bad_block_size }
 
+  @play_block(edit block)
+}
+
+simd fn Reverb.play_block(edit self, edit block: [F32]) -> Played {
+  simd512.enable()
   var done = if @block_index == 0 { @start_period() } else { 0 }
-  done += @prepare_tail()
 
   // Refusing the block would make one bad sample into a dropout.
   silenced = samples.clean(edit block)
+  @input.push(block)
+
   offset = @block_index * block.size
-  @gathered[offset..offset + block.size].copy_from(block)
-  done += @convolve_head(block)
+  done += @convolve_near(offset)
   done += @mix(edit block, offset)
-  @block_index = (@block_index + 1) % @layout.blocks_per_period
+  for task in @schedule[@block_index] {
+    done += @convolvers[task.level].run(task.stage, task.first, task.end, @input, @rooms)
+  }
+
+  @block_index = if offset + block.size == @layout.period { 0 } else { @block_index + 1 }
   Played { work: done, silenced }
 }
 
-// This and the helpers below return the work that they did.
-fn Reverb.start_period(edit self) -> Int {
-  claim 0 <= result <= @show().start_work()
+// Takes this period's sound from the far levels, and plans the next one's. This and the helpers
+// below return the work that they did.
+simd fn Reverb.start_period(edit self) -> Int {
+  simd512.enable()
+  period = @layout.period
+  @fader.start_period(period)
+  @entering.fill(0.0)
+  if @fader.playing.change is not none { @leaving.fill(0.0) }
 
-  @fader.start_period(@layout.period)
-  var done = if @fader.upcoming.fold is none { 0 } else { @fader.rooms() * work.room_gain }
-  done += @tail.finish(@fader.playing)
-  done += @tail.hear(@gathered)
-  if @fader.playing.fold is some(fold) { done += @head.fold(fold, 0, @head.partitions) }
+  upcoming = @fader.upcoming
+  var done = if upcoming.fold is none { 0 } else { @fader.rooms() * work.room_gain }
+  for edit convolver in @convolvers {
+    if not convolver.level.is_far { continue }
+    done += convolver.deliver(edit @entering, edit @leaving)
+    input_at: Size? = if convolver.advance(period) {
+      @input.back(2 * convolver.level.bins)
+    } else {
+      none
+    }
+
+    convolver.plan(upcoming, upcoming.fold, input_at, @rooms)
+  }
+
   done
 }
 
-// Does this block's share of the tail that the next period will play.
-fn Reverb.prepare_tail(edit self) -> Int {
-  claim 0 <= result <= @show().tail_work()
+// Convolves each near level whose hop starts with this block, which is `offset` samples into the
+// period.
+inline fn Reverb.convolve_near(edit self, offset: Size) -> Int {
+  var done = 0
+  for edit convolver in @convolvers {
+    if convolver.level.is_far { break }
+    if not convolver.advance(@layout.block) { continue }
 
-  (first, end) = @layout.share(@tail.partitions, @block_index)
-  folding = if @fader.upcoming.fold is some(fold) { @tail.fold(fold, first, end) } else { 0 }
-  folding + @tail.convolve(@fader.upcoming, first, end)
-}
+    // Only the first level hears the block that's being played.
+    (hop, lag) = (convolver.level.hop, if convolver.level.start == 0 { 0 } else { @layout.block })
+    fold = if offset == 0 { @fader.playing.fold } else { none }
+    convolver.plan(@fader.playing, fold, @input.back(2 * convolver.level.bins + lag), @rooms)
+    done += convolver.run_all(@input, @rooms)
+    done += convolver.deliver(
+      edit @entering[offset..offset + hop],
+      edit @leaving[offset..offset + hop],
+    )
+  }
 
-fn Reverb.convolve_head(edit self, block: [F32]) -> Int {
-  require block.size == @layout.block
-
-  claim 0 <= result <= @show().head_work()
-
-  var done = @head.hear(block)
-  done += @head.convolve(@fader.playing, 0, @head.partitions)
-  done + @head.finish(@fader.playing)
+  done
 }
 
 // Writes the sound of the block that starts `offset` samples into the period.
-fn Reverb.mix(edit self, edit block: [F32], offset: Size) -> Int {
-  require block.size == @layout.block, offset + block.size <= @layout.period
-
-  claim 0 <= result <= @show().mix_work()
-
-  (head, tail) = (@head.entering_sound(), @tail.entering_sound()[offset..])
-  for at in 0..block.size { block[at] = head[at] + tail[at] }
+inline fn Reverb.mix(self, edit block: [F32], offset: Size) -> Int {
+  sound = @entering[offset..offset + block.size]
+  for at in 0..block.size { block[at] = sound[at] }
 
   change = @fader.playing.change else return block.size * work.sample
-  (old_head, old_tail) = (@head.leaving_sound(), @tail.leaving_sound()[offset..])
-  for at in 0..block.size { @leaving[at] = old_head[at] + old_tail[at] }
-  crossfade.apply(change, offset, edit block, @leaving)
+  crossfade.apply(change, offset, edit block, @leaving[offset..offset + block.size])
   block.size * (work.sample + work.crossfade)
 }

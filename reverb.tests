@@ -4,7 +4,7 @@ import ./src/signals { convolved_at, noise, norm, room_response }
 const no_limit = Int.max_value()
 
 // A short period brings the head, the tail and many periods within reach of a short test.
-fn small_setup(block: Hop, period: Hop, responses: [List<F32>]) -> Setup {
+fn small_setup(block: Span, period: Span, responses: [List<F32>]) -> Setup {
   var setup = Setup { layout: Layout.new(block, period), budget: no_limit }
   for response in responses { _ = setup.load(response) }
   setup
@@ -52,13 +52,15 @@ test "a response may end on either side of where the tail starts" {
 test "the far end of a tail is as exact as its start, though it's 140 dB quieter" {
   response = room_response(4000, 140.0, 1)
   var reverb = small_setup(8, 32, [response]).start(0)
-  output = reverb.play([F32(1)] + List.filled(4199, F32(0)))
+  output = reverb.play([F32(1)] + List.filled(4799, F32(0)))
   for time, sample in response {
     nearby = norm(response[max(0, time - 64)..min(time + 64, response.size)])
     expect F64(output[time]).is_near(F64(sample), 1e-6 * nearby)
   }
 
-  expect output[4100..].all(sample => sample == 0.0)
+  // Rounding lasts until the last partition, which has 256 samples, has left its window.
+  expect output[4000..].all(sample => F64(sample).abs() <= 1e-6 * norm(response[3936..]))
+  expect output[4400..].all(sample => sample == 0.0)
 }
 
 test "a bad block size or room is refused" {
@@ -81,13 +83,13 @@ test "a bad cue is refused, and leaves the cue before it in place" {
 }
 
 // A cue, and how many blocks are played after it.
-type Room = Int where 0 <= it < 4
+type RoomNumber = Int where 0 <= it < 4
 type ShortLength = Int where 0 <= it <= 900
 type Pause = Int where 0 <= it <= 25
-data Step { room: Room, length: ShortLength, blocks: Pause }
+data Step { room: RoomNumber, length: ShortLength, blocks: Pause }
 
 // A cue as the mixer knows it, with the sample at which it was told that the change would start.
-data Planned { room: Room, start: Int, length: Int }
+data Planned { room: RoomNumber, start: Int, length: Int }
 
 // One is all head, one is silent, and two have tails of different lengths.
 fn four_rooms() -> List<List<F32>> { [noise(90, 1), noise(11, 2), noise(150, 3), []] }
@@ -135,11 +137,11 @@ fn plain_output(input: [F32], rooms: [List<F32>], plan: [Planned]) -> List<F64> 
   output
 }
 
-fn expect_plain_changes(block: SmallBlock, steps: [Step]) {
-  var reverb = small_setup(block, 16, four_rooms()).start(0)
+fn expect_plain_changes(block: SmallBlock, steps: [Step], rooms: [List<F32>]) {
+  var reverb = small_setup(block, 16, rooms).start(0)
   input = noise((steps.sum(step => step.blocks) * block + 1000).round_up(block), 9)
   (output, plan) = reverb.perform(input, steps)
-  for time, expected in plain_output(input, four_rooms(), plan) {
+  for time, expected in plain_output(input, rooms, plan) {
     expect F64(output[time]).is_near(expected, 2e-5)
   }
 }
@@ -147,13 +149,22 @@ fn expect_plain_changes(block: SmallBlock, steps: [Step]) {
 type FewSteps = List<Step> where it.size <= 8
 
 test "changes are a crossfade of plain convolutions" (block: SmallBlock, steps: FewSteps) {
-  expect_plain_changes(block, steps)
+  expect_plain_changes(block, steps, four_rooms())
 }
 
 test "a change can be interrupted at any block, for any room" {
   first = Step { room: 2, length: 0, blocks: each(0, 1, 2, 3, 23, 24, 25) }
   second = Step { room: each(0..4), length: 600, blocks: 25 }
-  expect_plain_changes(each(5, 20), [first, Step { ..first, room: 1, blocks: 17 }, second])
+  steps = [first, Step { ..first, room: 1, blocks: 17 }, second]
+  expect_plain_changes(each(5, 20), steps, four_rooms())
+}
+
+type ManySteps = List<Step> where it.size <= 40
+
+// Blocks of 2 have far levels of 64 and 256 samples, so cues land all over their hops.
+test "changes are a crossfade of plain convolutions in the far levels too" (steps: ManySteps) {
+  rooms = [600, 100, 1100, 300].map(size => room_response(size, 30.0, size))
+  expect_plain_changes(2, [Step { room: 0, length: 0, blocks: 25 }].repeat(8) + steps, rooms)
 }
 
 // Plays a held note, and cues a random room every few blocks.
@@ -250,12 +261,19 @@ test "no block breaks the budget, whichever rooms were let in" (
 test "the peak is reached, so no room is turned down needlessly" (
   block: SmallBlock,
   sizes: [u8; 4],
-  last: Room,
+  last: RoomNumber,
 ) {
   setup = small_setup(block, 16, sizes[..last + 1].sorted().map(size => noise(size, 1)))
   var reverb = setup.start(0)
   to_longest = Step { room: last, length: 900, blocks: setup.layout.blocks_per_period }
-  expect reverb.hardest_block([to_longest, to_longest]) == setup.peak_work()
+  expect reverb.hardest_block(List.filled(34, to_longest)) == setup.peak_work()
+}
+
+test "the peak is reached with every level in use" {
+  setup = small_setup(each(4, 64), 64, [noise(9, 1), noise(5000, 2)])
+  var reverb = setup.start(0)
+  to_longest = Step { room: 1, length: 900, blocks: setup.layout.blocks_per_period }
+  expect reverb.hardest_block(List.filled(34, to_longest)) == setup.peak_work()
 }
 
 test "a room that fits by itself is turned down if its overlap with another wouldn't" {

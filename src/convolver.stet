@@ -1,131 +1,234 @@
-// Convolves a stream with one stretch of each room's response, in partitions of equal size, by
-// overlap-save. The work for one hop is `hear`, then `convolve` for every partition, then `finish`,
-// and a caller may spread those calls over several blocks. Each returns the work that it did.
+// Convolves a stream with one level of each room's response, by overlap-save. The work for one hop
+// is `plan`, then every step of each stage in order, and then `deliver`. A caller may spread those
+// calls over several blocks. Each returns the work that it did.
+//
+// A hop that's partly played can be planned again without new input, which is how a room joins in
+// without waiting for the next one.
 
+import cpu/simd512
 import ./fader { Fold, Gains, Scene }
-import ./fourier { Bins, Transform }
-import ./samples { flush, flushed, silence }
+import ./fft { Transform }
+import ./layout { Level }
+import ./ring { Ring }
+import ./room { Room }
+import ./samples { flushed, silence }
+import ./waves { Leaf, leaf_size }
 import ./work
 
-// The size of a partition, which is also how many samples go in and come out at a time.
-pub type Hop = Int where 1 <= it <= 1 << 20
+// The first and last go through the transform's columns, and the middle one through its leaves.
+pub type Stage = begin | convolve | finish
 
-// The smallest transform that fits two hops.
-pub fn bins_for(hop: Hop) -> Bins { 1 << max(1, (hop - 1).bit_width()) }
+pub fn Stage.steps(self, level: Level) -> Size {
+  if self is :convolve { level.leaves() } else { fft.columns_for(level.bins) }
+}
 
-// The spectra of a room's partitions, end to end. Every performer shares them.
-pub type Filter = Frozen<List<F32>>
+// What a voice is convolved with. The blend is what's left behind by an interrupted change.
+type Source = room(Size) | blend
 
-// A convolution under way.
-type Voice { sum: List<F32>, output: List<F32> }
+// One of the two convolutions.
+type Voice {
+  source: Source = :blend,
+  // How many partitions the source has here. With none, the window isn't used.
+  partitions: Size = 0,
+  // Whether it's being worked out now.
+  is_due: Bool = false,
+  // The hop's sound ends up at the end of this.
+  window: List<F32>,
+}
+
+// Says to make the blend from a source and a room.
+data Refold { source: Source, fold: Fold }
 
 pub type Convolver {
-  pub readonly hop: Hop,
-  // How many partitions the longest room has.
-  pub readonly partitions: Size,
-  transform: Transform,
-  filters: List<Filter>,
+  pub readonly level: Level,
+  index: Size,
+  transform: Frozen<Transform>,
   // A ring with a spectrum of the input for each partition. All the rooms share it, so any of them
   // can join in with its whole tail already ringing.
   history: List<F32>,
   newest: Size = 0,
-  previous_hop: List<F32>,
-  // The spectra of the response that a change leaves behind. It's as long as the longest room's.
+  // How far into its hop the latest stretch of sound starts.
+  offset: Size,
+  // Where the window of new input starts, if the hop has one to transform.
+  input_at: Size? = none,
+  // The blend's spectra, in the order of a room's.
   blend: List<F32>,
+  refold: Refold? = none,
   entering: Voice,
   leaving: Voice,
 }
-  claim @transform.bins == bins_for(@hop) and @hop <= @transform.bins
-  claim @history.size == @partitions * (2 * @transform.bins) and @blend.size == @history.size
-  claim @newest < max(@partitions, 1) and @previous_hop.size == @hop
-  claim @entering.sum.size == 2 * @transform.bins and @entering.output.size == @hop
-  claim @leaving.sum.size == 2 * @transform.bins and @leaving.output.size == @hop
 
-pub fn Convolver.rooms(self) -> Size { @filters.size }
-
-// The work of one pass over some partitions.
-pub spec fn pass_work(hop: Hop, partitions: Int) -> Int {
-  partitions * work.partition(bins_for(hop))
-}
-
-// The work of one transform, which a convolver with no partitions skips.
-pub spec fn transform_work(hop: Hop, partitions: Int) -> Int {
-  if partitions == 0 { 0 } else { work.transform(bins_for(hop)) }
-}
-
-// Takes a filter for each room. The longest was made from `longest` samples.
-pub fn Convolver.new(hop: Hop, take filters: List<Filter>, longest: Size) -> Convolver {
-  claim result.hop == hop and result.rooms() == filters.size
-  claim result.partitions == longest.ceil_div(hop)
-
-  transform = Transform.new(bins_for(hop))
-  width = 2 * transform.bins
-  partitions = longest.ceil_div(hop)
+// `index` is the level's place among the levels, and `stretch` is how far it will advance at a
+// time.
+pub fn Convolver.new(
+  level: Level,
+  index: Size,
+  take transform: Frozen<Transform>,
+  rooms: Size,
+  stretch: Size,
+) -> Convolver {
   Convolver {
-    hop,
-    partitions,
+    level,
+    index,
     transform,
-    filters,
-    history: silence(partitions * width),
-    previous_hop: silence(hop),
-    blend: silence(partitions * width),
-    entering: Voice { sum: silence(width), output: silence(hop) },
-    leaving: Voice { sum: silence(width), output: silence(hop) },
+    offset: level.hop - stretch,
+    history: silence(level.spectra_size()),
+    blend: silence(if rooms > 1 { level.spectra_size() } else { 0 }),
+    entering: Voice { window: silence(2 * level.bins) },
+    leaving: Voice { window: silence(if rooms > 1 { 2 * level.bins } else { 0 }) },
   }
 }
 
-pub fn filter_of(response: [F32], hop: Hop) -> Filter {
-  var transform = Transform.new(bins_for(hop))
-  width = 2 * transform.bins
-  partitions = response.size.ceil_div(hop)
-  var filter = silence(partitions * width)
-  for partition in 0..partitions {
-    part = response[partition * hop..min((partition + 1) * hop, response.size)]
-    edit spectrum = filter[partition * width..(partition + 1) * width]
-    spectrum[..part.size].copy_from(part)
-    transform.forward(edit spectrum)
-    flush(edit spectrum)
+// Moves on to the next stretch of sound, and returns whether that starts a new hop.
+pub inline fn Convolver.advance(edit self, stretch: Size) -> Bool {
+  @offset = if @offset + stretch == @level.hop { 0 } else { @offset + stretch }
+  @offset == 0
+}
+
+// Settles what has to be worked out for a scene. `input_at` is where a new hop's window starts, and
+// `fold` is the scene's, if it hasn't been planned for yet.
+pub inline fn Convolver.plan(
+  edit self,
+  scene: Scene,
+  fold: Fold?,
+  input_at: Size?,
+  rooms: [Frozen<Room>],
+) {
+  is_new = input_at is not none
+  @input_at = input_at
+  @refold = none
+  if is_new {
+    @newest = (if @newest == 0 { @level.partitions } else { @newest }) - 1
   }
 
-  Frozen.of(filter)
+  if fold is some(given) {
+    if given.gains.leaving == 0.0 {
+      // A steady room is left behind as it is, with the sound that has been worked out for it.
+      swap(edit @entering.window, edit @leaving.window)
+      @leaving.source = :room(given.room)
+      @leaving.partitions = rooms[given.room].partitions_in(@index)
+    } else {
+      @refold = Refold { source: @leaving.source, fold: given }
+      @leaving.source = :blend
+      @leaving.partitions = @level.partitions
+    }
+  }
+
+  @entering.source = :room(scene.room)
+  @entering.partitions = rooms[scene.room].partitions_in(@index)
+  @entering.is_due = @entering.partitions > 0 and (is_new or fold is not none)
+  if scene.change is none { @leaving.partitions = 0 }
+  @leaving.is_due = @leaving.partitions > 0 and (is_new or @refold is not none)
 }
 
-// Takes the next hop of input.
-pub fn Convolver.hear(edit self, input: [F32]) -> Int {
-  require input.size == @hop
-
-  claim result == transform_work(@hop, @partitions)
-
-  if @partitions == 0 { return 0 }
-  bins = @transform.bins
-  @newest = (if @newest == 0 { @partitions } else { @newest }) - 1
-
-  // The last two hops meet in the middle of the window, so the output will start there too.
-  edit window = @history[@newest * 2 * bins..(@newest + 1) * 2 * bins]
-  window.fill(0.0)
-  window[bins - @hop..bins].copy_from(@previous_hop)
-  window[bins..bins + @hop].copy_from(input)
-  @transform.forward(edit window)
-  flush(edit window)
-  @previous_hop.copy_from(input)
-  work.transform(bins)
+// Does a stage's steps from `first` up to `end`.
+pub inline fn Convolver.run(
+  edit self,
+  stage: Stage,
+  first: Size,
+  end: Size,
+  input: Ring,
+  rooms: [Frozen<Room>],
+) -> Int {
+  match stage {
+    :begin => @begin(input, first, end)
+    :convolve => @convolve(rooms, first, end)
+    :finish => @finish(first, end)
+  }
 }
 
-// Folds a room into the blend's partitions from `first` up to `end`.
-pub fn Convolver.fold(edit self, fold: Fold, first: Size, end: Size) -> Int {
-  require fold.room < @rooms(), first <= end <= @partitions
+// Does all of a hop's steps.
+pub inline fn Convolver.run_all(edit self, input: Ring, rooms: [Frozen<Room>]) -> Int {
+  columns = @transform.columns()
+  @begin(input, 0, columns) + @convolve(rooms, 0, @level.leaves()) + @finish(0, columns)
+}
 
-  claim result == pass_work(@hop, end - first)
+inline fn Convolver.begin(edit self, input: Ring, first: Size, end: Size) -> Int {
+  input_at = @input_at else return 0
+  width = 2 * @level.bins
+  @transform.begin(
+    input,
+    input_at,
+    edit @history[@newest * width..(@newest + 1) * width],
+    first,
+    end,
+  )
+  (end - first) * work.column(@transform.radix)
+}
 
-  width = 2 * @transform.bins
-  filter = @filters[fold.room].value
-  spectra = filter[min(first * width, filter.size)..min(end * width, filter.size)]
-  mix_into(edit @blend[first * width..end * width], spectra, fold.gains)
-  (end - first) * work.partition(@transform.bins)
+// Each leaf goes from the input's transform to the voices' inverses while it's in the cache.
+simd fn Convolver.convolve(edit self, rooms: [Frozen<Room>], first: Size, end: Size) -> Int {
+  simd512.enable()
+  if @input_at is none and not @entering.is_due and not @leaving.is_due { return 0 }
+
+  width = 2 * @level.bins
+  for leaf in first..end {
+    if @input_at is not none {
+      edit spectrum = @history[@newest * width..(@newest + 1) * width]
+      bins = @transform.split_leaf(edit spectrum, leaf)
+      waves.store_leaf(edit spectrum, leaf * leaf_size, bins)
+    }
+
+    if @refold is some(refold) { @fold(refold, rooms, leaf) }
+    if @entering.is_due {
+      sum = @product(@leaves_of(@entering, rooms, leaf), leaf)
+      @transform.join_leaf(edit @entering.window, leaf, sum)
+    }
+
+    if @leaving.is_due {
+      sum = @product(@leaves_of(@leaving, rooms, leaf), leaf)
+      @transform.join_leaf(edit @leaving.window, leaf, sum)
+    }
+  }
+
+  hearing = if @input_at is none { 0 } else { work.leaf_transform(@level) }
+  (end - first) * (hearing + @entering.leaf_work(@level) + @leaving.leaf_work(@level))
+}
+
+// A blend is priced as if it were being folded.
+inline fn Voice.leaf_work(self, level: Level) -> Int {
+  if not @is_due { return 0 }
+  moves = @partitions * if @source is :blend { 3 } else { 2 }
+  moves * work.leaf_move(level) + work.leaf_transform(level)
+}
+
+// One leaf of each of a voice's partitions.
+inline fn Convolver.leaves_of(self, voice: Voice, rooms: [Frozen<Room>], leaf: Size) -> [F32] {
+  size = voice.partitions * leaf_size
+  match voice.source {
+    :room(room) => rooms[room].leaves_of(@level, voice.partitions, leaf)
+    :blend => @blend[leaf * size..(leaf + 1) * size]
+  }
+}
+
+// Multiplies a leaf of each partition by the input that's as old as it, and adds them up.
+inline fn Convolver.product(self, filter: [F32], leaf: Size) -> Leaf {
+  width = 2 * @level.bins
+  var sum = waves.silent_leaf(), heard = @newest * width + leaf * leaf_size
+  for at in 0..filter.size by leaf_size {
+    waves.add_product(edit sum, waves.load_leaf(@history, heard), waves.load_leaf(filter, at))
+    heard += width
+    if heard >= @history.size { heard -= @history.size }
+  }
+
+  sum
+}
+
+simd fn Convolver.fold(edit self, refold: Refold, rooms: [Frozen<Room>], leaf: Size) {
+  size = @level.partitions * leaf_size
+  edit blend = @blend[leaf * size..(leaf + 1) * size]
+  if refold.source is :room(room) {
+    left = rooms[room].leaves_of(@level, rooms[room].partitions_in(@index), leaf)
+    blend[..left.size].copy_from(left)
+    blend[left.size..].fill(0.0)
+  }
+
+  room = rooms[refold.fold.room]
+  mix_into(edit blend, room.leaves_of(@level, room.partitions_in(@index), leaf), refold.fold.gains)
 }
 
 // The room may end before the blend does.
-simd fn mix_into(edit blend: [F32], room: [F32], gains: Gains) {
+inline fn mix_into(edit blend: [F32], room: [F32], gains: Gains) {
   require room.size <= blend.size
 
   (leaving, entering) = (F32(gains.leaving), F32(gains.entering))
@@ -136,56 +239,22 @@ simd fn mix_into(edit blend: [F32], room: [F32], gains: Gains) {
   for at in room.size..blend.size { blend[at] = flushed(leaving * blend[at]) }
 }
 
-// Adds what the partitions from `first` up to `end` contribute to this hop.
-pub fn Convolver.convolve(edit self, scene: Scene, first: Size, end: Size) -> Int {
-  require scene.room < @rooms(), first <= end <= @partitions
-
-  claim 0 <= result <= scene.voices() * pass_work(@hop, end - first)
-
-  width = 2 * @transform.bins
-  filter = @filters[scene.room].value
-  var products = 0
-  for partition in first..end {
-    slot = (@newest + partition) % @partitions
-    heard = @history[slot * width..(slot + 1) * width]
-    (from, to) = (partition * width, (partition + 1) * width)
-    if to <= filter.size {
-      fourier.add_product(edit @entering.sum, heard, filter[from..to])
-      products += 1
-    }
-
-    if scene.change is not none {
-      fourier.add_product(edit @leaving.sum, heard, @blend[from..to])
-      products += 1
-    }
-  }
-
-  products * work.partition(@transform.bins)
+inline fn Convolver.finish(edit self, first: Size, end: Size) -> Int {
+  if @entering.is_due { @transform.finish(edit @entering.window, first, end) }
+  if @leaving.is_due { @transform.finish(edit @leaving.window, first, end) }
+  (Int(@entering.is_due) + Int(@leaving.is_due)) * (end - first) * work.column(@transform.radix)
 }
 
-// Turns what has been added up for a scene into this hop's output.
-pub fn Convolver.finish(edit self, scene: Scene) -> Int {
-  claim result == scene.voices() * transform_work(@hop, @partitions)
+// Adds each voice's sound, from the start of the latest stretch.
+pub inline fn Convolver.deliver(self, edit entering: [F32], edit leaving: [F32]) -> Int {
+  @entering.deliver(@level, @offset, edit entering)
+    + @leaving.deliver(@level, @offset, edit leaving)
+}
 
+inline fn Voice.deliver(self, level: Level, offset: Size, edit sound: [F32]) -> Int {
   if @partitions == 0 { return 0 }
-  var done = @entering.finish(edit @transform)
-  if scene.change is not none { done += @leaving.finish(edit @transform) }
-  done
-}
-
-// The sound of the scene's room, in the hop that was last finished.
-pub fn Convolver.entering_sound(self) -> [F32] { @entering.output }
-
-// The sound of the blend, if that scene had a change.
-pub fn Convolver.leaving_sound(self) -> [F32] { @leaving.output }
-
-simd fn Voice.finish(edit self, edit transform: Transform) -> Int {
-  require @sum.size == 2 * transform.bins, @output.size <= transform.bins
-
-  transform.inverse(edit @sum)
-  scale = 1.0 / F32(transform.bins)
-  sound = @sum[transform.bins..transform.bins + @output.size]
-  for at in 0..@output.size { @output[at] = scale * sound[at] }
-  @sum.fill(0.0)
-  work.transform(transform.bins)
+  start = @window.size - level.hop + offset
+  (own, scale) = (@window[start..start + sound.size], 1.0 / F32(level.bins))
+  for at in 0..sound.size { sound[at] = own[at].mul_add(scale, sound[at]) }
+  work.delivery(sound.size)
 }

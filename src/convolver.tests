@@ -1,52 +1,93 @@
 import ./fader { Change }
+import ./layout { Hop }
 import ./signals { convolved_at, noise, room_response }
 
-fn convolver_of(hop: Hop, responses: [List<F32>], start: Size, end: Size) -> Convolver {
-  filters = responses.map(each => filter_of(each[min(start, each.size)..min(end, each.size)], hop))
-  Convolver.new(hop, filters, end - start)
+// A convolver whose one level covers the responses from `start` on, with what it needs to run.
+type Rig { convolver: Convolver, input: Ring, rooms: List<Frozen<Room>> }
+
+fn Rig.new(hop: Hop, responses: [List<F32>], start: Size = 0) -> Rig {
+  bins = max(64, 1 << (hop - 1).bit_width())
+  transform = Frozen.of(Transform.new(bins))
+  levels = responses.map(response => {
+    partitions = max(response.size - start, 0).ceil_div(hop)
+    Level { hop, bins, is_far: false, start, partitions, spectra_at: 0 }
+  })
+
+  Rig {
+    convolver: Convolver.new(levels[0], 0, transform, responses.size, hop),
+    input: Ring.new(2 * bins, hop),
+    rooms: List.filled_by(levels.size, room => {
+      Frozen.of(Room.new(responses[room], [levels[room]], [transform]))
+    }),
+  }
 }
 
-expect [1, 2, 3, 64, 65, 441].map(hop => bins_for(hop)) == [2, 2, 4, 64, 128, 512]
+// Works out a hop in two pieces for each stage, and returns the two voices' sounds. With no input,
+// it works out the same hop again.
+fn Rig.play(edit self, input: [F32], scene: Scene, cut: Size = 0) -> (List<F32>, List<F32>) {
+  level = @convolver.level
+  var input_at: Size? = none
+  if not input.is_empty() {
+    expect @convolver.advance(level.hop)
+    @input.push(input)
+    input_at = @input.back(2 * level.bins)
+  }
 
-test "each room's stretch is convolved, however its partitions are shared out" {
-  hop = each(1, 3, 8, 13)
-  (start, end) = each((0, 50), (20, 50), (0, 7), (50, 50))
+  @convolver.plan(scene, scene.fold, input_at, @rooms)
+  for stage in Stage.all {
+    middle = cut % (stage.steps(level) + 1)
+    _ = @convolver.run(stage, 0, middle, @input, @rooms)
+    _ = @convolver.run(stage, middle, stage.steps(level), @input, @rooms)
+  }
+
+  var entering = List.filled(level.hop, F32(0)), leaving = List.filled(level.hop, F32(0))
+  _ = @convolver.deliver(edit entering, edit leaving)
+  (entering, leaving)
+}
+
+fn changing(room: Size, fold: Fold?) -> Scene {
+  Scene { room, change: Change { length: 600, remaining: 600, likeness: 0.0 }, fold }
+}
+
+fn from_steady(room: Size) -> Fold { Fold { room, gains: Gains { leaving: 0.0, entering: 1.0 } } }
+
+test "each room's stretch is convolved, however its steps are shared out" {
+  hop = each(1, 3, 8, 13, 100, 200)
+  start = each(0, 20)
   room = each(0..3)
-  responses = [noise(50, 1), noise(23, 2), noise(0, 3)]
+  responses = [noise(max(50, 2 * hop), 1), noise(23, 2), noise(0, 3)]
   response = responses[room]
-  stretch = response[min(start, response.size)..min(end, response.size)]
-  input = noise(120 * hop, 4)
+  stretch = response[min(start, response.size)..]
+  input = noise(min(120, 1500 / hop) * hop, 4)
 
-  var convolver = convolver_of(hop, responses, start, end)
+  var rig = Rig.new(hop, responses, start)
   for time in 0..input.size by hop {
-    middle = time % (convolver.partitions + 1)
-    _ = convolver.hear(input[time..time + hop])
-    _ = convolver.convolve(Scene { room }, 0, middle)
-    _ = convolver.convolve(Scene { room }, middle, convolver.partitions)
-    _ = convolver.finish(Scene { room })
-    for at, sample in convolver.entering_sound() {
+    (sound, _) = rig.play(input[time..time + hop], Scene { room }, cut: time / hop)
+    for at, sample in sound {
       expect F64(sample).is_near(convolved_at(input, stretch, time + at), 1e-5)
     }
   }
 }
 
-test "a blend sounds like the rooms that were folded into it" {
+test "a blend sounds like the rooms that were folded into it, even from the middle of a hop" {
   (long, short, input) = (noise(50, 1), noise(23, 2), noise(120, 3))
-  var convolver = convolver_of(8, [long, short], 0, 50)
-  _ = convolver.fold(Fold { room: 0, gains: Gains { leaving: 0.0, entering: 1.0 } }, 0, 7)
-  for (first, end) in [(0, 2), (2, 5), (5, 7)] {
-    _ = convolver.fold(Fold { room: 1, gains: Gains { leaving: 0.6, entering: 0.8 } }, first, end)
-  }
+  var rig = Rig.new(8, [long, short])
+  _ = rig.play(input[..8], Scene { room: 0 })
+  _ = rig.play([], changing(1, from_steady(0)))
 
-  scene = Scene { room: 1, change: Change { length: 600, remaining: 600, likeness: 0.8 } }
+  fold = Fold { room: 1, gains: Gains { leaving: 0.6, entering: 0.8 } }
   for time in 0..input.size by 8 {
-    _ = convolver.hear(input[time..time + 8])
-    _ = convolver.convolve(scene, 0, 7)
-    _ = convolver.finish(scene)
-    for at, sample in convolver.leaving_sound() {
+    (entering, leaving) = if time == 0 {
+      rig.play([], changing(0, fold))
+    } else {
+      rig.play(input[time..time + 8], changing(0, none))
+    }
+
+    for at, sample in leaving {
       (in_long, in_short) =
         (convolved_at(input, long, time + at), convolved_at(input, short, time + at))
       expect F64(sample).is_near(0.6 * in_long + 0.8 * in_short, 1e-5)
+      expect F64(entering[at]).is_near(in_long, 1e-5)
     }
   }
 }
@@ -54,12 +95,12 @@ test "a blend sounds like the rooms that were folded into it" {
 test "a sound, a tail or a blend that dies away leaves no numbers small enough to be slow" {
   room = each(0, 1)
   dying = room_response(400, 900.0, 1)
-  var convolver = convolver_of(8, [dying, []], 0, 400)
-  _ = convolver.fold(Fold { room: 0, gains: Gains { leaving: 0.0, entering: 1.0 } }, 0, 50)
+  var rig = Rig.new(8, [dying, []])
+  _ = rig.play([], changing(room, from_steady(0)))
+  level = rig.convolver.level
   for hop in dying.chunks(8) {
-    _ = convolver.hear(hop)
-    _ = convolver.fold(Fold { room, gains: Gains { leaving: 0.1, entering: 1e-9 } }, 0, 50)
-    stored = convolver.history + convolver.filters[0].value + convolver.blend
+    _ = rig.play(hop, changing(room, Fold { room, gains: Gains { leaving: 0.1, entering: 1e-9 } }))
+    stored = rig.convolver.history + rig.convolver.blend + copy rig.rooms[0].leaves_of(level, 50, 0)
     expect stored.all(value => value == 0.0 or value * value >= F32.smallest_normal())
   }
 }

@@ -5,7 +5,7 @@
 // response. A cue that interrupts a change folds both sides into a new blend at the gains that they
 // had reached. The sound is then the same as before, and there are still only two convolutions.
 
-import ./convolver { Hop }
+import ./layout { Span }
 
 // A quicker change would itself be heard as a click. This is about 10 ms at 48 kHz.
 pub const shortest_change = 512
@@ -70,7 +70,7 @@ pub fn Scene.gains(self, offset: Size) -> Gains {
 }
 
 // The next period's scene, if no cue comes.
-fn Scene.after(self, period: Hop) -> Scene {
+fn Scene.after(self, period: Span) -> Scene {
   if @change is some(change) and change.remaining > period {
     Scene { room: @room, change: Change { ..change, remaining: change.remaining - period } }
   } else {
@@ -117,7 +117,7 @@ pub fn Fader.cue(edit self, cue: Cue) {
   @waiting = cue
 }
 
-pub fn Fader.start_period(edit self, period: Hop) {
+pub fn Fader.start_period(edit self, period: Span) {
   spec before = old @upcoming
   spec left = if before.change is some(change) { change.remaining - period } else { 0 }
   spec is_cued = old @waiting is some(cue) and (cue.room != before.room or left > 0)

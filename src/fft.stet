@@ -17,6 +17,7 @@
 
 import math { pi }
 import cpu/simd512
+import ./ring { Ring }
 import ./waves { Leaf, Row, Wave, leaf_bins, leaf_size }
 
 // The number of complex numbers in a spectrum.
@@ -35,7 +36,7 @@ data LeafTwiddles { upper: [[F32; 4]; 4], lower: Twiddles }
 pub type Transform {
   pub readonly bins: Bins,
   // How many parts the first pass splits the root into, which is 1, 2, 4 or 8.
-  radix: Size,
+  pub readonly radix: Size,
   // How many leaves each of those parts has, which is a power of 8.
   part_leaves: Size,
   // Each node's twiddle, down to the leaves' children.
@@ -43,15 +44,21 @@ pub type Transform {
   leaf_twiddles: List<LeafTwiddles>,
 }
 
+pub fn radix_for(bins: Bins) -> Size {
+  depth = (bins / leaf_bins).trailing_zeros()
+  if depth == 0 { 1 } else { 2 << ((depth - 1) % 3) }
+}
+
+pub fn columns_for(bins: Bins) -> Size { bins / 16 / radix_for(bins) }
+
 pub fn Transform.new(bins: Bins) -> Transform {
   require bins.is_power_of_two()
 
   leaves = bins / leaf_bins
-  part_leaves = 1 << (max(leaves.trailing_zeros() - 1, 0) / 3 * 3)
   Transform {
     bins,
-    radix: leaves / part_leaves,
-    part_leaves,
+    radix: radix_for(bins),
+    part_leaves: leaves / radix_for(bins),
     turns: List.filled_by(4 * leaves, node => turn_of(max(node, 1))),
     leaf_twiddles: List.filled_by(leaves, leaf => leaf_twiddles_of(leaves + leaf)),
   }
@@ -90,20 +97,37 @@ pub fn Transform.leaves(self) -> Size { @bins / leaf_bins }
 // How many pieces the first and last passes come in. Each is a wave from every part.
 pub fn Transform.columns(self) -> Size { 4 * @part_leaves }
 
-// Does some columns of the first pass, from a window into its spectrum.
-pub simd fn Transform.begin(self, window: [F32], edit spectrum: [F32], first: Size, end: Size) {
+// Does some columns of the first pass, from the window at `start` in the input into its spectrum.
+pub inline fn Transform.begin(
+  self,
+  input: Ring,
+  start: Size,
+  edit spectrum: [F32],
+  first: Size,
+  end: Size,
+) {
+  @begin_from(at => input.row(start + at), edit spectrum, first, end)
+}
+
+simd fn Transform.begin_from(
+  self,
+  row_at: fn(Size) -> Row,
+  edit spectrum: [F32],
+  first: Size,
+  end: Size,
+) {
   simd512.enable()
   match @radix {
-    1 => @begin_parts<1>(window, edit spectrum, first, end)
-    2 => @begin_parts<2>(window, edit spectrum, first, end)
-    4 => @begin_parts<4>(window, edit spectrum, first, end)
-    else => @begin_parts<8>(window, edit spectrum, first, end)
+    1 => @begin_parts<1>(row_at, edit spectrum, first, end)
+    2 => @begin_parts<2>(row_at, edit spectrum, first, end)
+    4 => @begin_parts<4>(row_at, edit spectrum, first, end)
+    else => @begin_parts<8>(row_at, edit spectrum, first, end)
   }
 }
 
 inline fn Transform.begin_parts<n>(
   self,
-  window: [F32],
+  row_at: fn(Size) -> Row,
   edit spectrum: [F32],
   first: Size,
   end: Size,
@@ -114,7 +138,7 @@ inline fn Transform.begin_parts<n>(
     var parts = [Wave.of(0.0, 0.0); n]
     for part in 0..n {
       at = 16 * column + part * stride
-      parts[part] = Wave { re: waves.load_row(window, at), im: waves.load_row(window, @bins + at) }
+      parts[part] = Wave { re: row_at(at), im: row_at(@bins + at) }
     }
 
     split(edit parts, turns)
@@ -299,29 +323,9 @@ inline fn twiddle_of(turns: [Wave; 4], node: Size) -> Wave {
 // The whole transform at once.
 pub simd fn Transform.forward(self, window: [F32], edit spectrum: [F32]) {
   simd512.enable()
-  @begin(window, edit spectrum, 0, @columns())
+  @begin_from(at => waves.load_row(window, at), edit spectrum, 0, @columns())
   for leaf in 0..@leaves() {
     bins = @split_leaf(edit spectrum, leaf)
     waves.store_leaf(edit spectrum, leaf * leaf_size, bins)
-  }
-}
-
-// The whole inverse at once.
-pub simd fn Transform.inverse(self, spectrum: [F32], edit window: [F32]) {
-  simd512.enable()
-  for leaf in 0..@leaves() {
-    @join_leaf(edit window, leaf, waves.load_leaf(spectrum, leaf * leaf_size))
-  }
-
-  @finish(edit window, 0, @columns())
-}
-
-// Adds the product of two spectra to `sum`, bin by bin.
-pub simd fn add_product(edit sum: [F32], a: [F32], b: [F32]) {
-  simd512.enable()
-  for at in 0..sum.size by leaf_size {
-    var bins = waves.load_leaf(sum, at)
-    waves.add_product(edit bins, waves.load_leaf(a, at), waves.load_leaf(b, at))
-    waves.store_leaf(edit sum, at, bins)
   }
 }

@@ -8,7 +8,11 @@ fn spectrum_of(window: [F32], transform: Transform) -> List<F32> {
 
 fn second_half_of(spectrum: [F32], transform: Transform) -> List<F32> {
   var window = List.filled(spectrum.size, F32(0))
-  transform.inverse(spectrum, edit window)
+  for leaf in 0..transform.leaves() {
+    transform.join_leaf(edit window, leaf, waves.load_leaf(spectrum, leaf * leaf_size))
+  }
+
+  transform.finish(edit window, 0, transform.columns())
   window[transform.bins..].map(sample => sample / F32(transform.bins))
 }
 
@@ -25,7 +29,12 @@ test "multiplying spectra convolves their windows, and negates what wraps around
   transform = Transform.new(bins)
   (a, b) = (noise(2 * bins, 1), noise(2 * bins, 2))
   var product = List.filled(2 * bins, F32(0))
-  add_product(edit product, spectrum_of(a, transform), spectrum_of(b, transform))
+  (a_spectrum, b_spectrum) = (spectrum_of(a, transform), spectrum_of(b, transform))
+  for at in 0..product.size by leaf_size {
+    var sum = waves.silent_leaf()
+    waves.add_product(edit sum, waves.load_leaf(a_spectrum, at), waves.load_leaf(b_spectrum, at))
+    waves.store_leaf(edit product, at, sum)
+  }
 
   // Rounding is relative to the sums, which grow with the square root of their length.
   tolerance = 1e-5 * (F64(bins) / 256.0).sqrt()

@@ -1,41 +1,97 @@
 // How a response is cut into partitions.
 //
-// The head of a response is cut into partitions of one block, so that its sound comes back in the
-// same block. The tail is cut into partitions of one period, which is a whole number of blocks. A
-// period's input is gathered, convolved a share at a time during the next period, and played in the
-// one after. So the head has to cover the first two periods.
+// A partition costs the same for each sample played whatever its size, so they grow along the
+// response, in levels. The first level's partitions are one block, so that its sound comes back in
+// the same block. Time is also counted in periods, which are a whole number of blocks, and changes
+// start only between them.
+//
+// A near level's partitions divide a period, and it's convolved in one go whenever it has a hop of
+// new input. A far level's partitions are several periods. It's convolved a share at a time during
+// the period after its input is complete, so it has to start a period further into the response.
 
-import ./convolver { Hop }
+import ./fft { Bins }
+import ./waves { leaf_bins, leaf_size }
 
-// Longer periods make a tail cheaper, but a cue has to wait for up to two of them.
+// A number of samples, up to the largest block.
+pub type Span = Int where 1 <= it <= 1 << 20
+
+// The size of a level's partitions, which is also how many samples go in and come out at a time.
+pub type Hop = Int where 1 <= it <= 1 << 22
+
+// Longer periods spread the work more evenly, but a cue has to wait for up to two of them.
 const usual_period = 1024
 
 pub type Layout {
-  pub readonly block: Hop,
-  pub readonly blocks_per_period: Hop,
-  pub readonly period: Hop,
+  pub readonly block: Span,
+  pub readonly blocks_per_period: Span,
+  pub readonly period: Span,
 } where period == block * blocks_per_period
 
+pub data Level {
+  hop: Hop,
+  bins: Bins,
+  is_far: Bool,
+  // Where in a response its first partition starts.
+  start: Size,
+  // How many partitions the longest room has here.
+  partitions: Size,
+  // Where its spectra start among a room's.
+  spectra_at: Size,
+}
+
 // A period has as many blocks as fit in `wanted_period`, and at least one.
-pub fn Layout.new(block: Hop, wanted_period: Hop = usual_period) -> Layout {
+pub fn Layout.new(block: Span, wanted_period: Span = usual_period) -> Layout {
   blocks_per_period = max(1, wanted_period / block)
   Layout { block, blocks_per_period, period: block * blocks_per_period }
 }
 
-// How many samples of a response belong to its head.
-pub fn Layout.head_size(self, response_size: Size) -> Size { min(response_size, 2 * @period) }
+// A level's transforms cost about as much as five partitions, so each is some eight times the last.
+fn Layout.hops(self) -> List<Hop> {
+  var hops: List<Hop> = [@block], per_period = @blocks_per_period
+  while per_period >= 4 {
+    var factor = min(8, per_period)
+    while per_period % factor != 0 { factor += 1 }
+    per_period /= factor
+    hops.push(@period / per_period)
+  }
 
-// The range of the tail's partitions that are convolved in one block of a period.
-pub fn Layout.share(self, partitions: Size, block: Size) -> (Size, Size) {
-  require block < @blocks_per_period
-
-  most = partitions.ceil_div(@blocks_per_period)
-  first = min(block * most, partitions)
-  (first, min(first + most, partitions))
+  // The largest transforms have to fit in one period, which is easier the more blocks it has.
+  most_periods = (1 << @blocks_per_period.bit_width()).clamp(4, 32)
+  if most_periods >= 16 { hops.push(4 * @period) }
+  hops.push(most_periods * @period)
+  hops
 }
 
+// Where the level with this hop starts in a response.
+fn Layout.start_of(self, hop: Hop) -> Size {
+  if hop == @block { 0 } else if hop <= @period { hop } else { hop + @period }
+}
+
+// The levels that a response of this size reaches. A longer one only adds to them.
+pub fn Layout.levels(self, size: Size) -> List<Level> {
+  hops = @hops()
+  var levels = List<Level>(), spectra_at = 0
+  for index, hop in hops {
+    start = @start_of(hop)
+    if start >= size { break }
+
+    end = if hops.get(index + 1) is some(next) { min(@start_of(next), size) } else { size }
+    bins = max(leaf_bins, 1 << (hop - 1).bit_width())
+    partitions = (end - start).ceil_div(hop)
+    levels.push(Level { hop, bins, is_far: hop > @period, start, partitions, spectra_at })
+    spectra_at += partitions * 2 * bins
+  }
+
+  levels
+}
+
+pub fn Level.leaves(self) -> Size { @bins / leaf_bins }
+
+// How many floats the spectra of all its partitions take.
+pub fn Level.spectra_size(self) -> Size { @partitions * @leaves() * leaf_size }
+
 // How many samples are played between a cue and the start of its change, if the cue comes just
-// before this block of a period. It waits for a period to start, and its tail then takes that
+// before this block of a period. It waits for a period to start, and the far levels then take that
 // period.
 pub fn Layout.cue_delay(self, block: Size) -> Size {
   require block < @blocks_per_period

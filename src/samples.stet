@@ -20,7 +20,7 @@ pub simd fn flush(edit values: [F32]) {
 }
 
 // Silences the samples that can't be played, and returns how many there were.
-pub simd fn clean(edit block: [F32]) -> Size {
+pub inline fn clean(edit block: [F32]) -> Size {
   var silenced = 0
   for at in 0..block.size {
     silenced += Int(not is_playable(block[at]))

@@ -1,20 +1,28 @@
-// The prices in which work is counted. A unit is one pass over one bin of a spectrum, such as a
-// complex multiply-add, and the other prices are set by how long they take beside that.
+// The prices in which work is counted. A unit is about one complex multiply-add on numbers that
+// have to be fetched, and the other prices are set by how long they take beside that.
 
-import ./fourier { Bins }
+import ./layout { Level }
 
-// Multiplying or folding one partition. The constant is for getting to it, which is most of the
-// time that a very small one takes.
-pub fn partition(bins: Bins) -> Int { bins + 16 }
+// Reading or writing one leaf of one partition. Multiplying two leaves is two of these. A small
+// level is used so often that it stays in the cache.
+pub fn leaf_move(level: Level) -> Int {
+  if level.leaves() * level.partitions <= 128 { 8 } else { 30 }
+}
 
-// One transform, along with copying its samples in or out.
-pub fn transform(bins: Bins) -> Int { (bins + 16) * (bins.bit_width() + 2) }
+// One leaf's share of a transform, apart from its columns.
+pub fn leaf_transform(level: Level) -> Int { 44 + 4 * level.leaves().bit_width() }
 
-// Checking a sample on its way in, and adding up its sound on the way out.
+// One column of a transform's outermost pass, which has this many parts.
+pub fn column(parts: Size) -> Int { 16 * (parts - 1) }
+
+// Adding some samples of one level's sound to the others'.
+pub fn delivery(samples: Size) -> Int { samples / 4 }
+
+// Checking a sample on its way in, and writing its sound on the way out.
 pub const sample = 2
 
 // Working out a sample's gains during a change.
-pub const crossfade = 16
+pub const crossfade = 1
 
 // Updating one room's gain when a change starts.
 pub const room_gain = 1

@@ -1,5 +1,5 @@
-Loaded the bedroom. A block now takes at most 32208.
-Loaded the hall. A block now takes at most 70274.
-Loaded the cathedral. A block now takes at most 126435.
-Turned down the cavern. A block could take 235636.
-The hardest block took 123875 of a budget of 150000.
+Loaded the bedroom. A block now takes at most 5552.
+Loaded the hall. A block now takes at most 36538.
+Loaded the cathedral. A block now takes at most 80849.
+Turned down the cavern. A block could take 169502.
+The hardest block took 80846 of a budget of 150000.

@@ -1,0 +1,45 @@
+test "a period's tasks do each step of each far level once, in order" (block: u16, longest: u32) {
+  show = Show.new(Layout.new(1 + block % 1100), longest % 1_000_000, each(1, 2))
+  var planned = List<(Size, Stage, Size)>(), expected = List<(Size, Stage, Size)>()
+  for task in show.schedule().flatten() {
+    for step in task.first..task.end { planned.push((task.level, task.stage, step)) }
+  }
+
+  for index, level in show.levels {
+    for stage in Stage.all {
+      for step in 0..if level.is_far { stage.steps(level) } else { 0 } {
+        expected.push((index, stage, step))
+      }
+    }
+  }
+
+  expect planned == expected
+}
+
+// The budget that a show needed when its whole tail was in partitions of one period.
+fn first_version_work(layout: Layout, longest: Size, rooms: Size) -> Int {
+  head = min(longest, 2 * layout.period)
+  share = (longest - head).ceil_div(layout.period).ceil_div(layout.blocks_per_period)
+  var total = 2 * layout.block + if rooms > 1 { 16 * layout.block + rooms } else { 0 }
+  for (hop, partitions) in [(layout.block, head.ceil_div(layout.block)), (layout.period, share)] {
+    if partitions == 0 { continue }
+    bins = 1 << max(1, (hop - 1).bit_width())
+    (transform, pass) = ((bins + 16) * (bins.bit_width() + 2), partitions * (bins + 16))
+    total += if rooms > 1 { 3 * transform + 3 * pass } else { 2 * transform + pass }
+  }
+
+  total
+}
+
+test "a budget that a mixer chose for the first version is still enough" {
+  set_time_limit(120s)
+  layout = Layout.new(each(1, 2, 3, 9, 16, 32, 33, 48, 64, 65, 128, 256, 257, 441, 513, 1024, 4096))
+  for rooms in [1, 12] {
+    var longest = 2 * layout.period + 1
+    while longest < 10_000_000 {
+      expect Show.new(layout, longest, rooms).peak_work()
+        <= first_version_work(layout, longest, rooms)
+      longest += 1 + longest / 3
+    }
+  }
+}

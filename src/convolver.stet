@@ -6,12 +6,13 @@
 // without waiting for the next one.
 
 import cpu/simd512
-import ./fader { Fold, Gains, Scene }
+import ./blend { Blend }
+import ./fader { Fold, Scene }
 import ./fft { Transform }
 import ./layout { Level }
 import ./ring { Ring }
 import ./room { Room }
-import ./samples { flushed, silence }
+import ./samples { silence }
 import ./waves { Leaf, leaf_size }
 import ./work
 
@@ -36,8 +37,8 @@ type Voice {
   window: List<F32>,
 }
 
-// Says to make the blend from a source and a room.
-data Refold { source: Source, fold: Fold }
+// Says to fold a room into the blend, which first becomes the room `alone` if there is one.
+data Refold { alone: Size?, fold: Fold }
 
 pub type Convolver {
   pub readonly level: Level,
@@ -51,8 +52,7 @@ pub type Convolver {
   offset: Size,
   // Where the window of new input starts, if the hop has one to transform.
   input_at: Size? = none,
-  // The blend's spectra, in the order of a room's.
-  blend: List<F32>,
+  blend: Blend,
   refold: Refold? = none,
   entering: Voice,
   leaving: Voice,
@@ -64,7 +64,7 @@ pub fn Convolver.new(
   level: Level,
   index: Size,
   take transform: Frozen<Transform>,
-  rooms: Size,
+  rooms: [Frozen<Room>],
   stretch: Size,
 ) -> Convolver {
   Convolver {
@@ -73,9 +73,9 @@ pub fn Convolver.new(
     transform,
     offset: level.hop - stretch,
     history: silence(level.spectra_size()),
-    blend: silence(if rooms > 1 { level.spectra_size() } else { 0 }),
+    blend: Blend.new(level, rooms.map(room => room.partitions_in(index))),
     entering: Voice { window: silence(2 * level.bins) },
-    leaving: Voice { window: silence(if rooms > 1 { 2 * level.bins } else { 0 }) },
+    leaving: Voice { window: silence(if rooms.size > 1 { 2 * level.bins } else { 0 }) },
   }
 }
 
@@ -108,7 +108,9 @@ pub inline fn Convolver.plan(
       @leaving.source = :room(given.room)
       @leaving.partitions = rooms[given.room].partitions_in(@index)
     } else {
-      @refold = Refold { source: @leaving.source, fold: given }
+      alone: Size? = if @leaving.source is :room(room) { room } else { none }
+      @blend.fold_strands(alone, given)
+      @refold = Refold { alone, fold: given }
       @leaving.source = :blend
       @leaving.partitions = @level.partitions
     }
@@ -171,12 +173,12 @@ simd fn Convolver.convolve(edit self, rooms: [Frozen<Room>], first: Size, end: S
 
     if @refold is some(refold) { @fold(refold, rooms, leaf) }
     if @entering.is_due {
-      sum = @product(@leaves_of(@entering, rooms, leaf), leaf)
+      sum = @sound_of(@entering, rooms, leaf)
       @transform.join_leaf(edit @entering.window, leaf, sum)
     }
 
     if @leaving.is_due {
-      sum = @product(@leaves_of(@leaving, rooms, leaf), leaf)
+      sum = @sound_of(@leaving, rooms, leaf)
       @transform.join_leaf(edit @leaving.window, leaf, sum)
     }
   }
@@ -192,51 +194,47 @@ inline fn Voice.leaf_work(self, level: Level) -> Int {
   moves * work.leaf_move(level) + work.leaf_transform(level)
 }
 
-// One leaf of each of a voice's partitions.
-inline fn Convolver.leaves_of(self, voice: Voice, rooms: [Frozen<Room>], leaf: Size) -> [F32] {
-  size = voice.partitions * leaf_size
-  match voice.source {
-    :room(room) => rooms[room].leaves_of(@level, voice.partitions, leaf)
-    :blend => @blend[leaf * size..(leaf + 1) * size]
+// One leaf of the spectrum of a voice's sound.
+inline fn Convolver.sound_of(self, voice: Voice, rooms: [Frozen<Room>], leaf: Size) -> Leaf {
+  if voice.source is :room(room) {
+    return @product(rooms[room].leaves_of(@level, voice.partitions, leaf), 0, leaf)
   }
-}
 
-// Multiplies a leaf of each partition by the input that's as old as it, and adds them up.
-inline fn Convolver.product(self, filter: [F32], leaf: Size) -> Leaf {
-  width = 2 * @level.bins
-  var sum = waves.silent_leaf(), heard = @newest * width + leaf * leaf_size
-  for at in 0..filter.size by leaf_size {
-    waves.add_product(edit sum, waves.load_leaf(@history, heard), waves.load_leaf(filter, at))
-    heard += width
-    if heard >= @history.size { heard -= @history.size }
+  var sum = @product(@blend.leaves(leaf), 0, leaf)
+  for strand in @blend.strands {
+    if strand.gain == 0.0 { continue }
+    part = @product(@leaves_of(rooms[strand.room], leaf), @blend.stored, leaf)
+    for each in 0..4 {
+      sum[each] = sum[each].plus_scaled(part[each].flushed(), strand.gain)
+    }
   }
 
   sum
 }
 
-simd fn Convolver.fold(edit self, refold: Refold, rooms: [Frozen<Room>], leaf: Size) {
-  size = @level.partitions * leaf_size
-  edit blend = @blend[leaf * size..(leaf + 1) * size]
-  if refold.source is :room(room) {
-    left = rooms[room].leaves_of(@level, rooms[room].partitions_in(@index), leaf)
-    blend[..left.size].copy_from(left)
-    blend[left.size..].fill(0.0)
-  }
+inline fn Convolver.leaves_of(self, room: Frozen<Room>, leaf: Size) -> [F32] {
+  from room
 
-  room = rooms[refold.fold.room]
-  mix_into(edit blend, room.leaves_of(@level, room.partitions_in(@index), leaf), refold.fold.gains)
+  room.leaves_of(@level, room.partitions_in(@index), leaf)
 }
 
-// The room may end before the blend does.
-inline fn mix_into(edit blend: [F32], room: [F32], gains: Gains) {
-  require room.size <= blend.size
-
-  (leaving, entering) = (F32(gains.leaving), F32(gains.entering))
-  for at in 0..room.size {
-    blend[at] = flushed(leaving * blend[at] + entering * room[at])
+// Multiplies a leaf of each partition from `first` on by the input that's as old as it, and adds
+// them up.
+inline fn Convolver.product(self, filter: [F32], first: Size, leaf: Size) -> Leaf {
+  width = 2 * @level.bins
+  var sum = waves.silent_leaf(), heard = (@newest + first) * width + leaf * leaf_size
+  for at in first * leaf_size..filter.size by leaf_size {
+    if heard >= @history.size { heard -= @history.size }
+    waves.add_product(edit sum, waves.load_leaf(@history, heard), waves.load_leaf(filter, at))
+    heard += width
   }
 
-  for at in room.size..blend.size { blend[at] = flushed(leaving * blend[at]) }
+  sum
+}
+
+fn Convolver.fold(edit self, refold: Refold, rooms: [Frozen<Room>], leaf: Size) {
+  if refold.alone is some(room) { @blend.set_leaves(leaf, @leaves_of(rooms[room], leaf)) }
+  @blend.fold_leaves(leaf, @leaves_of(rooms[refold.fold.room], leaf), refold.fold.gains)
 }
 
 inline fn Convolver.finish(edit self, first: Size, end: Size) -> Int {

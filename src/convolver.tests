@@ -1,4 +1,4 @@
-import ./fader { Change }
+import ./fader { Change, Gains }
 import ./layout { Hop }
 import ./signals { convolved_at, noise, room_response }
 
@@ -13,13 +13,12 @@ fn Rig.new(hop: Hop, responses: [List<F32>], start: Size = 0) -> Rig {
     Level { hop, bins, is_far: false, start, partitions, spectra_at: 0 }
   })
 
-  Rig {
-    convolver: Convolver.new(levels[0], 0, transform, responses.size, hop),
-    input: Ring.new(2 * bins, hop),
-    rooms: List.filled_by(levels.size, room => {
-      Frozen.of(Room.new(responses[room], [levels[room]], [transform]))
-    }),
-  }
+  rooms = List.filled_by(levels.size, room => {
+    Frozen.of(Room.new(responses[room], [levels[room]], [transform]))
+  })
+
+  convolver = Convolver.new(levels[0], 0, transform, rooms, hop)
+  Rig { convolver, input: Ring.new(2 * bins, hop), rooms }
 }
 
 // Works out a hop in two pieces for each stage, and returns the two voices' sounds. With no input,
@@ -71,7 +70,11 @@ test "each room's stretch is convolved, however its steps are shared out" {
 
 test "a blend sounds like the rooms that were folded into it, even from the middle of a hop" {
   (long, short, input) = (noise(50, 1), noise(23, 2), noise(120, 3))
-  var rig = Rig.new(8, [long, short])
+
+  // More rooms make the blend store more of its seven partitions.
+  (other, stored) = each((0, 0), (40, 2), (50, 7))
+  var rig = Rig.new(8, [long, short] + List.filled(3, noise(other, 4)))
+  expect rig.convolver.blend.stored == stored
   _ = rig.play(input[..8], Scene { room: 0 })
   _ = rig.play([], changing(1, from_steady(0)))
 
@@ -95,12 +98,15 @@ test "a blend sounds like the rooms that were folded into it, even from the midd
 test "a sound, a tail or a blend that dies away leaves no numbers small enough to be slow" {
   room = each(0, 1)
   dying = room_response(400, 900.0, 1)
-  var rig = Rig.new(8, [dying, []])
+  var rig = Rig.new(8, [dying, []] + List.filled(each(0, 3), dying))
   _ = rig.play([], changing(room, from_steady(0)))
   level = rig.convolver.level
   for hop in dying.chunks(8) {
     _ = rig.play(hop, changing(room, Fold { room, gains: Gains { leaving: 0.1, entering: 1e-9 } }))
-    stored = rig.convolver.history + rig.convolver.blend + copy rig.rooms[0].leaves_of(level, 50, 0)
+    stored = rig.convolver.history
+      + copy rig.convolver.blend.leaves(0)
+      + rig.convolver.blend.strands.map(strand => strand.gain)
+      + copy rig.rooms[0].leaves_of(level, 50, 0)
     expect stored.all(value => value == 0.0 or value * value >= F32.smallest_normal())
   }
 }

@@ -40,6 +40,8 @@ pub fn Room.partitions_in(self, level: Size) -> Size {
 
 // One leaf of each of the room's partitions in a level.
 pub inline fn Room.leaves_of(self, level: Level, partitions: Size, leaf: Size) -> [F32] {
+  from self
+
   if partitions == 0 { return [] }
   at = level.spectra_at + leaf * partitions * leaf_size
   @spectra[at..at + partitions * leaf_size]

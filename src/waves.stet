@@ -70,6 +70,17 @@ pub inline fn Wave.plus_product(self, a: Wave, b: Wave) -> Wave {
   Wave { re, im }
 }
 
+// Returns `self + wave * gain`.
+pub inline fn Wave.plus_scaled(self, wave: Wave, gain: F32) -> Wave {
+  var re = [F32(0); 16], im = [F32(0); 16]
+  for lane in 0..16 {
+    re[lane] = wave.re[lane].mul_add(gain, @re[lane])
+    im[lane] = wave.im[lane].mul_add(gain, @im[lane])
+  }
+
+  Wave { re, im }
+}
+
 // Adds the product of two leaves to `sum`, bin by bin.
 pub inline fn add_product(edit sum: Leaf, a: Leaf, b: Leaf) {
   for each in 0..4 { sum[each] = sum[each].plus_product(a[each], b[each]) }

@@ -141,8 +141,29 @@ pub inline fn Convolver.run(
 
 // Does all of a hop's steps.
 pub inline fn Convolver.run_all(edit self, input: Ring, rooms: [Frozen<Room>]) -> Int {
+  if @level.leaves() == 1 { return @run_single(input, rooms) }
   columns = @transform.columns()
   @begin(input, 0, columns) + @convolve(rooms, 0, @level.leaves()) + @finish(0, columns)
+}
+
+// A transform of one leaf never leaves the registers.
+inline fn Convolver.run_single(edit self, input: Ring, rooms: [Frozen<Room>]) -> Int {
+  if @input_at is some(at) {
+    waves.store_leaf(edit @history, @newest * leaf_size, @transform.forward_single(input, at))
+  }
+
+  if @refold is some(refold) { @fold(refold, rooms, 0) }
+  if @entering.is_due {
+    sum = @sound_of(@entering, rooms, 0)
+    @transform.inverse_single(edit @entering.window, sum)
+  }
+
+  if @leaving.is_due {
+    sum = @sound_of(@leaving, rooms, 0)
+    @transform.inverse_single(edit @leaving.window, sum)
+  }
+
+  @leaf_work()
 }
 
 inline fn Convolver.begin(edit self, input: Ring, first: Size, end: Size) -> Int {
@@ -166,9 +187,7 @@ simd fn Convolver.convolve(edit self, rooms: [Frozen<Room>], first: Size, end: S
   width = 2 * @level.bins
   for leaf in first..end {
     if @input_at is not none {
-      edit spectrum = @history[@newest * width..(@newest + 1) * width]
-      bins = @transform.split_leaf(edit spectrum, leaf)
-      waves.store_leaf(edit spectrum, leaf * leaf_size, bins)
+      @transform.split_leaf(edit @history[@newest * width..(@newest + 1) * width], leaf)
     }
 
     if @refold is some(refold) { @fold(refold, rooms, leaf) }
@@ -183,8 +202,12 @@ simd fn Convolver.convolve(edit self, rooms: [Frozen<Room>], first: Size, end: S
     }
   }
 
+  (end - first) * @leaf_work()
+}
+
+inline fn Convolver.leaf_work(self) -> Int {
   hearing = if @input_at is none { 0 } else { work.leaf_transform(@level) }
-  (end - first) * (hearing + @entering.leaf_work(@level) + @leaving.leaf_work(@level))
+  hearing + @entering.leaf_work(@level) + @leaving.leaf_work(@level)
 }
 
 // A blend is priced as if it were being folded.
@@ -203,10 +226,8 @@ inline fn Convolver.sound_of(self, voice: Voice, rooms: [Frozen<Room>], leaf: Si
   var sum = @product(@blend.leaves(leaf), 0, leaf)
   for strand in @blend.strands {
     if strand.gain == 0.0 { continue }
-    part = @product(@leaves_of(rooms[strand.room], leaf), @blend.stored, leaf)
-    for each in 0..4 {
-      sum[each] = sum[each].plus_scaled(part[each].flushed(), strand.gain)
-    }
+    part = waves.flushed(@product(@leaves_of(rooms[strand.room], leaf), @blend.stored, leaf))
+    for each in 0..4 { sum[each] = sum[each].plus_scaled(part[each], strand.gain) }
   }
 
   sum

@@ -148,18 +148,34 @@ inline fn Transform.begin_parts<n>(
   }
 }
 
-// Finishes the transform of one leaf, and returns it. Tiny numbers are flushed to zero.
-pub inline fn Transform.split_leaf(self, edit spectrum: [F32], leaf: Size) -> Leaf {
+// Finishes the transform of one leaf.
+pub inline fn Transform.split_leaf(self, edit spectrum: [F32], leaf: Size) {
   if @part_leaves > 1 and leaf % 8 == 0 { @split_above(edit spectrum, leaf) }
 
-  var bins = waves.load_leaf(spectrum, leaf * leaf_size)
+  at = leaf * leaf_size
+  waves.store_leaf(edit spectrum, at, @split_within(leaf, waves.load_leaf(spectrum, at)))
+}
+
+// The whole transform of the window at `start` in the input, if it has only one leaf.
+pub inline fn Transform.forward_single(self, input: Ring, start: Size) -> Leaf {
+  var bins = waves.silent_leaf()
+  for each in 0..4 {
+    at = start + 16 * each
+    bins[each] = Wave { re: input.row(at), im: input.row(at + leaf_bins) }
+  }
+
+  @split_within(0, bins)
+}
+
+// Goes down the last six depths of the tree, and flushes tiny numbers to zero.
+inline fn Transform.split_within(self, leaf: Size, given: Leaf) -> Leaf {
+  var bins = given
   split_twice(edit bins, @own_twiddles(leaf))
   bins = waves.dealt(bins)
   split_twice(edit bins, @leaf_twiddles[leaf].upper_twiddles())
   bins = waves.dealt(bins)
   split_twice(edit bins, @leaf_twiddles[leaf].lower)
-  for each in 0..4 { bins[each] = bins[each].flushed() }
-  bins
+  waves.flushed(bins)
 }
 
 // Splits each node that starts with this leaf. Going depth first keeps them in the cache.
@@ -184,17 +200,30 @@ simd fn Transform.split_above(self, edit spectrum: [F32], leaf: Size) {
 
 // Starts the inverse transform of one leaf, in the window that it will end in.
 pub inline fn Transform.join_leaf(self, edit window: [F32], leaf: Size, spectrum: Leaf) {
+  bins = @join_within(leaf, spectrum)
+  for each in 0..4 {
+    @store(edit window, leaf * leaf_bins + 16 * each, bins[each])
+  }
+
+  if @part_leaves > 1 and leaf % 8 == 7 { @join_above(edit window, leaf + 1) }
+}
+
+// The whole inverse, if it has only one leaf. It writes what `finish` would.
+pub inline fn Transform.inverse_single(self, edit window: [F32], spectrum: Leaf) {
+  bins = @join_within(0, spectrum)
+  for each in 0..4 {
+    waves.store_row(edit window, leaf_bins + 16 * each, bins[each].im)
+  }
+}
+
+inline fn Transform.join_within(self, leaf: Size, spectrum: Leaf) -> Leaf {
   var bins = spectrum
   join_twice(edit bins, @leaf_twiddles[leaf].lower)
   bins = waves.collected(bins)
   join_twice(edit bins, @leaf_twiddles[leaf].upper_twiddles())
   bins = waves.collected(bins)
   join_twice(edit bins, @own_twiddles(leaf))
-  for each in 0..4 {
-    @store(edit window, leaf * leaf_bins + 16 * each, bins[each])
-  }
-
-  if @part_leaves > 1 and leaf % 8 == 7 { @join_above(edit window, leaf + 1) }
+  bins
 }
 
 // Joins each node whose last leaf is the one before `end`.
@@ -324,8 +353,5 @@ inline fn twiddle_of(turns: [Wave; 4], node: Size) -> Wave {
 pub simd fn Transform.forward(self, window: [F32], edit spectrum: [F32]) {
   simd512.enable()
   @begin_from(at => waves.load_row(window, at), edit spectrum, 0, @columns())
-  for leaf in 0..@leaves() {
-    bins = @split_leaf(edit spectrum, leaf)
-    waves.store_leaf(edit spectrum, leaf * leaf_size, bins)
-  }
+  for leaf in 0..@leaves() { @split_leaf(edit spectrum, leaf) }
 }

@@ -86,7 +86,11 @@ pub inline fn add_product(edit sum: Leaf, a: Leaf, b: Leaf) {
   for each in 0..4 { sum[each] = sum[each].plus_product(a[each], b[each]) }
 }
 
-pub inline fn Wave.flushed(self) -> Wave {
+pub inline fn flushed(leaf: Leaf) -> Leaf {
+  [leaf[0].flushed(), leaf[1].flushed(), leaf[2].flushed(), leaf[3].flushed()]
+}
+
+inline fn Wave.flushed(self) -> Wave {
   var re = [F32(0); 16], im = [F32(0); 16]
   for lane in 0..16 {
     (re[lane], im[lane]) = (samples.flushed(@re[lane]), samples.flushed(@im[lane]))

@@ -145,7 +145,9 @@ export fn Setup.start(self, room: Int) -> Reverb fails Refusal {
     convolvers: List.filled_by(show.levels.size, index => {
       level = show.levels[index]
       stretch = if level.is_far { @layout.period } else { @layout.block }
-      Convolver.new(level, index, @transforms[index], @rooms, stretch)
+      var convolver = Convolver.new(level, index, @transforms[index], @rooms, stretch)
+      convolver.enter(room, @rooms)
+      convolver
     }),
     schedule: show.schedule(),
     entering: samples.silence(@layout.period),

@@ -161,9 +161,9 @@ test "a change can be interrupted at any block, for any room" {
 
 type ManySteps = List<Step> where it.size <= 40
 
-// Blocks of 2 have far levels of 64 and 256 samples, so cues land all over their hops.
-test "changes are a crossfade of plain convolutions in the far levels too" (steps: ManySteps) {
-  rooms = [600, 100, 1100, 300].map(size => room_response(size, 30.0, size))
+// Blocks of 2 have a far level of 128 samples, so cues land all over its hops and its batches.
+test "changes are a crossfade of plain convolutions in the far level too" (steps: ManySteps) {
+  rooms = [700, 100, 1100, 300].map(size => room_response(size, 30.0, size))
   expect_plain_changes(2, [Step { room: 0, length: 0, blocks: 25 }].repeat(8) + steps, rooms)
 }
 

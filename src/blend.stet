@@ -7,7 +7,7 @@
 import ./fader { Fold, Gains }
 import ./layout { Level }
 import ./samples { flushed, silence }
-import ./waves { leaf_size }
+import ./waves { Leaf, leaf_size }
 
 // A room that's longer than what's stored.
 pub data Strand { room: Size, gain: F32 = 0.0 }
@@ -15,8 +15,9 @@ pub data Strand { room: Size, gain: F32 = 0.0 }
 pub type Blend {
   // How many partitions are stored.
   pub readonly stored: Size,
-  // Their spectra, in the order of a room's.
-  spectra: List<F32>,
+  // How many floats each one's spectrum takes.
+  width: Size,
+  pub readonly spectra: List<F32>,
   pub readonly strands: List<Strand>,
 }
 
@@ -28,7 +29,7 @@ pub fn Blend.new(level: Level, partitions: [Size]) -> Blend {
     if count > stored { strands.push(Strand { room }) }
   }
 
-  Blend { stored, spectra: silence(stored * level.leaves() * leaf_size), strands }
+  Blend { stored, width: 2 * level.bins, spectra: silence(stored * 2 * level.bins), strands }
 }
 
 // The fewest partitions that can be stored for no more work than storing all of them. Folding and
@@ -37,11 +38,6 @@ fn stored_for(longest: Size, partitions: [Size]) -> Size {
   var stored = 0
   while partitions.sum(count => max(count - stored, 0)) > 3 * (longest - stored) { stored += 1 }
   stored
-}
-
-// One leaf of each stored partition.
-pub inline fn Blend.leaves(self, leaf: Size) -> [F32] {
-  @spectra[leaf * @stored * leaf_size..(leaf + 1) * @stored * leaf_size]
 }
 
 // Folds a room into the strands. If `alone` is given, the blend first becomes just that room.
@@ -54,21 +50,24 @@ pub fn Blend.fold_strands(edit self, alone: Size?, fold: Fold) {
 }
 
 // Makes one leaf of each stored partition the same as a room's.
-pub fn Blend.set_leaves(edit self, leaf: Size, room: [F32]) {
-  edit leaves = @spectra[leaf * @stored * leaf_size..(leaf + 1) * @stored * leaf_size]
-  shared = min(room.size, leaves.size)
-  leaves[..shared].copy_from(room[..shared])
-  leaves[shared..].fill(0.0)
+pub simd fn Blend.set_leaf(edit self, leaf: Size, filter: [F32]) {
+  for at in leaf * leaf_size..@spectra.size by @width {
+    waves.store_leaf(edit @spectra, at, leaf_or_silence(filter, at))
+  }
 }
 
 // Folds a room into one leaf of each stored partition.
-pub simd fn Blend.fold_leaves(edit self, leaf: Size, room: [F32], gains: Gains) {
-  edit leaves = @spectra[leaf * @stored * leaf_size..(leaf + 1) * @stored * leaf_size]
-  shared = min(room.size, leaves.size)
+pub simd fn Blend.fold_leaf(edit self, leaf: Size, filter: [F32], gains: Gains) {
   (leaving, entering) = (F32(gains.leaving), F32(gains.entering))
-  for at in 0..shared {
-    leaves[at] = flushed(leaving * leaves[at] + entering * room[at])
+  for at in leaf * leaf_size..@spectra.size by @width {
+    var mixed = waves.silent_leaf()
+    waves.add_scaled(edit mixed, waves.load_leaf(@spectra, at), leaving)
+    waves.add_scaled(edit mixed, leaf_or_silence(filter, at), entering)
+    waves.store_leaf(edit @spectra, at, waves.flushed(mixed))
   }
+}
 
-  for at in shared..leaves.size { leaves[at] = flushed(leaving * leaves[at]) }
+// A room may end before the blend does.
+inline fn leaf_or_silence(filter: [F32], at: Size) -> Leaf {
+  if at < filter.size { waves.load_leaf(filter, at) } else { waves.silent_leaf() }
 }

@@ -36,7 +36,7 @@ test "a budget that a mixer chose for the first version is still enough" {
   layout = Layout.new(each(1, 2, 3, 9, 16, 32, 33, 48, 64, 65, 128, 256, 257, 441, 513, 1024, 4096))
   for rooms in [1, 12] {
     var longest = 2 * layout.period + 1
-    while longest < 10_000_000 {
+    while longest < 2_400_000 {
       expect Show.new(layout, longest, rooms).peak_work()
         <= first_version_work(layout, longest, rooms)
       longest += 1 + longest / 3

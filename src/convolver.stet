@@ -9,7 +9,8 @@ import cpu/simd512
 import ./blend { Blend }
 import ./fader { Fold, Scene }
 import ./fft { Transform }
-import ./layout { Level }
+import ./history { History }
+import ./layout { Level, batch }
 import ./ring { Ring }
 import ./room { Room }
 import ./samples { silence }
@@ -33,9 +34,16 @@ type Voice {
   partitions: Size = 0,
   // Whether it's being worked out now.
   is_due: Bool = false,
+  // How many hops it has had this source for before this one, up to a batch.
+  age: Size = 0,
+  // For each leaf, what its last batch worked out for the hops after it.
+  ahead: List<F32> = [],
   // The hop's sound ends up at the end of this.
-  window: List<F32>,
+  window: List<F32> = [],
 }
+
+const entering = 0
+const leaving = 1
 
 // Says to fold a room into the blend, which first becomes the room `alone` if there is one.
 data Refold { alone: Size?, fold: Fold }
@@ -44,18 +52,16 @@ pub type Convolver {
   pub readonly level: Level,
   index: Size,
   transform: Frozen<Transform>,
-  // A ring with a spectrum of the input for each partition. All the rooms share it, so any of them
-  // can join in with its whole tail already ringing.
-  history: List<F32>,
-  newest: Size = 0,
+  history: History,
+  // Counts the hops of a batch.
+  beat: Size = 0,
   // How far into its hop the latest stretch of sound starts.
   offset: Size,
   // Where the window of new input starts, if the hop has one to transform.
   input_at: Size? = none,
   blend: Blend,
   refold: Refold? = none,
-  entering: Voice,
-  leaving: Voice,
+  voices: [Voice; 2],
 }
 
 // `index` is the level's place among the levels, and `stretch` is how far it will advance at a
@@ -71,12 +77,16 @@ pub fn Convolver.new(
     level,
     index,
     transform,
+    history: History.new(level),
     offset: level.hop - stretch,
-    history: silence(level.spectra_size()),
     blend: Blend.new(level, rooms.map(room => room.partitions_in(index))),
-    entering: Voice { window: silence(2 * level.bins) },
-    leaving: Voice { window: silence(if rooms.size > 1 { 2 * level.bins } else { 0 }) },
+    voices: [Voice.new(level), if rooms.size > 1 { Voice.new(level) } else { Voice {} }],
   }
+}
+
+fn Voice.new(level: Level) -> Voice {
+  hops_ahead = if level.is_batched() { batch - 1 } else { 0 }
+  Voice { ahead: silence(hops_ahead * 2 * level.bins), window: silence(2 * level.bins) }
 }
 
 // Moves on to the next stretch of sound, and returns whether that starts a new hop.
@@ -98,29 +108,38 @@ pub inline fn Convolver.plan(
   @input_at = input_at
   @refold = none
   if is_new {
-    @newest = (if @newest == 0 { @level.partitions } else { @newest }) - 1
+    @history.turn()
+    @beat = (@beat + 1) % batch
+    for edit voice in @voices { voice.age = min(voice.age + 1, batch) }
   }
 
-  if fold is some(given) {
-    if given.gains.leaving == 0.0 {
-      // A steady room is left behind as it is, with the sound that has been worked out for it.
-      swap(edit @entering.window, edit @leaving.window)
-      @leaving.source = :room(given.room)
-      @leaving.partitions = rooms[given.room].partitions_in(@index)
-    } else {
-      alone: Size? = if @leaving.source is :room(room) { room } else { none }
-      @blend.fold_strands(alone, given)
-      @refold = Refold { alone, fold: given }
-      @leaving.source = :blend
-      @leaving.partitions = @level.partitions
-    }
+  if fold is some(given) { @start_change(given, scene.room, rooms) }
+  if scene.change is none { @voices[leaving].partitions = 0 }
+  @voices[entering].is_due = @voices[entering].partitions > 0 and (is_new or fold is not none)
+  @voices[leaving].is_due = @voices[leaving].partitions > 0 and (is_new or @refold is not none)
+}
+
+fn Convolver.start_change(edit self, fold: Fold, room: Size, rooms: [Frozen<Room>]) {
+  if fold.gains.leaving == 0.0 {
+    // A steady room is left behind as it is, with all that has been worked out for it.
+    @voices.swap(entering, leaving)
+  } else {
+    alone: Size? = if @voices[leaving].source is :room(left) { left } else { none }
+    @blend.fold_strands(alone, fold)
+    @refold = Refold { alone, fold }
+    @voices[leaving].start(:blend, @level.partitions)
   }
 
-  @entering.source = :room(scene.room)
-  @entering.partitions = rooms[scene.room].partitions_in(@index)
-  @entering.is_due = @entering.partitions > 0 and (is_new or fold is not none)
-  if scene.change is none { @leaving.partitions = 0 }
-  @leaving.is_due = @leaving.partitions > 0 and (is_new or @refold is not none)
+  @enter(room, rooms)
+}
+
+// Makes a room the one that's being entered, or the steady one.
+pub fn Convolver.enter(edit self, room: Size, rooms: [Frozen<Room>]) {
+  @voices[entering].start(:room(room), rooms[room].partitions_in(@index))
+}
+
+fn Voice.start(edit self, source: Source, partitions: Size) {
+  (@source, @partitions, @age) = (source, partitions, 0)
 }
 
 // Does a stage's steps from `first` up to `end`.
@@ -148,126 +167,119 @@ pub inline fn Convolver.run_all(edit self, input: Ring, rooms: [Frozen<Room>]) -
 
 // A transform of one leaf never leaves the registers.
 inline fn Convolver.run_single(edit self, input: Ring, rooms: [Frozen<Room>]) -> Int {
+  var done = 0
   if @input_at is some(at) {
-    waves.store_leaf(edit @history, @newest * leaf_size, @transform.forward_single(input, at))
+    waves.store_leaf(edit @history.latest(), 0, @transform.forward_single(input, at))
+    done += work.leaf_transform(@level)
   }
 
   if @refold is some(refold) { @fold(refold, rooms, 0) }
-  if @entering.is_due {
-    sum = @sound_of(@entering, rooms, 0)
-    @transform.inverse_single(edit @entering.window, sum)
+  for voice in 0..2 {
+    if not @voices[voice].is_due { continue }
+    (sound, moves) = @sound_of(voice, rooms, 0)
+    @transform.inverse_single(edit @voices[voice].window, sound)
+    done += moves * work.leaf_move(@level) + work.leaf_transform(@level)
   }
 
-  if @leaving.is_due {
-    sum = @sound_of(@leaving, rooms, 0)
-    @transform.inverse_single(edit @leaving.window, sum)
-  }
-
-  @leaf_work()
+  done
 }
 
 inline fn Convolver.begin(edit self, input: Ring, first: Size, end: Size) -> Int {
   input_at = @input_at else return 0
-  width = 2 * @level.bins
-  @transform.begin(
-    input,
-    input_at,
-    edit @history[@newest * width..(@newest + 1) * width],
-    first,
-    end,
-  )
+  @transform.begin(input, input_at, edit @history.latest(), first, end)
   (end - first) * work.column(@transform.radix)
 }
 
 // Each leaf goes from the input's transform to the voices' inverses while it's in the cache.
 simd fn Convolver.convolve(edit self, rooms: [Frozen<Room>], first: Size, end: Size) -> Int {
   simd512.enable()
-  if @input_at is none and not @entering.is_due and not @leaving.is_due { return 0 }
-
-  width = 2 * @level.bins
+  var moves = 0, transforms = 0
   for leaf in first..end {
     if @input_at is not none {
-      @transform.split_leaf(edit @history[@newest * width..(@newest + 1) * width], leaf)
+      @transform.split_leaf(edit @history.latest(), leaf)
+      transforms += 1
     }
 
     if @refold is some(refold) { @fold(refold, rooms, leaf) }
-    if @entering.is_due {
-      sum = @sound_of(@entering, rooms, leaf)
-      @transform.join_leaf(edit @entering.window, leaf, sum)
-    }
-
-    if @leaving.is_due {
-      sum = @sound_of(@leaving, rooms, leaf)
-      @transform.join_leaf(edit @leaving.window, leaf, sum)
+    for voice in 0..2 {
+      if not @voices[voice].is_due { continue }
+      (sound, moved) = @sound_of(voice, rooms, leaf)
+      @transform.join_leaf(edit @voices[voice].window, leaf, sound)
+      (moves, transforms) = (moves + moved, transforms + 1)
     }
   }
 
-  (end - first) * @leaf_work()
+  moves * work.leaf_move(@level) + transforms * work.leaf_transform(@level)
 }
 
-inline fn Convolver.leaf_work(self) -> Int {
-  hearing = if @input_at is none { 0 } else { work.leaf_transform(@level) }
-  hearing + @entering.leaf_work(@level) + @leaving.leaf_work(@level)
-}
-
-// A blend is priced as if it were being folded.
-inline fn Voice.leaf_work(self, level: Level) -> Int {
-  if not @is_due { return 0 }
-  moves = @partitions * if @source is :blend { 3 } else { 2 }
-  moves * work.leaf_move(level) + work.leaf_transform(level)
-}
-
-// One leaf of the spectrum of a voice's sound.
-inline fn Convolver.sound_of(self, voice: Voice, rooms: [Frozen<Room>], leaf: Size) -> Leaf {
-  if voice.source is :room(room) {
-    return @product(rooms[room].leaves_of(@level, voice.partitions, leaf), 0, leaf)
+// One leaf of the spectrum of a voice's sound, and how many leaves were moved for it. A blend is
+// priced as if it were being folded.
+inline fn Convolver.sound_of(
+  edit self,
+  which: Size,
+  rooms: [Frozen<Room>],
+  leaf: Size,
+) -> (Leaf, Int) {
+  edit voice = @voices[which]
+  :room(room) = voice.source else return (@blend_sound(rooms, leaf), 3 * @level.partitions)
+  filter = rooms[room].filter(@level, voice.partitions)
+  if voice.partitions < batch or not @level.is_batched() {
+    return (@history.product(filter, 0, leaf, waves.silent_leaf()), 2 * voice.partitions)
   }
 
-  var sum = @product(@blend.leaves(leaf), 0, leaf)
+  // Each quarter of the leaves starts its batches in a different hop, which evens out the work.
+  since_batch = (@beat + ((batch * leaf) >> @level.leaves().trailing_zeros())) % batch
+  edit ahead = voice.ahead[leaf * (batch - 1) * leaf_size..(leaf + 1) * (batch - 1) * leaf_size]
+  if since_batch == 0 {
+    return (@history.batch_product(filter, leaf, edit ahead), 2 * voice.partitions)
+  }
+
+  if since_batch > voice.age {
+    return (@history.product(filter, 0, leaf, waves.silent_leaf()), 2 * voice.partitions)
+  }
+
+  earlier = waves.load_leaf(ahead, (since_batch - 1) * leaf_size)
+  (@history.product(filter[..since_batch * 2 * @level.bins], 0, leaf, earlier), 2 * since_batch + 1)
+}
+
+inline fn Convolver.blend_sound(self, rooms: [Frozen<Room>], leaf: Size) -> Leaf {
+  var sum = @history.product(@blend.spectra, 0, leaf, waves.silent_leaf())
   for strand in @blend.strands {
     if strand.gain == 0.0 { continue }
-    part = waves.flushed(@product(@leaves_of(rooms[strand.room], leaf), @blend.stored, leaf))
-    for each in 0..4 { sum[each] = sum[each].plus_scaled(part[each], strand.gain) }
+    filter = @filter_of(rooms[strand.room])
+    part = waves.flushed(@history.product(filter, @blend.stored, leaf, waves.silent_leaf()))
+    waves.add_scaled(edit sum, part, strand.gain)
   }
 
   sum
 }
 
-inline fn Convolver.leaves_of(self, room: Frozen<Room>, leaf: Size) -> [F32] {
+inline fn Convolver.filter_of(self, room: Frozen<Room>) -> [F32] {
   from room
 
-  room.leaves_of(@level, room.partitions_in(@index), leaf)
-}
-
-// Multiplies a leaf of each partition from `first` on by the input that's as old as it, and adds
-// them up.
-inline fn Convolver.product(self, filter: [F32], first: Size, leaf: Size) -> Leaf {
-  width = 2 * @level.bins
-  var sum = waves.silent_leaf(), heard = (@newest + first) * width + leaf * leaf_size
-  for at in first * leaf_size..filter.size by leaf_size {
-    if heard >= @history.size { heard -= @history.size }
-    waves.add_product(edit sum, waves.load_leaf(@history, heard), waves.load_leaf(filter, at))
-    heard += width
-  }
-
-  sum
+  room.filter(@level, room.partitions_in(@index))
 }
 
 fn Convolver.fold(edit self, refold: Refold, rooms: [Frozen<Room>], leaf: Size) {
-  if refold.alone is some(room) { @blend.set_leaves(leaf, @leaves_of(rooms[room], leaf)) }
-  @blend.fold_leaves(leaf, @leaves_of(rooms[refold.fold.room], leaf), refold.fold.gains)
+  if refold.alone is some(room) { @blend.set_leaf(leaf, @filter_of(rooms[room])) }
+  @blend.fold_leaf(leaf, @filter_of(rooms[refold.fold.room]), refold.fold.gains)
 }
 
 inline fn Convolver.finish(edit self, first: Size, end: Size) -> Int {
-  if @entering.is_due { @transform.finish(edit @entering.window, first, end) }
-  if @leaving.is_due { @transform.finish(edit @leaving.window, first, end) }
-  (Int(@entering.is_due) + Int(@leaving.is_due)) * (end - first) * work.column(@transform.radix)
+  var done = 0
+  for edit voice in @voices {
+    if not voice.is_due { continue }
+    @transform.finish(edit voice.window, first, end)
+    done += (end - first) * work.column(@transform.radix)
+  }
+
+  done
 }
 
 // Adds each voice's sound, from the start of the latest stretch.
-pub inline fn Convolver.deliver(self, edit entering: [F32], edit leaving: [F32]) -> Int {
-  @entering.deliver(@level, @offset, edit entering)
-    + @leaving.deliver(@level, @offset, edit leaving)
+pub inline fn Convolver.deliver(self, edit new_sound: [F32], edit old_sound: [F32]) -> Int {
+  @voices[entering].deliver(@level, @offset, edit new_sound)
+    + @voices[leaving].deliver(@level, @offset, edit old_sound)
 }
 
 inline fn Voice.deliver(self, level: Level, offset: Size, edit sound: [F32]) -> Int {

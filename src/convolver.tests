@@ -17,7 +17,8 @@ fn Rig.new(hop: Hop, responses: [List<F32>], start: Size = 0) -> Rig {
     Frozen.of(Room.new(responses[room], [levels[room]], [transform]))
   })
 
-  convolver = Convolver.new(levels[0], 0, transform, rooms, hop)
+  var convolver = Convolver.new(levels[0], 0, transform, rooms, hop)
+  convolver.enter(0, rooms)
   Rig { convolver, input: Ring.new(2 * bins, hop), rooms }
 }
 
@@ -39,9 +40,9 @@ fn Rig.play(edit self, input: [F32], scene: Scene, cut: Size = 0) -> (List<F32>,
     _ = @convolver.run(stage, middle, stage.steps(level), @input, @rooms)
   }
 
-  var entering = List.filled(level.hop, F32(0)), leaving = List.filled(level.hop, F32(0))
-  _ = @convolver.deliver(edit entering, edit leaving)
-  (entering, leaving)
+  var new_sound = List.filled(level.hop, F32(0)), old_sound = List.filled(level.hop, F32(0))
+  _ = @convolver.deliver(edit new_sound, edit old_sound)
+  (new_sound, old_sound)
 }
 
 fn changing(room: Size, fold: Fold?) -> Scene {
@@ -54,12 +55,13 @@ test "each room's stretch is convolved, however its steps are shared out" {
   hop = each(1, 3, 8, 13, 100, 200)
   start = each(0, 20)
   room = each(0..3)
-  responses = [noise(max(50, 2 * hop), 1), noise(23, 2), noise(0, 3)]
+  responses = [noise(max(50, 6 * hop), 1), noise(23, 2), noise(0, 3)]
   response = responses[room]
   stretch = response[min(start, response.size)..]
-  input = noise(min(120, 1500 / hop) * hop, 4)
+  input = noise(min(120, 2400 / hop) * hop, 4)
 
   var rig = Rig.new(hop, responses, start)
+  rig.convolver.enter(room, rig.rooms)
   for time in 0..input.size by hop {
     (sound, _) = rig.play(input[time..time + hop], Scene { room }, cut: time / hop)
     for at, sample in sound {
@@ -80,17 +82,17 @@ test "a blend sounds like the rooms that were folded into it, even from the midd
 
   fold = Fold { room: 1, gains: Gains { leaving: 0.6, entering: 0.8 } }
   for time in 0..input.size by 8 {
-    (entering, leaving) = if time == 0 {
+    (new_sound, old_sound) = if time == 0 {
       rig.play([], changing(0, fold))
     } else {
       rig.play(input[time..time + 8], changing(0, none))
     }
 
-    for at, sample in leaving {
+    for at, sample in old_sound {
       (in_long, in_short) =
         (convolved_at(input, long, time + at), convolved_at(input, short, time + at))
       expect F64(sample).is_near(0.6 * in_long + 0.8 * in_short, 1e-5)
-      expect F64(entering[at]).is_near(in_long, 1e-5)
+      expect F64(new_sound[at]).is_near(in_long, 1e-5)
     }
   }
 }
@@ -103,10 +105,10 @@ test "a sound, a tail or a blend that dies away leaves no numbers small enough t
   level = rig.convolver.level
   for hop in dying.chunks(8) {
     _ = rig.play(hop, changing(room, Fold { room, gains: Gains { leaving: 0.1, entering: 1e-9 } }))
-    stored = rig.convolver.history
-      + copy rig.convolver.blend.leaves(0)
+    stored = (copy rig.convolver.history.latest())
+      + rig.convolver.blend.spectra
       + rig.convolver.blend.strands.map(strand => strand.gain)
-      + copy rig.rooms[0].leaves_of(level, 50, 0)
+      + copy rig.rooms[0].filter(level, 50)
     expect stored.all(value => value == 0.0 or value * value >= F32.smallest_normal())
   }
 }

@@ -82,7 +82,7 @@ fn leaf_twiddles_of(node: Size) -> LeafTwiddles {
     (upper[2][lane], upper[3][lane]) = (child.re, child.im)
   }
 
-  var lower = Twiddles { own: Wave.of(0.0, 0.0), child: Wave.of(0.0, 0.0) }
+  var lower = Twiddles { own: waves.silent_wave(), child: waves.silent_wave() }
   for lane in 0..16 {
     (own, child) = (turn_of(16 * node + lane), turn_of(2 * (16 * node + lane)))
     (lower.own.re[lane], lower.own.im[lane]) = (own.re, own.im)
@@ -135,7 +135,7 @@ inline fn Transform.begin_parts<n>(
   stride = @part_leaves * leaf_bins
   turns = @turns_below<n>(1)
   for column in first..end {
-    var parts = [Wave.of(0.0, 0.0); n]
+    var parts = [waves.silent_wave(); n]
     for part in 0..n {
       at = 16 * column + part * stride
       parts[part] = Wave { re: row_at(at), im: row_at(@bins + at) }
@@ -188,7 +188,7 @@ simd fn Transform.split_above(self, edit spectrum: [F32], leaf: Size) {
     turns = @turns_below<8>((@leaves() + leaf) >> (3 * eights))
     stride = span / 8 * leaf_size
     for at in leaf * leaf_size..leaf * leaf_size + stride by 32 {
-      var parts = [Wave.of(0.0, 0.0); 8]
+      var parts = [waves.silent_wave(); 8]
       for part in 0..8 { parts[part] = waves.load_wave(spectrum, at + part * stride) }
       split(edit parts, turns)
       for part in 0..8 {
@@ -236,7 +236,7 @@ simd fn Transform.join_above(self, edit window: [F32], end: Size) {
     turns = @turns_below<8>((@leaves() + end - span) >> (3 * eights))
     (start, stride) = ((end - span) * leaf_bins, span / 8 * leaf_bins)
     for at in start..start + stride by 16 {
-      var parts = [Wave.of(0.0, 0.0); 8]
+      var parts = [waves.silent_wave(); 8]
       for part in 0..8 { parts[part] = @load(window, at + part * stride) }
       join(edit parts, turns)
       for part in 0..8 { @store(edit window, at + part * stride, parts[part]) }
@@ -260,7 +260,7 @@ inline fn Transform.finish_parts<n>(self, edit window: [F32], first: Size, end: 
   stride = @part_leaves * leaf_bins
   turns = @turns_below<n>(1)
   for column in first..end {
-    var parts = [Wave.of(0.0, 0.0); n]
+    var parts = [waves.silent_wave(); n]
     for part in 0..n { parts[part] = @load(window, 16 * column + part * stride) }
     join(edit parts, turns)
     for part in 0..n {
@@ -281,7 +281,7 @@ inline fn Transform.store(self, edit window: [F32], at: Size, wave: Wave) {
 // The twiddles that split a node into n parts: its own, its first child's, and the first child's of
 // each of its children.
 inline fn Transform.turns_below<n>(self, node: Size) -> [Wave; 4] {
-  var turns = [Wave.of(0.0, 0.0); 4]
+  var turns = [waves.silent_wave(); 4]
   if n >= 2 { turns[0] = @turn(node) }
   if n >= 4 { turns[1] = @turn(2 * node) }
   if n >= 8 {

@@ -6,8 +6,9 @@
 // start only between them.
 //
 // A near level's partitions divide a period, and it's convolved in one go whenever it has a hop of
-// new input. A far level's partitions are several periods. It's convolved a share at a time during
-// the period after its input is complete, so it has to start a period further into the response.
+// new input. The far level's partitions are several periods. It's convolved a share at a time
+// during the period after its input is complete, so it has to start a period further into the
+// response.
 
 import ./fft { Bins }
 import ./waves { leaf_bins, leaf_size }
@@ -20,6 +21,9 @@ pub type Hop = Int where 1 <= it <= 1 << 22
 
 // Longer periods spread the work more evenly, but a cue has to wait for up to two of them.
 const usual_period = 1024
+
+// How many hops a level's partitions are fetched for at once.
+pub const batch = 4
 
 pub type Layout {
   pub readonly block: Span,
@@ -45,7 +49,7 @@ pub fn Layout.new(block: Span, wanted_period: Span = usual_period) -> Layout {
   Layout { block, blocks_per_period, period: block * blocks_per_period }
 }
 
-// A level's transforms cost about as much as five partitions, so each is some eight times the last.
+// A level's transforms cost about as much as twenty partitions, so the hops are few and far apart.
 fn Layout.hops(self) -> List<Hop> {
   var hops: List<Hop> = [@block], per_period = @blocks_per_period
   while per_period >= 4 {
@@ -56,9 +60,7 @@ fn Layout.hops(self) -> List<Hop> {
   }
 
   // The largest transforms have to fit in one period, which is easier the more blocks it has.
-  most_periods = (1 << @blocks_per_period.bit_width()).clamp(4, 32)
-  if most_periods >= 16 { hops.push(4 * @period) }
-  hops.push(most_periods * @period)
+  hops.push(@period * if @blocks_per_period >= 4 { 8 } else { 4 })
   hops
 }
 
@@ -87,11 +89,14 @@ pub fn Layout.levels(self, size: Size) -> List<Level> {
 
 pub fn Level.leaves(self) -> Size { @bins / leaf_bins }
 
+// A level of one leaf is small enough to fetch for every hop.
+pub fn Level.is_batched(self) -> Bool { @bins > leaf_bins and @partitions >= batch }
+
 // How many floats the spectra of all its partitions take.
 pub fn Level.spectra_size(self) -> Size { @partitions * @leaves() * leaf_size }
 
 // How many samples are played between a cue and the start of its change, if the cue comes just
-// before this block of a period. It waits for a period to start, and the far levels then take that
+// before this block of a period. It waits for a period to start, and the far level then takes that
 // period.
 pub fn Layout.cue_delay(self, block: Size) -> Size {
   require block < @blocks_per_period

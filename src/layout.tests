@@ -1,7 +1,7 @@
 expect [1, 64, 441, 600, 4096].map(block => Layout.new(block).period)
   == [1024, 1024, 882, 600, 4096]
 
-expect Layout.new(64).hops() == [64, 512, 4096, 32_768]
+expect Layout.new(64).hops() == [64, 512, 8192]
 expect Layout.new(441).hops() == [441, 3528]
 
 test "the levels cover a response end to end, each in time to be played" {

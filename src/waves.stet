@@ -15,46 +15,48 @@ pub const leaf_size = 128
 
 pub inline fn Wave.of(re: F32, im: F32) -> Wave { Wave { re: [re; 16], im: [im; 16] } }
 
-pub inline fn silent_leaf() -> Leaf { [Wave.of(0.0, 0.0); 4] }
+pub inline fn silent_wave() -> Wave { Wave.of(0.0, 0.0) }
 
-pub inline fn load_row(values: [F32], at: Size) -> Row {
-  require at + 16 <= values.size
+pub inline fn silent_leaf() -> Leaf { [silent_wave(); 4] }
+
+pub inline fn load_row(values: [F32], at: Int) -> Row {
+  require 0 <= at, at + 16 <= values.size
 
   var row = [F32(0); 16]
   for lane in 0..16 { row[lane] = values[at + lane] }
   row
 }
 
-pub inline fn store_row(edit values: [F32], at: Size, row: Row) {
-  require at + 16 <= values.size
+pub inline fn store_row(edit values: [F32], at: Int, row: Row) {
+  require 0 <= at, at + 16 <= values.size
 
   for lane in 0..16 { values[at + lane] = row[lane] }
 }
 
 // A wave is stored as its real parts and then its imaginary parts.
-pub inline fn load_wave(values: [F32], at: Size) -> Wave {
-  require at + 32 <= values.size
+pub inline fn load_wave(values: [F32], at: Int) -> Wave {
+  require 0 <= at, at + 32 <= values.size
 
   Wave { re: load_row(values, at), im: load_row(values, at + 16) }
 }
 
-pub inline fn store_wave(edit values: [F32], at: Size, wave: Wave) {
-  require at + 32 <= values.size
+pub inline fn store_wave(edit values: [F32], at: Int, wave: Wave) {
+  require 0 <= at, at + 32 <= values.size
 
   store_row(edit values, at, wave.re)
   store_row(edit values, at + 16, wave.im)
 }
 
-pub inline fn load_leaf(values: [F32], at: Size) -> Leaf {
-  require at + leaf_size <= values.size
+pub inline fn load_leaf(values: [F32], at: Int) -> Leaf {
+  require 0 <= at, at + leaf_size <= values.size
 
   var leaf = silent_leaf()
   for each in 0..4 { leaf[each] = load_wave(values, at + 32 * each) }
   leaf
 }
 
-pub inline fn store_leaf(edit values: [F32], at: Size, leaf: Leaf) {
-  require at + leaf_size <= values.size
+pub inline fn store_leaf(edit values: [F32], at: Int, leaf: Leaf) {
+  require 0 <= at, at + leaf_size <= values.size
 
   for each in 0..4 { store_wave(edit values, at + 32 * each, leaf[each]) }
 }
@@ -71,7 +73,7 @@ pub inline fn Wave.plus_product(self, a: Wave, b: Wave) -> Wave {
 }
 
 // Returns `self + wave * gain`.
-pub inline fn Wave.plus_scaled(self, wave: Wave, gain: F32) -> Wave {
+inline fn Wave.plus_scaled(self, wave: Wave, gain: F32) -> Wave {
   var re = [F32(0); 16], im = [F32(0); 16]
   for lane in 0..16 {
     re[lane] = wave.re[lane].mul_add(gain, @re[lane])
@@ -79,6 +81,10 @@ pub inline fn Wave.plus_scaled(self, wave: Wave, gain: F32) -> Wave {
   }
 
   Wave { re, im }
+}
+
+pub inline fn add_scaled(edit sum: Leaf, leaf: Leaf, gain: F32) {
+  for each in 0..4 { sum[each] = sum[each].plus_scaled(leaf[each], gain) }
 }
 
 // Adds the product of two leaves to `sum`, bin by bin.
@@ -119,7 +125,7 @@ pub inline fn butterfly(low: Wave, high: Wave, twiddle: Wave) -> (Wave, Wave) {
 
 // Undoes `butterfly`, apart from a factor of 2.
 pub inline fn inverse_butterfly(sum: Wave, difference: Wave, twiddle: Wave) -> (Wave, Wave) {
-  var low = Wave.of(0.0, 0.0), high = Wave.of(0.0, 0.0)
+  var low = silent_wave(), high = silent_wave()
   for lane in 0..16 {
     (re, im) = (sum.re[lane] - difference.re[lane], sum.im[lane] - difference.im[lane])
     low.re[lane] = sum.re[lane] + difference.re[lane]

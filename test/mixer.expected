@@ -1,5 +1,5 @@
-Loaded the bedroom. A block now takes at most 5552.
-Loaded the hall. A block now takes at most 36538.
-Loaded the cathedral. A block now takes at most 80849.
-Turned down the cavern. A block could take 169502.
-The hardest block took 80846 of a budget of 150000.
+Loaded the bedroom. A block now takes at most 12624.
+Loaded the hall. A block now takes at most 41884.
+Loaded the cathedral. A block now takes at most 85763.
+Turned down the cavern. A block could take 170964.
+The hardest block took 80540 of a budget of 150000.

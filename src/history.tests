@@ -1,0 +1,38 @@
+import ./signals { noise }
+
+test "a batch and the input that comes after it add up to each hop's sound" {
+  partitions = each(4, 5, 9)
+  level = Level {
+    hop: 128,
+    bins: 128,
+    is_far: each(false, true),
+    start: 0,
+    partitions,
+    spectra_at: 0,
+  }
+
+  (filter, leaf) = (noise(level.spectra_size(), 1), each(0, 1))
+  var history = History.new(level), ahead = List.filled(3 * leaf_size, F32(0))
+  for hop in 0..24 {
+    history.turn()
+    history.latest().copy_from(noise(256, 2 + hop))
+    since = hop % batch
+    sound = if since == 0 {
+      history.batch_product(filter, leaf, edit ahead)
+    } else {
+      history.product(
+        filter[..since * 256],
+        0,
+        leaf,
+        waves.load_leaf(ahead, (since - 1) * leaf_size),
+      )
+    }
+
+    for wave, plain in history.product(filter, 0, leaf, waves.silent_leaf()) {
+      for lane in 0..16 {
+        expect sound[wave].re[lane].is_near(plain.re[lane], 2e-6)
+        expect sound[wave].im[lane].is_near(plain.im[lane], 2e-6)
+      }
+    }
+  }
+}

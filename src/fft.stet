@@ -37,17 +37,14 @@ pub type Transform {
   pub readonly bins: Bins,
   // How many parts the first pass splits the root into, which is 1, 2, 4 or 8.
   pub readonly radix: Size,
-  // How many leaves each of those parts has, which is a power of 8.
+  // How many leaves each of those parts has.
   part_leaves: Size,
   // Each node's twiddle, down to the leaves' children.
   turns: List<Turn>,
   leaf_twiddles: List<LeafTwiddles>,
 }
 
-pub fn radix_for(bins: Bins) -> Size {
-  depth = (bins / leaf_bins).trailing_zeros()
-  if depth == 0 { 1 } else { 2 << ((depth - 1) % 3) }
-}
+pub fn radix_for(bins: Bins) -> Size { min(bins / leaf_bins, 8) }
 
 pub fn columns_for(bins: Bins) -> Size { bins / 16 / radix_for(bins) }
 
@@ -150,7 +147,7 @@ inline fn Transform.begin_parts<n>(
 
 // Finishes the transform of one leaf.
 pub inline fn Transform.split_leaf(self, edit spectrum: [F32], leaf: Size) {
-  if @part_leaves > 1 and leaf % 8 == 0 { @split_above(edit spectrum, leaf) }
+  if leaf % 2 == 0 and @part_leaves > 1 { @split_above(edit spectrum, leaf) }
 
   at = leaf * leaf_size
   waves.store_leaf(edit spectrum, at, @split_within(leaf, waves.load_leaf(spectrum, at)))
@@ -181,20 +178,30 @@ inline fn Transform.split_within(self, leaf: Size, given: Leaf) -> Leaf {
 // Splits each node that starts with this leaf. Going depth first keeps them in the cache.
 simd fn Transform.split_above(self, edit spectrum: [F32], leaf: Size) {
   simd512.enable()
-  for eights in reverse 1..@part_leaves.trailing_zeros() / 3 + 1 {
-    span = 1 << (3 * eights)
-    if leaf & (span - 1) != 0 { continue }
-
-    turns = @turns_below<8>((@leaves() + leaf) >> (3 * eights))
-    stride = span / 8 * leaf_size
-    for at in leaf * leaf_size..leaf * leaf_size + stride by 32 {
-      var parts = [waves.silent_wave(); 8]
-      for part in 0..8 { parts[part] = waves.load_wave(spectrum, at + part * stride) }
-      split(edit parts, turns)
-      for part in 0..8 {
-        waves.store_wave(edit spectrum, at + part * stride, parts[part])
+  var span = @part_leaves
+  while span > 1 {
+    if leaf & (span - 1) == 0 {
+      match span {
+        2 => @split_node<2>(edit spectrum, leaf, span)
+        4 => @split_node<4>(edit spectrum, leaf, span)
+        else => @split_node<8>(edit spectrum, leaf, span)
       }
     }
+
+    span /= 8
+  }
+}
+
+// Splits the node that has `span` leaves from `first` on into n parts.
+inline fn Transform.split_node<n>(self, edit spectrum: [F32], first: Size, span: Size) {
+  turns = @turns_below<n>((@leaves() + first) >> span.trailing_zeros())
+  stride = span / n * leaf_size
+  edit node = spectrum[first * leaf_size..first * leaf_size + n * stride]
+  for at in 0..stride by 32 {
+    var parts = [waves.silent_wave(); n]
+    for part in 0..n { parts[part] = waves.load_wave(node, at + part * stride) }
+    split(edit parts, turns)
+    for part in 0..n { waves.store_wave(edit node, at + part * stride, parts[part]) }
   }
 }
 
@@ -205,7 +212,7 @@ pub inline fn Transform.join_leaf(self, edit window: [F32], leaf: Size, spectrum
     @store(edit window, leaf * leaf_bins + 16 * each, bins[each])
   }
 
-  if @part_leaves > 1 and leaf % 8 == 7 { @join_above(edit window, leaf + 1) }
+  if leaf % 2 == 1 and @part_leaves > 1 { @join_above(edit window, leaf + 1) }
 }
 
 // The whole inverse, if it has only one leaf. It writes what `finish` would.
@@ -229,18 +236,26 @@ inline fn Transform.join_within(self, leaf: Size, spectrum: Leaf) -> Leaf {
 // Joins each node whose last leaf is the one before `end`.
 simd fn Transform.join_above(self, edit window: [F32], end: Size) {
   simd512.enable()
-  for eights in 1..@part_leaves.trailing_zeros() / 3 + 1 {
-    span = 1 << (3 * eights)
+  for eights in reverse 0..(@part_leaves.trailing_zeros() + 2) / 3 {
+    span = @part_leaves >> (3 * eights)
     if end & (span - 1) != 0 { return }
-
-    turns = @turns_below<8>((@leaves() + end - span) >> (3 * eights))
-    (start, stride) = ((end - span) * leaf_bins, span / 8 * leaf_bins)
-    for at in start..start + stride by 16 {
-      var parts = [waves.silent_wave(); 8]
-      for part in 0..8 { parts[part] = @load(window, at + part * stride) }
-      join(edit parts, turns)
-      for part in 0..8 { @store(edit window, at + part * stride, parts[part]) }
+    match span {
+      2 => @join_node<2>(edit window, end - span, span)
+      4 => @join_node<4>(edit window, end - span, span)
+      else => @join_node<8>(edit window, end - span, span)
     }
+  }
+}
+
+// Undoes `split_node`, in a window.
+inline fn Transform.join_node<n>(self, edit window: [F32], first: Size, span: Size) {
+  turns = @turns_below<n>((@leaves() + first) >> span.trailing_zeros())
+  (start, stride) = (first * leaf_bins, span / n * leaf_bins)
+  for at in start..start + stride by 16 {
+    var parts = [waves.silent_wave(); n]
+    for part in 0..n { parts[part] = @load(window, at + part * stride) }
+    join(edit parts, turns)
+    for part in 0..n { @store(edit window, at + part * stride, parts[part]) }
   }
 }
 

@@ -4,7 +4,7 @@
 // `process` for each block and `cue` for each change of room.
 
 import cpu/simd512
-import ./src/budget { Show, Task }
+import ./src/budget { Show }
 import ./src/convolver { Convolver }
 import ./src/crossfade
 import ./src/fader { Cue, Fader }
@@ -113,10 +113,10 @@ pub type Reverb {
   rooms: List<Frozen<Room>>,
   fader: Fader,
   input: Ring,
-  // One for each level.
-  convolvers: List<Convolver>,
-  // The far levels' tasks for each block of a period.
-  schedule: List<List<Task>>,
+  near: List<Convolver>,
+  far: Convolver?,
+  // How many of the far level's steps are done before each block of a period, and at its end.
+  schedule: List<Size>,
   // Each level adds its part of this period's sound to these.
   entering: List<F32>,
   leaving: List<F32>,
@@ -136,19 +136,21 @@ export fn Setup.start(self, room: Int) -> Reverb fails Refusal {
 
   show = @show()
   widest = show.levels.map(level => 2 * level.bins).max() else 0
+  var near = List<Convolver>(), far: Convolver? = none
+  for index, level in show.levels {
+    stretch = if level.is_far { @layout.period } else { @layout.block }
+    convolver = Convolver.new(level, index, @transforms[index], @rooms, room, stretch)
+    if level.is_far { far = convolver } else { near.push(convolver) }
+  }
+
   Reverb {
     layout: @layout,
     budget: @budget,
     rooms: @rooms,
     fader: Fader.new(@rooms.size, room),
     input: Ring.new(widest + @layout.period, @layout.block),
-    convolvers: List.filled_by(show.levels.size, index => {
-      level = show.levels[index]
-      stretch = if level.is_far { @layout.period } else { @layout.block }
-      var convolver = Convolver.new(level, index, @transforms[index], @rooms, stretch)
-      convolver.enter(room, @rooms)
-      convolver
-    }),
+    near,
+    far,
     schedule: show.schedule(),
     entering: samples.silence(@layout.period),
     leaving: samples.silence(@layout.period),
@@ -201,15 +203,15 @@ simd fn Reverb.play_block(edit self, edit block: [F32]) -> Played {
   offset = @block_index * block.size
   done += @convolve_near(offset)
   done += @mix(edit block, offset)
-  for task in @schedule[@block_index] {
-    done += @convolvers[task.level].run(task.stage, task.first, task.end, @input, @rooms)
+  if edit @far is some(far) and far.is_busy() {
+    done += far.run(@schedule[@block_index], @schedule[@block_index + 1], @input, @rooms)
   }
 
   @block_index = if offset + block.size == @layout.period { 0 } else { @block_index + 1 }
   Played { work: done, silenced }
 }
 
-// Takes this period's sound from the far levels, and plans the next one's. This and the helpers
+// Takes this period's sound from the far level, and plans the next one's. This and the helpers
 // below return the work that they did.
 simd fn Reverb.start_period(edit self) -> Int {
   simd512.enable()
@@ -220,18 +222,10 @@ simd fn Reverb.start_period(edit self) -> Int {
 
   upcoming = @fader.upcoming
   var done = if upcoming.fold is none { 0 } else { @fader.rooms() * work.room_gain }
-  for edit convolver in @convolvers {
-    if not convolver.level.is_far { continue }
-    done += convolver.deliver(edit @entering, edit @leaving)
-    input_at: Size? = if convolver.advance(period) {
-      @input.back(2 * convolver.level.bins)
-    } else {
-      none
-    }
-
-    convolver.plan(upcoming, upcoming.fold, input_at, @rooms)
-  }
-
+  edit far = @far else return done
+  done += far.deliver(edit @entering, edit @leaving)
+  input_at: Size? = if far.advance(period) { @input.back(2 * far.level.bins) } else { none }
+  far.plan(upcoming, upcoming.fold, input_at, @rooms)
   done
 }
 
@@ -239,8 +233,7 @@ simd fn Reverb.start_period(edit self) -> Int {
 // period.
 inline fn Reverb.convolve_near(edit self, offset: Size) -> Int {
   var done = 0
-  for edit convolver in @convolvers {
-    if convolver.level.is_far { break }
+  for edit convolver in @near {
     if not convolver.advance(@layout.block) { continue }
 
     // Only the first level hears the block that's being played.

@@ -1,19 +1,12 @@
-test "a period's tasks do each step of each far level once, in order" (block: u16, longest: u32) {
+test "a period's blocks do each of the far level's steps once, in order" (
+  block: u16,
+  longest: u32,
+) {
   show = Show.new(Layout.new(1 + block % 1100), longest % 1_000_000, each(1, 2))
-  var planned = List<(Size, Stage, Size)>(), expected = List<(Size, Stage, Size)>()
-  for task in show.schedule().flatten() {
-    for step in task.first..task.end { planned.push((task.level, task.stage, step)) }
-  }
-
-  for index, level in show.levels {
-    for stage in Stage.all {
-      for step in 0..if level.is_far { stage.steps(level) } else { 0 } {
-        expected.push((index, stage, step))
-      }
-    }
-  }
-
-  expect planned == expected
+  schedule = show.schedule()
+  expect schedule.size == show.layout.blocks_per_period + 1 and schedule.is_sorted()
+  expect schedule[0] == 0
+  expect schedule.last() == show.levels.sum(level => if level.is_far { level.steps() } else { 0 })
 }
 
 // The budget that a show needed when its whole tail was in partitions of one period.

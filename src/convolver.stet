@@ -1,6 +1,6 @@
 // Convolves a stream with one level of each room's response, by overlap-save. The work for one hop
-// is `plan`, then every step of each stage in order, and then `deliver`. A caller may spread those
-// calls over several blocks. Each returns the work that it did.
+// is `plan`, then `run` for all of its steps in order, and then `deliver`. A caller may spread
+// those calls over several blocks. Each returns the work that it did.
 //
 // A hop that's partly played can be planned again without new input, which is how a room joins in
 // without waiting for the next one.
@@ -16,13 +16,6 @@ import ./room { Room }
 import ./samples { silence }
 import ./waves { Leaf, leaf_size }
 import ./work
-
-// The first and last go through the transform's columns, and the middle one through its leaves.
-pub type Stage = begin | convolve | finish
-
-pub fn Stage.steps(self, level: Level) -> Size {
-  if self is :convolve { level.leaves() } else { fft.columns_for(level.bins) }
-}
 
 // What a voice is convolved with. The blend is what's left behind by an interrupted change.
 type Source = room(Size) | blend
@@ -64,23 +57,26 @@ pub type Convolver {
   voices: [Voice; 2],
 }
 
-// `index` is the level's place among the levels, and `stretch` is how far it will advance at a
-// time.
+// Starts in `room`. `index` is the level's place among the levels, and `stretch` is how far it will
+// advance at a time.
 pub fn Convolver.new(
   level: Level,
   index: Size,
   take transform: Frozen<Transform>,
   rooms: [Frozen<Room>],
+  room: Size,
   stretch: Size,
 ) -> Convolver {
+  var steady = Voice.new(level)
+  steady.start(:room(room), rooms[room].partitions_in(index))
   Convolver {
     level,
     index,
     transform,
     history: History.new(level),
     offset: level.hop - stretch,
-    blend: Blend.new(level, rooms.map(room => room.partitions_in(index))),
-    voices: [Voice.new(level), if rooms.size > 1 { Voice.new(level) } else { Voice {} }],
+    blend: Blend.new(level, rooms.map(each => each.partitions_in(index))),
+    voices: [steady, if rooms.size > 1 { Voice.new(level) } else { Voice {} }],
   }
 }
 
@@ -130,11 +126,6 @@ fn Convolver.start_change(edit self, fold: Fold, room: Size, rooms: [Frozen<Room
     @voices[leaving].start(:blend, @level.partitions)
   }
 
-  @enter(room, rooms)
-}
-
-// Makes a room the one that's being entered, or the steady one.
-pub fn Convolver.enter(edit self, room: Size, rooms: [Frozen<Room>]) {
   @voices[entering].start(:room(room), rooms[room].partitions_in(@index))
 }
 
@@ -142,27 +133,26 @@ fn Voice.start(edit self, source: Source, partitions: Size) {
   (@source, @partitions, @age) = (source, partitions, 0)
 }
 
-// Does a stage's steps from `first` up to `end`.
-pub inline fn Convolver.run(
-  edit self,
-  stage: Stage,
-  first: Size,
-  end: Size,
-  input: Ring,
-  rooms: [Frozen<Room>],
-) -> Int {
-  match stage {
-    :begin => @begin(input, first, end)
-    :convolve => @convolve(rooms, first, end)
-    :finish => @finish(first, end)
-  }
+// Whether the latest plan has any work in it.
+pub inline fn Convolver.is_busy(self) -> Bool {
+  @input_at is not none or @voices[entering].is_due or @voices[leaving].is_due
+}
+
+// Does the hop's steps from `first` up to `end`.
+pub fn Convolver.run(edit self, first: Size, end: Size, input: Ring, rooms: [Frozen<Room>]) -> Int {
+  (from, to) = (@level.progress(first), @level.progress(end))
+  @begin(input, from.begun, to.begun)
+    + @convolve(rooms, from.convolved, to.convolved)
+    + @finish(from.finished, to.finished)
 }
 
 // Does all of a hop's steps.
 pub inline fn Convolver.run_all(edit self, input: Ring, rooms: [Frozen<Room>]) -> Int {
-  if @level.leaves() == 1 { return @run_single(input, rooms) }
-  columns = @transform.columns()
-  @begin(input, 0, columns) + @convolve(rooms, 0, @level.leaves()) + @finish(0, columns)
+  if @level.leaves() == 1 {
+    @run_single(input, rooms)
+  } else {
+    @run(0, @level.steps(), input, rooms)
+  }
 }
 
 // A transform of one leaf never leaves the registers.
@@ -187,7 +177,7 @@ inline fn Convolver.run_single(edit self, input: Ring, rooms: [Frozen<Room>]) ->
 inline fn Convolver.begin(edit self, input: Ring, first: Size, end: Size) -> Int {
   input_at = @input_at else return 0
   @transform.begin(input, input_at, edit @history.latest(), first, end)
-  (end - first) * work.column(@transform.radix)
+  (end - first) * work.column(@level)
 }
 
 // Each leaf goes from the input's transform to the voices' inverses while it's in the cache.
@@ -270,7 +260,7 @@ inline fn Convolver.finish(edit self, first: Size, end: Size) -> Int {
   for edit voice in @voices {
     if not voice.is_due { continue }
     @transform.finish(edit voice.window, first, end)
-    done += (end - first) * work.column(@transform.radix)
+    done += (end - first) * work.column(@level)
   }
 
   done

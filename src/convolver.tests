@@ -5,7 +5,7 @@ import ./signals { convolved_at, noise, room_response }
 // A convolver whose one level covers the responses from `start` on, with what it needs to run.
 type Rig { convolver: Convolver, input: Ring, rooms: List<Frozen<Room>> }
 
-fn Rig.new(hop: Hop, responses: [List<F32>], start: Size = 0) -> Rig {
+fn Rig.new(hop: Hop, responses: [List<F32>], start: Size = 0, first_room: Size = 0) -> Rig {
   bins = max(64, 1 << (hop - 1).bit_width())
   transform = Frozen.of(Transform.new(bins))
   levels = responses.map(response => {
@@ -17,12 +17,11 @@ fn Rig.new(hop: Hop, responses: [List<F32>], start: Size = 0) -> Rig {
     Frozen.of(Room.new(responses[room], [levels[room]], [transform]))
   })
 
-  var convolver = Convolver.new(levels[0], 0, transform, rooms, hop)
-  convolver.enter(0, rooms)
+  convolver = Convolver.new(levels[0], 0, transform, rooms, first_room, hop)
   Rig { convolver, input: Ring.new(2 * bins, hop), rooms }
 }
 
-// Works out a hop in two pieces for each stage, and returns the two voices' sounds. With no input,
+// Works out a hop in two pieces, and returns the two voices' sounds. With no input,
 // it works out the same hop again.
 fn Rig.play(edit self, input: [F32], scene: Scene, cut: Size = 0) -> (List<F32>, List<F32>) {
   level = @convolver.level
@@ -34,11 +33,9 @@ fn Rig.play(edit self, input: [F32], scene: Scene, cut: Size = 0) -> (List<F32>,
   }
 
   @convolver.plan(scene, scene.fold, input_at, @rooms)
-  for stage in Stage.all {
-    middle = cut % (stage.steps(level) + 1)
-    _ = @convolver.run(stage, 0, middle, @input, @rooms)
-    _ = @convolver.run(stage, middle, stage.steps(level), @input, @rooms)
-  }
+  middle = cut % (level.steps() + 1)
+  _ = @convolver.run(0, middle, @input, @rooms)
+  _ = @convolver.run(middle, level.steps(), @input, @rooms)
 
   var new_sound = List.filled(level.hop, F32(0)), old_sound = List.filled(level.hop, F32(0))
   _ = @convolver.deliver(edit new_sound, edit old_sound)
@@ -60,8 +57,7 @@ test "each room's stretch is convolved, however its steps are shared out" {
   stretch = response[min(start, response.size)..]
   input = noise(min(120, 2400 / hop) * hop, 4)
 
-  var rig = Rig.new(hop, responses, start)
-  rig.convolver.enter(room, rig.rooms)
+  var rig = Rig.new(hop, responses, start, room)
   for time in 0..input.size by hop {
     (sound, _) = rig.play(input[time..time + hop], Scene { room }, cut: time / hop)
     for at, sample in sound {

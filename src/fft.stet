@@ -36,7 +36,7 @@ data LeafTwiddles { upper: [[F32; 4]; 4], lower: Twiddles }
 pub type Transform {
   pub readonly bins: Bins,
   // How many parts the first pass splits the root into, which is 1, 2, 4 or 8.
-  pub readonly radix: Size,
+  radix: Size,
   // How many leaves each of those parts has.
   part_leaves: Size,
   // Each node's twiddle, down to the leaves' children.
@@ -46,7 +46,7 @@ pub type Transform {
 
 pub fn radix_for(bins: Bins) -> Size { min(bins / leaf_bins, 8) }
 
-pub fn columns_for(bins: Bins) -> Size { bins / 16 / radix_for(bins) }
+pub fn columns_for(bins: Bins) -> Size { max(bins / 16 / 8, 4) }
 
 pub fn Transform.new(bins: Bins) -> Transform {
   require bins.is_power_of_two()

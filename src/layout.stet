@@ -89,6 +89,22 @@ pub fn Layout.levels(self, size: Size) -> List<Level> {
 
 pub fn Level.leaves(self) -> Size { @bins / leaf_bins }
 
+// A hop's work is a series of steps. They begin the input's transform for each of its columns, then
+// convolve each leaf, and then finish the sound's transform for each column.
+pub data Progress { begun: Size, convolved: Size, finished: Size }
+
+pub fn Level.steps(self) -> Size { 2 * fft.columns_for(@bins) + @leaves() }
+
+// How far each stage has got after this many steps.
+pub inline fn Level.progress(self, steps: Size) -> Progress {
+  columns = fft.columns_for(@bins)
+  Progress {
+    begun: min(steps, columns),
+    convolved: (steps - columns).clamp(0, @leaves()),
+    finished: (steps - columns - @leaves()).clamp(0, columns),
+  }
+}
+
 // A level of one leaf is small enough to fetch for every hop.
 pub fn Level.is_batched(self) -> Bool { @bins > leaf_bins and @partitions >= batch }
 

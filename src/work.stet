@@ -1,6 +1,7 @@
 // The prices in which work is counted. A unit is about one complex multiply-add on numbers that
 // have to be fetched, and the other prices are set by how long they take beside that.
 
+import ./fft
 import ./layout { Level }
 
 // Reading or writing one leaf of one partition. Multiplying two leaves is two of these. A small
@@ -12,8 +13,8 @@ pub fn leaf_move(level: Level) -> Int {
 // One leaf's share of a transform, apart from its columns.
 pub fn leaf_transform(level: Level) -> Int { 44 + 4 * level.leaves().bit_width() }
 
-// One column of a transform's outermost pass, which has this many parts.
-pub fn column(parts: Size) -> Int { 16 * (parts - 1) }
+// One column of a transform's outermost pass.
+pub fn column(level: Level) -> Int { 16 * (fft.radix_for(level.bins) - 1) }
 
 // Adding some samples of one level's sound to the others'.
 pub fn delivery(samples: Size) -> Int { samples / 4 }

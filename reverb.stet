@@ -4,6 +4,7 @@
 // `process` for each block and `cue` for each change of room.
 
 import cpu/simd512
+import ./src/arena { Arena }
 import ./src/budget { Show }
 import ./src/convolver { Convolver }
 import ./src/crossfade
@@ -113,6 +114,8 @@ pub type Reverb {
   rooms: List<Frozen<Room>>,
   fader: Fader,
   input: Ring,
+  // The convolvers' buffers.
+  memory: List<F32>,
   near: List<Convolver>,
   far: Convolver?,
   // How many of the far level's steps are done before each block of a period, and at its end.
@@ -136,10 +139,10 @@ export fn Setup.start(self, room: Int) -> Reverb fails Refusal {
 
   show = @show()
   widest = show.levels.map(level => 2 * level.bins).max() else 0
-  var near = List<Convolver>(), far: Convolver? = none
+  var near = List<Convolver>(), far: Convolver? = none, arena = Arena.new()
   for index, level in show.levels {
     stretch = if level.is_far { @layout.period } else { @layout.block }
-    convolver = Convolver.new(level, index, @transforms[index], @rooms, room, stretch)
+    convolver = Convolver.new(level, index, @transforms[index], @rooms, room, stretch, edit arena)
     if level.is_far { far = convolver } else { near.push(convolver) }
   }
 
@@ -149,6 +152,7 @@ export fn Setup.start(self, room: Int) -> Reverb fails Refusal {
     rooms: @rooms,
     fader: Fader.new(@rooms.size, room),
     input: Ring.new(widest + @layout.period, @layout.block),
+    memory: arena.allocate(),
     near,
     far,
     schedule: show.schedule(),
@@ -204,7 +208,13 @@ simd fn Reverb.play_block(edit self, edit block: [F32]) -> Played {
   done += @convolve_near(offset)
   done += @mix(edit block, offset)
   if edit @far is some(far) and far.is_busy() {
-    done += far.run(@schedule[@block_index], @schedule[@block_index + 1], @input, @rooms)
+    done += far.run(
+      edit @memory,
+      @schedule[@block_index],
+      @schedule[@block_index + 1],
+      @input,
+      @rooms,
+    )
   }
 
   @block_index = if offset + block.size == @layout.period { 0 } else { @block_index + 1 }
@@ -223,7 +233,7 @@ simd fn Reverb.start_period(edit self) -> Int {
   upcoming = @fader.upcoming
   var done = if upcoming.fold is none { 0 } else { @fader.rooms() * work.room_gain }
   edit far = @far else return done
-  done += far.deliver(edit @entering, edit @leaving)
+  done += far.deliver(@memory, edit @entering, edit @leaving)
   input_at: Size? = if far.advance(period) { @input.back(2 * far.level.bins) } else { none }
   far.plan(upcoming, upcoming.fold, input_at, @rooms)
   done
@@ -240,8 +250,9 @@ inline fn Reverb.convolve_near(edit self, offset: Size) -> Int {
     (hop, lag) = (convolver.level.hop, if convolver.level.start == 0 { 0 } else { @layout.block })
     fold = if offset == 0 { @fader.playing.fold } else { none }
     convolver.plan(@fader.playing, fold, @input.back(2 * convolver.level.bins + lag), @rooms)
-    done += convolver.run_all(@input, @rooms)
+    done += convolver.run_all(edit @memory, @input, @rooms)
     done += convolver.deliver(
+      @memory,
       edit @entering[offset..offset + hop],
       edit @leaving[offset..offset + hop],
     )

@@ -6,6 +6,7 @@
 // without waiting for the next one.
 
 import cpu/simd512
+import ./arena { Arena }
 import ./blend { Blend }
 import ./fader { Fold, Scene }
 import ./fft { Transform }
@@ -13,7 +14,6 @@ import ./history { History }
 import ./layout { Level, batch }
 import ./ring { Ring }
 import ./room { Room }
-import ./samples { silence }
 import ./waves { Leaf, leaf_size }
 import ./work
 
@@ -29,10 +29,10 @@ type Voice {
   is_due: Bool = false,
   // How many hops it has had this source for before this one, up to a batch.
   age: Size = 0,
-  // For each leaf, what its last batch worked out for the hops after it.
-  ahead: List<F32> = [],
-  // The hop's sound ends up at the end of this.
-  window: List<F32> = [],
+  // Where its window is. The hop's sound ends up at the end of that.
+  window_at: Size = 0,
+  // Where each leaf keeps what its last batch worked out for the hops after it.
+  ahead_at: Size = 0,
 }
 
 const entering = 0
@@ -66,23 +66,27 @@ pub fn Convolver.new(
   rooms: [Frozen<Room>],
   room: Size,
   stretch: Size,
+  edit arena: Arena,
 ) -> Convolver {
-  var steady = Voice.new(level)
+  var steady = Voice.new(level, edit arena)
   steady.start(:room(room), rooms[room].partitions_in(index))
   Convolver {
     level,
     index,
     transform,
-    history: History.new(level),
+    history: History.new(level, edit arena),
     offset: level.hop - stretch,
     blend: Blend.new(level, rooms.map(each => each.partitions_in(index))),
-    voices: [steady, if rooms.size > 1 { Voice.new(level) } else { Voice {} }],
+    voices: [steady, if rooms.size > 1 { Voice.new(level, edit arena) } else { Voice {} }],
   }
 }
 
-fn Voice.new(level: Level) -> Voice {
+fn Voice.new(level: Level, edit arena: Arena) -> Voice {
   hops_ahead = if level.is_batched() { batch - 1 } else { 0 }
-  Voice { ahead: silence(hops_ahead * 2 * level.bins), window: silence(2 * level.bins) }
+  Voice {
+    window_at: arena.reserve(2 * level.bins),
+    ahead_at: arena.reserve(hops_ahead * 2 * level.bins),
+  }
 }
 
 // Moves on to the next stretch of sound, and returns whether that starts a new hop.
@@ -139,62 +143,85 @@ pub inline fn Convolver.is_busy(self) -> Bool {
 }
 
 // Does the hop's steps from `first` up to `end`.
-pub fn Convolver.run(edit self, first: Size, end: Size, input: Ring, rooms: [Frozen<Room>]) -> Int {
+pub fn Convolver.run(
+  edit self,
+  edit memory: [F32],
+  first: Size,
+  end: Size,
+  input: Ring,
+  rooms: [Frozen<Room>],
+) -> Int {
   (from, to) = (@level.progress(first), @level.progress(end))
-  @begin(input, from.begun, to.begun)
-    + @convolve(rooms, from.convolved, to.convolved)
-    + @finish(from.finished, to.finished)
+  @begin(edit memory, input, from.begun, to.begun)
+    + @convolve(edit memory, rooms, from.convolved, to.convolved)
+    + @finish(edit memory, from.finished, to.finished)
 }
 
 // Does all of a hop's steps.
-pub inline fn Convolver.run_all(edit self, input: Ring, rooms: [Frozen<Room>]) -> Int {
+pub inline fn Convolver.run_all(
+  edit self,
+  edit memory: [F32],
+  input: Ring,
+  rooms: [Frozen<Room>],
+) -> Int {
   if @level.leaves() == 1 {
-    @run_single(input, rooms)
+    @run_single(edit memory, input, rooms)
   } else {
-    @run(0, @level.steps(), input, rooms)
+    @run(edit memory, 0, @level.steps(), input, rooms)
   }
 }
 
 // A transform of one leaf never leaves the registers.
-inline fn Convolver.run_single(edit self, input: Ring, rooms: [Frozen<Room>]) -> Int {
+inline fn Convolver.run_single(
+  edit self,
+  edit memory: [F32],
+  input: Ring,
+  rooms: [Frozen<Room>],
+) -> Int {
   var done = 0
   if @input_at is some(at) {
-    waves.store_leaf(edit @history.latest(), 0, @transform.forward_single(input, at))
+    waves.store_leaf(edit memory[@history.newest_at()..], 0, @transform.forward_single(input, at))
     done += work.leaf_transform(@level)
   }
 
   if @refold is some(refold) { @fold(refold, rooms, 0) }
   for voice in 0..2 {
     if not @voices[voice].is_due { continue }
-    (sound, moves) = @sound_of(voice, rooms, 0)
-    @transform.inverse_single(edit @voices[voice].window, sound)
+    (sound, moves) = @sound_of(edit memory, @voices[voice], rooms, 0)
+    @transform.inverse_single(edit memory[@voices[voice].window_at..], sound)
     done += moves * work.leaf_move(@level) + work.leaf_transform(@level)
   }
 
   done
 }
 
-inline fn Convolver.begin(edit self, input: Ring, first: Size, end: Size) -> Int {
+inline fn Convolver.begin(self, edit memory: [F32], input: Ring, first: Size, end: Size) -> Int {
   input_at = @input_at else return 0
-  @transform.begin(input, input_at, edit @history.latest(), first, end)
+  @transform.begin(input, input_at, edit memory[@history.newest_at()..], first, end)
   (end - first) * work.column(@level)
 }
 
 // Each leaf goes from the input's transform to the voices' inverses while it's in the cache.
-simd fn Convolver.convolve(edit self, rooms: [Frozen<Room>], first: Size, end: Size) -> Int {
+simd fn Convolver.convolve(
+  edit self,
+  edit memory: [F32],
+  rooms: [Frozen<Room>],
+  first: Size,
+  end: Size,
+) -> Int {
   simd512.enable()
   var moves = 0, transforms = 0
   for leaf in first..end {
     if @input_at is not none {
-      @transform.split_leaf(edit @history.latest(), leaf)
+      @transform.split_leaf(edit memory[@history.newest_at()..], leaf)
       transforms += 1
     }
 
     if @refold is some(refold) { @fold(refold, rooms, leaf) }
     for voice in 0..2 {
       if not @voices[voice].is_due { continue }
-      (sound, moved) = @sound_of(voice, rooms, leaf)
-      @transform.join_leaf(edit @voices[voice].window, leaf, sound)
+      (sound, moved) = @sound_of(edit memory, @voices[voice], rooms, leaf)
+      @transform.join_leaf(edit memory[@voices[voice].window_at..], leaf, sound)
       (moves, transforms) = (moves + moved, transforms + 1)
     }
   }
@@ -205,39 +232,42 @@ simd fn Convolver.convolve(edit self, rooms: [Frozen<Room>], first: Size, end: S
 // One leaf of the spectrum of a voice's sound, and how many leaves were moved for it. A blend is
 // priced as if it were being folded.
 inline fn Convolver.sound_of(
-  edit self,
-  which: Size,
+  self,
+  edit memory: [F32],
+  voice: Voice,
   rooms: [Frozen<Room>],
   leaf: Size,
 ) -> (Leaf, Int) {
-  edit voice = @voices[which]
-  :room(room) = voice.source else return (@blend_sound(rooms, leaf), 3 * @level.partitions)
+  :room(room) = voice.source else return (@blend_sound(memory, rooms, leaf), 3 * @level.partitions)
   filter = rooms[room].filter(@level, voice.partitions)
   if voice.partitions < batch or not @level.is_batched() {
-    return (@history.product(filter, 0, leaf, waves.silent_leaf()), 2 * voice.partitions)
+    return (@history.product(memory, filter, 0, leaf, waves.silent_leaf()), 2 * voice.partitions)
   }
 
   // Each quarter of the leaves starts its batches in a different hop, which evens out the work.
   since_batch = (@beat + ((batch * leaf) >> @level.leaves().trailing_zeros())) % batch
-  edit ahead = voice.ahead[leaf * (batch - 1) * leaf_size..(leaf + 1) * (batch - 1) * leaf_size]
+  ahead_at = voice.ahead_at + leaf * (batch - 1) * leaf_size
   if since_batch == 0 {
-    return (@history.batch_product(filter, leaf, edit ahead), 2 * voice.partitions)
+    return (@history.batch_product(edit memory, filter, leaf, ahead_at), 2 * voice.partitions)
   }
 
   if since_batch > voice.age {
-    return (@history.product(filter, 0, leaf, waves.silent_leaf()), 2 * voice.partitions)
+    return (@history.product(memory, filter, 0, leaf, waves.silent_leaf()), 2 * voice.partitions)
   }
 
-  earlier = waves.load_leaf(ahead, (since_batch - 1) * leaf_size)
-  (@history.product(filter[..since_batch * 2 * @level.bins], 0, leaf, earlier), 2 * since_batch + 1)
+  earlier = waves.load_leaf(memory, ahead_at + (since_batch - 1) * leaf_size)
+  (
+    @history.product(memory, filter[..since_batch * 2 * @level.bins], 0, leaf, earlier),
+    2 * since_batch + 1,
+  )
 }
 
-inline fn Convolver.blend_sound(self, rooms: [Frozen<Room>], leaf: Size) -> Leaf {
-  var sum = @history.product(@blend.spectra, 0, leaf, waves.silent_leaf())
+inline fn Convolver.blend_sound(self, memory: [F32], rooms: [Frozen<Room>], leaf: Size) -> Leaf {
+  var sum = @history.product(memory, @blend.spectra, 0, leaf, waves.silent_leaf())
   for strand in @blend.strands {
     if strand.gain == 0.0 { continue }
     filter = @filter_of(rooms[strand.room])
-    part = waves.flushed(@history.product(filter, @blend.stored, leaf, waves.silent_leaf()))
+    part = waves.flushed(@history.product(memory, filter, @blend.stored, leaf, waves.silent_leaf()))
     waves.add_scaled(edit sum, part, strand.gain)
   }
 
@@ -255,11 +285,11 @@ fn Convolver.fold(edit self, refold: Refold, rooms: [Frozen<Room>], leaf: Size) 
   @blend.fold_leaf(leaf, @filter_of(rooms[refold.fold.room]), refold.fold.gains)
 }
 
-inline fn Convolver.finish(edit self, first: Size, end: Size) -> Int {
+inline fn Convolver.finish(self, edit memory: [F32], first: Size, end: Size) -> Int {
   var done = 0
-  for edit voice in @voices {
+  for voice in @voices {
     if not voice.is_due { continue }
-    @transform.finish(edit voice.window, first, end)
+    @transform.finish(edit memory[voice.window_at..], first, end)
     done += (end - first) * work.column(@level)
   }
 
@@ -267,15 +297,20 @@ inline fn Convolver.finish(edit self, first: Size, end: Size) -> Int {
 }
 
 // Adds each voice's sound, from the start of the latest stretch.
-pub inline fn Convolver.deliver(self, edit new_sound: [F32], edit old_sound: [F32]) -> Int {
-  @voices[entering].deliver(@level, @offset, edit new_sound)
-    + @voices[leaving].deliver(@level, @offset, edit old_sound)
+pub inline fn Convolver.deliver(
+  self,
+  memory: [F32],
+  edit new_sound: [F32],
+  edit old_sound: [F32],
+) -> Int {
+  @voices[entering].deliver(memory, @level, @offset, edit new_sound)
+    + @voices[leaving].deliver(memory, @level, @offset, edit old_sound)
 }
 
-inline fn Voice.deliver(self, level: Level, offset: Size, edit sound: [F32]) -> Int {
+inline fn Voice.deliver(self, memory: [F32], level: Level, offset: Size, edit sound: [F32]) -> Int {
   if @partitions == 0 { return 0 }
-  start = @window.size - level.hop + offset
-  (own, scale) = (@window[start..start + sound.size], 1.0 / F32(level.bins))
+  start = @window_at + 2 * level.bins - level.hop + offset
+  (own, scale) = (memory[start..start + sound.size], 1.0 / F32(level.bins))
   for at in 0..sound.size { sound[at] = own[at].mul_add(scale, sound[at]) }
   work.delivery(sound.size)
 }

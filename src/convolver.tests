@@ -3,7 +3,7 @@ import ./layout { Hop }
 import ./signals { convolved_at, noise, room_response }
 
 // A convolver whose one level covers the responses from `start` on, with what it needs to run.
-type Rig { convolver: Convolver, input: Ring, rooms: List<Frozen<Room>> }
+type Rig { convolver: Convolver, memory: List<F32>, input: Ring, rooms: List<Frozen<Room>> }
 
 fn Rig.new(hop: Hop, responses: [List<F32>], start: Size = 0, first_room: Size = 0) -> Rig {
   bins = max(64, 1 << (hop - 1).bit_width())
@@ -17,8 +17,9 @@ fn Rig.new(hop: Hop, responses: [List<F32>], start: Size = 0, first_room: Size =
     Frozen.of(Room.new(responses[room], [levels[room]], [transform]))
   })
 
-  convolver = Convolver.new(levels[0], 0, transform, rooms, first_room, hop)
-  Rig { convolver, input: Ring.new(2 * bins, hop), rooms }
+  var arena = Arena.new()
+  convolver = Convolver.new(levels[0], 0, transform, rooms, first_room, hop, edit arena)
+  Rig { convolver, memory: arena.allocate(), input: Ring.new(2 * bins, hop), rooms }
 }
 
 // Works out a hop in two pieces, and returns the two voices' sounds. With no input,
@@ -34,11 +35,11 @@ fn Rig.play(edit self, input: [F32], scene: Scene, cut: Size = 0) -> (List<F32>,
 
   @convolver.plan(scene, scene.fold, input_at, @rooms)
   middle = cut % (level.steps() + 1)
-  _ = @convolver.run(0, middle, @input, @rooms)
-  _ = @convolver.run(middle, level.steps(), @input, @rooms)
+  _ = @convolver.run(edit @memory, 0, middle, @input, @rooms)
+  _ = @convolver.run(edit @memory, middle, level.steps(), @input, @rooms)
 
   var new_sound = List.filled(level.hop, F32(0)), old_sound = List.filled(level.hop, F32(0))
-  _ = @convolver.deliver(edit new_sound, edit old_sound)
+  _ = @convolver.deliver(@memory, edit new_sound, edit old_sound)
   (new_sound, old_sound)
 }
 
@@ -101,7 +102,7 @@ test "a sound, a tail or a blend that dies away leaves no numbers small enough t
   level = rig.convolver.level
   for hop in dying.chunks(8) {
     _ = rig.play(hop, changing(room, Fold { room, gains: Gains { leaving: 0.1, entering: 1e-9 } }))
-    stored = (copy rig.convolver.history.latest())
+    stored = (copy rig.memory[rig.convolver.history.newest_at()..][..leaf_size])
       + rig.convolver.blend.spectra
       + rig.convolver.blend.strands.map(strand => strand.gain)
       + copy rig.rooms[0].filter(level, 50)

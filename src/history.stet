@@ -4,39 +4,50 @@
 // A filter here is the spectra of some partitions, end to end. A hop's sound is the sum of each
 // partition times the input that's as many hops old.
 
+import ./arena { Arena }
 import ./layout { Level, batch }
-import ./samples { silence }
 import ./waves { Leaf, leaf_size }
 
 pub type History {
   // How many floats a spectrum takes.
   width: Size,
   is_far: Bool,
-  spectra: List<F32>,
-  // Where the newest spectrum starts. Older ones follow it.
+  // Where the spectra are in the performer's memory.
+  at: Size,
+  size: Size,
+  // Where the newest spectrum starts among them. Older ones follow it.
   newest: Size = 0,
 }
 
-pub fn History.new(level: Level) -> History {
-  History { width: 2 * level.bins, is_far: level.is_far, spectra: silence(level.spectra_size()) }
+pub fn History.new(level: Level, edit arena: Arena) -> History {
+  size = level.spectra_size()
+  History { width: 2 * level.bins, is_far: level.is_far, at: arena.reserve(size), size }
 }
 
 // Makes the oldest spectrum the newest, ready to be replaced.
 pub inline fn History.turn(edit self) {
-  @newest = (if @newest == 0 { @spectra.size } else { @newest }) - @width
+  @newest = (if @newest == 0 { @size } else { @newest }) - @width
 }
 
-pub inline fn History.latest(edit self) -> edit [F32] { @spectra[@newest..@newest + @width] }
+pub inline fn History.newest_at(self) -> Size { @at + @newest }
 
-inline fn History.wrapped(self, at: Int) -> Int {
-  if at < @spectra.size { at } else { at - @spectra.size }
+// Where the input is that's multiplied by this place in a filter.
+inline fn History.heard_at(self, place: Int) -> Int {
+  @at + if @newest + place < @size { @newest + place } else { @newest + place - @size }
 }
 
 // Adds one leaf of a filter's sound to `start`, leaving out its first `skipped` partitions.
-pub inline fn History.product(self, filter: [F32], skipped: Size, leaf: Size, start: Leaf) -> Leaf {
+pub inline fn History.product(
+  self,
+  memory: [F32],
+  filter: [F32],
+  skipped: Size,
+  leaf: Size,
+  start: Leaf,
+) -> Leaf {
   var sum = start, at = skipped * @width + leaf * leaf_size
   while at < filter.size {
-    heard = waves.load_leaf(@spectra, @wrapped(@newest + at))
+    heard = waves.load_leaf(memory, @heard_at(at))
     waves.add_product(edit sum, heard, waves.load_leaf(filter, at))
     at += @width
   }
@@ -45,20 +56,27 @@ pub inline fn History.product(self, filter: [F32], skipped: Size, leaf: Size, st
 }
 
 // Returns one leaf of a filter's sound. Fetching its partitions takes far longer than multiplying
-// them, so this also writes to `ahead` what the input so far adds to each of the next three hops.
-pub inline fn History.batch_product(self, filter: [F32], leaf: Size, edit ahead: [F32]) -> Leaf {
+// them, so this also writes at `ahead_at` what the input so far adds to each of the next three
+// hops.
+pub inline fn History.batch_product(
+  self,
+  edit memory: [F32],
+  filter: [F32],
+  leaf: Size,
+  ahead_at: Size,
+) -> Leaf {
   var sound = waves.silent_leaf()
   for wave in 0..4 {
     // A hop that's further ahead multiplies each partition by input that's newer by as much.
     var sums = [waves.silent_wave(); batch], heard = [waves.silent_wave(); batch]
     var at = leaf * leaf_size + 32 * wave
     while at < filter.size {
-      heard = [waves.load_wave(@spectra, @wrapped(@newest + at)), heard[0], heard[1], heard[2]]
+      heard = [waves.load_wave(memory, @heard_at(at)), heard[0], heard[1], heard[2]]
       partition = waves.load_wave(filter, at)
       if @is_far {
         // These are too many streams for the processor to follow by itself.
         for line in 0..2 {
-          @spectra.prefetch(@wrapped(@newest + at) + 64 + 16 * line)
+          memory.prefetch(@heard_at(at) + 64 + 16 * line)
           filter.prefetch(at + 64 + 16 * line)
         }
       }
@@ -69,7 +87,7 @@ pub inline fn History.batch_product(self, filter: [F32], leaf: Size, edit ahead:
 
     sound[wave] = sums[0]
     for hop in 1..batch {
-      waves.store_wave(edit ahead, (hop - 1) * leaf_size + 32 * wave, sums[hop])
+      waves.store_wave(edit memory, ahead_at + (hop - 1) * leaf_size + 32 * wave, sums[hop])
     }
   }
 

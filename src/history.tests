@@ -12,23 +12,27 @@ test "a batch and the input that comes after it add up to each hop's sound" {
   }
 
   (filter, leaf) = (noise(level.spectra_size(), 1), each(0, 1))
-  var history = History.new(level), ahead = List.filled(3 * leaf_size, F32(0))
+  var arena = Arena.new()
+  var history = History.new(level, edit arena)
+  ahead_at = arena.reserve(3 * leaf_size)
+  var memory = arena.allocate()
   for hop in 0..24 {
     history.turn()
-    history.latest().copy_from(noise(256, 2 + hop))
+    memory[history.newest_at()..history.newest_at() + 256].copy_from(noise(256, 2 + hop))
     since = hop % batch
     sound = if since == 0 {
-      history.batch_product(filter, leaf, edit ahead)
+      history.batch_product(edit memory, filter, leaf, ahead_at)
     } else {
       history.product(
+        memory,
         filter[..since * 256],
         0,
         leaf,
-        waves.load_leaf(ahead, (since - 1) * leaf_size),
+        waves.load_leaf(memory, ahead_at + (since - 1) * leaf_size),
       )
     }
 
-    for wave, plain in history.product(filter, 0, leaf, waves.silent_leaf()) {
+    for wave, plain in history.product(memory, filter, 0, leaf, waves.silent_leaf()) {
       for lane in 0..16 {
         expect sound[wave].re[lane].is_near(plain.re[lane], 2e-6)
         expect sound[wave].im[lane].is_near(plain.im[lane], 2e-6)

@@ -10,6 +10,7 @@
 // during the period after its input is complete, so it has to start a period further into the
 // response.
 
+import ./arena
 import ./fft { Bins }
 import ./waves { leaf_bins, leaf_size }
 
@@ -72,7 +73,7 @@ fn Layout.start_of(self, hop: Hop) -> Size {
 // The levels that a response of this size reaches. A longer one only adds to them.
 pub fn Layout.levels(self, size: Size) -> List<Level> {
   hops = @hops()
-  var levels = List<Level>(), spectra_at = 0
+  var levels = List<Level>(), spectra_at = arena.skew
   for index, hop in hops {
     start = @start_of(hop)
     if start >= size { break }

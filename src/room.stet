@@ -1,5 +1,6 @@
 // A response that has been cut into partitions and transformed, once for all the performers.
 
+import ./arena
 import ./fft { Transform }
 import ./layout { Level }
 
@@ -14,7 +15,7 @@ pub type Room {
 
 // Takes the levels that the response reaches, and a transform for each.
 pub fn Room.new(response: [F32], levels: [Level], transforms: [Frozen<Transform>]) -> Room {
-  var spectra = List.filled(levels.sum(level => level.spectra_size()), F32(0))
+  var spectra = List.filled(arena.skew + levels.sum(level => level.spectra_size()), F32(0))
   for index, level in levels {
     width = 2 * level.bins
     var window = List.filled(width, F32(0))

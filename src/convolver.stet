@@ -31,7 +31,7 @@ type Voice {
   age: Size = 0,
   // Where its window is. The hop's sound ends up at the end of that.
   window_at: Size = 0,
-  // Where each leaf keeps what its last batch worked out for the hops after it.
+  // Where it keeps what a batch works out for the hops after it, which is a spectrum for each.
   ahead_at: Size = 0,
 }
 
@@ -246,20 +246,15 @@ inline fn Convolver.sound_of(
 
   // Each quarter of the leaves starts its batches in a different hop, which evens out the work.
   since_batch = (@beat + ((batch * leaf) >> @level.leaves().trailing_zeros())) % batch
-  ahead_at = voice.ahead_at + leaf * (batch - 1) * leaf_size
   if since_batch == 0 {
-    return (@history.batch_product(edit memory, filter, leaf, ahead_at), 2 * voice.partitions)
+    return (@history.batch_product(edit memory, filter, leaf, voice.ahead_at), 2 * voice.partitions)
   }
 
   if since_batch > voice.age {
     return (@history.product(memory, filter, 0, leaf, waves.silent_leaf()), 2 * voice.partitions)
   }
 
-  earlier = waves.load_leaf(memory, ahead_at + (since_batch - 1) * leaf_size)
-  (
-    @history.product(memory, filter[..since_batch * 2 * @level.bins], 0, leaf, earlier),
-    2 * since_batch + 1,
-  )
+  (@history.resumed_product(memory, filter, leaf, voice.ahead_at, since_batch), 2 * since_batch + 1)
 }
 
 inline fn Convolver.blend_sound(self, memory: [F32], rooms: [Frozen<Room>], leaf: Size) -> Leaf {

@@ -87,9 +87,33 @@ pub inline fn History.batch_product(
 
     sound[wave] = sums[0]
     for hop in 1..batch {
-      waves.store_wave(edit memory, ahead_at + (hop - 1) * leaf_size + 32 * wave, sums[hop])
+      waves.store_wave(
+        edit memory,
+        ahead_at + (hop - 1) * @width + leaf * leaf_size + 32 * wave,
+        sums[hop],
+      )
     }
   }
 
   sound
+}
+
+// Returns one leaf of a filter's sound, some hops after its `batch_product`.
+pub inline fn History.resumed_product(
+  self,
+  memory: [F32],
+  filter: [F32],
+  leaf: Size,
+  ahead_at: Size,
+  hops: Size,
+) -> Leaf {
+  at = ahead_at + (hops - 1) * @width + leaf * leaf_size
+  if @is_far {
+    for line in 0..8 {
+      memory.prefetch(at + leaf_size + 16 * line)
+      filter.prefetch((leaf + 1) * leaf_size + 16 * line)
+    }
+  }
+
+  @product(memory, filter[..hops * @width], 0, leaf, waves.load_leaf(memory, at))
 }

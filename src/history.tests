@@ -14,7 +14,7 @@ test "a batch and the input that comes after it add up to each hop's sound" {
   (filter, leaf) = (noise(level.spectra_size(), 1), each(0, 1))
   var arena = Arena.new()
   var history = History.new(level, edit arena)
-  ahead_at = arena.reserve(3 * leaf_size)
+  ahead_at = arena.reserve(3 * 256)
   var memory = arena.allocate()
   for hop in 0..24 {
     history.turn()
@@ -23,13 +23,7 @@ test "a batch and the input that comes after it add up to each hop's sound" {
     sound = if since == 0 {
       history.batch_product(edit memory, filter, leaf, ahead_at)
     } else {
-      history.product(
-        memory,
-        filter[..since * 256],
-        0,
-        leaf,
-        waves.load_leaf(memory, ahead_at + (since - 1) * leaf_size),
-      )
+      history.resumed_product(memory, filter, leaf, ahead_at, since)
     }
 
     for wave, plain in history.product(memory, filter, 0, leaf, waves.silent_leaf()) {

@@ -35,7 +35,7 @@ test "a steady room is plain convolution" (block: SmallBlock, size: u8, other_si
 }
 
 test "a steady room is plain convolution at a mixer's block sizes" {
-  var setup = Setup.new(each(1, 32, 48, 441, 1024, 1500), no_limit)
+  var setup = Setup.new(each(1, 9, 32, 48, 441, 1024, 1500), no_limit)
   response = room_response(5200, 60.0, 1)
   var reverb = setup.start(setup.load(response))
   input = noise(200, 2)

@@ -18,7 +18,7 @@ pub fn Show.new(layout: Layout, longest: Size, rooms: Size) -> Show {
 
 // The most that a level's steps from `first` up to `end` can cost.
 pub fn most_work(level: Level, first: Size, end: Size, can_overlap: Bool) -> Int {
-  (voices, moves) = if can_overlap { (2, 5) } else { (1, 2) }
+  (voices, moves) = if can_overlap { (2, 6) } else { (1, 2) }
   column = work.column(level)
   leaf =
     (1 + voices) * work.leaf_transform(level) + moves * level.partitions * work.leaf_move(level)

@@ -238,7 +238,7 @@ inline fn Convolver.sound_of(
   rooms: [Frozen<Room>],
   leaf: Size,
 ) -> (Leaf, Int) {
-  :room(room) = voice.source else return (@blend_sound(memory, rooms, leaf), 3 * @level.partitions)
+  :room(room) = voice.source else return (@blend_sound(memory, rooms, leaf), 4 * @level.partitions)
   filter = rooms[room].filter(@level, voice.partitions)
   if voice.partitions < batch or not @level.is_batched() {
     return (@history.product(memory, filter, 0, leaf, waves.silent_leaf()), 2 * voice.partitions)

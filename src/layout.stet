@@ -106,8 +106,10 @@ pub inline fn Level.progress(self, steps: Size) -> Progress {
   }
 }
 
-// A level of one leaf is small enough to fetch for every hop.
-pub fn Level.is_batched(self) -> Bool { @bins > leaf_bins and @partitions >= batch }
+// A level that's only a few leaves in all is cheaper to fetch for every hop.
+pub fn Level.is_batched(self) -> Bool {
+  if @bins > leaf_bins { @partitions >= batch } else { @partitions > 16 }
+}
 
 // How many floats the spectra of all its partitions take.
 pub fn Level.spectra_size(self) -> Size { @partitions * @leaves() * leaf_size }

@@ -10,7 +10,7 @@ import ./src/convolver { Convolver }
 import ./src/crossfade
 import ./src/fader { Cue, Fader }
 import ./src/fft { Transform }
-import ./src/layout { Layout, Span }
+import ./src/layout { Layout, Level, Span }
 import ./src/ring { Ring }
 import ./src/room { Room }
 import ./src/samples
@@ -47,14 +47,14 @@ pub data Played {
 pub type Setup {
   layout: Layout,
   budget: Int,
-  rooms: List<Frozen<Room>> = [],
+  rooms: List<Room> = [],
   longest: Size = 0,
   // One for each level that the longest room reaches.
   transforms: List<Frozen<Transform>> = [],
 }
   claim every room in @rooms { room.size <= @longest }
   claim @longest == 0 or any room in @rooms { room.size == @longest }
-  claim @rooms.is_empty() or @show().peak_work() <= @budget
+  claim @rooms.is_empty() or @show().is_within(@budget)
 
 fn Setup.show(self) -> Show { Show.new(@layout, @longest, @rooms.size) }
 
@@ -77,7 +77,7 @@ export fn Setup.load(edit self, response: [F32]) -> Int fails Refusal {
   spec with_it = Show.new(before.layout, max(before.longest, response.size), before.rooms.size + 1)
 
   claim succeeds
-    == (response.all(sample => sample.abs() <= 4_294_967_296.0) and with_it.peak_work() <= @budget)
+    == (response.all(sample => sample.abs() <= 4_294_967_296.0) and with_it.is_within(@budget))
   claim if fails { identical(self, before) }
   claim @budget == before.budget and @layout == before.layout
   claim if succeeds { result == before.rooms.size and @rooms.size == result + 1 }
@@ -99,7 +99,7 @@ export fn Setup.load(edit self, response: [F32]) -> Int fails Refusal {
     @transforms.push(Frozen.of(Transform.new(level.bins)))
   }
 
-  @rooms.push(Frozen.of(Room.new(response, levels, @transforms)))
+  @rooms.push(Room.new(response, levels, @transforms))
   @longest = longest
   @rooms.size - 1
 }
@@ -107,58 +107,90 @@ export fn Setup.load(edit self, response: [F32]) -> Int fails Refusal {
 // The most work that a block can take with the rooms that are loaded, whatever the cues.
 export fn Setup.peak_work(self) -> Int { @show().peak_work() }
 
-// One performer's reverberation. It doesn't depend on the Setup that started it.
+// One performer's reverberation. It shares the rooms with the Setup that started it, but may
+// outlive it.
 pub type Reverb {
-  layout: Layout,
+  show: Show,
   budget: Int,
-  rooms: List<Frozen<Room>>,
   fader: Fader,
   input: Ring,
   // The convolvers' buffers.
   memory: List<F32>,
   near: List<Convolver>,
   far: Convolver?,
-  // How many of the far level's steps are done before each block of a period, and at its end.
-  schedule: List<Size>,
+  // How far into the far level's hop the next period's sound starts.
+  far_offset: Size = 0,
   // Each level adds its part of this period's sound to these.
   entering: List<F32>,
   leaving: List<F32>,
   // Which block of the period comes next.
   block_index: Size = 0,
 }
-  claim @rooms.size == @fader.rooms() and @block_index < @layout.blocks_per_period
-  claim every method { @budget == old @budget and @layout == old @layout }
+  claim @fader.rooms() == @show.rooms and @block_index < @show.layout.blocks_per_period
+  claim @entering.size == @show.layout.period and @leaving.size == @show.layout.period
+  claim @input.block == @show.layout.block
+  claim @near.size == @show.near.size and (@far is none) == (@show.far is none)
+  claim every index in 0..@near.size { @is_ready(@near[index], @show.near[index]) }
+  claim if @far is some(far) and @show.far is some(level) {
+    @is_ready(far, level) and @far_offset + @show.layout.period <= level.hop
+  }
+
+  claim @show.is_within(@budget)
+  claim every method { @budget == old @budget and @show.layout == old @show.layout }
+
+spec fn Reverb.is_ready(self, convolver: Convolver, level: Level) -> Bool {
+  convolver.level == level
+    and convolver.rooms() == @show.rooms
+    and convolver.memory_size <= @memory.size
+    and convolver.can_hear(@input)
+    and 2 * level.bins + @input.block <= @input.size
+}
 
 // Starts a reverb in the given room, in silence. This allocates all the memory that it will need.
 export fn Setup.start(self, room: Int) -> Reverb fails Refusal {
   claim succeeds == (0 <= room < @rooms.size)
-  claim if succeeds { result.budget == @budget and result.layout == @layout }
+  claim if succeeds { result.budget == @budget and result.show.layout == @layout }
   claim if succeeds { result.fader.rooms() == @rooms.size }
 
   if not 0 <= room < @rooms.size { fail :unknown_room }
 
   show = @show()
-  widest = show.levels.map(level => 2 * level.bins).max() else 0
-  var near = List<Convolver>(), far: Convolver? = none, arena = Arena.new()
-  for index, level in show.levels {
-    stretch = if level.is_far { @layout.period } else { @layout.block }
-    convolver = Convolver.new(level, index, @transforms[index], @rooms, room, stretch, edit arena)
-    if level.is_far { far = convolver } else { near.push(convolver) }
+  var near = List<Convolver>(), far: Convolver? = none, arena = Arena.new(), widest = 0
+  for index, level in show.near {
+    invariant near.size == index
+    invariant every at in 0..index {
+      near[at].level == show.near[at]
+        and near[at].rooms() == @rooms.size
+        and near[at].input_at is none
+        and near[at].memory_size <= arena.size
+        and 2 * near[at].level.bins <= widest
+    }
+
+    near.push(@convolver(index, level, room, edit arena))
+    widest = max(widest, 2 * level.bins)
+  }
+
+  if show.far is some(level) {
+    far = @convolver(near.size, level, room, edit arena)
+    widest = max(widest, 2 * level.bins)
   }
 
   Reverb {
-    layout: @layout,
+    show,
     budget: @budget,
-    rooms: @rooms,
     fader: Fader.new(@rooms.size, room),
     input: Ring.new(widest + @layout.period, @layout.block),
     memory: arena.allocate(),
     near,
     far,
-    schedule: show.schedule(),
     entering: samples.silence(@layout.period),
     leaving: samples.silence(@layout.period),
   }
+}
+
+fn Setup.convolver(self, index: Size, level: Level, room: Size, edit arena: Arena) -> Convolver {
+  // allow(slow-guard): It goes through the rooms once, before the show.
+  Convolver.new(level, @transforms[index], @rooms.map(each => each.filter(index)), room, edit arena)
 }
 
 // Changes to a room over `length` samples, starting from whatever can be heard, even in the middle
@@ -179,53 +211,56 @@ export fn Reverb.cue(edit self, room: Int, length: Int) -> Int fails Refusal {
   if length < 0 { fail :negative_length }
 
   @fader.cue(Cue { room, length: max(length, shortest_change) })
-  @layout.cue_delay(@block_index)
+  @show.layout.cue_delay(@block_index)
 }
 
 // Replaces a block of audio with its reverberation, with no delay and none of the dry signal.
 export fn Reverb.process(edit self, edit block: [F32]) -> Played fails Refusal {
-  claim fails == (block.size != @layout.block)
+  claim fails == (block.size != @show.layout.block)
   claim if succeeds { result.work <= @budget }
   claim never panics
   claim terminates
   claim never allocates
   claim never frees
 
-  if block.size != @layout.block { fail :bad_block_size }
+  if block.size != @show.layout.block { fail :bad_block_size }
 
   @play_block(edit block)
 }
 
 simd fn Reverb.play_block(edit self, edit block: [F32]) -> Played {
+  require block.size == @show.layout.block
+
+  claim result.work <= @budget
+  claim never panics
+
   simd512.enable()
+  prove @show.most_work(@block_index) <= @budget
   var done = if @block_index == 0 { @start_period() } else { 0 }
 
   // Refusing the block would make one bad sample into a dropout.
   silenced = samples.clean(edit block)
   @input.push(block)
 
-  offset = @block_index * block.size
-  done += @convolve_near(offset)
-  done += @mix(edit block, offset)
-  if edit @far is some(far) and far.is_busy() {
-    done += far.run(
-      edit @memory,
-      @schedule[@block_index],
-      @schedule[@block_index + 1],
-      @input,
-      @rooms,
-    )
+  done += @convolve_near()
+  done += @mix(edit block, @block_index * block.size)
+  done += @convolve_far()
+  @block_index = if @block_index + 1 == @show.layout.blocks_per_period {
+    0
+  } else {
+    @block_index + 1
   }
 
-  @block_index = if offset + block.size == @layout.period { 0 } else { @block_index + 1 }
   Played { work: done, silenced }
 }
 
 // Takes this period's sound from the far level, and plans the next one's. This and the helpers
 // below return the work that they did.
 simd fn Reverb.start_period(edit self) -> Int {
+  claim 0 <= result <= @show.start_work()
+
   simd512.enable()
-  period = @layout.period
+  period = @show.layout.period
   @fader.start_period(period)
   @entering.fill(0.0)
   if @fader.playing.change is not none { @leaving.fill(0.0) }
@@ -233,36 +268,70 @@ simd fn Reverb.start_period(edit self) -> Int {
   upcoming = @fader.upcoming
   var done = if upcoming.fold is none { 0 } else { @fader.rooms() * work.room_gain }
   edit far = @far else return done
-  done += far.deliver(@memory, edit @entering, edit @leaving)
-  input_at: Size? = if far.advance(period) { @input.back(2 * far.level.bins) } else { none }
-  far.plan(upcoming, upcoming.fold, input_at, @rooms)
+  done += far.deliver(@memory, @far_offset, edit @entering, edit @leaving)
+  @far_offset = if @far_offset + 2 * period <= far.level.hop { @far_offset + period } else { 0 }
+  input_at: Size? = if @far_offset == 0 { @input.back(2 * far.level.bins) } else { none }
+  far.plan(upcoming, upcoming.fold, input_at)
   done
 }
 
-// Convolves each near level whose hop starts with this block, which is `offset` samples into the
-// period.
-inline fn Reverb.convolve_near(edit self, offset: Size) -> Int {
-  var done = 0
-  for edit convolver in @near {
-    if not convolver.advance(@layout.block) { continue }
+// Convolves each near level whose hop starts with this block.
+inline fn Reverb.convolve_near(edit self) -> Int {
+  claim 0 <= result <= @show.near_work(@block_index, @near.size)
+  claim never panics
 
-    // Only the first level hears the block that's being played.
-    (hop, lag) = (convolver.level.hop, if convolver.level.start == 0 { 0 } else { @layout.block })
-    fold = if offset == 0 { @fader.playing.fold } else { none }
-    convolver.plan(@fader.playing, fold, @input.back(2 * convolver.level.bins + lag), @rooms)
-    done += convolver.run_all(edit @memory, @input, @rooms)
-    done += convolver.deliver(
-      @memory,
-      edit @entering[offset..offset + hop],
-      edit @leaving[offset..offset + hop],
-    )
+  var done = 0
+  for index in 0..@near.size {
+    invariant 0 <= done <= @show.near_work(@block_index, index)
+
+    prove @show.most_work(@block_index) <= @budget
+    proof budget.near_work_grows(@show, @block_index, index + 1, @near.size)
+    done += @convolve_level(index)
   }
 
   done
 }
 
+inline fn Reverb.convolve_level(edit self, index: Size) -> Int {
+  require index < @near.size
+
+  claim 0 <= result <= @show.hop_work(@block_index, @show.near[index]) <= 1 << 60
+  claim never panics
+
+  edit convolver = @near[index]
+  (block, hop) = (@show.layout.block, convolver.level.hop)
+  offset = @block_index * block
+  if offset % hop != 0 { return 0 }
+
+  // Only the first level hears the block that's being played.
+  lag = if index == 0 { 0 } else { block }
+  fold = if offset == 0 { @fader.playing.fold } else { none }
+  convolver.plan(@fader.playing, fold, @input.back(2 * convolver.level.bins + lag))
+  convolving = convolver.run_all(edit @memory, @input)
+  delivering = convolver.deliver(
+    @memory,
+    0,
+    edit @entering[offset..offset + hop],
+    edit @leaving[offset..offset + hop],
+  )
+  convolving + delivering
+}
+
+// Does this block's share of the far level's work.
+inline fn Reverb.convolve_far(edit self) -> Int {
+  claim 0 <= result <= @show.far_work(@block_index)
+
+  edit far = @far else return 0
+  if not far.is_busy() { return 0 }
+  far.run(edit @memory, @input, @show.schedule[@block_index], @show.schedule[@block_index + 1])
+}
+
 // Writes the sound of the block that starts `offset` samples into the period.
 inline fn Reverb.mix(self, edit block: [F32], offset: Size) -> Int {
+  require block.size == @show.layout.block, offset + block.size <= @show.layout.period
+
+  claim 0 <= result <= @show.mix_work()
+
   sound = @entering[offset..offset + block.size]
   for at in 0..block.size { block[at] = sound[at] }
 

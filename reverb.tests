@@ -13,8 +13,11 @@ fn small_setup(block: Span, period: Span, responses: [List<F32>]) -> Setup {
 // Plays the input, padded with silence to a whole number of blocks.
 fn Reverb.play(edit self, input: [F32]) -> List<F32> {
   var audio = copy input
-  audio.grow_to(input.size.round_up(@layout.block), 0.0)
-  for at in 0..audio.size by @layout.block { _ = @process(edit audio[at..at + @layout.block]) }
+  audio.grow_to(input.size.round_up(@show.layout.block), 0.0)
+  for at in 0..audio.size by @show.layout.block {
+    _ = @process(edit audio[at..at + @show.layout.block])
+  }
+
   audio
 }
 
@@ -100,7 +103,7 @@ fn Reverb.perform(edit self, input: [F32], steps: [Step]) -> (List<F32>, List<Pl
     now = output.size
     start = now + @cue(step.room, step.length)
     plan.push(Planned { room: step.room, start, length: max(step.length, 512) })
-    output.append(@play(input[now..now + step.blocks * @layout.block]))
+    output.append(@play(input[now..now + step.blocks * @show.layout.block]))
   }
 
   output.append(@play(input[output.size..]))
@@ -230,7 +233,7 @@ test "the loudest samples that are allowed don't overflow" {
 
 // Gives the cues, and returns the work of the hardest block.
 fn Reverb.hardest_block(edit self, steps: [Step]) -> Int {
-  var hardest = 0, block = List.filled(@layout.block, F32(0))
+  var hardest = 0, block = List.filled(@show.layout.block, F32(0))
   for step in steps {
     _ = @cue(step.room % @fader.rooms(), step.length)
     for _ in 0..step.blocks { hardest = max(hardest, @process(edit block).work) }
@@ -270,9 +273,10 @@ test "the peak is reached, so no room is turned down needlessly" (
 }
 
 test "the peak is reached with every level in use" {
-  setup = small_setup(each(4, 64), 64, [noise(9, 1), noise(5000, 2)])
+  setup = small_setup(each(4, 64), 64, [noise(5000, 2), noise(9, 1)][..each(1, 2)])
   var reverb = setup.start(0)
-  to_longest = Step { room: 1, length: 900, blocks: setup.layout.blocks_per_period }
+  to_longest = Step { room: 0, length: 900, blocks: setup.layout.blocks_per_period }
+  _ = reverb.hardest_block([Step { ..to_longest, room: 1 }])
   expect reverb.hardest_block(List.filled(34, to_longest)) == setup.peak_work()
 }
 

@@ -9,7 +9,7 @@ import ./samples { silence }
 // Where the first buffer starts.
 pub const skew = 12
 
-pub type Arena { size: Size = skew }
+pub type Arena { pub readonly size: Size = skew }
 
 pub fn Arena.new() -> Arena { Arena {} }
 

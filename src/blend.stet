@@ -16,13 +16,17 @@ pub type Blend {
   // How many partitions are stored.
   pub readonly stored: Size,
   // How many floats each one's spectrum takes.
-  width: Size,
+  pub readonly width: Int where leaf_size <= it <= 1 << 23,
   pub readonly spectra: List<F32>,
   pub readonly strands: List<Strand>,
 }
+  claim @spectra.size == @stored * @width
 
 // Takes the number of partitions that each room has in the level.
 pub fn Blend.new(level: Level, partitions: [Size]) -> Blend {
+  claim result.width == 2 * level.bins and result.stored <= level.partitions
+  claim every strand in result.strands { strand.room < partitions.size }
+
   stored = stored_for(level.partitions, partitions)
   var strands = List<Strand>()
   for room, count in partitions {
@@ -35,9 +39,13 @@ pub fn Blend.new(level: Level, partitions: [Size]) -> Blend {
 // The fewest partitions that can be stored for no more work than storing all of them. Folding and
 // multiplying a stored partition moves three spectra, and a strand's partition moves one.
 fn stored_for(longest: Size, partitions: [Size]) -> Size {
-  var stored = 0
-  while partitions.sum(count => max(count - stored, 0)) > 3 * (longest - stored) { stored += 1 }
-  stored
+  claim result <= longest
+
+  for stored in 0..longest {
+    if partitions.sum(count => max(count - stored, 0)) <= 3 * (longest - stored) { return stored }
+  }
+
+  longest
 }
 
 // Folds a room into the strands. If `alone` is given, the blend first becomes just that room.
@@ -51,15 +59,21 @@ pub fn Blend.fold_strands(edit self, alone: Size?, fold: Fold) {
 
 // Makes one leaf of each stored partition the same as a room's.
 pub simd fn Blend.set_leaf(edit self, leaf: Size, filter: [F32]) {
-  for at in leaf * leaf_size..@spectra.size by @width {
+  require (leaf + 1) * leaf_size <= @width
+
+  for partition in 0..@stored {
+    at = partition * @width + leaf * leaf_size
     waves.store_leaf(edit @spectra, at, leaf_or_silence(filter, at))
   }
 }
 
 // Folds a room into one leaf of each stored partition.
 pub simd fn Blend.fold_leaf(edit self, leaf: Size, filter: [F32], gains: Gains) {
+  require (leaf + 1) * leaf_size <= @width
+
   (leaving, entering) = (F32(gains.leaving), F32(gains.entering))
-  for at in leaf * leaf_size..@spectra.size by @width {
+  for partition in 0..@stored {
+    at = partition * @width + leaf * leaf_size
     var mixed = waves.silent_leaf()
     waves.add_scaled(edit mixed, waves.load_leaf(@spectra, at), leaving)
     waves.add_scaled(edit mixed, leaf_or_silence(filter, at), entering)
@@ -69,5 +83,5 @@ pub simd fn Blend.fold_leaf(edit self, leaf: Size, filter: [F32], gains: Gains) 
 
 // A room may end before the blend does.
 inline fn leaf_or_silence(filter: [F32], at: Size) -> Leaf {
-  if at < filter.size { waves.load_leaf(filter, at) } else { waves.silent_leaf() }
+  if at + leaf_size <= filter.size { waves.load_leaf(filter, at) } else { waves.silent_leaf() }
 }

@@ -9,70 +9,144 @@ import ./layout { Layout, Level }
 import ./work
 
 // All that a block's work depends on.
-pub data Show { layout: Layout, levels: List<Level>, rooms: Size }
+pub data Show {
+  layout: Layout,
+  rooms: Size,
+  near: List<Level>,
+  far: Level?,
+  // How many of the far level's steps are done before each block of a period, and then at its end.
+  schedule: List<Size>,
+}
+  where schedule.size == layout.blocks_per_period + 1
+    and schedule.is_sorted()
+    and near.all(level => layout.period % level.hop == 0)
+    and (far is not some(level) or level.hop >= layout.period)
 
 // `longest` is the number of samples in the longest room.
 pub fn Show.new(layout: Layout, longest: Size, rooms: Size) -> Show {
-  Show { layout, levels: layout.levels(longest), rooms }
+  claim result.layout == layout and result.rooms == rooms
+
+  levels = layout.levels(longest)
+  far: Level? = levels.last_where(level => level.is_far)
+  blocks = layout.blocks_per_period
+  schedule: List<Size> = if far is some(level) {
+    share_out(level, blocks, rooms > 1)
+  } else {
+    List.filled(blocks + 1, 0)
+  }
+
+  Show { layout, rooms, near: levels.filter(level => not level.is_far), far, schedule }
 }
 
-// The most that a level's steps from `first` up to `end` can cost.
-pub fn most_work(level: Level, first: Size, end: Size, can_overlap: Bool) -> Int {
-  (voices, moves) = if can_overlap { (2, 6) } else { (1, 2) }
-  column = work.column(level)
-  leaf =
-    (1 + voices) * work.leaf_transform(level) + moves * level.partitions * work.leaf_move(level)
-  (from, to) = (level.progress(first), level.progress(end))
-  (to.begun - from.begun) * column
-    + (to.convolved - from.convolved) * leaf
-    + (to.finished - from.finished) * voices * column
-}
-
-// How many of the far level's steps are done before each block of a period, and then at its end.
 // The steps are laid end to end at their highest prices, and each goes to the block whose share it
 // starts in.
-pub fn Show.schedule(self) -> List<Size> {
-  blocks = @layout.blocks_per_period
-  far = @levels.last_where(level => level.is_far) else return List.filled(blocks + 1, 0)
-  share = most_work(far, 0, far.steps(), @rooms > 1).ceil_div(blocks)
+fn share_out(level: Level, blocks: Size, can_overlap: Bool) -> List<Size> {
+  share = work.most_for_steps(level, 0, level.steps(), can_overlap).ceil_div(blocks)
   var schedule = List<Size>(), step = 0
   for block in 0..blocks {
-    while step < far.steps() and most_work(far, 0, step, @rooms > 1) < block * share { step += 1 }
+    while step < level.steps()
+        and work.most_for_steps(level, 0, step, can_overlap) < block * share {
+      step += 1
+    }
+
     schedule.push(step)
   }
 
-  schedule + [far.steps()]
-}
-
-// The most work that one block of a period can take, if it has the far level's steps from `first`
-// up to `end`.
-fn Show.block_work(self, block: Size, first: Size, end: Size) -> Int {
-  can_overlap = @rooms > 1
-  voices = if can_overlap { 2 } else { 1 }
-  var most = @layout.block * work.sample
-  if can_overlap {
-    most += @layout.block * work.crossfade + if block == 0 { @rooms * work.room_gain } else { 0 }
-  }
-
-  for level in @levels {
-    if level.is_far {
-      most += most_work(level, first, end, can_overlap)
-      if block == 0 { most += voices * work.delivery(@layout.period) }
-    } else if block * @layout.block % level.hop == 0 {
-      most += most_work(level, 0, level.steps(), can_overlap) + voices * work.delivery(level.hop)
-    }
-  }
-
-  most
+  schedule + [level.steps()]
 }
 
 // The most work that any block takes.
 pub fn Show.peak_work(self) -> Int {
-  schedule = @schedule()
-  var peak = 0
-  for block in 0..@layout.blocks_per_period {
-    peak = max(peak, @block_work(block, schedule[block], schedule[block + 1]))
+  claim every block in 0..@layout.blocks_per_period { @most_work(block) <= result }
+  claim any block in 0..@layout.blocks_per_period { @most_work(block) == result }
+
+  var peak = @block_work(0)
+  for block in 1..@layout.blocks_per_period { peak = max(peak, @block_work(block)) }
+  peak
+}
+
+fn Show.block_work(self, block: Size) -> Int {
+  require block < @layout.blocks_per_period
+
+  claim result == @most_work(block)
+
+  can_overlap = @rooms > 1
+  voices = if can_overlap { 2 } else { 1 }
+  var most = 0
+  for index, level in @near {
+    invariant most == @near_work(block, index)
+
+    if block * @layout.block % level.hop != 0 { continue }
+    most += work.most_for_steps(level, 0, level.steps(), can_overlap)
+      + voices * work.delivery(level.hop)
   }
 
-  peak
+  if @far is some(level) {
+    most += work.most_for_steps(level, @schedule[block], @schedule[block + 1], can_overlap)
+    if block == 0 { most += voices * work.delivery(@layout.period) }
+  }
+
+  if can_overlap {
+    most += @layout.block * work.crossfade + if block == 0 { @rooms * work.room_gain } else { 0 }
+  }
+
+  most + @layout.block * work.sample
+}
+
+// The rest of this file is for the claims. It limits each step of a block separately.
+
+pub spec fn Show.is_within(self, budget: Int) -> Bool {
+  every block in 0..@layout.blocks_per_period { @most_work(block) <= budget }
+}
+
+pub spec fn Show.most_work(self, block: Int) -> Int {
+  (if block == 0 { @start_work() } else { 0 })
+    + @near_work(block, @near.size)
+    + @mix_work()
+    + @far_work(block)
+}
+
+pub spec fn Show.start_work(self) -> Int {
+  claim result >= 0
+
+  delivery = if @far is none { 0 } else { work.delivery(@layout.period) }
+  if @rooms <= 1 { delivery } else { 2 * delivery + @rooms * work.room_gain }
+}
+
+// The work of the first `count` near levels.
+pub spec fn Show.near_work(self, block: Int, count: Int) -> Int {
+  claim result >= 0
+
+  if not 0 < count <= @near.size { return 0 }
+  @near_work(block, count - 1) + @hop_work(block, @near[count - 1])
+}
+
+pub proof fn near_work_grows(show: Show, block: Int, fewer: Int, more: Int) {
+  require 0 <= fewer <= more <= show.near.size
+
+  claim show.near_work(block, fewer) <= show.near_work(block, more)
+
+  if fewer < more { near_work_grows(show, block, fewer, more - 1) }
+}
+
+pub spec fn Show.hop_work(self, block: Int, level: Level) -> Int {
+  claim result >= 0
+
+  if block * @layout.block % level.hop != 0 { return 0 }
+  delivery = (if @rooms <= 1 { 1 } else { 2 }) * work.delivery(level.hop)
+  work.steps_limit(level, 0, level.steps(), @rooms > 1) + delivery
+}
+
+pub spec fn Show.mix_work(self) -> Int {
+  claim result >= 0
+
+  @layout.block * if @rooms <= 1 { work.sample } else { work.sample + work.crossfade }
+}
+
+pub spec fn Show.far_work(self, block: Int) -> Int {
+  claim result >= 0
+
+  level = @far else return 0
+  if not 0 <= block < @layout.blocks_per_period { return 0 }
+  work.steps_limit(level, @schedule[block], @schedule[block + 1], @rooms > 1)
 }

@@ -3,10 +3,10 @@ test "a period's blocks do each of the far level's steps once, in order" (
   longest: u32,
 ) {
   show = Show.new(Layout.new(1 + block % 1100), longest % 1_000_000, each(1, 2))
-  schedule = show.schedule()
+  schedule = show.schedule
   expect schedule.size == show.layout.blocks_per_period + 1 and schedule.is_sorted()
   expect schedule[0] == 0
-  expect schedule.last() == show.levels.sum(level => if level.is_far { level.steps() } else { 0 })
+  expect schedule.last() == (show.far.map(level => level.steps()) else 0)
 }
 
 // The budget that a show needed when its whole tail was in partitions of one period.

@@ -13,9 +13,9 @@ import ./fft { Transform }
 import ./history { History }
 import ./layout { Level, batch }
 import ./ring { Ring }
-import ./room { Room }
+import ./room { Filter }
 import ./waves { Leaf, leaf_size }
-import ./work
+import ./work { Work }
 
 // What a voice is convolved with. The blend is what's left behind by an interrupted change.
 type Source = room(Size) | blend
@@ -23,16 +23,15 @@ type Source = room(Size) | blend
 // One of the two convolutions.
 type Voice {
   source: Source = :blend,
-  // How many partitions the source has here. With none, the window isn't used.
-  partitions: Size = 0,
+  // Whether it's in use, and its source reaches this level.
+  is_heard: Bool = false,
   // Whether it's being worked out now.
   is_due: Bool = false,
   // How many hops it has had this source for before this one, up to a batch.
   age: Size = 0,
-  // Where its window is. The hop's sound ends up at the end of that.
-  window_at: Size = 0,
-  // Where it keeps what a batch works out for the hops after it, which is a spectrum for each.
-  ahead_at: Size = 0,
+  // Where its window is. The hop's sound ends up at the end of that. If the level is batched, the
+  // window is followed by a spectrum for each of the hops that a batch works ahead on.
+  at: Size,
 }
 
 const entering = 0
@@ -43,98 +42,117 @@ data Refold { alone: Size?, fold: Fold }
 
 pub type Convolver {
   pub readonly level: Level,
-  index: Size,
   transform: Frozen<Transform>,
+  // One for each room.
+  filters: List<Filter>,
   history: History,
   // Counts the hops of a batch.
-  beat: Size = 0,
-  // How far into its hop the latest stretch of sound starts.
-  offset: Size,
+  beat: Int where 0 <= it < batch = 0,
   // Where the window of new input starts, if the hop has one to transform.
-  input_at: Size? = none,
+  pub readonly input_at: Size? = none,
   blend: Blend,
   refold: Refold? = none,
   voices: [Voice; 2],
+  // How much of the performer's memory it needs, counting from the start.
+  pub readonly memory_size: Size,
+}
+  claim @transform.bins == @level.bins and @history.width == 2 * @level.bins
+  claim @history.size == @level.spectra_size() and @history.fits(@memory_size)
+  claim every filter in @filters { suits(filter, @level) }
+  claim @blend.width == 2 * @level.bins and @blend.stored <= @level.partitions
+  claim every strand in @blend.strands { strand.room < @filters.size }
+  claim if @refold is some(refold) {
+    refold.fold.room < @filters.size and if refold.alone is some(room) { room < @filters.size }
+  }
+
+  claim every voice in @voices {
+    voice.at + voice_size(@level) <= @memory_size
+      and if voice.source is :room(room) { room < @filters.size }
+  }
+
+  claim @voices[entering].source is not :blend
+  claim @filters.size > 1 or not (@voices[leaving].is_heard or @voices[leaving].is_due)
+
+fn suits(filter: Filter, level: Level) -> Bool {
+  filter.partitions <= level.partitions
+    and filter.spectra().size == filter.partitions * (2 * level.bins)
 }
 
-// Starts in `room`. `index` is the level's place among the levels, and `stretch` is how far it will
-// advance at a time.
+fn voice_size(level: Level) -> Size {
+  2 * level.bins * if level.is_batched() { batch } else { 1 }
+}
+
+pub fn Convolver.rooms(self) -> Size { @filters.size }
+
+// Takes each room's filter for the level, and starts in `room`.
 pub fn Convolver.new(
   level: Level,
-  index: Size,
   take transform: Frozen<Transform>,
-  rooms: [Frozen<Room>],
+  take filters: List<Filter>,
   room: Size,
-  stretch: Size,
   edit arena: Arena,
 ) -> Convolver {
-  var steady = Voice.new(level, edit arena)
-  steady.start(:room(room), rooms[room].partitions_in(index))
+  require transform.bins == level.bins, room < filters.size
+  require filters.all(filter => suits(filter, level))
+
+  claim result.level == level and result.rooms() == filters.size and result.input_at is none
+  claim (old arena).size <= result.memory_size == arena.size
+
+  history = History.new(level, edit arena)
+  blend = Blend.new(level, filters.map(filter => filter.partitions))
+  at = arena.reserve(voice_size(level))
+  steady = Voice { source: :room(room), is_heard: filters[room].partitions > 0, at }
+
+  // One room alone never uses the second voice.
+  unused = Voice { at: if filters.size > 1 { arena.reserve(voice_size(level)) } else { at } }
   Convolver {
     level,
-    index,
     transform,
-    history: History.new(level, edit arena),
-    offset: level.hop - stretch,
-    blend: Blend.new(level, rooms.map(each => each.partitions_in(index))),
-    voices: [steady, if rooms.size > 1 { Voice.new(level, edit arena) } else { Voice {} }],
+    filters,
+    history,
+    blend,
+    voices: [steady, unused],
+    memory_size: arena.size,
   }
-}
-
-fn Voice.new(level: Level, edit arena: Arena) -> Voice {
-  hops_ahead = if level.is_batched() { batch - 1 } else { 0 }
-  Voice {
-    window_at: arena.reserve(2 * level.bins),
-    ahead_at: arena.reserve(hops_ahead * 2 * level.bins),
-  }
-}
-
-// Moves on to the next stretch of sound, and returns whether that starts a new hop.
-pub inline fn Convolver.advance(edit self, stretch: Size) -> Bool {
-  @offset = if @offset + stretch == @level.hop { 0 } else { @offset + stretch }
-  @offset == 0
 }
 
 // Settles what has to be worked out for a scene. `input_at` is where a new hop's window starts, and
 // `fold` is the scene's, if it hasn't been planned for yet.
-pub inline fn Convolver.plan(
-  edit self,
-  scene: Scene,
-  fold: Fold?,
-  input_at: Size?,
-  rooms: [Frozen<Room>],
-) {
+pub inline fn Convolver.plan(edit self, scene: Scene, fold: Fold?, input_at: Size?) {
+  proved require scene.is_among(@rooms()), fold is none or identical(fold, scene.fold)
+
+  claim @input_at == input_at
+
   is_new = input_at is not none
   @input_at = input_at
   @refold = none
   if is_new {
     @history.turn()
     @beat = (@beat + 1) % batch
-    for edit voice in @voices { voice.age = min(voice.age + 1, batch) }
+    for voice in 0..2 { @voices[voice].age = min(@voices[voice].age, batch - 1) + 1 }
   }
 
-  if fold is some(given) { @start_change(given, scene.room, rooms) }
-  if scene.change is none { @voices[leaving].partitions = 0 }
-  @voices[entering].is_due = @voices[entering].partitions > 0 and (is_new or fold is not none)
-  @voices[leaving].is_due = @voices[leaving].partitions > 0 and (is_new or @refold is not none)
+  if fold is some(given) { @start_change(given, scene.room) }
+  if scene.change is none { @voices[leaving].is_heard = false }
+  @voices[entering].is_due = @voices[entering].is_heard and (is_new or fold is not none)
+  @voices[leaving].is_due = @voices[leaving].is_heard and (is_new or @refold is not none)
 }
 
-fn Convolver.start_change(edit self, fold: Fold, room: Size, rooms: [Frozen<Room>]) {
+fn Convolver.start_change(edit self, fold: Fold, room: Size) {
+  require @rooms() > 1, fold.room < @rooms(), room < @rooms()
+
   if fold.gains.leaving == 0.0 {
     // A steady room is left behind as it is, with all that has been worked out for it.
-    @voices.swap(entering, leaving)
+    (@voices[entering], @voices[leaving]) = (@voices[leaving], @voices[entering])
   } else {
     alone: Size? = if @voices[leaving].source is :room(left) { left } else { none }
     @blend.fold_strands(alone, fold)
     @refold = Refold { alone, fold }
-    @voices[leaving].start(:blend, @level.partitions)
+    @voices[leaving] = Voice { source: :blend, is_heard: true, at: @voices[leaving].at }
   }
 
-  @voices[entering].start(:room(room), rooms[room].partitions_in(@index))
-}
-
-fn Voice.start(edit self, source: Source, partitions: Size) {
-  (@source, @partitions, @age) = (source, partitions, 0)
+  is_heard = @filters[room].partitions > 0
+  @voices[entering] = Voice { source: :room(room), is_heard, at: @voices[entering].at }
 }
 
 // Whether the latest plan has any work in it.
@@ -142,169 +160,185 @@ pub inline fn Convolver.is_busy(self) -> Bool {
   @input_at is not none or @voices[entering].is_due or @voices[leaving].is_due
 }
 
+// Whether the planned window is inside this input.
+pub spec fn Convolver.can_hear(self, input: Ring) -> Bool {
+  2 * @level.bins <= input.size and if @input_at is some(at) { at < input.size }
+}
+
 // Does the hop's steps from `first` up to `end`.
-pub fn Convolver.run(
-  edit self,
-  edit memory: [F32],
-  first: Size,
-  end: Size,
-  input: Ring,
-  rooms: [Frozen<Room>],
-) -> Int {
+pub fn Convolver.run(edit self, edit memory: [F32], input: Ring, first: Size, end: Size) -> Work {
+  proved require @memory_size <= memory.size, @can_hear(input), first <= end
+
+  claim 0 <= result <= work.steps_limit(@level, first, end, @rooms() > 1)
+  claim never panics
+
   (from, to) = (@level.progress(first), @level.progress(end))
-  @begin(edit memory, input, from.begun, to.begun)
-    + @convolve(edit memory, rooms, from.convolved, to.convolved)
-    + @finish(edit memory, from.finished, to.finished)
+  var done = @begin(edit memory, input, from.begun, to.begun)
+  done += @convolve(edit memory, from.convolved, to.convolved)
+  done + @finish(edit memory, from.finished, to.finished)
 }
 
 // Does all of a hop's steps.
-pub inline fn Convolver.run_all(
-  edit self,
-  edit memory: [F32],
-  input: Ring,
-  rooms: [Frozen<Room>],
-) -> Int {
-  if @level.leaves() == 1 {
-    @run_single(edit memory, input, rooms)
-  } else {
-    @run(edit memory, 0, @level.steps(), input, rooms)
-  }
+pub inline fn Convolver.run_all(edit self, edit memory: [F32], input: Ring) -> Work {
+  proved require @memory_size <= memory.size, @can_hear(input)
+
+  claim 0 <= result <= work.steps_limit(@level, 0, @level.steps(), @rooms() > 1)
+  claim never panics
+
+  if @level.leaves() == 1 { return @run_single(edit memory, input) }
+  @run(edit memory, input, 0, @level.steps())
 }
 
 // A transform of one leaf never leaves the registers.
-inline fn Convolver.run_single(
-  edit self,
-  edit memory: [F32],
-  input: Ring,
-  rooms: [Frozen<Room>],
-) -> Int {
-  var done = 0
+inline fn Convolver.run_single(edit self, edit memory: [F32], input: Ring) -> Work {
+  proved require @memory_size <= memory.size, @can_hear(input), @level.leaves() == 1
+
+  claim 0 <= result <= work.leaf_limit(@level, @rooms() > 1)
+
   if @input_at is some(at) {
-    waves.store_leaf(edit memory[@history.newest_at()..], 0, @transform.forward_single(input, at))
-    done += work.leaf_transform(@level)
+    waves.store_leaf(edit memory, @history.newest_at(), @transform.forward_single(input, at))
   }
 
-  if @refold is some(refold) { @fold(refold, rooms, 0) }
-  for voice in 0..2 {
-    if not @voices[voice].is_due { continue }
-    (sound, moves) = @sound_of(edit memory, @voices[voice], rooms, 0)
-    @transform.inverse_single(edit memory[@voices[voice].window_at..], sound)
-    done += moves * work.leaf_move(@level) + work.leaf_transform(@level)
+  if @refold is some(refold) { @fold(refold, 0) }
+  for voice in @voices {
+    if not voice.is_due { continue }
+    sound = @sound_of(edit memory, voice, 0)
+    @transform.inverse_single(edit memory[voice.at..], sound)
   }
 
-  done
+  @leaf_work()
+}
+
+// A leaf is priced as if it started a batch, and a blend as if it were all stored and being folded.
+// So the count doesn't depend on where in a batch the hop is.
+inline fn Convolver.leaf_work(self) -> Work {
+  claim 0 <= result <= work.leaf_limit(@level, @rooms() > 1)
+
+  hearing = if @input_at is none { 0 } else { work.leaf_transform(@level) }
+  hearing + @voice_work(@voices[entering]) + @voice_work(@voices[leaving])
+}
+
+inline fn Convolver.voice_work(self, voice: Voice) -> Int {
+  if not voice.is_due { return 0 }
+  moves = match voice.source {
+    :room(room) => 2 * @filters[room].partitions
+    :blend => 4 * @level.partitions
+  }
+
+  moves * work.leaf_move(@level) + work.leaf_transform(@level)
 }
 
 inline fn Convolver.begin(self, edit memory: [F32], input: Ring, first: Size, end: Size) -> Int {
+  proved require @memory_size <= memory.size, @can_hear(input), first <= end <= @level.columns()
+
+  claim 0 <= result <= (end - first) * work.column(@level)
+
   input_at = @input_at else return 0
   @transform.begin(input, input_at, edit memory[@history.newest_at()..], first, end)
   (end - first) * work.column(@level)
 }
 
 // Each leaf goes from the input's transform to the voices' inverses while it's in the cache.
-simd fn Convolver.convolve(
-  edit self,
-  edit memory: [F32],
-  rooms: [Frozen<Room>],
-  first: Size,
-  end: Size,
-) -> Int {
+simd fn Convolver.convolve(edit self, edit memory: [F32], first: Size, end: Size) -> Int {
+  proved require @memory_size <= memory.size, first <= end <= @level.leaves()
+
+  claim 0 <= result <= (end - first) * work.leaf_limit(@level, @rooms() > 1)
+  claim never panics
+
   simd512.enable()
-  var moves = 0, transforms = 0
   for leaf in first..end {
     if @input_at is not none {
       @transform.split_leaf(edit memory[@history.newest_at()..], leaf)
-      transforms += 1
     }
 
-    if @refold is some(refold) { @fold(refold, rooms, leaf) }
-    for voice in 0..2 {
-      if not @voices[voice].is_due { continue }
-      (sound, moved) = @sound_of(edit memory, @voices[voice], rooms, leaf)
-      @transform.join_leaf(edit memory[@voices[voice].window_at..], leaf, sound)
-      (moves, transforms) = (moves + moved, transforms + 1)
+    if @refold is some(refold) { @fold(refold, leaf) }
+    for voice in @voices {
+      if not voice.is_due { continue }
+      sound = @sound_of(edit memory, voice, leaf)
+      @transform.join_leaf(edit memory[voice.at..], leaf, sound)
     }
   }
 
-  moves * work.leaf_move(@level) + transforms * work.leaf_transform(@level)
+  (end - first) * @leaf_work()
 }
 
-// One leaf of the spectrum of a voice's sound, and how many leaves were moved for it. A blend is
-// priced as if it were being folded.
-inline fn Convolver.sound_of(
-  self,
-  edit memory: [F32],
-  voice: Voice,
-  rooms: [Frozen<Room>],
-  leaf: Size,
-) -> (Leaf, Int) {
-  :room(room) = voice.source else return (@blend_sound(memory, rooms, leaf), 4 * @level.partitions)
-  filter = rooms[room].filter(@level, voice.partitions)
-  if voice.partitions < batch or not @level.is_batched() {
-    return (@history.product(memory, filter, 0, leaf, waves.silent_leaf()), 2 * voice.partitions)
+// One leaf of the spectrum of a voice's sound.
+inline fn Convolver.sound_of(self, edit memory: [F32], voice: Voice, leaf: Size) -> Leaf {
+  proved require @memory_size <= memory.size, leaf < @level.leaves(), @voices.has(voice)
+
+  :room(room) = voice.source else return @blend_sound(memory, leaf)
+  filter = @filters[room].spectra()
+  if @filters[room].partitions >= batch and @level.is_batched() {
+    // Each quarter of the leaves starts its batches in a different hop, which evens out the work.
+    hops = (@beat + ((batch * leaf) >> @level.leaves().trailing_zeros())) % batch
+    ahead_at = voice.at + 2 * @level.bins
+    if hops == 0 {
+      return @history.batch_product(edit memory, filter, leaf, ahead_at)
+    }
+
+    if hops <= voice.age {
+      return @history.resumed_product(memory, filter, leaf, ahead_at, hops)
+    }
   }
 
-  // Each quarter of the leaves starts its batches in a different hop, which evens out the work.
-  since_batch = (@beat + ((batch * leaf) >> @level.leaves().trailing_zeros())) % batch
-  if since_batch == 0 {
-    return (@history.batch_product(edit memory, filter, leaf, voice.ahead_at), 2 * voice.partitions)
-  }
-
-  if since_batch > voice.age {
-    return (@history.product(memory, filter, 0, leaf, waves.silent_leaf()), 2 * voice.partitions)
-  }
-
-  (@history.resumed_product(memory, filter, leaf, voice.ahead_at, since_batch), 2 * since_batch + 1)
+  @history.product(memory, filter, 0, leaf, waves.silent_leaf())
 }
 
-inline fn Convolver.blend_sound(self, memory: [F32], rooms: [Frozen<Room>], leaf: Size) -> Leaf {
+inline fn Convolver.blend_sound(self, memory: [F32], leaf: Size) -> Leaf {
+  proved require @memory_size <= memory.size, leaf < @level.leaves()
+
   var sum = @history.product(memory, @blend.spectra, 0, leaf, waves.silent_leaf())
   for strand in @blend.strands {
     if strand.gain == 0.0 { continue }
-    filter = @filter_of(rooms[strand.room])
-    part = waves.flushed(@history.product(memory, filter, @blend.stored, leaf, waves.silent_leaf()))
-    waves.add_scaled(edit sum, part, strand.gain)
+    filter = @filters[strand.room].spectra()
+    part = @history.product(memory, filter, @blend.spectra.size, leaf, waves.silent_leaf())
+    waves.add_scaled(edit sum, waves.flushed(part), strand.gain)
   }
 
   sum
 }
 
-inline fn Convolver.filter_of(self, room: Frozen<Room>) -> [F32] {
-  from room
+fn Convolver.fold(edit self, refold: Refold, leaf: Size) {
+  proved require identical(@refold, refold), leaf < @level.leaves()
 
-  room.filter(@level, room.partitions_in(@index))
-}
-
-fn Convolver.fold(edit self, refold: Refold, rooms: [Frozen<Room>], leaf: Size) {
-  if refold.alone is some(room) { @blend.set_leaf(leaf, @filter_of(rooms[room])) }
-  @blend.fold_leaf(leaf, @filter_of(rooms[refold.fold.room]), refold.fold.gains)
+  if refold.alone is some(room) { @blend.set_leaf(leaf, @filters[room].spectra()) }
+  @blend.fold_leaf(leaf, @filters[refold.fold.room].spectra(), refold.fold.gains)
 }
 
 inline fn Convolver.finish(self, edit memory: [F32], first: Size, end: Size) -> Int {
-  var done = 0
+  proved require @memory_size <= memory.size, first <= end <= @level.columns()
+
+  claim 0 <= result <= (if @rooms() > 1 { 2 } else { 1 }) * ((end - first) * work.column(@level))
+
   for voice in @voices {
-    if not voice.is_due { continue }
-    @transform.finish(edit memory[voice.window_at..], first, end)
-    done += (end - first) * work.column(@level)
+    if voice.is_due { @transform.finish(edit memory[voice.at..], first, end) }
   }
 
-  done
+  (Int(@voices[entering].is_due) + Int(@voices[leaving].is_due))
+    * ((end - first) * work.column(@level))
 }
 
-// Adds each voice's sound, from the start of the latest stretch.
+// Adds each voice's sound, from `offset` samples into the hop.
 pub inline fn Convolver.deliver(
   self,
   memory: [F32],
+  offset: Size,
   edit new_sound: [F32],
   edit old_sound: [F32],
-) -> Int {
-  @voices[entering].deliver(memory, @level, @offset, edit new_sound)
-    + @voices[leaving].deliver(memory, @level, @offset, edit old_sound)
+) -> Work {
+  proved require @memory_size <= memory.size
+  require offset + new_sound.size <= @level.hop, old_sound.size == new_sound.size
+
+  claim 0 <= result <= (if @rooms() > 1 { 2 } else { 1 }) * work.delivery(new_sound.size)
+  claim never panics
+
+  @voices[entering].deliver(memory, @level, offset, edit new_sound)
+    + @voices[leaving].deliver(memory, @level, offset, edit old_sound)
 }
 
 inline fn Voice.deliver(self, memory: [F32], level: Level, offset: Size, edit sound: [F32]) -> Int {
-  if @partitions == 0 { return 0 }
-  start = @window_at + 2 * level.bins - level.hop + offset
+  if not @is_heard { return 0 }
+  start = @at + 2 * level.bins - level.hop + offset
   (own, scale) = (memory[start..start + sound.size], 1.0 / F32(level.bins))
   for at in 0..sound.size { sound[at] = own[at].mul_add(scale, sound[at]) }
   work.delivery(sound.size)

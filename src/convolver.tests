@@ -1,25 +1,26 @@
 import ./fader { Change, Gains }
 import ./layout { Hop }
+import ./room { Room }
 import ./signals { convolved_at, noise, room_response }
 
 // A convolver whose one level covers the responses from `start` on, with what it needs to run.
-type Rig { convolver: Convolver, memory: List<F32>, input: Ring, rooms: List<Frozen<Room>> }
+type Rig { convolver: Convolver, memory: List<F32>, input: Ring }
 
 fn Rig.new(hop: Hop, responses: [List<F32>], start: Size = 0, first_room: Size = 0) -> Rig {
   bins = max(64, 1 << (hop - 1).bit_width())
   transform = Frozen.of(Transform.new(bins))
   levels = responses.map(response => {
     partitions = max(response.size - start, 0).ceil_div(hop)
-    Level { hop, bins, is_far: false, start, partitions, spectra_at: 0 }
+    List.filled_by(min(partitions, 1), _ => Level { hop, bins, is_far: false, start, partitions })
   })
 
-  rooms = List.filled_by(levels.size, room => {
-    Frozen.of(Room.new(responses[room], [levels[room]], [transform]))
-  })
-
+  filters = List.filled_by(
+    levels.size,
+    room => Room.new(responses[room], levels[room], [transform]).filter(0),
+  )
   var arena = Arena.new()
-  convolver = Convolver.new(levels[0], 0, transform, rooms, first_room, hop, edit arena)
-  Rig { convolver, memory: arena.allocate(), input: Ring.new(2 * bins, hop), rooms }
+  convolver = Convolver.new(levels[0][0], transform, filters, first_room, edit arena)
+  Rig { convolver, memory: arena.allocate(), input: Ring.new(2 * bins, hop) }
 }
 
 // Works out a hop in two pieces, and returns the two voices' sounds. With no input,
@@ -28,18 +29,17 @@ fn Rig.play(edit self, input: [F32], scene: Scene, cut: Size = 0) -> (List<F32>,
   level = @convolver.level
   var input_at: Size? = none
   if not input.is_empty() {
-    expect @convolver.advance(level.hop)
     @input.push(input)
     input_at = @input.back(2 * level.bins)
   }
 
-  @convolver.plan(scene, scene.fold, input_at, @rooms)
+  @convolver.plan(scene, scene.fold, input_at)
   middle = cut % (level.steps() + 1)
-  _ = @convolver.run(edit @memory, 0, middle, @input, @rooms)
-  _ = @convolver.run(edit @memory, middle, level.steps(), @input, @rooms)
+  _ = @convolver.run(edit @memory, @input, 0, middle)
+  _ = @convolver.run(edit @memory, @input, middle, level.steps())
 
   var new_sound = List.filled(level.hop, F32(0)), old_sound = List.filled(level.hop, F32(0))
-  _ = @convolver.deliver(@memory, edit new_sound, edit old_sound)
+  _ = @convolver.deliver(@memory, 0, edit new_sound, edit old_sound)
   (new_sound, old_sound)
 }
 
@@ -99,13 +99,12 @@ test "a sound, a tail or a blend that dies away leaves no numbers small enough t
   dying = room_response(400, 900.0, 1)
   var rig = Rig.new(8, [dying, []] + List.filled(each(0, 3), dying))
   _ = rig.play([], changing(room, from_steady(0)))
-  level = rig.convolver.level
   for hop in dying.chunks(8) {
     _ = rig.play(hop, changing(room, Fold { room, gains: Gains { leaving: 0.1, entering: 1e-9 } }))
     stored = (copy rig.memory[rig.convolver.history.newest_at()..][..leaf_size])
       + rig.convolver.blend.spectra
       + rig.convolver.blend.strands.map(strand => strand.gain)
-      + copy rig.rooms[0].filter(level, 50)
+      + copy rig.convolver.filters[0].spectra()
     expect stored.all(value => value == 0.0 or value * value >= F32.smallest_normal())
   }
 }

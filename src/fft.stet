@@ -43,9 +43,14 @@ pub type Transform {
   turns: List<Turn>,
   leaf_twiddles: List<LeafTwiddles>,
 }
+  claim @bins.is_power_of_two() and @part_leaves.is_power_of_two()
+  claim (@radix is 1 | 2 | 4 and @part_leaves == 1 and @bins == @radix * leaf_bins)
+    or (@radix == 8 and @bins == 8 * @part_leaves * leaf_bins)
+  claim @turns.size == 4 * @leaves() and @leaf_twiddles.size == @leaves()
 
 pub fn radix_for(bins: Bins) -> Size { min(bins / leaf_bins, 8) }
 
+// How many pieces the first and last passes come in. Each is a wave from every part.
 pub fn columns_for(bins: Bins) -> Size { max(bins / 16 / 8, 4) }
 
 pub fn Transform.new(bins: Bins) -> Transform {
@@ -90,9 +95,6 @@ fn leaf_twiddles_of(node: Size) -> LeafTwiddles {
 }
 
 pub fn Transform.leaves(self) -> Size { @bins / leaf_bins }
-
-// How many pieces the first and last passes come in. Each is a wave from every part.
-pub fn Transform.columns(self) -> Size { 4 * @part_leaves }
 
 // Does some columns of the first pass, from the window at `start` in the input into its spectrum.
 pub inline fn Transform.begin(
@@ -177,10 +179,17 @@ inline fn Transform.split_within(self, leaf: Size, given: Leaf) -> Leaf {
 
 // Splits each node that starts with this leaf. Going depth first keeps them in the cache.
 simd fn Transform.split_above(self, edit spectrum: [F32], leaf: Size) {
+  require leaf < @leaves(), 2 * @bins <= spectrum.size
+
+  claim never panics
+
   simd512.enable()
   var span = @part_leaves
   while span > 1 {
+    invariant span <= @part_leaves and (span <= 1 or span.is_power_of_two())
+
     if leaf & (span - 1) == 0 {
+      proof whole_spans(@leaves(), span, leaf)
       match span {
         2 => @split_node<2>(edit spectrum, leaf, span)
         4 => @split_node<4>(edit spectrum, leaf, span)
@@ -192,9 +201,36 @@ simd fn Transform.split_above(self, edit spectrum: [F32], leaf: Size) {
   }
 }
 
+proof fn whole_spans(leaves: Size, span: Size, leaf: Size) {
+  require leaves.is_power_of_two(), span.is_power_of_two(), 2 <= span <= leaves <= 1 << 16
+  require leaf <= leaves, leaf & (span - 1) == 0
+
+  claim span == 2 or span == 4 or span >= 8
+  claim leaf == 0 or span <= leaf
+  claim leaf == leaves or leaf + span <= leaves by bits
+}
+
+// Whether the `span` leaves from `first` on can be split into this many parts.
+spec fn Transform.has_node(self, first: Int, span: Int, parts: Int) -> Bool {
+  span.is_power_of_two() and 2 <= parts <= span and first + span <= @leaves()
+}
+
+inline fn Transform.node_of(self, first: Size, span: Size) -> Size {
+  proved require @has_node(first, span, 2)
+
+  claim result < @leaves()
+
+  prove 1 <= span.trailing_zeros() <= 16
+  (@leaves() + first) >> span.trailing_zeros()
+}
+
 // Splits the node that has `span` leaves from `first` on into n parts.
 inline fn Transform.split_node<n>(self, edit spectrum: [F32], first: Size, span: Size) {
-  turns = @turns_below<n>((@leaves() + first) >> span.trailing_zeros())
+  proved require @has_node(first, span, n), 2 * @bins <= spectrum.size
+
+  claim never panics
+
+  turns = @turns_below<n>(@node_of(first, span))
   stride = span / n * leaf_size
   edit node = spectrum[first * leaf_size..first * leaf_size + n * stride]
   for at in 0..stride by 32 {
@@ -235,10 +271,16 @@ inline fn Transform.join_within(self, leaf: Size, spectrum: Leaf) -> Leaf {
 
 // Joins each node whose last leaf is the one before `end`.
 simd fn Transform.join_above(self, edit window: [F32], end: Size) {
+  require 0 < end <= @leaves(), 2 * @bins <= window.size
+
+  claim never panics
+
   simd512.enable()
   for eights in reverse 0..(@part_leaves.trailing_zeros() + 2) / 3 {
     span = @part_leaves >> (3 * eights)
+    prove 2 <= span <= @part_leaves and span.is_power_of_two() by { cases eights }
     if end & (span - 1) != 0 { return }
+    proof whole_spans(@leaves(), span, end)
     match span {
       2 => @join_node<2>(edit window, end - span, span)
       4 => @join_node<4>(edit window, end - span, span)
@@ -249,9 +291,14 @@ simd fn Transform.join_above(self, edit window: [F32], end: Size) {
 
 // Undoes `split_node`, in a window.
 inline fn Transform.join_node<n>(self, edit window: [F32], first: Size, span: Size) {
-  turns = @turns_below<n>((@leaves() + first) >> span.trailing_zeros())
+  proved require @has_node(first, span, n), 2 * @bins <= window.size
+
+  claim never panics
+
+  turns = @turns_below<n>(@node_of(first, span))
   (start, stride) = (first * leaf_bins, span / n * leaf_bins)
-  for at in start..start + stride by 16 {
+  for column in 0..span / n * 4 {
+    at = start + 16 * column
     var parts = [waves.silent_wave(); n]
     for part in 0..n { parts[part] = @load(window, at + part * stride) }
     join(edit parts, turns)
@@ -367,6 +414,6 @@ inline fn twiddle_of(turns: [Wave; 4], node: Size) -> Wave {
 // The whole transform at once.
 pub simd fn Transform.forward(self, window: [F32], edit spectrum: [F32]) {
   simd512.enable()
-  @begin_from(at => waves.load_row(window, at), edit spectrum, 0, @columns())
+  @begin_from(at => waves.load_row(window, at), edit spectrum, 0, columns_for(@bins))
   for leaf in 0..@leaves() { @split_leaf(edit spectrum, leaf) }
 }

@@ -12,7 +12,7 @@ fn second_half_of(spectrum: [F32], transform: Transform) -> List<F32> {
     transform.join_leaf(edit window, leaf, waves.load_leaf(spectrum, leaf * leaf_size))
   }
 
-  transform.finish(edit window, 0, transform.columns())
+  transform.finish(edit window, 0, columns_for(transform.bins))
   window[transform.bins..].map(sample => sample / F32(transform.bins))
 }
 

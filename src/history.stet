@@ -10,13 +10,23 @@ import ./waves { Leaf, leaf_size }
 
 pub type History {
   // How many floats a spectrum takes.
-  width: Size,
+  pub readonly width: Int where leaf_size <= it <= 1 << 23,
   is_far: Bool,
   // Where the spectra are in the performer's memory.
   at: Size,
-  size: Size,
+  pub readonly size: Size,
   // Where the newest spectrum starts among them. Older ones follow it.
   newest: Size = 0,
+}
+  claim @newest + @width <= @size
+
+// Whether it's inside this much memory. The leaf to spare is a voice's, and is never read, but with
+// it the bounds don't depend on where leaves start.
+pub spec fn History.fits(self, memory_size: Int) -> Bool { @at + @size + leaf_size <= memory_size }
+
+// Whether one leaf of a filter's sound can be worked out.
+spec fn History.can_multiply(self, memory: [F32], filter: [F32], leaf: Size) -> Bool {
+  @fits(memory.size) and filter.size <= @size and (leaf + 1) * leaf_size <= @width
 }
 
 pub fn History.new(level: Level, edit arena: Arena) -> History {
@@ -26,7 +36,7 @@ pub fn History.new(level: Level, edit arena: Arena) -> History {
 
 // Makes the oldest spectrum the newest, ready to be replaced.
 pub inline fn History.turn(edit self) {
-  @newest = (if @newest == 0 { @size } else { @newest }) - @width
+  @newest = (if @newest < @width { @size } else { @newest }) - @width
 }
 
 pub inline fn History.newest_at(self) -> Size { @at + @newest }
@@ -36,7 +46,7 @@ inline fn History.heard_at(self, place: Int) -> Int {
   @at + if @newest + place < @size { @newest + place } else { @newest + place - @size }
 }
 
-// Adds one leaf of a filter's sound to `start`, leaving out its first `skipped` partitions.
+// Adds one leaf of a filter's sound to `start`, leaving out its first `skipped` floats.
 pub inline fn History.product(
   self,
   memory: [F32],
@@ -45,8 +55,12 @@ pub inline fn History.product(
   leaf: Size,
   start: Leaf,
 ) -> Leaf {
-  var sum = start, at = skipped * @width + leaf * leaf_size
-  while at < filter.size {
+  proved require @can_multiply(memory, filter, leaf)
+
+  claim never panics
+
+  var sum = start, at = skipped + leaf * leaf_size
+  while at + leaf_size <= filter.size {
     heard = waves.load_leaf(memory, @heard_at(at))
     waves.add_product(edit sum, heard, waves.load_leaf(filter, at))
     at += @width
@@ -65,12 +79,14 @@ pub inline fn History.batch_product(
   leaf: Size,
   ahead_at: Size,
 ) -> Leaf {
+  proved require @can_multiply(memory, filter, leaf), ahead_at + (batch - 1) * @width <= memory.size
+
   var sound = waves.silent_leaf()
   for wave in 0..4 {
     // A hop that's further ahead multiplies each partition by input that's newer by as much.
     var sums = [waves.silent_wave(); batch], heard = [waves.silent_wave(); batch]
     var at = leaf * leaf_size + 32 * wave
-    while at < filter.size {
+    while at + 32 <= filter.size {
       heard = [waves.load_wave(memory, @heard_at(at)), heard[0], heard[1], heard[2]]
       partition = waves.load_wave(filter, at)
       if @is_far {
@@ -107,6 +123,9 @@ pub inline fn History.resumed_product(
   ahead_at: Size,
   hops: Size,
 ) -> Leaf {
+  proved require @can_multiply(memory, filter, leaf), ahead_at + (batch - 1) * @width <= memory.size
+  proved require 0 < hops < batch, batch * @width <= filter.size
+
   at = ahead_at + (hops - 1) * @width + leaf * leaf_size
   if @is_far {
     for line in 0..8 {

@@ -2,14 +2,7 @@ import ./signals { noise }
 
 test "a batch and the input that comes after it add up to each hop's sound" {
   partitions = each(4, 5, 9)
-  level = Level {
-    hop: 128,
-    bins: 128,
-    is_far: each(false, true),
-    start: 0,
-    partitions,
-    spectra_at: 0,
-  }
+  level = Level { hop: 128, bins: 128, is_far: each(false, true), start: 0, partitions }
 
   (filter, leaf) = (noise(level.spectra_size(), 1), each(0, 1))
   var arena = Arena.new()

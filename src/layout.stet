@@ -10,9 +10,8 @@
 // during the period after its input is complete, so it has to start a period further into the
 // response.
 
-import ./arena
 import ./fft { Bins }
-import ./waves { leaf_bins, leaf_size }
+import ./waves { leaf_bins }
 
 // A number of samples, up to the largest block.
 pub type Span = Int where 1 <= it <= 1 << 20
@@ -39,10 +38,8 @@ pub data Level {
   // Where in a response its first partition starts.
   start: Size,
   // How many partitions the longest room has here.
-  partitions: Size,
-  // Where its spectra start among a room's.
-  spectra_at: Size,
-}
+  partitions: Int where 1 <= it <= 1 << 48,
+} where hop <= bins and partitions * bins <= 1 << 54
 
 // A period has as many blocks as fit in `wanted_period`, and at least one.
 pub fn Layout.new(block: Span, wanted_period: Span = usual_period) -> Layout {
@@ -55,7 +52,12 @@ fn Layout.hops(self) -> List<Hop> {
   var hops: List<Hop> = [@block], per_period = @blocks_per_period
   while per_period >= 4 {
     var factor = min(8, per_period)
-    while per_period % factor != 0 { factor += 1 }
+    while per_period % factor != 0 {
+      decreases per_period - factor
+
+      factor += 1
+    }
+
     per_period /= factor
     hops.push(@period / per_period)
   }
@@ -73,7 +75,7 @@ fn Layout.start_of(self, hop: Hop) -> Size {
 // The levels that a response of this size reaches. A longer one only adds to them.
 pub fn Layout.levels(self, size: Size) -> List<Level> {
   hops = @hops()
-  var levels = List<Level>(), spectra_at = arena.skew
+  var levels = List<Level>()
   for index, hop in hops {
     start = @start_of(hop)
     if start >= size { break }
@@ -81,8 +83,7 @@ pub fn Layout.levels(self, size: Size) -> List<Level> {
     end = if hops.get(index + 1) is some(next) { min(@start_of(next), size) } else { size }
     bins = max(leaf_bins, 1 << (hop - 1).bit_width())
     partitions = (end - start).ceil_div(hop)
-    levels.push(Level { hop, bins, is_far: hop > @period, start, partitions, spectra_at })
-    spectra_at += partitions * 2 * bins
+    levels.push(Level { hop, bins, is_far: hop > @period, start, partitions })
   }
 
   levels
@@ -94,11 +95,13 @@ pub fn Level.leaves(self) -> Size { @bins / leaf_bins }
 // convolve each leaf, and then finish the sound's transform for each column.
 pub data Progress { begun: Size, convolved: Size, finished: Size }
 
-pub fn Level.steps(self) -> Size { 2 * fft.columns_for(@bins) + @leaves() }
+pub fn Level.columns(self) -> Size { fft.columns_for(@bins) }
+
+pub fn Level.steps(self) -> Size { 2 * @columns() + @leaves() }
 
 // How far each stage has got after this many steps.
 pub inline fn Level.progress(self, steps: Size) -> Progress {
-  columns = fft.columns_for(@bins)
+  columns = @columns()
   Progress {
     begun: min(steps, columns),
     convolved: (steps - columns).clamp(0, @leaves()),
@@ -112,7 +115,7 @@ pub fn Level.is_batched(self) -> Bool {
 }
 
 // How many floats the spectra of all its partitions take.
-pub fn Level.spectra_size(self) -> Size { @partitions * @leaves() * leaf_size }
+pub fn Level.spectra_size(self) -> Size { @partitions * (2 * @bins) }
 
 // How many samples are played between a cue and the start of its change, if the cue comes just
 // before this block of a period. It waits for a period to start, and the far level then takes that

@@ -4,22 +4,30 @@ import ./samples { silence }
 import ./waves { Row }
 
 pub type Ring {
-  size: Size,
+  pub readonly size: Size,
+  pub readonly block: Size,
   // The first row is repeated after the end, so that a row can start anywhere.
   samples: List<F32>,
   next: Size = 0,
 }
+  claim @samples.size == @size + 16 and 0 < @block and @next + @block <= @size
 
 // It keeps at least `size` samples, and takes them in blocks of `block`.
 pub fn Ring.new(size: Size, block: Size) -> Ring {
-  Ring { size: size.round_up(block), samples: silence(size.round_up(block) + 16) }
+  require 0 < block <= size
+
+  claim result.size >= size and result.block == block
+
+  Ring { size: size.round_up(block), block, samples: silence(size.round_up(block) + 16) }
 }
 
 pub inline fn Ring.push(edit self, block: [F32]) {
+  require block.size == @block
+
   edit slot = @samples[@next..@next + block.size]
   for at in 0..block.size { slot[at] = block[at] }
   if @next < 16 { @samples.copy_items(0, @size, 16) }
-  @next = @wrapped(@next + block.size)
+  @next = if @next + 2 * @block <= @size { @next + @block } else { 0 }
 }
 
 // The position of the sample that came `count` samples ago.

@@ -33,6 +33,8 @@ pub inline fn clean(edit block: [F32]) -> Size {
 // A new list of zeros gets its pages from the system only when they're first used, which would be
 // on the audio thread. Writing to each page gets them now, and -0 is as silent as 0.
 pub fn silence(size: Size) -> List<F32> {
+  claim result.size == size
+
   var values = List.filled(size, F32(0))
   for at in 0..size by 1024 { values[at] = -0.0 }
   if size > 0 { values[size - 1] = -0.0 }

@@ -4,6 +4,9 @@
 import ./fft
 import ./layout { Level }
 
+// What one level can do in a hop. Its spectra have to fit in memory.
+pub type Work = Int where 0 <= it <= 1 << 58
+
 // Reading or writing one leaf of one partition. Multiplying two leaves is two of these. A small
 // level is used so often that it stays in the cache.
 pub fn leaf_move(level: Level) -> Int {
@@ -27,3 +30,36 @@ pub const crossfade = 1
 
 // Updating one room's gain when a change starts.
 pub const room_gain = 1
+
+// The most that a level's steps from `first` up to `end` can cost. A voice that's a room moves two
+// leaves for each partition, and one that's a blend moves four.
+pub fn most_for_steps(level: Level, first: Size, end: Size, can_overlap: Bool) -> Int {
+  claim result == steps_limit(level, first, end, can_overlap)
+
+  (voices, moves) = if can_overlap { (2, 6) } else { (1, 2) }
+  leaf = (1 + voices) * leaf_transform(level) + moves * level.partitions * leaf_move(level)
+  (from, to) = (level.progress(first), level.progress(end))
+  columns = to.begun - from.begun + voices * (to.finished - from.finished)
+  columns * column(level) + (to.convolved - from.convolved) * leaf
+}
+
+// The same for the claims, stage by stage.
+pub spec fn steps_limit(level: Level, first: Size, end: Size, can_overlap: Bool) -> Int {
+  claim if first <= end { 0 <= result <= 1 << 58 }
+
+  (from, to) = (level.progress(first), level.progress(end))
+  (to.begun - from.begun) * column(level)
+    + (to.convolved - from.convolved) * leaf_limit(level, can_overlap)
+    + (if can_overlap { 2 } else { 1 }) * ((to.finished - from.finished) * column(level))
+}
+
+pub spec fn leaf_limit(level: Level, can_overlap: Bool) -> Int {
+  claim 0 <= result and level.leaves() * result <= 1 << 57
+
+  steady = 2 * leaf_transform(level) + 2 * level.partitions * leaf_move(level)
+  if can_overlap {
+    steady + leaf_transform(level) + 4 * level.partitions * leaf_move(level)
+  } else {
+    steady
+  }
+}

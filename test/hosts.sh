@@ -11,4 +11,5 @@ dist/test
 dist/mixer dist/song.wav > dist/mixer.txt
 diff test/mixer.expected dist/mixer.txt
 [ "$(wc -c < dist/song.wav)" -eq 960044 ]
+[ "$(dist/musical)" = "The sound's level is 0.1374." ]
 dist/bench

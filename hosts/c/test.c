@@ -128,6 +128,60 @@ static void test_held_note_never_clicks(size_t block_size) {
   free(audio);
 }
 
+// Every room is also played steadily, and those sounds are mixed with plain gains. The rooms' lengths
+// leave part of the far level's blend stored and part not.
+static void test_changes_are_a_plain_crossfade(size_t block_size) {
+  enum { COUNT = 6, SIZE = 8 * SAMPLE_RATE };
+  const size_t sizes[COUNT] = {3000, 70000, 80000, 90000, 100000, 110000};
+  reverb_Setup setup = reverb_Setup_new((int64_t)block_size, INT64_MAX).ok;
+  for (int room = 0; room < COUNT; room++) {
+    float *response = new_room(sizes[room], (uint64_t)room + 1);
+    EXPECT(reverb_Setup_load(&setup, (reverb_F32Slice){response, sizes[room]}).kind == reverb_IntOrRefusal_ok);
+    free(response);
+  }
+
+  float *steady[COUNT], *audio = new_noise(SIZE + block_size, 7);
+  for (int room = 0; room < COUNT; room++) {
+    steady[room] = new_noise(SIZE + block_size, 7);
+    reverb_Reverb reverb = reverb_Setup_start(&setup, room).ok;
+    for (size_t at = 0; at < SIZE; at += block_size) process(&reverb, steady[room] + at, block_size);
+    reverb_drop_Reverb(&reverb);
+  }
+
+  typedef struct { int room; size_t start, length; } Change;
+  Change current = {0, 0, 1}, next = {0, SIZE, 1};
+  double from[COUNT] = {1}, gains[COUNT];
+  reverb_Reverb reverb = reverb_Setup_start(&setup, 0).ok;
+  uint64_t seed = block_size;
+  size_t next_cue = 0;
+  for (size_t at = 0; at < SIZE; at += block_size) {
+    if (at >= next_cue) {
+      next.room = (int)((next_noise(&seed) + 1) / 2 * COUNT);
+      next.length = reverb_shortest_change + (size_t)(fabs(next_noise(&seed)) * 20000);
+      next.start = at + cue(&reverb, next.room, next.length);
+      next_cue = next.start + 1 + (size_t)(fabs(next_noise(&seed)) * 20000);
+    }
+    EXPECT(process(&reverb, audio + at, block_size) <= reverb_Setup_peak_work(&setup));
+
+    for (size_t time = at; time < at + block_size; time++) {
+      double progress = fmin(1, (double)(time - current.start) / (double)current.length);
+      double moved = progress * progress * (3 - 2 * progress), power = 0, expected = 0;
+      for (int room = 0; room < COUNT; room++) {
+        gains[room] = (1 - moved) * from[room] + moved * (room == current.room);
+        power += gains[room] * gains[room];
+      }
+      for (int room = 0; room < COUNT; room++) expected += (gains[room] /= sqrt(power)) * steady[room][time];
+      EXPECT(fabs(audio[time] - expected) < 2e-6);
+      if (time == next.start) current = next, memcpy(from, gains, sizeof from);
+    }
+  }
+
+  reverb_drop_Reverb(&reverb);
+  reverb_drop_Setup(&setup);
+  for (int room = 0; room < COUNT; room++) free(steady[room]);
+  free(audio);
+}
+
 static long page_faults(void) {
   struct rusage usage;
   EXPECT(getrusage(RUSAGE_SELF, &usage) == 0);
@@ -145,7 +199,7 @@ static void test_memory_is_ready_before_the_show(void) {
     process(&reverb, block, 64);
   }
 
-  // The history and the blend have some 2,000 pages. A few faults may be for the library's code.
+  // The history has some 1,000 pages. A few faults may be for the library's code.
   EXPECT(page_faults() - before < 20);
   reverb_drop_Reverb(&reverb);
 }
@@ -220,6 +274,10 @@ int main(void) {
   const size_t block_sizes[] = {1, 16, 64, 441, 512, 4096, reverb_max_block_size};
   for (size_t each = 0; each < sizeof block_sizes / sizeof *block_sizes; each++)
     test_cathedral_is_plain_convolution(block_sizes[each]);
+
+  const size_t changing_sizes[] = {9, 32, 64, 100, 441, 2048};
+  for (size_t each = 0; each < sizeof changing_sizes / sizeof *changing_sizes; each++)
+    test_changes_are_a_plain_crossfade(changing_sizes[each]);
 
   puts("The C tests passed.");
 }

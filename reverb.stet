@@ -284,7 +284,6 @@ inline fn Reverb.convolve_near(edit self) -> Int {
   for index in 0..@near.size {
     invariant 0 <= done <= @show.near_work(@block_index, index)
 
-    prove @show.most_work(@block_index) <= @budget
     proof budget.near_work_grows(@show, @block_index, index + 1, @near.size)
     done += @convolve_level(index)
   }

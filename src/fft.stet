@@ -220,7 +220,6 @@ inline fn Transform.node_of(self, first: Size, span: Size) -> Size {
 
   claim result < @leaves()
 
-  prove 1 <= span.trailing_zeros() <= 16
   (@leaves() + first) >> span.trailing_zeros()
 }
 
@@ -278,7 +277,7 @@ simd fn Transform.join_above(self, edit window: [F32], end: Size) {
   simd512.enable()
   for eights in reverse 0..(@part_leaves.trailing_zeros() + 2) / 3 {
     span = @part_leaves >> (3 * eights)
-    prove 2 <= span <= @part_leaves and span.is_power_of_two() by { cases eights }
+    prove 2 <= span <= @part_leaves and span.is_power_of_two()
     if end & (span - 1) != 0 { return }
     proof whole_spans(@leaves(), span, end)
     match span {

@@ -1,6 +1,8 @@
 # Notes
 
 ## Open questions
+- **May performers run on separate threads, now that they share their rooms?** Here they may. Playing only reads the rooms, and starting or dropping a Reverb changes a count of their owners, atomically in the build that was inspected (x86-64 Linux). But Stet's C-API.md doesn't promise that handles which share a value can be used on two threads at once, so check it again after an upgrade. A copy for each performer would take about three times the memory.
+- **May the work that's counted change when the code does?** Here it may, since it follows what's really done. A budget that was chosen for the first version is still enough if the longest room is from 43 ms to 50 seconds long. Outside that it may not be: shorter rooms can need a few thousand more units, and longer ones need more with small blocks.
 - **Should the old room ring on after a change?** Here it doesn't. The next room fades in as if the singer had been there all along, and the old one is gone when the change ends. Letting it ring would make a change last as long as the old room's tail, and leave a hole while the new room fills.
 - **Does "drops out" cover a pure tone that two rooms cancel?** Here it doesn't. A change keeps the rooms' combined power steady, but if they return one frequency in opposite phase, that frequency dips on the way, as in any crossfade.
 - **Is a short wait before a change acceptable?** Here a change starts up to two periods after its cue, which is at most 43 ms at 48 kHz for blocks of up to 1,024 samples. That lets a long tail be worked out ahead in large partitions, for a fraction of the work. The audio itself is never delayed.
@@ -20,3 +22,4 @@
 - Rooms are played at the level they were recorded at, and a change takes their echoes to be unrelated. So a change between two copies of one response swells by 3 dB at halfway.
 - An empty response is a silent room, which a cue can use to fade the reverberation out.
 - A sample that's more than 300 dB below full scale (1e-15) counts as silence.
+- Rounding is relative to what shares a partition. So a sound can be followed by noise some 130 dB below it for up to 16 periods after its tail ends, and only then by exact silence.

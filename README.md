@@ -41,34 +41,40 @@ int main(void) {
 ```
 
 - **A Reverb is one channel,** with its own budget. Start one for each performer, or two for stereo. Its rooms are those that were loaded when it started. Use it from one thread at a time, so hand the operator's cues to the audio thread.
+- **Rooms are shared** by a Setup and the Reverbs that it starts, and are freed with the last of them. A room takes about 8 bytes a sample, and so does each Reverb's history, which is as long as the longest room. Before you spread performers over threads, read the first question in NOTES.md. If you use `reverb_TRY`, give them all the Setup's heap.
 - **A block** may have any size from 1 to 2^20 samples. It's replaced by its reverberation, with no delay. A NaN, an infinity or a sample beyond 2^32 is played as silence and counted in `silenced`, and a room that has one is refused.
 - **A cue** gives a room's number and the change's length in samples. Anything under 512 is stretched to 512, since it would click. The change starts after at most 2,048 samples, or one block if blocks are longer than 512, and `cue` returns exactly when. The new room comes in with its whole tail already ringing.
 - **The budget** is in units of about one complex multiply-add, at the prices in src/work.stet. Once there's a second room, a block has to have room for an interrupted change, which costs up to three times as much as the longest room alone. `reverb_Setup_peak_work` gives the budget that the loaded rooms need.
 
-hosts/c/bench.c, which is built like the mixer, shows what a unit costs on your machine. On a 2.7 GHz Xeon it's about 0.5 ns, and a ten-second room at 48 kHz takes:
+hosts/c/bench.c, which is built like the mixer, shows what a unit costs on your machine. On a Xeon with AVX-512 it's about 0.5 ns in the hardest blocks, and a ten-second room at 48 kHz takes:
 
 | Block | It lasts | Steady | Cued in every block | Budget needed |
 |-:|-:|-:|-:|-:|
-| 16 | 333 µs | 6 µs | 14 µs | 78,770 |
-| 64 | 1,333 µs | 19 µs | 44 µs | 145,154 |
-| 256 | 5,333 µs | 73 µs | 192 µs | 425,714 |
+| 16 | 333 µs | 0.6 µs | 12 µs | 43,258 |
+| 64 | 1,333 µs | 1.5 µs | 45 µs | 121,298 |
+| 256 | 5,333 µs | 6 µs | 180 µs | 364,386 |
 
-Those are means. The hardest block takes about its budget's worth of time, and the system can add to that.
+Those are means. Even a steady room's work comes in bursts, so plan by the budget. The hardest block takes about its budget's worth of time, and the system can add to that.
+
+hosts/c/musical.c plays sixteen performers among twelve rooms for 30 seconds. That takes about 0.5 s and 87 MB, or 0.75 s with only AVX2. The code relies on fused multiply-adds, so expect a processor without them to be far slower.
 
 ## How it works
-A response's head is convolved in partitions of one block. Its tail is convolved in partitions of one *period*, which is about 1,024 samples, a share in each block (src/layout.stet). All the rooms share one history of the input. A change is an equal-power crossfade, and a cue that interrupts it folds what could be heard into one blended response, so there are never more than two convolutions (src/fader.stet).
+A response is cut into partitions that grow along it, which are 64, 512 and 8,192 samples for blocks of 64 (src/layout.stet). The largest are convolved a share in each block of one *period*, which is about 1,024 samples. A cue works out the rest of their sound again for the new room, so it needn't wait for a whole partition (src/convolver.stet). All the rooms share one history of the input, and a partition is fetched once for four of its turns (src/history.stet).
+
+A change is an equal-power crossfade, and a cue that interrupts it folds what could be heard into one blended response, so there are never more than two convolutions (src/fader.stet and src/blend.stet).
 
 ## What's proved
-- The work that's counted for a block is never over the budget, whatever the cues. The count is each step's price, as the code reports it.
+- The work that's counted for a block is never over the budget, whatever the cues. The count is each step's price, as the code reports it, and a step that reuses earlier work is counted in full.
 - A room is accepted exactly when its samples are playable and the limit worked out for a block, with that room, is within the budget. A room that's turned down changes nothing.
 - `process` and `cue` always return, and never panic, allocate or free. They refuse only a block of the wrong size, an unknown room or a negative length.
-- In the schedule of gains, a cue starts a change toward its room, unless that room is already steady. The change starts with all of the old sound and none of the new, is handed the gains that an interrupted change had reached, and ends when its length is up. Its two gains keep the power at 1, given how much of the new room the old sound already has. Tracking that amount, and applying the gains to the audio, are only tested.
+- In the schedule of gains, a cue starts a change toward its room, unless that room is already steady. The change starts with all of the old sound and none of the new, is handed the gains that an interrupted change had reached, and ends when its length is up. Its two gains keep the power at 1, given how much of the new room the old sound already has. Tracking that amount is only tested, and so is applying the gains to the audio, which works them out again in single precision.
 
 ## What's only tested
 - The audio itself. A steady room is compared with plain convolution to the end of its tail, and changes with a plain crossfade of plain convolutions.
 - That gains move in small steps, so that a held note doesn't click, and that the level holds through changes.
 - That a change starts when `cue` said it would.
 - That some series of cues reaches a block's limit, so no room is turned down needlessly.
+- That performers who share rooms can play on separate threads.
 - That bad samples do no harm, and that all the memory is paged in before the first block.
 
 How well the counted work follows real time is only measured. Running out of memory while loading or starting aborts the process, unless the call is made in `reverb_TRY`.

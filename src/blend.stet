@@ -37,7 +37,7 @@ pub fn Blend.new(level: Level, partitions: [Size]) -> Blend {
 }
 
 // The fewest partitions that can be stored for no more work than storing all of them. Folding and
-// multiplying a stored partition moves three spectra, and a strand's partition moves one.
+// multiplying a stored partition moves three spectra besides the input's, and a strand's moves one.
 fn stored_for(longest: Size, partitions: [Size]) -> Size {
   claim result <= longest
 

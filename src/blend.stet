@@ -37,15 +37,23 @@ pub fn Blend.new(level: Level, partitions: [Size]) -> Blend {
 }
 
 // The fewest partitions that can be stored for no more work than storing all of them. Folding and
-// multiplying a stored partition moves three spectra besides the input's, and a strand's moves one.
+// multiplying a stored partition takes three passes over a spectrum.
 fn stored_for(longest: Size, partitions: [Size]) -> Size {
   claim result <= longest
 
   for stored in 0..longest {
-    if partitions.sum(count => max(count - stored, 0)) <= 3 * (longest - stored) { return stored }
+    if partitions.sum(count => strand_passes(count - stored)) <= 3 * (longest - stored) {
+      return stored
+    }
   }
 
   longest
+}
+
+// A strand takes a pass for each of its partitions, and two to flush their sum and give it its
+// gain.
+fn strand_passes(partitions: Int) -> Int {
+  if partitions > 0 { partitions + 2 } else { 0 }
 }
 
 // Folds a room into the strands. If `alone` is given, the blend first becomes just that room.

@@ -71,7 +71,7 @@ test "a blend sounds like the rooms that were folded into it, even from the midd
   (long, short, input) = (noise(50, 1), noise(23, 2), noise(120, 3))
 
   // More rooms make the blend store more of its seven partitions.
-  (other, stored) = each((0, 0), (40, 2), (50, 7))
+  (other, stored) = each((0, 0), (16, 2), (40, 5), (50, 7))
   var rig = Rig.new(8, [long, short] + List.filled(3, noise(other, 4)))
   expect rig.convolver.blend.stored == stored
   _ = rig.play(input[..8], Scene { room: 0 })

@@ -302,6 +302,8 @@ inline fn Reverb.convolve_level(edit self, index: Size) -> Int {
   offset = @block_index * block
   if offset % hop != 0 { return 0 }
 
+  proof layout.whole_hops(@show.layout.period, hop, offset)
+
   // Only the first level hears the block that's being played.
   lag = if index == 0 { 0 } else { block }
   fold = if offset == 0 { @fader.playing.fold } else { none }

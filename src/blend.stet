@@ -9,8 +9,8 @@ import ./layout { Level }
 import ./samples { flushed, silence }
 import ./waves { Leaf, leaf_size }
 
-// A room that's longer than what's stored.
-pub data Strand { room: Size, gain: F32 = 0.0 }
+// A room that's longer than what's stored, by this many partitions.
+pub data Strand { room: Size, partitions: Size, gain: F32 = 0.0 }
 
 pub type Blend {
   // How many partitions are stored.
@@ -21,16 +21,30 @@ pub type Blend {
   pub readonly strands: List<Strand>,
 }
   claim @spectra.size == @stored * @width
+  claim every strand in @strands { strand.partitions > 0 }
+
+// How many passes over a spectrum it takes to fold a room into the blend and then play it.
+pub spec fn Blend.passes(self) -> Int {
+  3 * @stored + @strands.sum(strand => strand.partitions + 2)
+}
 
 // Takes the number of partitions that each room has in the level.
 pub fn Blend.new(level: Level, partitions: [Size]) -> Blend {
+  require partitions.all(count => count <= level.partitions)
+
   claim result.width == 2 * level.bins and result.stored <= level.partitions
-  claim every strand in result.strands { strand.room < partitions.size }
+  claim result.passes() <= 3 * level.partitions
+  claim every strand in result.strands {
+    strand.room < partitions.size and result.stored + strand.partitions == partitions[strand.room]
+  }
 
   stored = stored_for(level.partitions, partitions)
   var strands = List<Strand>()
   for room, count in partitions {
-    if count > stored { strands.push(Strand { room }) }
+    invariant strands.sum(strand => strand.partitions + 2)
+      == partitions[..room].sum(each => strand_passes(each - stored))
+
+    if count > stored { strands.push(Strand { room, partitions: count - stored }) }
   }
 
   Blend { stored, width: 2 * level.bins, spectra: silence(stored * 2 * level.bins), strands }
@@ -40,6 +54,9 @@ pub fn Blend.new(level: Level, partitions: [Size]) -> Blend {
 // multiplying a stored partition takes three passes over a spectrum.
 fn stored_for(longest: Size, partitions: [Size]) -> Size {
   claim result <= longest
+  claim if partitions.all(count => count <= longest) {
+    3 * result + partitions.sum(count => strand_passes(count - result)) <= 3 * longest
+  }
 
   for stored in 0..longest {
     if partitions.sum(count => strand_passes(count - stored)) <= 3 * (longest - stored) {
@@ -58,6 +75,8 @@ fn strand_passes(partitions: Int) -> Int {
 
 // Folds a room into the strands. If `alone` is given, the blend first becomes just that room.
 pub fn Blend.fold_strands(edit self, alone: Size?, fold: Fold) {
+  claim @passes() == (old self).passes()
+
   for edit strand in @strands {
     before = if alone is some(room) { F64(Int(strand.room == room)) } else { F64(strand.gain) }
     added = if strand.room == fold.room { fold.gains.entering } else { 0.0 }
@@ -78,6 +97,8 @@ pub simd fn Blend.set_leaf(edit self, leaf: Size, filter: [F32]) {
 // Folds a room into one leaf of each stored partition.
 pub simd fn Blend.fold_leaf(edit self, leaf: Size, filter: [F32], gains: Gains) {
   require (leaf + 1) * leaf_size <= @width
+
+  claim waves.added() <= 8 * @stored
 
   (leaving, entering) = (F32(gains.leaving), F32(gains.entering))
   for partition in 0..@stored {

@@ -60,7 +60,15 @@ pub type Convolver {
   claim @history.size == @level.spectra_size() and @history.fits(@memory_size)
   claim every filter in @filters { suits(filter, @level) }
   claim @blend.width == 2 * @level.bins and @blend.stored <= @level.partitions
-  claim every strand in @blend.strands { strand.room < @filters.size }
+  claim @blend.passes() <= 3 * @level.partitions
+  claim every strand in @blend.strands {
+    strand.room < @filters.size
+      and @blend.stored + strand.partitions == @filters[strand.room].partitions
+  }
+
+  claim if @refold is not none {
+    @voices[leaving].is_due and @voices[leaving].source is :blend
+  }
   claim if @refold is some(refold) {
     refold.fold.room < @filters.size and if refold.alone is some(room) { room < @filters.size }
   }
@@ -140,6 +148,7 @@ pub inline fn Convolver.plan(edit self, scene: Scene, fold: Fold?, input_at: Siz
 
 fn Convolver.start_change(edit self, fold: Fold, room: Size) {
   require @rooms() > 1, fold.room < @rooms(), room < @rooms()
+  proved require @refold is none
 
   if fold.gains.leaving == 0.0 {
     // A steady room is left behind as it is, with all that has been worked out for it.
@@ -148,7 +157,12 @@ fn Convolver.start_change(edit self, fold: Fold, room: Size) {
     alone: Size? = if @voices[leaving].source is :room(left) { left } else { none }
     @blend.fold_strands(alone, fold)
     @refold = Refold { alone, fold }
-    @voices[leaving] = Voice { source: :blend, is_heard: true, at: @voices[leaving].at }
+    @voices[leaving] = Voice {
+      source: :blend,
+      is_heard: true,
+      is_due: true,
+      at: @voices[leaving].at,
+    }
   }
 
   is_heard = @filters[room].partitions > 0
@@ -170,6 +184,7 @@ pub fn Convolver.run(edit self, edit memory: [F32], input: Ring, first: Size, en
   proved require @memory_size <= memory.size, @can_hear(input), first <= end
 
   claim 0 <= result <= work.steps_limit(@level, first, end, @rooms() > 1)
+  claim @has_paid(result)
   claim never panics
 
   (from, to) = (@level.progress(first), @level.progress(end))
@@ -183,6 +198,7 @@ pub inline fn Convolver.run_all(edit self, edit memory: [F32], input: Ring) -> W
   proved require @memory_size <= memory.size, @can_hear(input)
 
   claim 0 <= result <= work.steps_limit(@level, 0, @level.steps(), @rooms() > 1)
+  claim @has_paid(result)
   claim never panics
 
   if @level.leaves() == 1 { return @run_single(edit memory, input) }
@@ -194,6 +210,7 @@ inline fn Convolver.run_single(edit self, edit memory: [F32], input: Ring) -> Wo
   proved require @memory_size <= memory.size, @can_hear(input), @level.leaves() == 1
 
   claim 0 <= result <= work.leaf_limit(@level, @rooms() > 1)
+  claim @has_paid(result)
 
   if @input_at is some(at) {
     waves.store_leaf(edit memory, @history.newest_at(), @transform.forward_single(input, at))
@@ -209,10 +226,41 @@ inline fn Convolver.run_single(edit self, edit memory: [F32], input: Ring) -> Wo
   @leaf_work()
 }
 
+// Whether this much work covers the leaves that a call has transformed so far, and the waves that
+// it has multiplied.
+pub spec fn Convolver.has_paid(self, counted: Int) -> Bool {
+  @price(fft.transformed(), waves.added()) <= 3 * counted
+}
+
+// This is in thirds of a unit. Three passes over a leaf's four waves share one fetch of the input,
+// and so cost four moves.
+pub spec fn Convolver.price(self, transforms: Int, added: Int) -> Int {
+  3 * transforms * work.leaf_transform(@level) + added * work.leaf_move(@level)
+}
+
+spec fn Convolver.leaf_transforms(self) -> Int {
+  Int(@input_at is not none) + Int(@voices[entering].is_due) + Int(@voices[leaving].is_due)
+}
+
+// The most waves that are multiplied for one leaf.
+spec fn Convolver.leaf_waves(self) -> Int {
+  (if @refold is none { 0 } else { 8 * @blend.stored })
+    + (if @voices[entering].is_due { @voice_waves(@voices[entering]) } else { 0 })
+    + (if @voices[leaving].is_due { @voice_waves(@voices[leaving]) } else { 0 })
+}
+
+spec fn Convolver.voice_waves(self, voice: Voice) -> Int {
+  match voice.source {
+    :room(room) => 4 * (if room < @filters.size { @filters[room].partitions } else { 0 })
+    :blend => 4 * @blend.passes() - 8 * @blend.stored
+  }
+}
+
 // A leaf is priced as if it started a batch, and a blend as if it were all stored and being folded.
 // So the count doesn't depend on where in a batch the hop is.
 inline fn Convolver.leaf_work(self) -> Work {
   claim 0 <= result <= work.leaf_limit(@level, @rooms() > 1)
+  claim @price(@leaf_transforms(), @leaf_waves()) <= 3 * result
 
   hearing = if @input_at is none { 0 } else { work.leaf_transform(@level) }
   hearing + @voice_work(@voices[entering]) + @voice_work(@voices[leaving])
@@ -243,28 +291,47 @@ simd fn Convolver.convolve(edit self, edit memory: [F32], first: Size, end: Size
   proved require @memory_size <= memory.size, first <= end <= @level.leaves()
 
   claim 0 <= result <= (end - first) * work.leaf_limit(@level, @rooms() > 1)
+  claim @has_paid(result)
   claim never panics
 
   simd512.enable()
   for leaf in first..end {
-    if @input_at is not none {
-      @transform.split_leaf(edit memory[@history.newest_at()..], leaf)
-    }
+    invariant @leaf_work() == (old self).leaf_work()
+    invariant @has_paid((leaf - first) * @leaf_work())
 
-    if @refold is some(refold) { @fold(refold, leaf) }
-    for voice in @voices {
-      if not voice.is_due { continue }
-      sound = @sound_of(edit memory, voice, leaf)
-      @transform.join_leaf(edit memory[voice.at..], leaf, sound)
-    }
+    @convolve_leaf(edit memory, leaf)
   }
 
   (end - first) * @leaf_work()
 }
 
+inline fn Convolver.convolve_leaf(edit self, edit memory: [F32], leaf: Size) {
+  proved require @memory_size <= memory.size, leaf < @level.leaves()
+
+  claim @leaf_work() == (old self).leaf_work()
+  claim if succeeds { fft.transformed() <= (old self).leaf_transforms() }
+  claim if succeeds { waves.added() <= (old self).leaf_waves() }
+  claim never panics
+
+  if @input_at is not none {
+    @transform.split_leaf(edit memory[@history.newest_at()..], leaf)
+  }
+
+  prove @blend.passes() >= 3 * @blend.stored
+  prove @voice_waves(@voices[entering]) >= 0 and @voice_waves(@voices[leaving]) >= 0
+  if @refold is some(refold) { @fold(refold, leaf) }
+  for voice in @voices {
+    if not voice.is_due { continue }
+    sound = @sound_of(edit memory, voice, leaf)
+    @transform.join_leaf(edit memory[voice.at..], leaf, sound)
+  }
+}
+
 // One leaf of the spectrum of a voice's sound.
 inline fn Convolver.sound_of(self, edit memory: [F32], voice: Voice, leaf: Size) -> Leaf {
   proved require @memory_size <= memory.size, leaf < @level.leaves(), @voices.has(voice)
+
+  claim waves.added() <= @voice_waves(voice)
 
   :room(room) = voice.source else return @blend_sound(memory, leaf)
   filter = @filters[room].spectra()
@@ -287,10 +354,17 @@ inline fn Convolver.sound_of(self, edit memory: [F32], voice: Voice, leaf: Size)
 inline fn Convolver.blend_sound(self, memory: [F32], leaf: Size) -> Leaf {
   proved require @memory_size <= memory.size, leaf < @level.leaves()
 
+  claim waves.added() <= 4 * @blend.passes() - 8 * @blend.stored
+
   var sum = @history.product(memory, @blend.spectra, 0, leaf, waves.silent_leaf())
-  for strand in @blend.strands {
+  for index, strand in @blend.strands {
+    invariant waves.added()
+      <= 4 * @blend.stored + 4 * @blend.strands[..index].sum(each => each.partitions + 2)
+
     if strand.gain == 0.0 { continue }
     filter = @filters[strand.room].spectra()
+    prove filter.size - @blend.spectra.size == strand.partitions * @history.width
+    prove @history.partitions_in(filter.size - @blend.spectra.size) == strand.partitions
     part = @history.product(memory, filter, @blend.spectra.size, leaf, waves.silent_leaf())
     waves.add_scaled(edit sum, waves.flushed(part), strand.gain)
   }
@@ -300,6 +374,8 @@ inline fn Convolver.blend_sound(self, memory: [F32], leaf: Size) -> Leaf {
 
 fn Convolver.fold(edit self, refold: Refold, leaf: Size) {
   proved require identical(@refold, refold), leaf < @level.leaves()
+
+  claim waves.added() <= 8 * @blend.stored
 
   if refold.alone is some(room) { @blend.set_leaf(leaf, @filters[room].spectra()) }
   @blend.fold_leaf(leaf, @filters[refold.fold.room].spectra(), refold.fold.gains)

@@ -98,7 +98,7 @@ pub spec fn Scene.voices(self) -> Int {
 // Whether the scene could come about with this many rooms. One room alone never changes.
 pub spec fn Scene.is_among(self, rooms: Int) -> Bool {
   @room < rooms
-    and (if @fold is some(fold) { fold.room < rooms })
+    and (if @fold is some(fold) { fold.room < rooms and @change is not none })
     and (rooms > 1 or (@change is none and @fold is none))
 }
 

@@ -166,6 +166,11 @@ pub inline fn Transform.forward_single(self, input: Ring, start: Size) -> Leaf {
   @split_within(0, bins)
 }
 
+// How many leaves a call has transformed so far, in either direction.
+pub spec fn transformed() -> Int {
+  Transform.split_within.calls.size + Transform.join_within.calls.size
+}
+
 // Goes down the last six depths of the tree, and flushes tiny numbers to zero.
 inline fn Transform.split_within(self, leaf: Size, given: Leaf) -> Leaf {
   var bins = given

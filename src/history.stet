@@ -29,6 +29,13 @@ spec fn History.can_multiply(self, memory: [F32], filter: [F32], leaf: Size) -> 
   @fits(memory.size) and filter.size <= @size and (leaf + 1) * leaf_size <= @width
 }
 
+// How many partitions start within this many floats of a filter.
+pub spec fn History.partitions_in(self, floats: Int) -> Int {
+  claim 0 <= result and (result - 1) * @width < max(floats, 0) <= result * @width
+
+  max(floats, 0).ceil_div(@width)
+}
+
 pub fn History.new(level: Level, edit arena: Arena) -> History {
   size = level.spectra_size()
   History { width: 2 * level.bins, is_far: level.is_far, at: arena.reserve(size), size }
@@ -58,9 +65,15 @@ pub inline fn History.product(
   proved require @can_multiply(memory, filter, leaf)
 
   claim never panics
+  claim waves.added() <= 4 * @partitions_in(filter.size - skipped)
 
+  spec var done = 0
   var sum = start, at = skipped + leaf * leaf_size
   while at + leaf_size <= filter.size {
+    invariant waves.added() == 4 * done and at >= skipped + done * @width
+    invariant done <= @partitions_in(filter.size - skipped)
+
+    spec done += 1
     heard = waves.load_leaf(memory, @heard_at(at))
     waves.add_product(edit sum, heard, waves.load_leaf(filter, at))
     at += @width
@@ -81,12 +94,21 @@ pub inline fn History.batch_product(
 ) -> Leaf {
   proved require @can_multiply(memory, filter, leaf), ahead_at + (batch - 1) * @width <= memory.size
 
+  claim waves.added() <= 4 * @partitions_in(filter.size)
+
   var sound = waves.silent_leaf()
   for wave in 0..4 {
+    invariant waves.added() <= wave * @partitions_in(filter.size)
+
+    spec earlier = waves.added()
+
     // A hop that's further ahead multiplies each partition by input that's newer by as much.
     var sums = [waves.silent_wave(); batch], heard = [waves.silent_wave(); batch]
     var at = leaf * leaf_size + 32 * wave
     while at + 32 <= filter.size {
+      invariant at >= (waves.added() - earlier) * @width
+      invariant waves.added() - earlier <= @partitions_in(filter.size)
+
       heard = [waves.load_wave(memory, @heard_at(at)), heard[0], heard[1], heard[2]]
       partition = waves.load_wave(filter, at)
       if @is_far {
@@ -97,7 +119,7 @@ pub inline fn History.batch_product(
         }
       }
 
-      for hop in 0..batch { sums[hop] = sums[hop].plus_product(heard[hop], partition) }
+      waves.add_products(edit sums, heard, partition)
       at += @width
     }
 
@@ -125,6 +147,8 @@ pub inline fn History.resumed_product(
 ) -> Leaf {
   proved require @can_multiply(memory, filter, leaf), ahead_at + (batch - 1) * @width <= memory.size
   proved require 0 < hops < batch, batch * @width <= filter.size
+
+  claim waves.added() <= 4 * hops
 
   at = ahead_at + (hops - 1) * @width + leaf * leaf_size
   if @is_far {

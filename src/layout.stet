@@ -125,3 +125,12 @@ pub fn Layout.cue_delay(self, block: Size) -> Size {
 
   if block == 0 { @period } else { 2 * @period - block * @block }
 }
+
+// A hop that starts within a whole number of hops also ends within them.
+pub proof fn whole_hops(total: Int, hop: Int, offset: Int) {
+  require 0 < hop, 0 <= offset < total, total % hop == 0, offset % hop == 0
+
+  claim offset + hop <= total
+
+  prove offset / hop < total / hop
+}

@@ -92,6 +92,17 @@ pub inline fn add_product(edit sum: Leaf, a: Leaf, b: Leaf) {
   for each in 0..4 { sum[each] = sum[each].plus_product(a[each], b[each]) }
 }
 
+// Adds one wave of a partition to several hops' sums, while it's in registers.
+pub inline fn add_products<n>(edit sums: [Wave; n], heard: [Wave; n], partition: Wave) {
+  for hop in 0..n { sums[hop] = sums[hop].plus_product(heard[hop], partition) }
+}
+
+// How many waves a call has added to a sum so far. The claims about work count these calls, so that
+// a price is held against what the code really does.
+pub spec fn added() -> Int {
+  4 * add_product.calls.size + 4 * add_scaled.calls.size + add_products.calls.size
+}
+
 pub inline fn flushed(leaf: Leaf) -> Leaf {
   [leaf[0].flushed(), leaf[1].flushed(), leaf[2].flushed(), leaf[3].flushed()]
 }

@@ -10,7 +10,7 @@ import ./src/convolver { Convolver }
 import ./src/crossfade
 import ./src/fader { Cue, Fader }
 import ./src/fft { Transform }
-import ./src/layout { Layout, Level, Span }
+import ./src/layout { Layout, Level, ResponseSize, Span }
 import ./src/ring { Ring }
 import ./src/room { Room }
 import ./src/samples
@@ -48,7 +48,7 @@ pub type Setup {
   layout: Layout,
   budget: Int,
   rooms: List<Room> = [],
-  longest: Size = 0,
+  longest: ResponseSize = 0,
   // One for each level that the longest room reaches.
   transforms: List<Frozen<Transform>> = [],
 }
@@ -151,6 +151,9 @@ export fn Setup.start(self, room: Int) -> Reverb fails Refusal {
   claim succeeds == (0 <= room < @rooms.size)
   claim if succeeds { result.budget == @budget and result.show.layout == @layout }
   claim if succeeds { result.fader.rooms() == @rooms.size }
+  claim if succeeds {
+    identical(result.show, @show()) and every each in @rooms { each.size <= result.show.longest }
+  }
 
   if not 0 <= room < @rooms.size { fail :unknown_room }
 

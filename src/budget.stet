@@ -5,29 +5,46 @@
 // which cues have interrupted each other on the way to the longest room. More cues or more rooms
 // can't add a third convolution.
 
-import ./layout { Layout, Level }
+import ./layout { Layout, Level, ResponseSize }
 import ./work
 
 // All that a block's work depends on.
-pub data Show {
-  layout: Layout,
-  rooms: Size,
-  near: List<Level>,
-  far: Level?,
+pub type Show {
+  pub readonly layout: Layout,
+  pub readonly rooms: Size,
+  // How many samples the longest room has.
+  pub readonly longest: ResponseSize,
+  pub readonly near: List<Level>,
+  pub readonly far: Level?,
   // How many of the far level's steps are done before each block of a period, and then at its end.
-  schedule: List<Size>,
+  pub readonly schedule: List<Size>,
 }
   where schedule.size == layout.blocks_per_period + 1
     and schedule.is_sorted()
     and near.all(level => layout.period % level.hop == 0)
     and (far is not some(level) or level.hop >= layout.period)
+  // The levels cover the longest room, and a period's blocks do all of the far level's steps.
+  claim @layout.covers(@near, if @far is some(level) { level.start } else { @longest })
+  claim if @far is some(level) {
+    @layout.is_in_time(level, @near.size)
+      and @near[@near.size - 1].end() == level.start
+      and level.end() >= @longest
+  }
+  claim (every level in @near { not level.is_far }) and if @far is some(level) { level.is_far }
+  claim @schedule[0] == 0
+  claim if @far is some(level) { @schedule[@layout.blocks_per_period] == level.steps() }
 
-// `longest` is the number of samples in the longest room.
-pub fn Show.new(layout: Layout, longest: Size, rooms: Size) -> Show {
-  claim result.layout == layout and result.rooms == rooms
+pub spec fn Show.levels(self) -> [Level] {
+  if @far is some(level) { @near + [level] } else { @near }
+}
 
-  levels = layout.levels(longest)
-  far: Level? = levels.last_where(level => level.is_far)
+pub fn Show.new(layout: Layout, longest: ResponseSize, rooms: Size) -> Show {
+  claim result.layout == layout and result.rooms == rooms and result.longest == longest
+  claim result.levels() == layout.levels(longest)
+
+  var near = layout.levels(longest), far: Level? = none
+  if near.last() is some(last) and last.is_far { far = near.pop() }
+
   blocks = layout.blocks_per_period
   schedule: List<Size> = if far is some(level) {
     share_out(level, blocks, rooms > 1)
@@ -35,15 +52,24 @@ pub fn Show.new(layout: Layout, longest: Size, rooms: Size) -> Show {
     List.filled(blocks + 1, 0)
   }
 
-  Show { layout, rooms, near: levels.filter(level => not level.is_far), far, schedule }
+  Show { layout, rooms, longest, near, far, schedule }
 }
 
 // The steps are laid end to end at their highest prices, and each goes to the block whose share it
 // starts in.
 fn share_out(level: Level, blocks: Size, can_overlap: Bool) -> List<Size> {
+  require blocks > 0
+
+  claim result.size == blocks + 1 and result.is_sorted()
+  claim result[0] == 0 and result[blocks] == level.steps()
+
   share = work.most_for_steps(level, 0, level.steps(), can_overlap).ceil_div(blocks)
   var schedule = List<Size>(), step = 0
   for block in 0..blocks {
+    invariant schedule.size == block and schedule.is_sorted() and step <= level.steps()
+    invariant (every each in schedule { each <= step })
+      and if block == 0 { step == 0 } else { schedule[0] == 0 }
+
     while step < level.steps()
         and work.most_for_steps(level, 0, step, can_overlap) < block * share {
       step += 1

@@ -19,6 +19,9 @@ pub type Span = Int where 1 <= it <= 1 << 20
 // The size of a level's partitions, which is also how many samples go in and come out at a time.
 pub type Hop = Int where 1 <= it <= 1 << 22
 
+// How many samples a response has. No list can hold more.
+pub type ResponseSize = Int where 0 <= it <= 1 << 48
+
 // Longer periods spread the work more evenly, but a cue has to wait for up to two of them.
 const usual_period = 1024
 
@@ -29,7 +32,7 @@ pub type Layout {
   pub readonly block: Span,
   pub readonly blocks_per_period: Span,
   pub readonly period: Span,
-} where period == block * blocks_per_period
+} where period == block * blocks_per_period and (blocks_per_period == 1 or period <= usual_period)
 
 pub data Level {
   hop: Hop,
@@ -43,28 +46,68 @@ pub data Level {
 
 // A period has as many blocks as fit in `wanted_period`, and at least one.
 pub fn Layout.new(block: Span, wanted_period: Span = usual_period) -> Layout {
+  require wanted_period <= usual_period
+
   blocks_per_period = max(1, wanted_period / block)
   Layout { block, blocks_per_period, period: block * blocks_per_period }
 }
 
 // A level's transforms cost about as much as twenty partitions, so the hops are few and far apart.
 fn Layout.hops(self) -> List<Hop> {
+  claim never panics
+  claim terminates
+  claim result.size >= 2 and result[0] == @block
+  claim every at in 0..result.size - 1 { @period % result[at] == 0 and result[at] % @block == 0 }
+  claim every at in 1..result.size {
+    result[at - 1] < result[at] and result[at] % result[at - 1] == 0
+  }
+
+  claim result[result.size - 1] == 4 * @period or result[result.size - 1] == 8 * @period
+
   var hops: List<Hop> = [@block], per_period = @blocks_per_period
   while per_period >= 4 {
+    invariant hops.size >= 1 and hops[0] == @block and per_period >= 1
+    invariant hops[hops.size - 1] * per_period == @period
+    invariant every at in 0..hops.size { @period % hops[at] == 0 and hops[at] % @block == 0 }
+    invariant every at in 1..hops.size { hops[at - 1] < hops[at] and hops[at] % hops[at - 1] == 0 }
+    decreases per_period
+
     var factor = min(8, per_period)
     while per_period % factor != 0 {
+      invariant 4 <= factor <= per_period
       decreases per_period - factor
 
       factor += 1
     }
 
+    hop = hops[hops.size - 1]
+    proof next_hop(@block, hop, factor, per_period)
     per_period /= factor
-    hops.push(@period / per_period)
+    hops.push(hop * factor)
   }
 
   // The largest transforms have to fit in one period, which is easier the more blocks it has.
   hops.push(@period * if @blocks_per_period >= 4 { 8 } else { 4 })
   hops
+}
+
+proof fn next_hop(block: Int, hop: Int, factor: Int, per_period: Int) {
+  require 0 < block, 0 < hop, hop % block == 0, 1 < factor <= per_period, per_period % factor == 0
+
+  claim hop * factor * (per_period / factor) == hop * per_period
+  claim hop < hop * factor <= hop * per_period and 1 <= per_period / factor < per_period
+  claim hop * per_period % (hop * factor) == 0 and hop * factor % hop == 0
+  claim hop * factor % block == 0
+
+  multiple(hop * factor, per_period / factor)
+  multiple(hop, factor)
+  multiple(block, hop / block * factor)
+}
+
+proof fn multiple(step: Int, count: Int) {
+  require 0 < step, 0 <= count
+
+  claim step * count % step == 0 and step * count / step == count
 }
 
 // Where the level with this hop starts in a response.
@@ -73,20 +116,80 @@ fn Layout.start_of(self, hop: Hop) -> Size {
 }
 
 // The levels that a response of this size reaches. A longer one only adds to them.
-pub fn Layout.levels(self, size: Size) -> List<Level> {
+pub fn Layout.levels(self, size: ResponseSize) -> List<Level> {
+  claim @covers(result, size)
+  claim result.size <= @hops().size and every index, level in result { level.hop == @hops()[index] }
+
   hops = @hops()
   var levels = List<Level>()
   for index, hop in hops {
+    invariant levels.size == index and every at, level in levels { level.hop == hops[at] }
+    invariant every at, level in levels {
+      @is_in_time(level, at) and level.start < size and level.end() - level.hop < size
+    }
+
+    invariant every at in 1..index { levels[at].start == levels[at - 1].end() }
+    invariant every at in 0..min(index, hops.size - 1) { not levels[at].is_far }
+    invariant if index == 0 {
+      true
+    } else if index == hops.size or @start_of(hops[index]) >= size {
+      levels[index - 1].end() >= size
+    } else {
+      levels[index - 1].end() == @start_of(hops[index])
+    }
+
     start = @start_of(hop)
     if start >= size { break }
 
     end = if hops.get(index + 1) is some(next) { min(@start_of(next), size) } else { size }
-    bins = max(leaf_bins, 1 << (hop - 1).bit_width())
-    partitions = (end - start).ceil_div(hop)
-    levels.push(Level { hop, bins, is_far: hop > @period, start, partitions })
+    prove if index + 1 < hops.size {
+      start < @start_of(hops[index + 1]) and (@start_of(hops[index + 1]) - start) % hop == 0
+    }
+
+    levels.push(@level(hop, start, end))
   }
 
   levels
+}
+
+// The level that has enough partitions of `hop` samples to go from `start` to `end`.
+fn Layout.level(self, hop: Hop, start: Size, end: ResponseSize) -> Level {
+  require start < end
+
+  claim result.hop == hop and result.start == start and result.is_far == (hop > @period)
+  claim result.end() - hop < end <= result.end()
+  claim if (end - start) % hop == 0 { result.end() == end }
+
+  bins = max(leaf_bins, 1 << (hop - 1).bit_width())
+  Level { hop, bins, is_far: hop > @period, start, partitions: (end - start).ceil_div(hop) }
+}
+
+// Where in a response its last partition ends.
+pub spec fn Level.end(self) -> Int { @start + @partitions * @hop }
+
+// Whether each sample of a response is in exactly one partition, which is played on time, and no
+// partition is past the response's end.
+pub spec fn Layout.covers(self, levels: [Level], size: Int) -> Bool {
+  (if levels.size == 0 { size == 0 } else { levels[levels.size - 1].end() >= size })
+    and (every at in 1..levels.size {
+      levels[at].start == levels[at - 1].end() and not levels[at - 1].is_far
+    })
+    and (every at, level in levels { @is_in_time(level, at) and level.end() - level.hop < size })
+}
+
+// Whether a level starts as far into the response as its sound is delayed. The first has no delay,
+// another near one waits for a hop of input, and the far one then takes a period more.
+pub spec fn Layout.is_in_time(self, level: Level, index: Int) -> Bool {
+  if level.is_far {
+    index > 0
+      and level.hop > @period
+      and level.hop % @period == 0
+      and level.start == level.hop + @period
+  } else if index == 0 {
+    level.hop == @block and @period % level.hop == 0 and level.start == 0
+  } else {
+    level.hop % @block == 0 and @period % level.hop == 0 and level.start == level.hop
+  }
 }
 
 pub fn Level.leaves(self) -> Size { @bins / leaf_bins }

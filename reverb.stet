@@ -123,10 +123,10 @@ pub type Reverb {
   // Each level adds its part of this period's sound to these.
   entering: List<F32>,
   leaving: List<F32>,
-  // Which block of the period comes next.
-  block_index: Size = 0,
+  // How many of the period's blocks have been played.
+  played: Size,
 }
-  claim @fader.rooms() == @show.rooms and @block_index < @show.layout.blocks_per_period
+  claim @fader.rooms() == @show.rooms and @played <= @show.layout.blocks_per_period
   claim @entering.size == @show.layout.period and @leaving.size == @show.layout.period
   claim @input.block == @show.layout.block
   claim @near.size == @show.near.size and (@far is none) == (@show.far is none)
@@ -134,6 +134,10 @@ pub type Reverb {
   claim if @far is some(far) and @show.far is some(level) {
     @is_ready(far, level) and @far_offset + @show.layout.period <= level.hop
   }
+
+  // A hop is only ever played once all of its steps have been done, once each and in order.
+  claim every convolver in @near { convolver.is_finished() }
+  claim if @far is some(far) { far.has_done(@show.schedule[@played]) }
 
   claim @show.is_within(@budget)
   claim every method { @budget == old @budget and @show.layout == old @show.layout }
@@ -164,7 +168,7 @@ export fn Setup.start(self, room: Int) -> Reverb fails Refusal {
     invariant every at in 0..index {
       near[at].level == show.near[at]
         and near[at].rooms() == @rooms.size
-        and near[at].input_at is none
+        and not near[at].is_busy()
         and near[at].memory_size <= arena.size
         and 2 * near[at].level.bins <= widest
     }
@@ -188,6 +192,7 @@ export fn Setup.start(self, room: Int) -> Reverb fails Refusal {
     far,
     entering: samples.silence(@layout.period),
     leaving: samples.silence(@layout.period),
+    played: @layout.blocks_per_period,
   }
 }
 
@@ -214,7 +219,7 @@ export fn Reverb.cue(edit self, room: Int, length: Int) -> Int fails Refusal {
   if length < 0 { fail :negative_length }
 
   @fader.cue(Cue { room, length: max(length, shortest_change) })
-  @show.layout.cue_delay(@block_index)
+  @show.layout.cue_delay(@played)
 }
 
 // Replaces a block of audio with its reverberation, with no delay and none of the dry signal.
@@ -238,31 +243,28 @@ simd fn Reverb.play_block(edit self, edit block: [F32]) -> Played {
   claim never panics
 
   simd512.enable()
-  prove @show.most_work(@block_index) <= @budget
-  var done = if @block_index == 0 { @start_period() } else { 0 }
+  var done = if @played == @show.layout.blocks_per_period { @start_period() } else { 0 }
+  prove @show.most_work(@played) <= @budget
 
   // Refusing the block would make one bad sample into a dropout.
   silenced = samples.clean(edit block)
   @input.push(block)
 
   done += @convolve_near()
-  done += @mix(edit block, @block_index * block.size)
-  done += @convolve_far()
-  @block_index = if @block_index + 1 == @show.layout.blocks_per_period {
-    0
-  } else {
-    @block_index + 1
-  }
-
+  done += @mix(edit block, @played * block.size)
+  done += @finish_block()
   Played { work: done, silenced }
 }
 
 // Takes this period's sound from the far level, and plans the next one's. This and the helpers
 // below return the work that they did.
 simd fn Reverb.start_period(edit self) -> Int {
-  claim 0 <= result <= @show.start_work()
+  require @played == @show.layout.blocks_per_period
+
+  claim 0 <= result <= @show.start_work() and @played == 0
 
   simd512.enable()
+  @played = 0
   period = @show.layout.period
   @fader.start_period(period)
   @entering.fill(0.0)
@@ -280,14 +282,16 @@ simd fn Reverb.start_period(edit self) -> Int {
 
 // Convolves each near level whose hop starts with this block.
 inline fn Reverb.convolve_near(edit self) -> Int {
-  claim 0 <= result <= @show.near_work(@block_index, @near.size)
+  proved require @played < @show.layout.blocks_per_period
+
+  claim 0 <= result <= @show.near_work(@played, @near.size)
   claim never panics
 
   var done = 0
   for index in 0..@near.size {
-    invariant 0 <= done <= @show.near_work(@block_index, index)
+    invariant 0 <= done <= @show.near_work(@played, index)
 
-    proof budget.near_work_grows(@show, @block_index, index + 1, @near.size)
+    proof budget.near_work_grows(@show, @played, index + 1, @near.size)
     done += @convolve_level(index)
   }
 
@@ -296,13 +300,14 @@ inline fn Reverb.convolve_near(edit self) -> Int {
 
 inline fn Reverb.convolve_level(edit self, index: Size) -> Int {
   require index < @near.size
+  proved require @played < @show.layout.blocks_per_period
 
-  claim 0 <= result <= @show.hop_work(@block_index, @show.near[index]) <= 1 << 60
+  claim 0 <= result <= @show.hop_work(@played, @show.near[index]) <= 1 << 60
   claim never panics
 
   edit convolver = @near[index]
   (block, hop) = (@show.layout.block, convolver.level.hop)
-  offset = @block_index * block
+  offset = @played * block
   if offset % hop != 0 { return 0 }
 
   proof layout.whole_hops(@show.layout.period, hop, offset)
@@ -321,13 +326,16 @@ inline fn Reverb.convolve_level(edit self, index: Size) -> Int {
   convolving + delivering
 }
 
-// Does this block's share of the far level's work.
-inline fn Reverb.convolve_far(edit self) -> Int {
-  claim 0 <= result <= @show.far_work(@block_index)
+// Counts the block as played, and does its share of the far level's work.
+inline fn Reverb.finish_block(edit self) -> Int {
+  proved require @played < @show.layout.blocks_per_period
 
+  claim 0 <= result <= @show.far_work(old @played)
+
+  @played += 1
   edit far = @far else return 0
   if not far.is_busy() { return 0 }
-  far.run(edit @memory, @input, @show.schedule[@block_index], @show.schedule[@block_index + 1])
+  far.run(edit @memory, @input, @show.schedule[@played - 1], @show.schedule[@played])
 }
 
 // Writes the sound of the block that starts `offset` samples into the period.

@@ -55,6 +55,8 @@ pub type Convolver {
   voices: [Voice; 2],
   // How much of the performer's memory it needs, counting from the start.
   pub readonly memory_size: Size,
+  // How many steps have been done since the latest plan. Only the claims read it.
+  steps_done: Size = 0,
 }
   claim @transform.bins == @level.bins and @history.width == 2 * @level.bins
   claim @history.size == @level.spectra_size() and @history.fits(@memory_size)
@@ -103,7 +105,7 @@ pub fn Convolver.new(
   require transform.bins == level.bins, room < filters.size
   require filters.all(filter => suits(filter, level))
 
-  claim result.level == level and result.rooms() == filters.size and result.input_at is none
+  claim result.level == level and result.rooms() == filters.size and not result.is_busy()
   claim (old arena).size <= result.memory_size == arena.size
 
   history = History.new(level, edit arena)
@@ -128,9 +130,11 @@ pub fn Convolver.new(
 // `fold` is the scene's, if it hasn't been planned for yet.
 pub inline fn Convolver.plan(edit self, scene: Scene, fold: Fold?, input_at: Size?) {
   proved require scene.is_among(@rooms()), fold is none or identical(fold, scene.fold)
+  proved require @is_finished()
 
-  claim @input_at == input_at
+  claim @input_at == input_at and @has_done(0)
 
+  @steps_done = 0
   is_new = input_at is not none
   @input_at = input_at
   @refold = none
@@ -174,6 +178,11 @@ pub inline fn Convolver.is_busy(self) -> Bool {
   @input_at is not none or @voices[entering].is_due or @voices[leaving].is_due
 }
 
+// Whether the latest plan has got just this far, unless there's nothing to do for it.
+pub spec fn Convolver.has_done(self, steps: Int) -> Bool { not @is_busy() or @steps_done == steps }
+
+pub spec fn Convolver.is_finished(self) -> Bool { @has_done(@level.steps()) }
+
 // Whether the planned window is inside this input.
 pub spec fn Convolver.can_hear(self, input: Ring) -> Bool {
   2 * @level.bins <= input.size and if @input_at is some(at) { at < input.size }
@@ -181,12 +190,14 @@ pub spec fn Convolver.can_hear(self, input: Ring) -> Bool {
 
 // Does the hop's steps from `first` up to `end`.
 pub fn Convolver.run(edit self, edit memory: [F32], input: Ring, first: Size, end: Size) -> Work {
-  proved require @memory_size <= memory.size, @can_hear(input), first <= end
+  proved require @memory_size <= memory.size, @can_hear(input), first <= end, @has_done(first)
 
+  claim @has_done(end)
   claim 0 <= result <= work.steps_limit(@level, first, end, @rooms() > 1)
   claim @has_paid(result)
   claim never panics
 
+  @steps_done = end
   (from, to) = (@level.progress(first), @level.progress(end))
   var done = @begin(edit memory, input, from.begun, to.begun)
   done += @convolve(edit memory, from.convolved, to.convolved)
@@ -195,14 +206,16 @@ pub fn Convolver.run(edit self, edit memory: [F32], input: Ring, first: Size, en
 
 // Does all of a hop's steps.
 pub inline fn Convolver.run_all(edit self, edit memory: [F32], input: Ring) -> Work {
-  proved require @memory_size <= memory.size, @can_hear(input)
+  proved require @memory_size <= memory.size, @can_hear(input), @has_done(0)
 
+  claim @is_finished()
   claim 0 <= result <= work.steps_limit(@level, 0, @level.steps(), @rooms() > 1)
   claim @has_paid(result)
   claim never panics
 
-  if @level.leaves() == 1 { return @run_single(edit memory, input) }
-  @run(edit memory, input, 0, @level.steps())
+  if @level.leaves() > 1 { return @run(edit memory, input, 0, @level.steps()) }
+  @steps_done = @level.steps()
+  @run_single(edit memory, input)
 }
 
 // A transform of one leaf never leaves the registers.
@@ -402,7 +415,7 @@ pub inline fn Convolver.deliver(
   edit new_sound: [F32],
   edit old_sound: [F32],
 ) -> Work {
-  proved require @memory_size <= memory.size
+  proved require @memory_size <= memory.size, @is_finished()
   require offset + new_sound.size <= @level.hop, old_sound.size == new_sound.size
 
   claim 0 <= result <= (if @rooms() > 1 { 2 } else { 1 }) * work.delivery(new_sound.size)

@@ -220,13 +220,13 @@ pub fn Level.is_batched(self) -> Bool {
 // How many floats the spectra of all its partitions take.
 pub fn Level.spectra_size(self) -> Size { @partitions * (2 * @bins) }
 
-// How many samples are played between a cue and the start of its change, if the cue comes just
-// before this block of a period. It waits for a period to start, and the far level then takes that
+// How many samples are played between a cue and the start of its change, if the cue comes after
+// this many blocks of a period. It waits for a period to start, and the far level then takes that
 // period.
-pub fn Layout.cue_delay(self, block: Size) -> Size {
-  require block < @blocks_per_period
+pub fn Layout.cue_delay(self, played: Size) -> Size {
+  require played <= @blocks_per_period
 
-  if block == 0 { @period } else { 2 * @period - block * @block }
+  2 * @period - played * @block
 }
 
 // A hop that starts within a whole number of hops also ends within them.

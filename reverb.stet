@@ -8,7 +8,7 @@ import ./src/arena { Arena }
 import ./src/budget { Show }
 import ./src/convolver { Convolver }
 import ./src/crossfade
-import ./src/fader { Cue, Fader }
+import ./src/fader { Cue, Fader, Place }
 import ./src/fft { Transform }
 import ./src/layout { Layout, Level, ResponseSize, Span }
 import ./src/ring { Ring }
@@ -142,6 +142,11 @@ pub type Reverb {
   claim @show.is_within(@budget)
   claim every method { @budget == old @budget and @show.layout == old @show.layout }
 
+// Where the sound will be after this many more samples, if no more cues come.
+spec fn Reverb.forecast(self, ahead: Int) -> Place {
+  @fader.forecast(@show.layout.period, @played * @show.layout.block + ahead)
+}
+
 spec fn Reverb.is_ready(self, convolver: Convolver, level: Level) -> Bool {
   convolver.level == level
     and convolver.rooms() == @show.rooms
@@ -155,6 +160,10 @@ export fn Setup.start(self, room: Int) -> Reverb fails Refusal {
   claim succeeds == (0 <= room < @rooms.size)
   claim if succeeds { result.budget == @budget and result.show.layout == @layout }
   claim if succeeds { result.fader.rooms() == @rooms.size }
+  claim if succeeds {
+    every ahead: Size { result.forecast(ahead) == Place { room } }
+  }
+
   claim if succeeds {
     identical(result.show, @show()) and every each in @rooms { each.size <= result.show.longest }
   }
@@ -210,6 +219,22 @@ export fn Reverb.cue(edit self, room: Int, length: Int) -> Int fails Refusal {
     @fader.waiting is some(cue) and cue.room == room and cue.length == max(length, 512)
   }
 
+  // Nothing changes during the wait. Then the change starts, and after its length the room is
+  // steady.
+  claim if succeeds { 0 < result <= 2 * @show.layout.period }
+  claim if succeeds {
+    every ahead: Size {
+      @forecast(ahead)
+        == if ahead < result {
+          (old self).forecast(ahead)
+        } else if @fader.settles_in(room, @show.layout.period) {
+          Place { room }
+        } else {
+          fader.place_in_change(room, max(length, 512), ahead - result)
+        }
+    }
+  }
+
   claim never panics
   claim terminates
   claim never allocates
@@ -225,7 +250,9 @@ export fn Reverb.cue(edit self, room: Int, length: Int) -> Int fails Refusal {
 // Replaces a block of audio with its reverberation, with no delay and none of the dry signal.
 export fn Reverb.process(edit self, edit block: [F32]) -> Played fails Refusal {
   claim fails == (block.size != @show.layout.block)
+  claim if fails { identical(self, old self) and identical(block, old block) }
   claim if succeeds { result.work <= @budget }
+  claim if succeeds { @has_moved_on(old self) }
   claim never panics
   claim terminates
   claim never allocates
@@ -236,10 +263,18 @@ export fn Reverb.process(edit self, edit block: [F32]) -> Played fails Refusal {
   @play_block(edit block)
 }
 
+// Whether the forecast is as it was a block ago, including for the block that has just been played.
+spec fn Reverb.has_moved_on(self, before: Reverb) -> Bool {
+  every ahead: Size {
+    @forecast(ahead - @show.layout.block) == before.forecast(ahead)
+  }
+}
+
 simd fn Reverb.play_block(edit self, edit block: [F32]) -> Played {
   require block.size == @show.layout.block
 
   claim result.work <= @budget
+  claim @has_moved_on(old self)
   claim never panics
 
   simd512.enable()
@@ -262,6 +297,7 @@ simd fn Reverb.start_period(edit self) -> Int {
   require @played == @show.layout.blocks_per_period
 
   claim 0 <= result <= @show.start_work() and @played == 0
+  claim every ahead: Size { @forecast(ahead) == (old self).forecast(ahead) }
 
   simd512.enable()
   @played = 0
@@ -330,7 +366,7 @@ inline fn Reverb.convolve_level(edit self, index: Size) -> Int {
 inline fn Reverb.finish_block(edit self) -> Int {
   proved require @played < @show.layout.blocks_per_period
 
-  claim 0 <= result <= @show.far_work(old @played)
+  claim 0 <= result <= @show.far_work(old @played) and @played == old @played + 1
 
   @played += 1
   edit far = @far else return 0

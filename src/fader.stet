@@ -78,6 +78,19 @@ fn Scene.after(self, period: Span) -> Scene {
   }
 }
 
+// Where the sound is at one sample: so far into a change to a room, or else steady in it.
+pub spec data Place { room: Int, length: Int = 0, elapsed: Int = 0 }
+
+pub spec fn place_in_change(room: Int, length: Int, elapsed: Int) -> Place {
+  if elapsed < length { Place { room, length, elapsed } } else { Place { room } }
+}
+
+// `time` counts samples from the start of the scene's period, and may go past its end.
+pub spec fn Scene.place(self, time: Int) -> Place {
+  change = @change else return Place { room: @room }
+  place_in_change(@room, change.length, change.length - change.remaining + time)
+}
+
 pub type Fader {
   pub readonly playing: Scene,
   // The next period's scene is settled a period ahead, since its tail is worked out during this
@@ -90,9 +103,19 @@ pub type Fader {
   claim @playing.is_among(@blend.size) and @upcoming.is_among(@blend.size)
   claim if @waiting is some(cue) { cue.room < @blend.size }
 
-// How many convolutions the scene needs.
-pub spec fn Scene.voices(self) -> Int {
-  if @change is none { 1 } else { 2 }
+// Where the sound will be if no more cues come, `time` samples after the playing period's start.
+pub spec fn Fader.forecast(self, period: Int, time: Int) -> Place {
+  if time < period { return @playing.place(time) }
+  if time >= 2 * period and @waiting is some(cue) and not @settles_in(cue.room, period) {
+    return place_in_change(cue.room, cue.length, time - 2 * period)
+  }
+
+  @upcoming.place(time - period)
+}
+
+// Whether the room will already be steady by the time that a new cue could start.
+pub spec fn Fader.settles_in(self, room: Int, period: Int) -> Bool {
+  @upcoming.place(period) == Place { room }
 }
 
 // Whether the scene could come about with this many rooms. One room alone never changes.
@@ -123,6 +146,11 @@ pub fn Fader.start_period(edit self, period: Span) {
   spec is_cued = old @waiting is some(cue) and (cue.room != before.room or left > 0)
 
   claim identical(@playing, before) and @waiting is none
+  claim every time: Int {
+    if time >= 0 {
+      @forecast(period, time) == (old self).forecast(period, period + time)
+    }
+  }
 
   // A cue starts its change from the beginning, and folds in the gains that had been reached.
   claim if is_cued and old @waiting is some(cue) {

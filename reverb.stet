@@ -78,6 +78,11 @@ export fn Setup.load(edit self, response: [F32]) -> Int fails Refusal {
 
   claim succeeds
     == (response.all(sample => sample.abs() <= 4_294_967_296.0) and with_it.is_within(@budget))
+  claim if fails :over_budget(needed) { with_it.needs(needed) and needed > @budget }
+  claim if fails :bad_sample(at) {
+    at < response.size and not response[at].abs() <= 4_294_967_296.0
+  }
+
   claim if fails { identical(self, before) }
   claim @budget == before.budget and @layout == before.layout
   claim if succeeds { result == before.rooms.size and @rooms.size == result + 1 }
@@ -105,7 +110,12 @@ export fn Setup.load(edit self, response: [F32]) -> Int fails Refusal {
 }
 
 // The most work that a block can take with the rooms that are loaded, whatever the cues.
-export fn Setup.peak_work(self) -> Int { @show().peak_work() }
+export fn Setup.peak_work(self) -> Int {
+  claim @show().needs(result)
+  claim @rooms.is_empty() or result <= @budget
+
+  @show().peak_work()
+}
 
 // One performer's reverberation. It shares the rooms with the Setup that started it, but may
 // outlive it.
@@ -252,6 +262,12 @@ export fn Reverb.process(edit self, edit block: [F32]) -> Played fails Refusal {
   claim fails == (block.size != @show.layout.block)
   claim if fails { identical(self, old self) and identical(block, old block) }
   claim if succeeds { result.work <= @budget }
+  claim if succeeds {
+    every peak: Int {
+      if @show.needs(peak) { result.work <= peak }
+    }
+  }
+
   claim if succeeds { @has_moved_on(old self) }
   claim never panics
   claim terminates
@@ -273,7 +289,7 @@ spec fn Reverb.has_moved_on(self, before: Reverb) -> Bool {
 simd fn Reverb.play_block(edit self, edit block: [F32]) -> Played {
   require block.size == @show.layout.block
 
-  claim result.work <= @budget
+  claim 0 < @played and result.work <= @show.most_work(@played - 1)
   claim @has_moved_on(old self)
   claim never panics
 

@@ -83,8 +83,7 @@ fn share_out(level: Level, blocks: Size, can_overlap: Bool) -> List<Size> {
 
 // The most work that any block takes.
 pub fn Show.peak_work(self) -> Int {
-  claim every block in 0..@layout.blocks_per_period { @most_work(block) <= result }
-  claim any block in 0..@layout.blocks_per_period { @most_work(block) == result }
+  claim @needs(result)
 
   var peak = @block_work(0)
   for block in 1..@layout.blocks_per_period { peak = max(peak, @block_work(block)) }
@@ -123,6 +122,11 @@ fn Show.block_work(self, block: Size) -> Int {
 
 pub spec fn Show.is_within(self, budget: Int) -> Bool {
   every block in 0..@layout.blocks_per_period { @most_work(block) <= budget }
+}
+
+// Whether this is the least budget that's enough.
+pub spec fn Show.needs(self, budget: Int) -> Bool {
+  @is_within(budget) and any block in 0..@layout.blocks_per_period { @most_work(block) == budget }
 }
 
 pub spec fn Show.most_work(self, block: Int) -> Int {

@@ -150,7 +150,11 @@ pub type Reverb {
   claim if @far is some(far) { far.has_done(@show.schedule[@played]) }
 
   claim @show.is_within(@budget)
-  claim every method { @budget == old @budget and @show.layout == old @show.layout }
+
+// Whether it still has all that it was started with.
+spec fn Reverb.has_setup_of(self, before: Reverb) -> Bool {
+  @budget == before.budget and identical(@show, before.show)
+}
 
 // Where the sound will be after this many more samples, if no more cues come.
 spec fn Reverb.forecast(self, ahead: Int) -> Place {
@@ -225,6 +229,7 @@ fn Setup.convolver(self, index: Size, level: Level, room: Size, edit arena: Aren
 export fn Reverb.cue(edit self, room: Int, length: Int) -> Int fails Refusal {
   claim succeeds == (0 <= room < @fader.rooms() and length >= 0)
   claim if fails { identical(self, old self) }
+  claim @has_setup_of(old self)
   claim if succeeds {
     @fader.waiting is some(cue) and cue.room == room and cue.length == max(length, 512)
   }
@@ -261,6 +266,7 @@ export fn Reverb.cue(edit self, room: Int, length: Int) -> Int fails Refusal {
 export fn Reverb.process(edit self, edit block: [F32]) -> Played fails Refusal {
   claim fails == (block.size != @show.layout.block)
   claim if fails { identical(self, old self) and identical(block, old block) }
+  claim @has_setup_of(old self)
   claim if succeeds { result.work <= @budget }
   claim if succeeds {
     every peak: Int {

@@ -417,6 +417,11 @@ inline fn twiddle_of(turns: [Wave; 4], node: Size) -> Wave {
 
 // The whole transform at once.
 pub simd fn Transform.forward(self, window: [F32], edit spectrum: [F32]) {
+  require window.size == 2 * @bins, spectrum.size == 2 * @bins
+
+  claim never panics
+  claim terminates
+
   simd512.enable()
   @begin_from(at => waves.load_row(window, at), edit spectrum, 0, columns_for(@bins))
   for leaf in 0..@leaves() { @split_leaf(edit spectrum, leaf) }

@@ -1,13 +1,20 @@
 #!/bin/sh
-# Builds the library for C, and runs the C programs that call it.
+# Releases the library for C, and runs the C programs that call it. Only a release's header says
+# which calls are sure to return.
 set -eu
 
-stet build --lib c reverb.stet -o dist/c
+stet release reverb.stet --lib c -o dist/c
 for program in test mixer bench musical; do
   cc -O2 -Wall -Wextra -iquote dist/c hosts/c/$program.c dist/c/libreverb.a -pthread -lm -o dist/$program
 done
 
+# This replaces the allocator, which takes the runtime's C file.
+for program in audio_thread; do
+  cc -O2 -Wall -Wextra -iquote dist/c hosts/c/$program.c dist/c/reverb_rt.c dist/c/libreverb.a -pthread -lm -o dist/$program
+done
+
 dist/test
+dist/audio_thread
 dist/mixer dist/song.wav > dist/mixer.txt
 diff test/mixer.expected dist/mixer.txt
 [ "$(wc -c < dist/song.wav)" -eq 960044 ]

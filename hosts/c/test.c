@@ -1,32 +1,8 @@
 // Tests the built library from C, with rooms of their real sizes.
 #include <pthread.h>
-#include <stdio.h>
 #include <string.h>
 #include <sys/resource.h>
-#include "reverb.h"
-#include "synthetic.h"
-
-#define EXPECT(condition) \
-  do { \
-    if (!(condition)) { \
-      fprintf(stderr, "%s:%d: failed: %s\n", __FILE__, __LINE__, #condition); \
-      exit(1); \
-    } \
-  } while (0)
-
-enum { BEDROOM, HALL, CATHEDRAL, ROOMS };
-static const size_t room_sizes[ROOMS] = {SAMPLE_RATE * 3 / 10, SAMPLE_RATE * 2, SAMPLE_RATE * 10};
-static reverb_F32Slice rooms[ROOMS];
-
-static reverb_Setup load_rooms(size_t block_size, int64_t budget) {
-  reverb_SetupOrRefusal setup = reverb_Setup_new((int64_t)block_size, budget);
-  EXPECT(setup.kind == reverb_SetupOrRefusal_ok);
-  for (int each = 0; each < ROOMS; each++) {
-    reverb_IntOrRefusal loaded = reverb_Setup_load(&setup.ok, rooms[each]);
-    EXPECT(loaded.kind == reverb_IntOrRefusal_ok && loaded.ok == each);
-  }
-  return setup.ok;
-}
+#include "testing.h"
 
 static reverb_Reverb start_in(int room, size_t block_size, int64_t budget) {
   reverb_Setup setup = load_rooms(block_size, budget);
@@ -41,26 +17,6 @@ static int64_t least_budget(size_t block_size) {
   int64_t peak = reverb_Setup_peak_work(&setup);
   reverb_drop_Setup(&setup);
   return peak;
-}
-
-// Returns the work that the block took.
-static int64_t process(reverb_Reverb *reverb, float *block, size_t size) {
-  reverb_PlayedOrRefusal played = reverb_Reverb_process(reverb, (reverb_MutableF32Slice){block, size});
-  EXPECT(played.kind == reverb_PlayedOrRefusal_ok && played.ok.silenced == 0);
-  return played.ok.work;
-}
-
-// Returns how many samples are played before the change starts.
-static size_t cue(reverb_Reverb *reverb, int room, size_t length) {
-  reverb_IntOrRefusal cued = reverb_Reverb_cue(reverb, room, (int64_t)length);
-  EXPECT(cued.kind == reverb_IntOrRefusal_ok);
-  return (size_t)cued.ok;
-}
-
-static float *new_noise(size_t size, uint64_t seed) {
-  float *samples = new_samples(size);
-  for (size_t at = 0; at < size; at++) samples[at] = (float)next_noise(&seed);
-  return samples;
 }
 
 static double convolved_at(const float *input, size_t input_size, int room, size_t time) {
@@ -260,8 +216,7 @@ static void test_refusals(void) {
 }
 
 int main(void) {
-  for (int room = 0; room < ROOMS; room++)
-    rooms[room] = (reverb_F32Slice){new_room(room_sizes[room], (uint64_t)room + 1), room_sizes[room]};
+  make_rooms();
 
   // This goes first, while malloc has no memory that an earlier test has touched.
   test_memory_is_ready_before_the_show();

@@ -1,0 +1,56 @@
+// What the C tests share: three rooms of their real sizes, and calls that mustn't be refused.
+#ifndef TESTING_H
+#define TESTING_H
+
+#include <stdio.h>
+#include "reverb.h"
+#include "synthetic.h"
+
+#define EXPECT(condition) \
+  do { \
+    if (!(condition)) { \
+      fprintf(stderr, "%s:%d: failed: %s\n", __FILE__, __LINE__, #condition); \
+      exit(1); \
+    } \
+  } while (0)
+
+enum { BEDROOM, HALL, CATHEDRAL, ROOMS };
+static const size_t room_sizes[ROOMS] = {SAMPLE_RATE * 3 / 10, SAMPLE_RATE * 2, SAMPLE_RATE * 10};
+static reverb_F32Slice rooms[ROOMS];
+
+static inline void make_rooms(void) {
+  for (int room = 0; room < ROOMS; room++)
+    rooms[room] = (reverb_F32Slice){new_room(room_sizes[room], (uint64_t)room + 1), room_sizes[room]};
+}
+
+static inline reverb_Setup load_rooms(size_t block_size, int64_t budget) {
+  reverb_SetupOrRefusal setup = reverb_Setup_new((int64_t)block_size, budget);
+  EXPECT(setup.kind == reverb_SetupOrRefusal_ok);
+  for (int each = 0; each < ROOMS; each++) {
+    reverb_IntOrRefusal loaded = reverb_Setup_load(&setup.ok, rooms[each]);
+    EXPECT(loaded.kind == reverb_IntOrRefusal_ok && loaded.ok == each);
+  }
+  return setup.ok;
+}
+
+// Returns the work that the block took.
+static inline int64_t process(reverb_Reverb *reverb, float *block, size_t size) {
+  reverb_PlayedOrRefusal played = reverb_Reverb_process(reverb, (reverb_MutableF32Slice){block, size});
+  EXPECT(played.kind == reverb_PlayedOrRefusal_ok && played.ok.silenced == 0);
+  return played.ok.work;
+}
+
+// Returns how many samples are played before the change starts.
+static inline size_t cue(reverb_Reverb *reverb, int room, size_t length) {
+  reverb_IntOrRefusal cued = reverb_Reverb_cue(reverb, room, (int64_t)length);
+  EXPECT(cued.kind == reverb_IntOrRefusal_ok);
+  return (size_t)cued.ok;
+}
+
+static inline float *new_noise(size_t size, uint64_t seed) {
+  float *samples = new_samples(size);
+  for (size_t at = 0; at < size; at++) samples[at] = (float)next_noise(&seed);
+  return samples;
+}
+
+#endif

@@ -8,13 +8,15 @@ for program in test mixer bench musical; do
   cc -O2 -Wall -Wextra -iquote dist/c hosts/c/$program.c dist/c/libreverb.a -pthread -lm -o dist/$program
 done
 
-# This replaces the allocator, which takes the runtime's C file.
-for program in audio_thread; do
+# These replace the allocator, which takes the runtime's C file.
+for program in audio_thread sharing; do
   cc -O2 -Wall -Wextra -iquote dist/c hosts/c/$program.c dist/c/reverb_rt.c dist/c/libreverb.a -pthread -lm -o dist/$program
 done
 
 dist/test
 dist/audio_thread
+dist/sharing
+dist/sharing counts
 dist/mixer dist/song.wav > dist/mixer.txt
 diff test/mixer.expected dist/mixer.txt
 [ "$(wc -c < dist/song.wav)" -eq 960044 ]

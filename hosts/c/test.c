@@ -1,5 +1,4 @@
 // Tests the built library from C, with rooms of their real sizes.
-#include <pthread.h>
 #include <string.h>
 #include <sys/resource.h>
 #include "testing.h"
@@ -160,40 +159,6 @@ static void test_memory_is_ready_before_the_show(void) {
   reverb_drop_Reverb(&reverb);
 }
 
-enum { SOLO_SIZE = 2 * SAMPLE_RATE, SOLOISTS = 4 };
-typedef struct { const reverb_Setup *setup; float *audio; } Solo;
-
-static void *play_solo(void *argument) {
-  Solo *solo = argument;
-  reverb_Reverb reverb = reverb_Setup_start(solo->setup, HALL).ok;
-  for (size_t at = 0; at < SOLO_SIZE; at += 64) {
-    if (at % 6400 == 0) cue(&reverb, (int)(at / 6400 % ROOMS), SAMPLE_RATE / 4);
-    process(&reverb, solo->audio + at, 64);
-  }
-  reverb_drop_Reverb(&reverb);
-  return NULL;
-}
-
-// Performers share their rooms, and each can still start, play and stop on a thread of its own.
-static void test_performers_on_separate_threads(void) {
-  reverb_Setup setup = load_rooms(64, INT64_MAX);
-  Solo solos[SOLOISTS], alone = {&setup, new_noise(SOLO_SIZE, 7)};
-  pthread_t threads[SOLOISTS];
-  for (int each = 0; each < SOLOISTS; each++) {
-    solos[each] = (Solo){&setup, new_noise(SOLO_SIZE, 7)};
-    EXPECT(pthread_create(&threads[each], NULL, play_solo, &solos[each]) == 0);
-  }
-  for (int each = 0; each < SOLOISTS; each++) EXPECT(pthread_join(threads[each], NULL) == 0);
-
-  play_solo(&alone);
-  for (int each = 0; each < SOLOISTS; each++) {
-    EXPECT(memcmp(solos[each].audio, alone.audio, SOLO_SIZE * sizeof(float)) == 0);
-    free(solos[each].audio);
-  }
-  free(alone.audio);
-  reverb_drop_Setup(&setup);
-}
-
 static void test_refusals(void) {
   EXPECT(reverb_Setup_new(0, 1000).kind == reverb_SetupOrRefusal_failed);
 
@@ -221,7 +186,6 @@ int main(void) {
   // This goes first, while malloc has no memory that an earlier test has touched.
   test_memory_is_ready_before_the_show();
   test_refusals();
-  test_performers_on_separate_threads();
   test_held_note_never_clicks(64);
   test_held_note_never_clicks(441);
   test_held_note_never_clicks(2048);

@@ -1,0 +1,199 @@
+// Tests performers on separate threads. A race seldom shows in the sound, so most of these look at
+// the memory itself: each of the library's blocks gets pages of its own, which can then be protected.
+#include <pthread.h>
+#include <stdatomic.h>
+#include <string.h>
+#include <sys/mman.h>
+#include "testing.h"
+
+// The blocks that are in use. Each is labeled with the owner that its thread was working for.
+typedef enum { NOBODY, SETUP, PERFORMER, OTHER_SHOW } Owner;
+typedef struct { void *start; size_t size; Owner owner; } Block;
+static Block blocks[4096];
+static size_t block_count;
+static pthread_mutex_t blocks_lock = PTHREAD_MUTEX_INITIALIZER;
+static _Thread_local Owner owner;
+
+static void *allocate(size_t size) {
+  void *start = mmap(NULL, size + 1, PROT_READ | PROT_WRITE, MAP_PRIVATE | MAP_ANONYMOUS, -1, 0);
+  pthread_mutex_lock(&blocks_lock);
+  EXPECT(start != MAP_FAILED && block_count < sizeof blocks / sizeof *blocks);
+  blocks[block_count++] = (Block){start, size, owner};
+  pthread_mutex_unlock(&blocks_lock);
+  return start;
+}
+
+// This fails if the block has already been freed.
+static Block forget(void *start) {
+  pthread_mutex_lock(&blocks_lock);
+  size_t at = 0;
+  while (at < block_count && blocks[at].start != start) at++;
+  EXPECT(at < block_count);
+  Block block = blocks[at];
+  blocks[at] = blocks[--block_count];
+  pthread_mutex_unlock(&blocks_lock);
+  return block;
+}
+
+static void release(void *start) {
+  if (start) EXPECT(munmap(start, forget(start).size + 1) == 0);
+}
+
+static void *resize(void *start, size_t size) {
+  if (!start) return allocate(size);
+  Block old = forget(start);
+  void *moved = memcpy(allocate(size), start, old.size < size ? old.size : size);
+  EXPECT(munmap(start, old.size + 1) == 0);
+  return moved;
+}
+
+// Returns how many bytes the owner has.
+static size_t protect(Owner whose, int access) {
+  size_t size = 0;
+  for (Block *block = blocks; block < blocks + block_count; block++) {
+    if (block->owner != whose) continue;
+    EXPECT(mprotect(block->start, block->size + 1, access) == 0);
+    size += block->size;
+  }
+  return size;
+}
+
+// Plays steadily, then through whole changes, and then through interrupted ones.
+static void play_every_scene(reverb_Reverb *reverb, size_t block_size) {
+  float *audio = new_noise(3 * SAMPLE_RATE + block_size, 7);
+  for (size_t at = 0; at < 3 * SAMPLE_RATE; at += block_size) {
+    if (at >= SAMPLE_RATE && at % 6000 < block_size)
+      cue(reverb, (int)(at / 6000 % ROOMS), at < 2 * SAMPLE_RATE ? 0 : SAMPLE_RATE);
+    process(reverb, audio + at, block_size);
+  }
+  free(audio);
+}
+
+// Threads that only read what they share can't race. A write to a room, or to the count of its
+// owners, would crash this test, and so would a glance at another performer.
+static void test_playing_only_reads_what_is_shared(size_t block_size) {
+  owner = SETUP;
+  reverb_Setup setup = load_rooms(block_size, INT64_MAX);
+  owner = PERFORMER;
+  reverb_Reverb resting = reverb_Setup_start(&setup, HALL).ok;
+  owner = NOBODY;
+  reverb_Reverb playing = reverb_Setup_start(&setup, CATHEDRAL).ok;
+
+  EXPECT(protect(SETUP, PROT_READ) > rooms[CATHEDRAL].size * sizeof(float));
+  EXPECT(protect(PERFORMER, PROT_NONE) > 0);
+  play_every_scene(&playing, block_size);
+  protect(SETUP, PROT_READ | PROT_WRITE);
+  protect(PERFORMER, PROT_READ | PROT_WRITE);
+
+  reverb_drop_Setup(&setup);
+  reverb_drop_Reverb(&resting);
+  reverb_drop_Reverb(&playing);
+  EXPECT(block_count == 0);
+}
+
+// A Setup for each thread is the way that Stet promises is safe, as long as they share nothing.
+static void test_separate_setups_share_nothing(void) {
+  owner = OTHER_SHOW;
+  reverb_Setup other_setup = load_rooms(64, INT64_MAX);
+  reverb_Reverb other = reverb_Setup_start(&other_setup, HALL).ok;
+  owner = NOBODY;
+
+  EXPECT(protect(OTHER_SHOW, PROT_NONE) > 0);
+  reverb_Setup setup = load_rooms(64, INT64_MAX);
+  reverb_Reverb reverb = reverb_Setup_start(&setup, HALL).ok;
+  play_every_scene(&reverb, 64);
+  reverb_drop_Setup(&setup);
+  reverb_drop_Reverb(&reverb);
+  protect(OTHER_SHOW, PROT_READ | PROT_WRITE);
+
+  reverb_drop_Setup(&other_setup);
+  reverb_drop_Reverb(&other);
+  EXPECT(block_count == 0);
+}
+
+enum { SOLO_SIZE = 2 * SAMPLE_RATE, SOLOISTS = 4 };
+typedef struct { const reverb_Setup *setup; float *audio; } Solo;
+
+static void *play_solo(void *argument) {
+  Solo *solo = argument;
+  reverb_Reverb reverb = reverb_Setup_start(solo->setup, HALL).ok;
+  for (size_t at = 0; at < SOLO_SIZE; at += 64) {
+    if (at % 6400 == 0) cue(&reverb, (int)(at / 6400 % ROOMS), SAMPLE_RATE / 4);
+    process(&reverb, solo->audio + at, 64);
+  }
+  reverb_drop_Reverb(&reverb);
+  return NULL;
+}
+
+// Performers share their rooms, and each can still start, play and stop on a thread of its own.
+static void test_performers_on_separate_threads(void) {
+  reverb_Setup setup = load_rooms(64, INT64_MAX);
+  Solo solos[SOLOISTS], alone = {&setup, new_noise(SOLO_SIZE, 7)};
+  pthread_t threads[SOLOISTS];
+  for (int each = 0; each < SOLOISTS; each++) {
+    solos[each] = (Solo){&setup, new_noise(SOLO_SIZE, 7)};
+    EXPECT(pthread_create(&threads[each], NULL, play_solo, &solos[each]) == 0);
+  }
+  for (int each = 0; each < SOLOISTS; each++) EXPECT(pthread_join(threads[each], NULL) == 0);
+
+  play_solo(&alone);
+  for (int each = 0; each < SOLOISTS; each++) {
+    EXPECT(memcmp(solos[each].audio, alone.audio, SOLO_SIZE * sizeof(float)) == 0);
+    free(solos[each].audio);
+  }
+  free(alone.audio);
+  reverb_drop_Setup(&setup);
+}
+
+// The next test needs an allocator that doesn't make its threads take turns.
+static atomic_long live_blocks;
+static void *counted_allocate(size_t size) { return live_blocks++, calloc(size, 1); }
+static void *counted_resize(void *start, size_t size) { return live_blocks += !start, realloc(start, size); }
+static void counted_release(void *start) { live_blocks -= start != NULL, free(start); }
+
+static void *come_and_go(void *setup) {
+  for (int round = 0; round < 20000; round++) {
+    reverb_Reverb reverb = reverb_Setup_start(setup, 0).ok;
+    reverb_drop_Reverb(&reverb);
+  }
+  return NULL;
+}
+
+// Starting and dropping do write to what's shared, which is a count of each room's owners. If one of
+// these millions of updates were lost, a room would be freed too soon or never.
+static void test_performers_come_and_go_at_once(void) {
+  static const reverb_Allocator counting = {counted_allocate, counted_allocate, counted_resize, counted_release};
+  reverb_use_allocator(&counting);
+  reverb_Setup setup = reverb_Setup_new(1, INT64_MAX).ok;
+  for (int room = 0; room < 32; room++)
+    EXPECT(reverb_Setup_load(&setup, (reverb_F32Slice){rooms[BEDROOM].data, 1}).kind == reverb_IntOrRefusal_ok);
+
+  long before = live_blocks;
+  pthread_t threads[SOLOISTS];
+  for (int each = 0; each < SOLOISTS; each++) EXPECT(pthread_create(&threads[each], NULL, come_and_go, &setup) == 0);
+  for (int each = 0; each < SOLOISTS; each++) EXPECT(pthread_join(threads[each], NULL) == 0);
+  EXPECT(before > 0 && live_blocks == before);
+  reverb_drop_Setup(&setup);
+  EXPECT(live_blocks == 0);
+}
+
+int main(int argc, char **argv) {
+  make_rooms();
+
+  // A process can only choose its allocator once.
+  if (argc > 1 && strcmp(argv[1], "counts") == 0) {
+    test_performers_come_and_go_at_once();
+    return 0;
+  }
+
+  static const reverb_Allocator paged = {allocate, allocate, resize, release};
+  reverb_use_allocator(&paged);
+  const size_t block_sizes[] = {1, 64, 100, 441, 4096};
+  for (size_t each = 0; each < sizeof block_sizes / sizeof *block_sizes; each++)
+    test_playing_only_reads_what_is_shared(block_sizes[each]);
+
+  test_separate_setups_share_nothing();
+  test_performers_on_separate_threads();
+  EXPECT(block_count == 0);
+  puts("The tests of sharing passed.");
+}

@@ -87,9 +87,15 @@ export fn Setup.load(edit self, response: [F32]) -> Int fails Refusal {
   claim @budget == before.budget and @layout == before.layout
   claim if succeeds { result == before.rooms.size and @rooms.size == result + 1 }
 
+  // The room is kept as the transforms of just the samples that were given, and no other is
+  // touched.
   claim if succeeds {
-    identical(@rooms[..result], before.rooms[..]) and @rooms[result].size == response.size
+    @rooms[result].is_made_of(response, @layout.levels(response.size), @transforms)
   }
+
+  claim if succeeds { identical(@rooms[..result], before.rooms[..]) }
+  claim before.transforms.size <= @transforms.size
+    and identical(@transforms[..before.transforms.size], before.transforms[..])
 
   if response.find_where(sample => not samples.is_playable(sample)) is some(at) {
     fail :bad_sample(at)
@@ -153,7 +159,10 @@ pub type Reverb {
 
 // Whether it still has all that it was started with.
 spec fn Reverb.has_setup_of(self, before: Reverb) -> Bool {
-  @budget == before.budget and identical(@show, before.show)
+  @budget == before.budget
+    and identical(@show, before.show)
+    and (every index, convolver in @near { convolver.has_rooms_of(before.near[index]) })
+    and if @far is some(far) and before.far is some(earlier) { far.has_rooms_of(earlier) }
 }
 
 // Where the sound will be after this many more samples, if no more cues come.
@@ -175,6 +184,11 @@ export fn Setup.start(self, room: Int) -> Reverb fails Refusal {
   claim if succeeds { result.budget == @budget and result.show.layout == @layout }
   claim if succeeds { result.fader.rooms() == @rooms.size }
   claim if succeeds {
+    (every index, convolver in result.near { @has_rooms_in(convolver, index) })
+      and if result.far is some(far) { @has_rooms_in(far, result.near.size) }
+  }
+
+  claim if succeeds {
     every ahead: Size { result.forecast(ahead) == Place { room } }
   }
 
@@ -192,6 +206,7 @@ export fn Setup.start(self, room: Int) -> Reverb fails Refusal {
       near[at].level == show.near[at]
         and near[at].rooms() == @rooms.size
         and not near[at].is_busy()
+        and @has_rooms_in(near[at], at)
         and near[at].memory_size <= arena.size
         and 2 * near[at].level.bins <= widest
     }
@@ -220,8 +235,18 @@ export fn Setup.start(self, room: Int) -> Reverb fails Refusal {
 }
 
 fn Setup.convolver(self, index: Size, level: Level, room: Size, edit arena: Arena) -> Convolver {
+  claim @has_rooms_in(result, index)
+
   // allow(slow-guard): It goes through the rooms once, before the show.
   Convolver.new(level, @transforms[index], @rooms.map(each => each.filter(index)), room, edit arena)
+}
+
+// Whether the convolver has this level of each room under that room's number, and its transform.
+spec fn Setup.has_rooms_in(self, convolver: Convolver, index: Int) -> Bool {
+  0 <= index < @transforms.size
+    and identical(convolver.transform, @transforms[index])
+    and convolver.filters.size == @rooms.size
+    and every number, room in @rooms { room.has_filter(index, convolver.filters[number]) }
 }
 
 // Changes to a room over `length` samples, starting from whatever can be heard, even in the middle

@@ -42,9 +42,9 @@ data Refold { alone: Size?, fold: Fold }
 
 pub type Convolver {
   pub readonly level: Level,
-  transform: Frozen<Transform>,
+  pub readonly transform: Frozen<Transform>,
   // One for each room.
-  filters: List<Filter>,
+  pub readonly filters: List<Filter>,
   history: History,
   // Counts the hops of a batch.
   beat: Int where 0 <= it < batch = 0,
@@ -94,6 +94,10 @@ fn voice_size(level: Level) -> Size {
 
 pub fn Convolver.rooms(self) -> Size { @filters.size }
 
+pub spec fn Convolver.has_rooms_of(self, other: Convolver) -> Bool {
+  identical(@filters, other.filters) and identical(@transform, other.transform)
+}
+
 // Takes each room's filter for the level, and starts in `room`.
 pub fn Convolver.new(
   level: Level,
@@ -106,6 +110,7 @@ pub fn Convolver.new(
   require filters.all(filter => suits(filter, level))
 
   claim result.level == level and result.rooms() == filters.size and not result.is_busy()
+  claim identical(result.filters, old filters) and identical(result.transform, old transform)
   claim (old arena).size <= result.memory_size == arena.size
 
   history = History.new(level, edit arena)

@@ -416,13 +416,16 @@ inline fn twiddle_of(turns: [Wave; 4], node: Size) -> Wave {
 }
 
 // The whole transform at once.
-pub simd fn Transform.forward(self, window: [F32], edit spectrum: [F32]) {
-  require window.size == 2 * @bins, spectrum.size == 2 * @bins
+pub simd fn Transform.forward(self, window: [F32]) -> List<F32> {
+  require window.size == 2 * @bins
 
+  claim result.size == window.size
   claim never panics
   claim terminates
 
   simd512.enable()
+  var spectrum = List.filled(window.size, F32(0))
   @begin_from(at => waves.load_row(window, at), edit spectrum, 0, columns_for(@bins))
   for leaf in 0..@leaves() { @split_leaf(edit spectrum, leaf) }
+  spectrum
 }

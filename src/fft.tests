@@ -1,11 +1,5 @@
 import ./signals { convolved_at, noise }
 
-fn spectrum_of(window: [F32], transform: Transform) -> List<F32> {
-  var spectrum = List.filled(window.size, F32(0))
-  transform.forward(window, edit spectrum)
-  spectrum
-}
-
 fn second_half_of(spectrum: [F32], transform: Transform) -> List<F32> {
   var window = List.filled(spectrum.size, F32(0))
   for leaf in 0..transform.leaves() {
@@ -19,7 +13,7 @@ fn second_half_of(spectrum: [F32], transform: Transform) -> List<F32> {
 test "the inverse undoes the transform" {
   bins = 1 << each(6..=16)
   (transform, window) = (Transform.new(bins), noise(2 * bins, 1))
-  for at, sample in second_half_of(spectrum_of(window, transform), transform) {
+  for at, sample in second_half_of(transform.forward(window), transform) {
     expect sample.is_near(window[bins + at], 1e-6)
   }
 }
@@ -29,7 +23,7 @@ test "multiplying spectra convolves their windows, and negates what wraps around
   transform = Transform.new(bins)
   (a, b) = (noise(2 * bins, 1), noise(2 * bins, 2))
   var product = List.filled(2 * bins, F32(0))
-  (a_spectrum, b_spectrum) = (spectrum_of(a, transform), spectrum_of(b, transform))
+  (a_spectrum, b_spectrum) = (transform.forward(a), transform.forward(b))
   for at in 0..product.size by leaf_size {
     var sum = waves.silent_leaf()
     waves.add_product(edit sum, waves.load_leaf(a_spectrum, at), waves.load_leaf(b_spectrum, at))

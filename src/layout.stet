@@ -119,6 +119,8 @@ fn Layout.start_of(self, hop: Hop) -> Size {
 pub fn Layout.levels(self, size: ResponseSize) -> List<Level> {
   claim @covers(result, size)
   claim result.size <= @hops().size and every index, level in result { level.hop == @hops()[index] }
+  claim every level in result { level.start == @start_of(level.hop) and level.start < size }
+  claim result.size == @hops().size or @start_of(@hops()[result.size]) >= size
 
   hops = @hops()
   var levels = List<Level>()
@@ -150,6 +152,17 @@ pub fn Layout.levels(self, size: ResponseSize) -> List<Level> {
   }
 
   levels
+}
+
+// A room's levels are cut just as the longest room's are, so one convolver can play either.
+pub proof fn levels_agree(layout: Layout, shorter: ResponseSize, longer: ResponseSize) {
+  require shorter <= longer
+
+  claim layout.levels(shorter).size <= layout.levels(longer).size
+  claim every index, level in layout.levels(shorter) {
+    level.hop == layout.levels(longer)[index].hop
+      and level.start == layout.levels(longer)[index].start
+  }
 }
 
 // The level that has enough partitions of `hop` samples to go from `start` to `end`.

@@ -5,6 +5,8 @@
 // response. A cue that interrupts a change folds both sides into a new blend at the gains that they
 // had reached. The sound is then the same as before, and there are still only two convolutions.
 
+part proofs/fader
+
 import ./layout { Span }
 
 // A quicker change would itself be heard as a click. This is about 10 ms at 48 kHz.
@@ -16,6 +18,10 @@ pub type Fraction = F64 where 0.0 <= it <= 1.0
 
 pub data Cue { room: Size, length: Length }
 pub data Gains { leaving: F64, entering: F64 }
+
+pub spec fn Gains.is_near(self, other: Gains, gap: F64) -> Bool {
+  (@leaving - other.leaving).abs() <= gap and (@entering - other.entering).abs() <= gap
+}
 
 pub data Change {
   length: Length,
@@ -42,8 +48,12 @@ fn crossfade(progress: Fraction, likeness: Fraction) -> Gains {
   }
 
   (leaving, entering) = (eased(1.0 - progress), eased(progress))
-  level = (leaving * leaving + entering * entering + 2.0 * leaving * entering * likeness).sqrt()
-  Gains { leaving: leaving / level, entering: entering / level }
+  together = level(leaving, entering, likeness)
+  Gains { leaving: leaving / together, entering: entering / together }
+}
+
+fn level(leaving: F64, entering: F64, likeness: F64) -> F64 {
+  (leaving * leaving + entering * entering + 2.0 * leaving * entering * likeness).sqrt()
 }
 
 spec fn power(a: F64, b: F64, likeness: F64) -> F64 { a * a + b * b + 2.0 * a * b * likeness }
@@ -62,6 +72,25 @@ pub fn Change.gains(self, offset: Size) -> Gains {
 
   if offset >= @remaining { return Gains { leaving: 0.0, entering: 1.0 } }
   crossfade(F64(@length - @remaining + offset) / F64(@length), @likeness)
+}
+
+// A click is a jump in a gain. Neither moves by as much as 0.009 from one sample to the next, even
+// as the change ends, and a longer change is gentler in proportion.
+pub proof fn gains_never_jump(change: Change, offset: Span) {
+  claim change.gains(offset - 1).is_near(change.gains(offset), 4.5 / F64(change.length) + 1e-7)
+  claim change.gains(offset - 1).is_near(change.gains(offset), 0.009)
+
+  length = F64(change.length)
+  prove 512.0 <= length <= 1e19
+  if offset <= change.remaining {
+    done = change.length - change.remaining + offset
+    (first, second) = (F64(done - 1) / length, F64(done) / length)
+    prove (first - second).abs() <= 1.0 / length + 1e-12
+    crossfade_is_gentle(first, second, change.likeness, 1.0 / length + 1e-12)
+    if offset == change.remaining {
+      prove crossfade(second, change.likeness).is_near(Gains { leaving: 0.0, entering: 1.0 }, 1e-9)
+    }
+  }
 }
 
 pub fn Scene.gains(self, offset: Size) -> Gains {

@@ -68,6 +68,7 @@ pub fn Change.gains(self, offset: Size) -> Gains {
     result.leaving.is_near(1.0, 1e-12) and result.entering.is_near(0.0, 1e-12)
   }
 
+  claim 0.0 <= result.leaving <= 2.0 and 0.0 <= result.entering <= 2.0
   claim if offset >= @remaining { result.leaving == 0.0 and result.entering == 1.0 }
 
   if offset >= @remaining { return Gains { leaving: 0.0, entering: 1.0 } }
@@ -131,6 +132,19 @@ pub type Fader {
 }
   claim @playing.is_among(@blend.size) and @upcoming.is_among(@blend.size)
   claim if @waiting is some(cue) { cue.room < @blend.size }
+  claim if @upcoming.change is some(change) { identical(change.likeness, @blend[@upcoming.room]) }
+
+// How loud a room is in the upcoming scene, between the blend and the room that's being entered.
+spec fn Fader.gain_of(self, room: Size, offset: Size) -> F64 {
+  gains = @upcoming.gains(offset)
+  (@blend.get(room) else 0.0) * gains.leaving
+    + if room == @upcoming.room { gains.entering } else { 0.0 }
+}
+
+// A room's gain in a mix of the blend, where it has `in_blend`, and the fold's room.
+fn share_of(room: Size, in_blend: Fraction, fold: Fold) -> F64 {
+  in_blend * fold.gains.leaving + if room == fold.room { fold.gains.entering } else { 0.0 }
+}
 
 // Where the sound will be if no more cues come, `time` samples after the playing period's start.
 pub spec fn Fader.forecast(self, period: Int, time: Int) -> Place {
@@ -181,6 +195,11 @@ pub fn Fader.start_period(edit self, period: Span) {
     }
   }
 
+  // Every room starts the next period just as loud as it would have been without a new cue.
+  claim every room in 0..@rooms() {
+    (@gain_of(room, 0) - (old self).gain_of(room, period)).abs() <= 1e-9
+  }
+
   // A cue starts its change from the beginning, and folds in the gains that had been reached.
   claim if is_cued and old @waiting is some(cue) {
     @upcoming.room == cue.room
@@ -205,18 +224,34 @@ pub fn Fader.start_period(edit self, period: Span) {
 
   @playing = @upcoming
   @upcoming = @playing.after(period)
+  prove identical(@upcoming.gains(0), before.gains(period))
 
   cue = @waiting.take() else return
   if cue.room == @upcoming.room and @upcoming.change is none { return }
 
   fold = Fold { room: @upcoming.room, gains: @upcoming.gains(0) }
+  spec earlier = @blend
   for room in 0..@blend.size {
-    added = if room == fold.room { fold.gains.entering } else { 0.0 }
+    invariant every at in 0..@blend.size {
+      identical(
+        @blend[at],
+        if at < room { min(share_of(at, earlier[at], fold), 1.0) } else { earlier[at] },
+      )
+    }
 
     // Rounding can take a gain just past 1.
-    @blend[room] = min(@blend[room] * fold.gains.leaving + added, 1.0)
+    @blend[room] = min(share_of(room, @blend[room], fold), 1.0)
   }
 
   change = Change { length: cue.length, remaining: cue.length, likeness: @blend[cue.room] }
+  prove every room in 0..@blend.size {
+    (
+      share_of(room, @blend[room], Fold { room: cue.room, gains: change.gains(0) })
+        - share_of(room, earlier[room], fold)
+    ).abs() <= 1e-9
+  } by {
+    fold_is_seamless(before.after(period), room, earlier[room], change, cue.room)
+  }
+
   @upcoming = Scene { room: cue.room, change, fold }
 }

@@ -95,3 +95,45 @@ proof fn ratio_is_gentle(b: F64, d: F64, l: F64, m: F64, gap: F64) {
   prove (d / m * (l - m)).abs() <= 1.031 * gap + 2e-9
   prove ((b / l - d / m) * l).abs() <= 2.032 * gap + 3e-9
 }
+
+// Folding a scene into the blend, and starting a change from that, leaves a room's gain as it was.
+proof fn fold_is_seamless(
+  scene: Scene,
+  room: Size,
+  in_blend: Fraction,
+  next: Change,
+  next_room: Size,
+) {
+  require next.remaining == next.length
+  require if room == scene.room and scene.change is some(change) {
+    identical(change.likeness, in_blend)
+  }
+
+  spec share = share_of(room, in_blend, Fold { room: scene.room, gains: scene.gains(0) })
+
+  claim 0.0 <= share <= 1.0 + 1e-10
+  claim (
+    share_of(room, min(share, 1.0), Fold { room: next_room, gains: next.gains(0) }) - share
+  ).abs() <= 1e-9
+
+  gains = scene.gains(0)
+  prove 0.0 <= in_blend <= 1.0
+  if scene.change is some(change) {
+    share_is_at_most_one(gains.leaving, gains.entering, change.likeness, in_blend)
+  }
+
+  prove 0.0 <= share <= 1.0 + 1e-10
+  start = next.gains(0)
+  prove (start.leaving - 1.0).abs() <= 1e-11 and start.entering.abs() <= 1e-11
+}
+
+proof fn share_is_at_most_one(a: F64, b: F64, k: F64, other: F64) {
+  require 0.0 <= a <= 2.0, 0.0 <= b <= 2.0, 0.0 <= k <= 1.0, 0.0 <= other <= 1.0
+  require (power(a, b, k) - 1.0).abs() <= 1e-12
+
+  claim 0.0 <= k * a + b <= 1.0 + 1e-10 and 0.0 <= other * a + 0.0 <= 1.0 + 1e-10
+
+  prove (k * a + b) * (k * a + b) <= 1.0 + 1e-11
+  prove a * a <= 1.0 + 1e-11
+  prove a <= 1.0 + 1e-11
+}

@@ -299,7 +299,10 @@ export fn Reverb.process(edit self, edit block: [F32]) -> Played fails Refusal {
     }
   }
 
-  claim if succeeds { @has_moved_on(old self) }
+  claim if succeeds {
+    @has_moved_on(old self) and @is_sound(block, (@played - 1) * block.size)
+  }
+
   claim never panics
   claim terminates
   claim never allocates
@@ -317,11 +320,28 @@ spec fn Reverb.has_moved_on(self, before: Reverb) -> Bool {
   }
 }
 
+// Whether this is the period's sound from `offset` on: the room that's being entered, mixed with
+// what's being left at the playing scene's gains, until the change is over.
+spec fn Reverb.is_sound(self, block: [F32], offset: Int) -> Bool {
+  0 <= offset <= @show.layout.period - block.size and every at in 0..block.size {
+    if @fader.playing.change is some(change) and offset + at < change.remaining {
+      crossfade.is_mix(
+        block[at],
+        change.gains(offset + at),
+        @entering[offset + at],
+        @leaving[offset + at],
+      )
+    } else {
+      identical(block[at], @entering[offset + at])
+    }
+  }
+}
+
 simd fn Reverb.play_block(edit self, edit block: [F32]) -> Played {
   require block.size == @show.layout.block
 
   claim 0 < @played and result.work <= @show.most_work(@played - 1)
-  claim @has_moved_on(old self)
+  claim @has_moved_on(old self) and @is_sound(block, (@played - 1) * block.size)
   claim never panics
 
   simd512.enable()
@@ -426,6 +446,7 @@ inline fn Reverb.mix(self, edit block: [F32], offset: Size) -> Int {
   require block.size == @show.layout.block, offset + block.size <= @show.layout.period
 
   claim 0 <= result <= @show.mix_work()
+  claim @is_sound(block, offset)
 
   sound = @entering[offset..offset + block.size]
   for at in 0..block.size { block[at] = sound[at] }

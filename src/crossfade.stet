@@ -1,32 +1,94 @@
-// Applies a change's gains to audio. They're the gains of `Change.gains`, which the tests compare
-// them with, but worked out in single precision for many samples at a time.
+// Applies a change's gains to audio. They're the gains of `Change.gains`, but worked out in single
+// precision for many samples at a time.
+
+part proofs/crossfade
 
 import cpu/simd512
-import ./fader { Change }
+import ./fader { Change, Fraction, Gains }
 
 // A smaller share of a change would give a gain below 1e-15, whose square could be subnormal.
 const least_progress: F32 = 2e-8
 
 // Mixes the old sound into the new one, for a block that starts `offset` samples into the period.
 pub simd fn apply(change: Change, offset: Size, edit entering: [F32], leaving: [F32]) {
-  require leaving.size == entering.size, entering.size <= 1 << 20
+  require leaving.size == entering.size, offset + entering.size <= 1 << 20
+
+  claim every at in 0..min(change.remaining - offset, entering.size) {
+    is_mix(entering[at], change.gains(offset + at), (old entering)[at], leaving[at])
+  }
+
+  claim every at in max(change.remaining - offset, 0)..entering.size {
+    identical(entering[at], (old entering)[at])
+  }
 
   simd512.enable()
   left = change.remaining - offset
   if left <= 0 { return }
 
-  step = 1.0 / F64(change.length)
-  (done, to_do) = (F32(F64(change.length - left) * step), F32(F64(left) * step))
-  (stride, cross) = (F32(step), F32(2.0 * change.likeness))
+  ramp = Ramp.new(change, left)
   for at in 0..min(left, entering.size) {
-    moved = F32(i32(at)) * stride
-    (rising, falling) = (eased(done + moved), eased(to_do - moved))
-    level = rising.mul_add(falling.mul_add(cross, rising), falling * falling).sqrt()
-    entering[at] = rising.mul_add(entering[at], falling * leaving[at]) / level
+    invariant every each in 0..at {
+      is_mix(entering[each], change.gains(offset + each), (old entering)[each], leaving[each])
+    }
+
+    invariant every each in at..entering.size { identical(entering[each], (old entering)[each]) }
+
+    proof follows_the_gains(change, offset, at, entering[at], leaving[at])
+    entering[at] = ramp.mix(at, entering[at], leaving[at])
   }
+}
+
+// Whether a sample is two sounds at these gains. In single precision, each may be out by 0.00003.
+pub spec fn is_mix(sample: F32, gains: Gains, entering: F32, leaving: F32) -> Bool {
+  opaque
+
+  any weights: Weights {
+    weights.are_near(gains)
+      and identical(
+        sample,
+        weights.rising.mul_add(entering, weights.falling * leaving) / weights.level,
+      )
+  }
+}
+
+// Each side's gain is its weight over the level.
+data Weights { rising: F32, falling: F32, level: F32 }
+
+spec fn Weights.are_near(self, gains: Gains) -> Bool {
+  0.7 <= @level <= 1.001
+    and (F64(@rising) / F64(@level) - gains.entering).abs() <= 3e-5
+    and (F64(@falling) / F64(@level) - gains.leaving).abs() <= 3e-5
+}
+
+// The shares of a change that are behind and ahead of a block's first sample, the share that each
+// sample takes, and twice the likeness.
+data Ramp { done: F32, to_do: F32, stride: F32, cross: F32 }
+
+inline fn Ramp.new(change: Change, left: Int) -> Ramp {
+  require 0 < left <= change.length
+
+  step = 1.0 / F64(change.length)
+  Ramp {
+    done: F32(F64(change.length - left) * step),
+    to_do: F32(F64(left) * step),
+    stride: F32(step),
+    cross: F32(2.0 * change.likeness),
+  }
+}
+
+inline fn Ramp.mix(self, at: Int, entering: F32, leaving: F32) -> F32 {
+  require 0 <= at <= 1 << 20
+
+  moved = F32(i32(at)) * @stride
+  (rising, falling) = (eased(@done + moved), eased(@to_do - moved))
+  rising.mul_add(entering, falling * leaving) / level(rising, falling, @cross)
 }
 
 inline fn eased(progress: F32) -> F32 {
   audible = if progress < least_progress { 0.0 } else { progress }
   audible * audible * audible.mul_add(-2.0, 3.0)
+}
+
+inline fn level(rising: F32, falling: F32, cross: F32) -> F32 {
+  rising.mul_add(falling.mul_add(cross, rising), falling * falling).sqrt()
 }

@@ -52,14 +52,14 @@ fn crossfade(progress: Fraction, likeness: Fraction) -> Gains {
   Gains { leaving: leaving / together, entering: entering / together }
 }
 
-fn level(leaving: F64, entering: F64, likeness: F64) -> F64 {
+pub fn level(leaving: F64, entering: F64, likeness: F64) -> F64 {
   (leaving * leaving + entering * entering + 2.0 * leaving * entering * likeness).sqrt()
 }
 
 spec fn power(a: F64, b: F64, likeness: F64) -> F64 { a * a + b * b + 2.0 * a * b * likeness }
 
 // This curve starts and ends level, since a sharp corner in a gain can be heard as a soft tick.
-fn eased(progress: Fraction) -> F64 { progress * progress * (3.0 - 2.0 * progress) }
+pub fn eased(progress: Fraction) -> F64 { progress * progress * (3.0 - 2.0 * progress) }
 
 // The gains `offset` samples into the period.
 pub fn Change.gains(self, offset: Size) -> Gains {

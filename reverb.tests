@@ -1,3 +1,4 @@
+import math { pi }
 import random
 import ./src/signals { convolved_at, noise, norm, room_response }
 
@@ -201,6 +202,65 @@ test "the level holds through changes between rooms that are equally loud" {
 
   // Each room gives a level of 10 / sqrt(3), which wanders by some 5% over this many samples.
   for chunk in output.chunks(400) { expect (norm(chunk) / 20.0 / 5.77).is_near(1.0, 0.2) }
+}
+
+// A held note's pitch, in radians a sample. It goes round once in 48 samples.
+const pitch = pi / 24.0
+
+// How loud a held note is at each sample, once the rooms have filled. Playing it as both a sine and
+// a cosine gives that exactly, with no averaging that could hide a short dip.
+fn held_note_levels(play: fn([F32]) -> List<F32>, size: Size) -> List<F64> {
+  sine = play(List.filled_by(size, time => F32((pitch * F64(time)).sin())))
+  cosine = play(List.filled_by(size, time => F32((pitch * F64(time)).cos())))
+  List.filled_by(sine.size, time => norm([sine[time], cosine[time]]))
+}
+
+// A room with a single echo, which turns the note's phase by 7.5 degrees for each sample of delay.
+fn echo(delay: Size, gain: F32 = 1.0) -> List<F32> { List.filled(delay, F32(0)) + [gain] }
+
+test "a held note's level at halfway depends only on how far apart the rooms' phases are" {
+  apart = each(0, 6, 12, 16, 20, 24)
+  setup = small_setup(8, 32, [echo(3), echo(291 + apart)])
+  levels = held_note_levels(note => {
+    var reverb = setup.start(0)
+    _ = reverb.play(note[..416])
+    wait = reverb.cue(1, 1000)
+    reverb.play(note[416..])[wait..]
+  }, 1600)
+
+  // It swells if they're within 90 degrees, and dips if not. NOTES.md asks about the dip.
+  halfway = (1.0 + (pitch * F64(apart)).cos()).sqrt()
+  expect levels[500].is_near(halfway, 1e-5)
+  expect levels.all(level => min(halfway, 1.0) - 1e-5 <= level <= max(halfway, 1.0) + 1e-5)
+  expect levels[1000..].all(level => level.is_near(1.0, 1e-5))
+}
+
+test "a held note never dips below the quietest room, if no two are over 90 degrees apart" {
+  rooms = [echo(0), echo(60, 0.5), echo(102), echo(300, 0.5)]
+  longest_pause = each(1, 10, 40, 150)
+  levels = held_note_levels(note => held_note_with_cues(note, rooms, longest_pause), 20_000)
+  expect levels.all(level => level >= 0.5 - 1e-5)
+  expect levels.any(level => not level.is_near(1.0, 0.01))
+}
+
+test "a direct sound that the rooms share never dips, and swells by at most their number's root" {
+  count = each(2, 4, 9)
+
+  // Each room's tail is a pair of echoes that cancel the note, which leaves just its direct sound.
+  rooms = List.filled_by(count, room => echo(0) + echo(20 + 30 * room, 0.5) + echo(23, 0.5))
+  longest_pause = each(1, 10, 40, 150)
+  levels = held_note_levels(note => held_note_with_cues(note, rooms, longest_pause), 20_000)
+  expect levels.all(level => 1.0 - 1e-5 <= level <= F64(count).sqrt() + 1e-5)
+  expect levels.any(level => level > 1.1)
+}
+
+test "noise keeps its level between rooms that share their direct sound, apart from that swell" {
+  // The direct sound has half of each room's power.
+  rooms = [1, 2, 3].map(seed => echo(0, 10.0) + noise(300, seed))
+  output = held_note_with_cues(noise(20_000, 9), rooms, each(1, 10, 40, 150))
+
+  // Each room gives a level of sqrt(200 / 3). Three direct sounds at once would double the power.
+  for chunk in output.chunks(400) { expect 0.8 <= norm(chunk) / 20.0 / 8.16 <= 1.2 * 2.0.sqrt() }
 }
 
 fn bad_samples() -> List<F32> { [F32.nan(), F32.infinity(), -F32.infinity(), 4.3e9, -3e38] }

@@ -94,6 +94,16 @@ pub proof fn gains_never_jump(change: Change, offset: Span) {
   }
 }
 
+// A sound that both sides have in common, such as the direct sound, never dips during a change, and
+// swells by at most 3 dB.
+pub proof fn shared_sound_never_dips(change: Change, offset: Size) {
+  spec gains = change.gains(offset)
+
+  claim 1.0 - 1e-9 <= gains.leaving + gains.entering <= 1.415
+
+  sum_of_gains(gains.leaving, gains.entering, change.likeness)
+}
+
 pub fn Scene.gains(self, offset: Size) -> Gains {
   change = @change else return Gains { leaving: 0.0, entering: 1.0 }
   change.gains(offset)

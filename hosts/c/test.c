@@ -83,6 +83,37 @@ static void test_held_note_never_clicks(size_t block_size) {
   free(audio);
 }
 
+static double level_of(const float *samples, size_t size) {
+  double energy = 0;
+  for (size_t at = 0; at < size; at++) energy += (double)samples[at] * samples[at];
+  return sqrt(energy / (double)size);
+}
+
+// A real room returns each overtone in a phase of its own, so some of them cancel during a change.
+// Each 10 ms is compared with the two rooms when they're played steadily.
+static void test_sung_note_never_drops_out(int from, int to) {
+  enum { BLOCK = 64, WINDOW = 480, LENGTH = SAMPLE_RATE, CUED = 3 * SAMPLE_RATE, SIZE = CUED + 2 * LENGTH };
+  float *audio[3];
+  for (int take = 0; take < 3; take++) {
+    audio[take] = new_samples(SIZE);
+    for (size_t time = 0; time < SIZE; time++) audio[take][time] = held_note((double)time / SAMPLE_RATE, 60);
+
+    reverb_Reverb reverb = start_in(take == 1 ? to : from, BLOCK, INT64_MAX);
+    for (size_t at = 0; at < SIZE; at += BLOCK) {
+      if (take == 2 && at == CUED) cue(&reverb, to, LENGTH);
+      process(&reverb, audio[take] + at, BLOCK);
+    }
+    reverb_drop_Reverb(&reverb);
+  }
+
+  for (size_t at = CUED; at < SIZE; at += WINDOW) {
+    double before = level_of(audio[0] + at, WINDOW), after = level_of(audio[1] + at, WINDOW);
+    double level = level_of(audio[2] + at, WINDOW);
+    EXPECT(level > 0.5 * fmin(before, after) && level < sqrt(2) * fmax(before, after));
+  }
+  for (int take = 0; take < 3; take++) free(audio[take]);
+}
+
 // Every room is also played steadily, and those sounds are mixed with plain gains. The rooms' lengths
 // leave part of the far level's blend stored and part not.
 static void test_changes_are_a_plain_crossfade(size_t block_size) {
@@ -189,6 +220,8 @@ int main(void) {
   test_held_note_never_clicks(64);
   test_held_note_never_clicks(441);
   test_held_note_never_clicks(2048);
+  for (int from = 0; from < ROOMS; from++)
+    for (int step = 1; step < ROOMS; step++) test_sung_note_never_drops_out(from, (from + step) % ROOMS);
 
   const size_t block_sizes[] = {1, 16, 64, 441, 512, 4096, reverb_max_block_size};
   for (size_t each = 0; each < sizeof block_sizes / sizeof *block_sizes; each++)

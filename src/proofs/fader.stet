@@ -137,3 +137,14 @@ proof fn share_is_at_most_one(a: F64, b: F64, k: F64, other: F64) {
   prove a * a <= 1.0 + 1e-11
   prove a <= 1.0 + 1e-11
 }
+
+proof fn sum_of_gains(a: F64, b: F64, k: F64) {
+  require 0.0 <= a <= 2.0, 0.0 <= b <= 2.0, 0.0 <= k <= 1.0, (power(a, b, k) - 1.0).abs() <= 1e-12
+
+  claim 1.0 - 1e-9 <= a + b <= 1.415
+
+  prove (a + b) * (a + b) >= 1.0 - 1e-11
+  prove a * a + b * b <= 1.0 + 1e-11
+  prove (a - b) * (a - b) >= 0.0
+  prove (a + b) * (a + b) <= 2.0 + 1e-10
+}

@@ -151,6 +151,12 @@ spec fn Fader.gain_of(self, room: Size, offset: Size) -> F64 {
     + if room == @upcoming.room { gains.entering } else { 0.0 }
 }
 
+// Rounding can take a gain just past 1. And one that only ever shrinks would end up subnormal,
+// which costs far more than its price to multiply.
+fn kept(gain: F64) -> F64 {
+  if gain < 1e-15 { 0.0 } else { min(gain, 1.0) }
+}
+
 // A room's gain in a mix of the blend, where it has `in_blend`, and the fold's room.
 fn share_of(room: Size, in_blend: Fraction, fold: Fold) -> F64 {
   in_blend * fold.gains.leaving + if room == fold.room { fold.gains.entering } else { 0.0 }
@@ -245,12 +251,11 @@ pub fn Fader.start_period(edit self, period: Span) {
     invariant every at in 0..@blend.size {
       identical(
         @blend[at],
-        if at < room { min(share_of(at, earlier[at], fold), 1.0) } else { earlier[at] },
+        if at < room { kept(share_of(at, earlier[at], fold)) } else { earlier[at] },
       )
     }
 
-    // Rounding can take a gain just past 1.
-    @blend[room] = min(share_of(room, @blend[room], fold), 1.0)
+    @blend[room] = kept(share_of(room, @blend[room], fold))
   }
 
   change = Change { length: cue.length, remaining: cue.length, likeness: @blend[cue.room] }

@@ -92,3 +92,15 @@ test "the longest change that can be asked for holds its level, and can be inter
   listener.listen(10)
   expect listener.fader.playing == Scene { room: 2 }
 }
+
+test "a room that's left far behind leaves no gain small enough to be slow" {
+  var fader = Fader.new(3, 2)
+  length = each(512, 600)
+  for turn in 0..20_000 {
+    fader.cue(Cue { room: turn % 2, length })
+    fader.start_period(200)
+    expect fader.blend.all(gain => gain == 0.0 or gain * gain >= F64(F32.smallest_normal()))
+  }
+
+  expect fader.blend[2] == 0.0
+}

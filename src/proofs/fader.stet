@@ -112,9 +112,8 @@ proof fn fold_is_seamless(
   spec share = share_of(room, in_blend, Fold { room: scene.room, gains: scene.gains(0) })
 
   claim 0.0 <= share <= 1.0 + 1e-10
-  claim (
-    share_of(room, min(share, 1.0), Fold { room: next_room, gains: next.gains(0) }) - share
-  ).abs() <= 1e-9
+  claim (share_of(room, kept(share), Fold { room: next_room, gains: next.gains(0) }) - share).abs()
+    <= 1e-9
 
   gains = scene.gains(0)
   prove 0.0 <= in_blend <= 1.0

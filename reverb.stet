@@ -155,6 +155,13 @@ pub type Reverb {
   claim every convolver in @near { convolver.is_finished() }
   claim if @far is some(far) { far.has_done(@show.schedule[@played]) }
 
+  // Every level convolves with the fader's room. The far one works a period ahead, and the near
+  // ones take up a change in its first block.
+  claim every convolver in @near {
+    convolver.is_in(@fader.playing.room) or (@played == 0 and @fader.playing.fold is not none)
+  }
+
+  claim if @far is some(far) { far.is_in(@fader.upcoming.room) }
   claim @show.is_within(@budget)
 
 // Whether it still has all that it was started with.
@@ -206,6 +213,7 @@ export fn Setup.start(self, room: Int) -> Reverb fails Refusal {
       near[at].level == show.near[at]
         and near[at].rooms() == @rooms.size
         and not near[at].is_busy()
+        and near[at].is_in(room)
         and @has_rooms_in(near[at], at)
         and near[at].memory_size <= arena.size
         and 2 * near[at].level.bins <= widest
@@ -235,7 +243,7 @@ export fn Setup.start(self, room: Int) -> Reverb fails Refusal {
 }
 
 fn Setup.convolver(self, index: Size, level: Level, room: Size, edit arena: Arena) -> Convolver {
-  claim @has_rooms_in(result, index)
+  claim @has_rooms_in(result, index) and result.is_in(room)
 
   // allow(slow-guard): It goes through the rooms once, before the show.
   Convolver.new(level, @transforms[index], @rooms.map(each => each.filter(index)), room, edit arena)
@@ -388,11 +396,13 @@ inline fn Reverb.convolve_near(edit self) -> Int {
   proved require @played < @show.layout.blocks_per_period
 
   claim 0 <= result <= @show.near_work(@played, @near.size)
+  claim every convolver in @near { convolver.is_in(@fader.playing.room) }
   claim never panics
 
   var done = 0
   for index in 0..@near.size {
     invariant 0 <= done <= @show.near_work(@played, index)
+    invariant every at in 0..index { @near[at].is_in(@fader.playing.room) }
 
     proof budget.near_work_grows(@show, @played, index + 1, @near.size)
     done += @convolve_level(index)
@@ -406,6 +416,12 @@ inline fn Reverb.convolve_level(edit self, index: Size) -> Int {
   proved require @played < @show.layout.blocks_per_period
 
   claim 0 <= result <= @show.hop_work(@played, @show.near[index]) <= 1 << 60
+  claim every at, convolver in @near {
+    if at == index or (old @near)[at].is_in(@fader.playing.room) {
+      convolver.is_in(@fader.playing.room)
+    }
+  }
+
   claim never panics
 
   edit convolver = @near[index]
@@ -432,6 +448,7 @@ inline fn Reverb.convolve_level(edit self, index: Size) -> Int {
 // Counts the block as played, and does its share of the far level's work.
 inline fn Reverb.finish_block(edit self) -> Int {
   proved require @played < @show.layout.blocks_per_period
+  proved require every convolver in @near { convolver.is_in(@fader.playing.room) }
 
   claim 0 <= result <= @show.far_work(old @played) and @played == old @played + 1
 

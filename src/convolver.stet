@@ -80,7 +80,9 @@ pub type Convolver {
       and if voice.source is :room(room) { room < @filters.size }
   }
 
-  claim @voices[entering].source is not :blend
+  claim @voices[entering].source is :room(room)
+    and room < @filters.size
+    and @voices[entering].is_heard == (@filters[room].partitions > 0)
   claim @filters.size > 1 or not (@voices[leaving].is_heard or @voices[leaving].is_due)
 
 fn suits(filter: Filter, level: Level) -> Bool {
@@ -93,6 +95,11 @@ fn voice_size(level: Level) -> Size {
 }
 
 pub fn Convolver.rooms(self) -> Size { @filters.size }
+
+// Whether this is the room that's steady, or being entered.
+pub spec fn Convolver.is_in(self, room: Int) -> Bool {
+  @voices[entering].source is :room(entered) and entered == room
+}
 
 pub spec fn Convolver.has_rooms_of(self, other: Convolver) -> Bool {
   identical(@filters, other.filters) and identical(@transform, other.transform)
@@ -111,6 +118,7 @@ pub fn Convolver.new(
 
   claim result.level == level and result.rooms() == filters.size and not result.is_busy()
   claim identical(result.filters, old filters) and identical(result.transform, old transform)
+  claim result.is_in(room)
   claim (old arena).size <= result.memory_size == arena.size
 
   history = History.new(level, edit arena)
@@ -135,9 +143,9 @@ pub fn Convolver.new(
 // `fold` is the scene's, if it hasn't been planned for yet.
 pub inline fn Convolver.plan(edit self, scene: Scene, fold: Fold?, input_at: Size?) {
   proved require scene.is_among(@rooms()), fold is none or identical(fold, scene.fold)
-  proved require @is_finished()
+  proved require @is_finished(), fold is not none or @is_in(scene.room)
 
-  claim @input_at == input_at and @has_done(0)
+  claim @input_at == input_at and @has_done(0) and @is_in(scene.room)
 
   @steps_done = 0
   is_new = input_at is not none

@@ -142,6 +142,7 @@ pub type Fader {
 }
   claim @playing.is_among(@blend.size) and @upcoming.is_among(@blend.size)
   claim if @waiting is some(cue) { cue.room < @blend.size }
+  claim @upcoming.room == @playing.room or @upcoming.fold is not none
   claim if @upcoming.change is some(change) { identical(change.likeness, @blend[@upcoming.room]) }
 
 // How loud a room is in the upcoming scene, between the blend and the room that's being entered.

@@ -42,7 +42,7 @@ pub fn Blend.new(level: Level, partitions: [Size]) -> Blend {
   var strands = List<Strand>()
   for room, count in partitions {
     invariant strands.sum(strand => strand.partitions + 2)
-      == partitions[..room].sum(each => strand_passes(each - stored))
+      == partitions[..room].sum(each => strand_passes(each, stored))
 
     if count > stored { strands.push(Strand { room, partitions: count - stored }) }
   }
@@ -55,11 +55,11 @@ pub fn Blend.new(level: Level, partitions: [Size]) -> Blend {
 fn stored_for(longest: Size, partitions: [Size]) -> Size {
   claim result <= longest
   claim if partitions.all(count => count <= longest) {
-    3 * result + partitions.sum(count => strand_passes(count - result)) <= 3 * longest
+    3 * result + partitions.sum(count => strand_passes(count, result)) <= 3 * longest
   }
 
   for stored in 0..longest {
-    if partitions.sum(count => strand_passes(count - stored)) <= 3 * (longest - stored) {
+    if partitions.sum(count => strand_passes(count, stored)) <= 3 * (longest - stored) {
       return stored
     }
   }
@@ -67,10 +67,10 @@ fn stored_for(longest: Size, partitions: [Size]) -> Size {
   longest
 }
 
-// A strand takes a pass for each of its partitions, and two to flush their sum and give it its
-// gain.
-fn strand_passes(partitions: Int) -> Int {
-  if partitions > 0 { partitions + 2 } else { 0 }
+// A room with more partitions than are stored takes a pass for each of the rest, and two more to
+// flush their sum and give it its gain.
+fn strand_passes(count: Size, stored: Size) -> Int {
+  if count > stored { count - stored + 2 } else { 0 }
 }
 
 // Folds a room into the strands. If `alone` is given, the blend first becomes just that room.

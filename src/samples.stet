@@ -15,10 +15,6 @@ pub inline fn flushed(value: F32) -> F32 {
   if value.abs() < quietest { 0.0 } else { value }
 }
 
-pub simd fn flush(edit values: [F32]) {
-  for at in 0..values.size { values[at] = flushed(values[at]) }
-}
-
 // Silences the samples that can't be played, and returns how many there were.
 pub inline fn clean(edit block: [F32]) -> Size {
   var silenced = 0

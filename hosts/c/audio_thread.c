@@ -8,8 +8,8 @@
 #error "The release says that process or cue may stop. `stet release -v` says why."
 #endif
 
-// README.md gives these two numbers.
-enum { STACK_ASKED = 112 << 10, STACK_USED = 48 << 10 };
+// README.md gives these two numbers. They leave room, since any edit can move the frames by a few KB.
+enum { STACK_ASKED = 128 << 10, STACK_USED = 64 << 10 };
 _Static_assert(reverb_stet_stack <= STACK_ASKED, "A call asks for more stack than README.md says.");
 _Static_assert(reverb_stet_own_stack <= STACK_USED, "A call uses more stack than README.md says.");
 

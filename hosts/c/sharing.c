@@ -147,9 +147,9 @@ static void test_performers_on_separate_threads(void) {
 
 // The next test needs an allocator that doesn't make its threads take turns.
 static atomic_long live_blocks;
-static void *counted_allocate(size_t size) { return live_blocks++, calloc(size, 1); }
-static void *counted_resize(void *start, size_t size) { return live_blocks += !start, realloc(start, size); }
-static void counted_release(void *start) { live_blocks -= start != NULL, free(start); }
+static void *counted_allocate(size_t size) { live_blocks++; return calloc(size, 1); }
+static void *counted_resize(void *start, size_t size) { live_blocks += !start; return realloc(start, size); }
+static void counted_release(void *start) { live_blocks -= start != NULL; free(start); }
 
 static void *come_and_go(void *setup) {
   for (int round = 0; round < 20000; round++) {

@@ -300,6 +300,10 @@ export fn Reverb.process(edit self, edit block: [F32]) -> Played fails Refusal {
   claim fails == (block.size != @show.layout.block)
   claim if fails { identical(self, old self) and identical(block, old block) }
   claim @has_setup_of(old self)
+  claim if succeeds {
+    result.silenced == (old block).count(sample => not sample.abs() <= 4_294_967_296.0)
+  }
+
   claim if succeeds { result.work <= @budget }
   claim if succeeds {
     every peak: Int {
@@ -348,6 +352,7 @@ spec fn Reverb.is_sound(self, block: [F32], offset: Int) -> Bool {
 simd fn Reverb.play_block(edit self, edit block: [F32]) -> Played {
   require block.size == @show.layout.block
 
+  claim result.silenced == (old block).count(sample => not sample.abs() <= 4_294_967_296.0)
   claim 0 < @played and result.work <= @show.most_work(@played - 1)
   claim @has_moved_on(old self) and @is_sound(block, (@played - 1) * block.size)
   claim never panics

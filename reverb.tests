@@ -302,6 +302,19 @@ fn Reverb.hardest_block(edit self, steps: [Step]) -> Int {
   hardest
 }
 
+test "a room costs no more once a change to it is over than if it had been started in" {
+  setup = small_setup(4, 16, [noise(300, 1), noise(90, 2), noise(200, 3)])
+  var changed = setup.start(0), steady = setup.start(1)
+  interrupted = Step { room: 2, length: 600, blocks: 20 }
+  _ = changed.hardest_block(
+    [interrupted].repeat(each(0, 1)) + [Step { room: 1, length: 600, blocks: 20 }]
+  )
+  _ = changed.play(noise(800, 4))
+
+  staying = [Step { room: 1, length: 0, blocks: 16 }].repeat(4)
+  expect changed.hardest_block(staying) == steady.hardest_block(staying)
+}
+
 test "no block breaks the budget, whichever rooms were let in" (
   block: SmallBlock,
   limit: u16,

@@ -108,3 +108,23 @@ test "a sound, a tail or a blend that dies away leaves no numbers small enough t
     expect stored.all(value => value == 0.0 or value * value >= F32.smallest_normal())
   }
 }
+
+// The blend is just the room, at this gain. One other room leaves it a strand, and four store it.
+fn blend_sound_at(gain: F64, response: [F32], input: [F32], others: Size) -> List<F32> {
+  var rig = Rig.new(8, List.filled(1 + others, copy response))
+  _ = rig.play(input, Scene { room: 0 })
+  _ = rig.play([], changing(1, from_steady(0)))
+  rig.play([], changing(1, Fold { room: 1, gains: Gains { leaving: gain, entering: 0.0 } })).1
+}
+
+test "a room is heard in a blend however quiet it is there" {
+  (response, input, gain) = (noise(50, 1), noise(8, 2), each(1e-3, 1e-6, 1e-12))
+  for time, sample in blend_sound_at(gain, response, input, each(1, 4)) {
+    expect (F64(sample) / gain).is_near(convolved_at(input, response, time), 1e-5)
+  }
+}
+
+test "a faint sound in a faint room of a blend is silence, and not a number that's slow" {
+  faint = noise(50, 1).map(sample => sample * 1e-13)
+  expect blend_sound_at(1e-14, faint, faint[..8], each(1, 4)).all(sample => sample == 0.0)
+}

@@ -22,3 +22,12 @@ test "the gains are the plain ones to the end of a change, and exactly 1 and 0 a
   change = Change { length, remaining: each(1, 100, 512), likeness: each(0.0, 0.3, 1.0) }
   expect_plain_gains(change, each(0, 64, 600), 600)
 }
+
+test "the ends of a long change give no gain small enough to be slow" {
+  length = each(1 << 26, 1 << 32, 1 << 40)
+  var entering = List.filled(64, F32(1)), leaving = List.filled(64, F32(0))
+  (ones, zeros) = (copy entering, copy leaving)
+  apply(Change { length, remaining: length, likeness: 0.0 }, 0, edit entering, zeros)
+  apply(Change { length, remaining: 64, likeness: 0.0 }, 0, edit leaving, ones)
+  expect (entering + leaving).all(gain => gain == 0.0 or gain * gain >= F32.smallest_normal())
+}

@@ -17,13 +17,24 @@ pub inline fn flushed(value: F32) -> F32 {
 
 // Silences the samples that can't be played, and returns how many there were.
 pub inline fn clean(edit block: [F32]) -> Size {
+  claim result == (old block).count(sample => not sample.abs() <= 4_294_967_296.0)
+  claim every at, sample in old block { is_cleaned(block[at], sample) }
+
   var silenced = 0
   for at in 0..block.size {
+    invariant silenced == (old block)[..at].count(sample => not sample.abs() <= 4_294_967_296.0)
+    invariant every each in 0..at { is_cleaned(block[each], (old block)[each]) }
+    invariant every each in at..block.size { identical(block[each], (old block)[each]) }
+
     silenced += Int(not is_playable(block[at]))
     block[at] = if is_playable(block[at]) { flushed(block[at]) } else { 0.0 }
   }
 
   silenced
+}
+
+spec fn is_cleaned(sample: F32, given: F32) -> Bool {
+  if 1e-15 <= given.abs() <= 4_294_967_296.0 { sample == given } else { sample == 0.0 }
 }
 
 // A new list of zeros gets its pages from the system only when they're first used, which would be

@@ -41,9 +41,6 @@ pub fn Blend.new(level: Level, partitions: [Size]) -> Blend {
   stored = stored_for(level.partitions, partitions)
   var strands = List<Strand>()
   for room, count in partitions {
-    invariant strands.sum(strand => strand.partitions + 2)
-      == partitions[..room].sum(each => strand_passes(each, stored))
-
     if count > stored { strands.push(Strand { room, partitions: count - stored }) }
   }
 

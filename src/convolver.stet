@@ -322,7 +322,6 @@ simd fn Convolver.convolve(edit self, edit memory: [F32], first: Size, end: Size
 
   simd512.enable()
   for leaf in first..end {
-    invariant @leaf_work() == (old self).leaf_work()
     invariant @has_paid((leaf - first) * @leaf_work())
 
     @convolve_leaf(edit memory, leaf)

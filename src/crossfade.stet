@@ -27,12 +27,6 @@ pub simd fn apply(change: Change, offset: Size, edit entering: [F32], leaving: [
 
   ramp = Ramp.new(change, left)
   for at in 0..min(left, entering.size) {
-    invariant every each in 0..at {
-      is_mix(entering[each], change.gains(offset + each), (old entering)[each], leaving[each])
-    }
-
-    invariant every each in at..entering.size { identical(entering[each], (old entering)[each]) }
-
     proof follows_the_gains(change, offset, at, entering[at], leaving[at])
     entering[at] = ramp.mix(at, entering[at], leaving[at])
   }

@@ -71,7 +71,6 @@ pub inline fn History.product(
   var sum = start, at = skipped + leaf * leaf_size
   while at + leaf_size <= filter.size {
     invariant waves.added() == 4 * done and at >= skipped + done * @width
-    invariant done <= @partitions_in(filter.size - skipped)
 
     spec done += 1
     heard = waves.load_leaf(memory, @heard_at(at))

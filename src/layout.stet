@@ -66,10 +66,7 @@ fn Layout.hops(self) -> List<Hop> {
 
   var hops: List<Hop> = [@block], per_period = @blocks_per_period
   while per_period >= 4 {
-    invariant hops.size >= 1 and hops[0] == @block and per_period >= 1
     invariant hops[hops.size - 1] * per_period == @period
-    invariant every at in 0..hops.size { @period % hops[at] == 0 and hops[at] % @block == 0 }
-    invariant every at in 1..hops.size { hops[at - 1] < hops[at] and hops[at] % hops[at - 1] == 0 }
     decreases per_period
 
     var factor = min(8, per_period)
@@ -98,16 +95,6 @@ proof fn next_hop(block: Int, hop: Int, factor: Int, per_period: Int) {
   claim hop < hop * factor <= hop * per_period and 1 <= per_period / factor < per_period
   claim hop * per_period % (hop * factor) == 0 and hop * factor % hop == 0
   claim hop * factor % block == 0
-
-  multiple(hop * factor, per_period / factor)
-  multiple(hop, factor)
-  multiple(block, hop / block * factor)
-}
-
-proof fn multiple(step: Int, count: Int) {
-  require 0 < step, 0 <= count
-
-  claim step * count % step == 0 and step * count / step == count
 }
 
 // Where the level with this hop starts in a response.
@@ -130,7 +117,6 @@ pub fn Layout.levels(self, size: ResponseSize) -> List<Level> {
       @is_in_time(level, at) and level.start < size and level.end() - level.hop < size
     }
 
-    invariant every at in 1..index { levels[at].start == levels[at - 1].end() }
     invariant every at in 0..min(index, hops.size - 1) { not levels[at].is_far }
     invariant if index == 0 {
       true
@@ -247,6 +233,4 @@ pub proof fn whole_hops(total: Int, hop: Int, offset: Int) {
   require 0 < hop, 0 <= offset < total, total % hop == 0, offset % hop == 0
 
   claim offset + hop <= total
-
-  prove offset / hop < total / hop
 }

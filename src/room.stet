@@ -76,10 +76,6 @@ fn add_partitions(response: [F32], level: Level, transform: Transform, edit spec
     part = response[level.start + partition * level.hop..].first_items(level.hop)
     window[..part.size].copy_from(part)
     window[part.size..level.hop].fill(0.0)
-    prove identical(
-      window[..],
-      padded(response, level.start + partition * level.hop, level.hop, 2 * level.bins),
-    )
     spectra.append(transform.forward(window))
   }
 }

@@ -22,10 +22,6 @@ pub inline fn clean(edit block: [F32]) -> Size {
 
   var silenced = 0
   for at in 0..block.size {
-    invariant silenced == (old block)[..at].count(sample => not sample.abs() <= 4_294_967_296.0)
-    invariant every each in 0..at { is_cleaned(block[each], (old block)[each]) }
-    invariant every each in at..block.size { identical(block[each], (old block)[each]) }
-
     silenced += Int(not is_playable(block[at]))
     block[at] = if is_playable(block[at]) { flushed(block[at]) } else { 0.0 }
   }

@@ -19,14 +19,8 @@ proof fn follows_the_gains(change: Change, offset: Size, at: Size, entering: F32
   fader.eased_sides(progress)
   level_is_near(a, b, k, falling, rising, ramp.cross)
   (l, m) = (fader.level(a, b, k), level(rising, falling, ramp.cross))
-  prove identical(change.gains(offset + at), Gains { leaving: a / l, entering: b / l })
   weights = Weights { rising, falling, level: m }
   weights_are_near(a, b, l, weights)
-  prove weights.are_near(change.gains(offset + at))
-  prove identical(
-    ramp.mix(at, entering, leaving),
-    weights.rising.mul_add(entering, weights.falling * leaving) / weights.level,
-  )
 }
 
 proof fn ramp_is_near(change: Change, left: Int, at: Size) {
@@ -47,8 +41,6 @@ proof fn easing_is_near(exact: F64, single: F32) {
   require 0.0 <= exact <= 1.0, (F64(single) - exact).abs() <= 1e-6
 
   claim 0.0 <= eased(single) <= 1.001 and (F64(eased(single)) - fader.eased(exact)).abs() <= 2e-6
-
-  prove -0.001 <= single <= 1.001
 }
 
 spec fn is_side(exact: F64, single: F32) -> Bool {

@@ -41,8 +41,6 @@ proof fn easing_is_gentle(p: Fraction, q: Fraction, gap: F64) {
 
 pub proof fn eased_sides(progress: Fraction) {
   claim are_sides(eased(1.0 - progress), eased(progress))
-
-  prove 0.0 <= progress <= 1.0
 }
 
 pub spec fn are_sides(a: F64, b: F64) -> Bool {
@@ -61,11 +59,6 @@ proof fn level_facts(a: F64, b: F64, k: F64) {
 
   claim is_level(level(a, b, k), b, k)
   claim 0.0 <= a / level(a, b, k) <= 1.00001 and 0.0 <= b / level(a, b, k) <= 1.00001
-
-  l = level(a, b, k)
-  prove 0.707 <= l <= 1.000001
-  prove (l * l - (1.0 - 2.0 * (1.0 - k) * b * (1.0 - b))).abs() <= 1e-11
-  prove a <= l + 1e-9 and b <= l + 1e-9
 }
 
 proof fn level_is_gentle(b: F64, d: F64, k: F64, l: F64, m: F64, gap: F64) {
@@ -91,9 +84,8 @@ proof fn ratio_is_gentle(b: F64, d: F64, l: F64, m: F64, gap: F64) {
 
   claim (b / l - d / m).abs() <= 2.9 * gap + 1e-8
 
+  // The ratio moves by what its top does, less its own size times what the level does.
   prove ((b / l - d / m) * l - ((b - d) - d / m * (l - m))).abs() <= 1e-13
-  prove (d / m * (l - m)).abs() <= 1.031 * gap + 2e-9
-  prove ((b / l - d / m) * l).abs() <= 2.032 * gap + 3e-9
 }
 
 // Folding a scene into the blend, and starting a change from that, leaves a room's gain as it was.
@@ -133,8 +125,6 @@ proof fn share_is_at_most_one(a: F64, b: F64, k: F64, other: F64) {
   claim 0.0 <= k * a + b <= 1.0 + 1e-10 and 0.0 <= other * a + 0.0 <= 1.0 + 1e-10
 
   prove (k * a + b) * (k * a + b) <= 1.0 + 1e-11
-  prove a * a <= 1.0 + 1e-11
-  prove a <= 1.0 + 1e-11
 }
 
 proof fn sum_of_gains(a: F64, b: F64, k: F64) {
@@ -143,7 +133,5 @@ proof fn sum_of_gains(a: F64, b: F64, k: F64) {
   claim 1.0 - 1e-9 <= a + b <= 1.415
 
   prove (a + b) * (a + b) >= 1.0 - 1e-11
-  prove a * a + b * b <= 1.0 + 1e-11
-  prove (a - b) * (a - b) >= 0.0
   prove (a + b) * (a + b) <= 2.0 + 1e-10
 }

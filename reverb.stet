@@ -304,7 +304,7 @@ export fn Reverb.process(edit self, edit block: [F32]) -> Played fails Refusal {
     result.silenced == (old block).count(sample => not sample.abs() <= 4_294_967_296.0)
   }
 
-  claim if succeeds { result.work <= @budget }
+  claim if succeeds { result.work <= @budget and work.covers_calls(result.work) }
   claim if succeeds {
     every peak: Int {
       if @show.needs(peak) { result.work <= peak }
@@ -353,6 +353,7 @@ simd fn Reverb.play_block(edit self, edit block: [F32]) -> Played {
   require block.size == @show.layout.block
 
   claim result.silenced == (old block).count(sample => not sample.abs() <= 4_294_967_296.0)
+  claim if succeeds { work.covers_calls(result.work) }
   claim 0 < @played and result.work <= @show.most_work(@played - 1)
   claim @has_moved_on(old self) and @is_sound(block, (@played - 1) * block.size)
   claim never panics
@@ -401,12 +402,13 @@ inline fn Reverb.convolve_near(edit self) -> Int {
   proved require @played < @show.layout.blocks_per_period
 
   claim 0 <= result <= @show.near_work(@played, @near.size)
+  claim if succeeds { work.covers_calls(result) }
   claim every convolver in @near { convolver.is_in(@fader.playing.room) }
   claim never panics
 
   var done = 0
   for index in 0..@near.size {
-    invariant 0 <= done <= @show.near_work(@played, index)
+    invariant 0 <= done <= @show.near_work(@played, index) and work.covers_calls(done)
     invariant every at in 0..index { @near[at].is_in(@fader.playing.room) }
 
     proof budget.near_work_grows(@show, @played, index + 1, @near.size)
@@ -421,6 +423,7 @@ inline fn Reverb.convolve_level(edit self, index: Size) -> Int {
   proved require @played < @show.layout.blocks_per_period
 
   claim 0 <= result <= @show.hop_work(@played, @show.near[index]) <= 1 << 60
+  claim if succeeds { @near[index].has_paid(result) and work.covers_calls(result) }
   claim every at, convolver in @near {
     if at == index or (old @near)[at].is_in(@fader.playing.room) {
       convolver.is_in(@fader.playing.room)
@@ -456,6 +459,9 @@ inline fn Reverb.finish_block(edit self) -> Int {
   proved require every convolver in @near { convolver.is_in(@fader.playing.room) }
 
   claim 0 <= result <= @show.far_work(old @played) and @played == old @played + 1
+  claim if succeeds {
+    work.covers_calls(result) and if @far is some(far) { far.has_paid(result) }
+  }
 
   @played += 1
   edit far = @far else return 0

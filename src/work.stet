@@ -3,6 +3,7 @@
 
 import ./fft
 import ./layout { Level }
+import ./waves
 
 // What one level can do in a hop. Its spectra have to fit in memory.
 pub type Work = Int where 0 <= it <= 1 << 58
@@ -15,6 +16,12 @@ pub fn leaf_move(level: Level) -> Int {
 
 // One leaf's share of a transform, apart from its columns.
 pub fn leaf_transform(level: Level) -> Int { 44 + 4 * level.leaves().bit_width() }
+
+// Whether a count covers all the leaves that a call has transformed or multiplied so far, in any
+// levels, at the lowest of those prices. Multiplying one takes four waves and 4/3 of a move.
+pub spec fn covers_calls(counted: Int) -> Bool {
+  3 * 48 * fft.transformed() + 8 * waves.added() <= 3 * counted
+}
 
 // One column of a transform's outermost pass.
 pub fn column(level: Level) -> Int { 16 * (fft.radix_for(level.bins) - 1) }

@@ -1,10 +1,11 @@
 # Notes
 
 ## Open questions
-- **May performers run on separate threads, now that they share their rooms?** Here they may. Playing only reads the rooms, and starting or dropping a Reverb changes a count of their owners, atomically in the build that was inspected (x86-64 Linux). But Stet's C-API.md doesn't promise that handles which share a value can be used on two threads at once, so check it again after an upgrade. A copy for each performer would take about three times the memory.
+- **May performers run on separate threads, now that they share their rooms?** Here they may. Playing only reads the rooms, and starting or dropping a Reverb changes an atomic count of their owners. But Stet's C-API.md says that handles which share a value can't be used on two threads at once, so this rests on how Stet builds it today. A Setup for each thread is within that rule. Keeping to it for every mixer would take either a copy for each performer, at about three times the memory, or passing the Setup to each `process`, which changes the C calls.
 - **May the work that's counted change when the code does?** Here it may, since it follows what's really done. A budget that was chosen for the first version is still enough if the longest room is from 43 ms to 50 seconds long. Outside that it may not be: shorter rooms can need a few thousand more units, and longer ones need more with small blocks.
 - **Should the old room ring on after a change?** Here it doesn't. The next room fades in as if the singer had been there all along, and the old one is gone when the change ends. Letting it ring would make a change last as long as the old room's tail, and leave a hole while the new room fills.
-- **Does "drops out" cover a pure tone that two rooms cancel?** Here it doesn't. A change keeps the rooms' combined power steady, but if they return one frequency in opposite phase, that frequency dips on the way, as in any crossfade.
+- **Does "drops out" cover sound that two rooms cancel?** Here it doesn't. A change keeps the rooms' combined power steady, but if they return one frequency in opposite phase, that frequency dips on the way, as in any crossfade. Among 200 pairs of synthetic rooms, a sung note typically dipped 2 dB below the quieter room, and 8 dB at worst. A pure tone can vanish at halfway, and so can a direct sound that one room has with its polarity reversed.
+- **Should a change allow for rooms that share their direct sound?** Here it doesn't, so that sound swells: by 3 dB at halfway, and by up to the square root of the number of rooms that interrupted changes have left in the mix, which is 6 dB for four. Allowing for it would mean comparing each room with every other as it's loaded. A response with its direct sound cut off avoids it, and the dry signal is the mixer's anyway.
 - **Is a short wait before a change acceptable?** Here a change starts up to two periods after its cue, which is at most 43 ms at 48 kHz for blocks of up to 1,024 samples. That lets a long tail be worked out ahead in large partitions, for a fraction of the work. The audio itself is never delayed.
 
 ## What must always hold
@@ -15,6 +16,7 @@
 5. No block takes more work than the budget, whatever the cues.
 6. A room is turned down only if it could break the budget, and turning it down changes nothing.
 7. Playing a block or giving a cue never allocates, hangs or crashes the mixer.
+8. Playing a block or giving a cue never writes to anything that performers share.
 
 ## Other rules
 - A cue that's replaced before its change is due to start is never heard. That happens when two cues come within one period.

@@ -41,7 +41,9 @@ int main(void) {
 ```
 
 - **A Reverb is one channel,** with its own budget. Start one for each performer, or two for stereo. Its rooms are those that were loaded when it started. Use it from one thread at a time, so hand the operator's cues to the audio thread.
-- **Rooms are shared** by a Setup and the Reverbs that it starts, and are freed with the last of them. A room takes about 8 bytes a sample, and so does each Reverb's history, which is as long as the longest room. Before you spread performers over threads, read the first question in NOTES.md. If you use `reverb_TRY`, give them all the Setup's heap.
+- **Rooms are shared** by a Setup and the Reverbs that it starts, and are freed with the last of them. A room takes about 8 bytes a sample, and so does each Reverb's history, which is as long as the longest room. If you use `reverb_TRY`, give them all the Setup's heap.
+- **Performers on separate threads** can share a Setup's rooms, since playing only reads them. That's tested, but it's more than Stet promises (the first question in NOTES.md). To stay within the promise, load a Setup for each thread, which costs another copy of the rooms.
+- **The audio thread** should call only `process` and `cue`, and leave them 128 KB of stack. The header asks for 112 KB, of which the library's own frames are at most 44 KB and the rest is margin. Touch that stack before the show, so that it's paged in. The header of a release lists both as calls that finish. That of a plain `stet build`, which proves no claims, says that they may stop.
 - **A block** may have any size from 1 to 2^20 samples. It's replaced by its reverberation, with no delay. A NaN, an infinity or a sample beyond 2^32 is played as silence and counted in `silenced`, and a room that has one is refused.
 - **A cue** gives a room's number and the change's length in samples. Anything under 512 is stretched to 512, since it would click. The change starts after at most 2,048 samples, or one block if blocks are longer than 512, and `cue` returns exactly when. The new room comes in with its whole tail already ringing.
 - **The budget** is in units of about one complex multiply-add, at the prices in src/work.stet. Once there's a second room, a block has to have room for an interrupted change, which costs up to three times as much as the longest room alone. `reverb_Setup_peak_work` gives the budget that the loaded rooms need.
@@ -56,7 +58,7 @@ hosts/c/bench.c, which is built like the mixer, shows what a unit costs on your 
 
 Those are means. Even a steady room's work comes in bursts, so plan by the budget. The hardest block takes about its budget's worth of time, and the system can add to that.
 
-hosts/c/musical.c plays sixteen performers among twelve rooms for 30 seconds. That takes about 0.5 s and 87 MB, or 0.75 s with only AVX2. The code relies on fused multiply-adds, so expect a processor without them to be far slower.
+hosts/c/musical.c plays sixteen performers among twelve rooms for 30 seconds. That takes about 0.5 s and 89 MB, or 0.75 s with only AVX2. The code relies on fused multiply-adds, so expect a processor without them to be far slower.
 
 ## How it works
 A response is cut into partitions that grow along it, which are 64, 512 and 8,192 samples for blocks of 64 (src/layout.stet). The largest are convolved a share in each block of one *period*, which is about 1,024 samples. A cue works out the rest of their sound again for the new room, so it needn't wait for a whole partition (src/convolver.stet). All the rooms share one history of the input, and a partition is fetched once for four of its turns (src/history.stet).
@@ -64,17 +66,35 @@ A response is cut into partitions that grow along it, which are 64, 512 and 8,19
 A change is an equal-power crossfade, and a cue that interrupts it folds what could be heard into one blended response, so there are never more than two convolutions (src/fader.stet and src/blend.stet).
 
 ## What's proved
-- The work that's counted for a block is never over the budget, whatever the cues. The count is each step's price, as the code reports it, and a step that reuses earlier work is counted in full.
-- A room is accepted exactly when its samples are playable and the limit worked out for a block, with that room, is within the budget. A room that's turned down changes nothing.
-- `process` and `cue` always return, and never panic, allocate or free. They refuse only a block of the wrong size, an unknown room or a negative length.
-- In the schedule of gains, a cue starts a change toward its room, unless that room is already steady. The change starts with all of the old sound and none of the new, is handed the gains that an interrupted change had reached, and ends when its length is up. Its two gains keep the power at 1, given how much of the new room the old sound already has. Tracking that amount is only tested, and so is applying the gains to the audio, which works them out again in single precision.
+These are proved of the Stet source, for every input and any series of calls. `stet prove --list-claims` has their exact words. The compiler, its runtime and the mixer's own duties in reverb.h are trusted.
+
+**On the audio thread**
+- `process` and `cue` always return, and never panic, allocate or free. They refuse only a block of the wrong size, an unknown room or a negative length, and then change nothing.
+- `silenced` is the number of NaNs, infinities and huge samples in the block.
+
+**Rooms**
+- A room is accepted exactly when its samples are playable and the limit worked out for a block, with that room, is within the budget. A room that's turned down changes nothing, and `over_budget` gives that limit.
+- A room is kept as the transforms of just the samples that were given. Each sample is in one partition, and each level starts as far into the response as the design delays its sound. A performer gets every room under its own number, and loading, cues and playing never change one. That the transform is a Fourier transform, and that the code has just those delays, are only tested.
+- A hop is played only after all of its steps have been run, once each and in order, so a period's blocks leave none of the far level's out. What a step computes is only tested.
+
+**Changes**
+- Nothing changes for as many samples as `cue` returns, which is at most two periods. Then the change starts, unless its room is already steady or a later cue has replaced it, and after exactly its length that room is all that's mixed. Every level convolves with that room.
+- Each sample that's played is the new room's sound and the old sound, at single-precision gains within 0.00003 of the scheduled ones. Outside a change it's exactly the new room's sound. Working out those two sounds is only tested, and that includes folding an interrupted change into the blend.
+- A scheduled gain moves by less than 0.009 from one sample to the next, and by less in proportion in a longer change. No room's scheduled gain jumps when a period starts or a cue interrupts.
+- The two gains keep the power at 1, given how much of the new room the old sound already has, and add up to between 1 and 1.415. So what both sides have in common never dips. That says nothing of sound that the rooms return in opposite phase (see NOTES.md).
+
+**The budget**
+- The work that's counted for a block is never over the budget, whatever the cues, nor over what `peak_work` gave when the performer was started. `peak_work` is the highest of the limits that are worked out for a period's blocks.
+- In each level, the count covers every leaf (64 bins) that's really transformed or multiplied, at the prices in src/work.stet. The prover counts those calls itself, so a blend of any number of rooms can't do more multiplying than it's charged for. Of a block's total, it's proved at the lowest prices that any level has. A transform's outer passes, copying, and the work for each sample and each room's gain are counted as the code reports them.
 
 ## What's only tested
-- The audio itself. A steady room is compared with plain convolution to the end of its tail, and changes with a plain crossfade of plain convolutions.
-- That gains move in small steps, so that a held note doesn't click, and that the level holds through changes.
-- That a change starts when `cue` said it would.
+- The audio itself. A steady room is compared with plain convolution to the end of its tail, and changes with a plain crossfade of plain convolutions. The C tests run on the widest vector code that the machine has, and again without AVX-512.
+- That a held note doesn't click, and that a gain's step is at most 3 / 512, which is tighter than what's proved.
+- The level through changes: on noise, on a held note at each difference in phase, on a sung note in rooms of real sizes, and on rooms that share their direct sound. That the rooms' total power stays at 1 through many interruptions.
 - That some series of cues reaches a block's limit, so no room is turned down needlessly.
-- That performers who share rooms can play on separate threads.
-- That bad samples do no harm, and that all the memory is paged in before the first block.
+- Threads. A performer plays with the shared rooms made read-only, two Setups share no memory, and four threads start, play and drop performers at once.
+- That a new thread's first calls use no heap and keep to the stack above, and that a Reverb's memory is paged in before its first block.
+- That bad samples do no harm, and that a dying sound or gain leaves no subnormal numbers, which are slow.
+- That `load`, `start` and `peak_work` don't panic. They keep checks at run time, such as that a room's partitions suit a level, and one that failed would abort the process. So does running out of memory, unless the call is made in `reverb_TRY`.
 
-How well the counted work follows real time is only measured. Running out of memory while loading or starting aborts the process, unless the call is made in `reverb_TRY`.
+How well the counted work follows real time is only measured. A few long rooms in one blend are the slowest for their count, and on a slower machine than the one above they took about 0.7 ns a unit.

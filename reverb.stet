@@ -115,7 +115,8 @@ export fn Setup.load(edit self, response: [F32]) -> Int fails Refusal {
   @rooms.size - 1
 }
 
-// The most work that a block can take with the rooms that are loaded, whatever the cues.
+// The most work that a block can take with the rooms that are loaded, whatever the cues. This
+// allocates, so ask before the show.
 export fn Setup.peak_work(self) -> Int {
   claim @show().needs(result)
   claim @rooms.is_empty() or result <= @budget
@@ -124,7 +125,7 @@ export fn Setup.peak_work(self) -> Int {
 }
 
 // One performer's reverberation. It shares the rooms with the Setup that started it, but may
-// outlive it.
+// outlive it. `process` and `cue` only read those, and README.md says what that means for threads.
 pub type Reverb {
   show: Show,
   budget: Int,

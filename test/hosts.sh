@@ -4,7 +4,7 @@
 set -eu
 
 stet release reverb.stet --lib c -o dist/c
-for program in test mixer bench musical; do
+for program in test any_show mixer bench musical; do
   cc -O2 -Wall -Wextra -iquote dist/c hosts/c/$program.c dist/c/libreverb.a -pthread -lm -o dist/$program
 done
 
@@ -14,6 +14,7 @@ for program in audio_thread sharing; do
 done
 
 dist/test
+dist/any_show
 dist/audio_thread
 dist/sharing
 dist/sharing counts

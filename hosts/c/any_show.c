@@ -1,0 +1,120 @@
+// Plays shows that are drawn at random, and compares every sample with a plain model. The rooms are
+// a few echoes each, so plain convolution is quick however long they are.
+//
+// `any_show` plays a show at each block size up to 1,100 and at some larger ones, and `any_show SEED`
+// plays a different set.
+#include <string.h>
+#include "testing.h"
+
+enum { MOST_ROOMS = 7, ECHOES = 8 };
+
+typedef struct { size_t size, delays[ECHOES]; float gains[ECHOES]; } Room;
+typedef struct { int room; size_t start, length; } Change;
+
+static uint64_t seed;
+
+static size_t below(size_t limit) { return (size_t)((next_noise(&seed) + 1) / 2 * (double)limit); }
+
+// One echo is the room's last sample. The others favor its start, where partitions are small, and
+// either side of a block's edge.
+static Room draw_room(size_t size, size_t block_size) {
+  Room room = {.size = size};
+  for (int echo = 0; echo < ECHOES && size > 0; echo++) {
+    size_t delay = below(2) ? below(size) : below(size) >> below(12);
+    if (delay >= block_size && below(2)) delay -= delay % block_size + below(2);
+    room.delays[echo] = echo == 0 ? size - 1 : delay;
+    room.gains[echo] = (float)next_noise(&seed) / 4;
+  }
+  return room;
+}
+
+static void load(reverb_Setup *setup, const Room *room) {
+  float *response = new_samples(room->size);
+  for (int echo = 0; echo < ECHOES; echo++) response[room->delays[echo]] += room->gains[echo];
+  EXPECT(reverb_Setup_load(setup, (reverb_F32Slice){response, room->size}).kind == reverb_IntOrRefusal_ok);
+  free(response);
+}
+
+static double sound_of(const Room *room, const float *input, size_t time) {
+  double sum = 0;
+  for (int echo = 0; echo < ECHOES; echo++)
+    if (room->delays[echo] <= time) sum += (double)room->gains[echo] * input[time - room->delays[echo]];
+  return sum;
+}
+
+// A change moves the gains from where they were toward its room along an S-curve, at a power of 1.
+static void plain_gains(double *gains, const double *from, Change change, size_t time) {
+  double progress = fmin(1, (double)(time - change.start) / (double)change.length);
+  double moved = progress * progress * (3 - 2 * progress), power = 0;
+  for (int room = 0; room < MOST_ROOMS; room++) {
+    gains[room] = (1 - moved) * from[room] + moved * (room == change.room);
+    power += gains[room] * gains[room];
+  }
+  double scale = 1 / sqrt(power);
+  for (int room = 0; room < MOST_ROOMS; room++) gains[room] *= scale;
+}
+
+static void test_show(size_t block_size, size_t longest) {
+  Room drawn[MOST_ROOMS];
+  int count = 1 + (int)below(MOST_ROOMS), longest_room = (int)below((size_t)count);
+  reverb_Setup setup = reverb_Setup_new((int64_t)block_size, INT64_MAX).ok;
+  for (int room = 0; room < count; room++) {
+    size_t size = room == longest_room ? longest : below(longest + 1) >> (below(2) ? 0 : below(18));
+    drawn[room] = draw_room(size, block_size);
+    load(&setup, &drawn[room]);
+  }
+
+  size_t blocks = (longest + longest / 2 + 30000) / block_size + 1, size = blocks * block_size;
+  float *input = new_noise(size, seed + 1), *audio = new_noise(size, seed + 1);
+
+  // The show is in the first of these at its start. A cue replaces one that would start with it.
+  Change *changes = calloc(blocks + 1, sizeof *changes), *last = changes;
+  EXPECT(changes);
+  *last = (Change){(int)below((size_t)count), 0, 1};
+
+  reverb_Reverb reverb = reverb_Setup_start(&setup, last->room).ok;
+  int64_t peak = reverb_Setup_peak_work(&setup);
+  reverb_drop_Setup(&setup);
+  size_t pace = (block_size + 500) << below(5), next_cue = below(pace);
+  for (size_t at = 0; at < size; at += block_size) {
+    for (; next_cue <= at; next_cue += below(pace)) {
+      int room = (int)below((size_t)count);
+      size_t length = below(4 * pace) >> below(4), start = at + cue(&reverb, room, length);
+      if (start != last->start) last++;
+      *last = (Change){room, start, length < 512 ? 512 : length};
+    }
+    EXPECT(process(&reverb, audio + at, block_size) <= peak);
+  }
+
+  double from[MOST_ROOMS] = {0}, gains[MOST_ROOMS];
+  from[changes->room] = 1;
+  const Change *change = changes;
+  for (size_t time = 0; time < size; time++) {
+    plain_gains(gains, from, *change, time);
+    double expected = 0;
+    for (int room = 0; room < count; room++)
+      if (gains[room] > 1e-12) expected += gains[room] * sound_of(&drawn[room], input, time);
+    if (!(fabs(audio[time] - expected) < 2e-6)) {
+      fprintf(stderr, "In blocks of %zu, sample %zu is %.7f and not %.7f.\n", block_size, time, audio[time], expected);
+      exit(1);
+    }
+    if (change < last && time == change[1].start) change++, memcpy(from, gains, sizeof from);
+  }
+
+  reverb_drop_Reverb(&reverb);
+  free(changes);
+  free(input);
+  free(audio);
+}
+
+int main(int argc, char **argv) {
+  seed = argc > 1 ? strtoull(argv[1], NULL, 10) : 0;
+  for (size_t block_size = 1; block_size <= 1100; block_size++) test_show(block_size, below(80000) >> (below(4) ? 0 : below(8)));
+
+  // These reach every larger size of transform, up to the far level of the largest block.
+  for (size_t block_size = 2048; block_size < reverb_max_block_size; block_size *= 2)
+    test_show(block_size - below(block_size / 2), block_size * (block_size <= 65536 ? 24 : 6));
+  test_show(reverb_max_block_size, 10 * (size_t)reverb_max_block_size);
+
+  puts("Every show matched the plain model.");
+}

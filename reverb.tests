@@ -374,6 +374,15 @@ test "a room that fits by itself is turned down if its overlap with another woul
   expect enough.load(first) == 0 and enough.load(second) == 1
 }
 
+test "the budget that a show needed in rehearsal lets the same rooms in on the night" {
+  rooms = [14_400, 220_800, 225_600].map(size => noise(size, 1))
+  var rehearsal = Setup.new(64, no_limit)
+  for room in rooms { _ = rehearsal.load(room) }
+
+  var night = Setup.new(64, rehearsal.peak_work())
+  for number, room in rooms { expect night.load(room) == number }
+}
+
 test "a budget of nothing turns down every room" {
   var setup = Setup.new(64, each(0, -1, Int.min_value()))
   expect setup.load([]) fails :over_budget(128)

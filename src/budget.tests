@@ -9,6 +9,20 @@ test "a period's blocks do each of the far level's steps once, in order" (
   expect schedule.last() == (show.far.map(level => level.steps()) else 0)
 }
 
+// Rooms are judged as they're loaded, so a show's budget has to be enough for each part of it.
+test "a shorter room, or one room fewer, never needs a larger budget" {
+  set_time_limit(120s)
+  layout = Layout.new(each(1, 3, 8, 16, 33, 48, 64, 100, 128, 256, 441, 1024))
+  var longest = 0, shorter: List<Int> = [0, 0, 0]
+  while longest < 1_000_000 {
+    needed = [1, 2, 3].map(rooms => Show.new(layout, longest, rooms).peak_work())
+    expect needed.is_sorted()
+    for at in 0..3 { expect shorter[at] <= needed[at] }
+    shorter = needed
+    longest += min(1 + longest / 4, 8 * layout.period)
+  }
+}
+
 // The budget that a show needed when its whole tail was in partitions of one period.
 fn first_version_work(layout: Layout, longest: Size, rooms: Size) -> Int {
   head = min(longest, 2 * layout.period)

@@ -52,9 +52,9 @@ hosts/c/bench.c, which is built like the mixer, shows what a unit costs on your 
 
 | Block | It lasts | Steady | Cued in every block | Budget needed |
 |-:|-:|-:|-:|-:|
-| 16 | 333 µs | 0.6 µs | 12 µs | 43,258 |
-| 64 | 1,333 µs | 1.5 µs | 45 µs | 121,298 |
-| 256 | 5,333 µs | 6 µs | 180 µs | 364,386 |
+| 16 | 333 µs | 0.6 µs | 12 µs | 32,588 |
+| 64 | 1,333 µs | 1.5 µs | 45 µs | 96,764 |
+| 256 | 5,333 µs | 6 µs | 180 µs | 354,956 |
 
 Those are means. Even a steady room's work comes in bursts, so plan by the budget. The hardest block takes about its budget's worth of time, and the system can add to that.
 

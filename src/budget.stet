@@ -45,40 +45,54 @@ pub fn Show.new(layout: Layout, longest: ResponseSize, rooms: Size) -> Show {
   var near = layout.levels(longest), far: Level? = none
   if near.last() is some(last) and last.is_far { far = near.pop() }
 
-  blocks = layout.blocks_per_period
-  schedule: List<Size> = if far is some(level) {
-    share_out(level, blocks, rooms > 1)
-  } else {
-    List.filled(blocks + 1, 0)
-  }
-
-  Show { layout, rooms, longest, near, far, schedule }
+  steps = far.map(level => level.steps()) else 0
+  all_last: List<Size> = List.filled(layout.blocks_per_period, 0) + [steps]
+  show = Show { layout, rooms, longest, near, far, schedule: all_last }
+  level = far else return show
+  Show { ..show, schedule: show.best_schedule(level) }
 }
 
-// The steps are laid end to end at their highest prices, and each goes to the block whose share it
-// starts in.
-fn share_out(level: Level, blocks: Size, can_overlap: Bool) -> List<Size> {
-  require blocks > 0
+// The schedule whose hardest block is the easiest that it can be. With any other, a longer room
+// might happen to share out better, and a show's budget would then turn down one of its own rooms.
+fn Show.best_schedule(self, level: Level) -> List<Size> {
+  claim result.size == @layout.blocks_per_period + 1 and result.is_sorted()
+  claim result[0] == 0 and result[@layout.blocks_per_period] == level.steps()
 
-  claim result.size == blocks + 1 and result.is_sorted()
-  claim result[0] == 0 and result[blocks] == level.steps()
+  blocks = @layout.blocks_per_period
+  others = List.filled_by(blocks, block => @other_work(block))
+  var too_low = 0, enough = others[0] + work.most_for_steps(level, 0, level.steps(), @rooms > 1)
+  while too_low + 1 < enough {
+    limit = too_low + (enough - too_low) / 2
+    if share_out(level, others, limit, @rooms > 1)[blocks] == level.steps() {
+      enough = limit
+    } else {
+      too_low = limit
+    }
+  }
 
-  share = work.most_for_steps(level, 0, level.steps(), can_overlap).ceil_div(blocks)
-  var schedule = List<Size>(), step = 0
-  for block in 0..blocks {
-    invariant schedule.size == block and schedule.is_sorted() and step <= level.steps()
-    invariant (every each in schedule { each <= step })
-      and if block == 0 { step == 0 } else { schedule[0] == 0 }
+  share_out(level, others[..blocks - 1], enough, @rooms > 1) + [level.steps()]
+}
+
+// Each block in turn takes all the steps that fit within `limit`, beside its other work. Returns
+// how many are done before each block, and then after the last.
+fn share_out(level: Level, others: [Int], limit: Int, can_overlap: Bool) -> List<Size> {
+  claim result.size == others.size + 1 and result.is_sorted() and result[0] == 0
+  claim every done in result { done <= level.steps() }
+
+  var schedule: List<Size> = [0], step = 0
+  for block, other in others {
+    invariant schedule.size == block + 1 and schedule.is_sorted() and schedule[0] == 0
+    invariant step <= level.steps() and every done in schedule { done <= step }
 
     while step < level.steps()
-        and work.most_for_steps(level, 0, step, can_overlap) < block * share {
+        and other + work.most_for_steps(level, schedule[block], step + 1, can_overlap) <= limit {
       step += 1
     }
 
     schedule.push(step)
   }
 
-  schedule + [level.steps()]
+  schedule
 }
 
 // The most work that any block takes.
@@ -95,6 +109,17 @@ fn Show.block_work(self, block: Size) -> Int {
 
   claim result == @most_work(block)
 
+  other = @other_work(block)
+  level = @far else return other
+  other + work.most_for_steps(level, @schedule[block], @schedule[block + 1], @rooms > 1)
+}
+
+// The most that a block takes apart from the far level's steps.
+fn Show.other_work(self, block: Size) -> Int {
+  require block < @layout.blocks_per_period
+
+  claim result == @most_work(block) - @far_work(block)
+
   can_overlap = @rooms > 1
   voices = if can_overlap { 2 } else { 1 }
   var most = 0
@@ -106,11 +131,7 @@ fn Show.block_work(self, block: Size) -> Int {
       + voices * work.delivery(level.hop)
   }
 
-  if @far is some(level) {
-    most += work.most_for_steps(level, @schedule[block], @schedule[block + 1], can_overlap)
-    if block == 0 { most += voices * work.delivery(@layout.period) }
-  }
-
+  if @far is not none and block == 0 { most += voices * work.delivery(@layout.period) }
   if can_overlap {
     most += @layout.block * work.crossfade + if block == 0 { @rooms * work.room_gain } else { 0 }
   }

@@ -1,5 +1,5 @@
-Loaded the bedroom. A block now takes at most 13008.
-Loaded the hall. A block now takes at most 49202.
-Loaded the cathedral. A block now takes at most 104019.
-Turned down the cavern. A block could take 206260.
-The hardest block took 104016 of a budget of 150000.
+Loaded the bedroom. A block now takes at most 10768.
+Loaded the hall. A block now takes at most 28786.
+Loaded the cathedral. A block now takes at most 77324.
+Turned down the cavern. A block could take 192344.
+The hardest block took 77324 of a budget of 150000.

@@ -196,9 +196,9 @@ static void test_refusals(void) {
   int64_t needed = least_budget(64);
   reverb_Setup setup = reverb_Setup_new(64, needed - 1).ok;
   EXPECT(reverb_Setup_start(&setup, 0).kind == reverb_ReverbOrRefusal_failed);
-  EXPECT(reverb_Setup_load(&setup, rooms[CATHEDRAL]).kind == reverb_IntOrRefusal_ok);
+  EXPECT(reverb_Setup_load(&setup, rooms[HALL]).kind == reverb_IntOrRefusal_ok);
   EXPECT(reverb_Setup_load(&setup, rooms[BEDROOM]).kind == reverb_IntOrRefusal_ok);
-  reverb_IntOrRefusal third = reverb_Setup_load(&setup, rooms[HALL]);
+  reverb_IntOrRefusal third = reverb_Setup_load(&setup, rooms[CATHEDRAL]);
   EXPECT(third.kind == reverb_IntOrRefusal_failed && third.failed.kind == reverb_Refusal_over_budget);
   EXPECT(third.failed.over_budget == needed);
 

@@ -4,6 +4,7 @@
 #include <stdatomic.h>
 #include <string.h>
 #include <sys/mman.h>
+#include <unistd.h>
 #include "testing.h"
 
 // The blocks that are in use. Each is labeled with the owner that its thread was working for.
@@ -89,6 +90,35 @@ static void test_playing_only_reads_what_is_shared(size_t block_size) {
   reverb_drop_Reverb(&resting);
   reverb_drop_Reverb(&playing);
   EXPECT(block_count == 0);
+}
+
+// How many pages of the library's blocks the system has yet to provide.
+static size_t missing_pages(void) {
+  size_t missing = 0, page_size = (size_t)sysconf(_SC_PAGESIZE);
+  for (Block *block = blocks; block < blocks + block_count; block++) {
+    for (size_t at = 0; at < block->size; at += page_size) {
+      unsigned char state;
+      EXPECT(mincore((char *)block->start + at, 1, &state) == 0);
+      missing += !(state & 1);
+    }
+  }
+  return missing;
+}
+
+// A page that's first touched by the audio thread makes it wait for the system. Any allocator may
+// give fresh pages for zeros, and this one always does.
+static void test_playing_touches_no_new_page(size_t block_size) {
+  reverb_Setup setup = load_rooms(block_size, INT64_MAX);
+
+  // With a crowd of rooms, each level stores some of its blend, and even their gains fill a page.
+  for (int each = 0; each < 512; each++) EXPECT(reverb_Setup_load(&setup, rooms[BEDROOM]).kind == reverb_IntOrRefusal_ok);
+  reverb_Reverb reverb = reverb_Setup_start(&setup, CATHEDRAL).ok;
+  size_t before = missing_pages();
+  play_every_scene(&reverb, block_size);
+  EXPECT(missing_pages() == before);
+
+  reverb_drop_Reverb(&reverb);
+  reverb_drop_Setup(&setup);
 }
 
 // A Setup for each thread is the way that Stet promises is safe, as long as they share nothing.
@@ -189,8 +219,10 @@ int main(int argc, char **argv) {
   static const reverb_Allocator paged = {allocate, allocate, resize, release};
   reverb_use_allocator(&paged);
   const size_t block_sizes[] = {1, 64, 100, 441, 4096};
-  for (size_t each = 0; each < sizeof block_sizes / sizeof *block_sizes; each++)
+  for (size_t each = 0; each < sizeof block_sizes / sizeof *block_sizes; each++) {
     test_playing_only_reads_what_is_shared(block_sizes[each]);
+    test_playing_touches_no_new_page(block_sizes[each]);
+  }
 
   test_separate_setups_share_nothing();
   test_performers_on_separate_threads();

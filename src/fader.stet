@@ -188,7 +188,8 @@ pub spec fn Scene.is_among(self, rooms: Int) -> Bool {
 pub fn Fader.new(rooms: Size, room: Size) -> Fader {
   require room < rooms
 
-  Fader { playing: Scene { room }, upcoming: Scene { room }, blend: List.filled(rooms, 0.0) }
+  // Plain zeros would be paged in by the first cue, on the audio thread (see `samples.silence`).
+  Fader { playing: Scene { room }, upcoming: Scene { room }, blend: List.filled(rooms, -0.0) }
 }
 
 pub fn Fader.rooms(self) -> Size { @blend.size }

@@ -305,6 +305,7 @@ export fn Reverb.process(edit self, edit block: [F32]) -> Played fails Refusal {
     result.silenced == (old block).count(sample => not sample.abs() <= 4_294_967_296.0)
   }
 
+  claim if succeeds { @has_taken(old block, old self) }
   claim if succeeds { result.work <= @budget and work.covers_calls(result.work) }
   claim if succeeds {
     every peak: Int {
@@ -324,6 +325,14 @@ export fn Reverb.process(edit self, edit block: [F32]) -> Played fails Refusal {
   if block.size != @show.layout.block { fail :bad_block_size }
 
   @play_block(edit block)
+}
+
+// Whether it's one block further on, and has that block in its input, with bad samples as silence.
+spec fn Reverb.has_taken(self, block: [F32], before: Reverb) -> Bool {
+  @played == (if before.played == @show.layout.blocks_per_period { 1 } else { before.played + 1 })
+    and every at, given in block {
+      samples.is_cleaned(@input.pushed_after(before.input, at), given)
+    }
 }
 
 // Whether the forecast is as it was a block ago, including for the block that has just been played.
@@ -354,6 +363,7 @@ simd fn Reverb.play_block(edit self, edit block: [F32]) -> Played {
   require block.size == @show.layout.block
 
   claim result.silenced == (old block).count(sample => not sample.abs() <= 4_294_967_296.0)
+  claim @has_taken(old block, old self)
   claim if succeeds { work.covers_calls(result.work) }
   claim 0 < @played and result.work <= @show.most_work(@played - 1)
   claim @has_moved_on(old self) and @is_sound(block, (@played - 1) * block.size)

@@ -12,6 +12,9 @@ pub type Ring {
 }
   claim @samples.size == @size + 16 and 0 < @block and @next + @block <= @size
 
+  // One NaN or infinity here would ruin a whole tail.
+  claim every sample in @samples { sample.abs() <= 4_294_967_296.0 }
+
 // It keeps at least `size` samples, and takes them in blocks of `block`.
 pub fn Ring.new(size: Size, block: Size) -> Ring {
   require 0 < block <= size
@@ -23,11 +26,19 @@ pub fn Ring.new(size: Size, block: Size) -> Ring {
 
 pub inline fn Ring.push(edit self, block: [F32]) {
   require block.size == @block
+  proved require every sample in block { sample.abs() <= 4_294_967_296.0 }
+
+  claim every at, sample in block { identical(@pushed_after(old self, at), sample) }
 
   edit slot = @samples[@next..@next + block.size]
   for at in 0..block.size { slot[at] = block[at] }
   if @next < 16 { @samples.copy_items(0, @size, 16) }
   @next = if @next + 2 * @block <= @size { @next + @block } else { 0 }
+}
+
+// A sample of the first block that has been pushed since it was `before`.
+pub spec fn Ring.pushed_after(self, before: Ring, at: Int) -> F32 {
+  @samples.get(before.next + at) else F32.nan()
 }
 
 // The position of the sample that came `count` samples ago.

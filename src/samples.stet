@@ -29,14 +29,14 @@ pub inline fn clean(edit block: [F32]) -> Size {
   silenced
 }
 
-spec fn is_cleaned(sample: F32, given: F32) -> Bool {
+pub spec fn is_cleaned(sample: F32, given: F32) -> Bool {
   if 1e-15 <= given.abs() <= 4_294_967_296.0 { sample == given } else { sample == 0.0 }
 }
 
 // A new list of zeros gets its pages from the system only when they're first used, which would be
 // on the audio thread. Writing to each page gets them now, and -0 is as silent as 0.
 pub fn silence(size: Size) -> List<F32> {
-  claim result.size == size
+  claim result.size == size and every value in result { value == 0.0 }
 
   var values = List.filled(size, F32(0))
   for at in 0..size by 1024 { values[at] = -0.0 }

@@ -19,7 +19,7 @@
 8. Playing a block or giving a cue never writes to anything that performers share.
 
 ## Other rules
-- A cue that's replaced before its change is due to start is never heard. That happens when two cues come within one period.
+- A cue is replaced, and never heard, only if the next one comes in the same period, so that they'd start together. In the last period of its wait it can't be called back: it's heard for a period, and then the next one takes over.
 - A cue for the room that's already steady does nothing. A cue for the room that's being entered starts that change afresh from where it had got to, with the new length, so a mixer should send each cue once.
 - Rooms are played at the level they were recorded at, and a change takes their echoes to be unrelated. So a change between two copies of one response swells by 3 dB at halfway.
 - An empty response is a silent room, which a cue can use to fade the reverberation out.

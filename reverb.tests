@@ -218,6 +218,19 @@ fn held_note_levels(play: fn([F32]) -> List<F32>, size: Size) -> List<F64> {
 // A room with a single echo, which turns the note's phase by 7.5 degrees for each sample of delay.
 fn echo(delay: Size, gain: F32 = 1.0) -> List<F32> { List.filled(delay, F32(0)) + [gain] }
 
+test "a cue replaces the one before it only if they would start together" {
+  var reverb = small_setup(8, 32, [[], echo(0), []]).start(0)
+  _ = reverb.play([F32(1)])
+  first_start = reverb.cue(1, 512)
+  pause = 8 * each(0..7)
+  expect pause < first_start
+  _ = reverb.play(List.filled(pause, F32(1)))
+  second_start = pause + reverb.cue(2, 512)
+
+  is_heard = reverb.play(List.filled(600, F32(1))).any(sample => sample != 0.0)
+  expect is_heard == (second_start != first_start) and is_heard == (pause >= 32)
+}
+
 test "a held note's level at halfway depends only on how far apart the rooms' phases are" {
   apart = each(0, 6, 12, 16, 20, 24)
   setup = small_setup(8, 32, [echo(3), echo(291 + apart)])

@@ -17,10 +17,11 @@ static int compare(const void *a, const void *b) {
 }
 
 // With `is_changing`, a cue comes before every block, which is the most work that there can be.
-static void time_blocks(reverb_F32Slice room, size_t block_size, bool is_changing, double level) {
+// More copies of the room need about the same budget as two, but take longer, since their blend is stored.
+static void time_blocks(reverb_F32Slice room, int copies, size_t block_size, bool is_changing, double level) {
   reverb_SetupOrRefusal setup = reverb_Setup_new((int64_t)block_size, INT64_MAX);
   if (setup.kind != reverb_SetupOrRefusal_ok) abort();
-  for (int each = 0; each < 2; each++)
+  for (int each = 0; each < copies; each++)
     if (reverb_Setup_load(&setup.ok, room).kind != reverb_IntOrRefusal_ok) abort();
   reverb_ReverbOrRefusal reverb = reverb_Setup_start(&setup.ok, 0);
   if (reverb.kind != reverb_ReverbOrRefusal_ok) abort();
@@ -32,15 +33,15 @@ static void time_blocks(reverb_F32Slice room, size_t block_size, bool is_changin
   uint64_t seed = 1;
   for (size_t index = 0; index < blocks; index++) {
     for (size_t at = 0; at < block_size; at++) block[at] = (float)(level * next_noise(&seed));
-    if (is_changing) reverb_Reverb_cue(&reverb.ok, next_noise(&seed) > 0, SAMPLE_RATE);
+    if (is_changing) reverb_Reverb_cue(&reverb.ok, (int)((next_noise(&seed) + 1) / 2 * copies), SAMPLE_RATE);
     double start = microseconds();
     total_work += (double)reverb_Reverb_process(&reverb.ok, (reverb_MutableF32Slice){block, block_size}).ok.work;
     total_time += times[index] = microseconds() - start;
   }
 
   qsort(times, blocks, sizeof *times, compare);
-  printf("%5zu %9.0f  %-8s %6g %9.1f %9.1f %10lld %8.2f\n", block_size, 1e6 * (double)block_size / SAMPLE_RATE,
-         is_changing ? "changing" : "steady", level, total_time / (double)blocks, times[blocks * 999 / 1000],
+  printf("%5zu %9.0f %6d  %-8s %6g %9.1f %9.1f %10lld %8.2f\n", block_size, 1e6 * (double)block_size / SAMPLE_RATE,
+         copies, is_changing ? "changing" : "steady", level, total_time / (double)blocks, times[blocks * 999 / 1000],
          (long long)reverb_Setup_peak_work(&setup.ok), 1e3 * total_time / total_work);
 
   free(block);
@@ -52,16 +53,17 @@ static void time_blocks(reverb_F32Slice room, size_t block_size, bool is_changin
 int main(void) {
   float *response = new_room(ROOM_SIZE, 1);
   reverb_F32Slice room = {response, ROOM_SIZE};
-  puts("block  lasts us  cues      level   mean us  99.9% us  peak work  ns/unit");
+  puts("block  lasts us  rooms  cues      level   mean us  99.9% us  peak work  ns/unit");
 
   const size_t block_sizes[] = {16, 64, 256, 441, 1024};
   for (size_t each = 0; each < sizeof block_sizes / sizeof *block_sizes; each++) {
-    time_blocks(room, block_sizes[each], false, 1);
-    time_blocks(room, block_sizes[each], true, 1);
+    time_blocks(room, 2, block_sizes[each], false, 1);
+    time_blocks(room, 2, block_sizes[each], true, 1);
+    time_blocks(room, 12, block_sizes[each], true, 1);
   }
 
   // A sound that has nearly died away mustn't be any slower.
   const double levels[] = {3e-15, 1e-30, 1e-40};
-  for (size_t each = 0; each < sizeof levels / sizeof *levels; each++) time_blocks(room, 64, true, levels[each]);
+  for (size_t each = 0; each < sizeof levels / sizeof *levels; each++) time_blocks(room, 2, 64, true, levels[each]);
   free(response);
 }

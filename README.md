@@ -41,14 +41,14 @@ int main(void) {
 ```
 
 - **A Reverb is one channel,** with its own budget. Start one for each performer, or two for stereo. Its rooms are those that were loaded when it started. Use it from one thread at a time, so hand the operator's cues to the audio thread.
-- **Rooms are shared** by a Setup and the Reverbs that it starts, and are freed with the last of them. A room takes about 8 bytes a sample, and so does each Reverb's history, which is as long as the longest room. If you use `reverb_TRY`, give them all the Setup's heap.
+- **Rooms are shared** by a Setup and the Reverbs that it starts, and are freed with the last of them. A long room takes about 8 bytes a sample. Each Reverb takes about 9 for each sample of the longest room, or 18 if three rooms are about that long. Those can double if the block size isn't a power of two, as they do at 513. If you use `reverb_TRY`, give them all the Setup's heap.
 - **Performers on separate threads** can share a Setup's rooms, since playing only reads them. That's tested, but it's more than Stet promises (the first question in NOTES.md). To stay within the promise, load a Setup for each thread, which costs another copy of the rooms.
 - **The audio thread** should call only `process` and `cue`, and leave them 128 KB of stack. The header asks for 112 KB, of which the library's own frames are at most 44 KB and the rest is margin. Touch that stack before the show, so that it's paged in. The header of a release lists both as calls that finish. That of a plain `stet build`, which proves no claims, says that they may stop.
 - **A block** may have any size from 1 to 2^20 samples. It's replaced by its reverberation, with no delay. A NaN, an infinity or a sample beyond 2^32 is played as silence and counted in `silenced`, and a room that has one is refused.
 - **A cue** gives a room's number and the change's length in samples. Anything under 512 is stretched to 512, since it would click. The change starts after at most 2,048 samples, or one block if blocks are longer than 512, and `cue` returns exactly when. The new room comes in with its whole tail already ringing.
-- **The budget** is in units of about one complex multiply-add, at the prices in src/work.stet. Once there's a second room, a block has to have room for an interrupted change, which costs up to three times as much as the longest room alone. `reverb_Setup_peak_work` gives the budget that the loaded rooms need.
+- **The budget** is in units of about one complex multiply-add, at the prices in src/work.stet. Once there's a second room, a block has to have room for an interrupted change, which costs up to three times as much as the longest room alone. `reverb_Setup_peak_work` gives the budget that the loaded rooms need, in whatever order they're loaded.
 
-hosts/c/bench.c, which is built like the mixer, shows what a unit costs on your machine. On a Xeon with AVX-512 it's about 0.5 ns in the hardest blocks, and a ten-second room at 48 kHz takes:
+hosts/c/bench.c, which is built like the mixer, shows what a unit costs on your machine. Go by its slowest row for your block size, since that depends on the rooms. On one Xeon with AVX-512, two ten-second rooms at 48 kHz took about 0.5 ns a unit:
 
 | Block | It lasts | Steady | Cued in every block | Budget needed |
 |-:|-:|-:|-:|-:|
@@ -56,7 +56,7 @@ hosts/c/bench.c, which is built like the mixer, shows what a unit costs on your 
 | 64 | 1,333 µs | 1.5 µs | 45 µs | 96,764 |
 | 256 | 5,333 µs | 6 µs | 180 µs | 354,956 |
 
-Those are means. Even a steady room's work comes in bursts, so plan by the budget. The hardest block takes about its budget's worth of time, and the system can add to that.
+Those are means. Even a steady room's work comes in bursts, so plan by the budget. On another Xeon, twelve such rooms took up to 2 ns a unit in their hardest block, and the system can add to that.
 
 hosts/c/musical.c plays sixteen performers among twelve rooms for 30 seconds. That takes about 0.5 s and 89 MB, or 0.75 s with only AVX2. The code relies on fused multiply-adds, so expect a processor without them to be far slower.
 
@@ -70,7 +70,7 @@ These are proved of the Stet source, for every input and any series of calls. `s
 
 **On the audio thread**
 - `process` and `cue` always return, and never panic, allocate or free. They refuse only a block of the wrong size, an unknown room or a negative length, and then change nothing.
-- `silenced` is the number of NaNs, infinities and huge samples in the block.
+- `silenced` is the number of NaNs, infinities and huge samples in the block. Each block is stored as the convolution's input, with those as silence, so none of them ever gets in.
 
 **Rooms**
 - A room is accepted exactly when its samples are playable and the limit worked out for a block, with that room, is within the budget. A room that's turned down changes nothing, and `over_budget` gives that limit.
@@ -78,23 +78,23 @@ These are proved of the Stet source, for every input and any series of calls. `s
 - A hop is played only after all of its steps have been run, once each and in order, so a period's blocks leave none of the far level's out. What a step computes is only tested.
 
 **Changes**
-- Nothing changes for as many samples as `cue` returns, which is at most two periods. Then the change starts, unless its room is already steady or a later cue has replaced it, and after exactly its length that room is all that's mixed. Every level convolves with that room.
+- Nothing changes for as many samples as `cue` returns, which is at most two periods. Then the change starts, unless its room is already steady or a later cue would start at the same sample, and after exactly its length that room is all that's mixed. Every level is set to that room.
 - Each sample that's played is the new room's sound and the old sound, at single-precision gains within 0.00003 of the scheduled ones. Outside a change it's exactly the new room's sound. Working out those two sounds is only tested, and that includes folding an interrupted change into the blend.
-- A scheduled gain moves by less than 0.009 from one sample to the next, and by less in proportion in a longer change. No room's scheduled gain jumps when a period starts or a cue interrupts.
+- A scheduled gain moves by less than 0.009 from one sample to the next, and by less in proportion in a longer change. No room's scheduled gain jumps when a period starts or a cue interrupts. Its slope does jump at an interruption (see NOTES.md).
 - The two gains keep the power at 1, given how much of the new room the old sound already has, and add up to between 1 and 1.415. So what both sides have in common never dips. That says nothing of sound that the rooms return in opposite phase (see NOTES.md).
 
 **The budget**
 - The work that's counted for a block is never over the budget, whatever the cues, nor over what `peak_work` gave when the performer was started. `peak_work` is the highest of the limits that are worked out for a period's blocks.
-- In each level, the count covers every leaf (64 bins) that's really transformed or multiplied, at the prices in src/work.stet. The prover counts those calls itself, so a blend of any number of rooms can't do more multiplying than it's charged for. Of a block's total, it's proved at the lowest prices that any level has. A transform's outer passes, copying, and the work for each sample and each room's gain are counted as the code reports them.
+- In each level, the count covers every leaf (64 bins) that's really transformed or multiplied, at the prices in src/work.stet. The prover counts those calls itself, so a blend of any number of rooms can't do more multiplying than it's charged for. A leaf that's fetched once and multiplied for four hops counts as one. Of a block's total, it's proved at the lowest prices that any level has. A transform's outer passes, copying, and the work for each sample and each room's gain are counted as the code reports them.
 
 ## What's only tested
-- The audio itself. A steady room is compared with plain convolution to the end of its tail, and changes with a plain crossfade of plain convolutions. The C tests run on the widest vector code that the machine has, and again without AVX-512.
+- The audio itself. A steady room is compared with plain convolution to the end of its tail, and changes with a plain crossfade of plain convolutions, including in a random show at every block size up to 1,100. The C tests run on the widest vector code that the machine has, and again without AVX-512.
 - That a held note doesn't click, and that a gain's step is at most 3 / 512, which is tighter than what's proved.
 - The level through changes: on noise, on a held note at each difference in phase, on a sung note in rooms of real sizes, and on rooms that share their direct sound. That the rooms' total power stays at 1 through many interruptions.
-- That some series of cues reaches a block's limit, so no room is turned down needlessly.
+- That some series of cues reaches a block's limit, so no room is turned down needlessly, and that fewer or shorter rooms never need a larger budget.
 - Threads. A performer plays with the shared rooms made read-only, two Setups share no memory, and four threads start, play and drop performers at once.
 - That a new thread's first calls use no heap and keep to the stack above, and that a Reverb's memory is paged in before its first block.
-- That bad samples do no harm, and that a dying sound or gain leaves no subnormal numbers, which are slow.
+- That the loudest samples don't overflow, and that a dying sound or gain leaves no subnormal numbers, which are slow, in the stored spectra or gains. Input that's nearly 300 dB down can still give a few in the output. In a room that's as faint, it can double a block's time.
 - That `load`, `start` and `peak_work` don't panic. They keep checks at run time, such as that a room's partitions suit a level, and one that failed would abort the process. So does running out of memory, unless the call is made in `reverb_TRY`.
 
-How well the counted work follows real time is only measured. A few long rooms in one blend are the slowest for their count, and on a slower machine than the one above they took about 0.7 ns a unit.
+How well the counted work follows real time is only measured. On one machine, a unit of the budget took from 0.3 to 2 ns in the hardest block, for blocks of 16 or more. Small blocks, and three or more rooms of about the longest length, are the slowest for their count.

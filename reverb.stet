@@ -419,6 +419,7 @@ inline fn Reverb.convolve_near(edit self) -> Int {
 
   var done = 0
   for index in 0..@near.size {
+    // The levels so far have kept to their limits, and are in the playing room.
     invariant 0 <= done <= @show.near_work(@played, index) and work.covers_calls(done)
     invariant every at in 0..index { @near[at].is_in(@fader.playing.room) }
 

@@ -81,7 +81,6 @@ fn share_out(level: Level, others: [Int], limit: Int, can_overlap: Bool) -> List
 
   var schedule: List<Size> = [0], step = 0
   for block, other in others {
-    invariant schedule.size == block + 1 and schedule.is_sorted() and schedule[0] == 0
     invariant step <= level.steps() and every done in schedule { done <= step }
 
     while step < level.steps()

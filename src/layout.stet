@@ -88,6 +88,7 @@ fn Layout.hops(self) -> List<Hop> {
   hops
 }
 
+// A hop that grows by such a factor is still whole blocks, and still divides the period.
 proof fn next_hop(block: Int, hop: Int, factor: Int, per_period: Int) {
   require 0 < block, 0 < hop, hop % block == 0, 1 < factor <= per_period, per_period % factor == 0
 

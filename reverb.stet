@@ -363,6 +363,7 @@ simd fn Reverb.play_block(edit self, edit block: [F32]) -> Played {
   require block.size == @show.layout.block
 
   claim result.silenced == (old block).count(sample => not sample.abs() <= 4_294_967_296.0)
+  claim @has_setup_of(old self)
   claim @has_taken(old block, old self)
   claim if succeeds { work.covers_calls(result.work) }
   claim 0 < @played and result.work <= @show.most_work(@played - 1)
@@ -389,6 +390,7 @@ simd fn Reverb.start_period(edit self) -> Int {
   require @played == @show.layout.blocks_per_period
 
   claim 0 <= result <= @show.start_work() and @played == 0
+  claim @has_setup_of(old self)
   claim every ahead: Size { @forecast(ahead) == (old self).forecast(ahead) }
 
   simd512.enable()
@@ -413,6 +415,7 @@ inline fn Reverb.convolve_near(edit self) -> Int {
   proved require @played < @show.layout.blocks_per_period
 
   claim 0 <= result <= @show.near_work(@played, @near.size)
+  claim @has_setup_of(old self)
   claim if succeeds { work.covers_calls(result) }
   claim every convolver in @near { convolver.is_in(@fader.playing.room) }
   claim never panics
@@ -471,6 +474,7 @@ inline fn Reverb.finish_block(edit self) -> Int {
   proved require every convolver in @near { convolver.is_in(@fader.playing.room) }
 
   claim 0 <= result <= @show.far_work(old @played) and @played == old @played + 1
+  claim @has_setup_of(old self)
   claim if succeeds {
     work.covers_calls(result) and if @far is some(far) { far.has_paid(result) }
   }

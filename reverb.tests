@@ -241,7 +241,7 @@ test "a held note's level at halfway depends only on how far apart the rooms' ph
     reverb.play(note[416..])[wait..]
   }, 1600)
 
-  // It swells if they're within 90 degrees, and dips if not. NOTES.md asks about the dip.
+  // It swells if they're within 90 degrees, and dips if not. NOTES.md allows both.
   halfway = (1.0 + (pitch * F64(apart)).cos()).sqrt()
   expect levels[500].is_near(halfway, 1e-5)
   expect levels.all(level => min(halfway, 1.0) - 1e-5 <= level <= max(halfway, 1.0) + 1e-5)

@@ -19,7 +19,7 @@
 - An ordinary cue doesn't let the old room ring on. The next room fades in as if the singer had been there all along, and the old one is gone when the change ends.
 - A cue is replaced, and never heard, only if the next one comes in the same period, so that they'd start together. In the last period of its wait it can't be called back: it's heard for a period, and then the next one takes over.
 - A cue for the room that's already steady does nothing.
-- Interrupting a quick change leaves a faint tick, since the gains stop short before they set off for the new room. On a pure 110 Hz tone that one of the rooms returns, its peak above 2 kHz is 58 dB down if a 43 ms change is interrupted at halfway, and 82 dB down for a 0.7 s one.
+- Interrupting a quick change leaves a faint tick, since the gains stop short before they set off for the new room. On a pure 110 Hz tone that one of the rooms returns, its peak above 2 kHz is 58 dB down if a 43 ms change is interrupted at halfway, and 82 dB down for a 0.7 s one. It's louder for a quicker change, and 6 dB louder if both rooms return the tone, in opposite phase.
 - Rooms are played at the level they were recorded at, and a change takes their echoes to be unrelated. So what they share, such as their direct sound, swells: by 3 dB at halfway, and by up to the square root of the number of rooms that interrupted changes have left in the mix. Cutting the direct sound off a response avoids that.
 - A held tone dips during a change if the rooms return it in opposite phase, and a pure one can vanish at halfway. Among 200 pairs of synthetic rooms, a sung note typically dipped 2 dB below the quieter room, and 8 dB at worst.
 - The work that's counted may change between versions, since it follows what's really done. So choose and time a budget again with each version.

@@ -270,6 +270,30 @@ test "a cue replaces the one before it only if they would start together" {
   expect is_heard == (second_start != first_start) and is_heard == (pause >= 32)
 }
 
+// A performer in a silent room 0, with blocks of 64. On a constant 1, it plays room 1's gain.
+fn gain_meter() -> Reverb { small_setup(64, 1024, [[], echo(0)]).start(0) }
+
+fn ones(size: Size) -> List<F32> { List.filled(size, F32(1)) }
+
+fn gains_after_one_cue(length: Int, size: Size) -> List<F32> {
+  var reverb = gain_meter()
+  _ = reverb.cue(1, length)
+  reverb.play(ones(size))
+}
+
+test "a cue that's resent before every block finishes on time" {
+  var reverb = gain_meter(), waits = List<Int>(), gains = List<F32>()
+  for _ in 0..800 {
+    waits.push(reverb.cue(1, 48_000))
+    gains.append(reverb.play(ones(64)))
+  }
+
+  expect gains[49_024] == 1.0
+  expect gains[49_024..].all(gain => gain == 1.0)
+  expect gains == gains_after_one_cue(48_000, gains.size)
+  expect waits == List.filled_by(800, block => max(1024 - 64 * block, 0))
+}
+
 test "a held note's level at halfway depends only on how far apart the rooms' phases are" {
   apart = each(0, 6, 12, 16, 20, 24)
   setup = small_setup(8, 32, [echo(3), echo(291 + apart)])

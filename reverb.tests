@@ -294,6 +294,43 @@ test "a cue that's resent before every block finishes on time" {
   expect waits == List.filled_by(800, block => max(1024 - 64 * block, 0))
 }
 
+// Sends a cue again. A short one may come with any length that's stretched to the same, and a cue
+// that's refused may come first.
+fn Reverb.resend(edit self, cue: Planned, edit rng: random.Rng) -> Int {
+  if rng.below(4) == 0 { expect @cue(4, cue.length) fails :unknown_room }
+  if rng.below(4) == 0 { expect @cue(cue.room, -1) fails :negative_length }
+  @cue(cue.room, if cue.length == 512 { rng.below(513) } else { cue.length })
+}
+
+test "however cues are repeated, the sound and the work are what they'd have been without that" (
+  block: SmallBlock,
+  steps: FewSteps,
+  seed: u16,
+) {
+  setup = small_setup(block, 16, four_rooms())
+  var once = setup.start(0), again = setup.start(0), rng = random.new(seed)
+  var last = Planned { room: 0, start: 0, length: 0 }, now = 0
+  for step in steps {
+    (room, length) = (step.room, max(step.length, 512))
+    if room != last.room or length != last.length {
+      last = Planned { room, start: now + once.cue(room, step.length), length }
+      expect now + again.cue(room, step.length) == last.start
+    }
+
+    // Some of the pauses outlast their change.
+    for _ in 0..step.blocks + rng.below(2) * 1000 / block {
+      for _ in 0..rng.below(3) {
+        expect again.resend(last, edit rng) == max(last.start - now, 0)
+      }
+
+      var expected = noise(block, now), heard = noise(block, now)
+      expect again.process(edit heard) == once.process(edit expected)
+      expect heard == expected
+      now += block
+    }
+  }
+}
+
 test "a held note's level at halfway depends only on how far apart the rooms' phases are" {
   apart = each(0, 6, 12, 16, 20, 24)
   setup = small_setup(8, 32, [echo(3), echo(291 + apart)])

@@ -2,7 +2,6 @@
 
 ## Open questions
 - **May performers run on separate threads, now that they share their rooms?** Here they may. Playing only reads the rooms, and starting or dropping a Reverb changes an atomic count of their owners. But Stet's C-API.md says that handles which share a value can't be used on two threads at once, so this rests on how Stet builds it today. A Setup for each thread is within that rule. Keeping to it for every mixer would take either a copy for each performer, at about three times the memory, or passing the Setup to each `process`, which changes the C calls.
-- **Should a repeated cue be ignored?** Here it isn't. A cue for the room that's being entered starts that change afresh from where it had got to, with the new length, which lets an operator hurry or slow it. So a mixer has to send each cue once. If it sends a one-second cue in every block, the change takes 14 seconds to get halfway, and doesn't end. The alternative is to ignore a cue whose room and length are those of the change under way.
 
 ## What must always hold
 1. A steady room sounds as plain convolution would, from its first sample to the end of its tail.
@@ -13,12 +12,13 @@
 6. A room is turned down only if it could break the budget, and turning it down changes nothing. A budget that's enough for a show lets in each of its rooms, in any order.
 7. Playing a block or giving a cue never allocates, hangs or crashes the mixer.
 8. Playing a block or giving a cue never writes to anything that performers share.
+9. However often cues are repeated, the sound is exactly what it would have been without the repeats.
 
 ## Other rules
 - A change starts up to two periods after its cue, which is at most 43 ms at 48 kHz for blocks of up to 1,024 samples. The audio itself is never delayed.
 - An ordinary cue doesn't let the old room ring on. The next room fades in as if the singer had been there all along, and the old one is gone when the change ends.
 - A cue is replaced, and never heard, only if the next one comes in the same period, so that they'd start together. In the last period of its wait it can't be called back: it's heard for a period, and then the next one takes over.
-- A cue for the room that's already steady does nothing.
+- A cue for the room that's already steady doesn't change the sound. It still returns a wait, and can be repeated. Starting in a room isn't a cue, so a performer's first cue is never a repeat.
 - Interrupting a quick change leaves a faint tick, since the gains stop short before they set off for the new room. On a pure 110 Hz tone that one of the rooms returns, its peak above 2 kHz is 58 dB down if a 43 ms change is interrupted at halfway, and 82 dB down for a 0.7 s one. It's louder for a quicker change, and 6 dB louder if both rooms return the tone, in opposite phase.
 - Rooms are played at the level they were recorded at, and a change takes their echoes to be unrelated. So what they share, such as their direct sound, swells: by 3 dB at halfway, and by up to the square root of the number of rooms that interrupted changes have left in the mix. Cutting the direct sound off a response avoids that.
 - A held tone dips during a change if the rooms return it in opposite phase, and a pure one can vanish at halfway. Among 200 pairs of synthetic rooms, a sung note typically dipped 2 dB below the quieter room, and 8 dB at worst.

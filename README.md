@@ -46,6 +46,7 @@ int main(void) {
 - **The audio thread** should call only `process` and `cue`, and leave them 128 KB of stack. The header asks for 112 KB, of which the library's own frames are at most 44 KB and the rest is margin. Touch that stack before the show, so that it's paged in. The header of a release lists both as calls that finish. That of a plain `stet build`, which proves no claims, says that they may stop.
 - **A block** may have any size from 1 to 2^20 samples. It's replaced by its reverberation, with no delay. A NaN, an infinity or a sample beyond 2^32 is played as silence and counted in `silenced`, and a room that has one is refused.
 - **A cue** gives a room's number and the change's length in samples. Anything under 512 is stretched to 512, since it would click. The change starts after at most 2,048 samples, or one block if blocks are longer than 512, and `cue` returns exactly when. The new room comes in with its whole tail already ringing.
+- **A repeat** is a cue with the room and the length, once stretched, of that performer's last accepted cue. It's accepted and changes nothing, whether that change is waiting, under way or over, so a control surface may resend its state. It returns what's left of the original's wait, or 0 once that has passed. A different length hurries or slows the change.
 - **The budget** is in units of about one complex multiply-add, at the prices in src/work.stet. Once there's a second room, a block has to have room for an interrupted change, which costs up to three times as much as the longest room alone. `reverb_Setup_peak_work` gives the budget that the loaded rooms need, in whatever order they're loaded.
 
 hosts/c/bench.c, which is built like the mixer, shows what a unit costs on your machine. Go by its slowest row for your block size, since that depends on the rooms. On one Xeon with AVX-512, two ten-second rooms at 48 kHz took about 0.5 ns a unit:

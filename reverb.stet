@@ -142,6 +142,9 @@ pub type Reverb {
   leaving: List<F32>,
   // How many of the period's blocks have been played.
   played: Size,
+  // The last cue that was accepted, and how many samples of its wait are left.
+  last_cue: Cue? = none,
+  wait: Size = 0,
 }
   claim @fader.rooms() == @show.rooms and @played <= @show.layout.blocks_per_period
   claim @entering.size == @show.layout.period and @leaving.size == @show.layout.period
@@ -190,7 +193,10 @@ spec fn Reverb.is_ready(self, convolver: Convolver, level: Level) -> Bool {
 export fn Setup.start(self, room: Int) -> Reverb fails Refusal {
   claim succeeds == (0 <= room < @rooms.size)
   claim if succeeds { result.budget == @budget and result.show.layout == @layout }
-  claim if succeeds { result.fader.rooms() == @rooms.size }
+  claim if succeeds {
+    result.fader.rooms() == @rooms.size and result.last_cue is none
+  }
+
   claim if succeeds {
     (every index, convolver in result.near { @has_rooms_in(convolver, index) })
       and if result.far is some(far) { @has_rooms_in(far, result.near.size) }
@@ -260,18 +266,25 @@ spec fn Setup.has_rooms_in(self, convolver: Convolver, index: Int) -> Bool {
 
 // Changes to a room over `length` samples, starting from whatever can be heard, even in the middle
 // of another change. Returns how many more samples will be played before the change starts.
+//
+// A cue with the room and the stretched length of the last one that was accepted is a repeat. It
+// changes nothing, and returns what's left of that one's wait, or 0.
 export fn Reverb.cue(edit self, room: Int, length: Int) -> Int fails Refusal {
+  spec is_repeat = (old self).was_last_cued(room, max(length, 512))
+
   claim succeeds == (0 <= room < @fader.rooms() and length >= 0)
   claim if fails { identical(self, old self) }
   claim @has_setup_of(old self)
-  claim if succeeds {
+  claim if succeeds { @was_last_cued(room, max(length, 512)) and result == @wait }
+  claim if is_repeat { identical(self, old self) }
+  claim if succeeds and not is_repeat {
     @fader.waiting is some(cue) and cue.room == room and cue.length == max(length, 512)
   }
 
   // Nothing changes during the wait. Then the change starts, and after its length the room is
   // steady.
-  claim if succeeds { 0 < result <= 2 * @show.layout.period }
-  claim if succeeds {
+  claim if succeeds and not is_repeat { 0 < result <= 2 * @show.layout.period }
+  claim if succeeds and not is_repeat {
     every ahead: Size {
       @forecast(ahead)
         == if ahead < result {
@@ -292,8 +305,18 @@ export fn Reverb.cue(edit self, room: Int, length: Int) -> Int fails Refusal {
   if not 0 <= room < @fader.rooms() { fail :unknown_room }
   if length < 0 { fail :negative_length }
 
-  @fader.cue(Cue { room, length: max(length, shortest_change) })
-  @show.layout.cue_delay(@played)
+  cue = Cue { room, length: max(length, shortest_change) }
+  if @last_cue != cue {
+    @fader.cue(cue)
+    @last_cue = cue
+    @wait = @show.layout.cue_delay(@played)
+  }
+
+  @wait
+}
+
+spec fn Reverb.was_last_cued(self, room: Int, length: Int) -> Bool {
+  @last_cue is some(cue) and cue.room == room and cue.length == length
 }
 
 // Replaces a block of audio with its reverberation, with no delay and none of the dry signal.
@@ -306,6 +329,10 @@ export fn Reverb.process(edit self, edit block: [F32]) -> Played fails Refusal {
   }
 
   claim if succeeds { @has_taken(old block, old self) }
+  claim if succeeds {
+    @last_cue == old @last_cue and @wait == max(old @wait - block.size, 0)
+  }
+
   claim if succeeds { result.work <= @budget and work.covers_calls(result.work) }
   claim if succeeds {
     every peak: Int {
@@ -324,6 +351,7 @@ export fn Reverb.process(edit self, edit block: [F32]) -> Played fails Refusal {
 
   if block.size != @show.layout.block { fail :bad_block_size }
 
+  @wait = max(@wait - block.size, 0)
   @play_block(edit block)
 }
 

@@ -103,7 +103,9 @@ fn Reverb.perform(edit self, input: [F32], steps: [Step]) -> (List<F32>, List<Pl
   for step in steps {
     now = output.size
     start = now + @cue(step.room, step.length)
-    plan.push(Planned { room: step.room, start, length: max(step.length, 512) })
+    length = max(step.length, 512)
+    is_repeat = plan.last() is some(last) and last.room == step.room and last.length == length
+    if not is_repeat { plan.push(Planned { room: step.room, start, length }) }
     output.append(@play(input[now..now + step.blocks * @show.layout.block]))
   }
 
@@ -281,6 +283,12 @@ fn gains_after_one_cue(length: Int, size: Size) -> List<F32> {
   reverb.play(ones(size))
 }
 
+// Whether they're just what a performer plays that has always been in room 1, rounding and all.
+fn is_steady_from(time: Size, gains: [F32]) -> Bool {
+  var steady = small_setup(64, 1024, [[], echo(0)]).start(1)
+  gains[time..] == steady.play(ones(gains.size))[time..]
+}
+
 test "a cue that's resent before every block finishes on time" {
   var reverb = gain_meter(), waits = List<Int>(), gains = List<F32>()
   for _ in 0..800 {
@@ -289,9 +297,39 @@ test "a cue that's resent before every block finishes on time" {
   }
 
   expect gains[49_024] == 1.0
-  expect gains[49_024..].all(gain => gain == 1.0)
+  expect is_steady_from(49_024, gains)
   expect gains == gains_after_one_cue(48_000, gains.size)
   expect waits == List.filled_by(800, block => max(1024 - 64 * block, 0))
+}
+
+test "a resent cue with a new length hurries the change, and is then a repeat" {
+  var reverb = gain_meter(), waits = List<Int>(), gains = List<F32>()
+  for block in 0..500 {
+    waits.push(reverb.cue(1, if block < 375 { 48_000 } else { 4800 }))
+    gains.append(reverb.play(ones(64)))
+  }
+
+  expect waits[374..377] == [0, 1600, 1536]
+  expect not is_steady_from(30_390, gains) and is_steady_from(30_400, gains)
+}
+
+test "a cue is a repeat if it's stretched to the same length, even after one that's refused" {
+  var reverb = gain_meter(), gains = List<F32>()
+  for _ in 0..64 {
+    _ = reverb.cue(1, 0)
+    expect reverb.cue(9, 0) fails :unknown_room
+    _ = reverb.cue(1, 512)
+    gains.append(reverb.play(ones(64)))
+  }
+
+  expect gains == gains_after_one_cue(0, gains.size)
+  expect is_steady_from(1536, gains) and reverb.cue(1, 0) == 0
+}
+
+test "a cue isn't a repeat if another has been accepted since" {
+  first = Step { room: 2, length: 600, blocks: 9 }
+  between = Step { ..each(Step { ..first, room: 1 }, Step { ..first, length: 601 }), blocks: 0 }
+  expect_plain_changes(5, [first, between, first], four_rooms())
 }
 
 // Sends a cue again. A short one may come with any length that's stretched to the same, and a cue
@@ -447,6 +485,11 @@ test "no block breaks the budget, whichever rooms were let in" (
   expect reverb.hardest_block(steps) <= limit
 }
 
+// Interrupts a change to the room in every period. The lengths differ, so that none is a repeat.
+fn interruptions(room: RoomNumber, layout: Layout) -> List<Step> {
+  List.filled_by(34, turn => Step { room, length: 900 - turn, blocks: layout.blocks_per_period })
+}
+
 test "the peak is reached, so no room is turned down needlessly" (
   block: SmallBlock,
   sizes: [u8; 4],
@@ -454,16 +497,14 @@ test "the peak is reached, so no room is turned down needlessly" (
 ) {
   setup = small_setup(block, 16, sizes[..last + 1].sorted().map(size => noise(size, 1)))
   var reverb = setup.start(0)
-  to_longest = Step { room: last, length: 900, blocks: setup.layout.blocks_per_period }
-  expect reverb.hardest_block(List.filled(34, to_longest)) == setup.peak_work()
+  expect reverb.hardest_block(interruptions(last, setup.layout)) == setup.peak_work()
 }
 
 test "the peak is reached with every level in use" {
   setup = small_setup(each(4, 64), 64, [noise(5000, 2), noise(9, 1)][..each(1, 2)])
   var reverb = setup.start(0)
-  to_longest = Step { room: 0, length: 900, blocks: setup.layout.blocks_per_period }
-  _ = reverb.hardest_block([Step { ..to_longest, room: 1 }])
-  expect reverb.hardest_block(List.filled(34, to_longest)) == setup.peak_work()
+  _ = reverb.hardest_block(interruptions(1, setup.layout)[..1])
+  expect reverb.hardest_block(interruptions(0, setup.layout)) == setup.peak_work()
 }
 
 test "a room that fits by itself is turned down if its overlap with another wouldn't" {

@@ -67,7 +67,8 @@ static void test_show(size_t block_size, size_t longest) {
   size_t blocks = (longest + longest / 2 + 30000) / block_size + 1, size = blocks * block_size;
   float *input = new_noise(size, seed + 1), *audio = new_noise(size, seed + 1);
 
-  // The show is in the first of these at its start. A cue replaces one that would start with it.
+  // The show is in the first of these at its start. A cue replaces one that would start with it,
+  // and a repeat is ignored.
   Change *changes = calloc(blocks + 1, sizeof *changes), *last = changes;
   EXPECT(changes);
   *last = (Change){(int)below((size_t)count), 0, 1};
@@ -80,8 +81,13 @@ static void test_show(size_t block_size, size_t longest) {
     for (; next_cue <= at; next_cue += below(pace)) {
       int room = (int)below((size_t)count);
       size_t length = below(4 * pace) >> below(4), start = at + cue(&reverb, room, length);
+      if (length < 512) length = 512;
+      if (room == last->room && length == last->length) {
+        EXPECT(start == (last->start > at ? last->start : at));
+        continue;
+      }
       if (start != last->start) last++;
-      *last = (Change){room, start, length < 512 ? 512 : length};
+      *last = (Change){room, start, length};
     }
     EXPECT(process(&reverb, audio + at, block_size) <= peak);
   }

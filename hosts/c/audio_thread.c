@@ -22,12 +22,12 @@ static void release(void *block) { heap_calls++, free(block); }
 enum { SIZE = SAMPLE_RATE };
 typedef struct { reverb_Reverb reverb; size_t block_size; float *audio; uintptr_t stack_top; } Show;
 
-// Interrupts every change, which takes a call down its deepest paths.
+// Interrupts every change, which takes a call down its deepest paths. No two cues have the same length.
 static void *play(void *argument) {
   Show *show = argument;
   show->stack_top = (uintptr_t)__builtin_frame_address(0);
   for (size_t at = 0; at < SIZE; at += show->block_size) {
-    cue(&show->reverb, (int)(at / 3000 % ROOMS), 10000);
+    cue(&show->reverb, (int)(at / 3000 % ROOMS), 10000 + at);
     process(&show->reverb, show->audio + at, show->block_size);
   }
   EXPECT(heap_calls == 0);

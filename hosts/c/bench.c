@@ -16,7 +16,7 @@ static int compare(const void *a, const void *b) {
   return (*(const double *)a > *(const double *)b) - (*(const double *)a < *(const double *)b);
 }
 
-// With `is_changing`, a cue comes before every block, which is the most work that there can be.
+// With `is_changing`, a new cue comes before every block, which is the most work that there can be.
 // More copies of the room need about the same budget as two, but take longer, since their blend is stored.
 static void time_blocks(reverb_F32Slice room, int copies, size_t block_size, bool is_changing, double level) {
   reverb_SetupOrRefusal setup = reverb_Setup_new((int64_t)block_size, INT64_MAX);
@@ -33,7 +33,7 @@ static void time_blocks(reverb_F32Slice room, int copies, size_t block_size, boo
   uint64_t seed = 1;
   for (size_t index = 0; index < blocks; index++) {
     for (size_t at = 0; at < block_size; at++) block[at] = (float)(level * next_noise(&seed));
-    if (is_changing) reverb_Reverb_cue(&reverb.ok, (int)((next_noise(&seed) + 1) / 2 * copies), SAMPLE_RATE);
+    if (is_changing) reverb_Reverb_cue(&reverb.ok, (int)((next_noise(&seed) + 1) / 2 * copies), SAMPLE_RATE + index % 2);
     double start = microseconds();
     total_work += (double)reverb_Reverb_process(&reverb.ok, (reverb_MutableF32Slice){block, block_size}).ok.work;
     total_time += times[index] = microseconds() - start;

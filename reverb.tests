@@ -414,6 +414,14 @@ test "noise keeps its level between rooms that share their direct sound, apart f
   for chunk in output.chunks(400) { expect 0.8 <= norm(chunk) / 20.0 / 8.16 <= 1.2 * 2.0.sqrt() }
 }
 
+test "a room and its reversed copy can't make a change drop out" {
+  var setup = small_setup(64, 1024, [[1.0, 0.5]])
+  reversed = setup.load([-1.0, -0.5]) catch _ { return }
+  var reverb = setup.start(0)
+  halfway = reverb.cue(reversed, 1000) + 500
+  expect reverb.play(ones(3000))[halfway].abs() >= 0.74
+}
+
 fn bad_samples() -> List<F32> { [F32.nan(), F32.infinity(), -F32.infinity(), 4.3e9, -3e38] }
 
 test "a room with a bad sample is refused" {

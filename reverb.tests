@@ -422,6 +422,53 @@ test "a room and its reversed copy can't make a change drop out" {
   expect reverb.play(ones(3000))[halfway].abs() >= 0.74
 }
 
+// The power that white noise is expected to have at each sample of a change. That's the sum of the
+// squares of what each earlier sample adds to it, and impulses that are a room apart give those one
+// at a time, with no averaging that could hide a short dip.
+fn expected_powers(setup: Setup, from: Size, to: Size, length: Int) -> List<F64> {
+  spacing = max(setup.longest, 1)
+  var powers = List.filled(length + 1, 0.0)
+  for phase in 0..spacing {
+    impulses = List.filled_by(length + 200, time => F32(Int(time % spacing == phase)))
+    var reverb = setup.start(from)
+    filled = reverb.play(impulses[..spacing.round_up(setup.layout.block)]).size
+    wait = reverb.cue(to, length)
+    output = reverb.play(impulses[filled..])
+    for at in 0..powers.size { powers[at] += F64(output[wait + at]).powi(2) }
+  }
+
+  powers
+}
+
+// A room that's a mix of two responses, so that drawn rooms have every degree of likeness.
+data Mixture { first: i8, second: i8 }
+type ShortSize = Int where 1 <= it <= 24
+
+fn Mixture.response(self, size: Size) -> List<F32> {
+  (first, second) = (noise(size, 1), noise(size, 2))
+  List.filled_by(size, at => F32(@first) * first[at] + F32(@second) * second[at])
+}
+
+test "no change between rooms that were let in takes noise 6.1 dB below the quieter one" (
+  block: SmallBlock,
+  size: ShortSize,
+  mixtures: [Mixture; 3],
+  length: ShortLength,
+) {
+  var setup = small_setup(block, 16, []), levels = List<F64>()
+  for extra, mixture in mixtures {
+    response = mixture.response(size + extra)
+    _ = setup.load(response) catch _ { continue }
+    levels.push(norm(response))
+  }
+
+  for from in 0..levels.size {
+    to = (from + 1) % levels.size
+    lowest = expected_powers(setup, from, to, 512 + length).min() else panic("no samples")
+    expect lowest.sqrt() >= min(levels[from], levels[to]) * 10.0.pow(-6.1 / 20.0)
+  }
+}
+
 fn bad_samples() -> List<F32> { [F32.nan(), F32.infinity(), -F32.infinity(), 4.3e9, -3e38] }
 
 test "a room with a bad sample is refused" {

@@ -6,10 +6,10 @@
 ## What must always hold
 1. A steady room sounds as plain convolution would, from its first sample to the end of its tail.
 2. Changing rooms never clicks, however many cues interrupt each other. The faint tick that an interruption leaves (see below) never gets louder.
-3. The reverberation never drops out during a change.
+3. The reverberation never drops out during a change. On white noise, an uninterrupted change from a steady room never takes the expected level more than 6.1 dB below the quieter of its two rooms.
 4. A change ends in the room that was cued last, after as long as the cue asked for.
 5. No block takes more work than the budget, whatever the cues.
-6. A room is turned down only if it could break the budget, and turning it down changes nothing. A budget that's enough for a show lets in each of its rooms, in any order.
+6. A room is turned down only for a bad sample, or if it could break the budget or would cancel another, and turning it down changes nothing. A budget that's enough for a show lets in each of its rooms, in any order.
 7. Playing a block or giving a cue never allocates, hangs or crashes the mixer.
 8. Playing a block or giving a cue never writes to anything that performers share.
 9. However often cues are repeated, the sound is exactly what it would have been without the repeats.
@@ -24,5 +24,5 @@
 - A held tone dips during a change if the rooms return it in opposite phase, and a pure one can vanish at halfway. Among 200 pairs of synthetic rooms, a sung note typically dipped 2 dB below the quieter room, and 8 dB at worst.
 - The work that's counted may change between versions, since it follows what's really done. So choose and time a budget again with each version.
 - An empty response is a silent room, which a cue can use to fade the reverberation out.
-- A sample that's more than 300 dB below full scale (1e-15) counts as silence.
+- A sample that's more than 300 dB below full scale (1e-15) counts as silence when it's played. But a room's correlation is that of its samples as they were given, however faint, so only a room that's empty or all zeros is silent there.
 - Rounding is relative to what shares a partition. So a sound can be followed by noise some 130 dB below it for up to 16 periods after its tail ends, and only then by exact silence.

@@ -1,6 +1,6 @@
 # reverb
 
-A convolution reverb for a live mixer written in C. It moves a performer from one room's sound to another's without a click, even when one cue interrupts another, and it turns down any room that could take a block over the mixer's budget.
+A convolution reverb for a live mixer written in C. It moves a performer from one room's sound to another's without a click, even when one cue interrupts another, and it turns down any room that could take a block over the mixer's budget, or would cancel another.
 
 ## Try it
 This builds the library and a small mixer. The mixer holds a note while it's moved from a bedroom toward a hall and then into a cathedral, and writes what you'd hear.
@@ -48,6 +48,10 @@ int main(void) {
 - **A cue** gives a room's number and the change's length in samples. Anything under 512 is stretched to 512, since it would click. The change starts after at most 2,048 samples, or one block if blocks are longer than 512, and `cue` returns exactly when. The new room comes in with its whole tail already ringing.
 - **A repeat** is a cue with the room and the length, once stretched, of that performer's last accepted cue. It's accepted and changes nothing, whether that change is waiting, under way or over, so a control surface may resend its state. It returns what's left of the original's wait, or 0 once that has passed. A different length hurries or slows the change.
 - **The budget** is in units of about one complex multiply-add, at the prices in src/work.stet. Once there's a second room, a block has to have room for an interrupted change, which costs up to three times as much as the longest room alone. `reverb_Setup_peak_work` gives the budget that the loaded rooms need, in whatever order they're loaded.
+- **A room that would cancel another** is turned down with `cancels_room`, which gives the lowest number of a loaded room whose correlation with it is below -0.75. A bad sample is reported first, then the budget, and then this. Two rooms' correlation is the sum of the products of their samples, divided by the square root of the product of their sums of squares, or 0 if either is silent. So on white noise, an uninterrupted change from a steady room is never expected to be more than 6.1 dB below the quieter room.
+  - *The remedy* is to flip the recording's polarity, by negating each sample, and load it again. If it then cancels a different room, flip that one too, or cut off the direct sound.
+  - *The cost* is in loading, where each room is compared with each earlier one, for the length of the shorter. That took about 0.1 ms for each second of each pair, so it grows with the square of the number of rooms. Twelve ten-second rooms load in 0.15 s, of which it's half, and a hundred two-second ones in 0.9 s, of which it's 0.8. Playing costs no more.
+  - *The limit* is that this compares whole responses, two at a time. Single frequencies can still cancel, so a held tone may dip or vanish on the way. So can a mix of three or more rooms, which an interrupted change leaves.
 
 hosts/c/bench.c, which is built like the mixer, shows what a unit costs on your machine. Go by its slowest row for your block size, since that depends on the rooms. On one Xeon with AVX-512, two ten-second rooms at 48 kHz took about 0.5 ns a unit:
 

@@ -34,6 +34,9 @@ pub type Refusal =
   | bad_sample(Size)
   // With this room, a block could take this much work, which is more than the budget.
   | over_budget(Int)
+  // A change between this response and the room with this number would drop out, since their
+  // correlation is below -0.75. It's the first such room. Flip the polarity of one recording.
+  | cancels_room(Size)
 
 // What happened in a block.
 pub data Played {
@@ -55,6 +58,9 @@ pub type Setup {
   claim every room in @rooms { room.size <= @longest }
   claim @longest == 0 or any room in @rooms { room.size == @longest }
   claim @rooms.is_empty() or @show().is_within(@budget)
+  claim every later, room in @rooms {
+    every earlier in 0..later { not room.cancels(@rooms[earlier]) }
+  }
 
 fn Setup.show(self) -> Show { Show.new(@layout, @longest, @rooms.size) }
 
@@ -71,13 +77,28 @@ export fn Setup.new(block_size: Int, budget: Int) -> Setup fails Refusal {
 }
 
 // Copies in a room's impulse response, and returns the room's number. They count up from 0. The
-// room is turned down if some series of cues among it and the earlier rooms could break the budget.
+// room is turned down if some series of cues among it and the earlier rooms could break the budget,
+// or else if it would cancel one of them.
 export fn Setup.load(edit self, response: [F32]) -> Int fails Refusal {
   spec before = old self
   spec with_it = Show.new(before.layout, max(before.longest, response.size), before.rooms.size + 1)
+  spec its_levels = before.layout.levels(response.size)
+  spec made = Room.new(response, its_levels, before.transforms_for(its_levels))
 
-  claim succeeds
-    == (response.all(sample => sample.abs() <= 4_294_967_296.0) and with_it.is_within(@budget))
+  claim if not response.all(sample => sample.abs() <= 4_294_967_296.0) {
+    fails :bad_sample(_)
+  } else if not with_it.is_within(@budget) {
+    fails :over_budget(_)
+  } else if before.rooms.any(other => made.cancels(other)) {
+    fails :cancels_room(_)
+  } else {
+    succeeds
+  }
+
+  claim if fails :cancels_room(number) {
+    before.rooms.find_where(other => made.cancels(other)) == number
+  }
+
   claim if fails :over_budget(needed) { with_it.needs(needed) and needed > @budget }
   claim if fails :bad_sample(at) {
     at < response.size and not response[at].abs() <= 4_294_967_296.0
@@ -106,13 +127,20 @@ export fn Setup.load(edit self, response: [F32]) -> Int fails Refusal {
   if needed > @budget { fail :over_budget(needed) }
 
   levels = @layout.levels(response.size)
-  for level in levels[min(@transforms.size, levels.size)..] {
-    @transforms.push(Frozen.of(Transform.new(level.bins)))
-  }
+  transforms = @transforms_for(levels)
+  room = Room.new(response, levels, transforms)
+  if @rooms.find_where(other => room.cancels(other)) is some(number) { fail :cancels_room(number) }
 
-  @rooms.push(Room.new(response, levels, @transforms))
+  @rooms.push(room)
+  @transforms = transforms
   @longest = longest
   @rooms.size - 1
+}
+
+// The transforms that it has, and any more that these levels need.
+fn Setup.transforms_for(self, levels: [Level]) -> List<Frozen<Transform>> {
+  missing = levels[min(@transforms.size, levels.size)..]
+  @transforms + missing.map(level => Frozen.of(Transform.new(level.bins)))
 }
 
 // The most work that a block can take with the rooms that are loaded, whatever the cues. This

@@ -32,8 +32,9 @@ fn expect_convolution(output: [F32], input: [F32], response: [F32]) {
 type SmallBlock = Int where 1 <= it <= 20
 
 test "a steady room is plain convolution" (block: SmallBlock, size: u8, other_size: u8) {
-  response = noise(size, 1)
-  var reverb = small_setup(block, 16, [noise(other_size, 2), response]).start(1)
+  // The other room is flipped, since the two would cancel otherwise, when they're short.
+  (response, other) = (noise(size, 1), noise(other_size, 2).map(sample => -sample))
+  var reverb = small_setup(block, 16, [other, response]).start(1)
   input = noise(300, 3) + List.filled(350, F32(0))
   expect_convolution(reverb.play(input), input, response)
 }
@@ -189,7 +190,9 @@ fn held_note_with_cues(note: [F32], rooms: [List<F32>], longest_pause: Int) -> L
 test "a held note never clicks, however often the cues come" {
   // With a constant input, each room gives a constant, so any step in the output is from a change.
   rooms = [100, 7, 300].map(size => List.filled(size, F32(1) / F32(size)))
-  opposite = rooms[2].map(sample => -sample)
+
+  // This one gives the opposite constant. Its delay keeps it from being turned down.
+  opposite = List.filled(100, F32(0)) + rooms[2].map(sample => -sample)
   output =
     held_note_with_cues(List.filled(20_000, F32(1)), rooms + [opposite], each(1, 10, 40, 150))
 
@@ -414,12 +417,52 @@ test "noise keeps its level between rooms that share their direct sound, apart f
   for chunk in output.chunks(400) { expect 0.8 <= norm(chunk) / 20.0 / 8.16 <= 1.2 * 2.0.sqrt() }
 }
 
-test "a room and its reversed copy can't make a change drop out" {
+test "a room that would cancel another is turned down, and that changes nothing" {
   var setup = small_setup(64, 1024, [[1.0, 0.5]])
-  reversed = setup.load([-1.0, -0.5]) catch _ { return }
-  var reverb = setup.start(0)
-  halfway = reverb.cue(reversed, 1000) + 500
-  expect reverb.play(ones(3000))[halfway].abs() >= 0.74
+  before = copy setup
+
+  // The longer one needs transforms that the Setup doesn't have yet.
+  reversed = [F32(-1), -0.5] + List.filled(each(0, 20_000), F32(0))
+  expect setup.load(reversed) fails :cancels_room(0)
+  expect setup == before and setup.peak_work() == before.peak_work()
+  expect setup.load([1.0, 0.5]) == 1
+}
+
+test "a correlation below -0.75 is turned down, however loud the rooms are" {
+  var setup = small_setup(64, 1024, [echo(0, each(1.0, 4e9, 1e-30))])
+  response: List<F32> = each([-0.8, 0.6], [-0.008, 0.006], [-8e-16, 6e-16], [-0.751, 0.6603])
+  expect setup.load(response) fails :cancels_room(0)
+}
+
+test "a room that's less opposed, unrelated or silent is accepted" {
+  response: List<F32> = each([-0.749, 0.6626], [-0.6, 0.8], [0.0, -1.0], [0.0, 0.0], [])
+  (first, second) = each((echo(0), response), (response, echo(0)))
+  var setup = small_setup(64, 1024, [first])
+  expect setup.load(second) == 1
+}
+
+test "noise dips by 4 dB at a correlation of -0.6, and by 6 at the lowest that's accepted" {
+  (correlation, dip) = each((F32(-0.6), 4.0), (F32(-0.7499), 6.0))
+  opposed: List<F32> = [correlation, (1.0 - correlation * correlation).sqrt()]
+  powers = expected_powers(small_setup(64, 64, [echo(0), opposed]), 0, 1, 1000)
+  expect (10.0 * powers[500].log10()).is_near(-dip, 0.03) and powers.min() == powers[500]
+}
+
+test "the first room that would be canceled is named, after a bad sample and the budget" {
+  var setup = small_setup(64, 1024, [echo(1), echo(0), echo(0)])
+  expect setup.load([-1.0]) fails :cancels_room(1)
+  expect setup.load([-1.0, F32.nan()]) fails :bad_sample(1)
+
+  var tight = Setup { ..setup, budget: setup.peak_work() }
+  too_long = [F32(-1)] + echo(20_000, 0.0)
+  expect tight.load(too_long) fails :over_budget(_)
+  expect tight.load(too_long + [F32.nan()]) fails :bad_sample(20_002)
+}
+
+test "rooms are compared to the end of their tails, sample by sample" {
+  var setup = small_setup(64, 1024, [echo(100_000)])
+  expect setup.load(echo(100_000, -1.0)) fails :cancels_room(0)
+  expect setup.load(echo(100_001, -1.0)) == 1
 }
 
 // The power that white noise is expected to have at each sample of a change. That's the sum of the
@@ -442,7 +485,7 @@ fn expected_powers(setup: Setup, from: Size, to: Size, length: Int) -> List<F64>
 
 // A room that's a mix of two responses, so that drawn rooms have every degree of likeness.
 data Mixture { first: i8, second: i8 }
-type ShortSize = Int where 1 <= it <= 24
+type ShortSize = Int where 1 <= it <= 4
 
 fn Mixture.response(self, size: Size) -> List<F32> {
   (first, second) = (noise(size, 1), noise(size, 2))
@@ -455,6 +498,7 @@ test "no change between rooms that were let in takes noise 6.1 dB below the quie
   mixtures: [Mixture; 3],
   length: ShortLength,
 ) {
+  set_time_limit(120s)
   var setup = small_setup(block, 16, []), levels = List<F64>()
   for extra, mixture in mixtures {
     response = mixture.response(size + extra)

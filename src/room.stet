@@ -1,8 +1,18 @@
 // A response that has been cut into partitions and transformed, once for all the performers.
+//
+// A transform keeps sums of products, apart from a factor of its number of bins. So two rooms'
+// correlation is worked out from their spectra, and their samples needn't be kept as well.
 
+import math
 import ./arena
 import ./fft { Transform }
 import ./layout { Level }
+
+// A change between rooms with this correlation takes noise up to 6 dB below the quieter one.
+const least_correlation = -0.75
+
+// The transform flushes tiny numbers to zero. Above this norm, that's lost in its rounding.
+const faint_norm = 1e-6
 
 // The spectra of a room's partitions in one level, end to end.
 pub type Filter {
@@ -15,16 +25,47 @@ pub type Filter {
 
 pub inline fn Filter.spectra(self) -> [F32] { @shared_spectra.value[@start..@end] }
 
+// The sum of the products of two rooms' samples in one level.
+simd fn Filter.product(self, other: Filter) -> F64 {
+  (ours, theirs) = (@spectra(), other.spectra())
+  size = min(ours.size, theirs.size)
+
+  // A longer sum in single precision could overflow, or drift.
+  var sum = 0.0
+  for start in 0..size by 1024 {
+    end = min(start + 1024, size)
+    sum += F64(math.dot(ours[start..end], theirs[start..end]))
+  }
+
+  bins = ours.size / (2 * @partitions)
+  sum / F64(bins)
+}
+
 pub type Room {
   // How many samples the response has.
   pub readonly size: Size,
   // One for each level that it reaches.
   filters: List<Filter>,
+  // A faint room's own spectra have lost too much, so it's compared by those of a louder copy.
+  louder: List<Filter>? = none,
+  // The square root of the sum of the squares of the samples that it's compared by.
+  norm: F64,
 }
 
 // Takes the levels that the response reaches, and a transform for each.
 pub fn Room.new(response: [F32], levels: [Level], transforms: [Frozen<Transform>]) -> Room {
   claim result.is_made_of(response, levels, transforms)
+
+  filters = filters_of(response, levels, transforms)
+  norm = math.sum_of(response, sample => F64(sample) * F64(sample)).sqrt()
+  if not 0.0 < norm < faint_norm { return Room { size: response.size, filters, norm } }
+
+  louder = filters_of(response.map(sample => F32(F64(sample) / norm)), levels, transforms)
+  Room { size: response.size, filters, louder, norm: 1.0 }
+}
+
+fn filters_of(response: [F32], levels: [Level], transforms: [Frozen<Transform>]) -> List<Filter> {
+  claim are_made_of(result, response, levels, transforms)
 
   var spectra = List.filled(arena.skew, F32(0)), starts: List<Size> = [arena.skew]
   spectra.reserve(levels.sum(level => level.spectra_size()))
@@ -47,14 +88,12 @@ pub fn Room.new(response: [F32], levels: [Level], transforms: [Frozen<Transform>
   }
 
   shared_spectra = Frozen.of(spectra)
-  filters = List.filled_by(levels.size, index => Filter {
+  List.filled_by(levels.size, index => Filter {
     partitions: levels[index].partitions,
     shared_spectra,
     start: starts[index],
     end: starts[index + 1],
   })
-
-  Room { size: response.size, filters }
 }
 
 fn add_partitions(response: [F32], level: Level, transform: Transform, edit spectra: List<F32>) {
@@ -88,6 +127,28 @@ pub fn Room.filter(self, level: Size) -> Filter {
   Filter { partitions: 0, shared_spectra: Frozen.of([]), start: 0, end: 0 }
 }
 
+// Whether a change between the two would drop out. They have to be cut by the same layout.
+pub fn Room.cancels(self, other: Room) -> Bool {
+  claim result == (@correlation(other) < -0.75)
+
+  @correlation(other) < least_correlation
+}
+
+fn Room.correlation(self, other: Room) -> F64 {
+  if @norm == 0.0 or other.norm == 0.0 { return 0.0 }
+
+  (ours, theirs) = (@compared_filters(), other.compared_filters())
+  var sum = 0.0
+
+  // The shorter room is silent in any later levels.
+  for level in 0..min(ours.size, theirs.size) { sum += ours[level].product(theirs[level]) }
+  sum / (@norm * other.norm)
+}
+
+fn Room.compared_filters(self) -> [Filter] {
+  if @louder is some(louder) { louder } else { @filters }
+}
+
 // The rest of this file is for the claims.
 
 // Whether it has the transform of each of the response's partitions, in order, and nothing else.
@@ -97,12 +158,19 @@ pub spec fn Room.is_made_of(
   levels: [Level],
   transforms: [Frozen<Transform>],
 ) -> Bool {
-  @size == response.size
-    and @filters.size == levels.size <= transforms.size
-    and every index, filter in @filters {
-      filter.partitions == levels[index].partitions
-        and is_transformed(filter.spectra(), response, levels[index], transforms[index].value)
-    }
+  @size == response.size and are_made_of(@filters, response, levels, transforms)
+}
+
+spec fn are_made_of(
+  filters: [Filter],
+  response: [F32],
+  levels: [Level],
+  transforms: [Frozen<Transform>],
+) -> Bool {
+  filters.size == levels.size <= transforms.size and every index, filter in filters {
+    filter.partitions == levels[index].partitions
+      and is_transformed(filter.spectra(), response, levels[index], transforms[index].value)
+  }
 }
 
 pub spec fn Room.has_filter(self, level: Int, filter: Filter) -> Bool {

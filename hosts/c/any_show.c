@@ -28,11 +28,33 @@ static Room draw_room(size_t size, size_t block_size) {
   return room;
 }
 
-static void load(reverb_Setup *setup, const Room *room) {
+static double sum_of_products(const Room *first, const Room *second) {
+  double sum = 0;
+  for (int a = 0; a < ECHOES; a++)
+    for (int b = 0; b < ECHOES; b++)
+      if (first->delays[a] == second->delays[b]) sum += (double)first->gains[a] * second->gains[b];
+  return sum;
+}
+
+static double correlation(const Room *first, const Room *second) {
+  double scale = sqrt(sum_of_products(first, first) * sum_of_products(second, second));
+  return scale == 0 ? 0 : sum_of_products(first, second) / scale;
+}
+
+// Returns whether the room was accepted. It's turned down for the first earlier one that it would cancel.
+static bool load(reverb_Setup *setup, const Room *drawn, int number) {
+  const Room *room = &drawn[number];
   float *response = new_samples(room->size);
   for (int echo = 0; echo < ECHOES; echo++) response[room->delays[echo]] += room->gains[echo];
-  EXPECT(reverb_Setup_load(setup, (reverb_F32Slice){response, room->size}).kind == reverb_IntOrRefusal_ok);
+  reverb_IntOrRefusal loaded = reverb_Setup_load(setup, (reverb_F32Slice){response, room->size});
   free(response);
+
+  bool is_accepted = loaded.kind == reverb_IntOrRefusal_ok;
+  EXPECT(is_accepted ? loaded.ok == number : loaded.failed.kind == reverb_Refusal_cancels_room);
+  int64_t passed = is_accepted ? number : loaded.failed.cancels_room;
+  EXPECT(is_accepted || (passed < number && correlation(room, &drawn[passed]) < -0.749));
+  for (int earlier = 0; earlier < passed; earlier++) EXPECT(correlation(room, &drawn[earlier]) >= -0.751);
+  return is_accepted;
 }
 
 static double sound_of(const Room *room, const float *input, size_t time) {
@@ -60,8 +82,10 @@ static void test_show(size_t block_size, size_t longest) {
   reverb_Setup setup = reverb_Setup_new((int64_t)block_size, INT64_MAX).ok;
   for (int room = 0; room < count; room++) {
     size_t size = room == longest_room ? longest : below(longest + 1) >> (below(2) ? 0 : below(18));
-    drawn[room] = draw_room(size, block_size);
-    load(&setup, &drawn[room]);
+
+    // Each try is a sample longer, since every very short room might cancel one of the others.
+    do drawn[room] = draw_room(size++, block_size);
+    while (!load(&setup, drawn, room));
   }
 
   size_t blocks = (longest + longest / 2 + 30000) / block_size + 1, size = blocks * block_size;

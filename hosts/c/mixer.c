@@ -19,6 +19,8 @@ static int64_t load_room(reverb_Setup *setup, const char *name, double seconds, 
   }
   if (loaded.failed.kind == reverb_Refusal_over_budget)
     printf("Turned down the %s. A block could take %lld.\n", name, (long long)loaded.failed.over_budget);
+  else if (loaded.failed.kind == reverb_Refusal_cancels_room)
+    printf("Turned down the %s, which would cancel room %lld. Flip its polarity.\n", name, (long long)loaded.failed.cancels_room);
   else
     printf("Turned down the %s, which has a bad sample.\n", name);
   return -1;

@@ -211,12 +211,33 @@ static void test_refusals(void) {
   reverb_drop_Setup(&setup);
 }
 
+// The loudest samples in the largest partitions make the largest sums that there can be.
+static void test_loudest_reversed_room_is_turned_down(void) {
+  size_t size = 10 * (size_t)reverb_max_block_size;
+  float *response = new_samples(size);
+  reverb_Setup setup = reverb_Setup_new(reverb_max_block_size, INT64_MAX).ok;
+  for (size_t at = 0; at < size; at++) response[at] = 0x1p32f;
+  EXPECT(reverb_Setup_load(&setup, (reverb_F32Slice){response, size}).kind == reverb_IntOrRefusal_ok);
+
+  // With all but 12% of it reversed, the correlation is -0.76. With all but 13%, it's -0.74.
+  for (size_t at = size * 12 / 100; at < size; at++) response[at] = -0x1p32f;
+  reverb_IntOrRefusal loaded = reverb_Setup_load(&setup, (reverb_F32Slice){response, size});
+  EXPECT(loaded.kind == reverb_IntOrRefusal_failed && loaded.failed.kind == reverb_Refusal_cancels_room);
+  EXPECT(loaded.failed.cancels_room == 0);
+  for (size_t at = 0; at < size * 13 / 100; at++) response[at] = 0x1p32f;
+  EXPECT(reverb_Setup_load(&setup, (reverb_F32Slice){response, size}).kind == reverb_IntOrRefusal_ok);
+
+  reverb_drop_Setup(&setup);
+  free(response);
+}
+
 int main(void) {
   make_rooms();
 
   // This goes first, while malloc has no memory that an earlier test has touched.
   test_memory_is_ready_before_the_show();
   test_refusals();
+  test_loudest_reversed_room_is_turned_down();
   test_held_note_never_clicks(64);
   test_held_note_never_clicks(441);
   test_held_note_never_clicks(2048);

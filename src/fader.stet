@@ -104,6 +104,28 @@ pub proof fn shared_sound_never_dips(change: Change, offset: Size) {
   sum_of_gains(gains.leaving, gains.entering, change.likeness)
 }
 
+// A change from a steady room has a likeness of 0. If its rooms give white noise these levels, the
+// mix's power is at least 0.248 of the quieter one's, which is 6.06 dB down. This is in units of
+// the quieter level, and allows for a correlation that was worked out 0.001 too high.
+pub proof fn noise_never_drops_out(
+  change: Change,
+  offset: Size,
+  old_level: F64,
+  new_level: F64,
+  correlation: F64,
+) {
+  require change.likeness == 0.0, -0.751 <= correlation <= 1.0
+  require 1.0 <= old_level <= 1e20, 1.0 <= new_level <= 1e20
+
+  spec gains = change.gains(offset)
+
+  claim power(gains.leaving * old_level, gains.entering * new_level, correlation) >= 0.248
+
+  (a, b) = (gains.leaving * old_level, gains.entering * new_level)
+  prove a * a + b * b >= 0.9999
+  prove power(a, b, correlation) >= 0.2489 * (a * a + b * b)
+}
+
 pub fn Scene.gains(self, offset: Size) -> Gains {
   change = @change else return Gains { leaving: 0.0, entering: 1.0 }
   change.gains(offset)
@@ -229,7 +251,10 @@ pub fn Fader.start_period(edit self, period: Span) {
       and identical(fold.gains, before.after(period).gains(0))
   }
 
-  // Otherwise a change carries on until its time is up, and then its room is all that's left.
+  // A steady room leaves none of the next one in the blend.
+  claim if left <= 0 and @upcoming.change is some(change) { change.likeness == 0.0 }
+
+  // Without a cue, a change carries on until its time is up, and then its room is all that's left.
   claim if not is_cued {
     @upcoming.room == before.room
       and @upcoming.fold is none

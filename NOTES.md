@@ -1,7 +1,7 @@
 # Notes
 
 ## Open questions
-- **May performers run on separate threads, now that they share their rooms?** Here they may. Playing only reads the rooms, and starting or dropping a Reverb changes an atomic count of their owners. But Stet's C-API.md says that handles which share a value can't be used on two threads at once, so this rests on how Stet builds it today. A Setup for each thread is within that rule. Keeping to it for every mixer would take either a copy for each performer, at about three times the memory, or passing the Setup to each `process`, which changes the C calls.
+None.
 
 ## What must always hold
 1. A steady room sounds as plain convolution would, from its first sample to the end of its tail.
@@ -13,6 +13,7 @@
 7. Playing a block or giving a cue never allocates, hangs or crashes the mixer.
 8. Playing a block or giving a cue never writes to anything that performers share.
 9. However often cues are repeated, the sound is exactly what it would have been without the repeats.
+10. A performer from `Setup.start` shares no memory with its Setup or any other performer, so it can play on a thread of its own, within what Stet promises. One from `Setup.start_sharing` sounds the same and counts the same work.
 
 ## Other rules
 - A change starts up to two periods after its cue, which is at most 43 ms at 48 kHz for blocks of up to 1,024 samples. The audio itself is never delayed.

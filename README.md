@@ -41,8 +41,10 @@ int main(void) {
 ```
 
 - **A Reverb is one channel,** with its own budget. Start one for each performer, or two for stereo. Its rooms are those that were loaded when it started. Use it from one thread at a time, so hand the operator's cues to the audio thread.
-- **Rooms are shared** by a Setup and the Reverbs that it starts, and are freed with the last of them. A long room takes about 8 bytes a sample. Each Reverb takes about 9 for each sample of the longest room, or 18 if three rooms are about that long. Those can double if the block size isn't a power of two, as they do at 513. If you use `reverb_TRY`, give them all the Setup's heap.
-- **Performers on separate threads** can share a Setup's rooms, since playing only reads them. That's tested, but it's more than Stet promises (the first question in NOTES.md). To stay within the promise, load a Setup for each thread, which costs another copy of the rooms.
+- **There are two ways to start one.** Both kinds sound the same, need the same budget, and may outlive the Setup.
+  - *Choose `reverb_Setup_start`* unless you know that the performers will be played on one thread. Its performer shares nothing with the Setup or any other performer, so each can play on a thread of its own. That costs a copy of all the rooms, and about 0.4 ms to start for each second of them.
+  - *Choose `reverb_Setup_start_sharing`* to save that for performers that you play on one thread. They share the Setup's rooms, which are freed with the last of them. Never use two of them, or one of them and the Setup, on two threads at once. That includes loading, starting and dropping. For a group on each thread, load a Setup for each.
+- **Memory.** Each copy of a long room takes about 8 bytes a sample, or 16 if the whole room is over 120 dB down. Besides its rooms, each Reverb takes about 9 for each sample of the longest room, or 18 if three rooms are about that long. Those can double if the block size isn't a power of two, as they do at 513. If you use `reverb_TRY`, the header has both kinds use the Setup's heap, and a heap takes one call at a time. So for separate threads, use no heap, or a Setup and a heap for each.
 - **The audio thread** should call only `process` and `cue`, and leave them 128 KB of stack. The header asks for 112 KB, of which the library's own frames are at most 44 KB and the rest is margin. Touch that stack before the show, so that it's paged in. The header of a release lists both as calls that finish. That of a plain `stet build`, which proves no claims, says that they may stop.
 - **A block** may have any size from 1 to 2^20 samples. It's replaced by its reverberation, with no delay. A NaN, an infinity or a sample beyond 2^32 is played as silence and counted in `silenced`, and a room that has one is refused.
 - **A cue** gives a room's number and the change's length in samples. Anything under 512 is stretched to 512, since it would click. The change starts after at most 2,048 samples, or one block if blocks are longer than 512, and `cue` returns exactly when. The new room comes in with its whole tail already ringing.
@@ -63,7 +65,7 @@ hosts/c/bench.c, which is built like the mixer, shows what a unit costs on your 
 
 Those are means. Even a steady room's work comes in bursts, so plan by the budget. On another Xeon, twelve such rooms took up to 2 ns a unit in their hardest block, and the system can add to that.
 
-hosts/c/musical.c plays sixteen performers among twelve rooms for 30 seconds. That takes about 0.5 s and 89 MB, or 0.75 s with only AVX2. The code relies on fused multiply-adds, so expect a processor without them to be far slower.
+hosts/c/musical.c plays sixteen performers among twelve rooms for 30 seconds. With sharing performers that takes about 0.5 s and 89 MB, or 0.75 s with only AVX2. Ordinary ones take 288 MB and four times as long to start. They have more to fetch as they play, so time the kind that you'll use. The code relies on fused multiply-adds, so expect a processor without them to be far slower.
 
 ## How it works
 A response is cut into partitions that grow along it, which are 64, 512 and 8,192 samples for blocks of 64 (src/layout.stet). The largest are convolved a share in each block of one *period*, which is about 1,024 samples. A cue works out the rest of their sound again for the new room, so it needn't wait for a whole partition (src/convolver.stet). All the rooms share one history of the input, and a partition is fetched once for four of its turns (src/history.stet).
@@ -80,6 +82,7 @@ These are proved of the Stet source, for every input and any series of calls. `s
 **Rooms**
 - A room is accepted exactly when its samples are playable and the limit worked out for a block, with that room, is within the budget. A room that's turned down changes nothing, and `over_budget` gives that limit.
 - A room is kept as the transforms of just the samples that were given. Each sample is in one partition, and each level starts as far into the response as the design delays its sound. A performer gets every room under its own number, and loading, cues and playing never change one. That the transform is a Fourier transform, and that the code has just those delays, are only tested.
+- `start` and `start_sharing` give the same value, so the two kinds sound the same and count the same work. Which memory they share is only tested.
 - A hop is played only after all of its steps have been run, once each and in order, so a period's blocks leave none of the far level's out. What a step computes is only tested.
 
 **Changes**
@@ -97,9 +100,9 @@ These are proved of the Stet source, for every input and any series of calls. `s
 - That a held note doesn't click, and that a gain's step is at most 3 / 512, which is tighter than what's proved.
 - The level through changes: on noise, on a held note at each difference in phase, on a sung note in rooms of real sizes, and on rooms that share their direct sound. That the rooms' total power stays at 1 through many interruptions.
 - That some series of cues reaches a block's limit, so no room is turned down needlessly, and that fewer or shorter rooms never need a larger budget.
-- Threads. A performer plays with the shared rooms made read-only, two Setups share no memory, and four threads start, play and drop performers at once.
+- Threads. An ordinary performer is started from a Setup that's made read-only, and plays and is dropped with all other memory out of reach. Four threads start, play and drop such performers at once. A sharing performer plays with the rooms made read-only, and two Setups share no memory.
 - That a new thread's first calls use no heap and keep to the stack above, and that a Reverb's memory is paged in before its first block.
 - That the loudest samples don't overflow, and that a dying sound or gain leaves no subnormal numbers, which are slow, in the stored spectra or gains. Input that's nearly 300 dB down can still give a few in the output. In a room that's as faint, it can double a block's time.
-- That `load`, `start` and `peak_work` don't panic. They keep checks at run time, such as that a room's partitions suit a level, and one that failed would abort the process. So does running out of memory, unless the call is made in `reverb_TRY`.
+- That `load`, `start`, `start_sharing` and `peak_work` don't panic. They keep checks at run time, such as that a room's partitions suit a level, and one that failed would abort the process. So does running out of memory, unless the call is made in `reverb_TRY`.
 
 How well the counted work follows real time is only measured. On one machine, a unit of the budget took from 0.3 to 2 ns in the hardest block, for blocks of 16 or more. Small blocks, and three or more rooms of about the longest length, are the slowest for their count.

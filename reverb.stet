@@ -96,7 +96,9 @@ export fn Setup.load(edit self, response: [F32]) -> Int fails Refusal {
   }
 
   claim if fails :cancels_room(number) {
-    before.rooms.find_where(other => made.cancels(other)) == number
+    number < before.rooms.size
+      and made.cancels(before.rooms[number])
+      and every earlier in 0..number { not made.cancels(before.rooms[earlier]) }
   }
 
   claim if fails :over_budget(needed) { with_it.needs(needed) and needed > @budget }
@@ -152,8 +154,7 @@ export fn Setup.peak_work(self) -> Int {
   @show().peak_work()
 }
 
-// One performer's reverberation. It shares the rooms with the Setup that started it, but may
-// outlive it. `process` and `cue` only read those, and README.md says what that means for threads.
+// One performer's reverberation. It may outlive the Setup that started it.
 pub type Reverb {
   show: Show,
   budget: Int,
@@ -218,27 +219,40 @@ spec fn Reverb.is_ready(self, convolver: Convolver, level: Level) -> Bool {
 }
 
 // Starts a reverb in the given room, in silence. This allocates all the memory that it will need.
+// It has its own copy of the rooms, and shares nothing with the Setup or any other performer, so it
+// can play on a thread of its own.
 export fn Setup.start(self, room: Int) -> Reverb fails Refusal {
   claim succeeds == (0 <= room < @rooms.size)
-  claim if succeeds { result.budget == @budget and result.show.layout == @layout }
-  claim if succeeds {
-    result.fader.rooms() == @rooms.size and result.last_cue is none
-  }
-
-  claim if succeeds {
-    (every index, convolver in result.near { @has_rooms_in(convolver, index) })
-      and if result.far is some(far) { @has_rooms_in(far, result.near.size) }
-  }
-
-  claim if succeeds {
-    every ahead: Size { result.forecast(ahead) == Place { room } }
-  }
-
-  claim if succeeds {
-    identical(result.show, @show()) and every each in @rooms { each.size <= result.show.longest }
-  }
+  claim if succeeds { @has_started(result, room) }
 
   if not 0 <= room < @rooms.size { fail :unknown_room }
+
+  // A plain copy would share each Frozen.
+  rooms = @rooms.map(each => each.unshared())
+  transforms = @transforms.map(transform => Frozen.of(transform.value))
+  @start_with(rooms, transforms, room)
+}
+
+// Like `start`, but saves memory and time by sharing the Setup's rooms. The Setup and all of its
+// sharing performers have to be used from one thread at a time, even after the Setup is dropped.
+export fn Setup.start_sharing(self, room: Int) -> Reverb fails Refusal {
+  claim same as Setup.start
+
+  if not 0 <= room < @rooms.size { fail :unknown_room }
+
+  @start_with(@rooms, @transforms, room)
+}
+
+// The performer shares memory with these rooms and transforms, and with nothing else.
+fn Setup.start_with(
+  self,
+  rooms: List<Room>,
+  transforms: List<Frozen<Transform>>,
+  room: Size,
+) -> Reverb {
+  proved require identical(rooms, @rooms), identical(transforms, @transforms), room < @rooms.size
+
+  claim @has_started(result, room)
 
   show = @show()
   var near = List<Convolver>(), far: Convolver? = none, arena = Arena.new(), widest = 0
@@ -254,12 +268,12 @@ export fn Setup.start(self, room: Int) -> Reverb fails Refusal {
         and 2 * near[at].level.bins <= widest
     }
 
-    near.push(@convolver(index, level, room, edit arena))
+    near.push(@convolver(rooms, transforms, index, level, room, edit arena))
     widest = max(widest, 2 * level.bins)
   }
 
   if show.far is some(level) {
-    far = @convolver(near.size, level, room, edit arena)
+    far = @convolver(rooms, transforms, near.size, level, room, edit arena)
     widest = max(widest, 2 * level.bins)
   }
 
@@ -277,11 +291,35 @@ export fn Setup.start(self, room: Int) -> Reverb fails Refusal {
   }
 }
 
-fn Setup.convolver(self, index: Size, level: Level, room: Size, edit arena: Arena) -> Convolver {
+fn Setup.convolver(
+  self,
+  rooms: List<Room>,
+  transforms: List<Frozen<Transform>>,
+  index: Size,
+  level: Level,
+  room: Size,
+  edit arena: Arena,
+) -> Convolver {
+  proved require identical(rooms, @rooms), identical(transforms, @transforms)
+
   claim @has_rooms_in(result, index) and result.is_in(room)
 
   // allow(slow-guard): It goes through the rooms once, before the show.
-  Convolver.new(level, @transforms[index], @rooms.map(each => each.filter(index)), room, edit arena)
+  Convolver.new(level, transforms[index], rooms.map(each => each.filter(index)), room, edit arena)
+}
+
+// Whether the performer has the Setup's budget and all of its rooms, has had no cue, and is steady
+// in this room.
+spec fn Setup.has_started(self, reverb: Reverb, room: Int) -> Bool {
+  reverb.budget == @budget
+    and reverb.show.layout == @layout
+    and identical(reverb.show, @show())
+    and (every each in @rooms { each.size <= reverb.show.longest })
+    and reverb.fader.rooms() == @rooms.size
+    and (every index, convolver in reverb.near { @has_rooms_in(convolver, index) })
+    and (if reverb.far is some(far) { @has_rooms_in(far, reverb.near.size) })
+    and reverb.last_cue is none
+    and every ahead: Size { reverb.forecast(ahead) == Place { room } }
 }
 
 // Whether the convolver has this level of each room under that room's number, and its transform.

@@ -71,7 +71,9 @@ test "the far end of a tail is as exact as its start, though it's 140 dB quieter
 test "a bad block size or room is refused" {
   expect Setup.new(each(-1, 0, max_block_size + 1), no_limit) fails :bad_block_size
   setup = small_setup(4, 16, [noise(9, 1)])
-  expect setup.start(each(-1, 1)) fails :unknown_room
+  unknown = each(-1, 1)
+  expect setup.start(unknown) fails :unknown_room
+  expect setup.start_sharing(unknown) fails :unknown_room
 
   var reverb = setup.start(0), block = noise(each(0, 3, 5), 2)
   expect reverb.process(edit block) fails :bad_block_size

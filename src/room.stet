@@ -1,4 +1,4 @@
-// A response that has been cut into partitions and transformed, once for all the performers.
+// A response that has been cut into partitions and transformed, once, as it was loaded.
 //
 // A transform keeps sums of products, apart from a factor of its number of bins. So two rooms'
 // correlation is worked out from their spectra, and their samples needn't be kept as well.
@@ -51,6 +51,7 @@ pub type Room {
   // The square root of the sum of the squares of the samples that it's compared by.
   norm: F64,
 }
+  claim are_in_one_list(@filters) and if @louder is some(louder) { are_in_one_list(louder) }
 
 // Takes the levels that the response reaches, and a transform for each.
 pub fn Room.new(response: [F32], levels: [Level], transforms: [Frozen<Transform>]) -> Room {
@@ -65,7 +66,7 @@ pub fn Room.new(response: [F32], levels: [Level], transforms: [Frozen<Transform>
 }
 
 fn filters_of(response: [F32], levels: [Level], transforms: [Frozen<Transform>]) -> List<Filter> {
-  claim are_made_of(result, response, levels, transforms)
+  claim are_made_of(result, response, levels, transforms) and are_in_one_list(result)
 
   var spectra = List.filled(arena.skew, F32(0)), starts: List<Size> = [arena.skew]
   spectra.reserve(levels.sum(level => level.spectra_size()))
@@ -127,6 +128,28 @@ pub fn Room.filter(self, level: Size) -> Filter {
   Filter { partitions: 0, shared_spectra: Frozen.of([]), start: 0, end: 0 }
 }
 
+// A copy that has spectra of its own, which a plain copy would share.
+pub fn Room.unshared(self) -> Room {
+  claim identical(result, self)
+
+  Room {
+    size: @size,
+    filters: unshared_filters(@filters),
+    louder: @louder.map(louder => unshared_filters(louder)),
+    norm: @norm,
+  }
+}
+
+fn unshared_filters(filters: [Filter]) -> List<Filter> {
+  proved require are_in_one_list(filters)
+
+  claim identical(result[..], filters)
+
+  first = filters.first() else return []
+  shared_spectra = Frozen.of(first.shared_spectra.value)
+  filters.map(filter => Filter { ..filter, shared_spectra })
+}
+
 // Whether a change between the two would drop out. They have to be cut by the same layout.
 pub fn Room.cancels(self, other: Room) -> Bool {
   claim result == (@correlation(other) < -0.75)
@@ -171,6 +194,10 @@ spec fn are_made_of(
     filter.partitions == levels[index].partitions
       and is_transformed(filter.spectra(), response, levels[index], transforms[index].value)
   }
+}
+
+spec fn are_in_one_list(filters: [Filter]) -> Bool {
+  every filter in filters { identical(filter.shared_spectra, filters[0].shared_spectra) }
 }
 
 pub spec fn Room.has_filter(self, level: Int, filter: Filter) -> Bool {

@@ -1,11 +1,16 @@
 // Times a musical: twelve rooms and sixteen performers on one thread, who are cued from room to room.
 // Only the library's calls are timed. Given a file name, it also writes every sample that's played
-// there, as floats, so that two builds can be compared.
+// there, as floats, so that two builds can be compared. The performers share their rooms, unless it's
+// compiled with -DSTART=reverb_Setup_start.
 #include <stdio.h>
 #include <sys/resource.h>
 #include <time.h>
 #include "reverb.h"
 #include "synthetic.h"
+
+#ifndef START
+#define START reverb_Setup_start_sharing
+#endif
 
 enum { BLOCK_SIZE = 64, BUDGET = 150000, ROOMS = 12, PERFORMERS = 16, BLOCKS = 30 * SAMPLE_RATE / BLOCK_SIZE };
 static const double room_seconds[ROOMS] = {0.3, 0.5, 0.8, 1, 1.2, 1.5, 2, 2.5, 3, 4, 6, 10};
@@ -81,7 +86,7 @@ int main(int argc, char **argv) {
   static Performer performers[PERFORMERS];
   double starting = -milliseconds();
   for (int each = 0; each < PERFORMERS; each++) {
-    reverb_ReverbOrRefusal started = reverb_Setup_start(&setup.ok, each % ROOMS);
+    reverb_ReverbOrRefusal started = START(&setup.ok, each % ROOMS);
     if (started.kind != reverb_ReverbOrRefusal_ok) abort();
     performers[each] = (Performer){.reverb = started.ok, .seed = 1000003 * ((uint64_t)each + 1), .room = each % ROOMS};
     performers[each].next_cue = between(&performers[each].seed, 0, 5);

@@ -10,7 +10,7 @@
 // The blocks that are in use. Each is labeled with the owner that its thread was working for.
 typedef enum { NOBODY, SETUP, PERFORMER, OTHER_SHOW } Owner;
 typedef struct { void *start; size_t size; Owner owner; } Block;
-static Block blocks[4096];
+static Block blocks[8192];
 static size_t block_count;
 static pthread_mutex_t blocks_lock = PTHREAD_MUTEX_INITIALIZER;
 static _Thread_local Owner owner;
@@ -70,15 +70,15 @@ static void play_every_scene(reverb_Reverb *reverb, size_t block_size) {
   free(audio);
 }
 
-// Threads that only read what they share can't race. A write to a room, or to the count of its
-// owners, would crash this test, and so would a glance at another performer.
+// A sharing performer's write to a room, or to the count of its owners, would crash this test, and
+// so would a glance at another performer.
 static void test_playing_only_reads_what_is_shared(size_t block_size) {
   owner = SETUP;
   reverb_Setup setup = load_rooms(block_size, INT64_MAX);
   owner = PERFORMER;
-  reverb_Reverb resting = reverb_Setup_start(&setup, HALL).ok;
+  reverb_Reverb resting = reverb_Setup_start_sharing(&setup, HALL).ok;
   owner = NOBODY;
-  reverb_Reverb playing = reverb_Setup_start(&setup, CATHEDRAL).ok;
+  reverb_Reverb playing = reverb_Setup_start_sharing(&setup, CATHEDRAL).ok;
 
   EXPECT(protect(SETUP, PROT_READ) > rooms[CATHEDRAL].size * sizeof(float));
   EXPECT(protect(PERFORMER, PROT_NONE) > 0);
@@ -90,6 +90,58 @@ static void test_playing_only_reads_what_is_shared(size_t block_size) {
   reverb_drop_Reverb(&resting);
   reverb_drop_Reverb(&playing);
   EXPECT(block_count == 0);
+}
+
+// Starting only reads the Setup, so it can't have become an owner of anything there. The performer
+// then plays, and is dropped, with everyone else's memory out of reach.
+static void test_ordinary_performers_share_nothing(size_t block_size) {
+  owner = SETUP;
+  reverb_Setup setup = load_rooms(block_size, INT64_MAX);
+
+  // An empty room and a faint one are each kept in a way of their own.
+  for (size_t size = 0; size < 2; size++)
+    EXPECT(reverb_Setup_load(&setup, (reverb_F32Slice){(float[]){1e-12f}, size}).kind == reverb_IntOrRefusal_ok);
+  owner = PERFORMER;
+  reverb_Reverb sharing = reverb_Setup_start_sharing(&setup, HALL).ok;
+  protect(SETUP, PROT_READ);
+  reverb_Reverb resting = reverb_Setup_start(&setup, HALL).ok;
+  EXPECT(protect(PERFORMER, PROT_NONE) > 0);
+  owner = NOBODY;
+  reverb_Reverb playing = reverb_Setup_start(&setup, CATHEDRAL).ok;
+
+  EXPECT(protect(SETUP, PROT_NONE) > 0);
+  play_every_scene(&playing, block_size);
+  reverb_drop_Reverb(&playing);
+  protect(SETUP, PROT_READ | PROT_WRITE);
+  protect(PERFORMER, PROT_READ | PROT_WRITE);
+
+  reverb_drop_Setup(&setup);
+  EXPECT(protect(SETUP, PROT_READ | PROT_WRITE) > rooms[CATHEDRAL].size * sizeof(float));
+  reverb_drop_Reverb(&sharing);
+  EXPECT(protect(SETUP, PROT_READ | PROT_WRITE) == 0);
+  reverb_drop_Reverb(&resting);
+  EXPECT(block_count == 0);
+}
+
+// The Setup is dropped halfway through, in the middle of a change.
+static void test_both_kinds_sound_the_same(size_t block_size) {
+  enum { SIZE = 4 * SAMPLE_RATE };
+  reverb_Setup setup = load_rooms(block_size, INT64_MAX);
+  reverb_Reverb performers[] = {reverb_Setup_start_sharing(&setup, HALL).ok, reverb_Setup_start(&setup, HALL).ok,
+                                reverb_Setup_start(&setup, HALL).ok};
+  float *audio[] = {new_noise(SIZE, 7), new_noise(SIZE, 7), new_noise(SIZE, 7)};
+  for (size_t block = 0; block < SIZE / block_size; block++) {
+    if (block == SIZE / block_size / 2) reverb_drop_Setup(&setup);
+    size_t at = block * block_size;
+    int64_t work[3];
+    for (int each = 0; each < 3; each++) {
+      cue(&performers[each], (int)(at / 10000 % ROOMS), at < SIZE / 4 ? 0 : SAMPLE_RATE);
+      work[each] = process(&performers[each], audio[each] + at, block_size);
+      EXPECT(work[each] == work[0] && memcmp(audio[each] + at, audio[0] + at, block_size * sizeof(float)) == 0);
+    }
+  }
+
+  for (int each = 0; each < 3; each++) reverb_drop_Reverb(&performers[each]), free(audio[each]);
 }
 
 // How many pages of the library's blocks the system has yet to provide.
@@ -112,25 +164,27 @@ static void test_playing_touches_no_new_page(size_t block_size) {
 
   // With a crowd of rooms, each level stores some of its blend, and even their gains fill a page.
   for (int each = 0; each < 512; each++) EXPECT(reverb_Setup_load(&setup, rooms[BEDROOM]).kind == reverb_IntOrRefusal_ok);
-  reverb_Reverb reverb = reverb_Setup_start(&setup, CATHEDRAL).ok;
-  size_t before = missing_pages();
-  play_every_scene(&reverb, block_size);
-  EXPECT(missing_pages() == before);
+  reverb_Reverb performers[] = {reverb_Setup_start(&setup, CATHEDRAL).ok, reverb_Setup_start_sharing(&setup, CATHEDRAL).ok};
+  for (int each = 0; each < 2; each++) {
+    size_t before = missing_pages();
+    play_every_scene(&performers[each], block_size);
+    EXPECT(missing_pages() == before);
+    reverb_drop_Reverb(&performers[each]);
+  }
 
-  reverb_drop_Reverb(&reverb);
   reverb_drop_Setup(&setup);
 }
 
-// A Setup for each thread is the way that Stet promises is safe, as long as they share nothing.
+// Each thread may have a Setup of its own, for the sharing performers that it plays.
 static void test_separate_setups_share_nothing(void) {
   owner = OTHER_SHOW;
   reverb_Setup other_setup = load_rooms(64, INT64_MAX);
-  reverb_Reverb other = reverb_Setup_start(&other_setup, HALL).ok;
+  reverb_Reverb other = reverb_Setup_start_sharing(&other_setup, HALL).ok;
   owner = NOBODY;
 
   EXPECT(protect(OTHER_SHOW, PROT_NONE) > 0);
   reverb_Setup setup = load_rooms(64, INT64_MAX);
-  reverb_Reverb reverb = reverb_Setup_start(&setup, HALL).ok;
+  reverb_Reverb reverb = reverb_Setup_start_sharing(&setup, HALL).ok;
   play_every_scene(&reverb, 64);
   reverb_drop_Setup(&setup);
   reverb_drop_Reverb(&reverb);
@@ -155,7 +209,7 @@ static void *play_solo(void *argument) {
   return NULL;
 }
 
-// Performers share their rooms, and each can still start, play and stop on a thread of its own.
+// Each ordinary performer can start, play and stop on a thread of its own.
 static void test_performers_on_separate_threads(void) {
   reverb_Setup setup = load_rooms(64, INT64_MAX);
   Solo solos[SOLOISTS], alone = {&setup, new_noise(SOLO_SIZE, 7)};
@@ -189,8 +243,7 @@ static void *come_and_go(void *setup) {
   return NULL;
 }
 
-// Starting and dropping do write to what's shared, which is a count of each room's owners. If one of
-// these millions of updates were lost, a room would be freed too soon or never.
+// However many threads start and drop performers at once, nothing is freed too soon or never.
 static void test_performers_come_and_go_at_once(void) {
   static const reverb_Allocator counting = {counted_allocate, counted_allocate, counted_resize, counted_release};
   reverb_use_allocator(&counting);
@@ -221,6 +274,8 @@ int main(int argc, char **argv) {
   const size_t block_sizes[] = {1, 64, 100, 441, 4096};
   for (size_t each = 0; each < sizeof block_sizes / sizeof *block_sizes; each++) {
     test_playing_only_reads_what_is_shared(block_sizes[each]);
+    test_ordinary_performers_share_nothing(block_sizes[each]);
+    test_both_kinds_sound_the_same(block_sizes[each]);
     test_playing_touches_no_new_page(block_sizes[each]);
   }
 

@@ -6,7 +6,7 @@ A convolution reverb for a live mixer written in C. It moves a performer from on
 This builds the library and a small mixer. The mixer holds a note while it's moved from a bedroom toward a hall and then into a cathedral, and writes what you'd hear.
 
     stet release reverb.stet --lib c -o dist/c
-    cc -O2 -iquote dist/c hosts/c/mixer.c dist/c/libreverb.a -pthread -lm -o dist/mixer
+    cc -O2 -iquote dist/c hosts/c/mixer.c dist/c/libreverb.a -pthread -lm -Wl,-z,now -o dist/mixer
     dist/mixer dist/song.wav
 
 ## Call it
@@ -45,7 +45,7 @@ int main(void) {
   - *Choose `reverb_Setup_start`* unless you know that the performers will be played on one thread. Its performer shares nothing with the Setup or any other performer, so each can play on a thread of its own. That costs a copy of all the rooms, and about 0.4 ms to start for each second of them.
   - *Choose `reverb_Setup_start_sharing`* to save that for performers that you play on one thread. They share the Setup's rooms, which are freed with the last of them. Never use two of them, or one of them and the Setup, on two threads at once. That includes loading, starting and dropping. For a group on each thread, load a Setup for each.
 - **Memory.** Each copy of a long room takes about 8 bytes a sample, or 16 if the whole room is over 120 dB down. Besides its rooms, each Reverb takes about 9 for each sample of the longest room, or 18 if three rooms are about that long. Those can double if the block size isn't a power of two, as they do at 513. If you use `reverb_TRY`, the header has both kinds use the Setup's heap, and a heap takes one call at a time. So for separate threads, use no heap, or a Setup and a heap for each.
-- **The audio thread** should call only `process` and `cue`, and leave them 128 KB of stack. The header asks for 112 KB, of which the library's own frames are at most 44 KB and the rest is margin. Touch that stack before the show, so that it's paged in. The header of a release lists both as calls that finish. That of a plain `stet build`, which proves no claims, says that they may stop.
+- **The audio thread** should call only `process` and `cue`, and leave them 128 KB of stack. The header asks for 112 KB, of which the library's own frames are at most 44 KB and the rest is margin. Touch that stack before the show, so that it's paged in. Link the program or plug-in that holds the library with `-Wl,-z,now`, which binds its imports at load time. Otherwise a first call may run the dynamic linker on the audio thread. Given that and the stack, the header of a release lists both as calls that finish. That of a plain `stet build`, which proves no claims, says that they may stop.
 - **A block** may have any size from 1 to 2^20 samples. It's replaced by its reverberation, with no delay. A NaN, an infinity or a sample beyond 2^32 is played as silence and counted in `silenced`, and a room that has one is refused.
 - **A cue** gives a room's number and the change's length in samples. Anything under 512 is stretched to 512, since it would click. The change starts after at most 2,048 samples, or one block if blocks are longer than 512, and `cue` returns exactly when. The new room comes in with its whole tail already ringing.
 - **A repeat** is a cue with the room and the length, once stretched, of that performer's last accepted cue. It's accepted and changes nothing, whether that change is waiting, under way or over, so a control surface may resend its state. It returns what's left of the original's wait, or 0 once that has passed. A different length hurries or slows the change.

@@ -5,12 +5,12 @@ set -eu
 
 stet release reverb.stet --lib c -o dist/c
 for program in test any_show mixer bench musical; do
-  cc -O2 -Wall -Wextra -iquote dist/c hosts/c/$program.c dist/c/libreverb.a -pthread -lm -o dist/$program
+  cc -O2 -Wall -Wextra -iquote dist/c hosts/c/$program.c dist/c/libreverb.a -pthread -lm -Wl,-z,now -o dist/$program
 done
 
 # These replace the allocator, which takes the runtime's C file.
 for program in audio_thread sharing; do
-  cc -O2 -Wall -Wextra -iquote dist/c hosts/c/$program.c dist/c/reverb_rt.c dist/c/libreverb.a -pthread -lm -o dist/$program
+  cc -O2 -Wall -Wextra -iquote dist/c hosts/c/$program.c dist/c/reverb_rt.c dist/c/libreverb.a -pthread -lm -Wl,-z,now -o dist/$program
 done
 
 dist/test

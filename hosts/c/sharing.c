@@ -163,7 +163,11 @@ static void test_playing_touches_no_new_page(size_t block_size) {
   reverb_Setup setup = load_rooms(block_size, INT64_MAX);
 
   // With a crowd of rooms, each level stores some of its blend, and even their gains fill a page.
-  for (int each = 0; each < 512; each++) EXPECT(reverb_Setup_load(&setup, rooms[BEDROOM]).kind == reverb_IntOrRefusal_ok);
+  // Most are short, since loading compares every pair.
+  for (int each = 0; each < 512; each++) {
+    reverb_F32Slice room = {rooms[BEDROOM].data, each < 16 ? rooms[BEDROOM].size : 100};
+    EXPECT(reverb_Setup_load(&setup, room).kind == reverb_IntOrRefusal_ok);
+  }
   reverb_Reverb performers[] = {reverb_Setup_start(&setup, CATHEDRAL).ok, reverb_Setup_start_sharing(&setup, CATHEDRAL).ok};
   for (int each = 0; each < 2; each++) {
     size_t before = missing_pages();

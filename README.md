@@ -80,16 +80,18 @@ These are proved of the Stet source, for every input and any series of calls. `s
 - `silenced` is the number of NaNs, infinities and huge samples in the block. Each block is stored as the convolution's input, with those as silence, so none of them ever gets in.
 
 **Rooms**
-- A room is accepted exactly when its samples are playable and the limit worked out for a block, with that room, is within the budget. A room that's turned down changes nothing, and `over_budget` gives that limit.
+- A room is accepted exactly when its samples are playable, the limit worked out for a block, with that room, is within the budget, and no correlation that's worked out with a loaded room is below -0.75. The first of those that fails is reported. A room that's turned down changes nothing, `over_budget` gives that limit, and `cancels_room` the first such room. Working out the correlation is only tested.
 - A room is kept as the transforms of just the samples that were given. Each sample is in one partition, and each level starts as far into the response as the design delays its sound. A performer gets every room under its own number, and loading, cues and playing never change one. That the transform is a Fourier transform, and that the code has just those delays, are only tested.
 - `start` and `start_sharing` give the same value, so the two kinds sound the same and count the same work. Which memory they share is only tested.
 - A hop is played only after all of its steps have been run, once each and in order, so a period's blocks leave none of the far level's out. What a step computes is only tested.
 
 **Changes**
-- Nothing changes for as many samples as `cue` returns, which is at most two periods. Then the change starts, unless its room is already steady or a later cue would start at the same sample, and after exactly its length that room is all that's mixed. Every level is set to that room.
+- A repeat is accepted and leaves the Reverb exactly as it was, so it can't affect the sound. It returns the original's wait, less the samples played since, or 0.
+- After any other cue that's accepted, nothing changes for as many samples as `cue` returns, which is at most two periods. Then the change starts, unless its room is already steady or a later cue would start at the same sample, and after exactly its length that room is all that's mixed. Every level is set to that room.
 - Each sample that's played is the new room's sound and the old sound, at single-precision gains within 0.00003 of the scheduled ones. Outside a change it's exactly the new room's sound. Working out those two sounds is only tested, and that includes folding an interrupted change into the blend.
 - A scheduled gain moves by less than 0.009 from one sample to the next, and by less in proportion in a longer change. No room's scheduled gain jumps when a period starts or a cue interrupts. Its slope does jump at an interruption (see NOTES.md).
 - The two gains keep the power at 1, given how much of the new room the old sound already has, and add up to between 1 and 1.415. So what both sides have in common never dips. That says nothing of sound that the rooms return in opposite phase (see NOTES.md).
+- In a change from a steady room, the scheduled gains never take a mix of two sounds more than 6.1 dB below the quieter, if their correlation is at least -0.751 and their levels are within 400 dB of each other. That the rooms really return white noise at their correlation is only tested.
 
 **The budget**
 - The work that's counted for a block is never over the budget, whatever the cues, nor over what `peak_work` gave when the performer was started. `peak_work` is the highest of the limits that are worked out for a period's blocks.
@@ -97,7 +99,8 @@ These are proved of the Stet source, for every input and any series of calls. `s
 
 ## What's only tested
 - The audio itself. A steady room is compared with plain convolution to the end of its tail, and changes with a plain crossfade of plain convolutions, including in a random show at every block size up to 1,100. The C tests run on the widest vector code that the machine has, and again without AVX-512.
-- That a held note doesn't click, and that a gain's step is at most 3 / 512, which is tighter than what's proved.
+- That a held note doesn't click, and that a gain's step is at most 3 / 512, which is tighter than what's proved. That the tick of an interrupted change is no louder than NOTES.md says.
+- That the correlation, which is worked out from the rooms' spectra, matches its definition at any length and loudness, and that noise keeps to the 6.1 dB between rooms that were let in.
 - The level through changes: on noise, on a held note at each difference in phase, on a sung note in rooms of real sizes, and on rooms that share their direct sound. That the rooms' total power stays at 1 through many interruptions.
 - That some series of cues reaches a block's limit, so no room is turned down needlessly, and that fewer or shorter rooms never need a larger budget.
 - Threads. An ordinary performer is started from a Setup that's made read-only, and plays and is dropped with all other memory out of reach. Four threads start, play and drop such performers at once. A sharing performer plays with the rooms made read-only, and two Setups share no memory.

@@ -516,8 +516,10 @@ inline fn Reverb.convolve_near(edit self) -> Int {
 
   var done = 0
   for index in 0..@near.size {
-    // The levels so far have kept to their limits, and are in the playing room.
+    // The levels so far have kept to their limits.
     invariant 0 <= done <= @show.near_work(@played, index) and work.covers_calls(done)
+
+    // They have also taken up any change of room.
     invariant every at in 0..index { @near[at].is_in(@fader.playing.room) }
 
     proof budget.near_work_grows(@show, @played, index + 1, @near.size)

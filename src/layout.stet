@@ -78,6 +78,8 @@ fn Layout.hops(self) -> List<Hop> {
     }
 
     hop = hops[hops.size - 1]
+
+    // The factor divides what's left of the period, so the next hop divides the period too.
     proof next_hop(@block, hop, factor, per_period)
     per_period /= factor
     hops.push(hop * factor)

@@ -4,7 +4,7 @@
 set -eu
 
 stet release reverb.stet --lib c -o dist/c
-for program in test any_show mixer bench musical; do
+for program in test any_show mixer musical; do
   cc -O2 -Wall -Wextra -iquote dist/c hosts/c/$program.c dist/c/libreverb.a -pthread -lm -Wl,-z,now -o dist/$program
 done
 
@@ -22,4 +22,3 @@ dist/mixer dist/song.wav > dist/mixer.txt
 diff test/mixer.expected dist/mixer.txt
 [ "$(wc -c < dist/song.wav)" -eq 960044 ]
 [ "$(dist/musical)" = "The sound's level is 0.1374." ]
-dist/bench

@@ -8,7 +8,7 @@ import ./src/arena { Arena }
 import ./src/budget { Show }
 import ./src/convolver { Convolver }
 import ./src/crossfade
-import ./src/fader { Cue, Fader, Place }
+import ./src/fader { Cue, Fader, Position }
 import ./src/fft { Transform }
 import ./src/layout { Layout, Level, ResponseSize, Span }
 import ./src/ring { Ring }
@@ -206,7 +206,7 @@ spec fn Reverb.has_setup_of(self, before: Reverb) -> Bool {
 }
 
 // Where the sound will be after this many more samples, if no more cues come.
-spec fn Reverb.forecast(self, ahead: Int) -> Place {
+spec fn Reverb.forecast(self, ahead: Int) -> Position {
   @fader.forecast(@show.layout.period, @played * @show.layout.block + ahead)
 }
 
@@ -319,7 +319,7 @@ spec fn Setup.has_started(self, reverb: Reverb, room: Int) -> Bool {
     and (every index, convolver in reverb.near { @has_rooms_in(convolver, index) })
     and (if reverb.far is some(far) { @has_rooms_in(far, reverb.near.size) })
     and reverb.last_cue is none
-    and every ahead: Size { reverb.forecast(ahead) == Place { room } }
+    and every ahead: Size { reverb.forecast(ahead) == Position { room } }
 }
 
 // Whether the convolver has this level of each room under that room's number, and its transform.
@@ -356,9 +356,9 @@ export fn Reverb.cue(edit self, room: Int, length: Int) -> Int fails Refusal {
         == if ahead < result {
           (old self).forecast(ahead)
         } else if @fader.settles_in(room, @show.layout.period) {
-          Place { room }
+          Position { room }
         } else {
-          fader.place_in_change(room, max(length, 512), ahead - result)
+          fader.position_in_change(room, max(length, 512), ahead - result)
         }
     }
   }

@@ -141,16 +141,16 @@ fn Scene.after(self, period: Span) -> Scene {
 }
 
 // Where the sound is at one sample: so far into a change to a room, or else steady in it.
-pub spec data Place { room: Int, length: Int = 0, elapsed: Int = 0 }
+pub spec data Position { room: Int, length: Int = 0, elapsed: Int = 0 }
 
-pub spec fn place_in_change(room: Int, length: Int, elapsed: Int) -> Place {
-  if elapsed < length { Place { room, length, elapsed } } else { Place { room } }
+pub spec fn position_in_change(room: Int, length: Int, elapsed: Int) -> Position {
+  if elapsed < length { Position { room, length, elapsed } } else { Position { room } }
 }
 
 // `time` counts samples from the start of the scene's period, and may go past its end.
-pub spec fn Scene.place(self, time: Int) -> Place {
-  change = @change else return Place { room: @room }
-  place_in_change(@room, change.length, change.length - change.remaining + time)
+pub spec fn Scene.position(self, time: Int) -> Position {
+  change = @change else return Position { room: @room }
+  position_in_change(@room, change.length, change.length - change.remaining + time)
 }
 
 pub type Fader {
@@ -186,18 +186,18 @@ fn share_of(room: Size, in_blend: Fraction, fold: Fold) -> F64 {
 }
 
 // Where the sound will be if no more cues come, `time` samples after the playing period's start.
-pub spec fn Fader.forecast(self, period: Int, time: Int) -> Place {
-  if time < period { return @playing.place(time) }
+pub spec fn Fader.forecast(self, period: Int, time: Int) -> Position {
+  if time < period { return @playing.position(time) }
   if time >= 2 * period and @waiting is some(cue) and not @settles_in(cue.room, period) {
-    return place_in_change(cue.room, cue.length, time - 2 * period)
+    return position_in_change(cue.room, cue.length, time - 2 * period)
   }
 
-  @upcoming.place(time - period)
+  @upcoming.position(time - period)
 }
 
 // Whether the room will already be steady by the time that a new cue could start.
 pub spec fn Fader.settles_in(self, room: Int, period: Int) -> Bool {
-  @upcoming.place(period) == Place { room }
+  @upcoming.position(period) == Position { room }
 }
 
 // Whether the scene could come about with this many rooms. One room alone never changes.

@@ -547,7 +547,7 @@ test "the loudest samples that are allowed don't overflow" {
 fn Reverb.hardest_block(edit self, steps: [Step]) -> Int {
   var hardest = 0, block = List.filled(@show.layout.block, F32(0))
   for step in steps {
-    _ = @cue(step.room % @fader.rooms(), step.length)
+    _ = @cue(step.room % @show.rooms, step.length)
     for _ in 0..step.blocks { hardest = max(hardest, @process(edit block).work) }
   }
 

@@ -139,6 +139,20 @@ pub fn Convolver.new(
   }
 }
 
+// Forgets all of its input and any work that's planned, and is then steady in `room`.
+pub fn Convolver.restart(edit self, room: Size) {
+  proved require room < @rooms()
+
+  claim @is_in(room) and not @is_busy() and @input_at is none
+
+  @history.forget()
+  @input_at = none
+  @refold = none
+  is_heard = @filters[room].partitions > 0
+  @voices[entering] = Voice { source: :room(room), is_heard, at: @voices[entering].at }
+  @voices[leaving] = Voice { at: @voices[leaving].at }
+}
+
 // Settles what has to be worked out for a scene. `input_at` is where a new hop's window starts, and
 // `fold` is the scene's, if it hasn't been planned for yet.
 pub inline fn Convolver.plan(edit self, scene: Scene, fold: Fold?, input_at: Size?) {
@@ -152,9 +166,12 @@ pub inline fn Convolver.plan(edit self, scene: Scene, fold: Fold?, input_at: Siz
   @input_at = input_at
   @refold = none
   if is_new {
+    if not @history.is_empty() {
+      for voice in 0..2 { @voices[voice].age = min(@voices[voice].age, batch - 1) + 1 }
+    }
+
     @history.turn()
     @beat = (@beat + 1) % batch
-    for voice in 0..2 { @voices[voice].age = min(@voices[voice].age, batch - 1) + 1 }
   }
 
   if fold is some(given) { @start_change(given, scene.room) }
@@ -432,6 +449,9 @@ pub inline fn Convolver.deliver(
 
   claim 0 <= result <= (if @rooms() > 1 { 2 } else { 1 }) * work.delivery(new_sound.size)
   claim never panics
+
+  // The voices' windows still have the sound from before a restart.
+  if @history.is_empty() { return 0 }
 
   @voices[entering].deliver(memory, @level, offset, edit new_sound)
     + @voices[leaving].deliver(memory, @level, offset, edit old_sound)

@@ -223,6 +223,14 @@ pub fn Fader.cue(edit self, cue: Cue) {
   @waiting = cue
 }
 
+// Drops any change that has started or is about to, and is then steady in `room`.
+pub fn Fader.restart(edit self, room: Size) {
+  require room < @rooms()
+
+  @playing = Scene { room }
+  @upcoming = Scene { room }
+}
+
 pub fn Fader.start_period(edit self, period: Span) {
   spec before = old @upcoming
   spec left = if before.change is some(change) { change.remaining - period } else { 0 }

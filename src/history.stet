@@ -17,11 +17,12 @@ pub type History {
   pub readonly size: Size,
   // Where the newest spectrum starts among them. Older ones follow it.
   newest: Size = 0,
+  // How many floats from there on are remembered. Older ones are read as silence.
+  remembered: Size,
 }
-  claim @newest + @width <= @size
+  claim @newest + @width <= @size and @remembered <= @size
 
-// Whether it's inside this much memory. The leaf to spare is a voice's, and is never read, but with
-// it the bounds don't depend on where leaves start.
+// Whether it's inside this much memory. The spectra are followed by a leaf that stays silent.
 pub spec fn History.fits(self, memory_size: Int) -> Bool { @at + @size + leaf_size <= memory_size }
 
 // Whether one leaf of a filter's sound can be worked out.
@@ -38,18 +39,27 @@ pub spec fn History.partitions_in(self, floats: Int) -> Int {
 
 pub fn History.new(level: Level, edit arena: Arena) -> History {
   size = level.spectra_size()
-  History { width: 2 * level.bins, is_far: level.is_far, at: arena.reserve(size), size }
+  at = arena.reserve(size + leaf_size)
+  History { width: 2 * level.bins, is_far: level.is_far, at, size, remembered: size }
 }
+
+// Makes it silent, without the work of clearing it.
+pub fn History.forget(edit self) { @remembered = 0 }
+
+// Whether it has had no input since it forgot.
+pub inline fn History.is_empty(self) -> Bool { @remembered == 0 }
 
 // Makes the oldest spectrum the newest, ready to be replaced.
 pub inline fn History.turn(edit self) {
   @newest = (if @newest < @width { @size } else { @newest }) - @width
+  @remembered = min(@remembered + @width, @size)
 }
 
 pub inline fn History.newest_at(self) -> Size { @at + @newest }
 
 // Where the input is that's multiplied by this place in a filter.
 inline fn History.heard_at(self, place: Int) -> Int {
+  if place >= @remembered { return @at + @size }
   @at + if @newest + place < @size { @newest + place } else { @newest + place - @size }
 }
 

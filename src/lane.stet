@@ -5,7 +5,7 @@ import ./arena { Arena }
 import ./budget { Show }
 import ./convolver { Convolver }
 import ./crossfade
-import ./fader { Cue, Fader, Position }
+import ./fader { Cue, Fader, Position, Scene }
 import ./fft { Transform }
 import ./layout { Level }
 import ./ring { Ring }
@@ -166,6 +166,20 @@ pub fn Lane.cue(edit self, cue: Cue) {
   require cue.room < @fader.rooms()
 
   @fader.cue(cue)
+}
+
+// Starts again in `room`, in silence, between periods. This is quick, however long the rooms are.
+pub fn Lane.restart(edit self, room: Size) {
+  proved require room < @show.rooms, @played == @show.layout.blocks_per_period
+
+  claim @has_setup_of(old self) and @played == old @played
+  claim identical(@fader.playing, Scene { room }) and identical(@fader.upcoming, Scene { room })
+  claim @fader.waiting == old @fader.waiting
+
+  @fader.restart(room)
+  @input.forget()
+  for edit convolver in @near { convolver.restart(room) }
+  if edit @far is some(far) { far.restart(room) }
 }
 
 // Whether it's one block further on, and has that block in its input, with bad samples as silence.

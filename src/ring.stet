@@ -6,11 +6,14 @@ import ./waves { Row }
 pub type Ring {
   pub readonly size: Size,
   pub readonly block: Size,
-  // The first row is repeated after the end, so that a row can start anywhere.
+  // The first row is repeated after the end, so that a row can start anywhere. A silent one
+  // follows.
   samples: List<F32>,
   next: Size = 0,
+  // The rows that start from `next` up to here have been forgotten, and are read as silence.
+  forgotten_end: Size = 0,
 }
-  claim @samples.size == @size + 16 and 0 < @block and @next + @block <= @size
+  claim @samples.size == @size + 32 and 0 < @block and @next + @block <= @size
 
   // One NaN or infinity here would ruin a whole tail.
   claim every sample in @samples { sample.abs() <= 4_294_967_296.0 }
@@ -21,7 +24,7 @@ pub fn Ring.new(size: Size, block: Size) -> Ring {
 
   claim result.size >= size and result.block == block
 
-  Ring { size: size.round_up(block), block, samples: silence(size.round_up(block) + 16) }
+  Ring { size: size.round_up(block), block, samples: silence(size.round_up(block) + 32) }
 }
 
 pub inline fn Ring.push(edit self, block: [F32]) {
@@ -34,6 +37,16 @@ pub inline fn Ring.push(edit self, block: [F32]) {
   for at in 0..block.size { slot[at] = block[at] }
   if @next < 16 { @samples.copy_items(0, @size, 16) }
   @next = if @next + 2 * @block <= @size { @next + @block } else { 0 }
+  if @next == 0 { @forgotten_end = 0 }
+}
+
+// Makes it silent, without the work of clearing it.
+pub fn Ring.forget(edit self) {
+  @next = 0
+
+  // A row that starts any later wraps around to new samples, so it has to be read.
+  @forgotten_end = max(@size - 16, 0)
+  @samples[@forgotten_end..].fill(0.0)
 }
 
 // A sample of the first block that has been pushed since it was `before`.
@@ -45,7 +58,10 @@ pub spec fn Ring.pushed_after(self, before: Ring, at: Int) -> F32 {
 pub inline fn Ring.back(self, count: Size) -> Size { @wrapped(@next + @size - count) }
 
 // The row at a position, which may be up to a lap past the end.
-pub inline fn Ring.row(self, position: Size) -> Row { waves.load_row(@samples, @wrapped(position)) }
+pub inline fn Ring.row(self, position: Size) -> Row {
+  at = @wrapped(position)
+  waves.load_row(@samples, if at < @forgotten_end and at >= @next { @size + 16 } else { at })
+}
 
 inline fn Ring.wrapped(self, position: Size) -> Size {
   if position < @size { position } else { position - @size }

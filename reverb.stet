@@ -3,7 +3,7 @@
 // Before the show, load each room into a Setup. Then start a Reverb for each performer, and call
 // `process` for each block and `cue` for each change of room.
 
-import ./src/budget { Show }
+import ./src/budget { PlaceCount, Show }
 import ./src/fader { Cue, Position }
 import ./src/fft { Transform }
 import ./src/lane { Lane }
@@ -14,6 +14,9 @@ import ./src/work
 
 // The largest block, in samples.
 export const max_block_size = 1 << 20
+
+// The most places for ring-outs that a performer can have.
+export const max_places = 4
 
 // A change that's asked to be quicker takes this many samples, since it would click otherwise.
 export const shortest_change = fader.shortest_change
@@ -33,6 +36,8 @@ pub type Refusal =
   // A change between this response and the room with this number would drop out, since their
   // correlation is below -0.75. It's the first such room. Flip the polarity of one recording.
   | cancels_room(Size)
+  // The number of places isn't from 0 to max_places.
+  | bad_place_count
 
 // What happened in a block.
 pub type Played = lane.Played
@@ -41,6 +46,7 @@ pub type Played = lane.Played
 pub type Setup {
   layout: Layout,
   budget: Int,
+  places: PlaceCount = 0,
   rooms: List<Room> = [],
   longest: ResponseSize = 0,
   // One for each level that the longest room reaches.
@@ -53,18 +59,37 @@ pub type Setup {
     every earlier in 0..later { not room.cancels(@rooms[earlier]) }
   }
 
-fn Setup.show(self) -> Show { Show.new(@layout, @longest, @rooms.size) }
+fn Setup.show(self) -> Show { Show.new(@layout, @longest, @rooms.size, @places) }
 
 // `budget` is the most work that one performer's block may take. A unit of work is about one
-// complex multiply-add.
+// complex multiply-add. Its performers have no places for ring-outs.
 export fn Setup.new(block_size: Int, budget: Int) -> Setup fails Refusal {
   claim succeeds == (1 <= block_size <= max_block_size)
   claim if succeeds {
-    result.layout.block == block_size and result.budget == budget
+    result.layout.block == block_size and result.budget == budget and result.places == 0
+  }
+
+  Setup.with_places(block_size, budget, 0)
+}
+
+// Like `new`, but each performer has this many places for ring-outs. Each place needs about as much
+// of the budget, and as much memory apart from the rooms, as a performer who has none.
+export fn Setup.with_places(block_size: Int, budget: Int, places: Int) -> Setup fails Refusal {
+  claim if not 1 <= block_size <= max_block_size {
+    fails :bad_block_size
+  } else if not 0 <= places <= max_places {
+    fails :bad_place_count
+  } else {
+    succeeds
+  }
+
+  claim if succeeds {
+    result.layout.block == block_size and result.budget == budget and result.places == places
   }
 
   block = Span.of(block_size) else fail :bad_block_size
-  Setup { layout: Layout.new(block), budget }
+  count = PlaceCount.of(places) else fail :bad_place_count
+  Setup { layout: Layout.new(block), budget, places: count }
 }
 
 // Copies in a room's impulse response, and returns the room's number. They count up from 0. The
@@ -72,7 +97,12 @@ export fn Setup.new(block_size: Int, budget: Int) -> Setup fails Refusal {
 // or else if it would cancel one of them.
 export fn Setup.load(edit self, response: [F32]) -> Int fails Refusal {
   spec before = old self
-  spec with_it = Show.new(before.layout, max(before.longest, response.size), before.rooms.size + 1)
+  spec with_it = Show.new(
+    before.layout,
+    max(before.longest, response.size),
+    before.rooms.size + 1,
+    before.places,
+  )
   spec its_levels = before.layout.levels(response.size)
   spec made = Room.new(response, its_levels, before.transforms_for(its_levels))
 
@@ -98,7 +128,7 @@ export fn Setup.load(edit self, response: [F32]) -> Int fails Refusal {
   }
 
   claim if fails { identical(self, before) }
-  claim @budget == before.budget and @layout == before.layout
+  claim @budget == before.budget and @layout == before.layout and @places == before.places
   claim if succeeds { result == before.rooms.size and @rooms.size == result + 1 }
 
   // The room is kept as the transforms of just the samples that were given, and no other is
@@ -116,7 +146,7 @@ export fn Setup.load(edit self, response: [F32]) -> Int fails Refusal {
   }
 
   longest = max(@longest, response.size)
-  needed = Show.new(@layout, longest, @rooms.size + 1).peak_work()
+  needed = Show.new(@layout, longest, @rooms.size + 1, @places).peak_work()
   if needed > @budget { fail :over_budget(needed) }
 
   levels = @layout.levels(response.size)

@@ -5,8 +5,8 @@ import ./src/signals { convolved_at, noise, norm, room_response }
 const no_limit = Int.max_value()
 
 // A short period brings the head, the tail and many periods within reach of a short test.
-fn small_setup(block: Span, period: Span, responses: [List<F32>]) -> Setup {
-  var setup = Setup { layout: Layout.new(block, period), budget: no_limit }
+fn small_setup(block: Span, period: Span, responses: [List<F32>], places: PlaceCount = 0) -> Setup {
+  var setup = Setup { layout: Layout.new(block, period), budget: no_limit, places }
   for response in responses { _ = setup.load(response) }
   setup
 }
@@ -641,4 +641,22 @@ test "the budget that a show needed in rehearsal lets the same rooms in on the n
 test "a budget of nothing turns down every room" {
   var setup = Setup.new(64, each(0, -1, Int.min_value()))
   expect setup.load([]) fails :over_budget(128)
+}
+
+test "only 0 to 4 places can be asked for" {
+  expect Setup.with_places(64, no_limit, each(-1, 5, Int.max_value())) fails :bad_place_count
+  expect Setup.with_places(0, no_limit, 5) fails :bad_block_size
+  expect Setup.with_places(64, no_limit, 4).places == 4
+  expect Setup.with_places(64, no_limit, 0) == Setup.new(64, no_limit)
+}
+
+test "rooms are judged with their places" {
+  (places, needed) = each((0, 96_764), (2, 290_420))
+  room = echo(479_999)
+  var enough = Setup.with_places(64, needed, places)
+  expect enough.load(room) == 0 and enough.load(room) == 1 and enough.peak_work() == needed
+
+  var tight = Setup.with_places(64, needed - 1, places)
+  expect tight.load(room) == 0
+  expect tight.load(room) fails :over_budget(needed)
 }

@@ -3,15 +3,20 @@
 //
 // The worst period is one in which every level has new input. With a second room, it's also one in
 // which cues have interrupted each other on the way to the longest room. More cues or more rooms
-// can't add a third convolution.
+// can't add a third convolution to a lane. With places, each of them is also held by a ring-out,
+// and its lane is having that same period.
 
 import ./layout { Layout, Level, ResponseSize }
 import ./work
+
+pub type PlaceCount = Int where 0 <= it <= 4
 
 // All that a block's work depends on.
 pub type Show {
   pub readonly layout: Layout,
   pub readonly rooms: Size,
+  // How many places can be held.
+  pub readonly places: PlaceCount,
   // How many samples the longest room has.
   pub readonly longest: ResponseSize,
   pub readonly near: List<Level>,
@@ -38,8 +43,9 @@ pub spec fn Show.levels(self) -> [Level] {
   if @far is some(level) { @near + [level] } else { @near }
 }
 
-pub fn Show.new(layout: Layout, longest: ResponseSize, rooms: Size) -> Show {
+pub fn Show.new(layout: Layout, longest: ResponseSize, rooms: Size, places: PlaceCount) -> Show {
   claim result.layout == layout and result.rooms == rooms and result.longest == longest
+  claim result.places == if rooms <= 1 { 0 } else { places }
   claim result.levels() == layout.levels(longest)
 
   var near = layout.levels(longest), far: Level? = none
@@ -47,7 +53,10 @@ pub fn Show.new(layout: Layout, longest: ResponseSize, rooms: Size) -> Show {
 
   steps = far.map(level => level.steps()) else 0
   all_last: List<Size> = List.filled(layout.blocks_per_period, 0) + [steps]
-  show = Show { layout, rooms, longest, near, far, schedule: all_last }
+
+  // A performer can't leave their only room, so no ring-out would need a place.
+  usable = if rooms > 1 { places } else { 0 }
+  show = Show { layout, rooms, places: usable, longest, near, far, schedule: all_last }
   level = far else return show
   Show { ..show, schedule: show.best_schedule(level) }
 }
@@ -108,16 +117,19 @@ fn Show.block_work(self, block: Size) -> Int {
 
   claim result == @most_work(block)
 
-  other = @other_work(block)
-  level = @far else return other
-  other + work.most_for_steps(level, @schedule[block], @schedule[block + 1], @rooms > 1)
+  var lane = @other_work(block)
+  if @far is some(level) {
+    lane += work.most_for_steps(level, @schedule[block], @schedule[block + 1], @rooms > 1)
+  }
+
+  lane + @places * (lane + @layout.block * work.share)
 }
 
-// The most that a block takes apart from the far level's steps.
+// The most that a lane's block takes apart from the far level's steps.
 fn Show.other_work(self, block: Size) -> Int {
   require block < @layout.blocks_per_period
 
-  claim result == @most_work(block) - @far_work(block)
+  claim result == @lane_work(block) - @far_work(block)
 
   can_overlap = @rooms > 1
   voices = if can_overlap { 2 } else { 1 }
@@ -149,7 +161,16 @@ pub spec fn Show.needs(self, budget: Int) -> Bool {
   @is_within(budget) and any block in 0..@layout.blocks_per_period { @most_work(block) == budget }
 }
 
-pub spec fn Show.most_work(self, block: Int) -> Int {
+pub spec fn Show.most_work(self, block: Int) -> Int { @work_with(@places, block) }
+
+// The most that a block takes while this many places are held.
+pub spec fn Show.work_with(self, held: Int, block: Int) -> Int {
+  (1 + held) * @lane_work(block) + held * @layout.block * work.share
+}
+
+pub spec fn Show.lane_work(self, block: Int) -> Int {
+  claim result >= 0
+
   (if block == 0 { @start_work() } else { 0 })
     + @near_work(block, @near.size)
     + @mix_work()

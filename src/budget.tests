@@ -2,7 +2,7 @@ test "a period's blocks do each of the far level's steps once, in order" (
   block: u16,
   longest: u32,
 ) {
-  show = Show.new(Layout.new(1 + block % 1100), longest % 1_000_000, each(1, 2))
+  show = Show.new(Layout.new(1 + block % 1100), longest % 1_000_000, each(1, 2), 0)
   schedule = show.schedule
   expect schedule.size == show.layout.blocks_per_period + 1 and schedule.is_sorted()
   expect schedule[0] == 0
@@ -13,9 +13,10 @@ test "a period's blocks do each of the far level's steps once, in order" (
 test "a shorter room, or one room fewer, never needs a larger budget" {
   set_time_limit(120s)
   layout = Layout.new(each(1, 3, 8, 16, 33, 48, 64, 100, 128, 256, 441, 1024))
+  places = each(0, 4)
   var longest = 0, shorter: List<Int> = [0, 0, 0]
   while longest < 1_000_000 {
-    needed = [1, 2, 3].map(rooms => Show.new(layout, longest, rooms).peak_work())
+    needed = [1, 2, 3].map(rooms => Show.new(layout, longest, rooms, places).peak_work())
     expect needed.is_sorted()
     for at in 0..3 { expect shorter[at] <= needed[at] }
     shorter = needed
@@ -44,9 +45,21 @@ test "a budget that a mixer chose for the first version is still enough" {
   for rooms in [1, 12] {
     var longest = 2 * layout.period + 1
     while longest < 2_400_000 {
-      expect Show.new(layout, longest, rooms).peak_work()
+      expect Show.new(layout, longest, rooms, 0).peak_work()
         <= first_version_work(layout, longest, rooms)
       longest += 1 + longest / 3
     }
   }
+}
+
+test "each place adds the budget again and a unit for each sample, unless there's only one room" (
+  block: u16,
+  longest: u32,
+  places: PlaceCount,
+) {
+  (layout, size) = (Layout.new(1 + block % 1100), longest % 1_000_000)
+  without = Show.new(layout, size, 2, 0).peak_work()
+  expect Show.new(layout, size, 2, places).peak_work()
+    == without + places * (without + layout.block)
+  expect Show.new(layout, size, 1, places).peak_work() == Show.new(layout, size, 1, 0).peak_work()
 }

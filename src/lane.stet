@@ -222,13 +222,13 @@ pub simd fn Lane.play_block(edit self, edit block: [F32]) -> Played {
   claim @has_setup_of(old self)
   claim @has_taken(old block, old self)
   claim if succeeds { work.covers_calls(result.work) }
-  claim 0 < @played and result.work <= @show.most_work(@played - 1)
+  claim 0 < @played and result.work <= @show.lane_work(@played - 1)
   claim @has_moved_on(old self) and @is_sound(block, (@played - 1) * block.size)
   claim never panics
 
   simd512.enable()
   var done = if @played == @show.layout.blocks_per_period { @start_period() } else { 0 }
-  prove @show.most_work(@played) <= Int.max_value()
+  prove @show.lane_work(@played) <= Int.max_value()
 
   // Refusing the block would make one bad sample into a dropout.
   silenced = samples.clean(edit block)

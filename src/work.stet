@@ -35,6 +35,9 @@ pub const sample = 2
 // Working out a sample's gains during a change.
 pub const crossfade = 1
 
+// Working out a sample's share in a ring-out, and adding its place's sound to the others'.
+pub const share = 1
+
 // Updating one room's gain when a change starts.
 pub const room_gain = 1
 

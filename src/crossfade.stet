@@ -1,10 +1,11 @@
-// Applies a change's gains to audio. They're the gains of `Change.gains`, but worked out in single
-// precision for many samples at a time.
+// Applies a change's gains, or a ring-out's shares, to audio. They're those of `Change.gains` and
+// `RingOut.share`, but worked out in single precision for many samples at a time.
 
 part proofs/crossfade
 
 import cpu/simd512
 import ./fader { Change, Fraction, Gains }
+import ./places { RingOut }
 
 // A smaller share of a change would give a gain below 1e-15, whose square could be subnormal.
 const least_progress: F32 = 2e-8
@@ -45,6 +46,43 @@ pub spec fn is_mix(sample: F32, gains: Gains, entering: F32, leaving: F32) -> Bo
   }
 }
 
+// Leaves the new room's share of a block in `input`, and puts the rest of it in `rest`. The block
+// starts `offset` samples into the period.
+pub simd fn divide(ring_out: RingOut, offset: Size, edit input: [F32], edit rest: [F32]) {
+  require rest.size == input.size, offset + input.size <= 1 << 20
+
+  claim every at in 0..min(ring_out.remaining - offset, input.size) {
+    is_divided((old input)[at], ring_out.share(offset + at), input[at], rest[at])
+  }
+
+  claim every at in max(ring_out.remaining - offset, 0)..input.size {
+    identical(input[at], (old input)[at]) and rest[at] == 0.0
+  }
+
+  simd512.enable()
+  rest.fill(0.0)
+  if ring_out.remaining <= offset { return }
+
+  left = ring_out.remaining - offset
+  ramp = Ramp.new(ring_out.as_change(), left)
+  for at in 0..min(left, input.size) {
+    sample = input[at]
+    input[at] = sample * ramp.share(at)
+    rest[at] = sample - input[at]
+  }
+}
+
+// Whether one part is this share of a sample, to within 0.000002, and the other is what's left.
+pub spec fn is_divided(sample: F32, share: F64, taken: F32, rest: F32) -> Bool {
+  opaque
+
+  identical(rest, sample - taken) and any single: F32 {
+    0.0 <= single <= 1.0
+      and (F64(single) - share).abs() <= 2e-6
+      and identical(taken, sample * single)
+  }
+}
+
 // Each side's gain is its weight over the level.
 data Weights { rising: F32, falling: F32, level: F32 }
 
@@ -76,6 +114,13 @@ inline fn Ramp.mix(self, at: Int, entering: F32, leaving: F32) -> F32 {
   moved = F32(i32(at)) * @stride
   (rising, falling) = (eased(@done + moved), eased(@to_do - moved))
   rising.mul_add(entering, falling * leaving) / level(rising, falling, @cross)
+}
+
+// Rounding can take the curve just past 1, which would make the loudest sample unplayable.
+inline fn Ramp.share(self, at: Int) -> F32 {
+  require 0 <= at <= 1 << 20
+
+  min(eased(@done + F32(i32(at)) * @stride), 1.0)
 }
 
 inline fn eased(progress: F32) -> F32 {

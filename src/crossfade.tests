@@ -31,3 +31,19 @@ test "the ends of a long change give no gain small enough to be slow" {
   apply(Change { length, remaining: 64, likeness: 0.0 }, 0, edit leaving, ones)
   expect (entering + leaving).all(gain => gain == 0.0 or gain * gain >= F32.smallest_normal())
 }
+
+test "a ring-out's shares are the plain ones, add up to the sample, and are never louder" (
+  length: Length,
+  done: Size,
+  offset: u8,
+) {
+  ring_out = RingOut { length, remaining: each(length, length - done % length, 300, -5) }
+  sample: F32 = each(0.3, -4_294_967_296.0)
+  var input = List.filled(70, sample), rest = List.filled(70, F32(9))
+  divide(ring_out, offset, edit input, edit rest)
+  for at in 0..70 {
+    expect F64(input[at] / sample).is_near(ring_out.share(offset + at), 5e-7)
+    expect ((F64(input[at]) + F64(rest[at])) / F64(sample)).is_near(1.0, 6e-8)
+    expect 0.0 <= input[at] / sample <= 1.0 and 0.0 <= rest[at] / sample <= 1.0
+  }
+}

@@ -5,7 +5,7 @@
 // ring-outs left, since their input is a part of that one's.
 
 import ./budget { PlaceCount }
-import ./fader { Cue, Length, shortest_change }
+import ./fader { Change, Cue, Length, shortest_change }
 import ./layout { ResponseSize, Span }
 
 pub data RingOut {
@@ -13,6 +13,22 @@ pub data RingOut {
   // How many samples of its length are left when the period starts. It goes on below 0.
   remaining: Int,
 } where remaining <= length
+
+// The new room's share of the input, `offset` samples into the period.
+pub fn RingOut.share(self, offset: Size) -> F64 {
+  claim if @remaining == @length and offset == 0 { result.is_near(0.0, 1e-12) }
+  claim if offset >= @remaining { result == 1.0 }
+
+  if offset >= @remaining { return 1.0 }
+  fader.eased(F64(@length - @remaining + offset) / F64(@length))
+}
+
+// A change from a steady room that has got just as far.
+pub inline fn RingOut.as_change(self) -> Change {
+  require @remaining > 0
+
+  Change { length: @length, remaining: @remaining, likeness: 0.0 }
+}
 
 // Times here count samples from the start of the playing period, so a new cue starts at two
 // periods.

@@ -7,6 +7,7 @@ import ./src/budget { PlaceCount, Show }
 import ./src/fader { Cue, Position }
 import ./src/fft { Transform }
 import ./src/lane { Lane }
+import ./src/lanes { Lanes }
 import ./src/layout { Layout, Level, ResponseSize, Span }
 import ./src/room { Room }
 import ./src/samples
@@ -41,6 +42,14 @@ pub type Refusal =
 
 // What happened in a block.
 pub type Played = lane.Played
+
+// What will come of a ring-out.
+pub data Cued {
+  // How many more samples will be played before it starts.
+  wait: Size,
+  // If this is false, no place will be free, so it's carried out as an ordinary cue.
+  rings_out: Bool,
+}
 
 // The rooms of a show.
 pub type Setup {
@@ -175,21 +184,26 @@ export fn Setup.peak_work(self) -> Int {
   @show().peak_work()
 }
 
+type CueKind = ordinary | ring_out
+
 // One performer's reverberation. It may outlive the Setup that started it.
 pub type Reverb {
   show: Show,
   budget: Int,
-  lane: Lane,
-  // The last cue that was accepted, and how many samples of its wait are left.
+  lanes: Lanes,
+  // The last cue that was accepted, the kind that was asked for, and what a repeat of it is told.
   last_cue: Cue? = none,
-  wait: Size = 0,
+  last_kind: CueKind = :ordinary,
+  answer: Cued = Cued { wait: 0, rings_out: false },
 }
-  claim identical(@lane.show, @show)
+  claim identical(@lanes.show, @show)
   claim @show.is_within(@budget)
 
 // Whether it still has all that it was started with.
 spec fn Reverb.has_setup_of(self, before: Reverb) -> Bool {
-  @budget == before.budget and identical(@show, before.show) and @lane.has_setup_of(before.lane)
+  @budget == before.budget
+    and identical(@show, before.show)
+    and @lanes.current.has_setup_of(before.lanes.current)
 }
 
 // Starts a reverb in the given room, in silence. This allocates all the memory that it will need.
@@ -229,7 +243,7 @@ fn Setup.start_with(
   claim @has_started(result, room)
 
   show = @show()
-  Reverb { show, budget: @budget, lane: Lane.new(show, rooms, transforms, room) }
+  Reverb { show, budget: @budget, lanes: Lanes.new(Lane.new(show, rooms, transforms, room)) }
 }
 
 // Whether the performer has the Setup's budget and all of its rooms, has had no cue, and is steady
@@ -239,26 +253,33 @@ spec fn Setup.has_started(self, reverb: Reverb, room: Int) -> Bool {
     and reverb.show.layout == @layout
     and identical(reverb.show, @show())
     and (every each in @rooms { each.size <= reverb.show.longest })
-    and reverb.lane.has_rooms(@rooms, @transforms)
+    and reverb.lanes.current.has_rooms(@rooms, @transforms)
     and reverb.last_cue is none
-    and every ahead: Size { reverb.lane.forecast(ahead) == Position { room } }
+    and every ahead: Size { reverb.lanes.current.forecast(ahead) == Position { room } }
 }
 
 // Changes to a room over `length` samples, starting from whatever can be heard, even in the middle
-// of another change. Returns how many more samples will be played before the change starts.
+// of another change. It moves any tails that are ringing out too. Returns how many more samples
+// will be played before the change starts.
 //
-// A cue with the room and the stretched length of the last one that was accepted is a repeat. It
-// changes nothing, and returns what's left of that one's wait, or 0.
+// A cue with the room and the stretched length of the last one that was accepted is a repeat,
+// unless that was asked to ring out. It changes nothing, and returns what's left of that one's
+// wait, or 0.
 export fn Reverb.cue(edit self, room: Int, length: Int) -> Int fails Refusal {
-  spec is_repeat = (old self).was_last_cued(room, max(length, 512))
+  spec is_repeat = (old self).was_last_cued(:ordinary, room, max(length, 512))
 
   claim succeeds == (0 <= room < @show.rooms and length >= 0)
   claim if fails { identical(self, old self) }
   claim @has_setup_of(old self)
-  claim if succeeds { @was_last_cued(room, max(length, 512)) and result == @wait }
+  claim if succeeds {
+    @was_last_cued(:ordinary, room, max(length, 512)) and result == @answer.wait
+  }
+
   claim if is_repeat { identical(self, old self) }
   claim if succeeds and not is_repeat {
-    @lane.fader.waiting is some(cue) and cue.room == room and cue.length == max(length, 512)
+    @lanes.current.fader.waiting is some(cue)
+      and cue.room == room
+      and cue.length == max(length, 512)
   }
 
   // Nothing changes during the wait. Then the change starts, and after its length the room is
@@ -266,10 +287,10 @@ export fn Reverb.cue(edit self, room: Int, length: Int) -> Int fails Refusal {
   claim if succeeds and not is_repeat { 0 < result <= 2 * @show.layout.period }
   claim if succeeds and not is_repeat {
     every ahead: Size {
-      @lane.forecast(ahead)
+      @lanes.current.forecast(ahead)
         == if ahead < result {
-          (old @lane).forecast(ahead)
-        } else if @lane.fader.settles_in(room, @show.layout.period) {
+          (old @lanes.current).forecast(ahead)
+        } else if @lanes.current.fader.settles_in(room, @show.layout.period) {
           Position { room }
         } else {
           fader.position_in_change(room, max(length, 512), ahead - result)
@@ -282,21 +303,47 @@ export fn Reverb.cue(edit self, room: Int, length: Int) -> Int fails Refusal {
   claim never allocates
   claim never frees
 
+  @accept(:ordinary, room, length).wait
+}
+
+// Sends what's sung to a room, over `length` samples, and lets what was sung before ring out where
+// it is. It's refused, stretched and made to wait as `cue` is, and it's carried out as `cue` if it
+// needs a place and none will be free. It needs none if all that's sung will already go to its
+// room.
+//
+// It's a repeat if the last cue that was accepted was asked to ring out, with the same room and
+// stretched length. That changes nothing, and returns that one's answer, with what's left of its
+// wait.
+export fn Reverb.ring_out(edit self, room: Int, length: Int) -> Cued fails Refusal {
+  claim never panics
+  claim terminates
+  claim never allocates
+  claim never frees
+
+  @accept(:ring_out, room, length)
+}
+
+fn Reverb.accept(edit self, kind: CueKind, room: Int, length: Int) -> Cued fails Refusal {
   if not 0 <= room < @show.rooms { fail :unknown_room }
   if length < 0 { fail :negative_length }
 
   cue = Cue { room, length: max(length, shortest_change) }
-  if @last_cue != cue {
-    @lane.cue(cue)
-    @last_cue = cue
-    @wait = @show.layout.cue_delay(@lane.played)
+  if @last_cue == cue and @last_kind == kind { return @answer }
+
+  var rings_out = false
+  match kind {
+    :ordinary => @lanes.cue(cue)
+    :ring_out => rings_out = @lanes.ring_out(cue)
   }
 
-  @wait
+  @last_cue = cue
+  @last_kind = kind
+  @answer = Cued { wait: @show.layout.cue_delay(@lanes.current.played), rings_out }
+  @answer
 }
 
-spec fn Reverb.was_last_cued(self, room: Int, length: Int) -> Bool {
-  @last_cue is some(cue) and cue.room == room and cue.length == length
+spec fn Reverb.was_last_cued(self, kind: CueKind, room: Int, length: Int) -> Bool {
+  @last_kind == kind and @last_cue is some(cue) and cue.room == room and cue.length == length
 }
 
 // Replaces a block of audio with its reverberation, with no delay and none of the dry signal.
@@ -308,9 +355,12 @@ export fn Reverb.process(edit self, edit block: [F32]) -> Played fails Refusal {
     result.silenced == (old block).count(sample => not sample.abs() <= 4_294_967_296.0)
   }
 
-  claim if succeeds { @lane.has_taken(old block, old @lane) }
+  claim if succeeds { @lanes.current.has_taken(old block, old @lanes.current) }
   claim if succeeds {
-    @last_cue == old @last_cue and @wait == max(old @wait - block.size, 0)
+    @last_cue == old @last_cue
+      and @last_kind == old @last_kind
+      and @answer.rings_out == old @answer.rings_out
+      and @answer.wait == max(old @answer.wait - block.size, 0)
   }
 
   claim if succeeds { result.work <= @budget and work.covers_calls(result.work) }
@@ -321,7 +371,8 @@ export fn Reverb.process(edit self, edit block: [F32]) -> Played fails Refusal {
   }
 
   claim if succeeds {
-    @lane.has_moved_on(old @lane) and @lane.is_sound(block, (@lane.played - 1) * block.size)
+    @lanes.current.has_moved_on(old @lanes.current)
+      and @lanes.current.is_sound(block, (@lanes.current.played - 1) * block.size)
   }
 
   claim never panics
@@ -331,6 +382,6 @@ export fn Reverb.process(edit self, edit block: [F32]) -> Played fails Refusal {
 
   if block.size != @show.layout.block { fail :bad_block_size }
 
-  @wait = max(@wait - block.size, 0)
-  @lane.play_block(edit block)
+  @answer.wait = max(@answer.wait - block.size, 0)
+  @lanes.play_block(edit block)
 }

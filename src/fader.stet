@@ -132,7 +132,7 @@ pub fn Scene.gains(self, offset: Size) -> Gains {
 }
 
 // The next period's scene, if no cue comes.
-fn Scene.after(self, period: Span) -> Scene {
+pub fn Scene.after(self, period: Span) -> Scene {
   if @change is some(change) and change.remaining > period {
     Scene { room: @room, change: Change { ..change, remaining: change.remaining - period } }
   } else {
@@ -217,8 +217,8 @@ pub fn Fader.new(rooms: Size, room: Size) -> Fader {
 pub fn Fader.rooms(self) -> Size { @blend.size }
 
 // Replaces any cue that's still waiting for a period to start.
-pub fn Fader.cue(edit self, cue: Cue) {
-  require cue.room < @rooms()
+pub fn Fader.cue(edit self, cue: Cue?) {
+  require cue is not some(given) or given.room < @rooms()
 
   @waiting = cue
 }

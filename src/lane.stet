@@ -162,10 +162,23 @@ spec fn has_level(
 }
 
 // Replaces any cue that's still waiting for a period to start.
-pub fn Lane.cue(edit self, cue: Cue) {
-  require cue.room < @fader.rooms()
+pub fn Lane.cue(edit self, cue: Cue?) {
+  require cue is not some(given) or given.room < @fader.rooms()
 
   @fader.cue(cue)
+}
+
+// Whether the room will already be steady by the time that a new cue could start.
+pub fn Lane.will_be_in(self, room: Size) -> Bool {
+  claim result == @fader.settles_in(room, @show.layout.period)
+
+  scene = @fader.upcoming.after(@show.layout.period)
+  scene.room == room and scene.change is none
+}
+
+// Which of a period's blocks it will play next.
+pub inline fn Lane.next_block(self) -> Size {
+  if @played == @show.layout.blocks_per_period { 0 } else { @played }
 }
 
 // Starts again in `room`, in silence, between periods. This is quick, however long the rooms are.

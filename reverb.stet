@@ -255,6 +255,9 @@ spec fn Setup.has_started(self, reverb: Reverb, room: Int) -> Bool {
     and (every each in @rooms { each.size <= reverb.show.longest })
     and reverb.lanes.current.has_rooms(@rooms, @transforms)
     and reverb.last_cue is none
+    and reverb.lanes.places.held == 0
+    and reverb.lanes.places.upcoming is none
+    and reverb.lanes.places.waiting is none
     and every ahead: Size { reverb.lanes.current.forecast(ahead) == Position { room } }
 }
 
@@ -281,6 +284,8 @@ export fn Reverb.cue(edit self, room: Int, length: Int) -> Int fails Refusal {
       and cue.room == room
       and cue.length == max(length, 512)
   }
+
+  claim if succeeds and not is_repeat { @lanes.places.waiting is none }
 
   // Nothing changes during the wait. Then the change starts, and after its length the room is
   // steady.
@@ -315,6 +320,27 @@ export fn Reverb.cue(edit self, room: Int, length: Int) -> Int fails Refusal {
 // stretched length. That changes nothing, and returns that one's answer, with what's left of its
 // wait.
 export fn Reverb.ring_out(edit self, room: Int, length: Int) -> Cued fails Refusal {
+  spec is_repeat = (old self).was_last_cued(:ring_out, room, max(length, 512))
+
+  claim succeeds == (0 <= room < @show.rooms and length >= 0)
+  claim if fails or is_repeat { identical(self, old self) }
+  claim @has_setup_of(old self)
+  claim if succeeds {
+    @was_last_cued(:ring_out, room, max(length, 512)) and result == @answer
+  }
+
+  // It's only an ordinary cue for want of a place, and the answer is what's then waiting.
+  claim if succeeds and not is_repeat and @last_cue is some(cue) {
+    result.wait == @show.layout.cue_delay(@lanes.current.played)
+      and if (old @lanes).will_be_in(cue.room) {
+        result.rings_out and @lanes.is_waiting(none, none)
+      } else if (old @lanes.places).will_be_full() {
+        not result.rings_out and @lanes.is_waiting(cue, none)
+      } else {
+        result.rings_out and @lanes.is_waiting(none, cue)
+      }
+  }
+
   claim never panics
   claim terminates
   claim never allocates
@@ -355,7 +381,10 @@ export fn Reverb.process(edit self, edit block: [F32]) -> Played fails Refusal {
     result.silenced == (old block).count(sample => not sample.abs() <= 4_294_967_296.0)
   }
 
-  claim if succeeds { @lanes.current.has_taken(old block, old @lanes.current) }
+  claim if succeeds and @lanes.places.held == 0 {
+    @lanes.current.has_taken(old block, old @lanes.current)
+  }
+
   claim if succeeds {
     @last_cue == old @last_cue
       and @last_kind == old @last_kind
@@ -370,9 +399,9 @@ export fn Reverb.process(edit self, edit block: [F32]) -> Played fails Refusal {
     }
   }
 
-  claim if succeeds {
-    @lanes.current.has_moved_on(old @lanes.current)
-      and @lanes.current.is_sound(block, (@lanes.current.played - 1) * block.size)
+  claim if succeeds { @lanes.has_moved_on(old @lanes) }
+  claim if succeeds and @lanes.places.held == 0 {
+    @lanes.current.is_sound(block, (@lanes.current.played - 1) * block.size)
   }
 
   claim never panics

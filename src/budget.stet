@@ -161,11 +161,21 @@ pub spec fn Show.needs(self, budget: Int) -> Bool {
   @is_within(budget) and any block in 0..@layout.blocks_per_period { @most_work(block) == budget }
 }
 
-pub spec fn Show.most_work(self, block: Int) -> Int { @work_with(@places, block) }
+pub spec fn Show.most_work(self, block: Int) -> Int {
+  claim result >= @lane_work(block)
+
+  @work_with(@places, block)
+}
 
 // The most that a block takes while this many places are held.
 pub spec fn Show.work_with(self, held: Int, block: Int) -> Int {
   (1 + held) * @lane_work(block) + held * @layout.block * work.share
+}
+
+pub proof fn places_add_work(show: Show, block: Int, held: Int) {
+  require 0 <= held <= show.places
+
+  claim show.work_with(held, block) <= show.most_work(block)
 }
 
 pub spec fn Show.lane_work(self, block: Int) -> Int {

@@ -67,6 +67,7 @@ pub simd fn divide(ring_out: RingOut, offset: Size, edit input: [F32], edit rest
   ramp = Ramp.new(ring_out.as_change(), left)
   for at in 0..min(left, input.size) {
     sample = input[at]
+    proof follows_the_share(ring_out, offset, at, sample)
     input[at] = sample * ramp.share(at)
     rest[at] = sample - input[at]
   }

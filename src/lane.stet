@@ -66,6 +66,11 @@ pub spec fn Lane.has_setup_of(self, before: Lane) -> Bool {
     and if @far is some(far) and before.far is some(earlier) { far.has_rooms_of(earlier) }
 }
 
+// Whether the two have the same rooms, and are as far into a period.
+pub spec fn Lane.is_beside(self, other: Lane) -> Bool {
+  @has_setup_of(other) and @played == other.played
+}
+
 // Where the sound will be after this many more samples, if no more cues come.
 pub spec fn Lane.forecast(self, ahead: Int) -> Position {
   @fader.forecast(@show.layout.period, @played * @show.layout.block + ahead)
@@ -235,7 +240,7 @@ pub simd fn Lane.play_block(edit self, edit block: [F32]) -> Played {
   claim @has_setup_of(old self)
   claim @has_taken(old block, old self)
   claim if succeeds { work.covers_calls(result.work) }
-  claim 0 < @played and result.work <= @show.lane_work(@played - 1)
+  claim 0 < @played and 0 <= result.work <= @show.lane_work(@played - 1)
   claim @has_moved_on(old self) and @is_sound(block, (@played - 1) * block.size)
   claim never panics
 
@@ -289,6 +294,7 @@ inline fn Lane.convolve_near(edit self) -> Int {
   claim every convolver in @near { convolver.is_in(@fader.playing.room) }
   claim never panics
 
+  prove @show.lane_work(@played) <= @show.most_work(@played) <= Int.max_value()
   var done = 0
   for index in 0..@near.size {
     // The levels so far have kept to their limits.

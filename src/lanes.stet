@@ -6,7 +6,7 @@
 
 import ./budget { Show }
 import ./crossfade
-import ./fader { Cue }
+import ./fader { Cue, Position, Scene }
 import ./lane { Lane, Played }
 import ./places { Places }
 import ./samples
@@ -35,8 +35,30 @@ pub type Lanes {
       == if index < @places.held { @current.played } else { @show.layout.blocks_per_period }
   }
 
+  claim if @places.upcoming is some(cue) { cue.room < @show.rooms }
+  claim if @places.waiting is some(cue) { cue.room < @show.rooms }
+
   // Two cues never start together.
   claim @current.fader.waiting is none or @places.waiting is none
+
+// Whether it's a block further on. The places change only as a period starts, and the current lane
+// carries on unless a ring-out starts then.
+pub spec fn Lanes.has_moved_on(self, before: Lanes) -> Bool {
+  if before.current.played < @show.layout.blocks_per_period {
+    return identical(@places, before.places) and @current.has_moved_on(before.current)
+  }
+
+  @places.follows(before.places)
+    and if before.places.upcoming is some(cue) {
+      @current.forecast(-@show.layout.block) == Position { room: cue.room }
+    } else {
+      @current.has_moved_on(before.current)
+    }
+}
+
+pub spec fn Lanes.is_waiting(self, ordinary: Cue?, ring_out: Cue?) -> Bool {
+  @current.fader.waiting == ordinary and @places.waiting == ring_out
+}
 
 // Takes a lane that hasn't been played. The others share its rooms.
 pub fn Lanes.new(take current: Lane) -> Lanes {
@@ -70,6 +92,8 @@ pub fn Lanes.cue(edit self, cue: Cue) {
 pub fn Lanes.ring_out(edit self, cue: Cue) -> Bool {
   proved require cue.room < @show.rooms
 
+  claim result == ((old self).will_be_in(cue.room) or not (old @places).will_be_full())
+
   needs_place = not @will_be_in(cue.room)
   if needs_place and not @places.will_have_one() {
     @cue(cue)
@@ -82,7 +106,7 @@ pub fn Lanes.ring_out(edit self, cue: Cue) -> Bool {
 }
 
 // Whether all of the input will be going to this room alone, by the time that a new cue starts.
-fn Lanes.will_be_in(self, room: Size) -> Bool {
+pub fn Lanes.will_be_in(self, room: Size) -> Bool {
   period = @show.layout.period
   if @places.upcoming is some(cue) {
     if cue.room != room { return false }
@@ -97,8 +121,33 @@ fn Lanes.will_be_in(self, room: Size) -> Bool {
 pub fn Lanes.play_block(edit self, edit block: [F32]) -> Played {
   proved require block.size == @show.layout.block
 
+  claim result.silenced == (old block).count(sample => not sample.abs() <= 4_294_967_296.0)
+  claim @current.has_setup_of(old @current)
+  claim if succeeds { work.covers_calls(result.work) }
+  claim 0 < @current.played and result.work <= @show.work_with(@places.held, @current.played - 1)
+  claim result.work <= @show.most_work(@current.played - 1)
+  claim @has_moved_on(old self)
+  claim if @places.held == 0 {
+    @current.has_taken(old block, old @current)
+      and @current.is_sound(block, (@current.played - 1) * block.size)
+  }
+
+  claim never panics
+
   if @current.played == @show.layout.blocks_per_period { @start_period() }
-  if @places.held == 0 { return @current.play_block(edit block) }
+  if @places.held == 0 { @current.play_block(edit block) } else { @play_shares(edit block) }
+}
+
+fn Lanes.play_shares(edit self, edit block: [F32]) -> Played {
+  proved require block.size == @show.layout.block, @places.held > 0
+
+  spec number = (old @current).next_block()
+
+  claim result.silenced == (old block).count(sample => not sample.abs() <= 4_294_967_296.0)
+  claim @current.has_setup_of(old @current) and @current.has_moved_on(old @current)
+  claim if succeeds { work.covers_calls(result.work) }
+  claim @current.played == number + 1 and result.work <= @show.work_with(@places.held, number)
+  claim never panics
 
   // A share of a huge sample might be small enough to be played.
   silenced = samples.clean(edit block)
@@ -106,11 +155,19 @@ pub fn Lanes.play_block(edit self, edit block: [F32]) -> Played {
   crossfade.divide(@places.ring_outs[0], offset, edit block, edit @rest)
   var done = @current.play_block(edit block).work
   for index in 0..@places.held {
+    invariant 0 <= done <= @show.work_with(index, number) and work.covers_calls(done)
+    invariant @share.size == block.size and @rest.size == block.size
+    invariant every at, lane in @earlier {
+      lane.has_setup_of(@current)
+        and if at < index { lane.played == number + 1 } else { identical(lane, (old @earlier)[at]) }
+    }
+
     swap(edit @share, edit @rest)
     if index + 1 < @places.held {
       crossfade.divide(@places.ring_outs[index + 1], offset, edit @share, edit @rest)
     }
 
+    proof budget.places_add_work(@show, number, index + 1)
     done += @earlier[index].play_block(edit @share).work + block.size * work.share
     for at in 0..block.size { block[at] += @share[at] }
   }
@@ -122,14 +179,82 @@ pub fn Lanes.play_block(edit self, edit block: [F32]) -> Played {
 fn Lanes.start_period(edit self) {
   proved require @current.played == @show.layout.blocks_per_period
 
-  (ring_out, ordinary) = (@places.upcoming, @current.fader.waiting)
-  @places.start_period()
-  if ring_out is some(cue) {
-    // Each lane moves along by one, and the first that was free becomes the current one.
-    for index in 0..@places.held { swap(edit @current, edit @earlier[index]) }
-    @current.restart(cue.room)
-    @current.cue(ordinary)
+  claim @current.is_beside(old @current) and @places.follows(old @places)
+  claim if old @places.upcoming is none {
+    identical(@current, old @current)
+  } else {
+    @places.held > 0
   }
 
-  for index in 0..@places.held { @earlier[index].cue(ordinary) }
+  // A ring-out's lane is steady in its room, and the one before it carries on with its changes.
+  claim if old @places.upcoming is some(cue) {
+    identical(@current.fader.upcoming, Scene { room: cue.room })
+      and identical(@earlier[0].fader.upcoming, old @current.fader.upcoming)
+  }
+
+  claim @current.fader.waiting == old @current.fader.waiting
+  claim every index in 0..@places.held { @earlier[index].fader.waiting == @current.fader.waiting }
+  claim never panics
+
+  ring_out = @places.upcoming
+  @places.start_period()
+  if ring_out is some(cue) { @start_lane(cue.room) }
+  @pass_on_cue()
+}
+
+// Each lane moves along by one, and the first that was free starts in the room as the current one.
+fn Lanes.start_lane(edit self, room: Size) {
+  proved require room < @show.rooms, @places.held > 0, @places.waiting is none
+  proved require @current.played == @show.layout.blocks_per_period
+
+  claim @current.is_beside(old @current) and @current.fader.waiting == old @current.fader.waiting
+  claim identical(@current.fader.upcoming, Scene { room })
+  claim identical(@earlier[0], old @current)
+  claim every index in 1..@places.held { identical(@earlier[index], (old @earlier)[index - 1]) }
+  claim never panics
+
+  ordinary = @current.fader.waiting
+  for index in 0..@places.held {
+    invariant @current.is_beside(old @current)
+      and every lane in @earlier { lane.is_beside(old @current) }
+
+    invariant identical(@current, if index == 0 { old @current } else { (old @earlier)[index - 1] })
+    invariant every at, lane in @earlier {
+      identical(
+        lane,
+        if at >= index {
+          (old @earlier)[at]
+        } else if at == 0 {
+          old @current
+        } else {
+          (old @earlier)[at - 1]
+        },
+      )
+    }
+
+    swap(edit @current, edit @earlier[index])
+  }
+
+  @current.restart(room)
+  @current.cue(ordinary)
+}
+
+// Gives any ordinary cue that's waiting to the earlier lanes too.
+fn Lanes.pass_on_cue(edit self) {
+  claim every index in 0..@places.held {
+    @earlier[index].fader.waiting == @current.fader.waiting
+      and identical(@earlier[index].fader.upcoming, (old @earlier)[index].fader.upcoming)
+  }
+
+  claim never panics
+
+  for index in 0..@places.held {
+    invariant every at, lane in @earlier {
+      lane.is_beside((old @earlier)[at])
+        and identical(lane.fader.upcoming, (old @earlier)[at].fader.upcoming)
+        and if at < index { lane.fader.waiting == @current.fader.waiting }
+    }
+
+    @earlier[index].cue(@current.fader.waiting)
+  }
 }

@@ -23,6 +23,21 @@ pub fn RingOut.share(self, offset: Size) -> F64 {
   fader.eased(F64(@length - @remaining + offset) / F64(@length))
 }
 
+// A click is a jump in a share. It moves by less than 0.0031 from one sample to the next, even as
+// the ring-out ends.
+pub proof fn share_never_jumps(ring_out: RingOut, offset: Span) {
+  claim (ring_out.share(offset) - ring_out.share(offset - 1)).abs() <= 0.0031
+
+  length = F64(ring_out.length)
+  prove 512.0 <= length <= 1e19
+  if offset <= ring_out.remaining {
+    done = ring_out.length - ring_out.remaining + offset
+    (first, second) = (F64(done - 1) / length, F64(done) / length)
+    prove (first - second).abs() <= 0.00196
+    fader.easing_is_gentle(first, second, 0.00196)
+  }
+}
+
 // A change from a steady room that has got just as far.
 pub inline fn RingOut.as_change(self) -> Change {
   require @remaining > 0
@@ -94,22 +109,26 @@ pub fn Places.cue(edit self, cue: Cue?) {
   @waiting = cue
 }
 
+// Whether it's a period further on, and any ring-out that was due has started from its beginning.
+// No tail has been cut short, and the ring-outs that are kept carry on from where they were.
+pub spec fn Places.follows(self, before: Places) -> Bool {
+  started = Int(before.upcoming is not none)
+  @upcoming == before.waiting
+    and @waiting is none
+    and started <= @held <= before.held + started
+    and not before.holds(@held - started + 1, @period)
+    and (if before.upcoming is some(cue) {
+      @ring_outs[0].length == cue.length and @ring_outs[0].remaining == cue.length
+    })
+    and every index in started..@held {
+      @ring_outs[index].length == before.ring_outs[index - started].length
+        and @ring_outs[index].remaining == before.ring_outs[index - started].remaining - @period
+    }
+}
+
 // Frees the places whose time is up, and gives one to any ring-out that starts now.
 pub fn Places.start_period(edit self) {
-  spec before = old self
-  spec started = Int(before.upcoming is not none)
-
-  claim @upcoming == before.waiting and @waiting is none
-  claim if before.upcoming is some(cue) {
-    @held > 0 and @ring_outs[0].length == cue.length and @ring_outs[0].remaining == cue.length
-  }
-
-  // No tail is cut short, and the ring-outs that are kept carry on from where they were.
-  claim started <= @held <= before.held + started and not before.holds(@held - started + 1, @period)
-  claim every index in started..@held {
-    @ring_outs[index].length == before.ring_outs[index - started].length
-      and @ring_outs[index].remaining == before.ring_outs[index - started].remaining - @period
-  }
+  claim @follows(old self)
 
   @held = @held_at(@period)
   for index in 0..@held { @ring_outs[index].remaining -= @period }

@@ -23,6 +23,31 @@ proof fn follows_the_gains(change: Change, offset: Size, at: Size, entering: F32
   weights_are_near(a, b, l, weights)
 }
 
+proof fn follows_the_share(ring_out: RingOut, offset: Size, at: Size, sample: F32) {
+  require offset + at < ring_out.remaining, offset + at <= 1 << 20
+
+  spec ramp = Ramp.new(ring_out.as_change(), ring_out.remaining - offset)
+  spec taken = sample * ramp.share(at)
+
+  claim is_divided(sample, ring_out.share(offset + at), taken, sample - taken)
+
+  progress: Fraction =
+    F64(ring_out.length - ring_out.remaining + offset + at) / F64(ring_out.length)
+  ramp_is_near(ring_out.as_change(), ring_out.remaining - offset, at)
+  easing_is_near(progress, ramp.done + F32(i32(at)) * ramp.stride)
+  fader.eased_sides(progress)
+  share_is_near(fader.eased(progress), eased(ramp.done + F32(i32(at)) * ramp.stride))
+  prove identical(ring_out.share(offset + at), fader.eased(progress))
+  prove 0.0 <= ramp.share(at) <= 1.0
+  prove (F64(ramp.share(at)) - ring_out.share(offset + at)).abs() <= 2e-6
+}
+
+proof fn share_is_near(exact: F64, single: F32) {
+  require 0.0 <= exact <= 1.0 + 1e-9, 0.0 <= single <= 1.001, (F64(single) - exact).abs() <= 2e-6
+
+  claim 0.0 <= min(single, 1.0) <= 1.0 and (F64(min(single, 1.0)) - exact).abs() <= 2e-6
+}
+
 proof fn ramp_is_near(change: Change, left: Int, at: Size) {
   require at < left <= change.length, at <= 1 << 20
 

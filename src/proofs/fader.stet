@@ -27,7 +27,7 @@ proof fn crossfade_is_gentle(first: Fraction, second: Fraction, likeness: Fracti
   prove (b / l - d / m).abs() <= 4.5 * gap + 2e-8
 }
 
-proof fn easing_is_gentle(p: Fraction, q: Fraction, gap: F64) {
+pub proof fn easing_is_gentle(p: Fraction, q: Fraction, gap: F64) {
   require (p - q).abs() <= gap, 0.0 <= gap <= 0.002
 
   claim (eased(p) - eased(q)).abs() <= 1.55 * gap + 1e-12

@@ -59,8 +59,12 @@ pub inline fn History.newest_at(self) -> Size { @at + @newest }
 
 // Where the input is that's multiplied by this place in a filter.
 inline fn History.heard_at(self, place: Int) -> Int {
-  if place >= @remembered { return @at + @size }
   @at + if @newest + place < @size { @newest + place } else { @newest + place - @size }
+}
+
+// The same, or where the silent leaf is if that input has been forgotten.
+inline fn History.remembered_at(self, place: Int) -> Int {
+  if place < @remembered { @heard_at(place) } else { @at + @size }
 }
 
 // Adds one leaf of a filter's sound to `start`, leaving out its first `skipped` floats.
@@ -78,8 +82,9 @@ pub inline fn History.product(
   claim waves.added() <= 4 * @partitions_in(filter.size - skipped)
 
   spec var done = 0
+  end = min(filter.size, @remembered)
   var sum = start, at = skipped + leaf * leaf_size
-  while at + leaf_size <= filter.size {
+  while at + leaf_size <= end {
     invariant waves.added() == 4 * done and at >= skipped + done * @width
 
     spec done += 1
@@ -118,7 +123,7 @@ pub inline fn History.batch_product(
       invariant at >= (waves.added() - earlier) * @width
       invariant waves.added() - earlier <= @partitions_in(filter.size)
 
-      heard = [waves.load_wave(memory, @heard_at(at)), heard[0], heard[1], heard[2]]
+      heard = [waves.load_wave(memory, @remembered_at(at)), heard[0], heard[1], heard[2]]
       partition = waves.load_wave(filter, at)
       if @is_far {
         // These are too many streams for the processor to follow by itself.

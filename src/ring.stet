@@ -6,14 +6,13 @@ import ./waves { Row }
 pub type Ring {
   pub readonly size: Size,
   pub readonly block: Size,
-  // The first row is repeated after the end, so that a row can start anywhere. A silent one
-  // follows.
+  // The first row is repeated after the end, so that a row can start anywhere.
   samples: List<F32>,
   next: Size = 0,
   // The rows that start from `next` up to here have been forgotten, and are read as silence.
   forgotten_end: Size = 0,
 }
-  claim @samples.size == @size + 32 and 0 < @block and @next + @block <= @size
+  claim @samples.size == @size + 16 and 0 < @block and @next + @block <= @size
 
   // One NaN or infinity here would ruin a whole tail.
   claim every sample in @samples { sample.abs() <= 4_294_967_296.0 }
@@ -24,7 +23,7 @@ pub fn Ring.new(size: Size, block: Size) -> Ring {
 
   claim result.size >= size and result.block == block
 
-  Ring { size: size.round_up(block), block, samples: silence(size.round_up(block) + 32) }
+  Ring { size: size.round_up(block), block, samples: silence(size.round_up(block) + 16) }
 }
 
 pub inline fn Ring.push(edit self, block: [F32]) {
@@ -60,7 +59,8 @@ pub inline fn Ring.back(self, count: Size) -> Size { @wrapped(@next + @size - co
 // The row at a position, which may be up to a lap past the end.
 pub inline fn Ring.row(self, position: Size) -> Row {
   at = @wrapped(position)
-  waves.load_row(@samples, if at < @forgotten_end and at >= @next { @size + 16 } else { at })
+  if at < @forgotten_end and at >= @next { return [0.0; 16] }
+  waves.load_row(@samples, at)
 }
 
 inline fn Ring.wrapped(self, position: Size) -> Size {

@@ -116,18 +116,28 @@ fn Reverb.perform(edit self, input: [F32], steps: [Step]) -> (List<F32>, List<Pl
   (output, plan)
 }
 
+fn Planned.moved_at(self, time: Int) -> F64 {
+  progress = (F64(time - @start) / F64(@length)).clamp(0.0, 1.0)
+  3.0 * progress.powi(2) - 2.0 * progress.powi(3)
+}
+
 // The plain model has a gain for every room. A change moves them from where they were toward its
 // room along an S-curve, and scales them so that their squares add up to 1.
 fn plain_gains(from: [F64], cue: Planned, time: Int) -> List<F64> {
-  progress = min(F64(time - cue.start) / F64(cue.length), 1.0)
-  moved = 3.0 * progress.powi(2) - 2.0 * progress.powi(3)
+  moved = cue.moved_at(time)
   gains = List.filled_by(4, room => (1.0 - moved) * from[room] + moved * F64(Int(room == cue.room)))
   level = gains.sum(gain => gain * gain).sqrt()
   gains.map(gain => gain / level)
 }
 
-fn plain_output(input: [F32], rooms: [List<F32>], plan: [Planned]) -> List<F64> {
-  var from: List<F64> = [1.0, 0.0, 0.0, 0.0], current = Planned { room: 0, start: 0, length: 1 }
+fn plain_output(
+  input: [F32],
+  rooms: [List<F32>],
+  plan: [Planned],
+  first: RoomNumber = 0,
+) -> List<F64> {
+  var from = List.filled_by(4, room => F64(Int(room == first)))
+  var current = Planned { room: first, start: 0, length: 1 }
   var output = List<F64>()
   for time in 0..input.size {
     if plan.last_where(cue => cue.start == time) is some(cue) {
@@ -174,6 +184,126 @@ type ManySteps = List<Step> where it.size <= 40
 test "changes are a crossfade of plain convolutions in the far level too" (steps: ManySteps) {
   rooms = [700, 100, 1100, 300].map(size => room_response(size, 30.0, size))
   expect_plain_changes(2, [Step { room: 0, length: 0, blocks: 25 }].repeat(8) + steps, rooms)
+}
+
+// A cue of either kind, and about a quarter as many samples as are played after it.
+data Move { kind: CueKind, room: RoomNumber, length: ShortLength, pause: u8 }
+type FewMoves = List<Move> where it.size <= 8
+
+fn Reverb.make(edit self, move: Move) -> Cued {
+  match move.kind {
+    :ordinary => Cued { wait: @cue(move.room, move.length), rings_out: false }
+    :ring_out => @ring_out(move.room, move.length)
+  }
+}
+
+// The plain model of both kinds of cue, for a performer who starts in room 0. It never lets go of
+// a share, and gives one even to a ring-out that needs no place, so neither may change the sound.
+type Plan {
+  ordinary: List<Planned> = [],
+  ring_outs: List<Planned> = [],
+  // The ring-outs that were given a place.
+  placed: List<Planned> = [],
+}
+
+// Returns whether the cue rings out.
+fn Plan.add(edit self, kind: CueKind, cue: Planned, setup: Setup) -> Bool {
+  @ordinary.retain(other => other.start != cue.start)
+  @ring_outs.retain(other => other.start != cue.start)
+  @placed.retain(other => other.start != cue.start)
+
+  // A place comes free when its ring-out's time is up, or a later one's is.
+  last_over =
+    @placed.find_last_where(other => other.start + other.length + setup.longest <= cue.start)
+  held = @placed.size - 1 - (last_over else -1)
+  needs_place = not @is_all_in(cue.room, cue.start)
+  if kind == :ordinary or (needs_place and held == setup.places) {
+    @ordinary.push(cue)
+    return false
+  }
+
+  @ring_outs.push(cue)
+  if needs_place { @placed.push(cue) }
+  true
+}
+
+// Whether each share that's still being sung has finished changing to the room.
+fn Plan.is_all_in(self, room: RoomNumber, time: Int) -> Bool {
+  for share in reverse [Planned { room: 0, start: -1, length: 1 }] + @ring_outs {
+    var heading = share.room, arrival = 0
+    for cue in @ordinary_after(share) {
+      if cue.room != heading or cue.start < arrival { arrival = cue.start + cue.length }
+      heading = cue.room
+    }
+
+    if heading != room or time < arrival { return false }
+    if share.start + share.length <= time { break }
+  }
+
+  true
+}
+
+fn Plan.ordinary_after(self, ring_out: Planned) -> List<Planned> {
+  @ordinary.filter(cue => cue.start > ring_out.start)
+}
+
+fn Plan.output(self, input: [F32], rooms: [List<F32>]) -> List<F64> {
+  var rest = copy input, sounds = List<List<F64>>()
+  for cue in reverse @ring_outs {
+    share = List.filled_by(rest.size, time => rest[time] * F32(cue.moved_at(time)))
+    for time in 0..rest.size { rest[time] -= share[time] }
+    sounds.push(plain_output(share, rooms, @ordinary_after(cue), cue.room))
+  }
+
+  sounds.push(plain_output(rest, rooms, @ordinary))
+  List.filled_by(input.size, time => sounds.sum(sound => sound[time]))
+}
+
+fn expect_plain_moves(block: SmallBlock, places: PlaceCount, moves: [Move], rooms: [List<F32>]) {
+  setup = small_setup(block, 16, rooms, places)
+  input = noise((moves.sum(move => 4 * Int(move.pause) + block) + 1200).round_up(block), 9)
+  var reverb = setup.start(0), plan = Plan {}, output = List<F32>(), last: Move? = none
+  for move in moves {
+    now = output.size
+    asked = Move { ..move, length: max(move.length, 512), pause: 0 }
+    answer = reverb.make(move)
+    if asked != last {
+      cue = Planned { room: move.room, start: now + answer.wait, length: asked.length }
+      expect answer.rings_out == plan.add(move.kind, cue, setup)
+    }
+
+    last = asked
+    output.append(reverb.play(input[now..now + (4 * Int(move.pause)).round_up(block)]))
+  }
+
+  output.append(reverb.play(input[output.size..]))
+  for time, expected in plan.output(input, rooms) {
+    expect F64(output[time]).is_near(expected, 2e-5)
+  }
+}
+
+test "any mix of cues is answered and sounds as the plain model says" (
+  block: SmallBlock,
+  places: PlaceCount,
+  moves: FewMoves,
+) {
+  set_time_limit(120s)
+  expect_plain_moves(block, places, moves, [noise(40, 1), noise(11, 2), noise(70, 3), []])
+}
+
+test "so does a long show, in which places are used again and again" {
+  set_time_limit(120s)
+  (block, places, seed) = (each(2, 7), each(0..=4), each(1, 2))
+  var rng = random.new(10 * seed + places)
+  moves = List.filled_by(24, _ => Move {
+    kind: if rng.below(4) == 0 { :ordinary } else { :ring_out },
+    room: rng.below(4),
+    length: rng.below(900),
+    pause: u8(rng.below(256) >> rng.below(4)),
+  })
+
+  rooms = [300, 30, 500, 0].map(size => room_response(size, 30.0, size))
+  expect_plain_moves(block, places, moves, rooms)
 }
 
 // Plays a held note, and cues a random room every few blocks.

@@ -306,12 +306,38 @@ test "so does a long show, in which places are used again and again" {
   expect_plain_moves(block, places, moves, rooms)
 }
 
-// Plays a held note, and cues a random room every few blocks.
-fn held_note_with_cues(note: [F32], rooms: [List<F32>], longest_pause: Int) -> List<F32> {
-  var reverb = small_setup(8, 32, rooms).start(0), rng = random.new(longest_pause)
+test "ring-outs among copies of one room neither lose nor double anything" (
+  block: SmallBlock,
+  steps: [Step; 4],
+) {
+  response = noise(90, 1)
+  var reverb = small_setup(block, 16, [response].repeat(4), 4).start(0), output = List<F32>()
+  input = noise((steps.sum(step => step.blocks) * block + 1100).round_up(block), 9)
+  for step in steps {
+    expect reverb.ring_out(step.room, step.length).rings_out
+    output.append(reverb.play(input[output.size..output.size + step.blocks * block]))
+  }
+
+  expect_convolution(output + reverb.play(input[output.size..]), input, response)
+}
+
+// Plays a held note, and cues a random room every few blocks. With places, most cues are ring-outs.
+fn held_note_with_cues(
+  note: [F32],
+  rooms: [List<F32>],
+  longest_pause: Int,
+  places: PlaceCount = 0,
+) -> List<F32> {
+  var reverb = small_setup(8, 32, rooms, places).start(0), rng = random.new(longest_pause)
   var output = reverb.play(note[..400])
   while output.size < note.size {
-    _ = reverb.cue(rng.below(rooms.size), rng.below(700))
+    (room, length) = (rng.below(rooms.size), rng.below(700))
+    if places > 0 and rng.below(4) > 0 {
+      _ = reverb.ring_out(room, length)
+    } else {
+      _ = reverb.cue(room, length)
+    }
+
     end = min(output.size + 8 * (1 + rng.below(longest_pause)), note.size)
     output.append(reverb.play(note[output.size..end]))
   }
@@ -325,11 +351,13 @@ test "a held note never clicks, however often the cues come" {
 
   // This one gives the opposite constant. Its delay keeps it from being turned down.
   opposite = List.filled(100, F32(0)) + rooms[2].map(sample => -sample)
-  output =
-    held_note_with_cues(List.filled(20_000, F32(1)), rooms + [opposite], each(1, 10, 40, 150))
+  places = each(0, 1, 4)
+  output = held_note_with_cues(ones(20_000), rooms + [opposite], each(1, 10, 40, 150), places)
 
-  // Four gains that move a distance of 3 / 512 can move their sum by twice that.
-  for time in 1..output.size { expect output[time].is_near(output[time - 1], 0.012) }
+  // Four gains that move a distance of 3 / 512 can move their sum by twice that. A share moves by
+  // 1.5 / 512, and can do so between opposite rooms.
+  step = 0.012 + 0.006 * F32(places)
+  for time in 1..output.size { expect output[time].is_near(output[time - 1], step) }
   expect output.any(sample => sample < 0.99)
 }
 
@@ -500,6 +528,26 @@ test "however cues are repeated, the sound and the work are what they'd have bee
       expect again.process(edit heard) == once.process(edit expected)
       expect heard == expected
       now += block
+    }
+  }
+}
+
+test "a resent cue of either kind keeps its answer, and changes neither the sound nor the work" (
+  block: SmallBlock,
+  places: PlaceCount,
+  moves: FewMoves,
+) {
+  setup = small_setup(block, 16, four_rooms(), places)
+  var once = setup.start(0), again = setup.start(0)
+  for move in moves {
+    answer = once.make(move)
+    expect again.make(move) == answer
+    for played in 0..4 * Int(move.pause) by block {
+      expect again.make(move) == Cued { ..answer, wait: max(answer.wait - played, 0) }
+
+      var expected = noise(block, played), heard = noise(block, played)
+      expect again.process(edit heard) == once.process(edit expected)
+      expect heard == expected
     }
   }
 }
@@ -716,6 +764,35 @@ test "no block breaks the budget, whichever rooms were let in" (
   expect reverb.hardest_block(steps) <= limit
 }
 
+test "no mix of cues takes a block over the budget that its rooms were said to need" (
+  block: SmallBlock,
+  places: PlaceCount,
+  sizes: [u8; 4],
+  moves: [Move],
+) {
+  setup = small_setup(block, 16, sizes.map(size => noise(size, 1)), places)
+  var reverb = setup.start(0), audio = List.filled(block, F32(0))
+  peak = setup.peak_work()
+  for move in moves {
+    _ = reverb.make(move)
+    for _ in 0..move.pause by block { expect reverb.process(edit audio).work <= peak }
+  }
+}
+
+test "a place takes no work before it's held, or once it's free again" {
+  rooms = [noise(300, 1), noise(90, 2)]
+  var placed = small_setup(4, 16, rooms, 4).start(0), plain = small_setup(4, 16, rooms).start(0)
+  staying = Step { room: 0, length: 0, blocks: 16 }
+  expect placed.hardest_block([staying].repeat(4)) == plain.hardest_block([staying].repeat(4))
+
+  expect placed.ring_out(1, 512) == Cued { wait: plain.cue(1, 512), rings_out: true }
+  until_free = noise(16 + (512 + 300).round_up(16), 3)
+  _ = placed.play(until_free)
+  _ = plain.play(until_free)
+  moved = [Step { ..staying, room: 1 }].repeat(4)
+  expect placed.hardest_block(moved) == plain.hardest_block(moved)
+}
+
 // Interrupts a change to the room in every period. The lengths differ, so that none is a repeat.
 fn interruptions(room: RoomNumber, layout: Layout) -> List<Step> {
   List.filled_by(34, turn => Step { room, length: 900 - turn, blocks: layout.blocks_per_period })
@@ -729,6 +806,22 @@ test "the peak is reached, so no room is turned down needlessly" (
   setup = small_setup(block, 16, sizes[..last + 1].sorted().map(size => noise(size, 1)))
   var reverb = setup.start(0)
   expect reverb.hardest_block(interruptions(last, setup.layout)) == setup.peak_work()
+}
+
+test "the peak is reached with every place held" (block: SmallBlock, places: PlaceCount, size: u8) {
+  setup = small_setup(block, 16, [noise(size / 2, 1), noise(size, 1)], places)
+  var reverb = setup.start(0)
+
+  // Each ring-out starts with a hop of the far level, so that all the lanes are busiest together.
+  _ = reverb.play(noise(7 * setup.layout.period, 2))
+  for turn in 1..=places {
+    expect reverb.ring_out(turn % 2, 100_000).rings_out
+    _ = reverb.play(noise(8 * setup.layout.period, 2))
+  }
+
+  // A lane that's steady in the longer room would ignore a cue for it.
+  _ = reverb.hardest_block(interruptions(0, setup.layout)[..1])
+  expect reverb.hardest_block(interruptions(1, setup.layout)) == setup.peak_work()
 }
 
 test "the peak is reached with every level in use" {

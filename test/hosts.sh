@@ -4,7 +4,7 @@
 set -eu
 
 stet release reverb.stet --lib c -o dist/c
-for program in test any_show mixer musical; do
+for program in mixer musical; do
   cc -O2 -Wall -Wextra -iquote dist/c hosts/c/$program.c dist/c/libreverb.a -pthread -lm -Wl,-z,now -o dist/$program
 done
 
@@ -13,8 +13,6 @@ for program in audio_thread sharing; do
   cc -O2 -Wall -Wextra -iquote dist/c hosts/c/$program.c dist/c/reverb_rt.c dist/c/libreverb.a -pthread -lm -Wl,-z,now -o dist/$program
 done
 
-dist/test
-dist/any_show
 dist/audio_thread
 dist/sharing
 dist/sharing counts

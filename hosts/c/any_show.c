@@ -1,15 +1,15 @@
 // Plays shows that are drawn at random, and compares every sample with a plain model. The rooms are
 // a few echoes each, so plain convolution is quick however long they are.
 //
-// `any_show` plays a show at each block size up to 1,100 and at some larger ones, and `any_show SEED`
-// plays a different set.
+// `any_show` plays a show at each block size up to 1,100 and at some larger ones, and then some 300 with
+// places for ring-outs. `any_show SEED` plays a different set.
 #include <string.h>
 #include "testing.h"
 
 enum { MOST_ROOMS = 7, ECHOES = 8 };
 
 typedef struct { size_t size, delays[ECHOES]; float gains[ECHOES]; } Room;
-typedef struct { int room; size_t start, length; } Change;
+typedef struct { int room; size_t start, length; bool asks_to_ring_out, rings_out; } Change;
 
 static uint64_t seed;
 
@@ -64,10 +64,14 @@ static double sound_of(const Room *room, const float *input, size_t time) {
   return sum;
 }
 
+static double moved_by(Change change, size_t time) {
+  double progress = fmin(1, (double)(time - change.start) / (double)change.length);
+  return progress * progress * (3 - 2 * progress);
+}
+
 // A change moves the gains from where they were toward its room along an S-curve, at a power of 1.
 static void plain_gains(double *gains, const double *from, Change change, size_t time) {
-  double progress = fmin(1, (double)(time - change.start) / (double)change.length);
-  double moved = progress * progress * (3 - 2 * progress), power = 0;
+  double moved = moved_by(change, time), power = 0;
   for (int room = 0; room < MOST_ROOMS; room++) {
     gains[room] = (1 - moved) * from[room] + moved * (room == change.room);
     power += gains[room] * gains[room];
@@ -76,16 +80,61 @@ static void plain_gains(double *gains, const double *from, Change change, size_t
   for (int room = 0; room < MOST_ROOMS; room++) gains[room] *= scale;
 }
 
-static void test_show(size_t block_size, size_t longest) {
+// Adds the sound of a share of the input, up to `end`. It starts in the room of `first`, and each later
+// change moves it, unless that rings out.
+static void add_sound(double *sound, size_t end, const float *share, const Room *drawn, const Change *first, const Change *last) {
+  double from[MOST_ROOMS] = {0}, gains[MOST_ROOMS];
+  from[first->room] = 1;
+  const Change *change = first, *next = first + 1;
+  for (size_t time = first->start; time < end; time++) {
+    plain_gains(gains, from, *change, time);
+    for (int room = 0; room < MOST_ROOMS; room++)
+      if (gains[room] > 1e-12) sound[time] += gains[room] * sound_of(&drawn[room], share, time);
+    while (next <= last && next->rings_out) next++;
+    if (next <= last && time == next->start) change = next++, memcpy(from, gains, sizeof from);
+  }
+}
+
+// Each ring-out takes its share of what the later ones have left in `rest`, and the first room gets what's
+// left after them all.
+static double *plain_sound(float *rest, size_t size, const Room *drawn, size_t longest, const Change *first, const Change *last) {
+  double *sound = calloc(size, sizeof *sound);
+  EXPECT(sound);
+  size_t silent_from = size;
+  for (const Change *change = last; change > first; change--) {
+    if (!change->rings_out) continue;
+    float *share = new_samples(size);
+    for (size_t time = change->start; time < silent_from; time++)
+      rest[time] -= share[time] = (float)(rest[time] * moved_by(*change, time));
+    add_sound(sound, silent_from + longest < size ? silent_from + longest : size, share, drawn, change, last);
+    if (change->start + change->length < silent_from) silent_from = change->start + change->length;
+    free(share);
+  }
+  add_sound(sound, size, rest, drawn, first, last);
+  return sound;
+}
+
+// The most places that the ring-outs before this change may still hold when it starts.
+static int most_held(const Change *first, const Change *change, size_t longest) {
+  int held = 0;
+  for (const Change *each = first; each < change; each++)
+    held += each->rings_out && change->start < each->start + each->length + longest;
+  return held;
+}
+
+// With places, three cues in four are asked to ring out.
+static void test_show(size_t block_size, size_t longest, int places) {
   Room drawn[MOST_ROOMS];
+  size_t longest_loaded = 0;
   int count = 1 + (int)below(MOST_ROOMS), longest_room = (int)below((size_t)count);
-  reverb_Setup setup = reverb_Setup_new((int64_t)block_size, INT64_MAX).ok;
+  reverb_Setup setup = reverb_Setup_with_places((int64_t)block_size, INT64_MAX, places).ok;
   for (int room = 0; room < count; room++) {
     size_t size = room == longest_room ? longest : below(longest + 1) >> (below(2) ? 0 : below(18));
 
     // Each try is a sample longer, since every very short room might cancel one of the others.
     do drawn[room] = draw_room(size++, block_size);
     while (!load(&setup, drawn, room));
+    if (drawn[room].size > longest_loaded) longest_loaded = drawn[room].size;
   }
 
   size_t blocks = (longest + longest / 2 + 30000) / block_size + 1, size = blocks * block_size;
@@ -95,7 +144,7 @@ static void test_show(size_t block_size, size_t longest) {
   // and a repeat is ignored.
   Change *changes = calloc(blocks + 1, sizeof *changes), *last = changes;
   EXPECT(changes);
-  *last = (Change){(int)below((size_t)count), 0, 1};
+  *last = (Change){.room = (int)below((size_t)count), .length = 1};
 
   reverb_Reverb reverb = reverb_Setup_start(&setup, last->room).ok;
   int64_t peak = reverb_Setup_peak_work(&setup);
@@ -104,34 +153,33 @@ static void test_show(size_t block_size, size_t longest) {
   for (size_t at = 0; at < size; at += block_size) {
     for (; next_cue <= at; next_cue += below(pace)) {
       int room = (int)below((size_t)count);
-      size_t length = below(4 * pace) >> below(4), start = at + cue(&reverb, room, length);
+      size_t length = below(4 * pace) >> below(4);
+      bool asks = places > 0 && below(4) > 0;
+      reverb_Cued answer = asks ? ring_out(&reverb, room, length) : (reverb_Cued){(int64_t)cue(&reverb, room, length), false};
+      size_t start = at + (size_t)answer.wait;
       if (length < 512) length = 512;
-      if (room == last->room && length == last->length) {
-        EXPECT(start == (last->start > at ? last->start : at));
+      if (room == last->room && length == last->length && asks == last->asks_to_ring_out) {
+        EXPECT(start == (last->start > at ? last->start : at) && answer.rings_out == last->rings_out);
         continue;
       }
       if (start != last->start) last++;
-      *last = (Change){room, start, length};
+      *last = (Change){room, start, length, asks, answer.rings_out};
+      EXPECT(answer.rings_out == asks || most_held(changes, last, longest_loaded) >= places);
     }
     EXPECT(process(&reverb, audio + at, block_size) <= peak);
   }
 
-  double from[MOST_ROOMS] = {0}, gains[MOST_ROOMS];
-  from[changes->room] = 1;
-  const Change *change = changes;
+  double *expected = plain_sound(input, size, drawn, longest_loaded, changes, last);
   for (size_t time = 0; time < size; time++) {
-    plain_gains(gains, from, *change, time);
-    double expected = 0;
-    for (int room = 0; room < count; room++)
-      if (gains[room] > 1e-12) expected += gains[room] * sound_of(&drawn[room], input, time);
-    if (!(fabs(audio[time] - expected) < 2e-6)) {
-      fprintf(stderr, "In blocks of %zu, sample %zu is %.7f and not %.7f.\n", block_size, time, audio[time], expected);
+    if (!(fabs(audio[time] - expected[time]) < 2e-6)) {
+      fprintf(stderr, "In blocks of %zu with %d places, sample %zu is %.7f and not %.7f.\n", block_size, places, time,
+              audio[time], expected[time]);
       exit(1);
     }
-    if (change < last && time == change[1].start) change++, memcpy(from, gains, sizeof from);
   }
 
   reverb_drop_Reverb(&reverb);
+  free(expected);
   free(changes);
   free(input);
   free(audio);
@@ -139,12 +187,18 @@ static void test_show(size_t block_size, size_t longest) {
 
 int main(int argc, char **argv) {
   seed = argc > 1 ? strtoull(argv[1], NULL, 10) : 0;
-  for (size_t block_size = 1; block_size <= 1100; block_size++) test_show(block_size, below(80000) >> (below(4) ? 0 : below(8)));
+  for (size_t block_size = 1; block_size <= 1100; block_size++) test_show(block_size, below(80000) >> (below(4) ? 0 : below(8)), 0);
 
   // These reach every larger size of transform, up to the far level of the largest block.
   for (size_t block_size = 2048; block_size < reverb_max_block_size; block_size *= 2)
-    test_show(block_size - below(block_size / 2), block_size * (block_size <= 65536 ? 24 : 6));
-  test_show(reverb_max_block_size, 10 * (size_t)reverb_max_block_size);
+    test_show(block_size - below(block_size / 2), block_size * (block_size <= 65536 ? 24 : 6), 0);
+  test_show(reverb_max_block_size, 10 * (size_t)reverb_max_block_size, 0);
+
+  // These rooms are mostly shorter, so that places are used again and again.
+  for (size_t block_size = 1; block_size <= 1100; block_size += 1 + block_size / 100)
+    test_show(block_size, below(60000) >> below(5), 1 + (int)below(reverb_max_places));
+  for (size_t block_size = 2048; block_size <= 65536; block_size *= 2)
+    test_show(block_size - below(block_size / 2), block_size * 12, 1 + (int)below(reverb_max_places));
 
   puts("Every show matched the plain model.");
 }

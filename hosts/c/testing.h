@@ -23,14 +23,21 @@ static inline void make_rooms(void) {
     rooms[room] = (reverb_F32Slice){new_room(room_sizes[room], (uint64_t)room + 1), room_sizes[room]};
 }
 
-static inline reverb_Setup load_rooms(size_t block_size, int64_t budget) {
-  reverb_SetupOrRefusal setup = reverb_Setup_new((int64_t)block_size, budget);
+static inline reverb_Setup load_rooms_into(reverb_SetupOrRefusal setup) {
   EXPECT(setup.kind == reverb_SetupOrRefusal_ok);
   for (int each = 0; each < ROOMS; each++) {
     reverb_IntOrRefusal loaded = reverb_Setup_load(&setup.ok, rooms[each]);
     EXPECT(loaded.kind == reverb_IntOrRefusal_ok && loaded.ok == each);
   }
   return setup.ok;
+}
+
+static inline reverb_Setup load_rooms(size_t block_size, int64_t budget) {
+  return load_rooms_into(reverb_Setup_new((int64_t)block_size, budget));
+}
+
+static inline reverb_Setup load_rooms_with_places(size_t block_size, int places) {
+  return load_rooms_into(reverb_Setup_with_places((int64_t)block_size, INT64_MAX, places));
 }
 
 // Returns the work that the block took.
@@ -45,6 +52,12 @@ static inline size_t cue(reverb_Reverb *reverb, int room, size_t length) {
   reverb_IntOrRefusal cued = reverb_Reverb_cue(reverb, room, (int64_t)length);
   EXPECT(cued.kind == reverb_IntOrRefusal_ok);
   return (size_t)cued.ok;
+}
+
+static inline reverb_Cued ring_out(reverb_Reverb *reverb, int room, size_t length) {
+  reverb_CuedOrRefusal cued = reverb_Reverb_ring_out(reverb, room, (int64_t)length);
+  EXPECT(cued.kind == reverb_CuedOrRefusal_ok);
+  return cued.ok;
 }
 
 static inline float *new_noise(size_t size, uint64_t seed) {

@@ -4,7 +4,7 @@
 set -eu
 
 stet build --lib c --no-avx512 reverb.stet -o dist/avx2
-for program in test any_show; do
+for program in test any_show ring_outs; do
   cc -O2 -Wall -Wextra -iquote dist/avx2 hosts/c/$program.c dist/avx2/libreverb.a -pthread -lm -Wl,-z,now -o dist/avx2/$program
   dist/avx2/$program
 done

@@ -3,7 +3,7 @@
 set -eu
 
 stet build --lib c reverb.stet -o dist/sound
-for program in test any_show; do
+for program in test any_show ring_outs; do
   cc -O2 -Wall -Wextra -iquote dist/sound hosts/c/$program.c dist/sound/libreverb.a -pthread -lm -Wl,-z,now -o dist/sound/$program
   dist/sound/$program
 done

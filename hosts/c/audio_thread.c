@@ -4,8 +4,8 @@
 #include <sys/mman.h>
 #include "testing.h"
 
-#if !defined reverb_stet_finishes_Reverb_process || !defined reverb_stet_finishes_Reverb_cue
-#error "The release says that process or cue may stop. `stet release -v` says why."
+#if !defined reverb_stet_finishes_Reverb_process || !defined reverb_stet_finishes_Reverb_cue || !defined reverb_stet_finishes_Reverb_ring_out
+#error "The release says that process, cue or ring_out may stop. `stet release -v` says why."
 #endif
 
 // README.md gives these two numbers. They leave room, since any edit can move the frames by a few KB.
@@ -20,14 +20,17 @@ static void *resize(void *block, size_t size) { return heap_calls++, realloc(blo
 static void release(void *block) { heap_calls++, free(block); }
 
 enum { SIZE = SAMPLE_RATE };
-typedef struct { reverb_Reverb reverb; size_t block_size; float *audio; uintptr_t stack_top; } Show;
+typedef struct { reverb_Reverb reverb; size_t block_size; int places; float *audio; uintptr_t stack_top; } Show;
 
 // Interrupts every change, which takes a call down its deepest paths. No two cues have the same length.
+// With places, they're ring-outs until those run out.
 static void *play(void *argument) {
   Show *show = argument;
   show->stack_top = (uintptr_t)__builtin_frame_address(0);
   for (size_t at = 0; at < SIZE; at += show->block_size) {
-    cue(&show->reverb, (int)(at / 3000 % ROOMS), 10000 + at);
+    int room = (int)(at / 3000 % ROOMS);
+    if (show->places > 0) ring_out(&show->reverb, room, 10000 + at);
+    else cue(&show->reverb, room, 10000 + at);
     process(&show->reverb, show->audio + at, show->block_size);
   }
   EXPECT(heap_calls == 0);
@@ -35,9 +38,9 @@ static void *play(void *argument) {
 }
 
 // These are the thread's first calls of the library. Its stack is painted, to see how far they go.
-static void test_new_thread_with_a_small_stack(size_t block_size) {
-  reverb_Setup setup = load_rooms(block_size, INT64_MAX);
-  Show show = {reverb_Setup_start(&setup, CATHEDRAL).ok, block_size, new_noise(SIZE + block_size, 7), 0};
+static void test_new_thread_with_a_small_stack(size_t block_size, int places) {
+  reverb_Setup setup = load_rooms_with_places(block_size, places);
+  Show show = {reverb_Setup_start(&setup, CATHEDRAL).ok, block_size, places, new_noise(SIZE + block_size, 7), 0};
   reverb_drop_Setup(&setup);
   EXPECT(heap_calls > 0);
 
@@ -67,8 +70,10 @@ int main(void) {
   make_rooms();
 
   const size_t block_sizes[] = {1, 64, 100, 256, 441, 4096};
-  for (size_t each = 0; each < sizeof block_sizes / sizeof *block_sizes; each++)
-    test_new_thread_with_a_small_stack(block_sizes[each]);
+  for (size_t each = 0; each < sizeof block_sizes / sizeof *block_sizes; each++) {
+    test_new_thread_with_a_small_stack(block_sizes[each], 0);
+    test_new_thread_with_a_small_stack(block_sizes[each], reverb_max_places);
+  }
 
   puts("The audio thread's tests passed.");
 }

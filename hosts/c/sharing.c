@@ -59,12 +59,18 @@ static size_t protect(Owner whose, int access) {
   return size;
 }
 
+// Two cues in three are ring-outs, which are ordinary cues to a performer who has no places.
+static void cue_turn(reverb_Reverb *reverb, size_t turn, size_t length) {
+  if (turn / 2 % 3 == 0) cue(reverb, (int)(turn % ROOMS), length);
+  else ring_out(reverb, (int)(turn % ROOMS), length);
+}
+
 // Plays steadily, then through whole changes, and then through interrupted ones.
 static void play_every_scene(reverb_Reverb *reverb, size_t block_size) {
   float *audio = new_noise(3 * SAMPLE_RATE + block_size, 7);
   for (size_t at = 0; at < 3 * SAMPLE_RATE; at += block_size) {
     if (at >= SAMPLE_RATE && at % 6000 < block_size)
-      cue(reverb, (int)(at / 6000 % ROOMS), at < 2 * SAMPLE_RATE ? 0 : SAMPLE_RATE);
+      cue_turn(reverb, at / 6000, at < 2 * SAMPLE_RATE ? 0 : SAMPLE_RATE);
     process(reverb, audio + at, block_size);
   }
   free(audio);
@@ -72,9 +78,9 @@ static void play_every_scene(reverb_Reverb *reverb, size_t block_size) {
 
 // A sharing performer's write to a room, or to the count of its owners, would crash this test, and
 // so would a glance at another performer.
-static void test_playing_only_reads_what_is_shared(size_t block_size) {
+static void test_playing_only_reads_what_is_shared(size_t block_size, int places) {
   owner = SETUP;
-  reverb_Setup setup = load_rooms(block_size, INT64_MAX);
+  reverb_Setup setup = load_rooms_with_places(block_size, places);
   owner = PERFORMER;
   reverb_Reverb resting = reverb_Setup_start_sharing(&setup, HALL).ok;
   owner = NOBODY;
@@ -94,9 +100,9 @@ static void test_playing_only_reads_what_is_shared(size_t block_size) {
 
 // Starting only reads the Setup, so it can't have become an owner of anything there. The performer
 // then plays, and is dropped, with everyone else's memory out of reach.
-static void test_ordinary_performers_share_nothing(size_t block_size) {
+static void test_ordinary_performers_share_nothing(size_t block_size, int places) {
   owner = SETUP;
-  reverb_Setup setup = load_rooms(block_size, INT64_MAX);
+  reverb_Setup setup = load_rooms_with_places(block_size, places);
 
   // An empty room and a faint one are each kept in a way of their own.
   for (size_t size = 0; size < 2; size++)
@@ -124,9 +130,9 @@ static void test_ordinary_performers_share_nothing(size_t block_size) {
 }
 
 // The Setup is dropped halfway through, in the middle of a change.
-static void test_both_kinds_sound_the_same(size_t block_size) {
+static void test_both_kinds_sound_the_same(size_t block_size, int places) {
   enum { SIZE = 4 * SAMPLE_RATE };
-  reverb_Setup setup = load_rooms(block_size, INT64_MAX);
+  reverb_Setup setup = load_rooms_with_places(block_size, places);
   reverb_Reverb performers[] = {reverb_Setup_start_sharing(&setup, HALL).ok, reverb_Setup_start(&setup, HALL).ok,
                                 reverb_Setup_start(&setup, HALL).ok};
   float *audio[] = {new_noise(SIZE, 7), new_noise(SIZE, 7), new_noise(SIZE, 7)};
@@ -135,7 +141,7 @@ static void test_both_kinds_sound_the_same(size_t block_size) {
     size_t at = block * block_size;
     int64_t work[3];
     for (int each = 0; each < 3; each++) {
-      cue(&performers[each], (int)(at / 10000 % ROOMS), at < SIZE / 4 ? 0 : SAMPLE_RATE);
+      cue_turn(&performers[each], at / 10000, at < SIZE / 4 ? 0 : SAMPLE_RATE);
       work[each] = process(&performers[each], audio[each] + at, block_size);
       EXPECT(work[each] == work[0] && memcmp(audio[each] + at, audio[0] + at, block_size * sizeof(float)) == 0);
     }
@@ -159,8 +165,8 @@ static size_t missing_pages(void) {
 
 // A page that's first touched by the audio thread makes it wait for the system. Any allocator may
 // give fresh pages for zeros, and this one always does.
-static void test_playing_touches_no_new_page(size_t block_size) {
-  reverb_Setup setup = load_rooms(block_size, INT64_MAX);
+static void test_playing_touches_no_new_page(size_t block_size, int places) {
+  reverb_Setup setup = load_rooms_with_places(block_size, places);
 
   // With a crowd of rooms, each level stores some of its blend, and even their gains fill a page.
   // Most are short, since loading compares every pair.
@@ -177,6 +183,25 @@ static void test_playing_touches_no_new_page(size_t block_size) {
   }
 
   reverb_drop_Setup(&setup);
+}
+
+static size_t performer_size(reverb_ReverbOrRefusal start(const reverb_Setup *, int64_t), int places) {
+  reverb_Setup setup = load_rooms_with_places(64, places);
+  owner = PERFORMER;
+  reverb_Reverb reverb = start(&setup, HALL).ok;
+  owner = NOBODY;
+  size_t size = protect(PERFORMER, PROT_READ | PROT_WRITE);
+  reverb_drop_Reverb(&reverb);
+  reverb_drop_Setup(&setup);
+  return size;
+}
+
+// For either kind of performer, a place takes about as much memory as a sharing one who has none.
+static void test_a_place_needs_no_copy_of_the_rooms(void) {
+  size_t without_rooms = performer_size(reverb_Setup_start_sharing, 0), with_rooms = performer_size(reverb_Setup_start, 0);
+  size_t allowed = 4 * (without_rooms + 4096);
+  EXPECT(performer_size(reverb_Setup_start_sharing, 4) <= without_rooms + allowed);
+  EXPECT(performer_size(reverb_Setup_start, 4) <= with_rooms + allowed);
 }
 
 // Each thread may have a Setup of its own, for the sharing performers that it plays.
@@ -206,7 +231,7 @@ static void *play_solo(void *argument) {
   Solo *solo = argument;
   reverb_Reverb reverb = reverb_Setup_start(solo->setup, HALL).ok;
   for (size_t at = 0; at < SOLO_SIZE; at += 64) {
-    if (at % 6400 == 0) cue(&reverb, (int)(at / 6400 % ROOMS), SAMPLE_RATE / 4);
+    if (at % 6400 == 0) cue_turn(&reverb, at / 6400, SAMPLE_RATE / 4);
     process(&reverb, solo->audio + at, 64);
   }
   reverb_drop_Reverb(&reverb);
@@ -214,8 +239,8 @@ static void *play_solo(void *argument) {
 }
 
 // Each ordinary performer can start, play and stop on a thread of its own.
-static void test_performers_on_separate_threads(void) {
-  reverb_Setup setup = load_rooms(64, INT64_MAX);
+static void test_performers_on_separate_threads(int places) {
+  reverb_Setup setup = load_rooms_with_places(64, places);
   Solo solos[SOLOISTS], alone = {&setup, new_noise(SOLO_SIZE, 7)};
   pthread_t threads[SOLOISTS];
   for (int each = 0; each < SOLOISTS; each++) {
@@ -276,15 +301,18 @@ int main(int argc, char **argv) {
   static const reverb_Allocator paged = {allocate, allocate, resize, release};
   reverb_use_allocator(&paged);
   const size_t block_sizes[] = {1, 64, 100, 441, 4096};
-  for (size_t each = 0; each < sizeof block_sizes / sizeof *block_sizes; each++) {
-    test_playing_only_reads_what_is_shared(block_sizes[each]);
-    test_ordinary_performers_share_nothing(block_sizes[each]);
-    test_both_kinds_sound_the_same(block_sizes[each]);
-    test_playing_touches_no_new_page(block_sizes[each]);
+  for (int places = 0; places <= reverb_max_places; places += reverb_max_places) {
+    for (size_t each = 0; each < sizeof block_sizes / sizeof *block_sizes; each++) {
+      test_playing_only_reads_what_is_shared(block_sizes[each], places);
+      test_ordinary_performers_share_nothing(block_sizes[each], places);
+      test_both_kinds_sound_the_same(block_sizes[each], places);
+      test_playing_touches_no_new_page(block_sizes[each], places);
+    }
+    test_performers_on_separate_threads(places);
   }
 
+  test_a_place_needs_no_copy_of_the_rooms();
   test_separate_setups_share_nothing();
-  test_performers_on_separate_threads();
   EXPECT(block_count == 0);
   puts("The tests of sharing passed.");
 }

@@ -1,10 +1,11 @@
 // A small mixer. A singer holds a note in a bedroom, and the operator sends them to a hall, thinks
-// better of it, and sends them on to a cathedral. The result is written as a WAV file.
+// better of it, and sends them on to a cathedral. That's left to ring out while they sing a last note
+// in the bedroom. The result is written as a WAV file.
 #include <stdio.h>
 #include "reverb.h"
 #include "synthetic.h"
 
-enum { BLOCK_SIZE = 64, BUDGET = 150000, SECONDS = 10, SONG_SIZE = SECONDS * SAMPLE_RATE };
+enum { BLOCK_SIZE = 64, BUDGET = 300000, PLACES = 1, SECONDS = 10, SONG_SIZE = SECONDS * SAMPLE_RATE };
 
 // Returns the room's number, or -1 if it was turned down.
 static int64_t load_room(reverb_Setup *setup, const char *name, double seconds, uint64_t seed) {
@@ -31,6 +32,16 @@ static void cue(reverb_Reverb *reverb, int64_t room, double seconds) {
     puts("The cue was refused, so the sound carries on as it was.");
 }
 
+static void ring_out(reverb_Reverb *reverb, int64_t room, double seconds) {
+  reverb_CuedOrRefusal cued = reverb_Reverb_ring_out(reverb, room, (int64_t)(seconds * SAMPLE_RATE));
+  if (cued.kind != reverb_CuedOrRefusal_ok)
+    puts("The ring-out was refused, so the sound carries on as it was.");
+  else if (cued.ok.rings_out)
+    printf("The old room rings out, starting in %lld samples.\n", (long long)cued.ok.wait);
+  else
+    puts("No place will be free, so the old room's tail is moved too.");
+}
+
 static void write_number(FILE *file, uint32_t number, int bytes) {
   for (int at = 0; at < bytes; at++) fputc((int)(number >> 8 * at & 255), file);
 }
@@ -53,7 +64,7 @@ static void write_wav_header(FILE *file) {
 int main(int argc, char **argv) {
   if (argc != 2) return fputs("usage: mixer OUTPUT.wav\n", stderr), 2;
 
-  reverb_SetupOrRefusal setup = reverb_Setup_new(BLOCK_SIZE, BUDGET);
+  reverb_SetupOrRefusal setup = reverb_Setup_with_places(BLOCK_SIZE, BUDGET, PLACES);
   if (setup.kind != reverb_SetupOrRefusal_ok) return 1;
   int64_t bedroom = load_room(&setup.ok, "bedroom", 0.3, 1);
   int64_t hall = load_room(&setup.ok, "hall", 2, 2);
@@ -74,9 +85,13 @@ int main(int argc, char **argv) {
   for (int now = 0; now < SONG_SIZE; now += BLOCK_SIZE) {
     if (now == 2 * SAMPLE_RATE) cue(reverb, hall, 2);
     if (now == 3 * SAMPLE_RATE) cue(reverb, cathedral, 1.5);
+    if (now == 6 * SAMPLE_RATE) ring_out(reverb, bedroom, 0.1);
 
     float dry[BLOCK_SIZE], wet[BLOCK_SIZE];
-    for (int at = 0; at < BLOCK_SIZE; at++) wet[at] = dry[at] = held_note((double)(now + at) / SAMPLE_RATE, 5.5);
+    for (int at = 0; at < BLOCK_SIZE; at++) {
+      double seconds = (double)(now + at) / SAMPLE_RATE;
+      wet[at] = dry[at] = held_note(seconds, 5.5) + held_note(seconds - 6.5, 0.5);
+    }
 
     reverb_PlayedOrRefusal played = reverb_Reverb_process(reverb, (reverb_MutableF32Slice){wet, BLOCK_SIZE});
     if (played.kind != reverb_PlayedOrRefusal_ok) return 1;

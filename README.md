@@ -1,9 +1,9 @@
 # reverb
 
-A convolution reverb for a live mixer written in C. It moves a performer from one room's sound to another's without a click, even when one cue interrupts another, and it turns down any room that could take a block over the mixer's budget, or would cancel another.
+A convolution reverb for a live mixer written in C. It moves a performer from one room's sound to another's without a click, even when one cue interrupts another, and can let the old room ring out. It turns down any room that could take a block over the mixer's budget, or would cancel another.
 
 ## Try it
-This builds the library and a small mixer. The mixer holds a note while it's moved from a bedroom toward a hall and then into a cathedral, and writes what you'd hear.
+This builds the library and a small mixer. The mixer holds a note while it's moved from a bedroom toward a hall and then into a cathedral, which is left to ring out under a last note in the bedroom. It writes what you'd hear.
 
     stet release reverb.stet --lib c -o dist/c
     cc -O2 -iquote dist/c hosts/c/mixer.c dist/c/libreverb.a -pthread -lm -Wl,-z,now -o dist/mixer
@@ -45,12 +45,12 @@ int main(void) {
   - *Choose `reverb_Setup_start`* unless you know that the performers will be played on one thread. Its performer shares nothing with the Setup or any other performer, so each can play on a thread of its own. That costs a copy of all the rooms, and about 0.4 ms to start for each second of them.
   - *Choose `reverb_Setup_start_sharing`* to save that for performers that you play on one thread. They share the Setup's rooms, which are freed with the last of them. Never use two of them, or one of them and the Setup, on two threads at once. That includes loading, starting and dropping. For a group on each thread, load a Setup for each.
 - **Memory.** Each copy of a long room takes about 8 bytes a sample, or 16 if the whole room is over 120 dB down. Besides its rooms, each Reverb takes about 9 for each sample of the longest room, or 18 if three rooms are about that long. Those can double if the block size isn't a power of two, as they do at 513. If you use `reverb_TRY`, the header has both kinds use the Setup's heap, and a heap takes one call at a time. So for separate threads, use no heap, or a Setup and a heap for each.
-- **The audio thread** should call only `process` and `cue`, and leave them 128 KB of stack. The header asks for 112 KB, of which the library's own frames are at most 44 KB and the rest is margin. Touch that stack before the show, so that it's paged in. Link the program or plug-in that holds the library with `-Wl,-z,now`, which binds its imports at load time. Otherwise a first call may run the dynamic linker on the audio thread. Given that and the stack, the header of a release lists both as calls that finish. That of a plain `stet build`, which proves no claims, says that they may stop.
+- **The audio thread** should call only `process`, `cue` and `ring_out`, and leave them 128 KB of stack. The header asks for 116 KB, of which the library's own frames are at most 46 KB and the rest is margin. Touch that stack before the show, so that it's paged in. Link the program or plug-in that holds the library with `-Wl,-z,now`, which binds its imports at load time. Otherwise a first call may run the dynamic linker on the audio thread. Given that and the stack, the header of a release lists all three as calls that finish. That of a plain `stet build`, which proves no claims, says that they may stop.
 - **A block** may have any size from 1 to 2^20 samples. It's replaced by its reverberation, with no delay. A NaN, an infinity or a sample beyond 2^32 is played as silence and counted in `silenced`, and a room that has one is refused.
-- **A cue** gives a room's number and the change's length in samples. Anything under 512 is stretched to 512, since it would click. The change starts after at most 2,048 samples, or one block if blocks are longer than 512, and `cue` returns exactly when. The new room comes in with its whole tail already ringing.
-- **A repeat** is a cue with the room and the length, once stretched, of that performer's last accepted cue. It's accepted and changes nothing, whether that change is waiting, under way or over, so a control surface may resend its state. It returns what's left of the original's wait, or 0 once that has passed. A different length hurries or slows the change.
+- **A cue** gives a room's number and the change's length in samples. Anything under 512 is stretched to 512, since it would click. The change starts after at most 2,048 samples, or one block if blocks are longer than 512, and `cue` returns exactly when. The new room comes in with its whole tail already ringing. That's an *ordinary* cue, and the other kind is a ring-out (see below). A cue of either kind replaces one that would start with it.
+- **A repeat** is a cue with the kind, the room and the length, once stretched, of that performer's last accepted cue. It's accepted and changes nothing, whether that change is waiting, under way or over, so a control surface may resend its state. It returns what's left of the original's wait, or 0 once that has passed. A different length hurries or slows the change.
 - **The budget** is in units of about one complex multiply-add, at the prices in src/work.stet. Once there's a second room, a block has to have room for an interrupted change, which costs up to three times as much as the longest room alone. `reverb_Setup_peak_work` gives the budget that the loaded rooms need, in whatever order they're loaded.
-- **A room that would cancel another** is turned down with `cancels_room`, which gives the lowest number of a loaded room whose correlation with it is below -0.75. A bad sample is reported first, then the budget, and then this. Two rooms' correlation is the sum of the products of their samples, divided by the square root of the product of their sums of squares, or 0 if either is silent. So on white noise, an uninterrupted change from a steady room is never expected to be more than 6.1 dB below the quieter room.
+- **A room that would cancel another** is turned down with `cancels_room`, which gives the lowest number of a loaded room whose correlation with it is below -0.75. A bad sample is reported first, then the budget, and then this. Two rooms' correlation is the sum of the products of their samples, divided by the square root of the product of their sums of squares, or 0 if either is silent. So on white noise, an uninterrupted ordinary change from a steady room is never expected to be more than 6.1 dB below the quieter room.
   - *The remedy* is to flip the recording's polarity, by negating each sample, and load it again. If it then cancels a different room, flip that one too, or cut off the direct sound.
   - *The cost* is in loading, where each room is compared with each earlier one, for the length of the shorter. That took about 0.1 ms for each second of each pair, so it grows with the square of the number of rooms. Twelve ten-second rooms load in 0.15 s, of which it's half, and a hundred two-second ones in 0.9 s, of which it's 0.8. Playing costs no more.
   - *The limit* is that this compares whole responses, two at a time. Single frequencies can still cancel, so a held tone may dip or vanish on the way. So can a mix of three or more rooms, which an interrupted change leaves.
@@ -67,17 +67,39 @@ Those are means. Even a steady room's work comes in bursts, so plan by the budge
 
 hosts/c/musical.c plays sixteen performers among twelve rooms for 30 seconds. With sharing performers that takes about 0.5 s and 89 MB, or 0.75 s with only AVX2. Ordinary ones take 288 MB and four times as long to start. They have more to fetch as they play, so time the kind that you'll use. The code relies on fused multiply-adds, so expect a processor without them to be far slower.
 
+## Let the old room ring out
+Give each performer from 0 to 4 *places* for ring-outs, by calling `reverb_Setup_with_places(64, 300000, 1)` instead of `reverb_Setup_new`, which gives none. Then `reverb_Reverb_ring_out(&singer.ok, room, length)` is refused, stretched and made to wait just as a cue is. Over its length, the new room's share of the input rises smoothly from 0 to 1. The rest of the input sounds as it would have, so earlier tails and changes carry on.
+
+- **Choose a ring-out** between phrases, when what has been sung should die away where it was sung. It suits leaving a large room for a small one.
+- **Choose an ordinary cue** in the middle of a held note, when the level has to hold, or when the old room has to go. It moves all that can be heard, tails included. So an ordinary cue to the performer's own room cuts a tail short.
+- **The answer** has the `wait`, and `rings_out`. That's false if no place will be free at the start, and the ring-out is then carried out as an ordinary cue. A repeat gets the original's answer, even if a place has since come free. A ring-out to the room that will already be getting all of the input needs no place. It changes nothing, and counts as ringing out.
+- **A place comes free** at its ring-out's start, plus its length, plus the length of the performer's longest room, whichever rooms it was between. A ring-out that starts at that sample or later can have it, even if it's cued before then. It comes free sooner only with the place of a later ring-out, which frees all the earlier ones. An ordinary cue frees none.
+- **A place costs** about as much as a performer who has none, apart from the rooms.
+  - *Budget.* Each adds the whole budget again, and a unit for each sample of a block. So two ten-second rooms in blocks of 64 need 96,764 with no places, 290,420 with two and 484,076 with four. With only one room, places cost nothing.
+  - *Time.* A free place takes none, and a held one up to as long as the performer would alone. On one Xeon, those rooms' steady blocks took 2.5 µs with four places free, 5.5 with one held and 14 with all four. Cued in every block, they took 65, 90 and 200 µs. Each place also took 4 ms to start.
+  - *Memory.* Each takes the 9 or 18 bytes for each sample of the longest room again, free or held, which is 4.5 MB for those two. It needs no copy of the rooms, for either kind of performer.
+
+**A ring-out can dip,** since the new room fills from empty while the old one dies away. The 6.1 dB rule doesn't cover it, and there's no limit: if the new room's first echo comes after the old one's tail has ended, there's silence between them. This is how far steady noise dips on the way into a room that takes ten seconds to fall by 60 dB, from one that's as loud:
+
+| From | Over 512 samples | 0.1 s | 1 s | 4 s |
+|-|-:|-:|-:|-:|
+| A room with no tail | 24 dB | 15 dB | 7.5 dB | 5 dB |
+| A 0.3 s bedroom | 9 dB | 9.5 dB | 7 dB | 5 dB |
+| A 2 s hall | 3.5 dB | 3.5 dB | 5 dB | 4 dB |
+
 ## How it works
 A response is cut into partitions that grow along it, which are 64, 512 and 8,192 samples for blocks of 64 (src/layout.stet). The largest are convolved a share in each block of one *period*, which is about 1,024 samples. A cue works out the rest of their sound again for the new room, so it needn't wait for a whole partition (src/convolver.stet). All the rooms share one history of the input, and a partition is fetched once for four of its turns (src/history.stet).
 
 A change is an equal-power crossfade, and a cue that interrupts it folds what could be heard into one blended response, so there are never more than two convolutions (src/fader.stet and src/blend.stet).
 
+All of that is one *lane* (src/lane.stet). A ring-out starts an empty lane in its room, and moves the old one to a place, where it's played until it's silent (src/places.stet). The input is divided among the lanes, and an ordinary cue goes to them all (src/lanes.stet).
+
 ## What's proved
 These are proved of the Stet source, for every input and any series of calls. `stet prove --list-claims` has their exact words. The compiler, its runtime and the mixer's own duties in reverb.h are trusted.
 
 **On the audio thread**
-- `process` and `cue` always return, and never panic, allocate or free. They refuse only a block of the wrong size, an unknown room or a negative length, and then change nothing.
-- `silenced` is the number of NaNs, infinities and huge samples in the block. Each block is stored as the convolution's input, with those as silence, so none of them ever gets in.
+- `process`, `cue` and `ring_out` always return, and never panic, allocate or free. They refuse only a block of the wrong size, an unknown room or a negative length, and then change nothing.
+- `silenced` is the number of NaNs, infinities and huge samples in the block. None of them ever gets into a convolution's input. While no place is held, each block is stored as that input, with those as silence.
 
 **Rooms**
 - A room is accepted exactly when its samples are playable, the limit worked out for a block, with that room, is within the budget, and no correlation that's worked out with a loaded room is below -0.75. The first of those that fails is reported. A room that's turned down changes nothing, `over_budget` gives that limit, and `cancels_room` the first such room. Working out the correlation is only tested.
@@ -85,26 +107,35 @@ These are proved of the Stet source, for every input and any series of calls. `s
 - `start` and `start_sharing` give the same value, so the two kinds sound the same and count the same work. Which memory they share is only tested.
 - A hop is played only after all of its steps have been run, once each and in order, so a period's blocks leave none of the far level's out. What a step computes is only tested.
 
-**Changes**
-- A repeat is accepted and leaves the Reverb exactly as it was, so it can't affect the sound. It returns the original's wait, less the samples played since, or 0.
-- After any other cue that's accepted, nothing changes for as many samples as `cue` returns, which is at most two periods. Then the change starts, unless its room is already steady or a later cue would start at the same sample, and after exactly its length that room is all that's mixed. Every level is set to that room.
+**Repeats**
+- A repeat of either kind is accepted and leaves the Reverb exactly as it was, so it can't affect the sound. It returns the original's answer, with its wait less the samples played since, or 0.
+
+**Ordinary changes,** while no place is held. That the lanes in places follow them too is only tested.
+- After a cue that's accepted and isn't a repeat, nothing changes for as many samples as `cue` returns, which is at most two periods. Then the change starts, unless its room is already steady or a later cue would start at the same sample, and after exactly its length that room is all that's mixed. Every level is set to that room.
 - Each sample that's played is the new room's sound and the old sound, at single-precision gains within 0.00003 of the scheduled ones. Outside a change it's exactly the new room's sound. Working out those two sounds is only tested, and that includes folding an interrupted change into the blend.
 - A scheduled gain moves by less than 0.009 from one sample to the next, and by less in proportion in a longer change. No room's scheduled gain jumps when a period starts or a cue interrupts. Its slope does jump at an interruption (see NOTES.md).
 - The two gains keep the power at 1, given how much of the new room the old sound already has, and add up to between 1 and 1.415. So what both sides have in common never dips. That says nothing of sound that the rooms return in opposite phase (see NOTES.md).
 - In a change from a steady room, the scheduled gains never take a mix of two sounds more than 6.1 dB below the quieter, if their correlation is at least -0.751 and their levels are within 400 dB of each other. That the rooms really return white noise at their correlation is only tested.
 
+**Ring-outs**
+- One that's accepted and isn't a repeat has an ordinary cue's wait, and replaces any cue that would start with it. It becomes an ordinary cue exactly when it's found to need a place and all of them will be held at its start, and its answer says which. Finding whether it needs one is only tested.
+- One that's promised a place gets it when its wait is over, unless it has been replaced, and a lane then starts in its room. That the lane starts out silent is only tested.
+- No place is held into a period that starts after its ring-out's length plus the longest room's. None is freed before then, except with a later one whose time is up.
+- A scheduled share starts at 0, is 1 once the length has passed, and moves by less than 0.0031 from one sample to the next. Dividing a sample takes that share of it, to within 0.000002, and leaves just the remainder. That each part goes to the right lane, and that their sounds are added up, are only tested.
+
 **The budget**
-- The work that's counted for a block is never over the budget, whatever the cues, nor over what `peak_work` gave when the performer was started. `peak_work` is the highest of the limits that are worked out for a period's blocks.
+- The work that's counted for a block is never over the budget, whatever the cues of either kind, nor over what `peak_work` gave when the performer was started. `peak_work` is the highest of the limits that are worked out for a period's blocks.
 - In each level, the count covers every leaf (64 bins) that's really transformed or multiplied, at the prices in src/work.stet. The prover counts those calls itself, so a blend of any number of rooms can't do more multiplying than it's charged for. A leaf that's fetched once and multiplied for four hops counts as one. Of a block's total, it's proved at the lowest prices that any level has. A transform's outer passes, copying, and the work for each sample and each room's gain are counted as the code reports them.
 
 ## What's only tested
 - The audio itself. A steady room is compared with plain convolution to the end of its tail, and changes with a plain crossfade of plain convolutions, including in a random show at every block size up to 1,100. The C tests run on the widest vector code that the machine has, and again without AVX-512.
-- That a held note doesn't click, and that a gain's step is at most 3 / 512, which is tighter than what's proved. That the tick of an interrupted change is no louder than NOTES.md says.
+- The sound of ring-outs. Random mixes of both kinds of cue, with each number of places, are compared with plain convolutions of each share, and their answers with a plain model. Ring-outs among copies of one room leave its sound as it was. Noise dips as the table above says.
+- That a held note doesn't click, with either kind of cue or as places are used again, and that a gain's step is at most 3 / 512, which is tighter than what's proved. That the tick of an interrupted change is no louder than NOTES.md says.
 - That the correlation, which is worked out from the rooms' spectra, matches its definition at any length and loudness, and that noise keeps to the 6.1 dB between rooms that were let in.
 - The level through changes: on noise, on a held note at each difference in phase, on a sung note in rooms of real sizes, and on rooms that share their direct sound. That the rooms' total power stays at 1 through many interruptions.
-- That some series of cues reaches a block's limit, so no room is turned down needlessly, and that fewer or shorter rooms never need a larger budget.
-- Threads. An ordinary performer is started from a Setup that's made read-only, and plays and is dropped with all other memory out of reach. Four threads start, play and drop such performers at once. A sharing performer plays with the rooms made read-only, and two Setups share no memory.
-- That a new thread's first calls use no heap and keep to the stack above, and that a Reverb's memory is paged in before its first block.
+- That some series of cues reaches a block's limit, with any number of places, so no room is turned down needlessly, and that fewer or shorter rooms never need a larger budget.
+- Threads. An ordinary performer is started from a Setup that's made read-only, and plays and is dropped with all other memory out of reach. Four threads start, play and drop such performers at once. A sharing performer plays with the rooms made read-only, and two Setups share no memory. A place takes no copy of the rooms, and a free one counts no work.
+- That a new thread's first calls use no heap and keep to the stack above, and that a Reverb's memory is paged in before its first block, with or without places.
 - That the loudest samples don't overflow, and that a dying sound or gain leaves no subnormal numbers, which are slow, in the stored spectra or gains. Input that's nearly 300 dB down can still give a few in the output. In a room that's as faint, it can double a block's time.
 - That `load`, `start`, `start_sharing` and `peak_work` don't panic. They keep checks at run time, such as that a room's partitions suit a level, and one that failed would abort the process. So does running out of memory, unless the call is made in `reverb_TRY`.
 

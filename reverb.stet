@@ -1,7 +1,7 @@
 // A convolution reverb that moves from one room to another without a click.
 //
 // Before the show, load each room into a Setup. Then start a Reverb for each performer, and call
-// `process` for each block and `cue` for each change of room.
+// `process` for each block and `cue` or `ring_out` for each change of room.
 
 import ./src/budget { PlaceCount, Show }
 import ./src/fader { Cue, Position }

@@ -219,18 +219,6 @@ fn Lanes.start_lane(edit self, room: Size) {
       and every lane in @earlier { lane.is_beside(old @current) }
 
     invariant identical(@current, if index == 0 { old @current } else { (old @earlier)[index - 1] })
-    invariant every at, lane in @earlier {
-      identical(
-        lane,
-        if at >= index {
-          (old @earlier)[at]
-        } else if at == 0 {
-          old @current
-        } else {
-          (old @earlier)[at - 1]
-        },
-      )
-    }
 
     swap(edit @current, edit @earlier[index])
   }

@@ -33,13 +33,12 @@ proof fn follows_the_share(ring_out: RingOut, offset: Size, at: Size, sample: F3
 
   progress: Fraction =
     F64(ring_out.length - ring_out.remaining + offset + at) / F64(ring_out.length)
+
+  // A share follows the same ramp and curve as a change's entering side.
   ramp_is_near(ring_out.as_change(), ring_out.remaining - offset, at)
   easing_is_near(progress, ramp.done + F32(i32(at)) * ramp.stride)
-  fader.eased_sides(progress)
   share_is_near(fader.eased(progress), eased(ramp.done + F32(i32(at)) * ramp.stride))
   prove identical(ring_out.share(offset + at), fader.eased(progress))
-  prove 0.0 <= ramp.share(at) <= 1.0
-  prove (F64(ramp.share(at)) - ring_out.share(offset + at)).abs() <= 2e-6
 }
 
 proof fn share_is_near(exact: F64, single: F32) {

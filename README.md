@@ -72,7 +72,7 @@ Give each performer from 0 to 4 *places* for ring-outs, by calling `reverb_Setup
 
 - **Choose a ring-out** between phrases, when what has been sung should die away where it was sung. It suits leaving a large room for a small one.
 - **Choose an ordinary cue** in the middle of a held note, when the level has to hold, or when the old room has to go. It moves all that can be heard, tails included. So an ordinary cue to the performer's own room cuts a tail short.
-- **The answer** has the `wait`, and `rings_out`. That's false if no place will be free at the start, and the ring-out is then carried out as an ordinary cue. A repeat gets the original's answer, even if a place has since come free. A ring-out to the room that will already be getting all of the input needs no place. It changes nothing, and counts as ringing out.
+- **The answer** has the `wait`, and `rings_out`. That's false if no place will be free at the start, and the ring-out is then carried out as an ordinary cue. A repeat gets the original's answer, even if a place has since come free. A ring-out to the room that will already be getting all of the input needs no place. It leaves the sound alone, and counts as ringing out.
 - **A place comes free** at its ring-out's start, plus its length, plus the length of the performer's longest room, whichever rooms it was between. A ring-out that starts at that sample or later can have it, even if it's cued before then. It comes free sooner only with the place of a later ring-out, which frees all the earlier ones. An ordinary cue frees none.
 - **A place costs** about as much as a performer who has none, apart from the rooms.
   - *Budget.* Each adds the whole budget again, and a unit for each sample of a block. So two ten-second rooms in blocks of 64 need 96,764 with no places, 290,420 with two and 484,076 with four. With only one room, places cost nothing.

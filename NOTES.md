@@ -1,12 +1,12 @@
 # Notes
 
 ## Open questions
-None.
+- **Should a trim be allowed to make two rooms cancel?** The ticket on trims refuses only an unknown room or a bad factor. But trim one of two like rooms by -1, and a change between them drops out, which breaks rule 3. So such a trim is refused with `cancels_room`, as loading those samples would be. That can even be a trim back to 1, if another room has been loaded or reversed in the meantime. Trimming that other room by 0 first always clears the way.
 
 ## What must always hold
-1. A steady room sounds as plain convolution would, from its first sample to the end of its tail.
+1. A steady room sounds as plain convolution with its response times its trim would, from its first sample to the end of its tail.
 2. Changing rooms never clicks, however many cues of either kind interrupt each other, and nor does a place coming free or being used again. The faint tick that an interruption leaves (see below) never gets louder.
-3. The reverberation never drops out during an ordinary change. On white noise, an uninterrupted one from a steady room never takes the expected level more than 6.1 dB below the quieter of its two rooms.
+3. The reverberation never drops out during an ordinary change. On white noise, an uninterrupted one from a steady room never takes the expected level more than 6.1 dB below the quieter of its two rooms, however they're trimmed.
 4. A change ends in the room that was cued last, after as long as the cue asked for. After an ordinary cue, the sound is then that room's plain convolution of all the input, whatever was ringing out.
 5. No block takes more work than the budget, whatever the cues.
 6. A room is turned down only for a bad sample, or if it could break the budget or would cancel another, and turning it down changes nothing. A budget that's enough for a show lets in each of its rooms, in any order.
@@ -16,6 +16,9 @@ None.
 10. A performer from `Setup.start` shares no memory with its Setup or any other performer, so it can play on a thread of its own, within what Stet promises. One from `Setup.start_sharing` sounds the same and counts the same work.
 11. A ring-out never loses or doubles anything that's sung. Each input sample's shares add up to 1, and each share rings to the end of its room's tail, unless an ordinary change moves it.
 12. A ring-out is never lost, and its answer is what happens. It holds a place for no longer than its own length plus the longest room's, and it's carried out as an ordinary cue only if it needs a place and none will be free.
+13. Trimming a room back to 1 gives exactly its untrimmed sound, however it was trimmed before.
+14. A trim never changes the sound of a performer who has already started, or the budget that a show needs.
+15. A trim is refused only for an unknown room or a bad factor, or if the room would then cancel another, and refusing it changes nothing.
 
 ## Other rules
 - A change starts up to two periods after its cue, which is at most 43 ms at 48 kHz for blocks of up to 1,024 samples. The audio itself is never delayed.
@@ -30,5 +33,6 @@ None.
 - A held tone dips during a change if the rooms return it in opposite phase, and a pure one can vanish at halfway. Among 200 pairs of synthetic rooms, a sung note typically dipped 2 dB below the quieter room, and 8 dB at worst.
 - The work that's counted may change between versions, since it follows what's really done. So choose and time a budget again with each version.
 - An empty response is a silent room, which a cue can use to fade the reverberation out.
-- A sample that's more than 300 dB below full scale (1e-15) counts as silence when it's played. But a room's correlation is that of its samples as they were given, however faint, so only a room that's empty or all zeros is silent there.
+- A sample that's more than 300 dB below full scale (1e-15) counts as silence when it's played. But a room's correlation is that of its samples as they were given, however faint, so only a room that's empty, all zeros or trimmed by 0 is silent there. A response's samples are held against that level once they're trimmed, so a trim can take a room below it or bring one back.
+- The limit of 2^32 is on a response as it's loaded. A trim may take its samples beyond that.
 - Rounding is relative to what shares a partition. So a sound can be followed by noise some 130 dB below it for up to 16 periods after its tail ends, and only then by exact silence.

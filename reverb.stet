@@ -9,7 +9,7 @@ import ./src/fft { Transform }
 import ./src/lane { Lane }
 import ./src/lanes { Lanes }
 import ./src/layout { Layout, Level, ResponseSize, Span }
-import ./src/room { Room }
+import ./src/room { Room, Spectra }
 import ./src/samples
 import ./src/work
 
@@ -216,7 +216,7 @@ export fn Setup.start(self, room: Int) -> Reverb fails Refusal {
   if not 0 <= room < @rooms.size { fail :unknown_room }
 
   // A plain copy would share each Frozen.
-  rooms = @rooms.map(each => each.unshared())
+  rooms = @rooms.map(each => each.played().unshared())
   transforms = @transforms.map(transform => Frozen.of(transform.value))
   @start_with(rooms, transforms, room)
 }
@@ -228,17 +228,21 @@ export fn Setup.start_sharing(self, room: Int) -> Reverb fails Refusal {
 
   if not 0 <= room < @rooms.size { fail :unknown_room }
 
-  @start_with(@rooms, @transforms, room)
+  @start_with(@played_rooms(), @transforms, room)
 }
+
+fn Setup.played_rooms(self) -> List<Spectra> { @rooms.map(room => room.played()) }
 
 // The performer shares memory with these rooms and transforms, and with nothing else.
 fn Setup.start_with(
   self,
-  rooms: List<Room>,
+  rooms: List<Spectra>,
   transforms: List<Frozen<Transform>>,
   room: Size,
 ) -> Reverb {
-  proved require identical(rooms, @rooms), identical(transforms, @transforms), room < @rooms.size
+  proved require identical(rooms, @played_rooms()),
+    identical(transforms, @transforms),
+    room < @rooms.size
 
   claim @has_started(result, room)
 
@@ -253,7 +257,7 @@ spec fn Setup.has_started(self, reverb: Reverb, room: Int) -> Bool {
     and reverb.show.layout == @layout
     and identical(reverb.show, @show())
     and (every each in @rooms { each.size <= reverb.show.longest })
-    and reverb.lanes.current.has_rooms(@rooms, @transforms)
+    and reverb.lanes.current.has_rooms(@played_rooms(), @transforms)
     and reverb.last_cue is none
     and reverb.lanes.places.held == 0
     and reverb.lanes.places.upcoming is none

@@ -16,7 +16,7 @@ fn Rig.new(hop: Hop, responses: [List<F32>], start: Size = 0, first_room: Size =
 
   filters = List.filled_by(
     levels.size,
-    room => Room.new(responses[room], levels[room], [transform]).filter(0),
+    room => Room.new(responses[room], levels[room], [transform]).played().filter(0),
   )
   var arena = Arena.new()
   convolver = Convolver.new(levels[0][0], transform, filters, first_room, edit arena)

@@ -1,4 +1,5 @@
 import ./layout { Layout }
+import ./room { Room }
 import ./signals { convolved_at, noise, room_response }
 
 fn lane_for(block: Int, responses: [List<F32>]) -> Lane {
@@ -6,7 +7,12 @@ fn lane_for(block: Int, responses: [List<F32>]) -> Lane {
   longest = responses.map(response => response.size).max() else 0
   transforms = layout.levels(longest).map(level => Frozen.of(Transform.new(level.bins)))
   rooms = responses.map(response => Room.new(response, layout.levels(response.size), transforms))
-  Lane.new(Show.new(layout, longest, rooms.size, 0), rooms, transforms, 0)
+  Lane.new(
+    Show.new(layout, longest, rooms.size, 0),
+    rooms.map(room => room.played()),
+    transforms,
+    0,
+  )
 }
 
 fn Lane.play(edit self, input: [F32]) -> List<F32> {

@@ -41,32 +41,52 @@ simd fn Filter.product(self, other: Filter) -> F64 {
   sum / F64(bins)
 }
 
+// A response's filters, one for each level that it reaches. It's all that a performer needs of a
+// room.
+pub type Spectra { filters: List<Filter> }
+  claim every filter in @filters { identical(filter.shared_spectra, @filters[0].shared_spectra) }
+
+// It's empty if the response ends before this level.
+pub fn Spectra.filter(self, level: Size) -> Filter {
+  claim @has_filter(level, result)
+
+  if level < @filters.size { return @filters[level] }
+  Filter { partitions: 0, shared_spectra: Frozen.of([]), start: 0, end: 0 }
+}
+
+// A copy that has memory of its own, which a plain copy would share.
+pub fn Spectra.unshared(self) -> Spectra {
+  claim identical(result, self)
+
+  first = @filters.first() else return Spectra { filters: [] }
+  shared_spectra = Frozen.of(first.shared_spectra.value)
+  Spectra { filters: @filters.map(filter => Filter { ..filter, shared_spectra }) }
+}
+
 pub type Room {
   // How many samples the response has.
   pub readonly size: Size,
-  // One for each level that it reaches.
-  filters: List<Filter>,
+  loaded: Spectra,
   // A faint room's own spectra have lost too much, so it's compared by those of a louder copy.
-  louder: List<Filter>? = none,
+  louder: Spectra? = none,
   // The square root of the sum of the squares of the samples that it's compared by.
   norm: F64,
 }
-  claim are_in_one_list(@filters) and if @louder is some(louder) { are_in_one_list(louder) }
 
 // Takes the levels that the response reaches, and a transform for each.
 pub fn Room.new(response: [F32], levels: [Level], transforms: [Frozen<Transform>]) -> Room {
   claim result.is_made_of(response, levels, transforms)
 
-  filters = filters_of(response, levels, transforms)
+  loaded = Spectra.new(response, levels, transforms)
   norm = math.sum_of(response, sample => F64(sample) * F64(sample)).sqrt()
-  if not 0.0 < norm < faint_norm { return Room { size: response.size, filters, norm } }
+  if not 0.0 < norm < faint_norm { return Room { size: response.size, loaded, norm } }
 
-  louder = filters_of(response.map(sample => F32(F64(sample) / norm)), levels, transforms)
-  Room { size: response.size, filters, louder, norm: 1.0 }
+  louder = Spectra.new(response.map(sample => F32(F64(sample) / norm)), levels, transforms)
+  Room { size: response.size, loaded, louder, norm: 1.0 }
 }
 
-fn filters_of(response: [F32], levels: [Level], transforms: [Frozen<Transform>]) -> List<Filter> {
-  claim are_made_of(result, response, levels, transforms) and are_in_one_list(result)
+fn Spectra.new(response: [F32], levels: [Level], transforms: [Frozen<Transform>]) -> Spectra {
+  claim are_made_of(result.filters, response, levels, transforms)
 
   var spectra = List.filled(arena.skew, F32(0)), starts: List<Size> = [arena.skew]
   spectra.reserve(levels.sum(level => level.spectra_size()))
@@ -89,12 +109,14 @@ fn filters_of(response: [F32], levels: [Level], transforms: [Frozen<Transform>])
   }
 
   shared_spectra = Frozen.of(spectra)
-  List.filled_by(levels.size, index => Filter {
+  filters = List.filled_by(levels.size, index => Filter {
     partitions: levels[index].partitions,
     shared_spectra,
     start: starts[index],
     end: starts[index + 1],
   })
+
+  Spectra { filters }
 }
 
 fn add_partitions(response: [F32], level: Level, transform: Transform, edit spectra: List<F32>) {
@@ -120,35 +142,8 @@ fn add_partitions(response: [F32], level: Level, transform: Transform, edit spec
   }
 }
 
-// It's empty if the room ends before this level.
-pub fn Room.filter(self, level: Size) -> Filter {
-  claim @has_filter(level, result)
-
-  if level < @filters.size { return @filters[level] }
-  Filter { partitions: 0, shared_spectra: Frozen.of([]), start: 0, end: 0 }
-}
-
-// A copy that has spectra of its own, which a plain copy would share.
-pub fn Room.unshared(self) -> Room {
-  claim identical(result, self)
-
-  Room {
-    size: @size,
-    filters: unshared_filters(@filters),
-    louder: @louder.map(louder => unshared_filters(louder)),
-    norm: @norm,
-  }
-}
-
-fn unshared_filters(filters: [Filter]) -> List<Filter> {
-  proved require are_in_one_list(filters)
-
-  claim identical(result[..], filters)
-
-  first = filters.first() else return []
-  shared_spectra = Frozen.of(first.shared_spectra.value)
-  filters.map(filter => Filter { ..filter, shared_spectra })
-}
+// What a performer who starts now gets.
+pub fn Room.played(self) -> read Spectra { @loaded }
 
 // Whether a change between the two would drop out. They have to be cut by the same layout.
 pub fn Room.cancels(self, other: Room) -> Bool {
@@ -169,7 +164,7 @@ fn Room.correlation(self, other: Room) -> F64 {
 }
 
 fn Room.compared_filters(self) -> [Filter] {
-  if @louder is some(louder) { louder } else { @filters }
+  if @louder is some(louder) { louder.filters } else { @loaded.filters }
 }
 
 // The rest of this file is for the claims.
@@ -181,7 +176,7 @@ pub spec fn Room.is_made_of(
   levels: [Level],
   transforms: [Frozen<Transform>],
 ) -> Bool {
-  @size == response.size and are_made_of(@filters, response, levels, transforms)
+  @size == response.size and are_made_of(@loaded.filters, response, levels, transforms)
 }
 
 spec fn are_made_of(
@@ -196,11 +191,7 @@ spec fn are_made_of(
   }
 }
 
-spec fn are_in_one_list(filters: [Filter]) -> Bool {
-  every filter in filters { identical(filter.shared_spectra, filters[0].shared_spectra) }
-}
-
-pub spec fn Room.has_filter(self, level: Int, filter: Filter) -> Bool {
+pub spec fn Spectra.has_filter(self, level: Int, filter: Filter) -> Bool {
   if 0 <= level < @filters.size {
     identical(filter, @filters[level])
   } else {

@@ -1,7 +1,8 @@
 // A convolution reverb that moves from one room to another without a click.
 //
-// Before the show, load each room into a Setup. Then start a Reverb for each performer, and call
-// `process` for each block and `cue` or `ring_out` for each change of room.
+// Before the show, load each room into a Setup, and trim any whose level is wrong. Then start a
+// Reverb for each performer, and call `process` for each block and `cue` or `ring_out` for each
+// change of room.
 
 import ./src/budget { PlaceCount, Show }
 import ./src/fader { Cue, Position }
@@ -18,6 +19,9 @@ export const max_block_size = 1 << 20
 
 // The most places for ring-outs that a performer can have.
 export const max_places = 4
+
+// The largest factor, either way, that a room can be trimmed by.
+export const max_trim: F32 = 16.0
 
 // A change that's asked to be quicker takes this many samples, since it would click otherwise.
 export const shortest_change = fader.shortest_change
@@ -39,6 +43,8 @@ pub type Refusal =
   | cancels_room(Size)
   // The number of places isn't from 0 to max_places.
   | bad_place_count
+  // A trim's factor is a NaN, or is beyond max_trim either way.
+  | bad_factor
 
 // What happened in a block.
 pub type Played = lane.Played
@@ -173,6 +179,16 @@ export fn Setup.load(edit self, response: [F32]) -> Int fails Refusal {
 fn Setup.transforms_for(self, levels: [Level]) -> List<Frozen<Transform>> {
   missing = levels[min(@transforms.size, levels.size)..]
   @transforms + missing.map(level => Frozen.of(Transform.new(level.bins)))
+}
+
+// Makes a room as if each sample that was loaded had been multiplied by `factor`, for performers
+// who are started from now on. This replaces the room's last trim. It allocates, so like `load` it
+// isn't for the audio thread.
+export fn Setup.trim(edit self, room: Int, factor: F32) fails Refusal {
+  if not 0 <= room < @rooms.size { fail :unknown_room }
+  if not factor.abs() <= max_trim { fail :bad_factor }
+
+  @rooms[room] = @rooms[room].trimmed(factor)
 }
 
 // The most work that a block can take with the rooms that are loaded, whatever the cues. This

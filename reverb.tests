@@ -39,6 +39,41 @@ test "a steady room is plain convolution" (block: SmallBlock, size: u8, other_si
   expect_convolution(reverb.play(input), input, response)
 }
 
+// Trims go in eighths, from -16 to 15.875.
+fn factor_of(eighths: i8) -> F32 { F32(eighths) / 8.0 }
+
+fn times(response: [F32], factor: F32) -> List<F32> { response.map(sample => sample * factor) }
+
+test "a steady trimmed room is plain convolution with its response times its last factor" (
+  block: SmallBlock,
+  size: u8,
+  earlier: i8,
+  last: i8,
+) {
+  response = noise(size, 1)
+  var setup = small_setup(block, 16, [response])
+  setup.trim(0, factor_of(earlier))
+  setup.trim(0, factor_of(last))
+  var reverb = setup.start(0)
+  input = noise(300, 3) + List.filled(350, F32(0))
+  expect_convolution(reverb.play(input), input, times(response, factor_of(last)))
+}
+
+test "a trim can bring back a room that's too faint to be played, or leave one too faint" {
+  (sample, factor, is_heard) = each(
+    (F32(5e-16), F32(16), true),
+    (F32(1e-9), F32(-3), true),
+    (F32(4e9), F32(1e-20), true),
+    (F32(1), F32(1e-20), false),
+    (F32(1), F32(1e-42), false),
+  )
+  var setup = small_setup(8, 32, [echo(300, sample)])
+  setup.trim(0, factor)
+  var trimmed = setup.start(0), reworked = small_setup(8, 32, [echo(300, sample * factor)]).start(0)
+  (heard, expected) = (trimmed.play(ones(400))[350], reworked.play(ones(400))[350])
+  expect heard.is_near(expected, 1e-5 * expected.abs()) and (heard != 0.0) == is_heard
+}
+
 test "a steady room is plain convolution at a mixer's block sizes" {
   var setup = Setup.new(each(1, 9, 32, 48, 441, 1024, 1500), no_limit)
   response = room_response(5200, 60.0, 1)
@@ -716,7 +751,10 @@ test "bad samples in a block are counted and played as silence" {
 
 test "the loudest samples that are allowed don't overflow" {
   loudest = List.filled(5000, samples.max_sample)
-  var reverb = small_setup(512, 1024, [loudest, loudest]).start(0)
+  var setup = small_setup(512, 1024, [loudest, loudest])
+  factor = each(F32(1), max_trim)
+  for room in 0..2 { setup.trim(room, factor) }
+  var reverb = setup.start(0)
   _ = reverb.cue(1, 5000)
   expect reverb.play(loudest + loudest).all(sample => sample.is_finite() and sample > 0.0)
 }

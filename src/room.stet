@@ -7,6 +7,7 @@ import math
 import ./arena
 import ./fft { Transform }
 import ./layout { Level }
+import ./samples { flushed }
 
 // A change between rooms with this correlation takes noise up to 6 dB below the quieter one.
 const least_correlation = -0.75
@@ -63,14 +64,28 @@ pub fn Spectra.unshared(self) -> Spectra {
   Spectra { filters: @filters.map(filter => Filter { ..filter, shared_spectra }) }
 }
 
+// The spectra of the response times `gain`, flushed as a transform's are.
+fn Spectra.scaled(self, gain: F64) -> Spectra {
+  first = @filters.first() else return Spectra { filters: [] }
+  scaled = first.shared_spectra.value.map(value => flushed(F32(F64(value) * gain)))
+  shared_spectra = Frozen.of(scaled)
+  Spectra { filters: @filters.map(filter => Filter { ..filter, shared_spectra }) }
+}
+
+// A trim is worked into spectra of its own, so that playing costs no more.
+type Trim { factor: F32, spectra: Spectra }
+
 pub type Room {
   // How many samples the response has.
   pub readonly size: Size,
   loaded: Spectra,
-  // A faint room's own spectra have lost too much, so it's compared by those of a louder copy.
+  // A faint room's own spectra have lost too much, so it's compared and trimmed by those of a copy
+  // whose norm is 1.
   louder: Spectra? = none,
-  // The square root of the sum of the squares of the samples that it's compared by.
+  // The square root of the sum of the squares of the samples, as they were loaded.
   norm: F64,
+  // It has none while its factor is 1.
+  trim: Frozen<Trim>? = none,
 }
 
 // Takes the levels that the response reaches, and a transform for each.
@@ -82,7 +97,7 @@ pub fn Room.new(response: [F32], levels: [Level], transforms: [Frozen<Transform>
   if not 0.0 < norm < faint_norm { return Room { size: response.size, loaded, norm } }
 
   louder = Spectra.new(response.map(sample => F32(F64(sample) / norm)), levels, transforms)
-  Room { size: response.size, loaded, louder, norm: 1.0 }
+  Room { size: response.size, loaded, louder, norm }
 }
 
 fn Spectra.new(response: [F32], levels: [Level], transforms: [Frozen<Transform>]) -> Spectra {
@@ -143,7 +158,23 @@ fn add_partitions(response: [F32], level: Level, transform: Transform, edit spec
 }
 
 // What a performer who starts now gets.
-pub fn Room.played(self) -> read Spectra { @loaded }
+pub fn Room.played(self) -> read Spectra {
+  if @trim is some(trim) { trim.spectra } else { @loaded }
+}
+
+// The room with this trim in place of its last one. It leaves that one's spectra as they are, for
+// any performers who share them.
+pub fn Room.trimmed(self, factor: F32) -> Room {
+  if factor == 1.0 { return Room { ..self, trim: none } }
+
+  spectra = if @louder is some(louder) {
+    louder.scaled(F64(factor) * @norm)
+  } else {
+    @loaded.scaled(F64(factor))
+  }
+
+  Room { ..self, trim: Frozen.of(Trim { factor, spectra }) }
+}
 
 // Whether a change between the two would drop out. They have to be cut by the same layout.
 pub fn Room.cancels(self, other: Room) -> Bool {
@@ -160,11 +191,15 @@ fn Room.correlation(self, other: Room) -> F64 {
 
   // The shorter room is silent in any later levels.
   for level in 0..min(ours.size, theirs.size) { sum += ours[level].product(theirs[level]) }
-  sum / (@norm * other.norm)
+  sum / (@compared_norm() * other.compared_norm())
 }
 
 fn Room.compared_filters(self) -> [Filter] {
   if @louder is some(louder) { louder.filters } else { @loaded.filters }
+}
+
+fn Room.compared_norm(self) -> F64 {
+  if @louder is none { @norm } else { 1.0 }
 }
 
 // The rest of this file is for the claims.

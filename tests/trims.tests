@@ -1,0 +1,136 @@
+// Trims, as a mixer with blocks of 64 hears them.
+
+import ../reverb { Reverb, Setup }
+import ../src/signals { noise }
+
+// Room 0 halves the input, and room 1 is one late echo.
+fn two_rooms() -> Setup {
+  var setup = Setup.with_places(64, Int.max_value(), 1)
+  _ = setup.load([0.5])
+  _ = setup.load(List.filled(10_000, F32(0)) + [1.0])
+  setup
+}
+
+// A performer who sings single samples of 1, and all that they have played.
+type Take { reverb: Reverb, sung_at: List<Int> = [0], output: List<F32> = [] }
+
+fn Take.new(setup: Setup, room: Int, is_sharing: Bool = false) -> Take {
+  Take { reverb: if is_sharing { setup.start_sharing(room) } else { setup.start(room) } }
+}
+
+fn Take.play(edit self, blocks: Size) {
+  for _ in 0..blocks {
+    var block = List.filled_by(64, at => F32(Int(@sung_at.has(@output.size + at))))
+    _ = @reverb.process(edit block)
+    @output.append(block)
+  }
+}
+
+// Plays on until all is quiet. The output is silent apart from these samples.
+fn expect_output(take performer: Take, heard: [(Int, F64)]) {
+  performer.play(400)
+  for time, sample in performer.output {
+    expected = heard.first_where(pair => pair.0 == time).map(pair => pair.1) else 0.0
+    expect F64(sample).is_near(expected, 2e-6)
+  }
+}
+
+test "a trim changes the level of just its own room" {
+  var setup = two_rooms()
+  setup.trim(0, 2.0)
+  expect_output(Take.new(setup, 0), [(0, 1.0)])
+  expect_output(Take.new(setup, 1), [(10_000, 1.0)])
+}
+
+test "a negative trim reverses a room's polarity, for either kind of performer" {
+  var setup = two_rooms()
+  setup.trim(1, -0.5)
+  expect_output(Take.new(setup, 1, each(false, true)), [(10_000, -0.5)])
+}
+
+test "a trim counts from the response as it was loaded, and 1 gives that back bit for bit" {
+  var setup = two_rooms()
+  for _ in 0..2 { setup.trim(1, 0.5) }
+  expect_output(Take.new(setup, 1), [(10_000, 0.5)])
+
+  setup.trim(1, 0.0)
+  var silent = Take.new(setup, 1)
+  silent.play(400)
+  expect silent.output.all(sample => sample == 0.0)
+
+  for factor in [F32(0.3), 7.0, 1.0] { setup.trim(1, factor) }
+  var restored = Take.new(setup, 1), untrimmed = Take.new(two_rooms(), 1)
+  restored.play(400)
+  untrimmed.play(400)
+  expect restored.output.map(sample => sample.bits())
+    == untrimmed.output.map(sample => sample.bits())
+}
+
+test "a performer who has already started keeps the rooms as they were" {
+  (before, is_sharing) = (each(F32(1), F32(-2)), each(false, true))
+  var setup = two_rooms()
+  setup.trim(1, before)
+  var early = Take.new(setup, 1, is_sharing)
+  early.play(64)
+  setup.trim(1, 4.0)
+  expect_output(early, [(10_000, F64(before))])
+  expect_output(Take.new(setup, 1, is_sharing), [(10_000, 4.0)])
+}
+
+test "trims hold through both kinds of cue" {
+  var setup = two_rooms()
+  setup.trim(0, 2.0)
+  setup.trim(1, 0.5)
+  var performer = Take { ..Take.new(setup, 0, each(false, true)), sung_at: [0, 1280] }
+  if each(true, false) {
+    _ = performer.reverb.cue(1, 512)
+    expect_output(performer, [(0, 1.0), (1280, 0.5.sqrt()), (10_000, 0.5), (11_280, 0.5)])
+  } else {
+    expect performer.reverb.ring_out(1, 512).rings_out
+    expect_output(performer, [(0, 1.0), (1280, 0.5), (11_280, 0.25)])
+  }
+}
+
+test "an unknown room is refused, and then a factor beyond 16, and neither changes anything" {
+  var setup = two_rooms()
+  setup.trim(0, -16.0)
+  expect_output(Take.new(setup, 0), [(0, -8.0)])
+  setup.trim(0, 16.0)
+  expect_output(Take.new(setup, 0), [(0, 8.0)])
+
+  for factor in [F32(16.5), -17.0, 16.000002, F32.infinity(), -F32.infinity(), F32.nan()] {
+    expect setup.trim(0, factor) fails :bad_factor
+  }
+
+  for room in [-1, 2] {
+    expect setup.trim(room, 1.0) fails :unknown_room
+    expect setup.trim(room, F32.nan()) fails :unknown_room
+  }
+
+  expect_output(Take.new(setup, 0), [(0, 8.0)])
+}
+
+test "trims don't change the budget that a show needs, and its hardest block takes just that" {
+  var setup = Setup.new(64, 96_764)
+  for seed in [1, 2] { _ = setup.load(noise(480_000, seed)) }
+  setup.trim(0, 16.0)
+  setup.trim(1, 0.0)
+  expect setup.peak_work() == 96_764
+
+  var reverb = setup.start(0), hardest = 0
+  for turn in 0..300 {
+    _ = reverb.cue(turn / 20 % 2, 48_000 + turn)
+    var block = noise(64, turn)
+    hardest = max(hardest, reverb.process(edit block).work)
+  }
+
+  expect hardest == 96_764
+}
+
+test "an empty room can be trimmed, and a room that's loaded later starts with a trim of 1" {
+  var setup = two_rooms()
+  setup.trim(setup.load([]), -3.0)
+  expect setup.load([0.25]) == 3
+  expect_output(Take.new(setup, 2), [])
+  expect_output(Take.new(setup, 3), [(0, 0.25)])
+}

@@ -1,7 +1,7 @@
 # Notes
 
 ## Open questions
-- **Should a trim be allowed to make two rooms cancel?** The ticket on trims refuses only an unknown room or a bad factor. But trim one of two like rooms by -1, and a change between them drops out, which breaks rule 3. So such a trim is refused with `cancels_room`, as loading those samples would be. That can even be a trim back to 1, if another room has been loaded or reversed in the meantime. Trimming that other room by 0 first always clears the way.
+- **Should a trim be allowed to make two rooms cancel?** The ticket on trims refuses only an unknown room or a bad factor. But trim one of two like rooms by -1, and a change between them drops out, which breaks rule 3. So such a trim is refused with `cancels_room`, as loading those samples would be. That can even be a trim back to 1, if another room has been loaded or reversed in the meantime. Trimming the rooms that are in the way by 0 first lets it through.
 
 ## What must always hold
 1. A steady room sounds as plain convolution with its response times its trim would, from its first sample to the end of its tail.

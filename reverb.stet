@@ -38,8 +38,8 @@ pub type Refusal =
   | bad_sample(Size)
   // With this room, a block could take this much work, which is more than the budget.
   | over_budget(Int)
-  // A change between this response and the room with this number would drop out, since their
-  // correlation is below -0.75. It's the first such room. Flip the polarity of one recording.
+  // A change between this room and the one with this number would drop out, since their
+  // correlation, with any trims, is below -0.75. It's the first such room. Flip one's polarity.
   | cancels_room(Size)
   // The number of places isn't from 0 to max_places.
   | bad_place_count
@@ -109,7 +109,7 @@ export fn Setup.with_places(block_size: Int, budget: Int, places: Int) -> Setup 
 
 // Copies in a room's impulse response, and returns the room's number. They count up from 0. The
 // room is turned down if some series of cues among it and the earlier rooms could break the budget,
-// or else if it would cancel one of them.
+// or else if it would cancel one of them, as they're now trimmed.
 export fn Setup.load(edit self, response: [F32]) -> Int fails Refusal {
   spec before = old self
   spec with_it = Show.new(
@@ -183,12 +183,25 @@ fn Setup.transforms_for(self, levels: [Level]) -> List<Frozen<Transform>> {
 
 // Makes a room as if each sample that was loaded had been multiplied by `factor`, for performers
 // who are started from now on. This replaces the room's last trim. It allocates, so like `load` it
-// isn't for the audio thread.
+// isn't for the audio thread. It's refused for an unknown room, then for a bad factor, and then if
+// the room would cancel another, as that's now trimmed.
 export fn Setup.trim(edit self, room: Int, factor: F32) fails Refusal {
   if not 0 <= room < @rooms.size { fail :unknown_room }
   if not factor.abs() <= max_trim { fail :bad_factor }
 
-  @rooms[room] = @rooms[room].trimmed(factor)
+  trimmed = @rooms[room].trimmed(factor)
+  for number in 0..@rooms.size {
+    if @would_cancel(room, trimmed, number) { fail :cancels_room(number) }
+  }
+
+  @rooms[room] = trimmed
+}
+
+// Whether `trimmed` would cancel another room, if it took the place of `room`. The later of the two
+// is always compared with the earlier, as in `load`, so that a pair is always rounded the same way.
+fn Setup.would_cancel(self, room: Size, trimmed: Room, other: Size) -> Bool {
+  if other == room { return false }
+  if other < room { trimmed.cancels(@rooms[other]) } else { @rooms[other].cancels(trimmed) }
 }
 
 // The most work that a block can take with the rooms that are loaded, whatever the cues. This

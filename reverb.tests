@@ -1,6 +1,6 @@
 import math { pi }
 import random
-import ./src/signals { convolved_at, noise, norm, room_response }
+import ./src/signals { convolved_at, noise, norm, room_response, times }
 
 const no_limit = Int.max_value()
 
@@ -41,8 +41,6 @@ test "a steady room is plain convolution" (block: SmallBlock, size: u8, other_si
 
 // Trims go in eighths, from -16 to 15.875.
 fn factor_of(eighths: i8) -> F32 { F32(eighths) / 8.0 }
-
-fn times(response: [F32], factor: F32) -> List<F32> { response.map(sample => sample * factor) }
 
 test "a steady trimmed room is plain convolution with its response times its last factor" (
   block: SmallBlock,
@@ -726,6 +724,66 @@ test "no change between rooms that were let in takes noise 6.1 dB below the quie
     lowest = expected_powers(setup, from, to, 512 + length).min() else panic("no samples")
     expect lowest.sqrt() >= min(levels[from], levels[to]) * 10.0.pow(-6.1 / 20.0)
   }
+}
+
+data Trimming { room: RoomNumber, eighths: i8 }
+
+test "nor does one between rooms that are trimmed, whichever trims were let through" (
+  size: ShortSize,
+  mixtures: [Mixture; 3],
+  trimmings: [[Trimming; 2]; 3],
+) {
+  set_time_limit(120s)
+  var setup = small_setup(16, 16, []), loaded = List<F64>(), levels = List<F64>()
+  for extra, mixture in mixtures {
+    response = mixture.response(size + extra)
+    _ = setup.load(response) catch :cancels_room(_) { continue }
+    loaded.push(norm(response))
+    levels.push(norm(response))
+    for trimming in trimmings[extra] {
+      (room, factor) = (trimming.room % levels.size, factor_of(trimming.eighths))
+      setup.trim(room, factor) catch :cancels_room(_) { continue }
+      levels[room] = loaded[room] * F64(factor.abs())
+    }
+  }
+
+  for from in 0..levels.size {
+    to = (from + 1) % levels.size
+    lowest = expected_powers(setup, from, to, 512).min() else panic("no samples")
+    expect lowest.sqrt() >= min(levels[from], levels[to]) * 10.0.pow(-6.1 / 20.0)
+  }
+}
+
+test "a trim that would cancel a room is refused for the first such, and changes nothing" {
+  var setup = small_setup(64, 1024, [echo(1), echo(0), echo(0), echo(0)])
+  (room, canceled) = each((1, 2), (2, 1), (3, 1))
+  setup.trim(room, 2.0)
+  before = copy setup
+  expect setup.trim(room, each(-16.0, -1.0, -1e-30)) fails :cancels_room(canceled)
+  expect setup.trim(room, -17.0) fails :bad_factor
+  expect setup == before
+}
+
+test "a trim is held to the same correlation as a room that's loaded" {
+  var close = small_setup(64, 1024, [echo(0), [0.751, 0.6603]])
+  expect close.trim(1, -3.0) fails :cancels_room(0)
+
+  var apart = small_setup(64, 1024, [echo(0), [0.749, 0.6626]])
+  apart.trim(1, -3.0)
+}
+
+test "a room that's loaded is compared with the others as they're trimmed" {
+  var setup = small_setup(64, 1024, [echo(0)])
+  setup.trim(0, -1.0)
+  expect setup.load([1.0]) fails :cancels_room(0)
+  expect setup.load([-1.0]) == 1
+
+  // Now even a trim of 1 would drop out, unless the new room is silenced first.
+  expect setup.trim(0, 1.0) fails :cancels_room(1)
+  setup.trim(1, each(0.0, -0.0))
+  setup.trim(0, 1.0)
+  expect setup.trim(1, 1.0) fails :cancels_room(0)
+  setup.trim(1, -1.0)
 }
 
 fn bad_samples() -> List<F32> { [F32.nan(), F32.infinity(), -F32.infinity(), 4.3e9, -3e38] }

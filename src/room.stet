@@ -157,6 +157,10 @@ fn add_partitions(response: [F32], level: Level, transform: Transform, edit spec
   }
 }
 
+pub fn Room.factor(self) -> F32 {
+  if @trim is some(trim) { trim.factor } else { 1.0 }
+}
+
 // What a performer who starts now gets.
 pub fn Room.played(self) -> read Spectra {
   if @trim is some(trim) { trim.spectra } else { @loaded }
@@ -183,7 +187,17 @@ pub fn Room.cancels(self, other: Room) -> Bool {
   @correlation(other) < least_correlation
 }
 
+// Only the trims' signs matter. So this goes by the rooms as they were loaded, and a trim's
+// rounding can't take them over the limit.
 fn Room.correlation(self, other: Room) -> F64 {
+  factors = F64(@factor()) * F64(other.factor())
+  if factors == 0.0 { return 0.0 }
+
+  loaded = @loaded_correlation(other)
+  if factors < 0.0 { -loaded } else { loaded }
+}
+
+fn Room.loaded_correlation(self, other: Room) -> F64 {
   if @norm == 0.0 or other.norm == 0.0 { return 0.0 }
 
   (ours, theirs) = (@compared_filters(), other.compared_filters())

@@ -1,5 +1,5 @@
 import ./layout { Layout }
-import ./signals { noise, norm }
+import ./signals { noise, norm, times }
 
 fn room_of(response: [F32], layout: Layout) -> Room {
   levels = layout.levels(response.size)
@@ -29,11 +29,18 @@ fn Drawn.response(self, seed: Int) -> List<F32> {
   List.filled_by(@size, at => F32(scale * F64(F32(@common) * common[at] + 20.0 * own[at])))
 }
 
-test "the spectra give the samples' correlation, at any length and loudness" (
+test "the spectra give the samples' correlation, at any length, loudness and trim" (
   block: SmallBlock,
   drawn: [Drawn; 2],
+  trims: [i8; 2],
 ) {
   (first, second, layout) = (drawn[0].response(1), drawn[1].response(2), Layout.new(block, 32))
-  correlation = room_of(first, layout).correlation(room_of(second, layout))
-  expect correlation.is_near(plain_correlation(first, second), 1e-5)
+  (ours, theirs) = (room_of(first, layout), room_of(second, layout))
+  expect ours.correlation(theirs).is_near(plain_correlation(first, second), 1e-5)
+
+  // Whole factors multiply even the smallest floats exactly.
+  factors = trims.map(trim => F32(trim / 8))
+  correlation = ours.trimmed(factors[0]).correlation(theirs.trimmed(factors[1]))
+  expected = plain_correlation(times(first, factors[0]), times(second, factors[1]))
+  expect correlation.is_near(expected, 1e-5)
 }

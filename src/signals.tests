@@ -26,3 +26,5 @@ pub fn room_response(size: Size, decibels: F64, seed: Int) -> List<F32> {
 
 // The square root of the sum of the squares.
 pub fn norm(samples: [F32]) -> F64 { samples.sum(sample => F64(sample) * F64(sample)).sqrt() }
+
+pub fn times(samples: [F32], factor: F32) -> List<F32> { samples.map(sample => sample * factor) }

@@ -2,7 +2,7 @@
 // a few echoes each, so plain convolution is quick however long they are.
 //
 // `any_show` plays a show at each block size up to 1,100 and at some larger ones, and then some 300 with
-// places for ring-outs. `any_show SEED` plays a different set.
+// places for ring-outs and some 100 with trims. `any_show SEED` plays a different set.
 #include <string.h>
 #include "testing.h"
 
@@ -55,6 +55,30 @@ static bool load(reverb_Setup *setup, const Room *drawn, int number) {
   EXPECT(is_accepted || (passed < number && correlation(room, &drawn[passed]) < -0.749));
   for (int earlier = 0; earlier < passed; earlier++) EXPECT(correlation(room, &drawn[earlier]) >= -0.751);
   return is_accepted;
+}
+
+// Trims a few rooms at random, and multiplies their echoes in the model. A trim is refused for the first
+// other room that it would cancel. Returns the largest factor that's left, or 1.
+static double trim_some(reverb_Setup *setup, Room *drawn, int count) {
+  Room loaded[MOST_ROOMS];
+  double factors[MOST_ROOMS] = {0}, largest = 1;
+  memcpy(loaded, drawn, (size_t)count * sizeof *drawn);
+  for (int turn = 0; turn < 2 * count; turn++) {
+    int number = (int)below((size_t)count);
+    float factor = below(3) ? (float)next_noise(&seed) * reverb_max_trim : (float)below(3) - 1;
+    Room room = loaded[number];
+    for (int echo = 0; echo < ECHOES; echo++) room.gains[echo] *= factor;
+
+    reverb_NothingOrRefusal trimmed = reverb_Setup_trim(setup, number, factor);
+    bool is_accepted = trimmed.kind == reverb_NothingOrRefusal_ok;
+    EXPECT(is_accepted || trimmed.failed.kind == reverb_Refusal_cancels_room);
+    int64_t passed = is_accepted ? count : trimmed.failed.cancels_room;
+    EXPECT(is_accepted || (passed < count && passed != number && correlation(&room, &drawn[passed]) < -0.749));
+    for (int other = 0; other < passed; other++) EXPECT(other == number || correlation(&room, &drawn[other]) >= -0.751);
+    if (is_accepted) drawn[number] = room, factors[number] = factor;
+  }
+  for (int room = 0; room < count; room++) largest = fmax(largest, fabs(factors[room]));
+  return largest;
 }
 
 static double sound_of(const Room *room, const float *input, size_t time) {
@@ -123,7 +147,7 @@ static int most_held(const Change *first, const Change *change, size_t longest) 
 }
 
 // With places, three cues in four are asked to ring out.
-static void test_show(size_t block_size, size_t longest, int places) {
+static void test_show(size_t block_size, size_t longest, int places, bool is_trimmed) {
   Room drawn[MOST_ROOMS];
   size_t longest_loaded = 0;
   int count = 1 + (int)below(MOST_ROOMS), longest_room = (int)below((size_t)count);
@@ -137,6 +161,11 @@ static void test_show(size_t block_size, size_t longest, int places) {
     if (drawn[room].size > longest_loaded) longest_loaded = drawn[room].size;
   }
 
+  // A trim leaves the budget alone, and makes rounding louder with the room.
+  int64_t peak = reverb_Setup_peak_work(&setup);
+  double tolerance = 2e-6 * (is_trimmed ? trim_some(&setup, drawn, count) : 1);
+  EXPECT(reverb_Setup_peak_work(&setup) == peak);
+
   size_t blocks = (longest + longest / 2 + 30000) / block_size + 1, size = blocks * block_size;
   float *input = new_noise(size, seed + 1), *audio = new_noise(size, seed + 1);
 
@@ -146,8 +175,9 @@ static void test_show(size_t block_size, size_t longest, int places) {
   EXPECT(changes);
   *last = (Change){.room = (int)below((size_t)count), .length = 1};
 
-  reverb_Reverb reverb = reverb_Setup_start(&setup, last->room).ok;
-  int64_t peak = reverb_Setup_peak_work(&setup);
+  // Trims that come after the start aren't heard, by either kind of performer.
+  reverb_Reverb reverb = (is_trimmed && below(2) ? reverb_Setup_start_sharing : reverb_Setup_start)(&setup, last->room).ok;
+  for (int room = 0; room < count && is_trimmed; room++) trim(&setup, room, 0);
   reverb_drop_Setup(&setup);
   size_t pace = (block_size + 500) << below(5), next_cue = below(pace);
   for (size_t at = 0; at < size; at += block_size) {
@@ -171,7 +201,7 @@ static void test_show(size_t block_size, size_t longest, int places) {
 
   double *expected = plain_sound(input, size, drawn, longest_loaded, changes, last);
   for (size_t time = 0; time < size; time++) {
-    if (!(fabs(audio[time] - expected[time]) < 2e-6)) {
+    if (!(fabs(audio[time] - expected[time]) < tolerance)) {
       fprintf(stderr, "In blocks of %zu with %d places, sample %zu is %.7f and not %.7f.\n", block_size, places, time,
               audio[time], expected[time]);
       exit(1);
@@ -187,18 +217,22 @@ static void test_show(size_t block_size, size_t longest, int places) {
 
 int main(int argc, char **argv) {
   seed = argc > 1 ? strtoull(argv[1], NULL, 10) : 0;
-  for (size_t block_size = 1; block_size <= 1100; block_size++) test_show(block_size, below(80000) >> (below(4) ? 0 : below(8)), 0);
+  for (size_t block_size = 1; block_size <= 1100; block_size++) test_show(block_size, below(80000) >> (below(4) ? 0 : below(8)), 0, false);
 
   // These reach every larger size of transform, up to the far level of the largest block.
   for (size_t block_size = 2048; block_size < reverb_max_block_size; block_size *= 2)
-    test_show(block_size - below(block_size / 2), block_size * (block_size <= 65536 ? 24 : 6), 0);
-  test_show(reverb_max_block_size, 10 * (size_t)reverb_max_block_size, 0);
+    test_show(block_size - below(block_size / 2), block_size * (block_size <= 65536 ? 24 : 6), 0, false);
+  test_show(reverb_max_block_size, 10 * (size_t)reverb_max_block_size, 0, false);
 
   // These rooms are mostly shorter, so that places are used again and again.
   for (size_t block_size = 1; block_size <= 1100; block_size += 1 + block_size / 100)
-    test_show(block_size, below(60000) >> below(5), 1 + (int)below(reverb_max_places));
+    test_show(block_size, below(60000) >> below(5), 1 + (int)below(reverb_max_places), false);
   for (size_t block_size = 2048; block_size <= 65536; block_size *= 2)
-    test_show(block_size - below(block_size / 2), block_size * 12, 1 + (int)below(reverb_max_places));
+    test_show(block_size - below(block_size / 2), block_size * 12, 1 + (int)below(reverb_max_places), false);
+
+  // The shortest of these rooms are alike enough for some trims to be refused.
+  for (size_t block_size = 1; block_size <= 8192; block_size += 1 + block_size / 16)
+    test_show(block_size, below(80000) >> (below(3) ? 0 : below(17)), (int)below(reverb_max_places + 1), true);
 
   puts("Every show matched the plain model.");
 }

@@ -107,6 +107,9 @@ static void test_ordinary_performers_share_nothing(size_t block_size, int places
   // An empty room and a faint one are each kept in a way of their own.
   for (size_t size = 0; size < 2; size++)
     EXPECT(reverb_Setup_load(&setup, (reverb_F32Slice){(float[]){1e-12f}, size}).kind == reverb_IntOrRefusal_ok);
+
+  // So is a trimmed one.
+  trim(&setup, BEDROOM, -2);
   owner = PERFORMER;
   reverb_Reverb sharing = reverb_Setup_start_sharing(&setup, HALL).ok;
   protect(SETUP, PROT_READ);
@@ -204,6 +207,35 @@ static void test_a_place_needs_no_copy_of_the_rooms(void) {
   EXPECT(performer_size(reverb_Setup_start, 4) <= with_rooms + allowed);
 }
 
+static size_t size_of(Owner whose) { return protect(whose, PROT_READ | PROT_WRITE); }
+
+// A trim's copy of its room lasts until it has been replaced and its sharing performers are gone.
+static void test_a_trim_takes_one_copy_of_its_room(void) {
+  size_t sharing_size = performer_size(reverb_Setup_start_sharing, 0), ordinary_size = performer_size(reverb_Setup_start, 0);
+  owner = SETUP;
+  reverb_Setup setup = load_rooms(64, INT64_MAX);
+  size_t untrimmed = size_of(SETUP);
+  trim(&setup, CATHEDRAL, 2);
+  size_t copy = size_of(SETUP) - untrimmed;
+  EXPECT(copy > 8 * rooms[CATHEDRAL].size && copy < 8.5 * rooms[CATHEDRAL].size);
+  trim(&setup, CATHEDRAL, -3);
+  EXPECT(size_of(SETUP) == untrimmed + copy);
+
+  owner = PERFORMER;
+  reverb_Reverb ordinary = reverb_Setup_start(&setup, HALL).ok, sharing = reverb_Setup_start_sharing(&setup, HALL).ok;
+  EXPECT(size_of(PERFORMER) == ordinary_size + sharing_size);
+
+  owner = SETUP;
+  trim(&setup, CATHEDRAL, 1);
+  EXPECT(size_of(SETUP) > untrimmed + 8 * rooms[CATHEDRAL].size);
+  owner = NOBODY;
+  play_every_scene(&sharing, 64);
+  reverb_drop_Reverb(&sharing);
+  EXPECT(size_of(SETUP) == untrimmed);
+  reverb_drop_Reverb(&ordinary);
+  reverb_drop_Setup(&setup);
+}
+
 // Each thread may have a Setup of its own, for the sharing performers that it plays.
 static void test_separate_setups_share_nothing(void) {
   owner = OTHER_SHOW;
@@ -255,6 +287,35 @@ static void test_performers_on_separate_threads(int places) {
     free(solos[each].audio);
   }
   free(alone.audio);
+  reverb_drop_Setup(&setup);
+}
+
+static void *play_started(void *reverb) {
+  play_every_scene(reverb, 64);
+  return NULL;
+}
+
+// The mixer may trim while ordinary performers play on other threads. Their tails show what they had.
+static void test_trims_while_performers_play(void) {
+  reverb_Setup setup = load_rooms_with_places(64, 1);
+  trim(&setup, HALL, 0.5f);
+  reverb_Reverb performers[SOLOISTS], undisturbed = reverb_Setup_start(&setup, HALL).ok;
+  play_every_scene(&undisturbed, 64);
+  float expected[64] = {0};
+  process(&undisturbed, expected, 64);
+
+  pthread_t threads[SOLOISTS];
+  for (int each = 0; each < SOLOISTS; each++) performers[each] = reverb_Setup_start(&setup, HALL).ok;
+  for (int each = 0; each < SOLOISTS; each++) EXPECT(pthread_create(&threads[each], NULL, play_started, &performers[each]) == 0);
+  for (int turn = 0; turn < 66; turn++) trim(&setup, turn % ROOMS, (float)(turn / 2 - 16));
+  for (int each = 0; each < SOLOISTS; each++) {
+    EXPECT(pthread_join(threads[each], NULL) == 0);
+    float tail[64] = {0};
+    process(&performers[each], tail, 64);
+    EXPECT(tail[0] != 0 && memcmp(tail, expected, sizeof tail) == 0);
+    reverb_drop_Reverb(&performers[each]);
+  }
+  reverb_drop_Reverb(&undisturbed);
   reverb_drop_Setup(&setup);
 }
 
@@ -312,6 +373,8 @@ int main(int argc, char **argv) {
   }
 
   test_a_place_needs_no_copy_of_the_rooms();
+  test_a_trim_takes_one_copy_of_its_room();
+  test_trims_while_performers_play();
   test_separate_setups_share_nothing();
   EXPECT(block_count == 0);
   puts("The tests of sharing passed.");

@@ -202,6 +202,10 @@ static void test_refusals(void) {
   EXPECT(third.kind == reverb_IntOrRefusal_failed && third.failed.kind == reverb_Refusal_over_budget);
   EXPECT(third.failed.over_budget == needed);
 
+  reverb_NothingOrRefusal unknown = reverb_Setup_trim(&setup, 2, NAN), bad = reverb_Setup_trim(&setup, 1, NAN);
+  EXPECT(unknown.kind == reverb_NothingOrRefusal_failed && unknown.failed.kind == reverb_Refusal_unknown_room);
+  EXPECT(bad.kind == reverb_NothingOrRefusal_failed && bad.failed.kind == reverb_Refusal_bad_factor);
+
   reverb_Reverb reverb = reverb_Setup_start(&setup, 0).ok;
   float block[64] = {NAN, INFINITY};
   EXPECT(reverb_Reverb_cue(&reverb, 2, 1000).failed.kind == reverb_Refusal_unknown_room);
@@ -231,6 +235,25 @@ static void test_loudest_reversed_room_is_turned_down(void) {
   free(response);
 }
 
+// The largest trim makes those sums 16 times larger still.
+static void test_loudest_trimmed_room_does_not_overflow(void) {
+  size_t block_size = reverb_max_block_size, size = 10 * block_size;
+  float *audio = new_samples(size + block_size);
+  for (size_t at = 0; at < size + block_size; at++) audio[at] = 0x1p32f;
+  reverb_Setup setup = reverb_Setup_new(reverb_max_block_size, INT64_MAX).ok;
+  EXPECT(reverb_Setup_load(&setup, (reverb_F32Slice){audio, size}).kind == reverb_IntOrRefusal_ok);
+  trim(&setup, 0, -reverb_max_trim);
+
+  reverb_Reverb reverb = reverb_Setup_start_sharing(&setup, 0).ok;
+  for (size_t at = 0; at <= size; at += block_size) process(&reverb, audio + at, block_size);
+  for (size_t time = 0; time < size + block_size; time++)
+    EXPECT(fabs(audio[time] / -0x1p68 - fmin((double)time + 1, (double)size)) < 2e-6 * (double)size);
+
+  reverb_drop_Reverb(&reverb);
+  reverb_drop_Setup(&setup);
+  free(audio);
+}
+
 int main(void) {
   make_rooms();
 
@@ -238,6 +261,7 @@ int main(void) {
   test_memory_is_ready_before_the_show();
   test_refusals();
   test_loudest_reversed_room_is_turned_down();
+  test_loudest_trimmed_room_does_not_overflow();
   test_held_note_never_clicks(64);
   test_held_note_never_clicks(441);
   test_held_note_never_clicks(2048);

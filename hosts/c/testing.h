@@ -40,6 +40,10 @@ static inline reverb_Setup load_rooms_with_places(size_t block_size, int places)
   return load_rooms_into(reverb_Setup_with_places((int64_t)block_size, INT64_MAX, places));
 }
 
+static inline void trim(reverb_Setup *setup, int room, float factor) {
+  EXPECT(reverb_Setup_trim(setup, room, factor).kind == reverb_NothingOrRefusal_ok);
+}
+
 // Returns the work that the block took.
 static inline int64_t process(reverb_Reverb *reverb, float *block, size_t size) {
   reverb_PlayedOrRefusal played = reverb_Reverb_process(reverb, (reverb_MutableF32Slice){block, size});

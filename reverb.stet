@@ -186,6 +186,35 @@ fn Setup.transforms_for(self, levels: [Level]) -> List<Frozen<Transform>> {
 // isn't for the audio thread. It's refused for an unknown room, then for a bad factor, and then if
 // the room would cancel another, as that's now trimmed.
 export fn Setup.trim(edit self, room: Int, factor: F32) fails Refusal {
+  spec before = old self
+
+  claim if not 0 <= room < before.rooms.size {
+    fails :unknown_room
+  } else if not -16.0 <= factor <= 16.0 {
+    fails :bad_factor
+  } else if any other in 0..before.rooms.size { before.trim_cancels(room, factor, other) } {
+    fails :cancels_room(_)
+  } else {
+    succeeds
+  }
+
+  claim if fails :cancels_room(number) {
+    before.trim_cancels(room, factor, number)
+      and every earlier in 0..number { not before.trim_cancels(room, factor, earlier) }
+  }
+
+  // Silencing a room always works, and so does changing just its level.
+  claim if fails :cancels_room(_) {
+    factor != 0.0 and not is_same_sign(factor, before.rooms[room].factor())
+  }
+
+  claim if fails { identical(self, before) }
+  claim identical(self, Setup { ..before, rooms: @rooms }) and identical(@show(), before.show())
+  claim if succeeds { @rooms[room].is_trim_of(before.rooms[room], factor) }
+  claim @rooms.size == before.rooms.size and every other in 0..@rooms.size {
+    other == room or identical(@rooms[other], before.rooms[other])
+  }
+
   if not 0 <= room < @rooms.size { fail :unknown_room }
   if not factor.abs() <= max_trim { fail :bad_factor }
 
@@ -203,6 +232,15 @@ fn Setup.would_cancel(self, room: Size, trimmed: Room, other: Size) -> Bool {
   if other == room { return false }
   if other < room { trimmed.cancels(@rooms[other]) } else { @rooms[other].cancels(trimmed) }
 }
+
+// Whether the trim would leave these two rooms canceling each other.
+spec fn Setup.trim_cancels(self, room: Int, factor: F32, other: Int) -> Bool {
+  0 <= room < @rooms.size
+    and ((0 <= other < room and @rooms[room].trimmed(factor).cancels(@rooms[other]))
+      or (room < other < @rooms.size and @rooms[other].cancels(@rooms[room].trimmed(factor))))
+}
+
+spec fn is_same_sign(a: F32, b: F32) -> Bool { (a > 0.0 and b > 0.0) or (a < 0.0 and b < 0.0) }
 
 // The most work that a block can take with the rooms that are loaded, whatever the cues. This
 // allocates, so ask before the show.

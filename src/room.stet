@@ -66,10 +66,24 @@ pub fn Spectra.unshared(self) -> Spectra {
 
 // The spectra of the response times `gain`, flushed as a transform's are.
 fn Spectra.scaled(self, gain: F64) -> Spectra {
+  claim result.is_scaled(self, gain)
+
   first = @filters.first() else return Spectra { filters: [] }
   scaled = first.shared_spectra.value.map(value => flushed(F32(F64(value) * gain)))
   shared_spectra = Frozen.of(scaled)
   Spectra { filters: @filters.map(filter => Filter { ..filter, shared_spectra }) }
+}
+
+// The sum of the products of two responses' samples.
+fn Spectra.product(self, other: Spectra) -> F64 {
+  var sum = 0.0
+
+  // The shorter one is silent in any later levels.
+  for level in 0..min(@filters.size, other.filters.size) {
+    sum += @filters[level].product(other.filters[level])
+  }
+
+  sum
 }
 
 // A trim is worked into spectra of its own, so that playing costs no more.
@@ -169,6 +183,8 @@ pub fn Room.played(self) -> read Spectra {
 // The room with this trim in place of its last one. It leaves that one's spectra as they are, for
 // any performers who share them.
 pub fn Room.trimmed(self, factor: F32) -> Room {
+  claim result.is_trim_of(self, factor)
+
   if factor == 1.0 { return Room { ..self, trim: none } }
 
   spectra = if @louder is some(louder) {
@@ -190,26 +206,20 @@ pub fn Room.cancels(self, other: Room) -> Bool {
 // Only the trims' signs matter. So this goes by the rooms as they were loaded, and a trim's
 // rounding can't take them over the limit.
 fn Room.correlation(self, other: Room) -> F64 {
-  factors = F64(@factor()) * F64(other.factor())
-  if factors == 0.0 { return 0.0 }
+  if @factor() == 0.0 or other.factor() == 0.0 { return 0.0 }
 
   loaded = @loaded_correlation(other)
-  if factors < 0.0 { -loaded } else { loaded }
+  if (@factor() < 0.0) == (other.factor() < 0.0) { loaded } else { -loaded }
 }
 
 fn Room.loaded_correlation(self, other: Room) -> F64 {
   if @norm == 0.0 or other.norm == 0.0 { return 0.0 }
 
-  (ours, theirs) = (@compared_filters(), other.compared_filters())
-  var sum = 0.0
-
-  // The shorter room is silent in any later levels.
-  for level in 0..min(ours.size, theirs.size) { sum += ours[level].product(theirs[level]) }
-  sum / (@compared_norm() * other.compared_norm())
+  @compared().product(other.compared()) / (@compared_norm() * other.compared_norm())
 }
 
-fn Room.compared_filters(self) -> [Filter] {
-  if @louder is some(louder) { louder.filters } else { @loaded.filters }
+fn Room.compared(self) -> read Spectra {
+  if @louder is some(louder) { louder } else { @loaded }
 }
 
 fn Room.compared_norm(self) -> F64 {
@@ -218,14 +228,48 @@ fn Room.compared_norm(self) -> F64 {
 
 // The rest of this file is for the claims.
 
-// Whether it has the transform of each of the response's partitions, in order, and nothing else.
+// Whether it has the transform of each of the response's partitions, in order, and nothing else. It
+// has no trim, and those are what's played.
 pub spec fn Room.is_made_of(
   self,
   response: [F32],
   levels: [Level],
   transforms: [Frozen<Transform>],
 ) -> Bool {
-  @size == response.size and are_made_of(@loaded.filters, response, levels, transforms)
+  @size == response.size
+    and are_made_of(@loaded.filters, response, levels, transforms)
+    and @trim is none
+    and identical(@played(), @loaded)
+}
+
+// Whether it keeps all that the other was loaded with, and plays that times the factor, whatever
+// trim the other had. With a factor of 1, it's just the room that was loaded.
+pub spec fn Room.is_trim_of(self, other: Room, factor: F32) -> Bool {
+  identical(self, Room { ..other, trim: @trim })
+    and identical(@factor(), factor)
+    and if factor == 1.0 {
+      @trim is none and identical(@played(), other.loaded)
+    } else if other.louder is some(louder) {
+      @played().is_scaled(louder, F64(factor) * other.norm)
+    } else {
+      @played().is_scaled(other.loaded, F64(factor))
+    }
+}
+
+// Whether it has the other's partitions, with each number times the gain, or 0 if that's too faint.
+spec fn Spectra.is_scaled(self, other: Spectra, gain: F64) -> Bool {
+  @filters.size == other.filters.size and every level, filter in @filters {
+    filter.partitions == other.filters[level].partitions
+      and filter.spectra().size == other.filters[level].spectra().size
+      and every at, value in other.filters[level].spectra() {
+        is_product(filter.spectra()[at], value, gain)
+      }
+  }
+}
+
+spec fn is_product(kept: F32, value: F32, gain: F64) -> Bool {
+  product = F32(F64(value) * gain)
+  if product.abs() < 1e-15 { kept == 0.0 } else { identical(kept, product) }
 }
 
 spec fn are_made_of(

@@ -29,10 +29,10 @@
 - An ordinary cue moves each ring-out's share by itself, from the gains that it had reached. So a share that's already steady in the cue's room stays as it is.
 - A bad block size is reported before a bad number of places.
 - Interrupting a quick change leaves a faint tick, since the gains stop short before they set off for the new room. On a pure 110 Hz tone that one of the rooms returns, its peak above 2 kHz is 58 dB down if a 43 ms change is interrupted at halfway, and 82 dB down for a 0.7 s one. It's louder for a quicker change, and 6 dB louder if both rooms return the tone, in opposite phase.
-- Rooms are played at the level they were recorded at, and an ordinary change takes their echoes to be unrelated. So what they share, such as their direct sound, swells: by 3 dB at halfway, and by up to the square root of the number of rooms that interrupted changes have left in the mix. Cutting the direct sound off a response avoids that.
+- Rooms are played at the level they were recorded at, times their trims, and an ordinary change takes their echoes to be unrelated. So what they share, such as their direct sound, swells: by 3 dB at halfway, and by up to the square root of the number of rooms that interrupted changes have left in the mix. Cutting the direct sound off a response avoids that.
 - A held tone dips during a change if the rooms return it in opposite phase, and a pure one can vanish at halfway. Among 200 pairs of synthetic rooms, a sung note typically dipped 2 dB below the quieter room, and 8 dB at worst.
 - The work that's counted may change between versions, since it follows what's really done. So choose and time a budget again with each version.
 - An empty response is a silent room, which a cue can use to fade the reverberation out.
-- A sample that's more than 300 dB below full scale (1e-15) counts as silence when it's played. But a room's correlation is that of its samples as they were given, however faint, so only a room that's empty, all zeros or trimmed by 0 is silent there. A response's samples are held against that level once they're trimmed, so a trim can take a room below it or bring one back.
+- A sample that's more than 300 dB below full scale (1e-15) counts as silence when it's played. But a room's correlation is that of its samples as they were given and trimmed, however faint, so only a room that's empty, all zeros or trimmed by 0 is silent there. A response's samples are held against that level once they're trimmed, so a trim can take a room below it or bring one back.
 - The limit of 2^32 is on a response as it's loaded. A trim may take its samples beyond that.
 - Rounding is relative to what shares a partition. So a sound can be followed by noise some 130 dB below it for up to 16 periods after its tail ends, and only then by exact silence.

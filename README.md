@@ -1,6 +1,6 @@
 # reverb
 
-A convolution reverb for a live mixer written in C. It moves a performer from one room's sound to another's without a click, even when one cue interrupts another, and can let the old room ring out. It turns down any room that could take a block over the mixer's budget, or would cancel another.
+A convolution reverb for a live mixer written in C. It moves a performer from one room's sound to another's without a click, even when one cue interrupts another, and can let the old room ring out. Each room's level can be trimmed. It turns down any room that could take a block over the mixer's budget, or would cancel another.
 
 ## Try it
 This builds the library and a small mixer. The mixer holds a note while it's moved from a bedroom toward a hall and then into a cathedral, which is left to ring out under a last note in the bedroom. It writes what you'd hear.
@@ -40,18 +40,18 @@ int main(void) {
 }
 ```
 
-- **A Reverb is one channel,** with its own budget. Start one for each performer, or two for stereo. Its rooms are those that were loaded when it started. Use it from one thread at a time, so hand the operator's cues to the audio thread.
+- **A Reverb is one channel,** with its own budget. Start one for each performer, or two for stereo. Its rooms are those that were loaded when it started, with the trims that they had then. Use it from one thread at a time, so hand the operator's cues to the audio thread.
 - **There are two ways to start one.** Both kinds sound the same, need the same budget, and may outlive the Setup.
   - *Choose `reverb_Setup_start`* unless you know that the performers will be played on one thread. Its performer shares nothing with the Setup or any other performer, so each can play on a thread of its own. That costs a copy of all the rooms, and about 0.4 ms to start for each second of them.
-  - *Choose `reverb_Setup_start_sharing`* to save that for performers that you play on one thread. They share the Setup's rooms, which are freed with the last of them. Never use two of them, or one of them and the Setup, on two threads at once. That includes loading, starting and dropping. For a group on each thread, load a Setup for each.
+  - *Choose `reverb_Setup_start_sharing`* to save that for performers that you play on one thread. They share the Setup's rooms, which are freed with the last of them. Never use two of them, or one of them and the Setup, on two threads at once. That includes loading, trimming, starting and dropping. For a group on each thread, load a Setup for each.
 - **Memory.** Each copy of a long room takes about 8 bytes a sample, or 16 if the whole room is over 120 dB down. Besides its rooms, each Reverb takes about 9 for each sample of the longest room, or 18 if three rooms are about that long. Those can double if the block size isn't a power of two, as they do at 513. If you use `reverb_TRY`, the header has both kinds use the Setup's heap, and a heap takes one call at a time. So for separate threads, use no heap, or a Setup and a heap for each.
 - **The audio thread** should call only `process`, `cue` and `ring_out`, and leave them 128 KB of stack. The header asks for 116 KB, of which the library's own frames are at most 46 KB and the rest is margin. Touch that stack before the show, so that it's paged in. Link the program or plug-in that holds the library with `-Wl,-z,now`, which binds its imports at load time. Otherwise a first call may run the dynamic linker on the audio thread. Given that and the stack, the header of a release lists all three as calls that finish. That of a plain `stet build`, which proves no claims, says that they may stop.
 - **A block** may have any size from 1 to 2^20 samples. It's replaced by its reverberation, with no delay. A NaN, an infinity or a sample beyond 2^32 is played as silence and counted in `silenced`, and a room that has one is refused.
 - **A cue** gives a room's number and the change's length in samples. Anything under 512 is stretched to 512, since it would click. The change starts after at most 2,048 samples, or one block if blocks are longer than 512, and `cue` returns exactly when. The new room comes in with its whole tail already ringing. That's an *ordinary* cue, and the other kind is a ring-out (see below). A cue of either kind replaces one that would start with it.
 - **A repeat** is a cue with the kind, the room and the length, once stretched, of that performer's last accepted cue. It's accepted and changes nothing, whether that change is waiting, under way or over, so a control surface may resend its state. It returns what's left of the original's wait, or 0 once that has passed. A different length hurries or slows the change.
 - **The budget** is in units of about one complex multiply-add, at the prices in src/work.stet. Once there's a second room, a block has to have room for an interrupted change, which costs up to three times as much as the longest room alone. `reverb_Setup_peak_work` gives the budget that the loaded rooms need, in whatever order they're loaded.
-- **A room that would cancel another** is turned down with `cancels_room`, which gives the lowest number of a loaded room whose correlation with it is below -0.75. A bad sample is reported first, then the budget, and then this. Two rooms' correlation is the sum of the products of their samples, divided by the square root of the product of their sums of squares, or 0 if either is silent. So on white noise, an uninterrupted ordinary change from a steady room is never expected to be more than 6.1 dB below the quieter room.
-  - *The remedy* is to flip the recording's polarity, by negating each sample, and load it again. If it then cancels a different room, flip that one too, or cut off the direct sound.
+- **A room that would cancel another** is turned down with `cancels_room`, which gives the lowest number of a loaded room whose correlation with it is below -0.75. A bad sample is reported first, then the budget, and then this. Two rooms' correlation is the sum of the products of their samples, divided by the square root of the product of their sums of squares, or 0 if either is silent. The loaded room counts as it's now trimmed. So on white noise, an uninterrupted ordinary change from a steady room is never expected to be more than 6.1 dB below the quieter room.
+  - *The remedy* is to flip the recording's polarity, by negating each sample, and load it again, or else to trim the loaded room by -1 first. If it then cancels a different room, flip that one too, or cut off the direct sound.
   - *The cost* is in loading, where each room is compared with each earlier one, for the length of the shorter. That took about 0.1 ms for each second of each pair, so it grows with the square of the number of rooms. Twelve ten-second rooms load in 0.15 s, of which it's half, and a hundred two-second ones in 0.9 s, of which it's 0.8. Playing costs no more.
   - *The limit* is that this compares whole responses, two at a time. Single frequencies can still cancel, so a held tone may dip or vanish on the way. So can a mix of three or more rooms, which an interrupted change leaves.
 
@@ -66,6 +66,17 @@ hosts/c/bench.c, which is built like the mixer, shows what a unit costs on your 
 Those are means. Even a steady room's work comes in bursts, so plan by the budget. On another Xeon, twelve such rooms took up to 2 ns a unit in their hardest block, and the system can add to that.
 
 hosts/c/musical.c plays sixteen performers among twelve rooms for 30 seconds. With sharing performers that takes about 0.5 s and 89 MB, or 0.75 s with only AVX2. Ordinary ones take 288 MB and four times as long to start. They have more to fetch as they play, so time the kind that you'll use. The code relies on fused multiply-adds, so expect a processor without them to be far slower.
+
+## Trim a room's level
+`reverb_Setup_trim(&setup.ok, room, factor)` makes a loaded room as if each of its samples had been multiplied by a factor from -16 to 16. So 0.5 halves it, -1 reverses its polarity, and 0 silences it. It keeps its number and its length. The call returns a `reverb_NothingOrRefusal`.
+
+- **A trim replaces the room's last one,** and always counts from the response as it was loaded. A room starts at 1, and trimming it back to 1 gives its untrimmed sound, bit for bit.
+- **It holds for performers who are started afterwards,** of both kinds and through both kinds of cue. To hear it, start the performer again.
+- **Trim where you would load,** off the audio thread, and while nothing else is using the Setup. Performers from `reverb_Setup_start` may play on meanwhile, unless they share the Setup's heap.
+- **It's refused** with `unknown_room`, then with `bad_factor` if the factor is out of range or a NaN, and then with `cancels_room` if the room would cancel another as that's now trimmed, since a change between them would drop out. That gives the lowest such room, and can only happen when a trim reverses a room or brings it back from 0, even if it's a trim back to 1. To reverse two rooms that are alike, trim the first by 0, reverse the second, and then reverse the first.
+- **A trim costs** nothing while playing, and the budget stays the same, even for a room that's trimmed by 0.
+  - *Time.* It takes about 0.25 ms for each second of the room, and compares it with each other room, as loading does. That was 2.5 ms for a ten-second room alone, and 7 ms among twelve.
+  - *Memory.* The Setup keeps one more copy of each room whose trim isn't 1, at about 8 bytes a sample, which is 3.9 MB for ten seconds. A trim makes its copy before it frees the last one, and that one stays for as long as any sharing performer who was started with it. Performers are no larger, and a room with no trim takes no copy.
 
 ## Let the old room ring out
 Give each performer from 0 to 4 *places* for ring-outs, by calling `reverb_Setup_with_places(64, 300000, 1)` instead of `reverb_Setup_new`, which gives none. Then `reverb_Reverb_ring_out(&singer.ok, room, length)` is refused, stretched and made to wait just as a cue is. Over its length, the new room's share of the input rises smoothly from 0 to 1. The rest of the input sounds as it would have, so earlier tails and changes carry on.
@@ -103,9 +114,14 @@ These are proved of the Stet source, for every input and any series of calls. `s
 
 **Rooms**
 - A room is accepted exactly when its samples are playable, the limit worked out for a block, with that room, is within the budget, and no correlation that's worked out with a loaded room is below -0.75. The first of those that fails is reported. A room that's turned down changes nothing, `over_budget` gives that limit, and `cancels_room` the first such room. Working out the correlation is only tested.
-- A room is kept as the transforms of just the samples that were given. Each sample is in one partition, and each level starts as far into the response as the design delays its sound. A performer gets every room under its own number, and loading, cues and playing never change one. That the transform is a Fourier transform, and that the code has just those delays, are only tested.
+- A room is kept as the transforms of just the samples that were given. Each sample is in one partition, and each level starts as far into the response as the design delays its sound. A performer gets every room under its own number, as it's then trimmed, and loading, cues and playing never change one. That the transform is a Fourier transform, and that the code has just those delays, are only tested.
 - `start` and `start_sharing` give the same value, so the two kinds sound the same and count the same work. Which memory they share is only tested.
 - A hop is played only after all of its steps have been run, once each and in order, so a period's blocks leave none of the far level's out. What a step computes is only tested.
+
+**Trims**
+- A trim is accepted exactly when its room is known, its factor is from -16 to 16, and no correlation that's worked out between the trimmed room and another is below -0.75. The first of those that fails is reported, `cancels_room` gives the first such room, and nothing changes. So no series of loads and trims leaves two rooms with such a correlation. A trim by 0, or one that keeps the room's sign, is never refused for that.
+- An accepted trim changes no other room, nor the budget that's needed, and keeps all that the room was loaded with. What's then played is each number of the loaded transforms times the factor, rounded, or 0 if that's below 1e-15. A room that's over 120 dB down is scaled from its louder copy instead, and making that copy is only tested.
+- A room is loaded with no trim, and a trim of 1 leaves it exactly as it was loaded, whatever came before.
 
 **Repeats**
 - A repeat of either kind is accepted and leaves the Reverb exactly as it was, so it can't affect the sound. It returns the original's answer, with its wait less the samples played since, or 0.
@@ -128,15 +144,16 @@ These are proved of the Stet source, for every input and any series of calls. `s
 - In each level, the count covers every leaf (64 bins) that's really transformed or multiplied, at the prices in src/work.stet. The prover counts those calls itself, so a blend of any number of rooms can't do more multiplying than it's charged for. A leaf that's fetched once and multiplied for four hops counts as one. Of a block's total, it's proved at the lowest prices that any level has. A transform's outer passes, copying, and the work for each sample and each room's gain are counted as the code reports them.
 
 ## What's only tested
-- The audio itself. A steady room is compared with plain convolution to the end of its tail, and changes with a plain crossfade of plain convolutions, including in a random show at every block size up to 1,100. The C tests run on the widest vector code that the machine has, and again without AVX-512.
+- The audio itself. A steady room is compared with plain convolution to the end of its tail, and changes with a plain crossfade of plain convolutions, including in a random show at every block size up to 1,100. The C tests run on the released build, with the widest vector code that the machine has, and again on a plain build without AVX-512.
 - The sound of ring-outs. Random mixes of both kinds of cue, with each number of places, are compared with plain convolutions of each share, and their answers with a plain model. Ring-outs among copies of one room leave its sound as it was. Noise dips as the table above says.
+- The sound of trims. Steady trimmed rooms, and random shows with trims and both kinds of cue, are compared with plain convolutions of the multiplied samples. A performer of either kind who has started doesn't hear a later trim, and nor do ordinary ones who are playing on other threads. A trim takes one copy of its room, which is freed with its last user.
 - That a held note doesn't click, with either kind of cue or as places are used again, and that a gain's step is at most 3 / 512, which is tighter than what's proved. That the tick of an interrupted change is no louder than NOTES.md says.
-- That the correlation, which is worked out from the rooms' spectra, matches its definition at any length and loudness, and that noise keeps to the 6.1 dB between rooms that were let in.
+- That the correlation, which is worked out from the rooms' spectra, matches its definition at any length, loudness and trim, and that noise keeps to the 6.1 dB between rooms that were let in, trimmed or not.
 - The level through changes: on noise, on a held note at each difference in phase, on a sung note in rooms of real sizes, and on rooms that share their direct sound. That the rooms' total power stays at 1 through many interruptions.
 - That some series of cues reaches a block's limit, with any number of places, so no room is turned down needlessly, and that fewer or shorter rooms never need a larger budget.
 - Threads. An ordinary performer is started from a Setup that's made read-only, and plays and is dropped with all other memory out of reach. Four threads start, play and drop such performers at once. A sharing performer plays with the rooms made read-only, and two Setups share no memory. A place takes no copy of the rooms, and a free one counts no work.
 - That a new thread's first calls use no heap and keep to the stack above, and that a Reverb's memory is paged in before its first block, with or without places.
-- That the loudest samples don't overflow, and that a dying sound or gain leaves no subnormal numbers, which are slow, in the stored spectra or gains. Input that's nearly 300 dB down can still give a few in the output. In a room that's as faint, it can double a block's time.
-- That `load`, `start`, `start_sharing` and `peak_work` don't panic. They keep checks at run time, such as that a room's partitions suit a level, and one that failed would abort the process. So does running out of memory, unless the call is made in `reverb_TRY`.
+- That the loudest samples don't overflow, even with the largest trim, and that a dying sound or gain leaves no subnormal numbers, which are slow, in the stored spectra or gains. Input that's nearly 300 dB down can still give a few in the output. In a room that's as faint, it can double a block's time.
+- That `load`, `trim`, `start`, `start_sharing` and `peak_work` don't panic. They keep checks at run time, such as that a room's partitions suit a level, and one that failed would abort the process. So does running out of memory, unless the call is made in `reverb_TRY`.
 
 How well the counted work follows real time is only measured. On one machine, a unit of the budget took from 0.3 to 2 ns in the hardest block, for blocks of 16 or more. Small blocks, and three or more rooms of about the longest length, are the slowest for their count.

@@ -106,29 +106,35 @@ A change is an equal-power crossfade, and a cue that interrupts it folds what co
 All of that is one *lane* (src/lane.stet). A ring-out starts an empty lane in its room, and moves the old one to a place, where it's played until it's silent (src/places.stet). The input is divided among the lanes, and an ordinary cue goes to them all (src/lanes.stet).
 
 ## What's proved
-These are proved of the Stet source, for every input and any series of calls. `stet prove --list-claims` has their exact words. The compiler, its runtime and the mixer's own duties in reverb.h are trusted.
+These are proved of the Stet source, for every input and any series of calls. `stet prove --list-claims` has their exact words. The compiler, its runtime and the mixer's own duties in reverb.h are trusted. Three gaps run through them all:
+
+- **The sound itself is only tested.** That covers the Fourier transforms, the convolutions and their delays, and folding an interrupted change into one response. What's proved is the rules around them.
+- **Working out two rooms' correlation is only tested,** with or without trims. The rules for rooms and trims are about the number that the library works out.
+- **Only the audio thread's calls are proved to return.** The rules for the others hold whenever they do.
 
 **On the audio thread**
 - `process`, `cue` and `ring_out` always return, and never panic, allocate or free. They refuse only a block of the wrong size, an unknown room or a negative length, and then change nothing.
 - `silenced` is the number of NaNs, infinities and huge samples in the block. None of them ever gets into a convolution's input. While no place is held, each block is stored as that input, with those as silence.
 
 **Rooms**
-- A room is accepted exactly when its samples are playable, the limit worked out for a block, with that room, is within the budget, and no correlation that's worked out with a loaded room is below -0.75. The first of those that fails is reported. A room that's turned down changes nothing, `over_budget` gives that limit, and `cancels_room` the first such room. Working out the correlation is only tested.
-- A room is kept as the transforms of just the samples that were given. Each sample is in one partition, and each level starts as far into the response as the design delays its sound. A performer gets every room under its own number, as it's then trimmed, and loading, cues and playing never change one. That the transform is a Fourier transform, and that the code has just those delays, are only tested.
+- A room is accepted exactly when its samples are playable, the limit worked out for a block, with that room, is within the budget, and its correlation with each loaded room is at least -0.75. The first of those that fails is reported. A room that's turned down changes nothing, `over_budget` gives that limit, and `cancels_room` the first such room.
+- A room is kept as the transforms of just the samples that were given. Each sample is in exactly one partition, and each size of partition starts as far into the response as its sound is meant to be delayed.
+- A performer gets every room under its own number, as it's then trimmed. Loading, cues and playing never change a room.
 - `start` and `start_sharing` give the same value, so the two kinds sound the same and count the same work. Which memory they share is only tested.
-- A hop is played only after all of its steps have been run, once each and in order, so a period's blocks leave none of the far level's out. What a step computes is only tested.
+- Work that's spread over several blocks is all done, once and in order, before its sound is played.
 
 **Trims**
-- A trim is accepted exactly when its room is known, its factor is from -16 to 16, and no correlation that's worked out between the trimmed room and another is below -0.75. The first of those that fails is reported, `cancels_room` gives the first such room, and nothing changes. So no series of loads and trims leaves two rooms with such a correlation. A trim by 0, or one that keeps the room's sign, is never refused for that.
-- An accepted trim changes no other room, nor the budget that's needed, and keeps all that the room was loaded with. What's then played is each number of the loaded transforms times the factor, rounded, or 0 if that's below 1e-15. A room that's over 120 dB down is scaled from its louder copy instead, and making that copy is only tested.
-- A room is loaded with no trim, and a trim of 1 leaves it exactly as it was loaded, whatever came before.
+- A trim is accepted exactly when its room is known, its factor is from -16 to 16, and the trimmed room's correlation with each other room is at least -0.75. The first of those that fails is reported, `cancels_room` gives the first such room, and nothing changes. So no series of loads and trims leaves two rooms below -0.75. A trim by 0, or one with the sign of the room's present trim, is never refused for canceling.
+- An accepted trim changes no other room, nor the budget that's needed, and the Setup still has the untrimmed room.
+- Performers then get the loaded room's transforms times the factor, rounded, with any number below 1e-15 as 0. A very faint room is scaled from a louder copy instead. That this is only done for rooms over 120 dB down, and that the copy is right, are only tested.
+- A room is loaded with no trim, and an accepted trim of 1 leaves it exactly as it was loaded, whatever came before. That trim can be refused for canceling, like any other.
 
 **Repeats**
 - A repeat of either kind is accepted and leaves the Reverb exactly as it was, so it can't affect the sound. It returns the original's answer, with its wait less the samples played since, or 0.
 
-**Ordinary changes,** while no place is held. That the lanes in places follow them too is only tested.
-- After a cue that's accepted and isn't a repeat, nothing changes for as many samples as `cue` returns, which is at most two periods. Then the change starts, unless its room is already steady or a later cue would start at the same sample, and after exactly its length that room is all that's mixed. Every level is set to that room.
-- Each sample that's played is the new room's sound and the old sound, at single-precision gains within 0.00003 of the scheduled ones. Outside a change it's exactly the new room's sound. Working out those two sounds is only tested, and that includes folding an interrupted change into the blend.
+**Ordinary changes,** while no place is held. With a place held, they're only tested.
+- After a cue that's accepted and isn't a repeat, nothing changes for as many samples as `cue` returns, which is at most two periods. Then the change starts, unless its room is already steady or a later cue would start at the same sample, and after exactly its length that room is all that's mixed. Partitions of every size are switched to that room.
+- Each sample that's played is the new room's sound and the old sound, at single-precision gains within 0.00003 of the scheduled ones. Outside a change it's exactly the new room's sound.
 - A scheduled gain moves by less than 0.009 from one sample to the next, and by less in proportion in a longer change. No room's scheduled gain jumps when a period starts or a cue interrupts. Its slope does jump at an interruption (see NOTES.md).
 - The two gains keep the power at 1, given how much of the new room the old sound already has, and add up to between 1 and 1.415. So what both sides have in common never dips. That says nothing of sound that the rooms return in opposite phase (see NOTES.md).
 - In a change from a steady room, the scheduled gains never take a mix of two sounds more than 6.1 dB below the quieter, if their correlation is at least -0.751 and their levels are within 400 dB of each other. That the rooms really return white noise at their correlation is only tested.
@@ -137,11 +143,13 @@ These are proved of the Stet source, for every input and any series of calls. `s
 - One that's accepted and isn't a repeat has an ordinary cue's wait, and replaces any cue that would start with it. It becomes an ordinary cue exactly when it's found to need a place and all of them will be held at its start, and its answer says which. Finding whether it needs one is only tested.
 - One that's promised a place gets it when its wait is over, unless it has been replaced, and a lane then starts in its room. That the lane starts out silent is only tested.
 - No place is held into a period that starts after its ring-out's length plus the longest room's. None is freed before then, except with a later one whose time is up.
-- A scheduled share starts at 0, is 1 once the length has passed, and moves by less than 0.0031 from one sample to the next. Dividing a sample takes that share of it, to within 0.000002, and leaves just the remainder. That each part goes to the right lane, and that their sounds are added up, are only tested.
+- The new room's scheduled share of the input starts at 0, is 1 once the length has passed, and moves by less than 0.0031 from one sample to the next. Taking a share of a sample is right to within 0.000002, and leaves just the remainder.
+- So a ring-out's schedule is proved to be smooth, but not its audio. That each sample is split at the share for its own moment, that each part goes to the right room, and that their sounds are added up, are only tested.
 
 **The budget**
 - The work that's counted for a block is never over the budget, whatever the cues of either kind, nor over what `peak_work` gave when the performer was started. `peak_work` is the highest of the limits that are worked out for a period's blocks.
-- In each level, the count covers every leaf (64 bins) that's really transformed or multiplied, at the prices in src/work.stet. The prover counts those calls itself, so a blend of any number of rooms can't do more multiplying than it's charged for. A leaf that's fetched once and multiplied for four hops counts as one. Of a block's total, it's proved at the lowest prices that any level has. A transform's outer passes, copying, and the work for each sample and each room's gain are counted as the code reports them.
+- The count covers every piece of a spectrum (64 bins) that's really transformed or multiplied, however many rooms are in the mix. For each size of partition that's proved at its prices in src/work.stet, and for a block's total at the lowest of those prices. A piece that's fetched once and used for four turns counts as one.
+- The rest of the count is taken as the code reports it. That's a transform's outer passes, copying, and the work for each sample and each room's gain.
 
 ## What's only tested
 - The audio itself. A steady room is compared with plain convolution to the end of its tail, and changes with a plain crossfade of plain convolutions, including in a random show at every block size up to 1,100. The C tests run on the released build, with the widest vector code that the machine has, and again on a plain build without AVX-512.

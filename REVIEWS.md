@@ -3,7 +3,7 @@
 ## 2027-01-07, after trims
 **No bug was found.** All of this was tried from C, on the released build.
 
-- 42,000 random shows were compared with a model written for this review. They had dense rooms, both like and unlike, from very faint to very loud, and loads, trims and starts in any order. They had blocks of 1 to 4,099, 0 to 4 places, both kinds of cue up to the longest length, repeats, refused calls and bad samples, with the processor's flush-to-zero on and off. Every answer matched, and the sound was within 0.000005 of the loudest room sample. So were 1,600 more, on a plain build without AVX-512 and under AddressSanitizer.
+- 42,000 random shows were compared with a model written for this review. They had dense rooms, both like and unlike, from very faint to very loud, and loads, trims and starts in any order. They had blocks of 1 to 4,099, 0 to 4 places, both kinds of cue up to the longest length, repeats, refused calls and bad samples, with the processor's flush-to-zero on and off. Every answer matched, and no error in the sound was over 0.000005 times the loudest room sample, apart from the floor at 1e-15. The same went for 1,600 more, on a plain build without AVX-512 and under AddressSanitizer.
 - The edges of a trim's factor and room number, an empty Setup, 3,000 trims in a row (no leak), and running out of memory in `reverb_TRY` at 1,600 limits.
 - Five-minute rooms of the loudest samples, trimmed by -16, in blocks of 1, 3, 1,021 and 2^20. A show of 1,000 rooms. 2.3 million budgets, none of which fell as a room grew.
 - README.md's commands and example, and its time and memory for a trim.

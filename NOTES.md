@@ -1,7 +1,7 @@
 # Notes
 
 ## Open questions
-- **Should a trim be allowed to make two rooms cancel?** The ticket on trims refuses only an unknown room or a bad factor. But trim one of two like rooms by -1, and a change between them drops out, which breaks rule 3. So such a trim is refused with `cancels_room`, as loading those samples would be. That can even be a trim back to 1, if another room has been loaded or reversed in the meantime. Trimming the rooms that are in the way by 0 first lets it through.
+There are none.
 
 ## What must always hold
 1. A steady room sounds as plain convolution with its response times its trim would, from its first sample to the end of its tail.
@@ -16,9 +16,9 @@
 10. A performer from `Setup.start` shares no memory with its Setup or any other performer, so it can play on a thread of its own, within what Stet promises. One from `Setup.start_sharing` sounds the same and counts the same work.
 11. A ring-out never loses or doubles anything that's sung. Each input sample's shares add up to 1, and each share rings to the end of its room's tail, unless an ordinary change moves it.
 12. A ring-out is never lost, and its answer is what happens. It holds a place for no longer than its own length plus the longest room's, and it's carried out as an ordinary cue only if it needs a place and none will be free.
-13. Trimming a room back to 1 gives exactly its untrimmed sound, however it was trimmed before.
+13. An accepted trim back to 1 gives exactly the room's untrimmed sound, however it was trimmed before.
 14. A trim never changes the sound of a performer who has already started, or the budget that a show needs.
-15. A trim is refused only for an unknown room or a bad factor, or if the room would then cancel another, and refusing it changes nothing.
+15. A trim that would make two rooms cancel is refused, even one back to 1. Any other is refused only for an unknown room or a bad factor, and refusing one changes nothing.
 
 ## Other rules
 - A change starts up to two periods after its cue, which is at most 43 ms at 48 kHz for blocks of up to 1,024 samples. The audio itself is never delayed.

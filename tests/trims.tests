@@ -110,6 +110,18 @@ test "an unknown room is refused, and then a factor beyond 16, and neither chang
   expect_output(Take.new(setup, 0), [(0, 8.0)])
 }
 
+test "a trim that would make two rooms cancel is refused, even one back to 1" {
+  var setup = Setup.new(64, Int.max_value())
+  for _ in 0..2 { _ = setup.load([1.0, 0.5]) }
+  expect setup.trim(0, -1.0) fails :cancels_room(1)
+
+  setup.trim(0, 0.0)
+  setup.trim(1, -1.0)
+  setup.trim(0, -1.0)
+  expect setup.trim(0, 1.0) fails :cancels_room(1)
+  expect_output(Take.new(setup, 0), [(0, -1.0), (1, -0.5)])
+}
+
 test "trims don't change the budget that a show needs, and its hardest block takes just that" {
   var setup = Setup.new(64, 96_764)
   for seed in [1, 2] { _ = setup.load(noise(480_000, seed)) }

@@ -10,7 +10,7 @@ There are none.
 4. A change ends in the room that was cued last, after as long as the cue asked for. After an ordinary cue, the sound is then that room's plain convolution of all the input, whatever was ringing out.
 5. No block takes more work than the budget, whatever the cues.
 6. A room is turned down only for a bad sample, or if it could break the budget or would cancel another, and turning it down changes nothing. A budget that's enough for a show lets in each of its rooms, in any order.
-7. Playing a block or giving a cue never allocates, hangs or crashes the mixer.
+7. Playing a block or giving a cue never hangs or crashes the mixer. On an audio thread that's prepared as README.md says, it never allocates, in a program or a plug-in, with a heap or without.
 8. Playing a block or giving a cue never writes to anything that performers share.
 9. However often cues are repeated, the sound is exactly what it would have been without the repeats.
 10. A performer from `Setup.start` shares no memory with its Setup or any other performer, so it can play on a thread of its own, within what Stet promises. One from `Setup.start_sharing` sounds the same and counts the same work.

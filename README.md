@@ -16,6 +16,8 @@ dist/c/reverb.h describes each call. A result has a `kind`, and then either `ok`
 #include <stdio.h>
 #include "reverb.h"
 
+static void prepare_audio_thread(void) { reverb_TRY(NULL, 0); }
+
 int main(void) {
   static const float bedroom[] = {0.5f, 0.25f}, cathedral[48000] = {[2400] = 0.5f};
 
@@ -29,7 +31,10 @@ int main(void) {
   if (singer.kind != reverb_ReverbOrRefusal_ok) return 1;
   reverb_drop_Setup(&setup.ok);
 
-  // On the audio thread, give any cue, and then turn each block into its reverberation.
+  // On the audio thread, but still before the show.
+  prepare_audio_thread();
+
+  // In the show, give any cue there, and then turn each block into its reverberation.
   if (reverb_Reverb_cue(&singer.ok, large.ok, 96000).kind != reverb_IntOrRefusal_ok) return 1;
   float block[64] = {1};
   reverb_PlayedOrRefusal played = reverb_Reverb_process(&singer.ok, (reverb_MutableF32Slice){block, 64});
@@ -46,6 +51,7 @@ int main(void) {
   - *Choose `reverb_Setup_start_sharing`* to save that for performers that you play on one thread. They share the Setup's rooms, which are freed with the last of them. Never use two of them, or one of them and the Setup, on two threads at once. That includes loading, trimming, starting and dropping. For a group on each thread, load a Setup for each.
 - **Memory.** Each copy of a long room takes about 8 bytes a sample, or 16 if the whole room is over 120 dB down. Besides its rooms, each Reverb takes about 9 for each sample of the longest room, or 18 if three rooms are about that long. Those can double if the block size isn't a power of two, as they do at 513. If you use `reverb_TRY`, the header has both kinds use the Setup's heap, and a heap takes one call at a time. So for separate threads, use no heap, or a Setup and a heap for each.
 - **The audio thread** should call only `process`, `cue` and `ring_out`, and leave them 128 KB of stack. The header asks for 116 KB, of which the library's own frames are at most 46 KB and the rest is margin. Touch that stack before the show, so that it's paged in. Link the program or plug-in that holds the library with `-Wl,-z,now`, which binds its imports at load time. Otherwise a first call may run the dynamic linker on the audio thread. Given that and the stack, the header of a release lists all three as calls that finish. That of a plain `stet build`, which proves no claims, says that they may stop.
+- **Prepare each audio thread** by running `reverb_TRY(NULL, 0);` on it once, before the show. That does nothing but have the system make the thread's copy of the library's thread-local data. Otherwise, in a plug-in, the thread's first `reverb_TRY` may call `malloc`, which can wait for a lock. The library can't prevent that, since it's the dynamic linker that asks. The step has to be in the code of the program or plug-in that holds the library, and it's the same with a heap or without. After it, playing and cueing never allocate.
 - **A block** may have any size from 1 to 2^20 samples. It's replaced by its reverberation, with no delay. A NaN, an infinity or a sample beyond 2^32 is played as silence and counted in `silenced`, and a room that has one is refused.
 - **A cue** gives a room's number and the change's length in samples. Anything under 512 is stretched to 512, since it would click. The change starts after at most 2,048 samples, or one block if blocks are longer than 512, and `cue` returns exactly when. The new room comes in with its whole tail already ringing. That's an *ordinary* cue, and the other kind is a ring-out (see below). A cue of either kind replaces one that would start with it.
 - **A repeat** is a cue with the kind, the room and the length, once stretched, of that performer's last accepted cue. It's accepted and changes nothing, whether that change is waiting, under way or over, so a control surface may resend its state. It returns what's left of the original's wait, or 0 once that has passed. A different length hurries or slows the change.
@@ -113,7 +119,7 @@ These are proved of the Stet source, for every input and any series of calls. `s
 - **Only the audio thread's calls are proved to return.** The rules for the others hold whenever they do.
 
 **On the audio thread**
-- `process`, `cue` and `ring_out` always return, and never panic, allocate or free. They refuse only a block of the wrong size, an unknown room or a negative length, and then change nothing.
+- `process`, `cue` and `ring_out` always return, and never panic, allocate or free. That leaves out the system's own work for a new thread, which is why it has to be prepared. They refuse only a block of the wrong size, an unknown room or a negative length, and then change nothing.
 - `silenced` is the number of NaNs, infinities and huge samples in the block. None of them ever gets into a convolution's input. While no place is held, each block is stored as that input, with those as silence.
 
 **Rooms**
@@ -160,6 +166,7 @@ These are proved of the Stet source, for every input and any series of calls. `s
 - The level through changes: on noise, on a held note at each difference in phase, on a sung note in rooms of real sizes, and on rooms that share their direct sound. That the rooms' total power stays at 1 through many interruptions.
 - That some series of cues reaches a block's limit, with any number of places, so no room is turned down needlessly, and that fewer or shorter rooms never need a larger budget.
 - Threads. An ordinary performer is started from a Setup that's made read-only, and plays and is dropped with all other memory out of reach. Four threads start, play and drop such performers at once. A sharing performer plays with the rooms made read-only, and two Setups share no memory. A place takes no copy of the rooms, and a free one counts no work.
+- That a prepared audio thread never reaches the system's allocator, in a program or in a plug-in among copies of itself, with a heap or without. That's with glibc.
 - That a new thread's first calls use no heap and keep to the stack above, and that a Reverb's memory is paged in before its first block, with or without places.
 - That the loudest samples don't overflow, even with the largest trim, and that a dying sound or gain leaves no subnormal numbers, which are slow, in the stored spectra or gains. Input that's nearly 300 dB down can still give a few in the output. In a room that's as faint, it can double a block's time.
 - That `load`, `trim`, `start`, `start_sharing` and `peak_work` don't panic. They keep checks at run time, such as that a room's partitions suit a level, and one that failed would abort the process. So does running out of memory, unless the call is made in `reverb_TRY`.

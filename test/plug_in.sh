@@ -3,6 +3,7 @@
 # thread may reach the system's allocator in either.
 set -eu
 
+rm -rf dist/plug_in
 stet release reverb.stet --lib c -o dist/plug_in
 cd dist/plug_in
 hosts=../../hosts/c

@@ -28,7 +28,7 @@ static void start(Calls how, bool is_whole) {
   CALL(reverb_drop_Setup(&setup));
 }
 
-static void prepare_thread(void) {}
+static void prepare_thread(void) { reverb_TRY(NULL, 0); }
 
 static void play_block(void) {
   float block[64] = {1};

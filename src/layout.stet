@@ -112,6 +112,11 @@ pub fn Layout.levels(self, size: ResponseSize) -> List<Level> {
   claim every level in result { level.start == @start_of(level.hop) and level.start < size }
   claim result.size == @hops().size or @start_of(@hops()[result.size]) >= size
 
+  // Rounding noise can outlast a tail for as long as its input is still in a level's window.
+  claim if @period > 512 {
+    every level in result { 2 * level.bins <= 16 * @period }
+  }
+
   hops = @hops()
   var levels = List<Level>()
   for index, hop in hops {

@@ -19,6 +19,7 @@ There are none.
 13. An accepted trim back to 1 gives exactly the room's untrimmed sound, however it was trimmed before.
 14. A trim never changes the sound of a performer who has already started, or the budget that a show needs.
 15. A trim that would make two rooms cancel is refused, even one back to 1. Any other is refused only for an unknown room or a bad factor, and refusing one changes nothing.
+16. At every block size, the output is exactly silent from 16,384 samples after a tail ends, or from 16 blocks after if that's longer.
 
 ## Other rules
 - A change starts up to two periods after its cue, which is at most 43 ms at 48 kHz for blocks of up to 1,024 samples. The audio itself is never delayed.
@@ -35,4 +36,3 @@ There are none.
 - An empty response is a silent room, which a cue can use to fade the reverberation out.
 - A sample that's more than 300 dB below full scale (1e-15) counts as silence when it's played. But a room's correlation is that of its samples as they were given and trimmed, however faint, so only a room that's empty, all zeros or trimmed by 0 is silent there. A response's samples are held against that level once they're trimmed, so a trim can take a room below it or bring one back.
 - The limit of 2^32 is on a response as it's loaded. A trim may take its samples beyond that.
-- Rounding is relative to what shares a partition. So a sound can be followed by noise some 130 dB below it for up to 16 periods after its tail ends, and only then by exact silence.

@@ -53,6 +53,7 @@ int main(void) {
 - **The audio thread** should call only `process`, `cue` and `ring_out`, and leave them 128 KB of stack. The header asks for 116 KB, of which the library's own frames are at most 46 KB and the rest is margin. Touch that stack before the show, so that it's paged in. Link the program or plug-in that holds the library with `-Wl,-z,now`, which binds its imports at load time. Otherwise a first call may run the dynamic linker on the audio thread. Given that and the stack, the header of a release lists all three as calls that finish. That of a plain `stet build`, which proves no claims, says that they may stop.
 - **Prepare each audio thread** by running `reverb_TRY(NULL, 0);` on it once, before the show. That does nothing but have the system make the thread's copy of the library's thread-local data. Otherwise, in a plug-in, the thread's first `reverb_TRY` may call `malloc`, which can wait for a lock. The library can't prevent that, since it's the dynamic linker that asks. The step has to be in the code of the program or plug-in that holds the library, and it's the same with a heap or without. After it, playing and cueing never allocate.
 - **A block** may have any size from 1 to 2^20 samples. It's replaced by its reverberation, with no delay. A NaN, an infinity or a sample beyond 2^32 is played as silence and counted in `silenced`, and a room that has one is refused.
+- **Exact silence** comes at most 16,384 samples after a tail ends, or 16 blocks if that's longer. Until then there may be rounding noise, some 130 dB below the sound. A tail ends when the last input that wasn't silent has reached the end of the room's response. During a change or a ring-out, go by the longest room that can be heard.
 - **A cue** gives a room's number and the change's length in samples. Anything under 512 is stretched to 512, since it would click. The change starts after at most 2,048 samples, or one block if blocks are longer than 512, and `cue` returns exactly when. The new room comes in with its whole tail already ringing. That's an *ordinary* cue, and the other kind is a ring-out (see below). A cue of either kind replaces one that would start with it.
 - **A repeat** is a cue with the kind, the room and the length, once stretched, of that performer's last accepted cue. It's accepted and changes nothing, whether that change is waiting, under way or over, so a control surface may resend its state. It returns what's left of the original's wait, or 0 once that has passed. A different length hurries or slows the change.
 - **The budget** is in units of about one complex multiply-add, at the prices in src/work.stet. Once there's a second room, a block has to have room for an interrupted change, which costs up to three times as much as the longest room alone. `reverb_Setup_peak_work` gives the budget that the loaded rooms need, in whatever order they're loaded.
@@ -127,6 +128,7 @@ These are proved of the Stet source, for every input and any series of calls. `s
 - A room is kept as the transforms of just the samples that were given. Each sample is in exactly one partition, and each size of partition starts as far into the response as its sound is meant to be delayed.
 - A performer gets every room under its own number, as it's then trimmed. Loading, cues and playing never change a room.
 - `start` and `start_sharing` give the same value, so the two kinds sound the same and count the same work. Which memory they share is only tested.
+- No convolution takes in more than 16,384 samples of input at a time, or 16 blocks if that's longer. That's what limits the rounding noise after a tail, but the silence itself is only tested.
 - Work that's spread over several blocks is all done, once and in order, before its sound is played.
 
 **Trims**
@@ -161,6 +163,7 @@ These are proved of the Stet source, for every input and any series of calls. `s
 - The audio itself. A steady room is compared with plain convolution to the end of its tail, and changes with a plain crossfade of plain convolutions, including in a random show at every block size up to 1,100. The C tests run on the released build, with the widest vector code that the machine has, and again on a plain build without AVX-512.
 - The sound of ring-outs. Random mixes of both kinds of cue, with each number of places, are compared with plain convolutions of each share, and their answers with a plain model. Ring-outs among copies of one room leave its sound as it was. Noise dips as the table above says.
 - The sound of trims. Steady trimmed rooms, and random shows with trims and both kinds of cue, are compared with plain convolutions of the multiplied samples. A performer of either kind who has started doesn't hear a later trim, and nor do ordinary ones who are playing on other threads. A trim takes one copy of its room, which is freed with its last user.
+- That exact silence follows a tail in time, in random shows with both kinds of cue, at every block size up to 1,100 and some larger ones.
 - That a held note doesn't click, with either kind of cue or as places are used again, and that a gain's step is at most 3 / 512, which is tighter than what's proved. That the tick of an interrupted change is no louder than NOTES.md says.
 - That the correlation, which is worked out from the rooms' spectra, matches its definition at any length, loudness and trim, and that noise keeps to the 6.1 dB between rooms that were let in, trimmed or not.
 - The level through changes: on noise, on a held note at each difference in phase, on a sung note in rooms of real sizes, and on rooms that share their direct sound. That the rooms' total power stays at 1 through many interruptions.

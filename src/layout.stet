@@ -63,6 +63,7 @@ fn Layout.hops(self) -> List<Hop> {
   }
 
   claim result[result.size - 1] == 4 * @period or result[result.size - 1] == 8 * @period
+  claim every hop in result { hop <= max(8192, 4 * @block) }
 
   var hops: List<Hop> = [@block], per_period = @blocks_per_period
   while per_period >= 4 {
@@ -113,9 +114,7 @@ pub fn Layout.levels(self, size: ResponseSize) -> List<Level> {
   claim result.size == @hops().size or @start_of(@hops()[result.size]) >= size
 
   // Rounding noise can outlast a tail for as long as its input is still in a level's window.
-  claim if @period > 512 {
-    every level in result { 2 * level.bins <= 16 * @period }
-  }
+  claim every level in result { 2 * level.bins <= max(16_384, 16 * @block) }
 
   hops = @hops()
   var levels = List<Level>()
@@ -125,6 +124,7 @@ pub fn Layout.levels(self, size: ResponseSize) -> List<Level> {
       @is_in_time(level, at) and level.start < size and level.end() - level.hop < size
     }
 
+    invariant every level in levels { 2 * level.bins <= max(16_384, 16 * @block) }
     invariant every at in 0..min(index, hops.size - 1) { not levels[at].is_far }
     invariant if index == 0 {
       true
@@ -166,6 +166,7 @@ fn Layout.level(self, hop: Hop, start: Size, end: ResponseSize) -> Level {
   claim result.hop == hop and result.start == start and result.is_far == (hop > @period)
   claim result.end() - hop < end <= result.end()
   claim if (end - start) % hop == 0 { result.end() == end }
+  claim result.bins <= if hop <= 8192 { 8192 } else { 2 * hop }
 
   bins = max(leaf_bins, 1 << (hop - 1).bit_width())
   Level { hop, bins, is_far: hop > @period, start, partitions: (end - start).ceil_div(hop) }

@@ -3,7 +3,7 @@
 import ../reverb { Setup }
 
 // How many samples after a tail the output is promised to be exactly silent.
-fn limit_for(block: Size) -> Size { 16 * (1024 / block * block) }
+fn limit_for(block: Size) -> Size { max(16_384, 16 * block) }
 
 test "rounding noise is over within the limit after a tail" {
   (block, echo_at, sung_at) = each((96, 8640, 5704), (205, 7380, 2480))

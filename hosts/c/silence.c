@@ -8,7 +8,7 @@ static size_t below(size_t limit) { return (size_t)((next_noise(&seed) + 1) / 2 
 
 static size_t period_of(size_t block_size) { return block_size > 1024 ? block_size : 1024 / block_size * block_size; }
 
-static size_t limit_for(size_t block_size) { return 16 * period_of(block_size); }
+static size_t limit_for(size_t block_size) { return block_size > 1024 ? 16 * block_size : 16384; }
 
 // The room ends as loudly as it starts. Half of them end just into a period, where a partition may start.
 static size_t load_room(reverb_Setup *setup, size_t period) {

@@ -55,7 +55,10 @@ int main(void) {
 - **A block** may have any size from 1 to 2^20 samples. It's replaced by its reverberation, with no delay. A NaN, an infinity or a sample beyond 2^32 is played as silence and counted in `silenced`, and a room that has one is refused.
 - **Exact silence** comes at most 16,384 samples after a tail ends, or 16 blocks if that's longer. Until then there may be rounding noise, some 130 dB below the sound. A tail ends when the last input that wasn't silent has reached the end of the room's response. During a change or a ring-out, go by the longest room that can be heard.
 - **A cue** gives a room's number and the change's length in samples. Anything under 512 is stretched to 512, since it would click. The change starts after at most 2,048 samples, or one block if blocks are longer than 512, and `cue` returns exactly when. The new room comes in with its whole tail already ringing. That's an *ordinary* cue, and the other kind is a ring-out (see below). A cue of either kind replaces one that would start with it.
-- **A repeat** is a cue with the kind, the room and the length, once stretched, of that performer's last accepted cue. It's accepted and changes nothing, whether that change is waiting, under way or over, so a control surface may resend its state. It returns what's left of the original's wait, or 0 once that has passed. A different length hurries or slows the change.
+- **A repeat** is a cue with the kind, the room and the length, once stretched, of that performer's last accepted cue. It's accepted and changes nothing, whether that change is waiting, under way or over. It returns what's left of the original's wait, or 0 once that has passed.
+- **Resend a cue only with exactly the same length.** The library can't tell a resend from a new decision, so any other length starts a new change, even one that's off by a sample or is the time that's left.
+  - *An ordinary change* then sets off again from what can be heard, and takes the whole of the new length. Each starts slowly, so a stream of them all but stops it. A 2 s change that's resent before every block, over 96,000 and 96,001 in turn, takes 55 s to reach halfway. Resent 30 times a second with the time that's left, nearly all of it comes in the last 0.16 s.
+  - *A ring-out* that's under way then needs another place. If none is free, it's carried out as an ordinary cue, which cuts off the tail that was to ring out.
 - **The budget** is in units of about one complex multiply-add, at the prices in src/work.stet. Once there's a second room, a block has to have room for an interrupted change, which costs up to three times as much as the longest room alone. `reverb_Setup_peak_work` gives the budget that the loaded rooms need, in whatever order they're loaded.
 - **A room that would cancel another** is turned down with `cancels_room`, which gives the lowest number of a loaded room whose correlation with it is below -0.75. A bad sample is reported first, then the budget, and then this. Two rooms' correlation is the sum of the products of their samples, divided by the square root of the product of their sums of squares, or 0 if either is silent. The loaded room counts as it's now trimmed. So on white noise, an uninterrupted ordinary change from a steady room is never expected to be more than 6.1 dB below the quieter room.
   - *The remedy* is to flip the recording's polarity, by negating each sample, and load it again, or else to trim the loaded room by -1 first. If it then cancels a different room, flip that one too, or cut off the direct sound.

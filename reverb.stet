@@ -338,7 +338,7 @@ spec fn Setup.has_started(self, reverb: Reverb, room: Int) -> Bool {
 //
 // A cue with the room and the stretched length of the last one that was accepted is a repeat,
 // unless that was asked to ring out. It changes nothing, and returns what's left of that one's
-// wait, or 0.
+// wait, or 0. Any other length starts a new change, so resend a cue with exactly the same one.
 export fn Reverb.cue(edit self, room: Int, length: Int) -> Int fails Refusal {
   spec is_repeat = (old self).was_last_cued(:ordinary, room, max(length, 512))
 
@@ -389,7 +389,7 @@ export fn Reverb.cue(edit self, room: Int, length: Int) -> Int fails Refusal {
 //
 // It's a repeat if the last cue that was accepted was asked to ring out, with the same room and
 // stretched length. That changes nothing, and returns that one's answer, with what's left of its
-// wait.
+// wait. Any other length starts a new ring-out, which needs another place if that one is under way.
 export fn Reverb.ring_out(edit self, room: Int, length: Int) -> Cued fails Refusal {
   spec is_repeat = (old self).was_last_cued(:ring_out, room, max(length, 512))
 

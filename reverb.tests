@@ -509,6 +509,19 @@ test "a resent cue with a new length hurries the change, and is then a repeat" {
   expect not is_steady_from(30_390, gains) and is_steady_from(30_400, gains)
 }
 
+test "a cue that's resent with a length that's off by one starts a new change" {
+  var reverb = small_setup(64, 1024, [echo(0), []]).start(0)
+  _ = reverb.cue(1, 96_000)
+  var gains = reverb.play(ones(750 * 64))
+  (length, wait, silent_from) = each((96_000, 0, 97_024), (96_001, 1152, 145_153))
+  expect reverb.cue(1, length) == wait
+  gains.append(reverb.play(ones(100_000)))
+
+  expect gains[49_152].is_near(0.704, 0.001)
+  expect gains[97_280].is_near(if wait == 0 { 0.0 } else { 0.379 }, 0.001)
+  expect gains[silent_from - 100] > 0.0 and gains[silent_from..].all(gain => gain == 0.0)
+}
+
 test "a cue is a repeat if it's stretched to the same length, even after one that's refused" {
   var reverb = gain_meter(), gains = List<F32>()
   for _ in 0..64 {

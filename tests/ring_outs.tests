@@ -115,6 +115,23 @@ test "a second ring-out takes a second place, or else is an ordinary cue" {
   show.expect_output(heard)
 }
 
+test "a ring-out that's resent with another length needs another place, or loses its tail" {
+  (places, length, answer, heard) = each(
+    (1, 8000, Cued { wait: 1472, rings_out: false }, 0.0),
+    (2, 8000, Cued { wait: 1472, rings_out: true }, 1.0),
+    (1, 9600, Cued { wait: 0, rings_out: true }, 1.0),
+  )
+  var setup = Setup.with_places(64, Int.max_value(), places)
+  _ = setup.load(List.filled(40_000, F32(0)) + [1.0])
+  _ = setup.load([])
+  var show = Take { reverb: setup.start(0), sung_at: [0] }
+  expect show.reverb.ring_out(1, 9600) == ringing
+  show.play(25)
+  expect show.reverb.ring_out(1, length) == answer
+  show.play(300)
+  show.expect_output([(40_000, heard)])
+}
+
 test "a repeat gives the original's answer, even once a place is free" {
   var show = Take.new()
   _ = show.reverb.ring_out(1, 512)

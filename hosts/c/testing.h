@@ -3,6 +3,7 @@
 #define TESTING_H
 
 #include <stdio.h>
+#include <time.h>
 #include "reverb.h"
 #include "synthetic.h"
 
@@ -68,6 +69,12 @@ static inline float *new_noise(size_t size, uint64_t seed) {
   float *samples = new_samples(size);
   for (size_t at = 0; at < size; at++) samples[at] = (float)next_noise(&seed);
   return samples;
+}
+
+static inline double microseconds(void) {
+  struct timespec now;
+  clock_gettime(CLOCK_MONOTONIC, &now);
+  return (double)now.tv_sec * 1e6 + (double)now.tv_nsec / 1e3;
 }
 
 #endif

@@ -21,3 +21,22 @@ test "the levels cover a response end to end, each in time to be played" {
 
   expect covered >= size
 }
+
+// A cache keeps an address in the set that its low bits pick, and a set holds only a few lines. The
+// far level reads a wave from each of its partitions in turn, so if they crowded into a few sets,
+// its speed would depend on which pages the system had happened to give.
+test "the far level's partitions are spread evenly over any cache's sets" {
+  layout = Layout.new(each(List.filled_by(1100, at => at + 1) + [4096, 1 << 20]))
+  level = layout.levels(max(480_000, 60 * layout.period)).last() else panic("it has levels")
+  expect level.is_far
+
+  // This is how many waves fit before the sets repeat, which is after 4 to 256 KB.
+  for slots in [32, 512, 1024, 2048] {
+    var crowds = Map<Int, Int>()
+    for start in 0..level.spectra_size() by level.spectra_size() / level.partitions {
+      crowds.increment(start / 32 % slots)
+    }
+
+    expect crowds.values().max() == level.partitions.ceil_div(slots)
+  }
+}

@@ -85,6 +85,7 @@ hosts/c/musical.c plays sixteen performers among twelve rooms for 30 seconds. Wi
 - **Trim where you would load,** off the audio thread, and while nothing else is using the Setup. Performers from `reverb_Setup_start` may play on meanwhile, unless they share the Setup's heap.
 - **It's refused** with `unknown_room`, then with `bad_factor` if the factor is out of range or a NaN, and then with `cancels_room` if the room would cancel another as that's now trimmed, since a change between them would drop out. That gives the lowest such room, and can only happen when a trim reverses a room or brings it back from 0, even if it's a trim back to 1. To reverse two rooms that are alike, trim the first by 0, reverse the second, and then reverse the first.
 - **A trim costs** nothing while playing, and the budget stays the same, even for a room that's trimmed by 0.
+  - *Playing.* A sharing performer visited twelve ten-second rooms in 48 s of audio, in blocks of 64. That took 59 ms, whether each room was untrimmed or had been trimmed once or several times. Any show can be up to a tenth slower in memory that `malloc` has used before, which may be badly aligned, and a room's later trims may get such memory.
   - *Time.* It takes about 0.25 ms for each second of the room, and compares it with each other room, as loading does. That was 2.5 ms for a ten-second room alone, and 7 ms among twelve.
   - *Memory.* The Setup keeps one more copy of each room whose trim isn't 1, at about 8 bytes a sample, which is 3.9 MB for ten seconds. A trim makes its copy before it frees the last one, and that one stays for as long as any sharing performer who was started with it. Performers are no larger, and a room with no trim takes no copy.
 

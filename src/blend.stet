@@ -5,7 +5,7 @@
 // spectra, and only each room's gain is kept.
 
 import ./fader { Fold, Gains }
-import ./layout { Level }
+import ./layout { Level, Width }
 import ./samples { flushed, silence }
 import ./waves { Leaf, leaf_size }
 
@@ -16,7 +16,7 @@ pub type Blend {
   // How many partitions are stored.
   pub readonly stored: Size,
   // How many floats each one's spectrum takes.
-  pub readonly width: Int where leaf_size <= it <= 1 << 23,
+  pub readonly width: Width,
   pub readonly spectra: List<F32>,
   pub readonly strands: List<Strand>,
 }
@@ -32,7 +32,7 @@ pub spec fn Blend.passes(self) -> Int {
 pub fn Blend.new(level: Level, partitions: [Size]) -> Blend {
   require partitions.all(count => count <= level.partitions)
 
-  claim result.width == 2 * level.bins and result.stored <= level.partitions
+  claim result.width == level.width() and result.stored <= level.partitions
   claim result.passes() <= 3 * level.partitions
   claim every strand in result.strands {
     strand.room < partitions.size and result.stored + strand.partitions == partitions[strand.room]
@@ -44,7 +44,7 @@ pub fn Blend.new(level: Level, partitions: [Size]) -> Blend {
     if count > stored { strands.push(Strand { room, partitions: count - stored }) }
   }
 
-  Blend { stored, width: 2 * level.bins, spectra: silence(stored * 2 * level.bins), strands }
+  Blend { stored, width: level.width(), spectra: silence(stored * level.width()), strands }
 }
 
 // The fewest partitions that can be stored for no more work than storing all of them. Folding and

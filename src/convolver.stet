@@ -58,10 +58,10 @@ pub type Convolver {
   // How many steps have been done since the latest plan. Only the claims read it.
   steps_done: Size = 0,
 }
-  claim @transform.bins == @level.bins and @history.width == 2 * @level.bins
+  claim @transform.bins == @level.bins and @history.width == @level.width()
   claim @history.size == @level.spectra_size() and @history.fits(@memory_size)
   claim every filter in @filters { suits(filter, @level) }
-  claim @blend.width == 2 * @level.bins and @blend.stored <= @level.partitions
+  claim @blend.width == @level.width() and @blend.stored <= @level.partitions
   claim @blend.passes() <= 3 * @level.partitions
   claim every strand in @blend.strands {
     strand.room < @filters.size
@@ -87,11 +87,11 @@ pub type Convolver {
 
 fn suits(filter: Filter, level: Level) -> Bool {
   filter.partitions <= level.partitions
-    and filter.spectra().size == filter.partitions * (2 * level.bins)
+    and filter.spectra().size == filter.partitions * level.width()
 }
 
 fn voice_size(level: Level) -> Size {
-  2 * level.bins * if level.is_batched() { batch } else { 1 }
+  level.width() * if level.is_batched() { batch } else { 1 }
 }
 
 pub fn Convolver.rooms(self) -> Size { @filters.size }
@@ -380,7 +380,7 @@ inline fn Convolver.sound_of(self, edit memory: [F32], voice: Voice, leaf: Size)
   if @filters[room].partitions >= batch and @level.is_batched() {
     // Each quarter of the leaves starts its batches in a different hop, which evens out the work.
     hops = (@beat + ((batch * leaf) >> @level.leaves().trailing_zeros())) % batch
-    ahead_at = voice.at + 2 * @level.bins
+    ahead_at = voice.at + @level.width()
     if hops == 0 {
       return @history.batch_product(edit memory, filter, leaf, ahead_at)
     }

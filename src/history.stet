@@ -5,12 +5,12 @@
 // partition times the input that's as many hops old.
 
 import ./arena { Arena }
-import ./layout { Level, batch }
+import ./layout { Level, Width, batch }
 import ./waves { Leaf, leaf_size }
 
 pub type History {
   // How many floats a spectrum takes.
-  pub readonly width: Int where leaf_size <= it <= 1 << 23,
+  pub readonly width: Width,
   is_far: Bool,
   // Where the spectra are in the performer's memory.
   at: Size,
@@ -40,7 +40,7 @@ pub spec fn History.partitions_in(self, floats: Int) -> Int {
 pub fn History.new(level: Level, edit arena: Arena) -> History {
   size = level.spectra_size()
   at = arena.reserve(size + leaf_size)
-  History { width: 2 * level.bins, is_far: level.is_far, at, size, remembered: size }
+  History { width: level.width(), is_far: level.is_far, at, size, remembered: size }
 }
 
 // Makes it silent, without the work of clearing it.

@@ -7,7 +7,7 @@ test "a batch and the input that comes after it add up to each hop's sound" {
   (filter, leaf) = (noise(level.spectra_size(), 1), each(0, 1))
   var arena = Arena.new()
   var history = History.new(level, edit arena)
-  ahead_at = arena.reserve(3 * 256)
+  ahead_at = arena.reserve(3 * level.width())
   var memory = arena.allocate()
   for hop in 0..24 {
     history.turn()

@@ -11,13 +11,16 @@
 // response.
 
 import ./fft { Bins }
-import ./waves { leaf_bins }
+import ./waves { leaf_bins, leaf_size, wave_size }
 
 // A number of samples, up to the largest block.
 pub type Span = Int where 1 <= it <= 1 << 20
 
 // The size of a level's partitions, which is also how many samples go in and come out at a time.
 pub type Hop = Int where 1 <= it <= 1 << 22
+
+// How many floats it is from one of a level's spectra to the next.
+pub type Width = Int where leaf_size <= it <= (1 << 23) + wave_size
 
 // How many samples a response has. No list can hold more.
 pub type ResponseSize = Int where 0 <= it <= 1 << 48
@@ -225,8 +228,17 @@ pub fn Level.is_batched(self) -> Bool {
   if @bins > leaf_bins { @partitions >= batch } else { @partitions > 16 }
 }
 
+// How many zeros follow each of its spectra. The far level reads a wave from each of many in turn,
+// and if they were a power of two apart, they would compete for the same few lines of a cache.
+pub fn Level.gap(self) -> Size {
+  if @is_far { wave_size } else { 0 }
+}
+
+// How many floats a spectrum takes, with its gap.
+pub fn Level.width(self) -> Width { 2 * @bins + @gap() }
+
 // How many floats the spectra of all its partitions take.
-pub fn Level.spectra_size(self) -> Size { @partitions * (2 * @bins) }
+pub fn Level.spectra_size(self) -> Size { @partitions * @width() }
 
 // How many samples are played between a cue and the start of its change, if the cue comes after
 // this many blocks of a period. It waits for a period to start, and the far level then takes that

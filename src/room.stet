@@ -15,9 +15,10 @@ const least_correlation = -0.75
 // The transform flushes tiny numbers to zero. Above this norm, that's lost in its rounding.
 const faint_norm = 1e-6
 
-// The spectra of a room's partitions in one level, end to end.
+// The spectra of a room's partitions in one level, each followed by the level's gap.
 pub type Filter {
   pub readonly partitions: Size,
+  bins: Size,
   // All the room's levels share a list, so that it's large enough to be aligned.
   shared_spectra: Frozen<List<F32>>,
   start: Size,
@@ -38,8 +39,7 @@ simd fn Filter.product(self, other: Filter) -> F64 {
     sum += F64(math.dot(ours[start..end], theirs[start..end]))
   }
 
-  bins = ours.size / (2 * @partitions)
-  sum / F64(bins)
+  sum / F64(@bins)
 }
 
 // A response's filters, one for each level that it reaches. It's all that a performer needs of a
@@ -52,7 +52,7 @@ pub fn Spectra.filter(self, level: Size) -> Filter {
   claim @has_filter(level, result)
 
   if level < @filters.size { return @filters[level] }
-  Filter { partitions: 0, shared_spectra: Frozen.of([]), start: 0, end: 0 }
+  Filter { partitions: 0, bins: 0, shared_spectra: Frozen.of([]), start: 0, end: 0 }
 }
 
 // A copy that has memory of its own, which a plain copy would share.
@@ -140,6 +140,7 @@ fn Spectra.new(response: [F32], levels: [Level], transforms: [Frozen<Transform>]
   shared_spectra = Frozen.of(spectra)
   filters = List.filled_by(levels.size, index => Filter {
     partitions: levels[index].partitions,
+    bins: levels[index].bins,
     shared_spectra,
     start: starts[index],
     end: starts[index + 1],
@@ -168,6 +169,7 @@ fn add_partitions(response: [F32], level: Level, transform: Transform, edit spec
     window[..part.size].copy_from(part)
     window[part.size..level.hop].fill(0.0)
     spectra.append(transform.forward(window))
+    spectra.append(List.filled(level.gap(), F32(0)))
   }
 }
 
@@ -306,7 +308,9 @@ spec fn is_transformed(
 spec fn spectra_of(response: [F32], level: Level, transform: Transform, count: Int) -> [F32] {
   if count <= 0 { return [] }
   window = padded(response, level.start + (count - 1) * level.hop, level.hop, 2 * transform.bins)
-  spectra_of(response, level, transform, count - 1) + transform.forward(window)
+  spectra_of(response, level, transform, count - 1)
+    + transform.forward(window)
+    + List.filled(level.gap(), F32(0))
 }
 
 // Up to `count` samples of a response from `start` on, and then silence.

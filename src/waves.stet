@@ -10,7 +10,8 @@ pub type Leaf = [Wave; 4]
 
 pub const leaf_bins = 64
 
-// How many floats a leaf is stored in.
+// How many floats a wave and a leaf are stored in.
+pub const wave_size = 32
 pub const leaf_size = 128
 
 pub inline fn Wave.of(re: F32, im: F32) -> Wave { Wave { re: [re; 16], im: [im; 16] } }

@@ -20,6 +20,7 @@ There are none.
 14. A trim never changes the sound of a performer who has already started, or the budget that a show needs.
 15. A trim that would make two rooms cancel is refused, even one back to 1. Any other is refused only for an unknown room or a bad factor, and refusing one changes nothing.
 16. At every block size, the output is exactly silent from 16,384 samples after a tail ends, or from 16 blocks after if that's longer.
+17. The benchmark's figure for a block size, times a show's budget, covers that show's hardest block, apart from the system's own interruptions.
 
 ## Other rules
 - A change starts up to two periods after its cue, which is at most 43 ms at 48 kHz for blocks of up to 1,024 samples. The audio itself is never delayed.

@@ -59,23 +59,39 @@ int main(void) {
 - **Resend a cue only with exactly the same length.** The library can't tell a resend from a new decision, so any other length starts a new change, even one that's off by a sample or is the time that's left.
   - *An ordinary change* then sets off again from what can be heard, and takes the whole of the new length. Each starts slowly, so a stream of them all but stops it. A 2 s change that's resent before every block, over 96,000 and 96,001 in turn, takes 55 s to reach halfway. Resent 30 times a second with the time that's left, nearly all of it comes in the last 0.16 s.
   - *A ring-out* that's under way then needs another place. If none is free, it's carried out as an ordinary cue, which cuts off the tail that was to ring out.
-- **The budget** is in units of about one complex multiply-add, at the prices in src/work.stet. Once there's a second room, a block has to have room for an interrupted change, which costs up to three times as much as the longest room alone. `reverb_Setup_peak_work` gives the budget that the loaded rooms need, in whatever order they're loaded.
+- **The budget** is in units of about one complex multiply-add, at the prices in src/work.stet. Once there's a second room, a block has to have room for an interrupted change, which costs up to three times as much as the longest room alone. `reverb_Setup_peak_work` gives the budget that the loaded rooms need, in whatever order they're loaded. "Choose a budget", below, says how long a unit takes.
 - **A room that would cancel another** is turned down with `cancels_room`, which gives the lowest number of a loaded room whose correlation with it is below -0.75. A bad sample is reported first, then the budget, and then this. Two rooms' correlation is the sum of the products of their samples, divided by the square root of the product of their sums of squares, or 0 if either is silent. The loaded room counts as it's now trimmed. So on white noise, an uninterrupted ordinary change from a steady room is never expected to be more than 6.1 dB below the quieter room.
   - *The remedy* is to flip the recording's polarity, by negating each sample, and load it again, or else to trim the loaded room by -1 first. If it then cancels a different room, flip that one too, or cut off the direct sound.
   - *The cost* is in loading, where each room is compared with each earlier one, for the length of the shorter. That took about 0.1 ms for each second of each pair, so it grows with the square of the number of rooms. Twelve ten-second rooms load in 0.15 s, of which it's half, and a hundred two-second ones in 0.9 s, of which it's 0.8. Playing costs no more.
   - *The limit* is that this compares whole responses, two at a time. Single frequencies can still cancel, so a held tone may dip or vanish on the way. So can a mix of three or more rooms, which an interrupted change leaves.
 
-hosts/c/bench.c, which is built like the mixer, shows what a unit costs on your machine. Go by its slowest row for your block size, since that depends on the rooms. On one Xeon with AVX-512, two ten-second rooms at 48 kHz took about 0.5 ns a unit:
+## Choose a budget
+Run the benchmark on the show's machine while that's quiet, and give it your block size. It takes about 15 s and 0.5 GB for blocks of 64.
 
-| Block | It lasts | Steady | Cued in every block | Budget needed |
-|-:|-:|-:|-:|-:|
-| 16 | 333 µs | 0.6 µs | 12 µs | 32,588 |
-| 64 | 1,333 µs | 1.5 µs | 45 µs | 96,764 |
-| 256 | 5,333 µs | 6 µs | 180 µs | 354,956 |
+    cc -O2 -iquote dist/c hosts/c/bench.c dist/c/libreverb.a -pthread -lm -Wl,-z,now -o dist/bench
+    dist/bench 64
 
-Those are means. Even a steady room's work comes in bursts, so plan by the budget. On another Xeon, twelve such rooms took up to 2 ns a unit in their hardest block, and the system can add to that.
+It ends with a *figure*, as in "For blocks of 64, plan on 2.4 ns a unit." That times a show's budget covers a performer's hardest block, apart from the system's own interruptions. To turn time into a budget:
 
-hosts/c/musical.c plays sixteen performers among twelve rooms for 30 seconds. With sharing performers that takes about 0.5 s and 89 MB, or 0.75 s with only AVX2. Ordinary ones take 288 MB and four times as long to start. They have more to fetch as they play, so time the kind that you'll use. The code relies on fused multiply-adds, so expect a processor without them to be far slower.
+1. Take the time in each block that the audio thread can spare for reverberation, after the rest of the mixer and a margin for the system. The margin has to cover waking the thread, which added up to 30 µs to the smallest shows' blocks here.
+2. Divide it among the performers on that thread, since all their hardest blocks can come together.
+3. Divide each one's nanoseconds by the figure, and round down.
+
+So with 1,000 µs for four performers, each has a budget of 250,000 / 2.4 = 104,166. The other way round, a show whose `reverb_Setup_peak_work` is 96,764 needs 232 µs for each.
+
+The figure is the slowest of 18 shows, each timed by its hardest block as the least of five plays. They include tiny rooms, held places, a crowd of performers and a thread that sleeps between blocks. It's measured and not proved, and a show that stays in the cache may take a fifth as long. On one Xeon with AVX-512, at 48 kHz:
+
+| Block | It lasts | Figure | Budget for twelve ten-second rooms | Planned | Their hardest block | With sleeps between blocks | Steady mean |
+|-:|-:|-:|-:|-:|-:|-:|-:|
+| 16 | 333 µs | 3.4 ns | 32,588 | 111 µs | 53 µs | 73 µs | 0.5 µs |
+| 32 | 667 µs | 2.4 ns | 53,980 | 130 µs | 93 µs | 114 µs | 0.8 µs |
+| 64 | 1,333 µs | 2.4 ns | 96,764 | 232 µs | 142 µs | 231 µs | 1.2 µs |
+| 128 | 2,667 µs | 2.1 ns | 183,076 | 384 µs | 333 µs | 366 µs | 2.5 µs |
+| 256 | 5,333 µs | 2.1 ns | 354,956 | 745 µs | 610 µs | 743 µs | 4.8 µs |
+
+Don't plan by a mean, since even a steady room's work comes in bursts.
+
+hosts/c/musical.c plays sixteen performers among twelve rooms for 30 seconds. With sharing performers that takes about 0.5 s and 90 MB, or 0.75 s with only AVX2. Ordinary ones take 288 MB and four times as long to start. They have more to fetch as they play, so time the kind that you'll use. The code relies on fused multiply-adds, so expect a processor without them to be far slower.
 
 ## Trim a room's level
 `reverb_Setup_trim(&setup.ok, room, factor)` makes a loaded room as if each of its samples had been multiplied by a factor from -16 to 16. So 0.5 halves it, -1 reverses its polarity, and 0 silences it. It keeps its number and its length. The call returns a `reverb_NothingOrRefusal`.
@@ -98,7 +114,7 @@ Give each performer from 0 to 4 *places* for ring-outs, by calling `reverb_Setup
 - **A place comes free** at its ring-out's start, plus its length, plus the length of the performer's longest room, whichever rooms it was between. A ring-out that starts at that sample or later can have it, even if it's cued before then. It comes free sooner only with the place of a later ring-out, which frees all the earlier ones. An ordinary cue frees none.
 - **A place costs** about as much as a performer who has none, apart from the rooms.
   - *Budget.* Each adds the whole budget again, and a unit for each sample of a block. So two ten-second rooms in blocks of 64 need 96,764 with no places, 290,420 with two and 484,076 with four. With only one room, places cost nothing.
-  - *Time.* A free place takes none, and a held one up to as long as the performer would alone. On one Xeon, those rooms' steady blocks took 2.5 µs with four places free, 5.5 with one held and 14 with all four. Cued in every block, they took 65, 90 and 200 µs. Each place also took 4 ms to start.
+  - *Time.* A free place takes none, and a held one up to as long as the performer would alone. On one Xeon, those rooms' steady blocks took a mean of 1.2 µs with four places free, 2.5 with one held and 6.4 with all four. Cued in every period, they took 39, 68 and 175 µs. Each place also took 4 ms to start.
   - *Memory.* Each takes the 9 or 18 bytes for each sample of the longest room again, free or held, which is 4.5 MB for those two. It needs no copy of the rooms, for either kind of performer.
 
 **A ring-out can dip,** since the new room fills from empty while the old one dies away. The 6.1 dB rule doesn't cover it, and there's no limit: if the new room's first echo comes after the old one's tail has ended, there's silence between them. This is how far steady noise dips on the way into a room that takes ten seconds to fall by 60 dB, from one that's as loud:
@@ -110,7 +126,7 @@ Give each performer from 0 to 4 *places* for ring-outs, by calling `reverb_Setup
 | A 2 s hall | 3.5 dB | 3.5 dB | 5 dB | 4 dB |
 
 ## How it works
-A response is cut into partitions that grow along it, which are 64, 512 and 8,192 samples for blocks of 64 (src/layout.stet). The largest are convolved a share in each block of one *period*, which is about 1,024 samples. A cue works out the rest of their sound again for the new room, so it needn't wait for a whole partition (src/convolver.stet). All the rooms share one history of the input, and a partition is fetched once for four of its turns (src/history.stet).
+A response is cut into partitions that grow along it, which are 64, 512 and 8,192 samples for blocks of 64 (src/layout.stet). The largest are convolved a share in each block of one *period*, which is about 1,024 samples. A cue works out the rest of their sound again for the new room, so it needn't wait for a whole partition (src/convolver.stet). Their spectra are spaced so that they don't compete in the cache. All the rooms share one history of the input, and a partition is fetched once for four of its turns (src/history.stet).
 
 A change is an equal-power crossfade, and a cue that interrupts it folds what could be heard into one blended response, so there are never more than two convolutions (src/fader.stet and src/blend.stet).
 
@@ -178,4 +194,4 @@ These are proved of the Stet source, for every input and any series of calls. `s
 - That the loudest samples don't overflow, even with the largest trim, and that a dying sound or gain leaves no subnormal numbers, which are slow, in the stored spectra or gains. Input that's nearly 300 dB down can still give a few in the output. In a room that's as faint, it can double a block's time.
 - That `load`, `trim`, `start`, `start_sharing` and `peak_work` don't panic. They keep checks at run time, such as that a room's partitions suit a level, and one that failed would abort the process. So does running out of memory, unless the call is made in `reverb_TRY`.
 
-How well the counted work follows real time is only measured. On one machine, a unit of the budget took from 0.3 to 2 ns in the hardest block, for blocks of 16 or more. Small blocks, and three or more rooms of about the longest length, are the slowest for their count.
+How well the counted work follows real time is only measured. slow/budget.sh holds the benchmark's figure against some 200 other shows, and slow/trims.sh times trimmed rooms against untrimmed ones. Run them on a quiet machine.

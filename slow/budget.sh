@@ -10,8 +10,7 @@ done
 
 status=0
 for size in 16 32 64 128 256; do
-  figure=$(./bench $size | awk -v size=$size '$1 == size && $NF > most { most = $NF } END { print most }')
-  if [ -z "$figure" ]; then echo "There's no figure for blocks of $size."; fi
+  figure=$(./bench $size | sed -n 's/.* plan on \(.*\) ns a unit\.$/\1/p')
   ./planned $size "$figure" || status=1
 done
 exit $status

@@ -1,7 +1,17 @@
 #!/bin/sh
-# Checks that the benchmark builds and runs to its end.
+# Checks that the benchmark gives a figure for the block sizes that it's asked for, and that no row is slower.
+# slow/budget.sh checks the figure against other shows.
 set -eu
 
 stet build --lib c reverb.stet -o dist/timing
-cc -O2 -Wall -Wextra -iquote dist/timing hosts/c/bench.c dist/timing/libreverb.a -pthread -lm -Wl,-z,now -o dist/timing/bench
-dist/timing/bench
+cd dist/timing
+cc -O2 -Wall -Wextra -iquote . ../../hosts/c/bench.c libreverb.a -pthread -lm -Wl,-z,now -o bench
+./bench 32 441 > rows.txt
+for size in 32 441; do
+  figure=$(sed -n "s/^For blocks of $size, plan on \(.*\) ns a unit\.$/\1/p" rows.txt)
+  awk -v size=$size -v figure="$figure" '$1 == size && $NF > most { most = $NF } END { exit !(0 < most && most <= figure + 0) }' rows.txt
+done
+
+for size in 0 64x 1048577; do
+  if ./bench $size 2> /dev/null; then exit 1; fi
+done

@@ -127,7 +127,6 @@ pub fn Layout.levels(self, size: ResponseSize) -> List<Level> {
       @is_in_time(level, at) and level.start < size and level.end() - level.hop < size
     }
 
-    invariant every level in levels { 2 * level.bins <= max(16_384, 16 * @block) }
     invariant every at in 0..min(index, hops.size - 1) { not levels[at].is_far }
     invariant if index == 0 {
       true

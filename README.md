@@ -50,7 +50,7 @@ int main(void) {
   - *Choose `reverb_Setup_start`* unless you know that the performers will be played on one thread. Its performer shares nothing with the Setup or any other performer, so each can play on a thread of its own. That costs a copy of all the rooms, and about 0.4 ms to start for each second of them.
   - *Choose `reverb_Setup_start_sharing`* to save that for performers that you play on one thread. They share the Setup's rooms, which are freed with the last of them. Never use two of them, or one of them and the Setup, on two threads at once. That includes loading, trimming, starting and dropping. For a group on each thread, load a Setup for each.
 - **Memory.** Each copy of a long room takes about 8 bytes a sample, or 16 if the whole room is over 120 dB down. Besides its rooms, each Reverb takes about 9 for each sample of the longest room, or 18 if three rooms are about that long. Those can double if the block size isn't a power of two, as they do at 513. If you use `reverb_TRY`, the header has both kinds use the Setup's heap, and a heap takes one call at a time. So for separate threads, use no heap, or a Setup and a heap for each.
-- **The audio thread** should call only `process`, `cue` and `ring_out`, and leave them 128 KB of stack. The header asks for 116 KB, of which the library's own frames are at most 46 KB and the rest is margin. Touch that stack before the show, so that it's paged in. Link the program or plug-in that holds the library with `-Wl,-z,now`, which binds its imports at load time. Otherwise a first call may run the dynamic linker on the audio thread. Given that and the stack, the header of a release lists all three as calls that finish. That of a plain `stet build`, which proves no claims, says that they may stop.
+- **The audio thread** should call only `process`, `cue` and `ring_out`, and leave them 128 KB of stack. The header asks for 112 KB, of which the library's own frames are at most 43 KB and the rest is margin. Touch that stack before the show, so that it's paged in. Link the program or plug-in that holds the library with `-Wl,-z,now`, which binds its imports at load time. Otherwise a first call may run the dynamic linker on the audio thread. Given that and the stack, the header of a release lists all three as calls that finish. That of a plain `stet build`, which proves no claims, says that they may stop.
 - **Prepare each audio thread** by running `reverb_TRY(NULL, 0);` on it once, before the show. That does nothing but have the system make the thread's copy of the library's thread-local data. Otherwise, in a plug-in, the thread's first `reverb_TRY` may call `malloc`, which can wait for a lock. The library can't prevent that, since it's the dynamic linker that asks. The step has to be in the code of the program or plug-in that holds the library, and it's the same with a heap or without. After it, playing and cueing never allocate.
 - **A block** may have any size from 1 to 2^20 samples. It's replaced by its reverberation, with no delay. A NaN, an infinity or a sample beyond 2^32 is played as silence and counted in `silenced`, and a room that has one is refused.
 - **Exact silence** comes at most 16,384 samples after a tail ends, or 16 blocks if that's longer. Until then there may be rounding noise, some 130 dB below the sound. A tail ends when the last input that wasn't silent has reached the end of the room's response. During a change or a ring-out, go by the longest room that can be heard.

@@ -122,32 +122,53 @@ test "a bad cue is refused, and leaves the cue before it in place" {
   expect reverb == before
 }
 
-// A cue, and how many blocks are played after it.
+type Kind = ordinary | ring_out
 type RoomNumber = Int where 0 <= it < 4
 type ShortLength = Int where 0 <= it <= 900
-type Pause = Int where 0 <= it <= 25
-data Step { room: RoomNumber, length: ShortLength, blocks: Pause }
+type Pause = Int where 0 <= it <= 1020
+
+// A cue, and how many samples are played after it, which is rounded up to whole blocks.
+data Step { kind: Kind = :ordinary, room: RoomNumber, length: ShortLength, pause: Pause }
+type FewSteps = List<Step> where it.size <= 8
+
+// The same cues, but all of one kind and at most 25 blocks apart, so that most interrupt another.
+fn quick_cues(kind: Kind, steps: [Step], block: SmallBlock) -> List<Step> {
+  steps.map(step => Step { ..step, kind, pause: step.pause % 26 * block })
+}
+
+fn Reverb.give(edit self, step: Step) -> Cued {
+  match step.kind {
+    :ordinary => Cued { wait: @cue(step.room, step.length), rings_out: false }
+    :ring_out => @ring_out(step.room, step.length)
+  }
+}
+
+// A cue's answer, with the sample at which it was told that it would start.
+data Answer { start: Int, rings_out: Bool }
+
+// Enough noise for the steps, and for the last of them to end.
+fn input_for(steps: [Step], block: SmallBlock) -> List<F32> {
+  noise((steps.sum(step => step.pause.round_up(block)) + 1200).round_up(block), 9)
+}
+
+// Plays all of the input, and gives each step's cue on the way.
+fn Reverb.perform(edit self, steps: [Step], input: [F32]) -> (List<F32>, List<Answer>) {
+  var output = List<F32>(), answers = List<Answer>()
+  for step in steps {
+    (now, cued) = (output.size, @give(step))
+    answers.push(Answer { start: now + cued.wait, rings_out: cued.rings_out })
+    output.append(@play(input[now..now + step.pause.round_up(@show.layout.block)]))
+  }
+
+  output.append(@play(input[output.size..]))
+  (output, answers)
+}
 
 // A cue as the mixer knows it, with the sample at which it was told that the change would start.
 data Planned { room: RoomNumber, start: Int, length: Int }
 
 // One is all head, one is silent, and two have tails of different lengths.
 fn four_rooms() -> List<List<F32>> { [noise(90, 1), noise(11, 2), noise(150, 3), []] }
-
-fn Reverb.perform(edit self, input: [F32], steps: [Step]) -> (List<F32>, List<Planned>) {
-  var output = List<F32>(), plan = List<Planned>()
-  for step in steps {
-    now = output.size
-    start = now + @cue(step.room, step.length)
-    length = max(step.length, 512)
-    is_repeat = plan.last() is some(last) and last.room == step.room and last.length == length
-    if not is_repeat { plan.push(Planned { room: step.room, start, length }) }
-    output.append(@play(input[now..now + step.blocks * @show.layout.block]))
-  }
-
-  output.append(@play(input[output.size..]))
-  (output, plan)
-}
 
 fn Planned.moved_at(self, time: Int) -> F64 {
   progress = (F64(time - @start) / F64(@length)).clamp(0.0, 1.0)
@@ -189,26 +210,16 @@ fn plain_output(
   output
 }
 
-fn expect_plain_changes(block: SmallBlock, steps: [Step], rooms: [List<F32>]) {
-  var reverb = small_setup(block, 16, rooms).start(0)
-  input = noise((steps.sum(step => step.blocks) * block + 1000).round_up(block), 9)
-  (output, plan) = reverb.perform(input, steps)
-  for time, expected in plain_output(input, rooms, plan) {
-    expect F64(output[time]).is_near(expected, 2e-5)
-  }
-}
-
-type FewSteps = List<Step> where it.size <= 8
-
 test "changes are a crossfade of plain convolutions" (block: SmallBlock, steps: FewSteps) {
-  expect_plain_changes(block, steps, four_rooms())
+  expect_plain_show(block, 0, quick_cues(:ordinary, steps, block), four_rooms())
 }
 
 test "a change can be interrupted at any block, for any room" {
-  first = Step { room: 2, length: 0, blocks: each(0, 1, 2, 3, 23, 24, 25) }
-  second = Step { room: each(0..4), length: 600, blocks: 25 }
-  steps = [first, Step { ..first, room: 1, blocks: 17 }, second]
-  expect_plain_changes(each(5, 20), steps, four_rooms())
+  block = each(5, 20)
+  first = Step { room: 2, length: 0, pause: each(0, 1, 2, 3, 23, 24, 25) * block }
+  second = Step { room: 1, length: 0, pause: 17 * block }
+  third = Step { room: each(0..4), length: 600, pause: 25 * block }
+  expect_plain_show(block, 0, [first, second, third], four_rooms())
 }
 
 type ManySteps = List<Step> where it.size <= 40
@@ -216,18 +227,8 @@ type ManySteps = List<Step> where it.size <= 40
 // Blocks of 2 have a far level of 128 samples, so cues land all over its hops and its batches.
 test "changes are a crossfade of plain convolutions in the far level too" (steps: ManySteps) {
   rooms = [700, 100, 1100, 300].map(size => room_response(size, 30.0, size))
-  expect_plain_changes(2, [Step { room: 0, length: 0, blocks: 25 }].repeat(8) + steps, rooms)
-}
-
-// A cue of either kind, and about a quarter as many samples as are played after it.
-data Move { kind: CueKind, room: RoomNumber, length: ShortLength, pause: u8 }
-type FewMoves = List<Move> where it.size <= 8
-
-fn Reverb.make(edit self, move: Move) -> Cued {
-  match move.kind {
-    :ordinary => Cued { wait: @cue(move.room, move.length), rings_out: false }
-    :ring_out => @ring_out(move.room, move.length)
-  }
+  filling = Step { room: 0, length: 0, pause: 400 }
+  expect_plain_show(2, 0, [filling] + quick_cues(:ordinary, steps, 2), rooms)
 }
 
 // The plain model of both kinds of cue, for a performer who starts in room 0. It never lets go of
@@ -240,7 +241,7 @@ type Plan {
 }
 
 // Returns whether the cue rings out.
-fn Plan.add(edit self, kind: CueKind, cue: Planned, setup: Setup) -> Bool {
+fn Plan.add(edit self, kind: Kind, cue: Planned, setup: Setup) -> Bool {
   @ordinary.retain(other => other.start != cue.start)
   @ring_outs.retain(other => other.start != cue.start)
   @placed.retain(other => other.start != cue.start)
@@ -292,24 +293,20 @@ fn Plan.output(self, input: [F32], rooms: [List<F32>]) -> List<F64> {
   List.filled_by(input.size, time => sounds.sum(sound => sound[time]))
 }
 
-fn expect_plain_moves(block: SmallBlock, places: PlaceCount, moves: [Move], rooms: [List<F32>]) {
-  setup = small_setup(block, 16, rooms, places)
-  input = noise((moves.sum(move => 4 * Int(move.pause) + block) + 1200).round_up(block), 9)
-  var reverb = setup.start(0), plan = Plan {}, output = List<F32>(), last: Move? = none
-  for move in moves {
-    now = output.size
-    asked = Move { ..move, length: max(move.length, 512), pause: 0 }
-    answer = reverb.make(move)
-    if asked != last {
-      cue = Planned { room: move.room, start: now + answer.wait, length: asked.length }
-      expect answer.rings_out == plan.add(move.kind, cue, setup)
-    }
+// Expects each cue's answer, and each sample, to be what the plain model says.
+fn expect_plain_show(block: SmallBlock, places: PlaceCount, steps: [Step], rooms: [List<F32>]) {
+  (setup, input) = (small_setup(block, 16, rooms, places), input_for(steps, block))
+  var reverb = setup.start(0), plan = Plan {}, last: Step? = none
+  (output, answers) = reverb.perform(steps, input)
+  for index, step in steps {
+    asked = Step { ..step, length: max(step.length, 512), pause: 0 }
+    if asked == last { continue }
 
+    cue = Planned { room: step.room, start: answers[index].start, length: asked.length }
+    expect answers[index].rings_out == plan.add(step.kind, cue, setup)
     last = asked
-    output.append(reverb.play(input[now..now + (4 * Int(move.pause)).round_up(block)]))
   }
 
-  output.append(reverb.play(input[output.size..]))
   for time, expected in plan.output(input, rooms) {
     expect F64(output[time]).is_near(expected, 2e-5)
   }
@@ -318,25 +315,25 @@ fn expect_plain_moves(block: SmallBlock, places: PlaceCount, moves: [Move], room
 test "any mix of cues is answered and sounds as the plain model says" (
   block: SmallBlock,
   places: PlaceCount,
-  moves: FewMoves,
+  steps: FewSteps,
 ) {
   set_time_limit(120s)
-  expect_plain_moves(block, places, moves, [noise(40, 1), noise(11, 2), noise(70, 3), []])
+  expect_plain_show(block, places, steps, [noise(40, 1), noise(11, 2), noise(70, 3), []])
 }
 
 test "so does a long show, in which places are used again and again" {
   set_time_limit(120s)
   (block, places, seed) = (each(2, 7), each(0..=4), each(1, 2))
   var rng = random.new(10 * seed + places)
-  moves = List.filled_by(24, _ => Move {
+  steps = List.filled_by(24, _ => Step {
     kind: if rng.below(4) == 0 { :ordinary } else { :ring_out },
     room: rng.below(4),
     length: rng.below(900),
-    pause: u8(rng.below(256) >> rng.below(4)),
+    pause: 4 * (rng.below(256) >> rng.below(4)),
   })
 
   rooms = [300, 30, 500, 0].map(size => room_response(size, 30.0, size))
-  expect_plain_moves(block, places, moves, rooms)
+  expect_plain_show(block, places, steps, rooms)
 }
 
 test "ring-outs among copies of one room neither lose nor double anything" (
@@ -344,14 +341,12 @@ test "ring-outs among copies of one room neither lose nor double anything" (
   steps: [Step; 4],
 ) {
   response = noise(90, 1)
-  var reverb = small_setup(block, 16, [response].repeat(4), 4).start(0), output = List<F32>()
-  input = noise((steps.sum(step => step.blocks) * block + 1100).round_up(block), 9)
-  for step in steps {
-    expect reverb.ring_out(step.room, step.length).rings_out
-    output.append(reverb.play(input[output.size..output.size + step.blocks * block]))
-  }
-
-  expect_convolution(output + reverb.play(input[output.size..]), input, response)
+  ring_outs = quick_cues(:ring_out, steps, block)
+  input = input_for(ring_outs, block)
+  var reverb = small_setup(block, 16, [response].repeat(4), 4).start(0)
+  (output, answers) = reverb.perform(ring_outs, input)
+  expect answers.all(answer => answer.rings_out)
+  expect_convolution(output, input, response)
 }
 
 // Plays a held note, and cues a random room every few blocks. With places, most cues are ring-outs.
@@ -536,9 +531,9 @@ test "a cue is a repeat if it's stretched to the same length, even after one tha
 }
 
 test "a cue isn't a repeat if another has been accepted since" {
-  first = Step { room: 2, length: 600, blocks: 9 }
-  between = Step { ..each(Step { ..first, room: 1 }, Step { ..first, length: 601 }), blocks: 0 }
-  expect_plain_changes(5, [first, between, first], four_rooms())
+  first = Step { room: 2, length: 600, pause: 45 }
+  between = Step { ..each(Step { ..first, room: 1 }, Step { ..first, length: 601 }), pause: 0 }
+  expect_plain_show(5, 0, [first, between, first], four_rooms())
 }
 
 // Sends a cue again. A short one may come with any length that's stretched to the same, and a cue
@@ -557,7 +552,7 @@ test "however cues are repeated, the sound and the work are what they'd have bee
   setup = small_setup(block, 16, four_rooms())
   var once = setup.start(0), again = setup.start(0), rng = random.new(seed)
   var last = Planned { room: 0, start: 0, length: 0 }, now = 0
-  for step in steps {
+  for step in quick_cues(:ordinary, steps, block) {
     (room, length) = (step.room, max(step.length, 512))
     if room != last.room or length != last.length {
       last = Planned { room, start: now + once.cue(room, step.length), length }
@@ -565,7 +560,7 @@ test "however cues are repeated, the sound and the work are what they'd have bee
     }
 
     // Some of the pauses outlast their change.
-    for _ in 0..step.blocks + rng.below(2) * 1000 / block {
+    for _ in 0..(step.pause + rng.below(2) * 1000) / block {
       for _ in 0..rng.below(3) {
         expect again.resend(last, edit rng) == max(last.start - now, 0)
       }
@@ -581,15 +576,15 @@ test "however cues are repeated, the sound and the work are what they'd have bee
 test "a resent cue of either kind keeps its answer, and changes neither the sound nor the work" (
   block: SmallBlock,
   places: PlaceCount,
-  moves: FewMoves,
+  steps: FewSteps,
 ) {
   setup = small_setup(block, 16, four_rooms(), places)
   var once = setup.start(0), again = setup.start(0)
-  for move in moves {
-    answer = once.make(move)
-    expect again.make(move) == answer
-    for played in 0..4 * Int(move.pause) by block {
-      expect again.make(move) == Cued { ..answer, wait: max(answer.wait - played, 0) }
+  for step in steps {
+    answer = once.give(step)
+    expect again.give(step) == answer
+    for played in 0..step.pause by block {
+      expect again.give(step) == Cued { ..answer, wait: max(answer.wait - played, 0) }
 
       var expected = noise(block, played), heard = noise(block, played)
       expect again.process(edit heard) == once.process(edit expected)
@@ -834,8 +829,8 @@ test "the loudest samples that are allowed don't overflow" {
 fn Reverb.hardest_block(edit self, steps: [Step]) -> Int {
   var hardest = 0, block = List.filled(@show.layout.block, F32(0))
   for step in steps {
-    _ = @cue(step.room % @show.rooms, step.length)
-    for _ in 0..step.blocks { hardest = max(hardest, @process(edit block).work) }
+    _ = @give(Step { ..step, room: step.room % @show.rooms })
+    for _ in 0..step.pause by block.size { hardest = max(hardest, @process(edit block).work) }
   }
 
   hardest
@@ -844,13 +839,13 @@ fn Reverb.hardest_block(edit self, steps: [Step]) -> Int {
 test "a room costs no more once a change to it is over than if it had been started in" {
   setup = small_setup(4, 16, [noise(300, 1), noise(90, 2), noise(200, 3)])
   var changed = setup.start(0), steady = setup.start(1)
-  interrupted = Step { room: 2, length: 600, blocks: 20 }
+  interrupted = Step { room: 2, length: 600, pause: 80 }
   _ = changed.hardest_block(
-    [interrupted].repeat(each(0, 1)) + [Step { room: 1, length: 600, blocks: 20 }]
+    [interrupted].repeat(each(0, 1)) + [Step { room: 1, length: 600, pause: 80 }]
   )
   _ = changed.play(noise(800, 4))
 
-  staying = [Step { room: 1, length: 0, blocks: 16 }].repeat(4)
+  staying = [Step { room: 1, length: 0, pause: 256 }]
   expect changed.hardest_block(staying) == steady.hardest_block(staying)
 }
 
@@ -870,41 +865,38 @@ test "no block breaks the budget, whichever rooms were let in" (
 
   if setup.rooms.is_empty() { return }
   var reverb = setup.start(0)
-  expect reverb.hardest_block(steps) <= limit
+  expect reverb.hardest_block(quick_cues(:ordinary, steps, block)) <= limit
 }
 
 test "no mix of cues takes a block over the budget that its rooms were said to need" (
   block: SmallBlock,
   places: PlaceCount,
   sizes: [u8; 4],
-  moves: [Move],
+  steps: [Step],
 ) {
   setup = small_setup(block, 16, sizes.map(size => noise(size, 1)), places)
-  var reverb = setup.start(0), audio = List.filled(block, F32(0))
-  peak = setup.peak_work()
-  for move in moves {
-    _ = reverb.make(move)
-    for _ in 0..move.pause by block { expect reverb.process(edit audio).work <= peak }
-  }
+  var reverb = setup.start(0)
+  hurried = steps.map(step => Step { ..step, pause: step.pause / 4 })
+  expect reverb.hardest_block(hurried) <= setup.peak_work()
 }
 
 test "a place takes no work before it's held, or once it's free again" {
   rooms = [noise(300, 1), noise(90, 2)]
   var placed = small_setup(4, 16, rooms, 4).start(0), plain = small_setup(4, 16, rooms).start(0)
-  staying = Step { room: 0, length: 0, blocks: 16 }
-  expect placed.hardest_block([staying].repeat(4)) == plain.hardest_block([staying].repeat(4))
+  staying = Step { room: 0, length: 0, pause: 256 }
+  expect placed.hardest_block([staying]) == plain.hardest_block([staying])
 
   expect placed.ring_out(1, 512) == Cued { wait: plain.cue(1, 512), rings_out: true }
   until_free = noise(16 + (512 + 300).round_up(16), 3)
   _ = placed.play(until_free)
   _ = plain.play(until_free)
-  moved = [Step { ..staying, room: 1 }].repeat(4)
+  moved = [Step { ..staying, room: 1 }]
   expect placed.hardest_block(moved) == plain.hardest_block(moved)
 }
 
 // Interrupts a change to the room in every period. The lengths differ, so that none is a repeat.
 fn interruptions(room: RoomNumber, layout: Layout) -> List<Step> {
-  List.filled_by(34, turn => Step { room, length: 900 - turn, blocks: layout.blocks_per_period })
+  List.filled_by(34, turn => Step { room, length: 900 - turn, pause: layout.period })
 }
 
 test "the peak is reached, so no room is turned down needlessly" (

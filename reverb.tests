@@ -1,42 +1,39 @@
 import math { pi }
 import random
-import ./src/signals { convolved_at, noise, norm, room_response, times }
+import ./src/signals { convolved_at, echo, noise, norm, ones, room_response, times }
+import ./tests/plain_model { Planned, expect_convolution, expect_plain_show }
+import ./tests/shows {
+  FewSteps, RoomNumber, ShortLength, SmallBlock, Step, four_rooms, give, input_for, perform, play,
+  quick_cues,
+}
 
-const no_limit = Int.max_value()
+pub const no_limit = Int.max_value()
 
-// A short period brings the head, the tail and many periods within reach of a short test.
-fn small_setup(block: Span, period: Span, responses: [List<F32>], places: PlaceCount = 0) -> Setup {
-  var setup = Setup { layout: Layout.new(block, period), budget: no_limit, places }
+// A short period brings the near levels, the far one and many periods within reach of a short test.
+pub fn small_setup(
+  block: Span,
+  period: Span,
+  responses: [List<F32>],
+  places: PlaceCount = 0,
+  budget: Int = no_limit,
+) -> Setup {
+  var setup = Setup { layout: Layout.new(block, period), budget, places }
   for response in responses { _ = setup.load(response) }
   setup
 }
 
-// Plays the input, padded with silence to a whole number of blocks.
-fn Reverb.play(edit self, input: [F32]) -> List<F32> {
-  var audio = copy input
-  audio.grow_to(input.size.round_up(@show.layout.block), 0.0)
-  for at in 0..audio.size by @show.layout.block {
-    _ = @process(edit audio[at..at + @show.layout.block])
-  }
+pub fn show_of(setup: Setup) -> Show { setup.show() }
 
-  audio
-}
+pub fn block_size_of(reverb: Reverb) -> Span { reverb.show.layout.block }
 
-fn expect_convolution(output: [F32], input: [F32], response: [F32]) {
-  tolerance = 2e-6 * max(norm(response), 1.0)
-  for time, sample in output {
-    expect F64(sample).is_near(convolved_at(input, response, time), tolerance)
-  }
-}
-
-type SmallBlock = Int where 1 <= it <= 20
+pub fn room_count_of(reverb: Reverb) -> Size { reverb.show.rooms }
 
 test "a steady room is plain convolution" (block: SmallBlock, size: u8, other_size: u8) {
   // The other room is flipped, since the two would cancel otherwise, when they're short.
   (response, other) = (noise(size, 1), noise(other_size, 2).map(sample => -sample))
   var reverb = small_setup(block, 16, [other, response]).start(1)
   input = noise(300, 3) + List.filled(350, F32(0))
-  expect_convolution(reverb.play(input), input, response)
+  expect_convolution(play(edit reverb, input), input, response)
 }
 
 // Trims go in eighths, from -16 to 15.875.
@@ -54,7 +51,7 @@ test "a steady trimmed room is plain convolution with its response times its las
   setup.trim(0, factor_of(last))
   var reverb = setup.start(0)
   input = noise(300, 3) + List.filled(350, F32(0))
-  expect_convolution(reverb.play(input), input, times(response, factor_of(last)))
+  expect_convolution(play(edit reverb, input), input, times(response, factor_of(last)))
 }
 
 test "a trim can bring back a room that's too faint to be played, or leave one too faint" {
@@ -68,7 +65,7 @@ test "a trim can bring back a room that's too faint to be played, or leave one t
   var setup = small_setup(8, 32, [echo(300, sample)])
   setup.trim(0, factor)
   var trimmed = setup.start(0), reworked = small_setup(8, 32, [echo(300, sample * factor)]).start(0)
-  (heard, expected) = (trimmed.play(ones(400))[350], reworked.play(ones(400))[350])
+  (heard, expected) = (play(edit trimmed, ones(400))[350], play(edit reworked, ones(400))[350])
   expect heard.is_near(expected, 1e-5 * expected.abs()) and (heard != 0.0) == is_heard
 }
 
@@ -77,20 +74,20 @@ test "a steady room is plain convolution at a mixer's block sizes" {
   response = room_response(5200, 60.0, 1)
   var reverb = setup.start(setup.load(response))
   input = noise(200, 2)
-  expect_convolution(reverb.play(input + List.filled(7000, F32(0))), input, response)
+  expect_convolution(play(edit reverb, input + List.filled(7000, F32(0))), input, response)
 }
 
 test "a response may end on either side of where the tail starts" {
   response = noise(each(0, 1, 31, 32, 33, 48, 49), 1)
   var reverb = small_setup(4, 16, [response]).start(0)
   input = noise(200, 2)
-  expect_convolution(reverb.play(input), input, response)
+  expect_convolution(play(edit reverb, input), input, response)
 }
 
 test "the far end of a tail is as exact as its start, though it's 140 dB quieter" {
   response = room_response(4000, 140.0, 1)
   var reverb = small_setup(8, 32, [response]).start(0)
-  output = reverb.play([F32(1)] + List.filled(4799, F32(0)))
+  output = play(edit reverb, [F32(1)] + List.filled(4799, F32(0)))
   for time, sample in response {
     nearby = norm(response[max(0, time - 64)..min(time + 64, response.size)])
     expect F64(output[time]).is_near(F64(sample), 1e-6 * nearby)
@@ -122,94 +119,6 @@ test "a bad cue is refused, and leaves the cue before it in place" {
   expect reverb == before
 }
 
-type Kind = ordinary | ring_out
-type RoomNumber = Int where 0 <= it < 4
-type ShortLength = Int where 0 <= it <= 900
-type Pause = Int where 0 <= it <= 1020
-
-// A cue, and how many samples are played after it, which is rounded up to whole blocks.
-data Step { kind: Kind = :ordinary, room: RoomNumber, length: ShortLength, pause: Pause }
-type FewSteps = List<Step> where it.size <= 8
-
-// The same cues, but all of one kind and at most 25 blocks apart, so that most interrupt another.
-fn quick_cues(kind: Kind, steps: [Step], block: SmallBlock) -> List<Step> {
-  steps.map(step => Step { ..step, kind, pause: step.pause % 26 * block })
-}
-
-fn Reverb.give(edit self, step: Step) -> Cued {
-  match step.kind {
-    :ordinary => Cued { wait: @cue(step.room, step.length), rings_out: false }
-    :ring_out => @ring_out(step.room, step.length)
-  }
-}
-
-// A cue's answer, with the sample at which it was told that it would start.
-data Answer { start: Int, rings_out: Bool }
-
-// Enough noise for the steps, and for the last of them to end.
-fn input_for(steps: [Step], block: SmallBlock) -> List<F32> {
-  noise((steps.sum(step => step.pause.round_up(block)) + 1200).round_up(block), 9)
-}
-
-// Plays all of the input, and gives each step's cue on the way.
-fn Reverb.perform(edit self, steps: [Step], input: [F32]) -> (List<F32>, List<Answer>) {
-  var output = List<F32>(), answers = List<Answer>()
-  for step in steps {
-    (now, cued) = (output.size, @give(step))
-    answers.push(Answer { start: now + cued.wait, rings_out: cued.rings_out })
-    output.append(@play(input[now..now + step.pause.round_up(@show.layout.block)]))
-  }
-
-  output.append(@play(input[output.size..]))
-  (output, answers)
-}
-
-// A cue as the mixer knows it, with the sample at which it was told that the change would start.
-data Planned { room: RoomNumber, start: Int, length: Int }
-
-// One is all head, one is silent, and two have tails of different lengths.
-fn four_rooms() -> List<List<F32>> { [noise(90, 1), noise(11, 2), noise(150, 3), []] }
-
-fn Planned.moved_at(self, time: Int) -> F64 {
-  progress = (F64(time - @start) / F64(@length)).clamp(0.0, 1.0)
-  3.0 * progress.powi(2) - 2.0 * progress.powi(3)
-}
-
-// The plain model has a gain for every room. A change moves them from where they were toward its
-// room along an S-curve, and scales them so that their squares add up to 1.
-fn plain_gains(from: [F64], cue: Planned, time: Int) -> List<F64> {
-  moved = cue.moved_at(time)
-  gains = List.filled_by(4, room => (1.0 - moved) * from[room] + moved * F64(Int(room == cue.room)))
-  level = gains.sum(gain => gain * gain).sqrt()
-  gains.map(gain => gain / level)
-}
-
-fn plain_output(
-  input: [F32],
-  rooms: [List<F32>],
-  plan: [Planned],
-  first: RoomNumber = 0,
-) -> List<F64> {
-  var from = List.filled_by(4, room => F64(Int(room == first)))
-  var current = Planned { room: first, start: 0, length: 1 }
-  var output = List<F64>()
-  for time in 0..input.size {
-    if plan.last_where(cue => cue.start == time) is some(cue) {
-      from = plain_gains(from, current, time)
-      current = cue
-    }
-
-    var sample = 0.0
-    for room, gain in plain_gains(from, current, time) {
-      if gain != 0.0 { sample += gain * convolved_at(input, rooms[room], time) }
-    }
-
-    output.push(sample)
-  }
-
-  output
-}
-
 test "changes are a crossfade of plain convolutions" (block: SmallBlock, steps: FewSteps) {
   expect_plain_show(block, 0, quick_cues(:ordinary, steps, block), four_rooms())
 }
@@ -229,87 +138,6 @@ test "changes are a crossfade of plain convolutions in the far level too" (steps
   rooms = [700, 100, 1100, 300].map(size => room_response(size, 30.0, size))
   filling = Step { room: 0, length: 0, pause: 400 }
   expect_plain_show(2, 0, [filling] + quick_cues(:ordinary, steps, 2), rooms)
-}
-
-// The plain model of both kinds of cue, for a performer who starts in room 0. It never lets go of
-// a share, and gives one even to a ring-out that needs no place, so neither may change the sound.
-type Plan {
-  ordinary: List<Planned> = [],
-  ring_outs: List<Planned> = [],
-  // The ring-outs that were given a place.
-  placed: List<Planned> = [],
-}
-
-// Returns whether the cue rings out.
-fn Plan.add(edit self, kind: Kind, cue: Planned, setup: Setup) -> Bool {
-  @ordinary.retain(other => other.start != cue.start)
-  @ring_outs.retain(other => other.start != cue.start)
-  @placed.retain(other => other.start != cue.start)
-
-  // A place comes free when its ring-out's time is up, or a later one's is.
-  last_over =
-    @placed.find_last_where(other => other.start + other.length + setup.longest <= cue.start)
-  held = @placed.size - 1 - (last_over else -1)
-  needs_place = not @is_all_in(cue.room, cue.start)
-  if kind == :ordinary or (needs_place and held == setup.places) {
-    @ordinary.push(cue)
-    return false
-  }
-
-  @ring_outs.push(cue)
-  if needs_place { @placed.push(cue) }
-  true
-}
-
-// Whether each share that's still being sung has finished changing to the room.
-fn Plan.is_all_in(self, room: RoomNumber, time: Int) -> Bool {
-  for share in reverse [Planned { room: 0, start: -1, length: 1 }] + @ring_outs {
-    var heading = share.room, arrival = 0
-    for cue in @ordinary_after(share) {
-      if cue.room != heading or cue.start < arrival { arrival = cue.start + cue.length }
-      heading = cue.room
-    }
-
-    if heading != room or time < arrival { return false }
-    if share.start + share.length <= time { break }
-  }
-
-  true
-}
-
-fn Plan.ordinary_after(self, ring_out: Planned) -> List<Planned> {
-  @ordinary.filter(cue => cue.start > ring_out.start)
-}
-
-fn Plan.output(self, input: [F32], rooms: [List<F32>]) -> List<F64> {
-  var rest = copy input, sounds = List<List<F64>>()
-  for cue in reverse @ring_outs {
-    share = List.filled_by(rest.size, time => rest[time] * F32(cue.moved_at(time)))
-    for time in 0..rest.size { rest[time] -= share[time] }
-    sounds.push(plain_output(share, rooms, @ordinary_after(cue), cue.room))
-  }
-
-  sounds.push(plain_output(rest, rooms, @ordinary))
-  List.filled_by(input.size, time => sounds.sum(sound => sound[time]))
-}
-
-// Expects each cue's answer, and each sample, to be what the plain model says.
-fn expect_plain_show(block: SmallBlock, places: PlaceCount, steps: [Step], rooms: [List<F32>]) {
-  (setup, input) = (small_setup(block, 16, rooms, places), input_for(steps, block))
-  var reverb = setup.start(0), plan = Plan {}, last: Step? = none
-  (output, answers) = reverb.perform(steps, input)
-  for index, step in steps {
-    asked = Step { ..step, length: max(step.length, 512), pause: 0 }
-    if asked == last { continue }
-
-    cue = Planned { room: step.room, start: answers[index].start, length: asked.length }
-    expect answers[index].rings_out == plan.add(step.kind, cue, setup)
-    last = asked
-  }
-
-  for time, expected in plan.output(input, rooms) {
-    expect F64(output[time]).is_near(expected, 2e-5)
-  }
 }
 
 test "any mix of cues is answered and sounds as the plain model says" (
@@ -344,7 +172,7 @@ test "ring-outs among copies of one room neither lose nor double anything" (
   ring_outs = quick_cues(:ring_out, steps, block)
   input = input_for(ring_outs, block)
   var reverb = small_setup(block, 16, [response].repeat(4), 4).start(0)
-  (output, answers) = reverb.perform(ring_outs, input)
+  (output, answers) = perform(edit reverb, ring_outs, input)
   expect answers.all(answer => answer.rings_out)
   expect_convolution(output, input, response)
 }
@@ -357,7 +185,7 @@ fn held_note_with_cues(
   places: PlaceCount = 0,
 ) -> List<F32> {
   var reverb = small_setup(8, 32, rooms, places).start(0), rng = random.new(longest_pause)
-  var output = reverb.play(note[..400])
+  var output = play(edit reverb, note[..400])
   while output.size < note.size {
     (room, length) = (rng.below(rooms.size), rng.below(700))
     if places > 0 and rng.below(4) > 0 {
@@ -367,7 +195,7 @@ fn held_note_with_cues(
     }
 
     end = min(output.size + 8 * (1 + rng.below(longest_pause)), note.size)
-    output.append(reverb.play(note[output.size..end]))
+    output.append(play(edit reverb, note[output.size..end]))
   }
 
   output[400..]
@@ -407,9 +235,9 @@ fn tick_depth(rooms: [List<F32>], length: Int, elapsed: Size, next_room: Size) -
   tick_at = reverb.cue(1, length) + elapsed
   step = 2.0 * pi * 110.0 / 48_000.0
   tone = List.filled_by(tick_at + 2048, time => F32((step * F64(time - tick_at)).cos()))
-  var output = reverb.play(tone[..elapsed])
+  var output = play(edit reverb, tone[..elapsed])
   expect elapsed + reverb.cue(next_room, length) == tick_at
-  output.append(reverb.play(tone[elapsed..]))
+  output.append(play(edit reverb, tone[elapsed..]))
 
   filter = high_pass()
   var peak = 0.0
@@ -436,55 +264,51 @@ test "the level holds through changes between rooms that are equally loud" {
   for chunk in output.chunks(400) { expect (norm(chunk) / 20.0 / 5.77).is_near(1.0, 0.2) }
 }
 
-// A held note's pitch, in radians a sample. It goes round once in 48 samples.
+// A held note's pitch, in radians a sample. It goes round once in 48 samples, so an echo turns its
+// phase by 7.5 degrees for each sample of delay.
 const pitch = pi / 24.0
 
 // How loud a held note is at each sample, once the rooms have filled. Playing it as both a sine and
 // a cosine gives that exactly, with no averaging that could hide a short dip.
-fn held_note_levels(play: fn([F32]) -> List<F32>, size: Size) -> List<F64> {
-  sine = play(List.filled_by(size, time => F32((pitch * F64(time)).sin())))
-  cosine = play(List.filled_by(size, time => F32((pitch * F64(time)).cos())))
+fn held_note_levels(sound_of: fn([F32]) -> List<F32>, size: Size) -> List<F64> {
+  sine = sound_of(List.filled_by(size, time => F32((pitch * F64(time)).sin())))
+  cosine = sound_of(List.filled_by(size, time => F32((pitch * F64(time)).cos())))
   List.filled_by(sine.size, time => norm([sine[time], cosine[time]]))
 }
 
-// A room with a single echo, which turns the note's phase by 7.5 degrees for each sample of delay.
-fn echo(delay: Size, gain: F32 = 1.0) -> List<F32> { List.filled(delay, F32(0)) + [gain] }
-
 test "a cue replaces the one before it only if they would start together" {
   var reverb = small_setup(8, 32, [[], echo(0), []]).start(0)
-  _ = reverb.play([F32(1)])
+  _ = play(edit reverb, [F32(1)])
   first_start = reverb.cue(1, 512)
   pause = 8 * each(0..7)
   expect pause < first_start
-  _ = reverb.play(List.filled(pause, F32(1)))
+  _ = play(edit reverb, List.filled(pause, F32(1)))
   second_start = pause + reverb.cue(2, 512)
 
-  is_heard = reverb.play(List.filled(600, F32(1))).any(sample => sample != 0.0)
+  is_heard = play(edit reverb, List.filled(600, F32(1))).any(sample => sample != 0.0)
   expect is_heard == (second_start != first_start) and is_heard == (pause >= 32)
 }
 
 // A performer in a silent room 0, with blocks of 64. On a constant 1, it plays room 1's gain.
 fn gain_meter() -> Reverb { small_setup(64, 1024, [[], echo(0)]).start(0) }
 
-fn ones(size: Size) -> List<F32> { List.filled(size, F32(1)) }
-
 fn gains_after_one_cue(length: Int, size: Size) -> List<F32> {
   var reverb = gain_meter()
   _ = reverb.cue(1, length)
-  reverb.play(ones(size))
+  play(edit reverb, ones(size))
 }
 
 // Whether they're just what a performer plays that has always been in room 1, rounding and all.
 fn is_steady_from(time: Size, gains: [F32]) -> Bool {
   var steady = small_setup(64, 1024, [[], echo(0)]).start(1)
-  gains[time..] == steady.play(ones(gains.size))[time..]
+  gains[time..] == play(edit steady, ones(gains.size))[time..]
 }
 
 test "a cue that's resent before every block finishes on time" {
   var reverb = gain_meter(), waits = List<Int>(), gains = List<F32>()
   for _ in 0..800 {
     waits.push(reverb.cue(1, 48_000))
-    gains.append(reverb.play(ones(64)))
+    gains.append(play(edit reverb, ones(64)))
   }
 
   expect gains[49_024] == 1.0
@@ -497,7 +321,7 @@ test "a resent cue with a new length hurries the change, and is then a repeat" {
   var reverb = gain_meter(), waits = List<Int>(), gains = List<F32>()
   for block in 0..500 {
     waits.push(reverb.cue(1, if block < 375 { 48_000 } else { 4800 }))
-    gains.append(reverb.play(ones(64)))
+    gains.append(play(edit reverb, ones(64)))
   }
 
   expect waits[374..377] == [0, 1600, 1536]
@@ -507,10 +331,10 @@ test "a resent cue with a new length hurries the change, and is then a repeat" {
 test "a cue that's resent with a length that's off by one starts a new change" {
   var reverb = small_setup(64, 1024, [echo(0), []]).start(0)
   _ = reverb.cue(1, 96_000)
-  var gains = reverb.play(ones(750 * 64))
+  var gains = play(edit reverb, ones(750 * 64))
   (length, wait, silent_from) = each((96_000, 0, 97_024), (96_001, 1152, 145_153))
   expect reverb.cue(1, length) == wait
-  gains.append(reverb.play(ones(100_000)))
+  gains.append(play(edit reverb, ones(100_000)))
 
   expect gains[49_152].is_near(0.704, 0.001)
   expect gains[97_280].is_near(if wait == 0 { 0.0 } else { 0.379 }, 0.001)
@@ -523,7 +347,7 @@ test "a cue is a repeat if it's stretched to the same length, even after one tha
     _ = reverb.cue(1, 0)
     expect reverb.cue(9, 0) fails :unknown_room
     _ = reverb.cue(1, 512)
-    gains.append(reverb.play(ones(64)))
+    gains.append(play(edit reverb, ones(64)))
   }
 
   expect gains == gains_after_one_cue(0, gains.size)
@@ -581,10 +405,10 @@ test "a resent cue of either kind keeps its answer, and changes neither the soun
   setup = small_setup(block, 16, four_rooms(), places)
   var once = setup.start(0), again = setup.start(0)
   for step in steps {
-    answer = once.give(step)
-    expect again.give(step) == answer
+    answer = give(edit once, step)
+    expect give(edit again, step) == answer
     for played in 0..step.pause by block {
-      expect again.give(step) == Cued { ..answer, wait: max(answer.wait - played, 0) }
+      expect give(edit again, step) == Cued { ..answer, wait: max(answer.wait - played, 0) }
 
       var expected = noise(block, played), heard = noise(block, played)
       expect again.process(edit heard) == once.process(edit expected)
@@ -598,9 +422,9 @@ test "a held note's level at halfway depends only on how far apart the rooms' ph
   setup = small_setup(8, 32, [echo(3), echo(291 + apart)])
   levels = held_note_levels(note => {
     var reverb = setup.start(0)
-    _ = reverb.play(note[..416])
+    _ = play(edit reverb, note[..416])
     wait = reverb.cue(1, 1000)
-    reverb.play(note[416..])[wait..]
+    play(edit reverb, note[416..])[wait..]
   }, 1600)
 
   // It swells if they're within 90 degrees, and dips if not. NOTES.md allows both.
@@ -695,9 +519,9 @@ fn expected_powers(setup: Setup, from: Size, to: Size, length: Int) -> List<F64>
   for phase in 0..spacing {
     impulses = List.filled_by(length + 200, time => F32(Int(time % spacing == phase)))
     var reverb = setup.start(from)
-    filled = reverb.play(impulses[..spacing.round_up(setup.layout.block)]).size
+    filled = play(edit reverb, impulses[..spacing.round_up(setup.layout.block)]).size
     wait = reverb.cue(to, length)
-    output = reverb.play(impulses[filled..])
+    output = play(edit reverb, impulses[filled..])
     for at in 0..powers.size { powers[at] += F64(output[wait + at]).powi(2) }
   }
 
@@ -812,7 +636,7 @@ test "bad samples in a block are counted and played as silence" {
 
   var clean = setup.start(0)
   after = noise(200, 2)
-  expect block + reverb.play(after) == clean.play([F32(0.5), 0.0, -0.25, 0.0] + after)
+  expect block + play(edit reverb, after) == play(edit clean, [F32(0.5), 0.0, -0.25, 0.0] + after)
 }
 
 test "the loudest samples that are allowed don't overflow" {
@@ -822,14 +646,14 @@ test "the loudest samples that are allowed don't overflow" {
   for room in 0..2 { setup.trim(room, factor) }
   var reverb = setup.start(0)
   _ = reverb.cue(1, 5000)
-  expect reverb.play(loudest + loudest).all(sample => sample.is_finite() and sample > 0.0)
+  expect play(edit reverb, loudest + loudest).all(sample => sample.is_finite() and sample > 0.0)
 }
 
 // Gives the cues, and returns the work of the hardest block.
 fn Reverb.hardest_block(edit self, steps: [Step]) -> Int {
   var hardest = 0, block = List.filled(@show.layout.block, F32(0))
   for step in steps {
-    _ = @give(Step { ..step, room: step.room % @show.rooms })
+    _ = give(edit self, Step { ..step, room: step.room % @show.rooms })
     for _ in 0..step.pause by block.size { hardest = max(hardest, @process(edit block).work) }
   }
 
@@ -843,7 +667,7 @@ test "a room costs no more once a change to it is over than if it had been start
   _ = changed.hardest_block(
     [interrupted].repeat(each(0, 1)) + [Step { room: 1, length: 600, pause: 80 }]
   )
-  _ = changed.play(noise(800, 4))
+  _ = play(edit changed, noise(800, 4))
 
   staying = [Step { room: 1, length: 0, pause: 256 }]
   expect changed.hardest_block(staying) == steady.hardest_block(staying)
@@ -888,8 +712,8 @@ test "a place takes no work before it's held, or once it's free again" {
 
   expect placed.ring_out(1, 512) == Cued { wait: plain.cue(1, 512), rings_out: true }
   until_free = noise(16 + (512 + 300).round_up(16), 3)
-  _ = placed.play(until_free)
-  _ = plain.play(until_free)
+  _ = play(edit placed, until_free)
+  _ = play(edit plain, until_free)
   moved = [Step { ..staying, room: 1 }]
   expect placed.hardest_block(moved) == plain.hardest_block(moved)
 }
@@ -914,10 +738,10 @@ test "the peak is reached with every place held" (block: SmallBlock, places: Pla
   var reverb = setup.start(0)
 
   // Each ring-out starts with a hop of the far level, so that all the lanes are busiest together.
-  _ = reverb.play(noise(7 * setup.layout.period, 2))
+  _ = play(edit reverb, noise(7 * setup.layout.period, 2))
   for turn in 1..=places {
     expect reverb.ring_out(turn % 2, 100_000).rings_out
-    _ = reverb.play(noise(8 * setup.layout.period, 2))
+    _ = play(edit reverb, noise(8 * setup.layout.period, 2))
   }
 
   // A lane that's steady in the longer room would ignore a cue for it.

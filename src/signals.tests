@@ -8,6 +8,11 @@ pub fn noise(size: Size, seed: Int) -> List<F32> {
   List.filled_by(size, _ => F32(2.0 * rng.float() - 1.0))
 }
 
+pub fn ones(size: Size) -> List<F32> { List.filled(size, F32(1)) }
+
+// A room with a single echo.
+pub fn echo(delay: Size, gain: F32 = 1.0) -> List<F32> { List.filled(delay, F32(0)) + [gain] }
+
 // One sample of the convolution, straight from its definition.
 pub fn convolved_at(input: [F32], response: [F32], time: Int) -> F64 {
   var sum = 0.0

@@ -77,7 +77,7 @@ test "a steady room is plain convolution at a mixer's block sizes" {
   expect_convolution(play(edit reverb, input + List.filled(7000, F32(0))), input, response)
 }
 
-test "a response may end on either side of where the tail starts" {
+test "a response may end on either side of a partition's edge" {
   response = noise(each(0, 1, 31, 32, 33, 48, 49), 1)
   var reverb = small_setup(4, 16, [response]).start(0)
   input = noise(200, 2)
@@ -149,7 +149,7 @@ test "any mix of cues is answered and sounds as the plain model says" (
   expect_plain_show(block, places, steps, [noise(40, 1), noise(11, 2), noise(70, 3), []])
 }
 
-test "so does a long show, in which places are used again and again" {
+test "a long show that uses its places again and again sounds as the plain model says" {
   set_time_limit(120s)
   (block, places, seed) = (each(2, 7), each(0..=4), each(1, 2))
   var rng = random.new(10 * seed + places)
@@ -560,7 +560,7 @@ test "no change between rooms that were let in takes noise 6.1 dB below the quie
 
 data Trimming { room: RoomNumber, eighths: i8 }
 
-test "nor does one between rooms that are trimmed, whichever trims were let through" (
+test "no change between trimmed rooms takes noise 6.1 dB below the quieter one" (
   size: ShortSize,
   mixtures: [Mixture; 3],
   trimmings: [[Trimming; 2]; 3],

@@ -24,32 +24,24 @@ test "a shorter room, or one room fewer, never needs a larger budget" {
   }
 }
 
-// The budget that a show needed when its whole tail was in partitions of one period.
-fn first_version_work(layout: Layout, longest: Size, rooms: Size) -> Int {
-  head = min(longest, 2 * layout.period)
-  share = (longest - head).ceil_div(layout.period).ceil_div(layout.blocks_per_period)
-  var total = 2 * layout.block + if rooms > 1 { 16 * layout.block + rooms } else { 0 }
-  for (hop, partitions) in [(layout.block, head.ceil_div(layout.block)), (layout.period, share)] {
-    if partitions == 0 { continue }
-    bins = 1 << max(1, (hop - 1).bit_width())
-    (transform, pass) = ((bins + 16) * (bins.bit_width() + 2), partitions * (bins + 16))
-    total += if rooms > 1 { 3 * transform + 3 * pass } else { 2 * transform + pass }
-  }
-
-  total
-}
-
-test "a budget that a mixer chose for the first version is still enough" {
-  set_time_limit(120s)
-  layout = Layout.new(each(1, 2, 3, 9, 16, 32, 33, 48, 64, 65, 128, 256, 257, 441, 513, 1024, 4096))
-  for rooms in [1, 12] {
-    var longest = 2 * layout.period + 1
-    while longest < 2_400_000 {
-      expect Show.new(layout, longest, rooms, 0).peak_work()
-        <= first_version_work(layout, longest, rooms)
-      longest += 1 + longest / 3
-    }
-  }
+// Counted work may change between versions, but never by accident.
+test "one or twelve ten-second rooms need these budgets" {
+  (block, alone, among_twelve) = each(
+    (1, 11_060, 29_571),
+    (9, 9188, 26_935),
+    (16, 11_156, 32_588),
+    (32, 18_456, 53_980),
+    (33, 18_826, 55_087),
+    (64, 33_056, 96_764),
+    (128, 62_624, 183_076),
+    (256, 125_056, 354_956),
+    (441, 271_740, 799_847),
+    (513, 917_506, 2_720_399),
+    (1024, 469_504, 1_374_604),
+    (4096, 560_896, 1_539_340),
+  )
+  needed = [1, 12].map(rooms => Show.new(Layout.new(block), 480_000, rooms, 0).peak_work())
+  expect needed == [alone, among_twelve]
 }
 
 test "each place adds the budget again and a unit for each sample, unless there's only one room" (

@@ -155,7 +155,7 @@ pub spec fn Scene.position(self, time: Int) -> Position {
 
 pub type Fader {
   pub readonly playing: Scene,
-  // The next period's scene is settled a period ahead, since its tail is worked out during this
+  // The next period's scene is settled a period ahead, since the far level works it out during this
   // one.
   pub readonly upcoming: Scene,
   pub readonly waiting: Cue? = none,

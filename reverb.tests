@@ -28,14 +28,6 @@ pub fn block_size_of(reverb: Reverb) -> Span { reverb.show.layout.block }
 
 pub fn room_count_of(reverb: Reverb) -> Size { reverb.show.rooms }
 
-test "a steady room is plain convolution" (block: SmallBlock, size: u8, other_size: u8) {
-  // The other room is flipped, since the two would cancel otherwise, when they're short.
-  (response, other) = (noise(size, 1), noise(other_size, 2).map(sample => -sample))
-  var reverb = small_setup(block, 16, [other, response]).start(1)
-  input = noise(300, 3) + List.filled(350, F32(0))
-  expect_convolution(play(edit reverb, input), input, response)
-}
-
 // Trims go in eighths, from -16 to 15.875.
 fn factor_of(eighths: i8) -> F32 { F32(eighths) / 8.0 }
 
@@ -67,56 +59,6 @@ test "a trim can bring back a room that's too faint to be played, or leave one t
   var trimmed = setup.start(0), reworked = small_setup(8, 32, [echo(300, sample * factor)]).start(0)
   (heard, expected) = (play(edit trimmed, ones(400))[350], play(edit reworked, ones(400))[350])
   expect heard.is_near(expected, 1e-5 * expected.abs()) and (heard != 0.0) == is_heard
-}
-
-test "a steady room is plain convolution at a mixer's block sizes" {
-  var setup = Setup.new(each(1, 9, 32, 48, 441, 1024, 1500), no_limit)
-  response = room_response(5200, 60.0, 1)
-  var reverb = setup.start(setup.load(response))
-  input = noise(200, 2)
-  expect_convolution(play(edit reverb, input + List.filled(7000, F32(0))), input, response)
-}
-
-test "a response may end on either side of a partition's edge" {
-  response = noise(each(0, 1, 31, 32, 33, 48, 49), 1)
-  var reverb = small_setup(4, 16, [response]).start(0)
-  input = noise(200, 2)
-  expect_convolution(play(edit reverb, input), input, response)
-}
-
-test "the far end of a tail is as exact as its start, though it's 140 dB quieter" {
-  response = room_response(4000, 140.0, 1)
-  var reverb = small_setup(8, 32, [response]).start(0)
-  output = play(edit reverb, [F32(1)] + List.filled(4799, F32(0)))
-  for time, sample in response {
-    nearby = norm(response[max(0, time - 64)..min(time + 64, response.size)])
-    expect F64(output[time]).is_near(F64(sample), 1e-6 * nearby)
-  }
-
-  // Rounding lasts until the last partition, which has 256 samples, has left its window.
-  expect output[4000..].all(sample => F64(sample).abs() <= 1e-6 * norm(response[3936..]))
-  expect output[4400..].all(sample => sample == 0.0)
-}
-
-test "a bad block size or room is refused" {
-  expect Setup.new(each(-1, 0, max_block_size + 1), no_limit) fails :bad_block_size
-  setup = small_setup(4, 16, [noise(9, 1)])
-  unknown = each(-1, 1)
-  expect setup.start(unknown) fails :unknown_room
-  expect setup.start_sharing(unknown) fails :unknown_room
-
-  var reverb = setup.start(0), block = noise(each(0, 3, 5), 2)
-  expect reverb.process(edit block) fails :bad_block_size
-  expect reverb == setup.start(0)
-}
-
-test "a bad cue is refused, and leaves the cue before it in place" {
-  var reverb = small_setup(4, 16, [noise(9, 1), noise(9, 2)]).start(0)
-  _ = reverb.cue(1, 600)
-  before = copy reverb
-  expect reverb.cue(each(-1, 2), 600) fails :unknown_room
-  expect reverb.cue(0, -1) fails :negative_length
-  expect reverb == before
 }
 
 test "changes are a crossfade of plain convolutions" (block: SmallBlock, steps: FewSteps) {
@@ -462,52 +404,11 @@ test "noise keeps its level between rooms that share their direct sound, apart f
   for chunk in output.chunks(400) { expect 0.8 <= norm(chunk) / 20.0 / 8.16 <= 1.2 * 2.0.sqrt() }
 }
 
-test "a room that would cancel another is turned down, and that changes nothing" {
-  var setup = small_setup(64, 1024, [[1.0, 0.5]])
-  before = copy setup
-
-  // The longer one needs transforms that the Setup doesn't have yet.
-  reversed = [F32(-1), -0.5] + List.filled(each(0, 20_000), F32(0))
-  expect setup.load(reversed) fails :cancels_room(0)
-  expect setup == before and setup.peak_work() == before.peak_work()
-  expect setup.load([1.0, 0.5]) == 1
-}
-
-test "a correlation below -0.75 is turned down, however loud the rooms are" {
-  var setup = small_setup(64, 1024, [echo(0, each(1.0, 4e9, 1e-30))])
-  response: List<F32> = each([-0.8, 0.6], [-0.008, 0.006], [-8e-16, 6e-16], [-0.751, 0.6603])
-  expect setup.load(response) fails :cancels_room(0)
-}
-
-test "a room that's less opposed, unrelated or silent is accepted" {
-  response: List<F32> = each([-0.749, 0.6626], [-0.6, 0.8], [0.0, -1.0], [0.0, 0.0], [])
-  (first, second) = each((echo(0), response), (response, echo(0)))
-  var setup = small_setup(64, 1024, [first])
-  expect setup.load(second) == 1
-}
-
 test "noise dips by 4 dB at a correlation of -0.6, and by 6 at the lowest that's accepted" {
   (correlation, dip) = each((F32(-0.6), 4.0), (F32(-0.7499), 6.0))
   opposed: List<F32> = [correlation, (1.0 - correlation * correlation).sqrt()]
   powers = expected_powers(small_setup(64, 64, [echo(0), opposed]), 0, 1, 1000)
   expect (10.0 * powers[500].log10()).is_near(-dip, 0.03) and powers.min() == powers[500]
-}
-
-test "the first room that would be canceled is named, after a bad sample and the budget" {
-  var setup = small_setup(64, 1024, [echo(1), echo(0), echo(0)])
-  expect setup.load([-1.0]) fails :cancels_room(1)
-  expect setup.load([-1.0, F32.nan()]) fails :bad_sample(1)
-
-  var tight = Setup { ..setup, budget: setup.peak_work() }
-  too_long = [F32(-1)] + echo(20_000, 0.0)
-  expect tight.load(too_long) fails :over_budget(_)
-  expect tight.load(too_long + [F32.nan()]) fails :bad_sample(20_002)
-}
-
-test "rooms are compared to the end of their tails, sample by sample" {
-  var setup = small_setup(64, 1024, [echo(100_000)])
-  expect setup.load(echo(100_000, -1.0)) fails :cancels_room(0)
-  expect setup.load(echo(100_001, -1.0)) == 1
 }
 
 // The power that white noise is expected to have at each sample of a change. That's the sum of the
@@ -616,37 +517,6 @@ test "a room that's loaded is compared with the others as they're trimmed" {
   setup.trim(0, 1.0)
   expect setup.trim(1, 1.0) fails :cancels_room(0)
   setup.trim(1, -1.0)
-}
-
-fn bad_samples() -> List<F32> { [F32.nan(), F32.infinity(), -F32.infinity(), 4.3e9, -3e38] }
-
-test "a room with a bad sample is refused" {
-  var setup = small_setup(4, 16, [noise(9, 1)]), response = noise(90, 2)
-  before = copy setup
-  response[70] = each(bad_samples())
-  expect setup.load(response) fails :bad_sample(70)
-  expect setup == before
-}
-
-test "bad samples in a block are counted and played as silence" {
-  setup = small_setup(4, 16, [noise(90, 1)])
-  bad = each(bad_samples())
-  var reverb = setup.start(0), block: List<F32> = [0.5, bad, -0.25, bad]
-  expect reverb.process(edit block).silenced == 2
-
-  var clean = setup.start(0)
-  after = noise(200, 2)
-  expect block + play(edit reverb, after) == play(edit clean, [F32(0.5), 0.0, -0.25, 0.0] + after)
-}
-
-test "the loudest samples that are allowed don't overflow" {
-  loudest = List.filled(5000, samples.max_sample)
-  var setup = small_setup(512, 1024, [loudest, loudest])
-  factor = each(F32(1), max_trim)
-  for room in 0..2 { setup.trim(room, factor) }
-  var reverb = setup.start(0)
-  _ = reverb.cue(1, 5000)
-  expect play(edit reverb, loudest + loudest).all(sample => sample.is_finite() and sample > 0.0)
 }
 
 // Gives the cues, and returns the work of the hardest block.

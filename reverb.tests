@@ -1,6 +1,7 @@
 import math { pi }
 import random
-import ./src/signals { convolved_at, echo, noise, norm, ones, room_response, times }
+import ./src/signals { echo, noise, norm, ones, room_response, times }
+import ./tests/measures { Mixture, ShortSize, expected_powers, held_note_with_cues }
 import ./tests/plain_model { Planned, expect_convolution, expect_plain_show }
 import ./tests/shows {
   FewSteps, RoomNumber, ShortLength, SmallBlock, Step, four_rooms, give, input_for, perform, play,
@@ -61,27 +62,6 @@ test "a trim can bring back a room that's too faint to be played, or leave one t
   expect heard.is_near(expected, 1e-5 * expected.abs()) and (heard != 0.0) == is_heard
 }
 
-test "changes are a crossfade of plain convolutions" (block: SmallBlock, steps: FewSteps) {
-  expect_plain_show(block, 0, quick_cues(:ordinary, steps, block), four_rooms())
-}
-
-test "a change can be interrupted at any block, for any room" {
-  block = each(5, 20)
-  first = Step { room: 2, length: 0, pause: each(0, 1, 2, 3, 23, 24, 25) * block }
-  second = Step { room: 1, length: 0, pause: 17 * block }
-  third = Step { room: each(0..4), length: 600, pause: 25 * block }
-  expect_plain_show(block, 0, [first, second, third], four_rooms())
-}
-
-type ManySteps = List<Step> where it.size <= 40
-
-// Blocks of 2 have a far level of 128 samples, so cues land all over its hops and its batches.
-test "changes are a crossfade of plain convolutions in the far level too" (steps: ManySteps) {
-  rooms = [700, 100, 1100, 300].map(size => room_response(size, 30.0, size))
-  filling = Step { room: 0, length: 0, pause: 400 }
-  expect_plain_show(2, 0, [filling] + quick_cues(:ordinary, steps, 2), rooms)
-}
-
 test "any mix of cues is answered and sounds as the plain model says" (
   block: SmallBlock,
   places: PlaceCount,
@@ -119,85 +99,6 @@ test "ring-outs among copies of one room neither lose nor double anything" (
   expect_convolution(output, input, response)
 }
 
-// Plays a held note, and cues a random room every few blocks. With places, most cues are ring-outs.
-fn held_note_with_cues(
-  note: [F32],
-  rooms: [List<F32>],
-  longest_pause: Int,
-  places: PlaceCount = 0,
-) -> List<F32> {
-  var reverb = small_setup(8, 32, rooms, places).start(0), rng = random.new(longest_pause)
-  var output = play(edit reverb, note[..400])
-  while output.size < note.size {
-    (room, length) = (rng.below(rooms.size), rng.below(700))
-    if places > 0 and rng.below(4) > 0 {
-      _ = reverb.ring_out(room, length)
-    } else {
-      _ = reverb.cue(room, length)
-    }
-
-    end = min(output.size + 8 * (1 + rng.below(longest_pause)), note.size)
-    output.append(play(edit reverb, note[output.size..end]))
-  }
-
-  output[400..]
-}
-
-test "a held note never clicks, however often the cues come" {
-  // With a constant input, each room gives a constant, so any step in the output is from a change.
-  rooms = [100, 7, 300].map(size => List.filled(size, F32(1) / F32(size)))
-
-  // This one gives the opposite constant. Its delay keeps it from being turned down.
-  opposite = List.filled(100, F32(0)) + rooms[2].map(sample => -sample)
-  places = each(0, 1, 4)
-  output = held_note_with_cues(ones(20_000), rooms + [opposite], each(1, 10, 40, 150), places)
-
-  // Four gains that move a distance of 3 / 512 can move their sum by twice that. A share moves by
-  // 1.5 / 512, and can do so between opposite rooms.
-  step = 0.012 + 0.006 * F32(places)
-  for time in 1..output.size { expect output[time].is_near(output[time - 1], step) }
-  expect output.any(sample => sample < 0.99)
-}
-
-// A filter that keeps what's above 2 kHz at 48 kHz. It's a sinc in a Blackman window.
-fn high_pass() -> List<F32> {
-  List.filled_by(1001, tap => {
-    from_middle = F64(tap - 500)
-    angle = pi * from_middle / 500.0
-    window = 0.42 + 0.5 * angle.cos() + 0.08 * (2.0 * angle).cos()
-    low = if tap == 500 { 1.0 / 12.0 } else { (pi * from_middle / 12.0).sin() / (pi * from_middle) }
-    F32(F64(Int(tap == 500)) - window * low)
-  })
-}
-
-// Interrupts a change from room 0 to room 1 once it's `elapsed` samples old, at a crest of a 110 Hz
-// tone. Returns how many decibels the peak above 2 kHz is below the tone.
-fn tick_depth(rooms: [List<F32>], length: Int, elapsed: Size, next_room: Size) -> F64 {
-  var reverb = small_setup(64, 1024, rooms).start(0)
-  tick_at = reverb.cue(1, length) + elapsed
-  step = 2.0 * pi * 110.0 / 48_000.0
-  tone = List.filled_by(tick_at + 2048, time => F32((step * F64(time - tick_at)).cos()))
-  var output = play(edit reverb, tone[..elapsed])
-  expect elapsed + reverb.cue(next_room, length) == tick_at
-  output.append(play(edit reverb, tone[elapsed..]))
-
-  filter = high_pass()
-  var peak = 0.0
-  for time in tick_at..output.size { peak = max(peak, convolved_at(output, filter, time).abs()) }
-  -20.0 * peak.log10()
-}
-
-test "the tick of an interrupted change gets no louder" {
-  (length, elapsed, depth) = each((2048, 1024, 58.0), (32_768, 16_384, 82.0), (1700, 1024, 55.6))
-  rooms: List<List<F32>> = each([echo(0), [], []], [[], echo(0), []])
-  expect tick_depth(rooms, length, elapsed, each(0, 2)) >= depth
-}
-
-test "the tick gets no louder between rooms that return the tone in opposite phase" {
-  (length, elapsed, depth) = each((2048, 1024, 51.9), (32_768, 16_384, 76.0), (1800, 1024, 51.5))
-  expect tick_depth([echo(0), echo(218), []], length, elapsed, each(0, 2)) >= depth
-}
-
 test "the level holds through changes between rooms that are equally loud" {
   rooms = [1, 2, 3].map(seed => noise(300, seed))
   output = held_note_with_cues(noise(20_000, 9), rooms, each(1, 10, 40, 150))
@@ -216,19 +117,6 @@ fn held_note_levels(sound_of: fn([F32]) -> List<F32>, size: Size) -> List<F64> {
   sine = sound_of(List.filled_by(size, time => F32((pitch * F64(time)).sin())))
   cosine = sound_of(List.filled_by(size, time => F32((pitch * F64(time)).cos())))
   List.filled_by(sine.size, time => norm([sine[time], cosine[time]]))
-}
-
-test "a cue replaces the one before it only if they would start together" {
-  var reverb = small_setup(8, 32, [[], echo(0), []]).start(0)
-  _ = play(edit reverb, [F32(1)])
-  first_start = reverb.cue(1, 512)
-  pause = 8 * each(0..7)
-  expect pause < first_start
-  _ = play(edit reverb, List.filled(pause, F32(1)))
-  second_start = pause + reverb.cue(2, 512)
-
-  is_heard = play(edit reverb, List.filled(600, F32(1))).any(sample => sample != 0.0)
-  expect is_heard == (second_start != first_start) and is_heard == (pause >= 32)
 }
 
 // A performer in a silent room 0, with blocks of 64. On a constant 1, it plays room 1's gain.
@@ -409,33 +297,6 @@ test "noise dips by 4 dB at a correlation of -0.6, and by 6 at the lowest that's
   opposed: List<F32> = [correlation, (1.0 - correlation * correlation).sqrt()]
   powers = expected_powers(small_setup(64, 64, [echo(0), opposed]), 0, 1, 1000)
   expect (10.0 * powers[500].log10()).is_near(-dip, 0.03) and powers.min() == powers[500]
-}
-
-// The power that white noise is expected to have at each sample of a change. That's the sum of the
-// squares of what each earlier sample adds to it, and impulses that are a room apart give those one
-// at a time, with no averaging that could hide a short dip.
-fn expected_powers(setup: Setup, from: Size, to: Size, length: Int) -> List<F64> {
-  spacing = max(setup.longest, 1)
-  var powers = List.filled(length + 1, 0.0)
-  for phase in 0..spacing {
-    impulses = List.filled_by(length + 200, time => F32(Int(time % spacing == phase)))
-    var reverb = setup.start(from)
-    filled = play(edit reverb, impulses[..spacing.round_up(setup.layout.block)]).size
-    wait = reverb.cue(to, length)
-    output = play(edit reverb, impulses[filled..])
-    for at in 0..powers.size { powers[at] += F64(output[wait + at]).powi(2) }
-  }
-
-  powers
-}
-
-// A room that's a mix of two responses, so that drawn rooms have every degree of likeness.
-data Mixture { first: i8, second: i8 }
-type ShortSize = Int where 1 <= it <= 4
-
-fn Mixture.response(self, size: Size) -> List<F32> {
-  (first, second) = (noise(size, 1), noise(size, 2))
-  List.filled_by(size, at => F32(@first) * first[at] + F32(@second) * second[at])
 }
 
 test "no change between rooms that were let in takes noise 6.1 dB below the quieter one" (

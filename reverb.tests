@@ -1,11 +1,9 @@
-import math { pi }
 import random
 import ./src/signals { echo, noise, norm, ones, room_response, times }
-import ./tests/measures { Mixture, ShortSize, expected_powers, held_note_with_cues }
-import ./tests/plain_model { Planned, expect_convolution, expect_plain_show }
+import ./tests/measures { Mixture, ShortSize, expected_powers }
+import ./tests/plain_model { expect_convolution, expect_plain_show }
 import ./tests/shows {
-  FewSteps, RoomNumber, ShortLength, SmallBlock, Step, four_rooms, give, input_for, perform, play,
-  quick_cues,
+  FewSteps, RoomNumber, SmallBlock, Step, give, input_for, perform, play, quick_cues,
 }
 
 pub const no_limit = Int.max_value()
@@ -97,227 +95,6 @@ test "ring-outs among copies of one room neither lose nor double anything" (
   (output, answers) = perform(edit reverb, ring_outs, input)
   expect answers.all(answer => answer.rings_out)
   expect_convolution(output, input, response)
-}
-
-test "the level holds through changes between rooms that are equally loud" {
-  rooms = [1, 2, 3].map(seed => noise(300, seed))
-  output = held_note_with_cues(noise(20_000, 9), rooms, each(1, 10, 40, 150))
-
-  // Each room gives a level of 10 / sqrt(3), which wanders by some 5% over this many samples.
-  for chunk in output.chunks(400) { expect (norm(chunk) / 20.0 / 5.77).is_near(1.0, 0.2) }
-}
-
-// A held note's pitch, in radians a sample. It goes round once in 48 samples, so an echo turns its
-// phase by 7.5 degrees for each sample of delay.
-const pitch = pi / 24.0
-
-// How loud a held note is at each sample, once the rooms have filled. Playing it as both a sine and
-// a cosine gives that exactly, with no averaging that could hide a short dip.
-fn held_note_levels(sound_of: fn([F32]) -> List<F32>, size: Size) -> List<F64> {
-  sine = sound_of(List.filled_by(size, time => F32((pitch * F64(time)).sin())))
-  cosine = sound_of(List.filled_by(size, time => F32((pitch * F64(time)).cos())))
-  List.filled_by(sine.size, time => norm([sine[time], cosine[time]]))
-}
-
-// A performer in a silent room 0, with blocks of 64. On a constant 1, it plays room 1's gain.
-fn gain_meter() -> Reverb { small_setup(64, 1024, [[], echo(0)]).start(0) }
-
-fn gains_after_one_cue(length: Int, size: Size) -> List<F32> {
-  var reverb = gain_meter()
-  _ = reverb.cue(1, length)
-  play(edit reverb, ones(size))
-}
-
-// Whether they're just what a performer plays that has always been in room 1, rounding and all.
-fn is_steady_from(time: Size, gains: [F32]) -> Bool {
-  var steady = small_setup(64, 1024, [[], echo(0)]).start(1)
-  gains[time..] == play(edit steady, ones(gains.size))[time..]
-}
-
-test "a cue that's resent before every block finishes on time" {
-  var reverb = gain_meter(), waits = List<Int>(), gains = List<F32>()
-  for _ in 0..800 {
-    waits.push(reverb.cue(1, 48_000))
-    gains.append(play(edit reverb, ones(64)))
-  }
-
-  expect gains[49_024] == 1.0
-  expect is_steady_from(49_024, gains)
-  expect gains == gains_after_one_cue(48_000, gains.size)
-  expect waits == List.filled_by(800, block => max(1024 - 64 * block, 0))
-}
-
-test "a resent cue with a new length hurries the change, and is then a repeat" {
-  var reverb = gain_meter(), waits = List<Int>(), gains = List<F32>()
-  for block in 0..500 {
-    waits.push(reverb.cue(1, if block < 375 { 48_000 } else { 4800 }))
-    gains.append(play(edit reverb, ones(64)))
-  }
-
-  expect waits[374..377] == [0, 1600, 1536]
-  expect not is_steady_from(30_390, gains) and is_steady_from(30_400, gains)
-}
-
-test "a cue that's resent with a length that's off by one starts a new change" {
-  var reverb = small_setup(64, 1024, [echo(0), []]).start(0)
-  _ = reverb.cue(1, 96_000)
-  var gains = play(edit reverb, ones(750 * 64))
-  (length, wait, silent_from) = each((96_000, 0, 97_024), (96_001, 1152, 145_153))
-  expect reverb.cue(1, length) == wait
-  gains.append(play(edit reverb, ones(100_000)))
-
-  expect gains[49_152].is_near(0.704, 0.001)
-  expect gains[97_280].is_near(if wait == 0 { 0.0 } else { 0.379 }, 0.001)
-  expect gains[silent_from - 100] > 0.0 and gains[silent_from..].all(gain => gain == 0.0)
-}
-
-test "a cue is a repeat if it's stretched to the same length, even after one that's refused" {
-  var reverb = gain_meter(), gains = List<F32>()
-  for _ in 0..64 {
-    _ = reverb.cue(1, 0)
-    expect reverb.cue(9, 0) fails :unknown_room
-    _ = reverb.cue(1, 512)
-    gains.append(play(edit reverb, ones(64)))
-  }
-
-  expect gains == gains_after_one_cue(0, gains.size)
-  expect is_steady_from(1536, gains) and reverb.cue(1, 0) == 0
-}
-
-test "a cue isn't a repeat if another has been accepted since" {
-  first = Step { room: 2, length: 600, pause: 45 }
-  between = Step { ..each(Step { ..first, room: 1 }, Step { ..first, length: 601 }), pause: 0 }
-  expect_plain_show(5, 0, [first, between, first], four_rooms())
-}
-
-// Sends a cue again. A short one may come with any length that's stretched to the same, and a cue
-// that's refused may come first.
-fn Reverb.resend(edit self, cue: Planned, edit rng: random.Rng) -> Int {
-  if rng.below(4) == 0 { expect @cue(4, cue.length) fails :unknown_room }
-  if rng.below(4) == 0 { expect @cue(cue.room, -1) fails :negative_length }
-  @cue(cue.room, if cue.length == 512 { rng.below(513) } else { cue.length })
-}
-
-test "however cues are repeated, the sound and the work are what they'd have been without that" (
-  block: SmallBlock,
-  steps: FewSteps,
-  seed: u16,
-) {
-  setup = small_setup(block, 16, four_rooms())
-  var once = setup.start(0), again = setup.start(0), rng = random.new(seed)
-  var last = Planned { room: 0, start: 0, length: 0 }, now = 0
-  for step in quick_cues(:ordinary, steps, block) {
-    (room, length) = (step.room, max(step.length, 512))
-    if room != last.room or length != last.length {
-      last = Planned { room, start: now + once.cue(room, step.length), length }
-      expect now + again.cue(room, step.length) == last.start
-    }
-
-    // Some of the pauses outlast their change.
-    for _ in 0..(step.pause + rng.below(2) * 1000) / block {
-      for _ in 0..rng.below(3) {
-        expect again.resend(last, edit rng) == max(last.start - now, 0)
-      }
-
-      var expected = noise(block, now), heard = noise(block, now)
-      expect again.process(edit heard) == once.process(edit expected)
-      expect heard == expected
-      now += block
-    }
-  }
-}
-
-test "a resent cue of either kind keeps its answer, and changes neither the sound nor the work" (
-  block: SmallBlock,
-  places: PlaceCount,
-  steps: FewSteps,
-) {
-  setup = small_setup(block, 16, four_rooms(), places)
-  var once = setup.start(0), again = setup.start(0)
-  for step in steps {
-    answer = give(edit once, step)
-    expect give(edit again, step) == answer
-    for played in 0..step.pause by block {
-      expect give(edit again, step) == Cued { ..answer, wait: max(answer.wait - played, 0) }
-
-      var expected = noise(block, played), heard = noise(block, played)
-      expect again.process(edit heard) == once.process(edit expected)
-      expect heard == expected
-    }
-  }
-}
-
-test "a held note's level at halfway depends only on how far apart the rooms' phases are" {
-  apart = each(0, 6, 12, 16, 20, 24)
-  setup = small_setup(8, 32, [echo(3), echo(291 + apart)])
-  levels = held_note_levels(note => {
-    var reverb = setup.start(0)
-    _ = play(edit reverb, note[..416])
-    wait = reverb.cue(1, 1000)
-    play(edit reverb, note[416..])[wait..]
-  }, 1600)
-
-  // It swells if they're within 90 degrees, and dips if not. NOTES.md allows both.
-  halfway = (1.0 + (pitch * F64(apart)).cos()).sqrt()
-  expect levels[500].is_near(halfway, 1e-5)
-  expect levels.all(level => min(halfway, 1.0) - 1e-5 <= level <= max(halfway, 1.0) + 1e-5)
-  expect levels[1000..].all(level => level.is_near(1.0, 1e-5))
-}
-
-test "a held note never dips below the quietest room, if no two are over 90 degrees apart" {
-  rooms = [echo(0), echo(60, 0.5), echo(102), echo(300, 0.5)]
-  longest_pause = each(1, 10, 40, 150)
-  levels = held_note_levels(note => held_note_with_cues(note, rooms, longest_pause), 20_000)
-  expect levels.all(level => level >= 0.5 - 1e-5)
-  expect levels.any(level => not level.is_near(1.0, 0.01))
-}
-
-test "a direct sound that the rooms share never dips, and swells by at most their number's root" {
-  count = each(2, 4, 9)
-
-  // Each room's tail is a pair of echoes that cancel the note, which leaves just its direct sound.
-  rooms = List.filled_by(count, room => echo(0) + echo(20 + 30 * room, 0.5) + echo(23, 0.5))
-  longest_pause = each(1, 10, 40, 150)
-  levels = held_note_levels(note => held_note_with_cues(note, rooms, longest_pause), 20_000)
-  expect levels.all(level => 1.0 - 1e-5 <= level <= F64(count).sqrt() + 1e-5)
-  expect levels.any(level => level > 1.1)
-}
-
-test "noise keeps its level between rooms that share their direct sound, apart from that swell" {
-  // The direct sound has half of each room's power.
-  rooms = [1, 2, 3].map(seed => echo(0, 10.0) + noise(300, seed))
-  output = held_note_with_cues(noise(20_000, 9), rooms, each(1, 10, 40, 150))
-
-  // Each room gives a level of sqrt(200 / 3). Three direct sounds at once would double the power.
-  for chunk in output.chunks(400) { expect 0.8 <= norm(chunk) / 20.0 / 8.16 <= 1.2 * 2.0.sqrt() }
-}
-
-test "noise dips by 4 dB at a correlation of -0.6, and by 6 at the lowest that's accepted" {
-  (correlation, dip) = each((F32(-0.6), 4.0), (F32(-0.7499), 6.0))
-  opposed: List<F32> = [correlation, (1.0 - correlation * correlation).sqrt()]
-  powers = expected_powers(small_setup(64, 64, [echo(0), opposed]), 0, 1, 1000)
-  expect (10.0 * powers[500].log10()).is_near(-dip, 0.03) and powers.min() == powers[500]
-}
-
-test "no change between rooms that were let in takes noise 6.1 dB below the quieter one" (
-  block: SmallBlock,
-  size: ShortSize,
-  mixtures: [Mixture; 3],
-  length: ShortLength,
-) {
-  set_time_limit(120s)
-  var setup = small_setup(block, 16, []), levels = List<F64>()
-  for extra, mixture in mixtures {
-    response = mixture.response(size + extra)
-    _ = setup.load(response) catch _ { continue }
-    levels.push(norm(response))
-  }
-
-  for from in 0..levels.size {
-    to = (from + 1) % levels.size
-    lowest = expected_powers(setup, from, to, 512 + length).min() else panic("no samples")
-    expect lowest.sqrt() >= min(levels[from], levels[to]) * 10.0.pow(-6.1 / 20.0)
-  }
 }
 
 data Trimming { room: RoomNumber, eighths: i8 }

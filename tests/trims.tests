@@ -1,38 +1,15 @@
 // Trims, as a mixer with blocks of 64 hears them.
 
-import ../reverb { Reverb, Setup }
-import ../src/signals { noise }
+import ../reverb { Setup, no_limit }
+import ../src/signals { echo, noise }
+import ./takes { Take, expect_output }
 
 // Room 0 halves the input, and room 1 is one late echo.
 fn two_rooms() -> Setup {
-  var setup = Setup.with_places(64, Int.max_value(), 1)
+  var setup = Setup.with_places(64, no_limit, 1)
   _ = setup.load([0.5])
-  _ = setup.load(List.filled(10_000, F32(0)) + [1.0])
+  _ = setup.load(echo(10_000))
   setup
-}
-
-// A performer who sings single samples of 1, and all that they have played.
-type Take { reverb: Reverb, sung_at: List<Int> = [0], output: List<F32> = [] }
-
-fn Take.new(setup: Setup, room: Int, is_sharing: Bool = false) -> Take {
-  Take { reverb: if is_sharing { setup.start_sharing(room) } else { setup.start(room) } }
-}
-
-fn Take.play(edit self, blocks: Size) {
-  for _ in 0..blocks {
-    var block = List.filled_by(64, at => F32(Int(@sung_at.has(@output.size + at))))
-    _ = @reverb.process(edit block)
-    @output.append(block)
-  }
-}
-
-// Plays on until all is quiet. The output is silent apart from these samples.
-fn expect_output(take performer: Take, heard: [(Int, F64)]) {
-  performer.play(400)
-  for time, sample in performer.output {
-    expected = heard.first_where(pair => pair.0 == time).map(pair => pair.1) else 0.0
-    expect F64(sample).is_near(expected, 2e-6)
-  }
 }
 
 test "a trim changes the level of just its own room" {
@@ -45,7 +22,7 @@ test "a trim changes the level of just its own room" {
 test "a negative trim reverses a room's polarity, for either kind of performer" {
   var setup = two_rooms()
   setup.trim(1, -0.5)
-  expect_output(Take.new(setup, 1, each(false, true)), [(10_000, -0.5)])
+  expect_output(Take.new(setup, 1, is_sharing: each(false, true)), [(10_000, -0.5)])
 }
 
 test "a trim counts from the response as it was loaded, and 1 gives that back bit for bit" {
@@ -70,18 +47,18 @@ test "a performer who has already started keeps the rooms as they were" {
   (before, is_sharing) = (each(F32(1), F32(-2)), each(false, true))
   var setup = two_rooms()
   setup.trim(1, before)
-  var early = Take.new(setup, 1, is_sharing)
+  var early = Take.new(setup, 1, is_sharing: is_sharing)
   early.play(64)
   setup.trim(1, 4.0)
   expect_output(early, [(10_000, F64(before))])
-  expect_output(Take.new(setup, 1, is_sharing), [(10_000, 4.0)])
+  expect_output(Take.new(setup, 1, is_sharing: is_sharing), [(10_000, 4.0)])
 }
 
 test "trims hold through both kinds of cue" {
   var setup = two_rooms()
   setup.trim(0, 2.0)
   setup.trim(1, 0.5)
-  var performer = Take { ..Take.new(setup, 0, each(false, true)), sung_at: [0, 1280] }
+  var performer = Take.new(setup, 0, [0, 1280], is_sharing: each(false, true))
   if each(true, false) {
     _ = performer.reverb.cue(1, 512)
     expect_output(performer, [(0, 1.0), (1280, 0.5.sqrt()), (10_000, 0.5), (11_280, 0.5)])
@@ -111,7 +88,7 @@ test "an unknown room is refused, and then a factor beyond 16, and neither chang
 }
 
 test "a trim that would make two rooms cancel is refused, even one back to 1" {
-  var setup = Setup.new(64, Int.max_value())
+  var setup = Setup.new(64, no_limit)
   for _ in 0..2 { _ = setup.load([1.0, 0.5]) }
   expect setup.trim(0, -1.0) fails :cancels_room(1)
 

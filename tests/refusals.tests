@@ -1,6 +1,6 @@
 // Calls and rooms that are refused, and samples that can't be played.
 
-import ../reverb { Setup, max_block_size, max_trim, no_limit, small_setup }
+import ../reverb { Setup, max_block_size, max_trim, no_limit, place_count_of, small_setup }
 import ../src/samples
 import ../src/signals { echo, noise }
 import ./shows { play }
@@ -15,6 +15,13 @@ test "a bad block size or room is refused" {
   var reverb = setup.start(0), block = noise(each(0, 3, 5), 2)
   expect reverb.process(edit block) fails :bad_block_size
   expect reverb == setup.start(0)
+}
+
+test "only 0 to 4 places can be asked for" {
+  expect Setup.with_places(64, no_limit, each(-1, 5, Int.max_value())) fails :bad_place_count
+  expect Setup.with_places(0, no_limit, 5) fails :bad_block_size
+  expect place_count_of(Setup.with_places(64, no_limit, 4)) == 4
+  expect Setup.with_places(64, no_limit, 0) == Setup.new(64, no_limit)
 }
 
 test "a bad cue is refused, and leaves the cue before it in place" {

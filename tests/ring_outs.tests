@@ -1,7 +1,11 @@
-// Ring-outs, as a mixer with blocks of 64 hears them.
+// Ring-outs, first as a mixer with blocks of 64 hears them, and then in drawn shows.
 
-import ../reverb { Cued, Setup, no_limit }
-import ../src/signals { echo }
+import random
+import ../reverb { Cued, Setup, no_limit, small_setup }
+import ../src/budget { PlaceCount }
+import ../src/signals { echo, noise, room_response }
+import ./plain_model { expect_convolution, expect_plain_show }
+import ./shows { FewSteps, SmallBlock, Step, input_for, perform, quick_cues }
 import ./takes { Take, expect_output }
 
 // Room 0 is one late echo, room 1 halves the input, and room 2 is empty.
@@ -173,4 +177,41 @@ test "no share of a bad sample is played" {
   var block = List.filled(64, each(F32(4.3e9), F32.nan()))
   expect performer.reverb.process(edit block).silenced == 64 and block.all(sample => sample == 0.0)
   expect_output(performer, [])
+}
+
+test "any mix of cues is answered and sounds as the plain model says" (
+  block: SmallBlock,
+  places: PlaceCount,
+  steps: FewSteps,
+) {
+  set_time_limit(120s)
+  expect_plain_show(block, places, steps, [noise(40, 1), noise(11, 2), noise(70, 3), []])
+}
+
+test "a long show that uses its places again and again sounds as the plain model says" {
+  set_time_limit(120s)
+  (block, places, seed) = (each(2, 7), each(0..=4), each(1, 2))
+  var rng = random.new(10 * seed + places)
+  steps = List.filled_by(24, _ => Step {
+    kind: if rng.below(4) == 0 { :ordinary } else { :ring_out },
+    room: rng.below(4),
+    length: rng.below(900),
+    pause: 4 * (rng.below(256) >> rng.below(4)),
+  })
+
+  rooms = [300, 30, 500, 0].map(size => room_response(size, 30.0, size))
+  expect_plain_show(block, places, steps, rooms)
+}
+
+test "ring-outs among copies of one room neither lose nor double anything" (
+  block: SmallBlock,
+  steps: [Step; 4],
+) {
+  response = noise(90, 1)
+  ring_outs = quick_cues(:ring_out, steps, block)
+  input = input_for(ring_outs, block)
+  var reverb = small_setup(block, 16, [response].repeat(4), 4).start(0)
+  (output, answers) = perform(edit reverb, ring_outs, input)
+  expect answers.all(answer => answer.rings_out)
+  expect_convolution(output, input, response)
 }

@@ -1,7 +1,7 @@
 // What ordinary cues do to the sound, and when.
 
-import ../reverb { small_setup }
-import ../src/signals { echo, room_response }
+import ../reverb { Setup, no_limit, small_setup }
+import ../src/signals { echo, ones, room_response }
 import ./plain_model { expect_plain_show }
 import ./shows { FewSteps, SmallBlock, Step, four_rooms, play, quick_cues }
 
@@ -37,4 +37,14 @@ test "a cue replaces the one before it only if they would start together" {
 
   is_heard = play(edit reverb, List.filled(600, F32(1))).any(sample => sample != 0.0)
   expect is_heard == (second_start != first_start) and is_heard == (pause >= 32)
+}
+
+test "a cue waits for up to two periods, or for one block if blocks are longer than 512" {
+  (block, waits) = each((512, [1024, 1536]), (513, [513, 513]), (3000, [3000, 3000]))
+  var setup = Setup.new(block, no_limit)
+  for response in [echo(0), []] { _ = setup.load(response) }
+  var reverb = setup.start(0)
+  expect reverb.cue(1, 512) == waits[0]
+  _ = play(edit reverb, ones(block))
+  expect reverb.cue(0, 512) == waits[1]
 }

@@ -4,6 +4,7 @@ import ../reverb { Setup, max_block_size, max_trim, no_limit, place_count_of, sm
 import ../src/samples
 import ../src/signals { echo, noise }
 import ./shows { play }
+import ./takes { Take, expect_output }
 
 test "a bad block size or room is refused" {
   expect Setup.new(each(-1, 0, max_block_size + 1), no_limit) fails :bad_block_size
@@ -52,6 +53,21 @@ test "bad samples in a block are counted and played as silence" {
   var clean = setup.start(0)
   after = noise(200, 2)
   expect block + play(edit reverb, after) == play(edit clean, [F32(0.5), 0.0, -0.25, 0.0] + after)
+}
+
+test "a sample of 2^32 or of 1e-14 comes back as it went in" {
+  sample: F32 = each(4_294_967_296.0, 1e-14)
+  var reverb = small_setup(64, 1024, [[1.0]]).start(0), block = [sample] + List.filled(63, F32(0))
+  expect reverb.process(edit block).silenced == 0
+  expect block[0].is_near(sample, 1e-6 * sample)
+  expect block[1..].all(other => other.abs() <= 1e-6 * sample)
+}
+
+test "a sample just beyond 2^32 is silenced and counted, and one of 5e-16 is only silenced" {
+  (sample, counted) = each((F32(4_294_967_808.0), 1), (F32(5e-16), 0))
+  var reverb = small_setup(64, 1024, [[1.0]]).start(0), block = [sample] + List.filled(63, F32(0))
+  expect reverb.process(edit block).silenced == counted
+  expect block.all(played => played == 0.0)
 }
 
 test "the loudest samples that are allowed don't overflow" {
@@ -104,4 +120,19 @@ test "rooms are compared to the end of their tails, sample by sample" {
   var setup = small_setup(64, 1024, [echo(100_000)])
   expect setup.load(echo(100_000, -1.0)) fails :cancels_room(0)
   expect setup.load(echo(100_001, -1.0)) == 1
+}
+
+test "a room that's loaded after a performer has started is unknown to just that performer" {
+  is_sharing = each(false, true)
+  var setup = Setup.with_places(64, no_limit, 1)
+  _ = setup.load([1.0])
+  var early = Take.new(setup, 0, [0, 2000], is_sharing)
+  expect setup.load([0.5]) == 1
+  expect early.reverb.cue(1, 512) fails :unknown_room
+  expect early.reverb.ring_out(1, 512) fails :unknown_room
+  expect_output(early, [(0, 1.0), (2000, 1.0)])
+
+  var late = Take.new(setup, 0, [0, 2000], is_sharing)
+  expect late.reverb.cue(1, 512) == 1024
+  expect_output(late, [(0, 1.0), (2000, 0.5)])
 }

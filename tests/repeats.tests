@@ -134,3 +134,15 @@ test "a resent cue of either kind keeps its answer, and changes neither the soun
     }
   }
 }
+
+test "a cue for the room that's steady has a wait and can be repeated, but isn't heard" {
+  var reverb = small_setup(64, 1024, [[0.5], []]).start(0)
+  expect reverb.cue(0, 512) == 1024
+  var output = play(edit reverb, ones(5 * 64))
+  expect reverb.cue(0, 0) == 704
+  output.append(play(edit reverb, ones(15 * 64)))
+  expect reverb.cue(0, 512) == 0
+  expect reverb.cue(0, 600) == 1792
+  output.append(play(edit reverb, ones(4096)))
+  expect output.all(sample => sample.is_near(0.5, 1e-6))
+}

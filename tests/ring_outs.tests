@@ -139,6 +139,16 @@ test "a ring-out gets a place that comes free during its wait" {
   expect_output(performer, rung_out)
 }
 
+test "a room that's trimmed by 0 still counts as the longest, for when a place comes free" {
+  var setup = small_setup(64, 1024, [[0.5], echo(10_000), []], places: 1)
+  setup.trim(1, 0.0)
+  var performer = Take.new(setup, 0)
+  expect performer.reverb.ring_out(2, 512) == ringing
+  (blocks, answer) = each((160, not_ringing), (161, Cued { wait: 1984, rings_out: true }))
+  performer.play(blocks)
+  expect performer.reverb.ring_out(0, 512) == answer
+}
+
 test "an ordinary change carries on under a ring-out" {
   var performer = new_take(sung_at: [0, 6000])
   _ = performer.reverb.cue(2, 17_952)

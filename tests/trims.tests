@@ -71,6 +71,20 @@ test "trims hold through both kinds of cue" {
   }
 }
 
+test "a trim holds through a change that's interrupted and sent back" {
+  var setup = small_setup(64, 1024, [[1.0], []])
+  setup.trim(0, -2.0)
+  var reverb = setup.start(0)
+  expect reverb.cue(1, 2048) == 1024
+  var output = play(edit reverb, ones(16 * 64))
+  expect reverb.cue(0, 2048) == 1024
+  output.append(play(edit reverb, ones(8192)))
+
+  expect output[1024].is_near(-2.0, 2e-6)
+  expect output[2048].is_near(-1.414, 0.0005) and output[3072].is_near(-1.848, 0.0005)
+  expect output[4096..].all(sample => sample.is_near(-2.0, 2e-6))
+}
+
 test "an unknown room is refused, and then a factor beyond 16, and neither changes anything" {
   var setup = two_rooms()
   setup.trim(0, -16.0)

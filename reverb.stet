@@ -10,7 +10,7 @@ import ./src/fft { Transform }
 import ./src/lane { Lane }
 import ./src/lanes { Lanes }
 import ./src/layout { Layout, Level, ResponseSize, Span }
-import ./src/room { Room, Spectra }
+import ./src/room { Room, FilterBank }
 import ./src/samples
 import ./src/work
 
@@ -298,12 +298,12 @@ export fn Setup.start_sharing(self, room: Int) -> Reverb fails Refusal {
   @start_with(@played_rooms(), @transforms, room)
 }
 
-fn Setup.played_rooms(self) -> List<Spectra> { @rooms.map(room => room.played()) }
+fn Setup.played_rooms(self) -> List<FilterBank> { @rooms.map(room => room.played()) }
 
 // The performer shares memory with these rooms and transforms, and with nothing else.
 fn Setup.start_with(
   self,
-  rooms: List<Spectra>,
+  rooms: List<FilterBank>,
   transforms: List<Frozen<Transform>>,
   room: Size,
 ) -> Reverb {

@@ -9,7 +9,7 @@ import ./fader { Cue, Fader, Position, Scene }
 import ./fft { Transform }
 import ./layout { Level }
 import ./ring { Ring }
-import ./room { Spectra }
+import ./room { FilterBank }
 import ./samples
 import ./work
 
@@ -87,7 +87,7 @@ spec fn Lane.is_ready(self, convolver: Convolver, level: Level) -> Bool {
 // Starts in `room`, in silence. It shares memory with these rooms and transforms.
 pub fn Lane.new(
   take show: Show,
-  rooms: [Spectra],
+  rooms: [FilterBank],
   transforms: [Frozen<Transform>],
   room: Size,
 ) -> Lane {
@@ -133,7 +133,7 @@ pub fn Lane.new(
 }
 
 fn convolver_for(
-  rooms: [Spectra],
+  rooms: [FilterBank],
   transforms: [Frozen<Transform>],
   index: Size,
   level: Level,
@@ -147,7 +147,7 @@ fn convolver_for(
 }
 
 // Whether every level has each of these rooms.
-pub spec fn Lane.has_rooms(self, rooms: [Spectra], transforms: [Frozen<Transform>]) -> Bool {
+pub spec fn Lane.has_rooms(self, rooms: [FilterBank], transforms: [Frozen<Transform>]) -> Bool {
   @fader.rooms() == rooms.size
     and (every index, convolver in @near { has_level(convolver, rooms, transforms, index) })
     and if @far is some(far) { has_level(far, rooms, transforms, @near.size) }
@@ -156,7 +156,7 @@ pub spec fn Lane.has_rooms(self, rooms: [Spectra], transforms: [Frozen<Transform
 // Whether the convolver has this level of each room under that room's number, and its transform.
 spec fn has_level(
   convolver: Convolver,
-  rooms: [Spectra],
+  rooms: [FilterBank],
   transforms: [Frozen<Transform>],
   index: Int,
 ) -> Bool {

@@ -19,13 +19,13 @@ const faint_norm = 1e-6
 pub type Filter {
   pub readonly partitions: Size,
   bins: Size,
-  // All the room's levels share a list, so that it's large enough to be aligned.
-  shared_spectra: Frozen<List<F32>>,
+  // One list has the spectra of all the room's levels, so that it's large enough to be aligned.
+  storage: Frozen<List<F32>>,
   start: Size,
   end: Size,
-} where start <= end <= shared_spectra.size
+} where start <= end <= storage.size
 
-pub inline fn Filter.spectra(self) -> [F32] { @shared_spectra.value[@start..@end] }
+pub inline fn Filter.spectra(self) -> [F32] { @storage.value[@start..@end] }
 
 // The sum of the products of two rooms' samples in one level.
 simd fn Filter.product(self, other: Filter) -> F64 {
@@ -44,38 +44,46 @@ simd fn Filter.product(self, other: Filter) -> F64 {
 
 // A response's filters, one for each level that it reaches. It's all that a performer needs of a
 // room.
-pub type Spectra { filters: List<Filter> }
-  claim every filter in @filters { identical(filter.shared_spectra, @filters[0].shared_spectra) }
+pub type FilterBank { filters: List<Filter> }
+  claim every filter in @filters { identical(filter.storage, @filters[0].storage) }
 
 // It's empty if the response ends before this level.
-pub fn Spectra.filter(self, level: Size) -> Filter {
+pub fn FilterBank.filter(self, level: Size) -> Filter {
   claim @has_filter(level, result)
 
   if level < @filters.size { return @filters[level] }
-  Filter { partitions: 0, bins: 0, shared_spectra: Frozen.of([]), start: 0, end: 0 }
+  Filter { partitions: 0, bins: 0, storage: Frozen.of([]), start: 0, end: 0 }
 }
 
 // A copy that has memory of its own, which a plain copy would share.
-pub fn Spectra.unshared(self) -> Spectra {
+pub fn FilterBank.unshared(self) -> FilterBank {
   claim identical(result, self)
 
-  first = @filters.first() else return Spectra { filters: [] }
-  shared_spectra = Frozen.of(first.shared_spectra.value)
-  Spectra { filters: @filters.map(filter => Filter { ..filter, shared_spectra }) }
+  @with_values(copy @values())
 }
 
-// The spectra of the response times `gain`, flushed as a transform's are.
-fn Spectra.scaled(self, gain: F64) -> Spectra {
+// The filters of the response times `gain`, flushed as a transform's spectra are.
+fn FilterBank.scaled(self, gain: F64) -> FilterBank {
   claim result.is_scaled(self, gain)
 
-  first = @filters.first() else return Spectra { filters: [] }
-  scaled = first.shared_spectra.value.map(value => flushed(F32(F64(value) * gain)))
-  shared_spectra = Frozen.of(scaled)
-  Spectra { filters: @filters.map(filter => Filter { ..filter, shared_spectra }) }
+  @with_values(@values().map(value => flushed(F32(F64(value) * gain))))
+}
+
+// All that's in the filters' storage.
+fn FilterBank.values(self) -> [F32] {
+  if @filters.is_empty() { [] } else { @filters[0].storage.value }
+}
+
+// The same filters, with these values in a storage of their own.
+fn FilterBank.with_values(self, take values: List<F32>) -> FilterBank {
+  require values.size == @values().size
+
+  storage = Frozen.of(values)
+  FilterBank { filters: @filters.map(filter => Filter { ..filter, storage }) }
 }
 
 // The sum of the products of two responses' samples.
-fn Spectra.product(self, other: Spectra) -> F64 {
+fn FilterBank.product(self, other: FilterBank) -> F64 {
   var sum = 0.0
 
   // The shorter one is silent in any later levels.
@@ -86,16 +94,16 @@ fn Spectra.product(self, other: Spectra) -> F64 {
   sum
 }
 
-// A trim is worked into spectra of its own, so that playing costs no more.
-type Trim { factor: F32, spectra: Spectra }
+// A trim is worked into filters of its own, so that playing costs no more.
+type Trim { factor: F32, bank: FilterBank }
 
 pub type Room {
   // How many samples the response has.
   pub readonly size: Size,
-  loaded: Spectra,
+  loaded: FilterBank,
   // A faint room's own spectra have lost too much, so it's compared and trimmed by those of a copy
   // whose norm is 1.
-  louder: Spectra? = none,
+  louder: FilterBank? = none,
   // The square root of the sum of the squares of the samples, as they were loaded.
   norm: F64,
   // It has none while its factor is 1.
@@ -106,15 +114,15 @@ pub type Room {
 pub fn Room.new(response: [F32], levels: [Level], transforms: [Frozen<Transform>]) -> Room {
   claim result.is_made_of(response, levels, transforms)
 
-  loaded = Spectra.new(response, levels, transforms)
+  loaded = FilterBank.new(response, levels, transforms)
   norm = math.sum_of(response, sample => F64(sample) * F64(sample)).sqrt()
   if not 0.0 < norm < faint_norm { return Room { size: response.size, loaded, norm } }
 
-  louder = Spectra.new(response.map(sample => F32(F64(sample) / norm)), levels, transforms)
+  louder = FilterBank.new(response.map(sample => F32(F64(sample) / norm)), levels, transforms)
   Room { size: response.size, loaded, louder, norm }
 }
 
-fn Spectra.new(response: [F32], levels: [Level], transforms: [Frozen<Transform>]) -> Spectra {
+fn FilterBank.new(response: [F32], levels: [Level], transforms: [Frozen<Transform>]) -> FilterBank {
   claim are_made_of(result.filters, response, levels, transforms)
 
   var spectra = List.filled(arena.skew, F32(0)), starts: List<Size> = [arena.skew]
@@ -137,16 +145,16 @@ fn Spectra.new(response: [F32], levels: [Level], transforms: [Frozen<Transform>]
     starts.push(spectra.size)
   }
 
-  shared_spectra = Frozen.of(spectra)
+  storage = Frozen.of(spectra)
   filters = List.filled_by(levels.size, index => Filter {
     partitions: levels[index].partitions,
     bins: levels[index].bins,
-    shared_spectra,
+    storage,
     start: starts[index],
     end: starts[index + 1],
   })
 
-  Spectra { filters }
+  FilterBank { filters }
 }
 
 fn add_partitions(response: [F32], level: Level, transform: Transform, edit spectra: List<F32>) {
@@ -178,24 +186,24 @@ pub fn Room.factor(self) -> F32 {
 }
 
 // What a performer who starts now gets.
-pub fn Room.played(self) -> read Spectra {
-  if @trim is some(trim) { trim.spectra } else { @loaded }
+pub fn Room.played(self) -> read FilterBank {
+  if @trim is some(trim) { trim.bank } else { @loaded }
 }
 
-// The room with this trim in place of its last one. It leaves that one's spectra as they are, for
+// The room with this trim in place of its last one. It leaves that one's filters as they are, for
 // any performers who share them.
 pub fn Room.trimmed(self, factor: F32) -> Room {
   claim result.is_trim_of(self, factor)
 
   if factor == 1.0 { return Room { ..self, trim: none } }
 
-  spectra = if @louder is some(louder) {
+  bank = if @louder is some(louder) {
     louder.scaled(F64(factor) * @norm)
   } else {
     @loaded.scaled(F64(factor))
   }
 
-  Room { ..self, trim: Frozen.of(Trim { factor, spectra }) }
+  Room { ..self, trim: Frozen.of(Trim { factor, bank }) }
 }
 
 // Whether a change between the two would drop out. They have to be cut by the same layout.
@@ -220,7 +228,7 @@ fn Room.loaded_correlation(self, other: Room) -> F64 {
   @compared().product(other.compared()) / (@compared_norm() * other.compared_norm())
 }
 
-fn Room.compared(self) -> read Spectra {
+fn Room.compared(self) -> read FilterBank {
   if @louder is some(louder) { louder } else { @loaded }
 }
 
@@ -259,7 +267,7 @@ pub spec fn Room.is_trim_of(self, other: Room, factor: F32) -> Bool {
 }
 
 // Whether it has the other's partitions, with each number times the gain, or 0 if that's too faint.
-spec fn Spectra.is_scaled(self, other: Spectra, gain: F64) -> Bool {
+spec fn FilterBank.is_scaled(self, other: FilterBank, gain: F64) -> Bool {
   @filters.size == other.filters.size and every level, filter in @filters {
     filter.partitions == other.filters[level].partitions
       and filter.spectra().size == other.filters[level].spectra().size
@@ -286,7 +294,7 @@ spec fn are_made_of(
   }
 }
 
-pub spec fn Spectra.has_filter(self, level: Int, filter: Filter) -> Bool {
+pub spec fn FilterBank.has_filter(self, level: Int, filter: Filter) -> Bool {
   if 0 <= level < @filters.size {
     identical(filter, @filters[level])
   } else {

@@ -97,29 +97,53 @@ fn FilterBank.product(self, other: FilterBank) -> F64 {
 // A trim is worked into filters of its own, so that playing costs no more.
 type Trim { factor: F32, bank: FilterBank }
 
+// What a room is compared and trimmed by, which is its response as it was loaded, divided by
+// `scale`.
+type Master {
+  bank: FilterBank,
+  scale: F64,
+  // The square root of the sum of the squares of those divided samples.
+  norm: F64,
+}
+
+// It's usually just the filters that were loaded. But a faint room's have lost too much, so it gets
+// those of a louder copy.
+fn Master.new(
+  response: [F32],
+  loaded: FilterBank,
+  levels: [Level],
+  transforms: [Frozen<Transform>],
+) -> Master {
+  norm = math.sum_of(response, sample => F64(sample) * F64(sample)).sqrt()
+  if not 0.0 < norm < faint_norm { return Master { bank: loaded, scale: 1.0, norm } }
+
+  louder = response.map(sample => F32(F64(sample) / norm))
+  Master { bank: FilterBank.new(louder, levels, transforms), scale: norm, norm: 1.0 }
+}
+
+fn Master.correlation(self, other: Master) -> F64 {
+  if @norm == 0.0 or other.norm == 0.0 { return 0.0 }
+
+  @bank.product(other.bank) / (@norm * other.norm)
+}
+
 pub type Room {
   // How many samples the response has.
   pub readonly size: Size,
   loaded: FilterBank,
-  // A faint room's own spectra have lost too much, so it's compared and trimmed by those of a copy
-  // whose norm is 1.
-  louder: FilterBank? = none,
-  // The square root of the sum of the squares of the samples, as they were loaded.
-  norm: F64,
+  master: Master,
   // It has none while its factor is 1.
   trim: Frozen<Trim>? = none,
 }
+  // Only a faint room has a master that differs from what was loaded.
+  claim 0.0 < @master.scale < 1e-6 or (@master.scale == 1.0 and identical(@master.bank, @loaded))
 
 // Takes the levels that the response reaches, and a transform for each.
 pub fn Room.new(response: [F32], levels: [Level], transforms: [Frozen<Transform>]) -> Room {
   claim result.is_made_of(response, levels, transforms)
 
   loaded = FilterBank.new(response, levels, transforms)
-  norm = math.sum_of(response, sample => F64(sample) * F64(sample)).sqrt()
-  if not 0.0 < norm < faint_norm { return Room { size: response.size, loaded, norm } }
-
-  louder = FilterBank.new(response.map(sample => F32(F64(sample) / norm)), levels, transforms)
-  Room { size: response.size, loaded, louder, norm }
+  Room { size: response.size, loaded, master: Master.new(response, loaded, levels, transforms) }
 }
 
 fn FilterBank.new(response: [F32], levels: [Level], transforms: [Frozen<Transform>]) -> FilterBank {
@@ -197,12 +221,7 @@ pub fn Room.trimmed(self, factor: F32) -> Room {
 
   if factor == 1.0 { return Room { ..self, trim: none } }
 
-  bank = if @louder is some(louder) {
-    louder.scaled(F64(factor) * @norm)
-  } else {
-    @loaded.scaled(F64(factor))
-  }
-
+  bank = @master.bank.scaled(F64(factor) * @master.scale)
   Room { ..self, trim: Frozen.of(Trim { factor, bank }) }
 }
 
@@ -218,22 +237,8 @@ pub fn Room.cancels(self, other: Room) -> Bool {
 fn Room.correlation(self, other: Room) -> F64 {
   if @factor() == 0.0 or other.factor() == 0.0 { return 0.0 }
 
-  loaded = @loaded_correlation(other)
+  loaded = @master.correlation(other.master)
   if (@factor() < 0.0) == (other.factor() < 0.0) { loaded } else { -loaded }
-}
-
-fn Room.loaded_correlation(self, other: Room) -> F64 {
-  if @norm == 0.0 or other.norm == 0.0 { return 0.0 }
-
-  @compared().product(other.compared()) / (@compared_norm() * other.compared_norm())
-}
-
-fn Room.compared(self) -> read FilterBank {
-  if @louder is some(louder) { louder } else { @loaded }
-}
-
-fn Room.compared_norm(self) -> F64 {
-  if @louder is none { @norm } else { 1.0 }
 }
 
 // The rest of this file is for the claims.
@@ -259,10 +264,8 @@ pub spec fn Room.is_trim_of(self, other: Room, factor: F32) -> Bool {
     and identical(@factor(), factor)
     and if factor == 1.0 {
       @trim is none and identical(@played(), other.loaded)
-    } else if other.louder is some(louder) {
-      @played().is_scaled(louder, F64(factor) * other.norm)
     } else {
-      @played().is_scaled(other.loaded, F64(factor))
+      @played().is_scaled(other.master.bank, F64(factor) * other.master.scale)
     }
 }
 

@@ -253,16 +253,11 @@ export fn Setup.peak_work(self) -> Int {
 
 type CueKind = ordinary | ring_out
 
+// A cue that was accepted, with the kind that was asked for, and what a repeat of it is told.
+data AcceptedCue { kind: CueKind, cue: Cue, answer: Cued }
+
 // One performer's reverberation. It may outlive the Setup that started it.
-pub type Reverb {
-  show: Show,
-  budget: Int,
-  lanes: Lanes,
-  // The last cue that was accepted, the kind that was asked for, and what a repeat of it is told.
-  last_cue: Cue? = none,
-  last_kind: CueKind = :ordinary,
-  answer: Cued = Cued { wait: 0, rings_out: false },
-}
+pub type Reverb { show: Show, budget: Int, lanes: Lanes, last: AcceptedCue? = none }
   claim identical(@lanes.show, @show)
   claim @show.is_within(@budget)
 
@@ -325,7 +320,7 @@ spec fn Setup.has_started(self, reverb: Reverb, room: Int) -> Bool {
     and identical(reverb.show, @show())
     and (every each in @rooms { each.size <= reverb.show.longest })
     and reverb.lanes.current.has_rooms(@played_rooms(), @transforms)
-    and reverb.last_cue is none
+    and reverb.last is none
     and reverb.lanes.places.held == 0
     and reverb.lanes.places.upcoming is none
     and reverb.lanes.places.waiting is none
@@ -346,7 +341,9 @@ export fn Reverb.cue(edit self, room: Int, length: Int) -> Int fails Refusal {
   claim if fails { identical(self, old self) }
   claim @has_setup_of(old self)
   claim if succeeds {
-    @was_last_cued(:ordinary, room, max(length, 512)) and result == @answer.wait
+    @was_last_cued(:ordinary, room, max(length, 512))
+      and @last is some(last)
+      and result == last.answer.wait
   }
 
   claim if is_repeat { identical(self, old self) }
@@ -397,18 +394,20 @@ export fn Reverb.ring_out(edit self, room: Int, length: Int) -> Cued fails Refus
   claim if fails or is_repeat { identical(self, old self) }
   claim @has_setup_of(old self)
   claim if succeeds {
-    @was_last_cued(:ring_out, room, max(length, 512)) and result == @answer
+    @was_last_cued(:ring_out, room, max(length, 512))
+      and @last is some(last)
+      and result == last.answer
   }
 
   // It's only an ordinary cue for want of a place, and the answer is what's then waiting.
-  claim if succeeds and not is_repeat and @last_cue is some(cue) {
+  claim if succeeds and not is_repeat and @last is some(last) {
     result.wait == @show.layout.cue_delay(@lanes.current.played)
-      and if (old @lanes).will_be_in(cue.room) {
+      and if (old @lanes).will_be_in(last.cue.room) {
         result.rings_out and @lanes.is_waiting(none, none)
       } else if (old @lanes.places).will_be_full() {
-        not result.rings_out and @lanes.is_waiting(cue, none)
+        not result.rings_out and @lanes.is_waiting(last.cue, none)
       } else {
-        result.rings_out and @lanes.is_waiting(none, cue)
+        result.rings_out and @lanes.is_waiting(none, last.cue)
       }
   }
 
@@ -425,7 +424,7 @@ fn Reverb.accept(edit self, kind: CueKind, room: Int, length: Int) -> Cued fails
   if length < 0 { fail :negative_length }
 
   cue = Cue { room, length: max(length, shortest_change) }
-  if @last_cue == cue and @last_kind == kind { return @answer }
+  if @last is some(last) and last.kind == kind and last.cue == cue { return last.answer }
 
   var rings_out = false
   match kind {
@@ -433,14 +432,13 @@ fn Reverb.accept(edit self, kind: CueKind, room: Int, length: Int) -> Cued fails
     :ring_out => rings_out = @lanes.ring_out(cue)
   }
 
-  @last_cue = cue
-  @last_kind = kind
-  @answer = Cued { wait: @show.layout.cue_delay(@lanes.current.played), rings_out }
-  @answer
+  answer = Cued { wait: @show.layout.cue_delay(@lanes.current.played), rings_out }
+  @last = AcceptedCue { kind, cue, answer }
+  answer
 }
 
 spec fn Reverb.was_last_cued(self, kind: CueKind, room: Int, length: Int) -> Bool {
-  @last_kind == kind and @last_cue is some(cue) and cue.room == room and cue.length == length
+  @last is some(last) and last.kind == kind and last.cue.room == room and last.cue.length == length
 }
 
 // Replaces a block of audio with its reverberation, with no delay and none of the dry signal.
@@ -456,11 +454,12 @@ export fn Reverb.process(edit self, edit block: [F32]) -> Played fails Refusal {
     @lanes.current.has_taken(old block, old @lanes.current)
   }
 
-  claim if succeeds {
-    @last_cue == old @last_cue
-      and @last_kind == old @last_kind
-      and @answer.rings_out == old @answer.rings_out
-      and @answer.wait == max(old @answer.wait - block.size, 0)
+  claim (@last is none) == (old @last is none)
+  claim if succeeds and @last is some(last) and old @last is some(before) {
+    last.cue == before.cue
+      and last.kind == before.kind
+      and last.answer.rings_out == before.answer.rings_out
+      and last.answer.wait == max(before.answer.wait - block.size, 0)
   }
 
   claim if succeeds { result.work <= @budget and work.covers_calls(result.work) }
@@ -482,6 +481,6 @@ export fn Reverb.process(edit self, edit block: [F32]) -> Played fails Refusal {
 
   if block.size != @show.layout.block { fail :bad_block_size }
 
-  @answer.wait = max(@answer.wait - block.size, 0)
+  if edit @last is some(last) { last.answer.wait = max(last.answer.wait - block.size, 0) }
   @lanes.play_block(edit block)
 }

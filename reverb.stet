@@ -257,15 +257,14 @@ type CueKind = ordinary | ring_out
 data AcceptedCue { kind: CueKind, cue: Cue, answer: Cued }
 
 // One performer's reverberation. It may outlive the Setup that started it.
-pub type Reverb { show: Show, budget: Int, lanes: Lanes, last: AcceptedCue? = none }
-  claim identical(@lanes.show, @show)
-  claim @show.is_within(@budget)
+pub type Reverb { budget: Int, lanes: Lanes, last: AcceptedCue? = none }
+  claim @show().is_within(@budget)
+
+inline fn Reverb.show(self) -> read Show { @lanes.show() }
 
 // Whether it still has all that it was started with.
 spec fn Reverb.has_setup_of(self, before: Reverb) -> Bool {
-  @budget == before.budget
-    and identical(@show, before.show)
-    and @lanes.current.has_setup_of(before.lanes.current)
+  @budget == before.budget and @lanes.current.has_setup_of(before.lanes.current)
 }
 
 // Starts a reverb in the given room, in silence. This allocates all the memory that it will need.
@@ -308,17 +307,16 @@ fn Setup.start_with(
 
   claim @has_started(result, room)
 
-  show = @show()
-  Reverb { show, budget: @budget, lanes: Lanes.new(Lane.new(show, rooms, transforms, room)) }
+  Reverb { budget: @budget, lanes: Lanes.new(Lane.new(@show(), rooms, transforms, room)) }
 }
 
 // Whether the performer has the Setup's budget and all of its rooms, has had no cue, and is steady
 // in this room.
 spec fn Setup.has_started(self, reverb: Reverb, room: Int) -> Bool {
   reverb.budget == @budget
-    and reverb.show.layout == @layout
-    and identical(reverb.show, @show())
-    and (every each in @rooms { each.size <= reverb.show.longest })
+    and reverb.show().layout == @layout
+    and identical(reverb.show(), @show())
+    and (every each in @rooms { each.size <= reverb.show().longest })
     and reverb.lanes.current.has_rooms(@played_rooms(), @transforms)
     and reverb.last is none
     and reverb.lanes.places.held == 0
@@ -337,7 +335,7 @@ spec fn Setup.has_started(self, reverb: Reverb, room: Int) -> Bool {
 export fn Reverb.cue(edit self, room: Int, length: Int) -> Int fails Refusal {
   spec is_repeat = (old self).was_last_cued(:ordinary, room, max(length, 512))
 
-  claim succeeds == (0 <= room < @show.rooms and length >= 0)
+  claim succeeds == (0 <= room < @show().rooms and length >= 0)
   claim if fails { identical(self, old self) }
   claim @has_setup_of(old self)
   claim if succeeds {
@@ -357,13 +355,13 @@ export fn Reverb.cue(edit self, room: Int, length: Int) -> Int fails Refusal {
 
   // Nothing changes during the wait. Then the change starts, and after its length the room is
   // steady.
-  claim if succeeds and not is_repeat { 0 < result <= 2 * @show.layout.period }
+  claim if succeeds and not is_repeat { 0 < result <= 2 * @show().layout.period }
   claim if succeeds and not is_repeat {
     every ahead: Size {
       @lanes.current.forecast(ahead)
         == if ahead < result {
           (old @lanes.current).forecast(ahead)
-        } else if @lanes.current.fader.settles_in(room, @show.layout.period) {
+        } else if @lanes.current.fader.settles_in(room, @show().layout.period) {
           Position { room }
         } else {
           fader.position_in_change(room, max(length, 512), ahead - result)
@@ -390,7 +388,7 @@ export fn Reverb.cue(edit self, room: Int, length: Int) -> Int fails Refusal {
 export fn Reverb.ring_out(edit self, room: Int, length: Int) -> Cued fails Refusal {
   spec is_repeat = (old self).was_last_cued(:ring_out, room, max(length, 512))
 
-  claim succeeds == (0 <= room < @show.rooms and length >= 0)
+  claim succeeds == (0 <= room < @show().rooms and length >= 0)
   claim if fails or is_repeat { identical(self, old self) }
   claim @has_setup_of(old self)
   claim if succeeds {
@@ -401,7 +399,7 @@ export fn Reverb.ring_out(edit self, room: Int, length: Int) -> Cued fails Refus
 
   // It's only an ordinary cue for want of a place, and the answer is what's then waiting.
   claim if succeeds and not is_repeat and @last is some(last) {
-    result.wait == @show.layout.cue_delay(@lanes.current.played)
+    result.wait == @show().layout.cue_delay(@lanes.current.played)
       and if (old @lanes).will_be_in(last.cue.room) {
         result.rings_out and @lanes.is_waiting(none, none)
       } else if (old @lanes.places).will_be_full() {
@@ -420,7 +418,7 @@ export fn Reverb.ring_out(edit self, room: Int, length: Int) -> Cued fails Refus
 }
 
 fn Reverb.accept(edit self, kind: CueKind, room: Int, length: Int) -> Cued fails Refusal {
-  if not 0 <= room < @show.rooms { fail :unknown_room }
+  if not 0 <= room < @show().rooms { fail :unknown_room }
   if length < 0 { fail :negative_length }
 
   cue = Cue { room, length: max(length, shortest_change) }
@@ -432,7 +430,7 @@ fn Reverb.accept(edit self, kind: CueKind, room: Int, length: Int) -> Cued fails
     :ring_out => rings_out = @lanes.ring_out(cue)
   }
 
-  answer = Cued { wait: @show.layout.cue_delay(@lanes.current.played), rings_out }
+  answer = Cued { wait: @show().layout.cue_delay(@lanes.current.played), rings_out }
   @last = AcceptedCue { kind, cue, answer }
   answer
 }
@@ -443,7 +441,7 @@ spec fn Reverb.was_last_cued(self, kind: CueKind, room: Int, length: Int) -> Boo
 
 // Replaces a block of audio with its reverberation, with no delay and none of the dry signal.
 export fn Reverb.process(edit self, edit block: [F32]) -> Played fails Refusal {
-  claim fails == (block.size != @show.layout.block)
+  claim fails == (block.size != @show().layout.block)
   claim if fails { identical(self, old self) and identical(block, old block) }
   claim @has_setup_of(old self)
   claim if succeeds {
@@ -465,7 +463,7 @@ export fn Reverb.process(edit self, edit block: [F32]) -> Played fails Refusal {
   claim if succeeds { result.work <= @budget and work.covers_calls(result.work) }
   claim if succeeds {
     every peak: Int {
-      if @show.needs(peak) { result.work <= peak }
+      if @show().needs(peak) { result.work <= peak }
     }
   }
 
@@ -479,7 +477,7 @@ export fn Reverb.process(edit self, edit block: [F32]) -> Played fails Refusal {
   claim never allocates
   claim never frees
 
-  if block.size != @show.layout.block { fail :bad_block_size }
+  if block.size != @show().layout.block { fail :bad_block_size }
 
   if edit @last is some(last) { last.answer.wait = max(last.answer.wait - block.size, 0) }
   @lanes.play_block(edit block)

@@ -19,6 +19,6 @@ pub fn show_of(setup: Setup) -> Show { setup.show() }
 
 pub fn place_count_of(setup: Setup) -> Size { setup.places }
 
-pub fn block_size_of(reverb: Reverb) -> Span { reverb.show.layout.block }
+pub fn block_size_of(reverb: Reverb) -> Span { reverb.show().layout.block }
 
-pub fn room_count_of(reverb: Reverb) -> Size { reverb.show.rooms }
+pub fn room_count_of(reverb: Reverb) -> Size { reverb.show().rooms }

@@ -217,11 +217,14 @@ pub fn Fader.new(rooms: Size, room: Size) -> Fader {
 pub fn Fader.rooms(self) -> Size { @blend.size }
 
 // Replaces any cue that's still waiting for a period to start.
-pub fn Fader.cue(edit self, cue: Cue?) {
-  require cue is not some(given) or given.room < @rooms()
+pub fn Fader.cue(edit self, cue: Cue) {
+  require cue.room < @rooms()
 
   @waiting = cue
 }
+
+// Calls off any cue that's still waiting for a period to start.
+pub fn Fader.withdraw_cue(edit self) { @waiting = none }
 
 // Drops any change that has started or is about to, and is then steady in `room`.
 pub fn Fader.restart(edit self, room: Size) {

@@ -167,10 +167,20 @@ spec fn has_level(
 }
 
 // Replaces any cue that's still waiting for a period to start.
-pub fn Lane.cue(edit self, cue: Cue?) {
-  require cue is not some(given) or given.room < @fader.rooms()
+pub fn Lane.cue(edit self, cue: Cue) {
+  require cue.room < @fader.rooms()
 
   @fader.cue(cue)
+}
+
+// Calls off any cue that's still waiting for a period to start.
+pub fn Lane.withdraw_cue(edit self) { @fader.withdraw_cue() }
+
+// Waits for the same cue as the other lane, or for none if that one isn't waiting.
+pub fn Lane.copy_cue_from(edit self, other: Lane) {
+  require other.fader.rooms() == @fader.rooms()
+
+  if other.fader.waiting is some(cue) { @cue(cue) } else { @withdraw_cue() }
 }
 
 // Whether the room will already be steady by the time that a new cue could start.

@@ -84,7 +84,7 @@ pub fn Lanes.new(take current: Lane) -> Lanes {
 pub fn Lanes.cue(edit self, cue: Cue) {
   proved require cue.room < @show().rooms
 
-  @places.cue(none)
+  @places.withdraw_cue()
   @current.cue(cue)
 }
 
@@ -100,8 +100,8 @@ pub fn Lanes.ring_out(edit self, cue: Cue) -> Bool {
     return false
   }
 
-  @current.cue(none)
-  @places.cue(if needs_place { cue } else { none })
+  @current.withdraw_cue()
+  if needs_place { @places.cue(cue) } else { @places.withdraw_cue() }
   true
 }
 
@@ -213,7 +213,6 @@ fn Lanes.start_lane(edit self, room: Size) {
   claim every index in 1..@places.held { identical(@earlier[index], (old @earlier)[index - 1]) }
   claim never panics
 
-  ordinary = @current.fader.waiting
   for index in 0..@places.held {
     invariant @current.is_beside(old @current)
       and every lane in @earlier { lane.is_beside(old @current) }
@@ -224,7 +223,7 @@ fn Lanes.start_lane(edit self, room: Size) {
   }
 
   @current.restart(room)
-  @current.cue(ordinary)
+  @current.copy_cue_from(@earlier[0])
 }
 
 // Gives any ordinary cue that's waiting to the earlier lanes too.
@@ -243,6 +242,6 @@ fn Lanes.pass_on_cue(edit self) {
         and if at < index { lane.fader.waiting == @current.fader.waiting }
     }
 
-    @earlier[index].cue(@current.fader.waiting)
+    @earlier[index].copy_cue_from(@current)
   }
 }

@@ -103,11 +103,14 @@ pub fn Places.will_have_one(self) -> Bool {
 }
 
 // Replaces any ring-out that's still waiting for a period to start.
-pub fn Places.cue(edit self, cue: Cue?) {
-  proved require cue is none or not @will_be_full()
+pub fn Places.cue(edit self, cue: Cue) {
+  proved require not @will_be_full()
 
   @waiting = cue
 }
+
+// Calls off any ring-out that's still waiting for a period to start.
+pub fn Places.withdraw_cue(edit self) { @waiting = none }
 
 // Whether it's a period further on, and any ring-out that was due has started from its beginning.
 // No tail has been cut short, and the ring-outs that are kept carry on from where they were.

@@ -19,9 +19,11 @@ test "a place is held for its ring-out's length plus the longest room's, or unti
     is_free = held_among(bookings, start) < count
     expect places.will_have_one() == is_free
 
-    places.cue(if is_free { Cue { room: 0, length: step.length } } else { none })
     if is_free {
+      places.cue(Cue { room: 0, length: step.length })
       bookings.push(Booking { start, end: start + step.length + longest })
+    } else {
+      places.withdraw_cue()
     }
 
     for _ in 0..step.periods {

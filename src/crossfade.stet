@@ -4,7 +4,7 @@
 part proofs/crossfade
 
 import cpu/simd512
-import ./fader { Change, Fraction, Gains }
+import ./fader { Change, Fraction, Gains, Length }
 import ./places { RingOut }
 
 // A smaller share of a change would give a gain below 1e-15, whose square could be subnormal.
@@ -26,10 +26,10 @@ pub simd fn apply(change: Change, offset: Size, edit entering: [F32], leaving: [
   left = change.remaining - offset
   if left <= 0 { return }
 
-  ramp = Ramp.new(change, left)
+  (ramp, cross) = (Ramp.new(change.length, left), cross_of(change))
   for at in 0..min(left, entering.size) {
     proof follows_the_gains(change, offset, at, entering[at], leaving[at])
-    entering[at] = ramp.mix(at, entering[at], leaving[at])
+    entering[at] = ramp.mix(at, cross, entering[at], leaving[at])
   }
 }
 
@@ -64,7 +64,7 @@ pub simd fn divide(ring_out: RingOut, offset: Size, edit input: [F32], edit rest
   if ring_out.remaining <= offset { return }
 
   left = ring_out.remaining - offset
-  ramp = Ramp.new(ring_out.as_change(), left)
+  ramp = Ramp.new(ring_out.length, left)
   for at in 0..min(left, input.size) {
     sample = input[at]
     proof follows_the_share(ring_out, offset, at, sample)
@@ -93,28 +93,26 @@ spec fn Weights.are_near(self, gains: Gains) -> Bool {
     and (F64(@falling) / F64(@level) - gains.leaving).abs() <= 3e-5
 }
 
-// The shares of a change that are behind and ahead of a block's first sample, the share that each
-// sample takes, and twice the likeness.
-data Ramp { done: F32, to_do: F32, stride: F32, cross: F32 }
+// The fractions of a change or a ring-out that are behind and ahead of a block's first sample, and
+// the fraction that each sample takes.
+data Ramp { done: F32, to_do: F32, stride: F32 }
 
-inline fn Ramp.new(change: Change, left: Int) -> Ramp {
-  require 0 < left <= change.length
+inline fn Ramp.new(length: Length, left: Int) -> Ramp {
+  require 0 < left <= length
 
-  step = 1.0 / F64(change.length)
-  Ramp {
-    done: F32(F64(change.length - left) * step),
-    to_do: F32(F64(left) * step),
-    stride: F32(step),
-    cross: F32(2.0 * change.likeness),
-  }
+  step = 1.0 / F64(length)
+  Ramp { done: F32(F64(length - left) * step), to_do: F32(F64(left) * step), stride: F32(step) }
 }
 
-inline fn Ramp.mix(self, at: Int, entering: F32, leaving: F32) -> F32 {
+// What the product of the two sides' weights counts for in their power.
+inline fn cross_of(change: Change) -> F32 { F32(2.0 * change.likeness) }
+
+inline fn Ramp.mix(self, at: Int, cross: F32, entering: F32, leaving: F32) -> F32 {
   require 0 <= at <= 1 << 20
 
   moved = F32(i32(at)) * @stride
   (rising, falling) = (eased(@done + moved), eased(@to_do - moved))
-  rising.mul_add(entering, falling * leaving) / level(rising, falling, @cross)
+  rising.mul_add(entering, falling * leaving) / level(rising, falling, cross)
 }
 
 // Rounding can take the curve just past 1, which would make the loudest sample unplayable.

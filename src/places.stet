@@ -5,7 +5,7 @@
 // ring-outs left, since their input is a part of that one's.
 
 import ./budget { PlaceCount }
-import ./fader { Change, Cue, Length, shortest_change }
+import ./fader { Cue, Length, shortest_change }
 import ./layout { ResponseSize, Span }
 
 pub data RingOut {
@@ -36,13 +36,6 @@ pub proof fn share_never_jumps(ring_out: RingOut, offset: Span) {
     prove (first - second).abs() <= 0.00196
     fader.easing_is_gentle(first, second, 0.00196)
   }
-}
-
-// A change from a steady room that has got just as far.
-pub inline fn RingOut.as_change(self) -> Change {
-  require @remaining > 0
-
-  Change { length: @length, remaining: @remaining, likeness: 0.0 }
 }
 
 // Times here count samples from the start of the playing period, so a new cue starts at two

@@ -5,20 +5,22 @@ part of crossfade
 proof fn follows_the_gains(change: Change, offset: Size, at: Size, entering: F32, leaving: F32) {
   require offset + at < change.remaining, offset + at <= 1 << 20
 
-  spec ramp = Ramp.new(change, change.remaining - offset)
+  spec ramp = Ramp.new(change.length, change.remaining - offset)
+  spec cross = cross_of(change)
 
-  claim is_mix(ramp.mix(at, entering, leaving), change.gains(offset + at), entering, leaving)
+  claim is_mix(ramp.mix(at, cross, entering, leaving), change.gains(offset + at), entering, leaving)
 
   progress: Fraction = F64(change.length - change.remaining + offset + at) / F64(change.length)
   moved = F32(i32(at)) * ramp.stride
-  ramp_is_near(change, change.remaining - offset, at)
+  ramp_is_near(change.length, change.remaining - offset, at)
+  cross_is_near(change)
   (a, b, k) = (fader.eased(1.0 - progress), fader.eased(progress), change.likeness)
   (falling, rising) = (eased(ramp.to_do - moved), eased(ramp.done + moved))
   easing_is_near(1.0 - progress, ramp.to_do - moved)
   easing_is_near(progress, ramp.done + moved)
   fader.eased_sides(progress)
-  level_is_near(a, b, k, falling, rising, ramp.cross)
-  (l, m) = (fader.level(a, b, k), level(rising, falling, ramp.cross))
+  level_is_near(a, b, k, falling, rising, cross)
+  (l, m) = (fader.level(a, b, k), level(rising, falling, cross))
   weights = Weights { rising, falling, level: m }
   weights_are_near(a, b, l, weights)
 }
@@ -26,7 +28,7 @@ proof fn follows_the_gains(change: Change, offset: Size, at: Size, entering: F32
 proof fn follows_the_share(ring_out: RingOut, offset: Size, at: Size, sample: F32) {
   require offset + at < ring_out.remaining, offset + at <= 1 << 20
 
-  spec ramp = Ramp.new(ring_out.as_change(), ring_out.remaining - offset)
+  spec ramp = Ramp.new(ring_out.length, ring_out.remaining - offset)
   spec taken = sample * ramp.share(at)
 
   claim is_divided(sample, ring_out.share(offset + at), taken, sample - taken)
@@ -35,7 +37,7 @@ proof fn follows_the_share(ring_out: RingOut, offset: Size, at: Size, sample: F3
     F64(ring_out.length - ring_out.remaining + offset + at) / F64(ring_out.length)
 
   // A share follows the same ramp and curve as a change's entering side.
-  ramp_is_near(ring_out.as_change(), ring_out.remaining - offset, at)
+  ramp_is_near(ring_out.length, ring_out.remaining - offset, at)
   easing_is_near(progress, ramp.done + F32(i32(at)) * ramp.stride)
   share_is_near(fader.eased(progress), eased(ramp.done + F32(i32(at)) * ramp.stride))
   prove identical(ring_out.share(offset + at), fader.eased(progress))
@@ -47,18 +49,25 @@ proof fn share_is_near(exact: F64, single: F32) {
   claim 0.0 <= min(single, 1.0) <= 1.0 and (F64(min(single, 1.0)) - exact).abs() <= 2e-6
 }
 
-proof fn ramp_is_near(change: Change, left: Int, at: Size) {
-  require at < left <= change.length, at <= 1 << 20
+proof fn ramp_is_near(length: Length, left: Int, at: Size) {
+  require at < left <= length, at <= 1 << 20
 
-  spec ramp = Ramp.new(change, left)
-  spec progress = F64(change.length - left + at) / F64(change.length)
+  spec ramp = Ramp.new(length, left)
+  spec progress = F64(length - left + at) / F64(length)
   spec moved = F32(i32(at)) * ramp.stride
 
   claim (F64(ramp.done + moved) - progress).abs() <= 1e-6
   claim (F64(ramp.to_do - moved) - (1.0 - progress)).abs() <= 1e-6
-  claim 0.0 <= ramp.cross <= 2.0 and (F64(ramp.cross) - 2.0 * change.likeness).abs() <= 2e-7
 
-  prove 0.0 <= change.likeness <= 1.0 and 512 <= change.length <= Int.max_value()
+  prove 512 <= length <= Int.max_value()
+}
+
+proof fn cross_is_near(change: Change) {
+  spec cross = cross_of(change)
+
+  claim 0.0 <= cross <= 2.0 and (F64(cross) - 2.0 * change.likeness).abs() <= 2e-7
+
+  prove 0.0 <= change.likeness <= 1.0
 }
 
 proof fn easing_is_near(exact: F64, single: F32) {

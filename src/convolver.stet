@@ -34,6 +34,13 @@ type Voice {
   at: Size,
 }
 
+// A voice that has just entered a room, and has its window at `at`.
+inline fn Voice.in_room(room: Size, filters: [Filter], at: Size) -> Voice {
+  require room < filters.size
+
+  Voice { source: :room(room), is_heard: filters[room].partitions > 0, at }
+}
+
 const entering = 0
 const leaving = 1
 
@@ -124,7 +131,7 @@ pub fn Convolver.new(
   history = History.new(level, edit arena)
   blend = Blend.new(level, filters.map(filter => filter.partitions))
   at = arena.reserve(voice_size(level))
-  steady = Voice { source: :room(room), is_heard: filters[room].partitions > 0, at }
+  steady = Voice.in_room(room, filters, at)
 
   // One room alone never uses the second voice.
   unused = Voice { at: if filters.size > 1 { arena.reserve(voice_size(level)) } else { at } }
@@ -148,8 +155,7 @@ pub fn Convolver.restart(edit self, room: Size) {
   @history.forget()
   @input_at = none
   @refold = none
-  is_heard = @filters[room].partitions > 0
-  @voices[entering] = Voice { source: :room(room), is_heard, at: @voices[entering].at }
+  @voices[entering] = Voice.in_room(room, @filters, @voices[entering].at)
   @voices[leaving] = Voice { at: @voices[leaving].at }
 }
 
@@ -199,8 +205,7 @@ fn Convolver.start_change(edit self, fold: Fold, room: Size) {
     }
   }
 
-  is_heard = @filters[room].partitions > 0
-  @voices[entering] = Voice { source: :room(room), is_heard, at: @voices[entering].at }
+  @voices[entering] = Voice.in_room(room, @filters, @voices[entering].at)
 }
 
 // Whether the latest plan has any work in it.

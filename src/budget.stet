@@ -1,4 +1,4 @@
-// Shares the far level's work among a period's blocks, and works out the most that a block can
+// Spreads the far level's work over a period's blocks, and works out the most that a block can
 // cost, before any audio is played.
 //
 // The worst period is one in which every level has new input. With a second room, it's also one in
@@ -62,7 +62,7 @@ pub fn Show.new(layout: Layout, longest: ResponseSize, rooms: Size, places: Plac
 }
 
 // The schedule whose hardest block is the easiest that it can be. With any other, a longer room
-// might happen to share out better, and a show's budget would then turn down one of its own rooms.
+// might happen to divide up better, and a show's budget would then turn down one of its own rooms.
 fn Show.best_schedule(self, level: Level) -> List<Size> {
   claim result.size == @layout.blocks_per_period + 1 and result.is_sorted()
   claim result[0] == 0 and result[@layout.blocks_per_period] == level.steps()
@@ -72,19 +72,19 @@ fn Show.best_schedule(self, level: Level) -> List<Size> {
   var too_low = 0, enough = others[0] + work.most_for_steps(level, 0, level.steps(), @rooms > 1)
   while too_low + 1 < enough {
     limit = too_low + (enough - too_low) / 2
-    if share_out(level, others, limit, @rooms > 1)[blocks] == level.steps() {
+    if schedule_within(level, others, limit, @rooms > 1)[blocks] == level.steps() {
       enough = limit
     } else {
       too_low = limit
     }
   }
 
-  share_out(level, others[..blocks - 1], enough, @rooms > 1) + [level.steps()]
+  schedule_within(level, others[..blocks - 1], enough, @rooms > 1) + [level.steps()]
 }
 
 // Each block in turn takes all the steps that fit within `limit`, beside its other work. Returns
 // how many are done before each block, and then after the last.
-fn share_out(level: Level, others: [Int], limit: Int, can_overlap: Bool) -> List<Size> {
+fn schedule_within(level: Level, others: [Int], limit: Int, can_overlap: Bool) -> List<Size> {
   claim result.size == others.size + 1 and result.is_sorted() and result[0] == 0
   claim every done in result { done <= level.steps() }
 

@@ -280,7 +280,7 @@ pub spec fn Convolver.has_paid(self, counted: Int) -> Bool {
   @price(fft.transformed(), waves.added()) <= 3 * counted
 }
 
-// This is in thirds of a unit. Three passes over a leaf's four waves share one fetch of the input,
+// This is in thirds of a unit. Three passes over a leaf's four waves take one fetch of the input,
 // and so cost four moves.
 pub spec fn Convolver.price(self, transforms: Int, added: Int) -> Int {
   3 * transforms * work.leaf_transform(@level) + added * work.leaf_move(@level)

@@ -49,7 +49,7 @@ fn changing(room: Size, fold: Fold?) -> Scene {
 
 fn from_steady(room: Size) -> Fold { Fold { room, gains: Gains { leaving: 0.0, entering: 1.0 } } }
 
-test "each room's stretch is convolved, however its steps are shared out" {
+test "each room's stretch is convolved, however its steps are divided up" {
   hop = each(1, 3, 8, 13, 100, 200)
   start = each(0, 20)
   room = each(0..3)

@@ -7,7 +7,7 @@ import cpu/simd512
 import ./fader { Change, Fraction, Gains, Length }
 import ./places { RingOut }
 
-// A smaller share of a change would give a gain below 1e-15, whose square could be subnormal.
+// A smaller fraction of a change would give a gain below 1e-15, whose square could be subnormal.
 const least_progress: F32 = 2e-8
 
 // Mixes the old sound into the new one, for a block that starts `offset` samples into the period.

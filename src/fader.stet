@@ -96,7 +96,7 @@ pub proof fn gains_never_jump(change: Change, offset: Span) {
 
 // A sound that both sides have in common, such as the direct sound, never dips during a change, and
 // swells by at most 3 dB.
-pub proof fn shared_sound_never_dips(change: Change, offset: Size) {
+pub proof fn common_sound_never_dips(change: Change, offset: Size) {
   spec gains = change.gains(offset)
 
   claim 1.0 - 1e-9 <= gains.leaving + gains.entering <= 1.415
@@ -181,7 +181,7 @@ fn kept(gain: F64) -> F64 {
 }
 
 // A room's gain in a mix of the blend, where it has `in_blend`, and the fold's room.
-fn share_of(room: Size, in_blend: Fraction, fold: Fold) -> F64 {
+fn folded_gain(room: Size, in_blend: Fraction, fold: Fold) -> F64 {
   in_blend * fold.gains.leaving + if room == fold.room { fold.gains.entering } else { 0.0 }
 }
 
@@ -289,18 +289,18 @@ pub fn Fader.start_period(edit self, period: Span) {
     invariant every at in 0..@blend.size {
       identical(
         @blend[at],
-        if at < room { kept(share_of(at, earlier[at], fold)) } else { earlier[at] },
+        if at < room { kept(folded_gain(at, earlier[at], fold)) } else { earlier[at] },
       )
     }
 
-    @blend[room] = kept(share_of(room, @blend[room], fold))
+    @blend[room] = kept(folded_gain(room, @blend[room], fold))
   }
 
   change = Change { length: cue.length, remaining: cue.length, likeness: @blend[cue.room] }
   prove every room in 0..@blend.size {
     (
-      share_of(room, @blend[room], Fold { room: cue.room, gains: change.gains(0) })
-        - share_of(room, earlier[room], fold)
+      folded_gain(room, @blend[room], Fold { room: cue.room, gains: change.gains(0) })
+        - folded_gain(room, earlier[room], fold)
     ).abs() <= 1e-9
   } by {
     fold_is_seamless(before.after(period), room, earlier[room], change, cue.room)

@@ -1,4 +1,4 @@
-// A ring with a spectrum of the input for each partition of a level. All the rooms share it, so any
+// A ring with a spectrum of the input for each partition of a level. All the rooms use it, so any
 // of them can join in with its whole tail already ringing.
 //
 // A filter here is the spectra of some partitions, end to end. A hop's sound is the sum of each

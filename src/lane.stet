@@ -355,7 +355,7 @@ inline fn Lane.convolve_level(edit self, index: Size) -> Int {
   convolving + delivering
 }
 
-// Counts the block as played, and does its share of the far level's work.
+// Counts the block as played, and does its part of the far level's work.
 inline fn Lane.finish_block(edit self) -> Int {
   proved require @played < @show.layout.blocks_per_period
   proved require every convolver in @near { convolver.is_in(@fader.playing.room) }

@@ -113,8 +113,8 @@ pub fn Lanes.will_be_in(self, room: Size) -> Bool {
     if cue.length <= period { return true }
   }
 
-  sharing = @earlier[..@places.sharing_at(2 * period)]
-  @current.will_be_in(room) and sharing.all(lane => lane.will_be_in(room))
+  fed = @earlier[..@places.fed_at(2 * period)]
+  @current.will_be_in(room) and fed.all(lane => lane.will_be_in(room))
 }
 
 // Replaces a block of input with its sound.

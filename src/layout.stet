@@ -6,7 +6,7 @@
 // start only between them.
 //
 // A near level's partitions divide a period, and it's convolved in one go whenever it has a hop of
-// new input. The far level's partitions are several periods. It's convolved a share at a time
+// new input. The far level's partitions are several periods. It's convolved a part at a time
 // during the period after its input is complete, so it has to start a period further into the
 // response.
 

@@ -77,14 +77,14 @@ pub fn Places.new(count: PlaceCount, period: Span, longest: ResponseSize) -> Pla
 }
 
 // How many of the held places get a share of the input at this time. They're the latest ones.
-pub fn Places.sharing_at(self, time: Int) -> Size {
+pub fn Places.fed_at(self, time: Int) -> Size {
   claim result <= @held and every index in 0..result { time < @ring_outs[index].remaining }
   claim result == @held or @ring_outs[result].remaining <= time
 
   @ring_outs[..@held].find_where(ring_out => ring_out.remaining <= time) else @held
 }
 
-fn Places.held_at(self, time: Size) -> Size { @sharing_at(time - @longest) }
+fn Places.held_at(self, time: Size) -> Size { @fed_at(time - @longest) }
 
 // Whether a place will be free when a new cue starts.
 pub fn Places.will_have_one(self) -> Bool {

@@ -14,7 +14,7 @@ pub fn leaf_move(level: Level) -> Int {
   if level.leaves() * level.partitions <= 128 { 8 } else { 30 }
 }
 
-// One leaf's share of a transform, apart from its columns.
+// One leaf's part of a transform, apart from its columns.
 pub fn leaf_transform(level: Level) -> Int { 44 + 4 * level.leaves().bit_width() }
 
 // Whether a count covers all the leaves that a call has transformed or multiplied so far, in any

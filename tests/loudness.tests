@@ -43,7 +43,7 @@ test "a held note never dips below the quietest room, if no two are over 90 degr
   expect levels.any(level => not level.is_near(1.0, 0.01))
 }
 
-test "a direct sound that the rooms share never dips, and swells by at most their number's root" {
+test "a direct sound that the rooms have in common never dips, and swells by at most their number's root" {
   count = each(2, 4, 9)
 
   // Each room's tail is a pair of echoes that cancel the note, which leaves just its direct sound.
@@ -62,7 +62,7 @@ test "the level holds through changes between rooms that are equally loud" {
   for chunk in output.chunks(400) { expect (norm(chunk) / 20.0 / 5.77).is_near(1.0, 0.2) }
 }
 
-test "noise keeps its level between rooms that share their direct sound, apart from that swell" {
+test "noise keeps its level between rooms with the same direct sound, apart from that swell" {
   // The direct sound has half of each room's power.
   rooms = [1, 2, 3].map(seed => echo(0, 10.0) + noise(300, seed))
   output = held_note_with_cues(noise(20_000, 9), rooms, each(1, 10, 40, 150))

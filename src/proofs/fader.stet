@@ -101,24 +101,24 @@ proof fn fold_is_seamless(
     identical(change.likeness, in_blend)
   }
 
-  spec share = share_of(room, in_blend, Fold { room: scene.room, gains: scene.gains(0) })
+  spec gain = folded_gain(room, in_blend, Fold { room: scene.room, gains: scene.gains(0) })
 
-  claim 0.0 <= share <= 1.0 + 1e-10
-  claim (share_of(room, kept(share), Fold { room: next_room, gains: next.gains(0) }) - share).abs()
+  claim 0.0 <= gain <= 1.0 + 1e-10
+  claim (folded_gain(room, kept(gain), Fold { room: next_room, gains: next.gains(0) }) - gain).abs()
     <= 1e-9
 
   gains = scene.gains(0)
   prove 0.0 <= in_blend <= 1.0
   if scene.change is some(change) {
-    share_is_at_most_one(gains.leaving, gains.entering, change.likeness, in_blend)
+    gain_is_at_most_one(gains.leaving, gains.entering, change.likeness, in_blend)
   }
 
-  prove 0.0 <= share <= 1.0 + 1e-10
+  prove 0.0 <= gain <= 1.0 + 1e-10
   start = next.gains(0)
   prove (start.leaving - 1.0).abs() <= 1e-11 and start.entering.abs() <= 1e-11
 }
 
-proof fn share_is_at_most_one(a: F64, b: F64, k: F64, other: F64) {
+proof fn gain_is_at_most_one(a: F64, b: F64, k: F64, other: F64) {
   require 0.0 <= a <= 2.0, 0.0 <= b <= 2.0, 0.0 <= k <= 1.0, 0.0 <= other <= 1.0
   require (power(a, b, k) - 1.0).abs() <= 1e-12
 

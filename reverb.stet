@@ -1,7 +1,7 @@
 // A convolution reverb that moves from one room to another without a click.
 //
-// Before the show, load each room into a Setup, and trim any whose level is wrong. Then start a
-// Reverb for each performer, and call `process` for each block and `cue` or `ring_out` for each
+// Before the show, load each room into a Setup, and trim any whose loudness is wrong. Then start
+// a Reverb for each performer, and call `process` for each block and `cue` or `ring_out` for each
 // change of room.
 
 import ./src/budget { PlaceCount, Show }
@@ -203,7 +203,7 @@ export fn Setup.trim(edit self, room: Int, factor: F32) fails Refusal {
       and every earlier in 0..number { not before.trim_cancels(room, factor, earlier) }
   }
 
-  // Silencing a room always works, and so does changing just its level.
+  // Silencing a room always works, and so does changing just its loudness.
   claim if fails :cancels_room(_) {
     factor != 0.0 and not is_same_sign(factor, before.rooms[room].factor())
   }

@@ -41,7 +41,7 @@ pub spec fn is_mix(sample: F32, gains: Gains, entering: F32, leaving: F32) -> Bo
     weights.are_near(gains)
       and identical(
         sample,
-        weights.rising.mul_add(entering, weights.falling * leaving) / weights.level,
+        weights.rising.mul_add(entering, weights.falling * leaving) / weights.amplitude,
       )
   }
 }
@@ -84,13 +84,13 @@ pub spec fn is_divided(sample: F32, share: F64, taken: F32, rest: F32) -> Bool {
   }
 }
 
-// Each side's gain is its weight over the level.
-data Weights { rising: F32, falling: F32, level: F32 }
+// Each side's gain is its weight over the amplitude.
+data Weights { rising: F32, falling: F32, amplitude: F32 }
 
 spec fn Weights.are_near(self, gains: Gains) -> Bool {
-  0.7 <= @level <= 1.001
-    and (F64(@rising) / F64(@level) - gains.entering).abs() <= 3e-5
-    and (F64(@falling) / F64(@level) - gains.leaving).abs() <= 3e-5
+  0.7 <= @amplitude <= 1.001
+    and (F64(@rising) / F64(@amplitude) - gains.entering).abs() <= 3e-5
+    and (F64(@falling) / F64(@amplitude) - gains.leaving).abs() <= 3e-5
 }
 
 // The fractions of a change or a ring-out that are behind and ahead of a block's first sample, and
@@ -112,7 +112,7 @@ inline fn Ramp.mix(self, at: Int, cross: F32, entering: F32, leaving: F32) -> F3
 
   moved = F32(i32(at)) * @stride
   (rising, falling) = (eased(@done + moved), eased(@to_do - moved))
-  rising.mul_add(entering, falling * leaving) / level(rising, falling, cross)
+  rising.mul_add(entering, falling * leaving) / amplitude(rising, falling, cross)
 }
 
 // Rounding can take the curve just past 1, which would make the loudest sample unplayable.
@@ -127,6 +127,6 @@ inline fn eased(progress: F32) -> F32 {
   audible * audible * audible.mul_add(-2.0, 3.0)
 }
 
-inline fn level(rising: F32, falling: F32, cross: F32) -> F32 {
+inline fn amplitude(rising: F32, falling: F32, cross: F32) -> F32 {
   rising.mul_add(falling.mul_add(cross, rising), falling * falling).sqrt()
 }

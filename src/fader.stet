@@ -40,7 +40,7 @@ pub data Scene { room: Size, change: Change? = none, fold: Fold? = none }
 // The gains at a point in a change. Different rooms' echoes are unrelated, so it's their powers
 // that add up, while the part that the blend has in common with the new room adds up in amplitude.
 // The gains keep the total power at 1.
-fn crossfade(progress: Fraction, likeness: Fraction) -> Gains {
+fn gains_at(progress: Fraction, likeness: Fraction) -> Gains {
   claim 0.0 <= result.leaving <= 2.0 and 0.0 <= result.entering <= 2.0
   claim (power(result.leaving, result.entering, likeness) - 1.0).abs() <= 1e-12
   claim if progress <= 1e-15 {
@@ -48,17 +48,18 @@ fn crossfade(progress: Fraction, likeness: Fraction) -> Gains {
   }
 
   (leaving, entering) = (eased(1.0 - progress), eased(progress))
-  together = level(leaving, entering, likeness)
+  together = amplitude(leaving, entering, likeness)
   Gains { leaving: leaving / together, entering: entering / together }
 }
 
-pub fn level(leaving: F64, entering: F64, likeness: F64) -> F64 {
+// How loud a mix is at these gains, which is the square root of its power.
+pub fn amplitude(leaving: F64, entering: F64, likeness: F64) -> F64 {
   (leaving * leaving + entering * entering + 2.0 * leaving * entering * likeness).sqrt()
 }
 
 spec fn power(a: F64, b: F64, likeness: F64) -> F64 { a * a + b * b + 2.0 * a * b * likeness }
 
-// This curve starts and ends level, since a sharp corner in a gain can be heard as a soft tick.
+// This curve starts and ends flat, since a sharp corner in a gain can be heard as a soft tick.
 pub fn eased(progress: Fraction) -> F64 { progress * progress * (3.0 - 2.0 * progress) }
 
 // The gains `offset` samples into the period.
@@ -72,7 +73,7 @@ pub fn Change.gains(self, offset: Size) -> Gains {
   claim if offset >= @remaining { result.leaving == 0.0 and result.entering == 1.0 }
 
   if offset >= @remaining { return Gains { leaving: 0.0, entering: 1.0 } }
-  crossfade(F64(@length - @remaining + offset) / F64(@length), @likeness)
+  gains_at(F64(@length - @remaining + offset) / F64(@length), @likeness)
 }
 
 // A click is a jump in a gain. Neither moves by as much as 0.009 from one sample to the next, even
@@ -87,9 +88,9 @@ pub proof fn gains_never_jump(change: Change, offset: Span) {
     done = change.length - change.remaining + offset
     (first, second) = (F64(done - 1) / length, F64(done) / length)
     prove (first - second).abs() <= 1.0 / length + 1e-12
-    crossfade_is_gentle(first, second, change.likeness, 1.0 / length + 1e-12)
+    gains_are_gentle(first, second, change.likeness, 1.0 / length + 1e-12)
     if offset == change.remaining {
-      prove crossfade(second, change.likeness).is_near(Gains { leaving: 0.0, entering: 1.0 }, 1e-9)
+      prove gains_at(second, change.likeness).is_near(Gains { leaving: 0.0, entering: 1.0 }, 1e-9)
     }
   }
 }
@@ -104,24 +105,24 @@ pub proof fn common_sound_never_dips(change: Change, offset: Size) {
   sum_of_gains(gains.leaving, gains.entering, change.likeness)
 }
 
-// A change from a steady room has a likeness of 0. If its rooms give white noise these levels, the
-// mix's power is at least 0.248 of the quieter one's, which is 6.06 dB down. This is in units of
-// the quieter level, and allows for a correlation that was worked out 0.001 too high.
+// A change from a steady room has a likeness of 0. If its rooms give white noise these amplitudes,
+// the mix's power is at least 0.248 of the quieter one's, which is 6.06 dB down. This is in units
+// of the quieter amplitude, and allows for a correlation that was worked out 0.001 too high.
 pub proof fn noise_never_drops_out(
   change: Change,
   offset: Size,
-  old_level: F64,
-  new_level: F64,
+  old_amplitude: F64,
+  new_amplitude: F64,
   correlation: F64,
 ) {
   require change.likeness == 0.0, -0.751 <= correlation <= 1.0
-  require 1.0 <= old_level <= 1e20, 1.0 <= new_level <= 1e20
+  require 1.0 <= old_amplitude <= 1e20, 1.0 <= new_amplitude <= 1e20
 
   spec gains = change.gains(offset)
 
-  claim power(gains.leaving * old_level, gains.entering * new_level, correlation) >= 0.248
+  claim power(gains.leaving * old_amplitude, gains.entering * new_amplitude, correlation) >= 0.248
 
-  (a, b) = (gains.leaving * old_level, gains.entering * new_level)
+  (a, b) = (gains.leaving * old_amplitude, gains.entering * new_amplitude)
   prove a * a + b * b >= 0.9999
   prove power(a, b, correlation) >= 0.2489 * (a * a + b * b)
 }

@@ -82,7 +82,7 @@ test "a cue for the room that's already steady does nothing" {
   expect listener.fader == Fader.new(4, 0)
 }
 
-test "the longest change that can be asked for holds its level, and can be interrupted" {
+test "the longest change that can be asked for holds its loudness, and can be interrupted" {
   var listener = Listener {}
   listener.fader.cue(Cue { room: 1, length: Int.max_value() })
   listener.listen(3)

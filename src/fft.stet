@@ -30,7 +30,7 @@ data Twiddles { own: Wave, child: Wave }
 // A complex number of length 1.
 data Turn { re: F32, im: F32 }
 
-// The twiddles of the nodes two and four depths below a leaf, which differ from lane to lane.
+// The twiddles of the nodes two and four depths below a leaf, which differ from slot to slot.
 data LeafTwiddles { upper: [[F32; 4]; 4], lower: Twiddles }
 
 pub type Transform {
@@ -78,17 +78,17 @@ fn turn_of(node: Size) -> Turn {
 
 fn leaf_twiddles_of(node: Size) -> LeafTwiddles {
   var upper = [[F32(0); 4]; 4]
-  for lane in 0..4 {
-    (own, child) = (turn_of(4 * node + lane), turn_of(2 * (4 * node + lane)))
-    (upper[0][lane], upper[1][lane]) = (own.re, own.im)
-    (upper[2][lane], upper[3][lane]) = (child.re, child.im)
+  for slot in 0..4 {
+    (own, child) = (turn_of(4 * node + slot), turn_of(2 * (4 * node + slot)))
+    (upper[0][slot], upper[1][slot]) = (own.re, own.im)
+    (upper[2][slot], upper[3][slot]) = (child.re, child.im)
   }
 
   var lower = Twiddles { own: waves.silent_wave(), child: waves.silent_wave() }
-  for lane in 0..16 {
-    (own, child) = (turn_of(16 * node + lane), turn_of(2 * (16 * node + lane)))
-    (lower.own.re[lane], lower.own.im[lane]) = (own.re, own.im)
-    (lower.child.re[lane], lower.child.im[lane]) = (child.re, child.im)
+  for slot in 0..16 {
+    (own, child) = (turn_of(16 * node + slot), turn_of(2 * (16 * node + slot)))
+    (lower.own.re[slot], lower.own.im[slot]) = (own.re, own.im)
+    (lower.child.re[slot], lower.child.im[slot]) = (child.re, child.im)
   }
 
   LeafTwiddles { upper, lower }
@@ -373,7 +373,7 @@ inline fn LeafTwiddles.upper_twiddles(self) -> Twiddles {
 
 inline fn repeated(four: [F32; 4]) -> Row {
   var row = [F32(0); 16]
-  for lane in 0..16 { row[lane] = four[lane % 4] }
+  for slot in 0..16 { row[slot] = four[slot % 4] }
   row
 }
 

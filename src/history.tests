@@ -20,9 +20,9 @@ test "a batch and the input that comes after it add up to each hop's sound" {
     }
 
     for wave, plain in history.product(memory, filter, 0, leaf, waves.silent_leaf()) {
-      for lane in 0..16 {
-        expect sound[wave].re[lane].is_near(plain.re[lane], 2e-6)
-        expect sound[wave].im[lane].is_near(plain.im[lane], 2e-6)
+      for slot in 0..16 {
+        expect sound[wave].re[slot].is_near(plain.re[slot], 2e-6)
+        expect sound[wave].im[slot].is_near(plain.im[slot], 2e-6)
       }
     }
   }

@@ -32,8 +32,8 @@ pub inline fn Ring.push(edit self, block: [F32]) {
 
   claim every at, sample in block { identical(@pushed_after(old self, at), sample) }
 
-  edit slot = @samples[@next..@next + block.size]
-  for at in 0..block.size { slot[at] = block[at] }
+  edit target = @samples[@next..@next + block.size]
+  for at in 0..block.size { target[at] = block[at] }
   if @next < 16 { @samples.copy_items(0, @size, 16) }
   @next = if @next + 2 * @block <= @size { @next + @block } else { 0 }
   if @next == 0 { @forgotten_end = 0 }

@@ -24,14 +24,14 @@ pub inline fn load_row(values: [F32], at: Int) -> Row {
   require 0 <= at, at + 16 <= values.size
 
   var row = [F32(0); 16]
-  for lane in 0..16 { row[lane] = values[at + lane] }
+  for slot in 0..16 { row[slot] = values[at + slot] }
   row
 }
 
 pub inline fn store_row(edit values: [F32], at: Int, row: Row) {
   require 0 <= at, at + 16 <= values.size
 
-  for lane in 0..16 { values[at + lane] = row[lane] }
+  for slot in 0..16 { values[at + slot] = row[slot] }
 }
 
 // A wave is stored as its real parts and then its imaginary parts.
@@ -65,9 +65,9 @@ pub inline fn store_leaf(edit values: [F32], at: Int, leaf: Leaf) {
 // Returns `self + a * b`.
 pub inline fn Wave.plus_product(self, a: Wave, b: Wave) -> Wave {
   var re = [F32(0); 16], im = [F32(0); 16]
-  for lane in 0..16 {
-    re[lane] = a.re[lane].mul_add(b.re[lane], (-a.im[lane]).mul_add(b.im[lane], @re[lane]))
-    im[lane] = a.re[lane].mul_add(b.im[lane], a.im[lane].mul_add(b.re[lane], @im[lane]))
+  for slot in 0..16 {
+    re[slot] = a.re[slot].mul_add(b.re[slot], (-a.im[slot]).mul_add(b.im[slot], @re[slot]))
+    im[slot] = a.re[slot].mul_add(b.im[slot], a.im[slot].mul_add(b.re[slot], @im[slot]))
   }
 
   Wave { re, im }
@@ -76,9 +76,9 @@ pub inline fn Wave.plus_product(self, a: Wave, b: Wave) -> Wave {
 // Returns `self + wave * gain`.
 inline fn Wave.plus_scaled(self, wave: Wave, gain: F32) -> Wave {
   var re = [F32(0); 16], im = [F32(0); 16]
-  for lane in 0..16 {
-    re[lane] = wave.re[lane].mul_add(gain, @re[lane])
-    im[lane] = wave.im[lane].mul_add(gain, @im[lane])
+  for slot in 0..16 {
+    re[slot] = wave.re[slot].mul_add(gain, @re[slot])
+    im[slot] = wave.im[slot].mul_add(gain, @im[slot])
   }
 
   Wave { re, im }
@@ -110,8 +110,8 @@ pub inline fn flushed(leaf: Leaf) -> Leaf {
 
 inline fn Wave.flushed(self) -> Wave {
   var re = [F32(0); 16], im = [F32(0); 16]
-  for lane in 0..16 {
-    (re[lane], im[lane]) = (samples.flushed(@re[lane]), samples.flushed(@im[lane]))
+  for slot in 0..16 {
+    (re[slot], im[slot]) = (samples.flushed(@re[slot]), samples.flushed(@im[slot]))
   }
 
   Wave { re, im }
@@ -119,7 +119,7 @@ inline fn Wave.flushed(self) -> Wave {
 
 pub inline fn Wave.times_i(self) -> Wave {
   var re = [F32(0); 16]
-  for lane in 0..16 { re[lane] = -@im[lane] }
+  for slot in 0..16 { re[slot] = -@im[slot] }
   Wave { re, im: @re }
 }
 
@@ -127,9 +127,9 @@ pub inline fn Wave.times_i(self) -> Wave {
 pub inline fn butterfly(low: Wave, high: Wave, twiddle: Wave) -> (Wave, Wave) {
   sum = low.plus_product(high, twiddle)
   var re = [F32(0); 16], im = [F32(0); 16]
-  for lane in 0..16 {
-    re[lane] = low.re[lane].mul_add(2.0, -sum.re[lane])
-    im[lane] = low.im[lane].mul_add(2.0, -sum.im[lane])
+  for slot in 0..16 {
+    re[slot] = low.re[slot].mul_add(2.0, -sum.re[slot])
+    im[slot] = low.im[slot].mul_add(2.0, -sum.im[slot])
   }
 
   (sum, Wave { re, im })
@@ -138,19 +138,19 @@ pub inline fn butterfly(low: Wave, high: Wave, twiddle: Wave) -> (Wave, Wave) {
 // Undoes `butterfly`, apart from a factor of 2.
 pub inline fn inverse_butterfly(sum: Wave, difference: Wave, twiddle: Wave) -> (Wave, Wave) {
   var low = silent_wave(), high = silent_wave()
-  for lane in 0..16 {
-    (re, im) = (sum.re[lane] - difference.re[lane], sum.im[lane] - difference.im[lane])
-    low.re[lane] = sum.re[lane] + difference.re[lane]
-    low.im[lane] = sum.im[lane] + difference.im[lane]
-    high.re[lane] = re.mul_add(twiddle.re[lane], im * twiddle.im[lane])
-    high.im[lane] = (-re).mul_add(twiddle.im[lane], im * twiddle.re[lane])
+  for slot in 0..16 {
+    (re, im) = (sum.re[slot] - difference.re[slot], sum.im[slot] - difference.im[slot])
+    low.re[slot] = sum.re[slot] + difference.re[slot]
+    low.im[slot] = sum.im[slot] + difference.im[slot]
+    high.re[slot] = re.mul_add(twiddle.re[slot], im * twiddle.im[slot])
+    high.im[slot] = (-re).mul_add(twiddle.im[slot], im * twiddle.re[slot])
   }
 
   (low, high)
 }
 
 // Deals a leaf's bins out so that neighbors come from its four waves in turn. That brings bins that
-// were 4, 8 and 12 lanes apart into the same lane of different waves.
+// were 4, 8 and 12 slots apart into the same slot of different waves.
 pub inline fn dealt(leaf: Leaf) -> Leaf {
   (a, c) = zip(leaf[0], leaf[2])
   (b, d) = zip(leaf[1], leaf[3])
@@ -177,8 +177,8 @@ inline fn zip_row(even: Row, odd: Row, first: Size) -> Row {
   require first <= 8
 
   var row = [F32(0); 16]
-  for lane in 0..16 {
-    row[lane] = if lane % 2 == 0 { even[first + lane / 2] } else { odd[first + lane / 2] }
+  for slot in 0..16 {
+    row[slot] = if slot % 2 == 0 { even[first + slot / 2] } else { odd[first + slot / 2] }
   }
 
   row
@@ -193,8 +193,8 @@ inline fn unzip_row(low: Row, high: Row, first: Size) -> Row {
   require first <= 1
 
   var row = [F32(0); 16]
-  for lane in 0..16 {
-    row[lane] = if lane < 8 { low[2 * lane + first] } else { high[2 * lane - 16 + first] }
+  for slot in 0..16 {
+    row[slot] = if slot < 8 { low[2 * slot + first] } else { high[2 * slot - 16 + first] }
   }
 
   row

@@ -12,16 +12,16 @@ const pitch = pi / 24.0
 
 // How loud a held note is at each sample, once the rooms have filled. Playing it as both a sine and
 // a cosine gives that exactly, with no averaging that could hide a short dip.
-fn held_note_levels(sound_of: fn([F32]) -> List<F32>, size: Size) -> List<F64> {
+fn held_note_amplitudes(sound_of: fn([F32]) -> List<F32>, size: Size) -> List<F64> {
   sine = sound_of(List.filled_by(size, time => F32((pitch * F64(time)).sin())))
   cosine = sound_of(List.filled_by(size, time => F32((pitch * F64(time)).cos())))
   List.filled_by(sine.size, time => norm([sine[time], cosine[time]]))
 }
 
-test "a held note's level at halfway depends only on how far apart the rooms' phases are" {
+test "a held note's loudness at halfway depends only on how far apart the rooms' phases are" {
   apart = each(0, 6, 12, 16, 20, 24)
   setup = small_setup(8, 32, [echo(3), echo(291 + apart)])
-  levels = held_note_levels(note => {
+  amplitudes = held_note_amplitudes(note => {
     var reverb = setup.start(0)
     _ = play(edit reverb, note[..416])
     wait = reverb.cue(1, 1000)
@@ -30,17 +30,19 @@ test "a held note's level at halfway depends only on how far apart the rooms' ph
 
   // It swells if they're within 90 degrees, and dips if not. NOTES.md allows both.
   halfway = (1.0 + (pitch * F64(apart)).cos()).sqrt()
-  expect levels[500].is_near(halfway, 1e-5)
-  expect levels.all(level => min(halfway, 1.0) - 1e-5 <= level <= max(halfway, 1.0) + 1e-5)
-  expect levels[1000..].all(level => level.is_near(1.0, 1e-5))
+  expect amplitudes[500].is_near(halfway, 1e-5)
+  expect amplitudes.all(
+    amplitude => min(halfway, 1.0) - 1e-5 <= amplitude <= max(halfway, 1.0) + 1e-5
+  )
+  expect amplitudes[1000..].all(amplitude => amplitude.is_near(1.0, 1e-5))
 }
 
 test "a held note never dips below the quietest room, if no two are over 90 degrees apart" {
   rooms = [echo(0), echo(60, 0.5), echo(102), echo(300, 0.5)]
   longest_pause = each(1, 10, 40, 150)
-  levels = held_note_levels(note => held_note_with_cues(note, rooms, longest_pause), 20_000)
-  expect levels.all(level => level >= 0.5 - 1e-5)
-  expect levels.any(level => not level.is_near(1.0, 0.01))
+  amplitudes = held_note_amplitudes(note => held_note_with_cues(note, rooms, longest_pause), 20_000)
+  expect amplitudes.all(amplitude => amplitude >= 0.5 - 1e-5)
+  expect amplitudes.any(amplitude => not amplitude.is_near(1.0, 0.01))
 }
 
 test "a direct sound that the rooms have in common never dips, and swells by at most their number's root" {
@@ -49,25 +51,26 @@ test "a direct sound that the rooms have in common never dips, and swells by at 
   // Each room's tail is a pair of echoes that cancel the note, which leaves just its direct sound.
   rooms = List.filled_by(count, room => echo(0) + echo(20 + 30 * room, 0.5) + echo(23, 0.5))
   longest_pause = each(1, 10, 40, 150)
-  levels = held_note_levels(note => held_note_with_cues(note, rooms, longest_pause), 20_000)
-  expect levels.all(level => 1.0 - 1e-5 <= level <= F64(count).sqrt() + 1e-5)
-  expect levels.any(level => level > 1.1)
+  amplitudes = held_note_amplitudes(note => held_note_with_cues(note, rooms, longest_pause), 20_000)
+  expect amplitudes.all(amplitude => 1.0 - 1e-5 <= amplitude <= F64(count).sqrt() + 1e-5)
+  expect amplitudes.any(amplitude => amplitude > 1.1)
 }
 
-test "the level holds through changes between rooms that are equally loud" {
+test "the loudness holds through changes between rooms that are equally loud" {
   rooms = [1, 2, 3].map(seed => noise(300, seed))
   output = held_note_with_cues(noise(20_000, 9), rooms, each(1, 10, 40, 150))
 
-  // Each room gives a level of 10 / sqrt(3), which wanders by some 5% over this many samples.
+  // Each room gives an amplitude of 10 / sqrt(3), which wanders by some 5% over this many samples.
   for chunk in output.chunks(400) { expect (norm(chunk) / 20.0 / 5.77).is_near(1.0, 0.2) }
 }
 
-test "noise keeps its level between rooms with the same direct sound, apart from that swell" {
+test "noise keeps its loudness between rooms with the same direct sound, apart from that swell" {
   // The direct sound has half of each room's power.
   rooms = [1, 2, 3].map(seed => echo(0, 10.0) + noise(300, seed))
   output = held_note_with_cues(noise(20_000, 9), rooms, each(1, 10, 40, 150))
 
-  // Each room gives a level of sqrt(200 / 3). Three direct sounds at once would double the power.
+  // Each room gives an amplitude of sqrt(200 / 3). Three direct sounds at once would double the
+  // power.
   for chunk in output.chunks(400) { expect 0.8 <= norm(chunk) / 20.0 / 8.16 <= 1.2 * 2.0.sqrt() }
 }
 
@@ -85,16 +88,16 @@ test "no change between rooms that were let in takes noise 6.1 dB below the quie
   length: ShortLength,
 ) {
   set_time_limit(120s)
-  var setup = small_setup(block, 16, []), levels = List<F64>()
+  var setup = small_setup(block, 16, []), amplitudes = List<F64>()
   for extra, mixture in mixtures {
     response = mixture.response(size + extra)
     _ = setup.load(response) catch _ { continue }
-    levels.push(norm(response))
+    amplitudes.push(norm(response))
   }
 
-  for from in 0..levels.size {
-    to = (from + 1) % levels.size
+  for from in 0..amplitudes.size {
+    to = (from + 1) % amplitudes.size
     lowest = expected_powers(setup, from, to, 512 + length).min() else panic("no samples")
-    expect lowest.sqrt() >= min(levels[from], levels[to]) * 10.0.pow(-6.1 / 20.0)
+    expect lowest.sqrt() >= min(amplitudes[from], amplitudes[to]) * 10.0.pow(-6.1 / 20.0)
   }
 }

@@ -25,8 +25,8 @@ fn Planned.moved_at(self, time: Int) -> F64 {
 fn plain_gains(from: [F64], cue: Planned, time: Int) -> List<F64> {
   moved = cue.moved_at(time)
   gains = List.filled_by(4, room => (1.0 - moved) * from[room] + moved * F64(Int(room == cue.room)))
-  level = gains.sum(gain => gain * gain).sqrt()
-  gains.map(gain => gain / level)
+  amplitude = gains.sum(gain => gain * gain).sqrt()
+  gains.map(gain => gain / amplitude)
 }
 
 fn plain_output(

@@ -15,7 +15,7 @@ fn two_rooms() -> Setup {
   setup
 }
 
-test "a trim changes the level of just its own room" {
+test "a trim changes the loudness of just its own room" {
   var setup = two_rooms()
   setup.trim(0, 2.0)
   expect_output(Take.new(setup, 0), [(0, 1.0)])
@@ -214,22 +214,22 @@ test "no change between trimmed rooms takes noise 6.1 dB below the quieter one" 
   trimmings: [[Trimming; 2]; 3],
 ) {
   set_time_limit(120s)
-  var setup = small_setup(16, 16, []), loaded = List<F64>(), levels = List<F64>()
+  var setup = small_setup(16, 16, []), loaded = List<F64>(), amplitudes = List<F64>()
   for extra, mixture in mixtures {
     response = mixture.response(size + extra)
     _ = setup.load(response) catch :cancels_room(_) { continue }
     loaded.push(norm(response))
-    levels.push(norm(response))
+    amplitudes.push(norm(response))
     for trimming in trimmings[extra] {
-      (room, factor) = (trimming.room % levels.size, factor_of(trimming.eighths))
+      (room, factor) = (trimming.room % amplitudes.size, factor_of(trimming.eighths))
       setup.trim(room, factor) catch :cancels_room(_) { continue }
-      levels[room] = loaded[room] * F64(factor.abs())
+      amplitudes[room] = loaded[room] * F64(factor.abs())
     }
   }
 
-  for from in 0..levels.size {
-    to = (from + 1) % levels.size
+  for from in 0..amplitudes.size {
+    to = (from + 1) % amplitudes.size
     lowest = expected_powers(setup, from, to, 512).min() else panic("no samples")
-    expect lowest.sqrt() >= min(levels[from], levels[to]) * 10.0.pow(-6.1 / 20.0)
+    expect lowest.sqrt() >= min(amplitudes[from], amplitudes[to]) * 10.0.pow(-6.1 / 20.0)
   }
 }

@@ -19,9 +19,9 @@ proof fn follows_the_gains(change: Change, offset: Size, at: Size, entering: F32
   easing_is_near(1.0 - progress, ramp.to_do - moved)
   easing_is_near(progress, ramp.done + moved)
   fader.eased_sides(progress)
-  level_is_near(a, b, k, falling, rising, cross)
-  (l, m) = (fader.level(a, b, k), level(rising, falling, cross))
-  weights = Weights { rising, falling, level: m }
+  amplitude_is_near(a, b, k, falling, rising, cross)
+  (l, m) = (fader.amplitude(a, b, k), amplitude(rising, falling, cross))
+  weights = Weights { rising, falling, amplitude: m }
   weights_are_near(a, b, l, weights)
 }
 
@@ -80,12 +80,13 @@ spec fn is_side(exact: F64, single: F32) -> Bool {
   0.0 <= exact <= 1.001 and 0.0 <= single <= 1.001 and (F64(single) - exact).abs() <= 2e-6
 }
 
-proof fn level_is_near(a: F64, b: F64, k: F64, falling: F32, rising: F32, cross: F32) {
+proof fn amplitude_is_near(a: F64, b: F64, k: F64, falling: F32, rising: F32, cross: F32) {
   require fader.are_sides(a, b), is_side(a, falling), is_side(b, rising)
   require 0.0 <= k <= 1.0, 0.0 <= cross <= 2.0, (F64(cross) - 2.0 * k).abs() <= 2e-7
 
-  claim 0.7 <= fader.level(a, b, k) <= 1.001 and 0.7 <= level(rising, falling, cross) <= 1.001
-  claim (F64(level(rising, falling, cross)) - fader.level(a, b, k)).abs() <= 8e-6
+  claim 0.7 <= fader.amplitude(a, b, k) <= 1.001
+    and 0.7 <= amplitude(rising, falling, cross) <= 1.001
+  claim (F64(amplitude(rising, falling, cross)) - fader.amplitude(a, b, k)).abs() <= 8e-6
 
   single = rising.mul_add(falling.mul_add(cross, rising), falling * falling)
   exact = a * a + b * b + 2.0 * a * b * k
@@ -96,7 +97,9 @@ proof fn level_is_near(a: F64, b: F64, k: F64, falling: F32, rising: F32, cross:
 
 proof fn weights_are_near(a: F64, b: F64, l: F64, weights: Weights) {
   require is_side(a, weights.falling), is_side(b, weights.rising)
-  require 0.7 <= l <= 1.001, 0.7 <= weights.level <= 1.001, (F64(weights.level) - l).abs() <= 8e-6
+  require 0.7 <= l <= 1.001,
+    0.7 <= weights.amplitude <= 1.001,
+    (F64(weights.amplitude) - l).abs() <= 8e-6
 
   claim weights.are_near(Gains { leaving: a / l, entering: b / l })
 }

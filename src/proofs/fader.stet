@@ -1,27 +1,27 @@
-// Why the gains move gently. Each lemma bounds how far one stage of `crossfade` moves.
+// Why the gains move gently. Each lemma bounds how far one stage of `gains_at` moves.
 
 part of fader
 
-proof fn crossfade_is_gentle(first: Fraction, second: Fraction, likeness: Fraction, gap: F64) {
+proof fn gains_are_gentle(first: Fraction, second: Fraction, likeness: Fraction, gap: F64) {
   require (first - second).abs() <= gap, 0.0 <= gap <= 0.00199
 
-  claim crossfade(first, likeness).is_near(crossfade(second, likeness), 4.5 * gap + 2e-8)
+  claim gains_at(first, likeness).is_near(gains_at(second, likeness), 4.5 * gap + 2e-8)
 
   prove 0.0 <= first <= 1.0 and 0.0 <= second <= 1.0 and 0.0 <= likeness <= 1.0
 
   (a, b, c, d) = (eased(1.0 - first), eased(first), eased(1.0 - second), eased(second))
-  (l, m, moved) = (level(a, b, likeness), level(c, d, likeness), 1.55 * gap + 1e-11)
+  (l, m, moved) = (amplitude(a, b, likeness), amplitude(c, d, likeness), 1.55 * gap + 1e-11)
   easing_is_gentle(first, second, gap)
   eased_sides(first)
   eased_sides(second)
   prove (b - d).abs() <= moved and (a - c).abs() <= moved and 0.0 <= moved <= 0.004
-  level_facts(a, b, likeness)
-  level_facts(c, d, likeness)
-  level_is_gentle(b, d, likeness, l, m, moved)
+  amplitude_facts(a, b, likeness)
+  amplitude_facts(c, d, likeness)
+  amplitude_is_gentle(b, d, likeness, l, m, moved)
   ratio_is_gentle(a, c, l, m, moved)
   ratio_is_gentle(b, d, l, m, moved)
-  prove identical(crossfade(first, likeness), Gains { leaving: a / l, entering: b / l })
-  prove identical(crossfade(second, likeness), Gains { leaving: c / m, entering: d / m })
+  prove identical(gains_at(first, likeness), Gains { leaving: a / l, entering: b / l })
+  prove identical(gains_at(second, likeness), Gains { leaving: c / m, entering: d / m })
   prove 2.9 * moved + 1e-8 <= 4.5 * gap + 2e-8
   prove (a / l - c / m).abs() <= 4.5 * gap + 2e-8
   prove (b / l - d / m).abs() <= 4.5 * gap + 2e-8
@@ -47,26 +47,27 @@ pub spec fn are_sides(a: F64, b: F64) -> Bool {
   0.0 <= a <= 1.001 and 0.0 <= b <= 1.001 and (a + b - 1.0).abs() <= 1e-12
 }
 
-// Whether `l` is the level of a mix whose entering side is `b`, and is no steeper than that side.
-spec fn is_level(l: F64, b: F64, k: F64) -> Bool {
+// Whether `l` is the amplitude of a mix whose entering side is `b`, and is no steeper than that
+// side.
+spec fn is_amplitude(l: F64, b: F64, k: F64) -> Bool {
   0.707 <= l <= 1.001
     and (l * l - (1.0 - 2.0 * (1.0 - k) * b * (1.0 - b))).abs() <= 1e-11
     and ((1.0 - k) * (2.0 * b - 1.0)).abs() <= 1.01 * l
 }
 
-proof fn level_facts(a: F64, b: F64, k: F64) {
+proof fn amplitude_facts(a: F64, b: F64, k: F64) {
   require are_sides(a, b), 0.0 <= k <= 1.0
 
-  claim is_level(level(a, b, k), b, k)
-  claim 0.0 <= a / level(a, b, k) <= 1.00001 and 0.0 <= b / level(a, b, k) <= 1.00001
+  claim is_amplitude(amplitude(a, b, k), b, k)
+  claim 0.0 <= a / amplitude(a, b, k) <= 1.00001 and 0.0 <= b / amplitude(a, b, k) <= 1.00001
 }
 
-proof fn level_is_gentle(b: F64, d: F64, k: F64, l: F64, m: F64, gap: F64) {
+proof fn amplitude_is_gentle(b: F64, d: F64, k: F64, l: F64, m: F64, gap: F64) {
   require 0.0 <= b <= 1.001,
     0.0 <= d <= 1.001,
     0.0 <= k <= 1.0,
-    is_level(l, b, k),
-    is_level(m, d, k)
+    is_amplitude(l, b, k),
+    is_amplitude(m, d, k)
   require (b - d).abs() <= gap, 0.0 <= gap <= 0.004
 
   claim (l - m).abs() <= 1.03 * gap + 1e-9
@@ -84,7 +85,7 @@ proof fn ratio_is_gentle(b: F64, d: F64, l: F64, m: F64, gap: F64) {
 
   claim (b / l - d / m).abs() <= 2.9 * gap + 1e-8
 
-  // The ratio moves by what its top does, less its own size times what the level does.
+  // The ratio moves by what its top does, less its own size times what the amplitude does.
   prove ((b / l - d / m) * l - ((b - d) - d / m * (l - m))).abs() <= 1e-13
 }
 

@@ -5,6 +5,7 @@
 // 48 bytes usually gets one. With any other allocator, this only affects speed.
 
 import ./samples { silence }
+import ./waves { row_size }
 
 // Where the first buffer starts.
 pub const skew = 12
@@ -16,7 +17,7 @@ pub fn Arena.new() -> Arena { Arena {} }
 // Returns where a buffer of this size will start.
 pub fn Arena.reserve(edit self, size: Size) -> Size {
   at = @size
-  @size += size.round_up(16)
+  @size += size.round_up(row_size)
   at
 }
 

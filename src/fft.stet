@@ -18,7 +18,7 @@
 import math { pi }
 import cpu/simd512
 import ./ring { Ring }
-import ./waves { Leaf, Row, Wave, leaf_bins, leaf_size }
+import ./waves { Leaf, Row, Wave, leaf_bins, leaf_size, row_size, wave_size }
 
 // The number of complex numbers in a spectrum.
 pub type Bins = Int where leaf_bins <= it <= 1 << 22
@@ -51,7 +51,7 @@ pub type Transform {
 pub fn radix_for(bins: Bins) -> Size { min(bins / leaf_bins, 8) }
 
 // How many pieces the first and last passes come in. Each is a wave from every part.
-pub fn columns_for(bins: Bins) -> Size { max(bins / 16 / 8, 4) }
+pub fn columns_for(bins: Bins) -> Size { max(bins / row_size / 8, 4) }
 
 pub fn Transform.new(bins: Bins) -> Transform {
   require bins.is_power_of_two()
@@ -85,8 +85,8 @@ fn leaf_twiddles_of(node: Size) -> LeafTwiddles {
   }
 
   var lower = Twiddles { own: waves.silent_wave(), child: waves.silent_wave() }
-  for slot in 0..16 {
-    (own, child) = (turn_of(16 * node + slot), turn_of(2 * (16 * node + slot)))
+  for slot in 0..row_size {
+    (own, child) = (turn_of(row_size * node + slot), turn_of(2 * (row_size * node + slot)))
     (lower.own.re[slot], lower.own.im[slot]) = (own.re, own.im)
     (lower.child.re[slot], lower.child.im[slot]) = (child.re, child.im)
   }
@@ -136,13 +136,13 @@ inline fn Transform.begin_parts<n>(
   for column in first..end {
     var parts = [waves.silent_wave(); n]
     for part in 0..n {
-      at = 16 * column + part * stride
+      at = row_size * column + part * stride
       parts[part] = Wave { re: row_at(at), im: row_at(@bins + at) }
     }
 
     split(edit parts, turns)
     for part in 0..n {
-      waves.store_wave(edit spectrum, 2 * (16 * column + part * stride), parts[part])
+      waves.store_wave(edit spectrum, 2 * (row_size * column + part * stride), parts[part])
     }
   }
 }
@@ -159,7 +159,7 @@ pub inline fn Transform.split_leaf(self, edit spectrum: [F32], leaf: Size) {
 pub inline fn Transform.forward_single(self, input: Ring, start: Size) -> Leaf {
   var bins = waves.silent_leaf()
   for each in 0..4 {
-    at = start + 16 * each
+    at = start + row_size * each
     bins[each] = Wave { re: input.row(at), im: input.row(at + leaf_bins) }
   }
 
@@ -237,7 +237,7 @@ inline fn Transform.split_node<n>(self, edit spectrum: [F32], first: Size, span:
   turns = @turns_below<n>(@node_of(first, span))
   stride = span / n * leaf_size
   edit node = spectrum[first * leaf_size..first * leaf_size + n * stride]
-  for at in 0..stride by 32 {
+  for at in 0..stride by wave_size {
     var parts = [waves.silent_wave(); n]
     for part in 0..n { parts[part] = waves.load_wave(node, at + part * stride) }
     split(edit parts, turns)
@@ -249,7 +249,7 @@ inline fn Transform.split_node<n>(self, edit spectrum: [F32], first: Size, span:
 pub inline fn Transform.join_leaf(self, edit window: [F32], leaf: Size, spectrum: Leaf) {
   bins = @join_within(leaf, spectrum)
   for each in 0..4 {
-    @store(edit window, leaf * leaf_bins + 16 * each, bins[each])
+    @store(edit window, leaf * leaf_bins + row_size * each, bins[each])
   }
 
   if leaf % 2 == 1 and @part_leaves > 1 { @join_above(edit window, leaf + 1) }
@@ -259,7 +259,7 @@ pub inline fn Transform.join_leaf(self, edit window: [F32], leaf: Size, spectrum
 pub inline fn Transform.inverse_single(self, edit window: [F32], spectrum: Leaf) {
   bins = @join_within(0, spectrum)
   for each in 0..4 {
-    waves.store_row(edit window, leaf_bins + 16 * each, bins[each].im)
+    waves.store_row(edit window, leaf_bins + row_size * each, bins[each].im)
   }
 }
 
@@ -302,7 +302,7 @@ inline fn Transform.join_node<n>(self, edit window: [F32], first: Size, span: Si
   turns = @turns_below<n>(@node_of(first, span))
   (start, stride) = (first * leaf_bins, span / n * leaf_bins)
   for column in 0..span / n * 4 {
-    at = start + 16 * column
+    at = start + row_size * column
     var parts = [waves.silent_wave(); n]
     for part in 0..n { parts[part] = @load(window, at + part * stride) }
     join(edit parts, turns)
@@ -327,10 +327,13 @@ inline fn Transform.finish_parts<n>(self, edit window: [F32], first: Size, end: 
   turns = @turns_below<n>(1)
   for column in first..end {
     var parts = [waves.silent_wave(); n]
-    for part in 0..n { parts[part] = @load(window, 16 * column + part * stride) }
+    for part in 0..n {
+      parts[part] = @load(window, row_size * column + part * stride)
+    }
+
     join(edit parts, turns)
     for part in 0..n {
-      waves.store_row(edit window, @bins + 16 * column + part * stride, parts[part].im)
+      waves.store_row(edit window, @bins + row_size * column + part * stride, parts[part].im)
     }
   }
 }
@@ -372,8 +375,8 @@ inline fn LeafTwiddles.upper_twiddles(self) -> Twiddles {
 }
 
 inline fn repeated(four: [F32; 4]) -> Row {
-  var row = [F32(0); 16]
-  for slot in 0..16 { row[slot] = four[slot % 4] }
+  var row = [F32(0); row_size]
+  for slot in 0..row_size { row[slot] = four[slot % 4] }
   row
 }
 

@@ -6,7 +6,7 @@
 
 import ./arena { Arena }
 import ./layout { Level, Width, batch }
-import ./waves { Leaf, leaf_size }
+import ./waves { Leaf, leaf_size, row_size, wave_size }
 
 pub type History {
   // How many floats a spectrum takes.
@@ -118,8 +118,8 @@ pub inline fn History.batch_product(
 
     // A hop that's further ahead multiplies each partition by input that's newer by as much.
     var sums = [waves.silent_wave(); batch], heard = [waves.silent_wave(); batch]
-    var at = leaf * leaf_size + 32 * wave
-    while at + 32 <= filter.size {
+    var at = leaf * leaf_size + wave_size * wave
+    while at + wave_size <= filter.size {
       invariant at >= (waves.added() - earlier) * @width
       invariant waves.added() - earlier <= @partitions_in(filter.size)
 
@@ -127,9 +127,9 @@ pub inline fn History.batch_product(
       partition = waves.load_wave(filter, at)
       if @is_far {
         // These are too many streams for the processor to follow by itself.
-        for line in 0..2 {
-          memory.prefetch(@heard_at(at) + 64 + 16 * line)
-          filter.prefetch(at + 64 + 16 * line)
+        for line in 0..wave_size / row_size {
+          memory.prefetch(@heard_at(at) + 64 + row_size * line)
+          filter.prefetch(at + 64 + row_size * line)
         }
       }
 
@@ -141,7 +141,7 @@ pub inline fn History.batch_product(
     for hop in 1..batch {
       waves.store_wave(
         edit memory,
-        ahead_at + (hop - 1) * @width + leaf * leaf_size + 32 * wave,
+        ahead_at + (hop - 1) * @width + leaf * leaf_size + wave_size * wave,
         sums[hop],
       )
     }
@@ -166,9 +166,9 @@ pub inline fn History.resumed_product(
 
   at = ahead_at + (hops - 1) * @width + leaf * leaf_size
   if @is_far {
-    for line in 0..8 {
-      memory.prefetch(at + leaf_size + 16 * line)
-      filter.prefetch((leaf + 1) * leaf_size + 16 * line)
+    for line in 0..leaf_size / row_size {
+      memory.prefetch(at + leaf_size + row_size * line)
+      filter.prefetch((leaf + 1) * leaf_size + row_size * line)
     }
   }
 

@@ -1,7 +1,7 @@
 // The latest samples of a performer's input, which every level takes its windows from.
 
 import ./samples { silence }
-import ./waves { Row }
+import ./waves { Row, row_size }
 
 pub type Ring {
   pub readonly size: Size,
@@ -23,7 +23,7 @@ pub fn Ring.new(size: Size, block: Size) -> Ring {
 
   claim result.size >= size and result.block == block
 
-  Ring { size: size.round_up(block), block, samples: silence(size.round_up(block) + 16) }
+  Ring { size: size.round_up(block), block, samples: silence(size.round_up(block) + row_size) }
 }
 
 pub inline fn Ring.push(edit self, block: [F32]) {
@@ -34,7 +34,7 @@ pub inline fn Ring.push(edit self, block: [F32]) {
 
   edit target = @samples[@next..@next + block.size]
   for at in 0..block.size { target[at] = block[at] }
-  if @next < 16 { @samples.copy_items(0, @size, 16) }
+  if @next < row_size { @samples.copy_items(0, @size, row_size) }
   @next = if @next + 2 * @block <= @size { @next + @block } else { 0 }
   if @next == 0 { @forgotten_end = 0 }
 }
@@ -44,7 +44,7 @@ pub fn Ring.forget(edit self) {
   @next = 0
 
   // A row that starts any later wraps around to new samples, so it has to be read.
-  @forgotten_end = max(@size - 16, 0)
+  @forgotten_end = max(@size - row_size, 0)
   @samples[@forgotten_end..].fill(0.0)
 }
 
@@ -59,7 +59,7 @@ pub inline fn Ring.back(self, count: Size) -> Size { @wrapped(@next + @size - co
 // The row at a position, which may be up to a lap past the end.
 pub inline fn Ring.row(self, position: Size) -> Row {
   at = @wrapped(position)
-  if at < @forgotten_end and at >= @next { return [0.0; 16] }
+  if at < @forgotten_end and at >= @next { return [0.0; row_size] }
   waves.load_row(@samples, at)
 }
 

@@ -2,7 +2,13 @@
 
 import ./samples
 
-pub type Row = [F32; 16]
+// How many floats a row, a wave and a leaf are stored in. A row has a slot for each, and fills one
+// of the widest vector registers, or one line of the cache.
+pub const row_size = 16
+pub const wave_size = 2 * row_size
+pub const leaf_size = 4 * wave_size
+
+pub type Row = [F32; row_size]
 pub data Wave { re: Row, im: Row }
 
 // The most of a spectrum that's worked on in registers, which is 64 bins.
@@ -10,62 +16,58 @@ pub type Leaf = [Wave; 4]
 
 pub const leaf_bins = 64
 
-// How many floats a wave and a leaf are stored in.
-pub const wave_size = 32
-pub const leaf_size = 128
-
-pub inline fn Wave.of(re: F32, im: F32) -> Wave { Wave { re: [re; 16], im: [im; 16] } }
+pub inline fn Wave.of(re: F32, im: F32) -> Wave { Wave { re: [re; row_size], im: [im; row_size] } }
 
 pub inline fn silent_wave() -> Wave { Wave.of(0.0, 0.0) }
 
 pub inline fn silent_leaf() -> Leaf { [silent_wave(); 4] }
 
 pub inline fn load_row(values: [F32], at: Int) -> Row {
-  require 0 <= at, at + 16 <= values.size
+  require 0 <= at, at + row_size <= values.size
 
-  var row = [F32(0); 16]
-  for slot in 0..16 { row[slot] = values[at + slot] }
+  var row = [F32(0); row_size]
+  for slot in 0..row_size { row[slot] = values[at + slot] }
   row
 }
 
 pub inline fn store_row(edit values: [F32], at: Int, row: Row) {
-  require 0 <= at, at + 16 <= values.size
+  require 0 <= at, at + row_size <= values.size
 
-  for slot in 0..16 { values[at + slot] = row[slot] }
+  for slot in 0..row_size { values[at + slot] = row[slot] }
 }
 
 // A wave is stored as its real parts and then its imaginary parts.
 pub inline fn load_wave(values: [F32], at: Int) -> Wave {
-  require 0 <= at, at + 32 <= values.size
+  require 0 <= at, at + wave_size <= values.size
 
-  Wave { re: load_row(values, at), im: load_row(values, at + 16) }
+  Wave { re: load_row(values, at), im: load_row(values, at + row_size) }
 }
 
 pub inline fn store_wave(edit values: [F32], at: Int, wave: Wave) {
-  require 0 <= at, at + 32 <= values.size
+  require 0 <= at, at + wave_size <= values.size
 
   store_row(edit values, at, wave.re)
-  store_row(edit values, at + 16, wave.im)
+  store_row(edit values, at + row_size, wave.im)
 }
 
 pub inline fn load_leaf(values: [F32], at: Int) -> Leaf {
   require 0 <= at, at + leaf_size <= values.size
 
   var leaf = silent_leaf()
-  for each in 0..4 { leaf[each] = load_wave(values, at + 32 * each) }
+  for each in 0..4 { leaf[each] = load_wave(values, at + wave_size * each) }
   leaf
 }
 
 pub inline fn store_leaf(edit values: [F32], at: Int, leaf: Leaf) {
   require 0 <= at, at + leaf_size <= values.size
 
-  for each in 0..4 { store_wave(edit values, at + 32 * each, leaf[each]) }
+  for each in 0..4 { store_wave(edit values, at + wave_size * each, leaf[each]) }
 }
 
 // Returns `self + a * b`.
 pub inline fn Wave.plus_product(self, a: Wave, b: Wave) -> Wave {
-  var re = [F32(0); 16], im = [F32(0); 16]
-  for slot in 0..16 {
+  var re = [F32(0); row_size], im = [F32(0); row_size]
+  for slot in 0..row_size {
     re[slot] = a.re[slot].mul_add(b.re[slot], (-a.im[slot]).mul_add(b.im[slot], @re[slot]))
     im[slot] = a.re[slot].mul_add(b.im[slot], a.im[slot].mul_add(b.re[slot], @im[slot]))
   }
@@ -75,8 +77,8 @@ pub inline fn Wave.plus_product(self, a: Wave, b: Wave) -> Wave {
 
 // Returns `self + wave * gain`.
 inline fn Wave.plus_scaled(self, wave: Wave, gain: F32) -> Wave {
-  var re = [F32(0); 16], im = [F32(0); 16]
-  for slot in 0..16 {
+  var re = [F32(0); row_size], im = [F32(0); row_size]
+  for slot in 0..row_size {
     re[slot] = wave.re[slot].mul_add(gain, @re[slot])
     im[slot] = wave.im[slot].mul_add(gain, @im[slot])
   }
@@ -109,8 +111,8 @@ pub inline fn flushed(leaf: Leaf) -> Leaf {
 }
 
 inline fn Wave.flushed(self) -> Wave {
-  var re = [F32(0); 16], im = [F32(0); 16]
-  for slot in 0..16 {
+  var re = [F32(0); row_size], im = [F32(0); row_size]
+  for slot in 0..row_size {
     (re[slot], im[slot]) = (samples.flushed(@re[slot]), samples.flushed(@im[slot]))
   }
 
@@ -118,16 +120,16 @@ inline fn Wave.flushed(self) -> Wave {
 }
 
 pub inline fn Wave.times_i(self) -> Wave {
-  var re = [F32(0); 16]
-  for slot in 0..16 { re[slot] = -@im[slot] }
+  var re = [F32(0); row_size]
+  for slot in 0..row_size { re[slot] = -@im[slot] }
   Wave { re, im: @re }
 }
 
 // Returns `low + twiddle * high` and `low - twiddle * high`.
 pub inline fn butterfly(low: Wave, high: Wave, twiddle: Wave) -> (Wave, Wave) {
   sum = low.plus_product(high, twiddle)
-  var re = [F32(0); 16], im = [F32(0); 16]
-  for slot in 0..16 {
+  var re = [F32(0); row_size], im = [F32(0); row_size]
+  for slot in 0..row_size {
     re[slot] = low.re[slot].mul_add(2.0, -sum.re[slot])
     im[slot] = low.im[slot].mul_add(2.0, -sum.im[slot])
   }
@@ -138,7 +140,7 @@ pub inline fn butterfly(low: Wave, high: Wave, twiddle: Wave) -> (Wave, Wave) {
 // Undoes `butterfly`, apart from a factor of 2.
 pub inline fn inverse_butterfly(sum: Wave, difference: Wave, twiddle: Wave) -> (Wave, Wave) {
   var low = silent_wave(), high = silent_wave()
-  for slot in 0..16 {
+  for slot in 0..row_size {
     (re, im) = (sum.re[slot] - difference.re[slot], sum.im[slot] - difference.im[slot])
     low.re[slot] = sum.re[slot] + difference.re[slot]
     low.im[slot] = sum.im[slot] + difference.im[slot]
@@ -170,14 +172,17 @@ pub inline fn collected(leaf: Leaf) -> Leaf {
 
 inline fn zip(even: Wave, odd: Wave) -> (Wave, Wave) {
   low = Wave { re: zip_row(even.re, odd.re, 0), im: zip_row(even.im, odd.im, 0) }
-  (low, Wave { re: zip_row(even.re, odd.re, 8), im: zip_row(even.im, odd.im, 8) })
+  (
+    low,
+    Wave { re: zip_row(even.re, odd.re, row_size / 2), im: zip_row(even.im, odd.im, row_size / 2) },
+  )
 }
 
 inline fn zip_row(even: Row, odd: Row, first: Size) -> Row {
-  require first <= 8
+  require first <= row_size / 2
 
-  var row = [F32(0); 16]
-  for slot in 0..16 {
+  var row = [F32(0); row_size]
+  for slot in 0..row_size {
     row[slot] = if slot % 2 == 0 { even[first + slot / 2] } else { odd[first + slot / 2] }
   }
 
@@ -192,9 +197,13 @@ inline fn unzip(low: Wave, high: Wave) -> (Wave, Wave) {
 inline fn unzip_row(low: Row, high: Row, first: Size) -> Row {
   require first <= 1
 
-  var row = [F32(0); 16]
-  for slot in 0..16 {
-    row[slot] = if slot < 8 { low[2 * slot + first] } else { high[2 * slot - 16 + first] }
+  var row = [F32(0); row_size]
+  for slot in 0..row_size {
+    row[slot] = if slot < row_size / 2 {
+      low[2 * slot + first]
+    } else {
+      high[2 * slot - row_size + first]
+    }
   }
 
   row

@@ -8,6 +8,14 @@ import ./arena { Arena }
 import ./layout { Level, Width, batch }
 import ./waves { Leaf, leaf_size, row_size, wave_size }
 
+// How many floats ahead the far level asks for its spectra. A batch reads one wave of each
+// partition in a pass, and asks for the pass after next, so that a short pass still leaves time
+// for it to arrive. Anything from one wave to eight timed about the same.
+const batch_prefetch_distance = 2 * wave_size
+
+// A resumed product reads a whole leaf at once, so it asks for the leaf that comes next.
+const resumed_prefetch_distance = leaf_size
+
 pub type History {
   // How many floats a spectrum takes.
   pub readonly width: Width,
@@ -128,8 +136,8 @@ pub inline fn History.batch_product(
       if @is_far {
         // These are too many streams for the processor to follow by itself.
         for line in 0..wave_size / row_size {
-          memory.prefetch(@heard_at(at) + 64 + row_size * line)
-          filter.prefetch(at + 64 + row_size * line)
+          memory.prefetch(@heard_at(at) + batch_prefetch_distance + row_size * line)
+          filter.prefetch(at + batch_prefetch_distance + row_size * line)
         }
       }
 
@@ -167,8 +175,8 @@ pub inline fn History.resumed_product(
   at = ahead_at + (hops - 1) * @width + leaf * leaf_size
   if @is_far {
     for line in 0..leaf_size / row_size {
-      memory.prefetch(at + leaf_size + row_size * line)
-      filter.prefetch((leaf + 1) * leaf_size + row_size * line)
+      memory.prefetch(at + resumed_prefetch_distance + row_size * line)
+      filter.prefetch(leaf * leaf_size + resumed_prefetch_distance + row_size * line)
     }
   }
 

@@ -260,7 +260,7 @@ data AcceptedCue { kind: CueKind, cue: Cue, answer: Cued }
 pub type Reverb { budget: Int, lanes: Lanes, last: AcceptedCue? = none }
   claim @show().is_within(@budget)
 
-inline fn Reverb.show(self) -> read Show { @lanes.show() }
+inline fn Reverb.show(self) -> read Show { @lanes.current.show }
 
 // Whether it still has all that it was started with.
 spec fn Reverb.has_setup_of(self, before: Reverb) -> Bool {

@@ -21,37 +21,34 @@ pub type Lanes {
   share: List<F32>,
   rest: List<F32>,
 }
-  claim @earlier.size == @show().places and @places.ring_outs.size == @show().places
-  claim @places.period == @show().layout.period and @places.longest == @show().longest
-  claim @show().places == 0
-    or (@share.size == @show().layout.block and @rest.size == @show().layout.block)
+  claim @earlier.size == @current.show.places and @places.ring_outs.size == @current.show.places
+  claim @places.period == @current.show.layout.period and @places.longest == @current.show.longest
+  claim @current.show.places == 0
+    or (@share.size == @current.show.layout.block and @rest.size == @current.show.layout.block)
 
   // The lanes have the same rooms, and those that are played keep in step.
   claim every lane in @earlier { lane.has_setup_of(@current) }
   claim every index, lane in @earlier {
     lane.played
-      == if index < @places.held { @current.played } else { @show().layout.blocks_per_period }
+      == if index < @places.held { @current.played } else { @current.show.layout.blocks_per_period }
   }
 
-  claim if @places.upcoming is some(cue) { cue.room < @show().rooms }
-  claim if @places.waiting is some(cue) { cue.room < @show().rooms }
+  claim if @places.upcoming is some(cue) { cue.room < @current.show.rooms }
+  claim if @places.waiting is some(cue) { cue.room < @current.show.rooms }
 
   // Two cues never start together.
   claim @current.fader.waiting is none or @places.waiting is none
 
-// Every lane has the same one.
-pub inline fn Lanes.show(self) -> read Show { @current.show }
-
 // Whether it's a block further on. The places change only as a period starts, and the current lane
 // carries on unless a ring-out starts then.
 pub spec fn Lanes.has_moved_on(self, before: Lanes) -> Bool {
-  if before.current.played < @show().layout.blocks_per_period {
+  if before.current.played < @current.show.layout.blocks_per_period {
     return identical(@places, before.places) and @current.has_moved_on(before.current)
   }
 
   @places.follows(before.places)
     and if before.places.upcoming is some(cue) {
-      @current.forecast(-@show().layout.block) == Position { room: cue.room }
+      @current.forecast(-@current.show.layout.block) == Position { room: cue.room }
     } else {
       @current.has_moved_on(before.current)
     }
@@ -82,7 +79,7 @@ pub fn Lanes.new(take current: Lane) -> Lanes {
 
 // Gives an ordinary cue, which replaces one of either kind that's waiting.
 pub fn Lanes.cue(edit self, cue: Cue) {
-  proved require cue.room < @show().rooms
+  proved require cue.room < @current.show.rooms
 
   @places.withdraw_cue()
   @current.cue(cue)
@@ -90,7 +87,7 @@ pub fn Lanes.cue(edit self, cue: Cue) {
 
 // The same for a ring-out. Returns false if it has to be an ordinary cue, for want of a place.
 pub fn Lanes.ring_out(edit self, cue: Cue) -> Bool {
-  proved require cue.room < @show().rooms
+  proved require cue.room < @current.show.rooms
 
   claim result == ((old self).will_be_in(cue.room) or not (old @places).will_be_full())
 
@@ -107,7 +104,7 @@ pub fn Lanes.ring_out(edit self, cue: Cue) -> Bool {
 
 // Whether all of the input will be going to this room alone, by the time that a new cue starts.
 pub fn Lanes.will_be_in(self, room: Size) -> Bool {
-  period = @show().layout.period
+  period = @current.show.layout.period
   if @places.upcoming is some(cue) {
     if cue.room != room { return false }
     if cue.length <= period { return true }
@@ -119,13 +116,14 @@ pub fn Lanes.will_be_in(self, room: Size) -> Bool {
 
 // Replaces a block of input with its sound.
 pub fn Lanes.play_block(edit self, edit block: [F32]) -> Played {
-  proved require block.size == @show().layout.block
+  proved require block.size == @current.show.layout.block
 
   claim result.silenced == (old block).count(sample => not sample.abs() <= 4_294_967_296.0)
   claim @current.has_setup_of(old @current)
   claim if succeeds { work.covers_calls(result.work) }
-  claim 0 < @current.played and result.work <= @show().work_with(@places.held, @current.played - 1)
-  claim result.work <= @show().most_work(@current.played - 1)
+  claim 0 < @current.played
+    and result.work <= @current.show.work_with(@places.held, @current.played - 1)
+  claim result.work <= @current.show.most_work(@current.played - 1)
   claim @has_moved_on(old self)
   claim if @places.held == 0 {
     @current.has_taken(old block, old @current)
@@ -134,19 +132,20 @@ pub fn Lanes.play_block(edit self, edit block: [F32]) -> Played {
 
   claim never panics
 
-  if @current.played == @show().layout.blocks_per_period { @start_period() }
+  if @current.played == @current.show.layout.blocks_per_period { @start_period() }
   if @places.held == 0 { @current.play_block(edit block) } else { @play_shares(edit block) }
 }
 
 fn Lanes.play_shares(edit self, edit block: [F32]) -> Played {
-  proved require block.size == @show().layout.block, @places.held > 0
+  proved require block.size == @current.show.layout.block, @places.held > 0
 
   spec number = (old @current).next_block()
 
   claim result.silenced == (old block).count(sample => not sample.abs() <= 4_294_967_296.0)
   claim @current.has_setup_of(old @current) and @current.has_moved_on(old @current)
   claim if succeeds { work.covers_calls(result.work) }
-  claim @current.played == number + 1 and result.work <= @show().work_with(@places.held, number)
+  claim @current.played == number + 1
+    and result.work <= @current.show.work_with(@places.held, number)
   claim never panics
 
   // A share of a huge sample might be small enough to be played.
@@ -155,7 +154,7 @@ fn Lanes.play_shares(edit self, edit block: [F32]) -> Played {
   crossfade.divide(@places.ring_outs[0], offset, edit block, edit @rest)
   var done = @current.play_block(edit block).work
   for index in 0..@places.held {
-    invariant 0 <= done <= @show().work_with(index, number) and work.covers_calls(done)
+    invariant 0 <= done <= @current.show.work_with(index, number) and work.covers_calls(done)
     invariant @share.size == block.size and @rest.size == block.size
     invariant every at, lane in @earlier {
       lane.has_setup_of(@current)
@@ -167,7 +166,7 @@ fn Lanes.play_shares(edit self, edit block: [F32]) -> Played {
       crossfade.divide(@places.ring_outs[index + 1], offset, edit @share, edit @rest)
     }
 
-    proof budget.places_add_work(@show(), number, index + 1)
+    proof budget.places_add_work(@current.show, number, index + 1)
     done += @earlier[index].play_block(edit @share).work + block.size * work.share
     for at in 0..block.size { block[at] += @share[at] }
   }
@@ -177,7 +176,7 @@ fn Lanes.play_shares(edit self, edit block: [F32]) -> Played {
 
 // Starts any ring-out that's due, and hands any ordinary cue to each lane that can be heard.
 fn Lanes.start_period(edit self) {
-  proved require @current.played == @show().layout.blocks_per_period
+  proved require @current.played == @current.show.layout.blocks_per_period
 
   claim @current.is_beside(old @current) and @places.follows(old @places)
   claim if old @places.upcoming is none {
@@ -204,8 +203,8 @@ fn Lanes.start_period(edit self) {
 
 // Each lane moves along by one, and the first that was free starts in the room as the current one.
 fn Lanes.start_lane(edit self, room: Size) {
-  proved require room < @show().rooms, @places.held > 0, @places.waiting is none
-  proved require @current.played == @show().layout.blocks_per_period
+  proved require room < @current.show.rooms, @places.held > 0, @places.waiting is none
+  proved require @current.played == @current.show.layout.blocks_per_period
 
   claim @current.is_beside(old @current) and @current.fader.waiting == old @current.fader.waiting
   claim identical(@current.fader.upcoming, Scene { room })

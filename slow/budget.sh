@@ -1,12 +1,13 @@
 #!/bin/sh
 # Plans by the benchmark, as README.md says, and checks that shows keep to the plan. It needs a quiet machine.
 set -eu
+. hosts/c/build.sh
 
-stet release reverb.stet --lib c -o dist/budget
-cd dist/budget
-for program in bench planned; do
-  cc -O2 -Wall -Wextra -iquote . ../../hosts/c/$program.c libreverb.a -pthread -lm -Wl,-z,now -o $program
-done
+dist=dist/budget
+stet release reverb.stet --lib c -o $dist
+compile bench hosts/c/bench.c
+compile planned hosts/c/planned.c
+cd $dist
 
 status=0
 for size in 16 32 64 128 256; do

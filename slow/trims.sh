@@ -2,10 +2,12 @@
 # Checks that trimmed rooms play within 5% of untrimmed ones, by the medians of 21 alternated runs. It
 # needs a quiet machine.
 set -eu
+. hosts/c/build.sh
 
-stet release reverb.stet --lib c -o dist/trims
-cd dist/trims
-cc -O2 -Wall -Wextra -iquote . ../../hosts/c/trimmed.c libreverb.a -pthread -lm -Wl,-z,now -o trimmed
+dist=dist/trims
+stet release reverb.stet --lib c -o $dist
+compile trimmed hosts/c/trimmed.c
+cd $dist
 for run in $(seq 21); do echo "$(./trimmed 0) $(./trimmed 1)"; done > times.txt
 
 median() { cut -d ' ' -f "$1" times.txt | sort -n | sed -n 11p; }

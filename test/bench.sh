@@ -2,10 +2,12 @@
 # Checks that the benchmark gives a figure for the block sizes that it's asked for, and that no row is slower.
 # slow/budget.sh checks the figure against other shows.
 set -eu
+. hosts/c/build.sh
 
-stet build --lib c reverb.stet -o dist/timing
-cd dist/timing
-cc -O2 -Wall -Wextra -iquote . ../../hosts/c/bench.c libreverb.a -pthread -lm -Wl,-z,now -o bench
+dist=dist/timing
+stet build --lib c reverb.stet -o $dist
+compile bench hosts/c/bench.c
+cd $dist
 ./bench 32 441 > rows.txt
 for size in 32 441; do
   figure=$(sed -n "s/^For blocks of $size, plan on \(.*\) ns a unit\.$/\1/p" rows.txt)

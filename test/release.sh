@@ -1,0 +1,54 @@
+#!/bin/sh
+# Releases the library for C, which is what a mixer ships, and runs the C programs on that. It uses the widest
+# vector code that the machine has, and only a release's header says which calls are sure to return.
+set -eu
+. hosts/c/build.sh
+
+check_sound() {
+  for name in test any_show ring_outs silence; do run_test $name; done
+}
+
+# These replace the allocator, which takes the runtime's C file.
+check_memory() {
+  for name in audio_thread sharing; do run_test $name $dist/reverb_rt.c; done
+  $dist/sharing counts
+}
+
+# No audio thread may reach the system's allocator, in a program or in a plug-in among copies of itself.
+check_plug_in() {
+  compile program -rdynamic hosts/c/plug_in_host.c hosts/c/plug_in.c -ldl
+  $dist/program
+
+  # A plug-in may be built with the runtime's C file or without.
+  compile_alone host hosts/c/plug_in_host.c -ldl
+  for runtime in "" $dist/reverb_rt.c; do
+    compile plug_in.so -shared -fPIC -s hosts/c/plug_in.c $runtime
+    for copy in $(seq 40); do cp $dist/plug_in.so $dist/copy$copy.so; done
+    $dist/host $dist/plug_in.so $dist/copy*.so
+  done
+}
+
+check_examples() {
+  compile mixer hosts/c/mixer.c
+  $dist/mixer $dist/song.wav > $dist/mixer.txt
+  diff test/mixer.expected $dist/mixer.txt
+  [ "$(wc -c < $dist/song.wav)" -eq 960044 ]
+
+  compile musical hosts/c/musical.c
+  [ "$($dist/musical)" = "The sound's level is 0.1374." ]
+}
+
+dist=dist/release
+rm -rf $dist
+stet release reverb.stet --lib c -o $dist
+
+# The checks run side by side, and all of them finish even if one fails.
+started=""
+for check in check_sound check_memory check_plug_in check_examples; do
+  $check &
+  started="$started $!"
+done
+
+status=0
+for check in $started; do wait "$check" || status=1; done
+exit $status

@@ -4,16 +4,13 @@
 // `any_show` plays a show at each block size up to 1,100 and at some larger ones, and then some 300 with
 // places for ring-outs and some 100 with trims. `any_show SEED` plays a different set.
 #include <string.h>
+#include "drawing.h"
 #include "testing.h"
 
 enum { MOST_ROOMS = 7, ECHOES = 8 };
 
 typedef struct { size_t size, delays[ECHOES]; float gains[ECHOES]; } Room;
 typedef struct { int room; size_t start, length; bool asks_to_ring_out, rings_out; } Change;
-
-static uint64_t seed;
-
-static size_t below(size_t limit) { return (size_t)((next_noise(&seed) + 1) / 2 * (double)limit); }
 
 // One echo is the room's last sample. The others favor its start, where partitions are small, and
 // either side of a block's edge.

@@ -7,6 +7,7 @@
 #include <time.h>
 #include "reverb.h"
 #include "synthetic.h"
+#include "timing.h"
 
 enum { PLAYS = 5, CROWD = 8, LONG = 10 * SAMPLE_RATE };
 
@@ -49,12 +50,6 @@ static const Show shows[] = {
 // A show is steady until its tail has filled, and is then cued in every period, which is the most work that
 // there can be. These count blocks.
 typedef struct { size_t block_size, per_period, steady, cued; } Timing;
-
-static double microseconds(void) {
-  struct timespec now;
-  clock_gettime(CLOCK_MONOTONIC, &now);
-  return (double)now.tv_sec * 1e6 + (double)now.tv_nsec / 1e3;
-}
 
 static reverb_Setup set_up(Show show, size_t block_size) {
   reverb_SetupOrRefusal setup = reverb_Setup_with_places((int64_t)block_size, INT64_MAX, show.places);
@@ -106,7 +101,7 @@ static void play(Show show, const reverb_Setup *setup, Timing timing, float *tim
 
 // Prints the show's row, and returns its hardest block's ns for each unit of the budget that it needs.
 static double time_show(Show show, size_t block_size) {
-  size_t per_period = block_size > 1024 ? 1 : 1024 / block_size, cycle = CYCLE * per_period;
+  size_t per_period = blocks_per_period(block_size), cycle = CYCLE * per_period;
   Timing timing = {block_size, per_period, (show.room_size / block_size / cycle + 1) * cycle, cycle};
   size_t steady = timing.steady * (size_t)show.performers, cued = timing.cued * (size_t)show.performers;
   float *times = new_samples(steady + cued);

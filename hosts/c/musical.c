@@ -4,9 +4,9 @@
 // compiled with -DSTART=reverb_Setup_start.
 #include <stdio.h>
 #include <sys/resource.h>
-#include <time.h>
 #include "reverb.h"
 #include "synthetic.h"
+#include "timing.h"
 
 #ifndef START
 #define START reverb_Setup_start_sharing
@@ -24,12 +24,6 @@ typedef struct {
   double pitch, phase;
   float block[BLOCK_SIZE];
 } Performer;
-
-static double milliseconds(void) {
-  struct timespec now;
-  clock_gettime(CLOCK_MONOTONIC, &now);
-  return (double)now.tv_sec * 1e3 + (double)now.tv_nsec / 1e6;
-}
 
 static int compare(const void *a, const void *b) {
   return (*(const double *)a > *(const double *)b) - (*(const double *)a < *(const double *)b);
@@ -77,21 +71,21 @@ int main(int argc, char **argv) {
   for (int room = 0; room < ROOMS; room++) {
     size_t size = (size_t)(room_seconds[room] * SAMPLE_RATE);
     float *response = new_room(size, (uint64_t)room + 1);
-    double start = milliseconds();
+    double start = microseconds();
     if (reverb_Setup_load(&setup.ok, (reverb_F32Slice){response, size}).kind != reverb_IntOrRefusal_ok) abort();
-    loading += milliseconds() - start;
+    loading += microseconds() - start;
     free(response);
   }
 
   static Performer performers[PERFORMERS];
-  double starting = -milliseconds();
+  double starting = -microseconds();
   for (int each = 0; each < PERFORMERS; each++) {
     reverb_ReverbOrRefusal started = START(&setup.ok, each % ROOMS);
     if (started.kind != reverb_ReverbOrRefusal_ok) abort();
     performers[each] = (Performer){.reverb = started.ok, .seed = 1000003 * ((uint64_t)each + 1), .room = each % ROOMS};
     performers[each].next_cue = between(&performers[each].seed, 0, 5);
   }
-  starting += milliseconds();
+  starting += microseconds();
 
   static double rounds[BLOCKS];
   double playing = 0, energy = 0;
@@ -99,13 +93,13 @@ int main(int argc, char **argv) {
     double now = (double)round * BLOCK_SIZE / SAMPLE_RATE;
     for (int each = 0; each < PERFORMERS; each++) sing(&performers[each], now);
 
-    double start = milliseconds();
+    double start = microseconds();
     for (Performer *performer = performers; performer < performers + PERFORMERS; performer++) {
       cue_if_due(performer, now);
       reverb_MutableF32Slice block = {performer->block, BLOCK_SIZE};
       if (reverb_Reverb_process(&performer->reverb, block).kind != reverb_PlayedOrRefusal_ok) abort();
     }
-    playing += rounds[round] = milliseconds() - start;
+    playing += rounds[round] = microseconds() - start;
 
     for (int each = 0; each < PERFORMERS; each++) {
       for (int at = 0; at < BLOCK_SIZE; at++) energy += (double)performers[each].block[at] * performers[each].block[at];
@@ -118,8 +112,8 @@ int main(int argc, char **argv) {
   qsort(rounds, BLOCKS, sizeof *rounds, compare);
   printf("The sound's level is %.4f.\n", sqrt(energy / BLOCKS / BLOCK_SIZE / PERFORMERS));
   fprintf(stderr, "%.0f ms (load %.0f, start %.0f, play %.0f), %ld MB, 99.9%% of rounds within %.0f us, budget needed %lld\n",
-          loading + starting + playing, loading, starting, playing, usage.ru_maxrss / 1024,
-          1e3 * rounds[BLOCKS * 999 / 1000], (long long)reverb_Setup_peak_work(&setup.ok));
+          (loading + starting + playing) / 1e3, loading / 1e3, starting / 1e3, playing / 1e3, usage.ru_maxrss / 1024,
+          rounds[BLOCKS * 999 / 1000], (long long)reverb_Setup_peak_work(&setup.ok));
 
   for (int each = 0; each < PERFORMERS; each++) reverb_drop_Reverb(&performers[each].reverb);
   reverb_drop_Setup(&setup.ok);

@@ -1,7 +1,9 @@
 // Tests a plan that's made from the benchmark. Given a block size and the figure in ns a unit, it checks that
 // no show's hardest block takes longer than that times its budget, give or take a quarter. The shows are drawn
-// at random, and it shares no timing with the benchmark.
+// at random, and it plays and times them with its own code, so that it can't repeat a slip in the benchmark's.
+#include "drawing.h"
 #include "testing.h"
+#include "timing.h"
 
 enum { PLAYS = 5, DRAWN_SHOWS = 40, MOST_PERFORMERS = 4 };
 
@@ -10,9 +12,6 @@ typedef struct { int rooms; size_t room_size; int places, performers; bool is_sh
 
 static size_t block_size;
 static double figure;
-static uint64_t seed;
-
-static size_t below(size_t limit) { return (size_t)((next_noise(&seed) + 1) / 2 * (double)limit); }
 
 // Half of them have rooms that are seconds long, and the rest any length down to a sample.
 static Show draw_show(void) {
@@ -41,7 +40,7 @@ static reverb_Setup set_up(Show show) {
 // Plays noise, and keeps the least time that each performer's each block has taken. With places, the cues are
 // ring-outs until those run out.
 static void play(Show show, const reverb_Setup *setup, size_t blocks, float *times) {
-  size_t between_cues = show.pace * (block_size > 1024 ? 1 : 1024 / block_size);
+  size_t between_cues = show.pace * blocks_per_period(block_size);
   reverb_Reverb performers[MOST_PERFORMERS];
   for (int each = 0; each < show.performers; each++)
     performers[each] = (show.is_sharing ? reverb_Setup_start_sharing : reverb_Setup_start)(setup, 0).ok;

@@ -1,12 +1,8 @@
 // Tests, at every block size up to 1,100 and at some larger ones, that the output is exactly silent as soon
 // after a tail as is promised.
+#include "drawing.h"
 #include "testing.h"
-
-static uint64_t seed;
-
-static size_t below(size_t limit) { return (size_t)((next_noise(&seed) + 1) / 2 * (double)limit); }
-
-static size_t period_of(size_t block_size) { return block_size > 1024 ? block_size : 1024 / block_size * block_size; }
+#include "timing.h"
 
 static size_t limit_for(size_t block_size) { return block_size > 1024 ? 16 * block_size : 16384; }
 
@@ -24,7 +20,7 @@ static size_t load_room(reverb_Setup *setup, size_t period) {
 // Cues of both kinds come while the performer sings. They may go on through the silence, and then any room
 // may be heard. Otherwise an ordinary one has the last word, and only its room's tail counts.
 static bool is_silent_in_time(size_t block_size, bool keeps_cueing) {
-  size_t period = period_of(block_size), sizes[ROOMS], longest = 0;
+  size_t period = blocks_per_period(block_size) * block_size, sizes[ROOMS], longest = 0;
   reverb_Setup setup = reverb_Setup_with_places((int64_t)block_size, INT64_MAX, (int)below(3)).ok;
   for (int room = 0; room < ROOMS; room++) {
     sizes[room] = load_room(&setup, period);

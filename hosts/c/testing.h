@@ -2,18 +2,9 @@
 #ifndef TESTING_H
 #define TESTING_H
 
-#include <stdio.h>
-#include <time.h>
+#include "expect.h"
 #include "reverb.h"
 #include "synthetic.h"
-
-#define EXPECT(condition) \
-  do { \
-    if (!(condition)) { \
-      fprintf(stderr, "%s:%d: failed: %s\n", __FILE__, __LINE__, #condition); \
-      exit(1); \
-    } \
-  } while (0)
 
 enum { BEDROOM, HALL, CATHEDRAL, ROOMS };
 static const size_t room_sizes[ROOMS] = {SAMPLE_RATE * 3 / 10, SAMPLE_RATE * 2, SAMPLE_RATE * 10};
@@ -69,12 +60,6 @@ static inline float *new_noise(size_t size, uint64_t seed) {
   float *samples = new_samples(size);
   for (size_t at = 0; at < size; at++) samples[at] = (float)next_noise(&seed);
   return samples;
-}
-
-static inline double microseconds(void) {
-  struct timespec now;
-  clock_gettime(CLOCK_MONOTONIC, &now);
-  return (double)now.tv_sec * 1e6 + (double)now.tv_nsec / 1e3;
 }
 
 #endif

@@ -6,7 +6,7 @@ A convolution reverb for a live mixer written in C. It moves a performer from on
 This builds the library and a small mixer. The mixer holds a note while it's moved from a bedroom toward a hall and then into a cathedral, which is left to ring out under a last note in the bedroom. It writes what you'd hear.
 
     stet release reverb.stet --lib c -o dist/c
-    cc -O2 -iquote dist/c hosts/c/mixer.c dist/c/libreverb.a -pthread -lm -Wl,-z,now -o dist/mixer
+    cc -O2 -iquote dist/c hosts/c/example/mixer.c dist/c/libreverb.a -pthread -lm -Wl,-z,now -o dist/mixer
     dist/mixer dist/song.wav
 
 ## Call it
@@ -68,7 +68,7 @@ int main(void) {
 ## Choose a budget
 Run the benchmark on the show's machine while that's quiet, and give it your block size. It takes about 15 s and 0.5 GB for blocks of 64.
 
-    cc -O2 -iquote dist/c hosts/c/bench.c dist/c/libreverb.a -pthread -lm -Wl,-z,now -o dist/bench
+    cc -O2 -iquote dist/c hosts/c/bench/bench.c dist/c/libreverb.a -pthread -lm -Wl,-z,now -o dist/bench
     dist/bench 64
 
 It ends with a *figure*, as in "For blocks of 64, plan on 2.4 ns a unit." That times a show's budget covers a performer's hardest block, apart from the system's own interruptions. To turn time into a budget:
@@ -91,7 +91,7 @@ The figure is the slowest of 18 shows, each timed by its hardest block as the le
 
 Don't plan by a mean, since even a steady room's work comes in bursts.
 
-hosts/c/musical.c plays sixteen performers among twelve rooms for 30 seconds. With sharing performers that takes about 0.5 s and 90 MB, or 0.75 s with only AVX2. Ordinary ones take 288 MB and four times as long to start. They have more to fetch as they play, so time the kind that you'll use. The code relies on fused multiply-adds, so expect a processor without them to be far slower.
+hosts/c/bench/musical.c plays sixteen performers among twelve rooms for 30 seconds. With sharing performers that takes about 0.5 s and 90 MB, or 0.75 s with only AVX2. Ordinary ones take 288 MB and four times as long to start. They have more to fetch as they play, so time the kind that you'll use. The code relies on fused multiply-adds, so expect a processor without them to be far slower.
 
 ## Trim a room's level
 `reverb_Setup_trim(&setup.ok, room, factor)` makes a loaded room as if each of its samples had been multiplied by a factor from -16 to 16. So 0.5 halves it, -1 reverses its polarity, and 0 silences it. It keeps its number and its length. The call returns a `reverb_NothingOrRefusal`.

@@ -6,9 +6,9 @@ set -eu
 
 dist=dist/trims
 stet release reverb.stet --lib c -o $dist
-compile trimmed hosts/c/trimmed.c
+compile time_trimmed_rooms hosts/c/slow/time_trimmed_rooms.c
 cd $dist
-for run in $(seq 21); do echo "$(./trimmed 0) $(./trimmed 1)"; done > times.txt
+for run in $(seq 21); do echo "$(./time_trimmed_rooms 0) $(./time_trimmed_rooms 1)"; done > times.txt
 
 median() { cut -d ' ' -f "$1" times.txt | sort -n | sed -n 11p; }
 echo "Playing took $(median 1) us untrimmed, and $(median 2) us trimmed."

@@ -6,7 +6,7 @@ set -eu
 
 dist=dist/timing
 stet build --lib c reverb.stet -o $dist
-compile bench hosts/c/bench.c
+compile bench hosts/c/bench/bench.c
 cd $dist
 ./bench 32 441 > rows.txt
 for size in 32 441; do

@@ -16,25 +16,25 @@ check_memory() {
 
 # No audio thread may reach the system's allocator, in a program or in a plug-in among copies of itself.
 check_plug_in() {
-  compile program -rdynamic hosts/c/plug_in_host.c hosts/c/plug_in.c -ldl
+  compile program -rdynamic hosts/c/tests/plug_in_host.c hosts/c/tests/plug_in.c -ldl
   $dist/program
 
   # A plug-in may be built with the runtime's C file or without.
-  compile_alone host hosts/c/plug_in_host.c -ldl
+  compile_alone host hosts/c/tests/plug_in_host.c -ldl
   for runtime in "" $dist/reverb_rt.c; do
-    compile plug_in.so -shared -fPIC -s hosts/c/plug_in.c $runtime
+    compile plug_in.so -shared -fPIC -s hosts/c/tests/plug_in.c $runtime
     for copy in $(seq 40); do cp $dist/plug_in.so $dist/copy$copy.so; done
     $dist/host $dist/plug_in.so $dist/copy*.so
   done
 }
 
 check_examples() {
-  compile mixer hosts/c/mixer.c
+  compile mixer hosts/c/example/mixer.c
   $dist/mixer $dist/song.wav > $dist/mixer.txt
   diff test/mixer.expected $dist/mixer.txt
   [ "$(wc -c < $dist/song.wav)" -eq 960044 ]
 
-  compile musical hosts/c/musical.c
+  compile musical hosts/c/bench/musical.c
   [ "$($dist/musical)" = "The sound's level is 0.1374." ]
 }
 

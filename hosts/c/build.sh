@@ -15,6 +15,6 @@ compile() {
 
 # `run_test NAME ARGUMENT...` compiles the test of that name, and runs it.
 run_test() {
-  compile "$@" "hosts/c/$1.c"
+  compile "$@" "hosts/c/tests/$1.c"
   "$dist/$1"
 }

@@ -1,5 +1,5 @@
 // Tests ring-outs from C, with rooms of their real sizes.
-#include "testing.h"
+#include "../common/testing.h"
 
 enum { BLOCK = 64 };
 

@@ -4,8 +4,8 @@
 // `any_show` plays a show at each block size up to 1,100 and at some larger ones, and then some 300 with
 // places for ring-outs and some 100 with trims. `any_show SEED` plays a different set.
 #include <string.h>
-#include "drawing.h"
-#include "testing.h"
+#include "../common/drawing.h"
+#include "../common/testing.h"
 
 enum { MOST_ROOMS = 7, ECHOES = 8 };
 

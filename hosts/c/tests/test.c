@@ -1,7 +1,7 @@
 // Tests the built library from C, with rooms of their real sizes.
 #include <string.h>
 #include <sys/resource.h>
-#include "testing.h"
+#include "../common/testing.h"
 
 static reverb_Reverb start_in(int room, size_t block_size, int64_t budget) {
   reverb_Setup setup = load_rooms(block_size, budget);

@@ -5,8 +5,8 @@
 #include <stdio.h>
 #include <sys/resource.h>
 #include "reverb.h"
-#include "synthetic.h"
-#include "timing.h"
+#include "../common/synthetic.h"
+#include "../common/timing.h"
 
 #ifndef START
 #define START reverb_Setup_start_sharing

@@ -1,9 +1,9 @@
 // Tests a plan that's made from the benchmark. Given a block size and the figure in ns a unit, it checks that
 // no show's hardest block takes longer than that times its budget, give or take a quarter. The shows are drawn
 // at random, and it plays and times them with its own code, so that it can't repeat a slip in the benchmark's.
-#include "drawing.h"
-#include "testing.h"
-#include "timing.h"
+#include "../common/drawing.h"
+#include "../common/testing.h"
+#include "../common/timing.h"
 
 enum { PLAYS = 5, DRAWN_SHOWS = 40, MOST_PERFORMERS = 4 };
 

@@ -3,7 +3,7 @@
 // in the bedroom. The result is written as a WAV file.
 #include <stdio.h>
 #include "reverb.h"
-#include "synthetic.h"
+#include "../common/synthetic.h"
 
 enum { BLOCK_SIZE = 64, BUDGET = 300000, PLACES = 1, SECONDS = 10, SONG_SIZE = SECONDS * SAMPLE_RATE };
 

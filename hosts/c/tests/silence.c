@@ -1,8 +1,8 @@
 // Tests, at every block size up to 1,100 and at some larger ones, that the output is exactly silent as soon
 // after a tail as is promised.
-#include "drawing.h"
-#include "testing.h"
-#include "timing.h"
+#include "../common/drawing.h"
+#include "../common/testing.h"
+#include "../common/timing.h"
 
 static size_t limit_for(size_t block_size) { return block_size > 1024 ? 16 * block_size : 16384; }
 

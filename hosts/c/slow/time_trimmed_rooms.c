@@ -1,7 +1,7 @@
 // Times a sharing performer who visits twelve ten-second rooms in 48 s, and prints the microseconds that
 // playing took. Each room is first trimmed by 0.5, as many times as the argument says.
-#include "testing.h"
-#include "timing.h"
+#include "../common/testing.h"
+#include "../common/timing.h"
 
 int main(int argc, char **argv) {
   enum { BLOCK = 64, COUNT = 12, SIZE = 10 * SAMPLE_RATE, BLOCKS_IN_ROOM = 4 * SAMPLE_RATE / BLOCK };

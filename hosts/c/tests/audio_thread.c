@@ -2,7 +2,7 @@
 #include <pthread.h>
 #include <string.h>
 #include <sys/mman.h>
-#include "testing.h"
+#include "../common/testing.h"
 
 #if !defined reverb_stet_finishes_Reverb_process || !defined reverb_stet_finishes_Reverb_cue || !defined reverb_stet_finishes_Reverb_ring_out
 #error "The release says that process, cue or ring_out may stop. `stet release -v` says why."

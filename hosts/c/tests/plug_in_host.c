@@ -8,7 +8,7 @@
 #include <stdlib.h>
 #include <sys/wait.h>
 #include <unistd.h>
-#include "expect.h"
+#include "../common/expect.h"
 #include "plug_in.h"
 
 // These take the place of glibc's, for the whole process.

@@ -6,8 +6,8 @@
 #include <stdio.h>
 #include <time.h>
 #include "reverb.h"
-#include "synthetic.h"
-#include "timing.h"
+#include "../common/synthetic.h"
+#include "../common/timing.h"
 
 enum { PLAYS = 5, CROWD = 8, LONG = 10 * SAMPLE_RATE };
 

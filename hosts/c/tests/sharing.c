@@ -5,7 +5,7 @@
 #include <string.h>
 #include <sys/mman.h>
 #include <unistd.h>
-#include "testing.h"
+#include "../common/testing.h"
 
 // The blocks that are in use. Each is labeled with the owner that its thread was working for.
 typedef enum { NOBODY, SETUP, PERFORMER, OTHER_SHOW } Owner;

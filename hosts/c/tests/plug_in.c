@@ -1,6 +1,6 @@
 // A plug-in that holds the library, and uses it as README.md says. plug_in_host.c loads it.
 #include "plug_in.h"
-#include "testing.h"
+#include "../common/testing.h"
 
 static Calls calls;
 static bool is_whole_show;

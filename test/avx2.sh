@@ -6,4 +6,4 @@ set -eu
 
 dist=dist/avx2
 stet build --lib c --no-avx512 reverb.stet -o $dist
-for name in test any_show ring_outs; do run_test $name; done
+for name in steady_rooms changes refusals page_faults any_show ring_outs; do run_test $name; done

@@ -4,10 +4,6 @@
 set -eu
 . hosts/c/build.sh
 
-check_sound() {
-  for name in test any_show ring_outs silence; do run_test $name; done
-}
-
 # These replace the allocator, which takes the runtime's C file.
 check_memory() {
   for name in audio_thread sharing; do run_test $name $dist/reverb_rt.c; done
@@ -38,16 +34,21 @@ check_examples() {
   [ "$($dist/musical)" = "The sound's level is 0.1374." ]
 }
 
+# The checks run side by side, and all of them finish even if one fails.
+start() {
+  "$@" &
+  started="$started $!"
+}
+
 dist=dist/release
 rm -rf $dist
 stet release reverb.stet --lib c -o $dist
 
-# The checks run side by side, and all of them finish even if one fails.
 started=""
-for check in check_sound check_memory check_plug_in check_examples; do
-  $check &
-  started="$started $!"
-done
+for name in steady_rooms changes refusals page_faults any_show ring_outs silence; do start run_test $name; done
+start check_memory
+start check_plug_in
+start check_examples
 
 status=0
 for check in $started; do wait "$check" || status=1; done

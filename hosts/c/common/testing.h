@@ -32,6 +32,21 @@ static inline reverb_Setup load_rooms_with_places(size_t block_size, int places)
   return load_rooms_into(reverb_Setup_with_places((int64_t)block_size, INT64_MAX, places));
 }
 
+static inline reverb_Reverb start_in(int room, size_t block_size, int64_t budget) {
+  reverb_Setup setup = load_rooms(block_size, budget);
+  reverb_ReverbOrRefusal reverb = reverb_Setup_start(&setup, room);
+  EXPECT(reverb.kind == reverb_ReverbOrRefusal_ok);
+  reverb_drop_Setup(&setup);
+  return reverb.ok;
+}
+
+static inline int64_t least_budget(size_t block_size) {
+  reverb_Setup setup = load_rooms(block_size, INT64_MAX);
+  int64_t peak = reverb_Setup_peak_work(&setup);
+  reverb_drop_Setup(&setup);
+  return peak;
+}
+
 static inline void trim(reverb_Setup *setup, int room, float factor) {
   EXPECT(reverb_Setup_trim(setup, room, factor).kind == reverb_NothingOrRefusal_ok);
 }
@@ -60,6 +75,13 @@ static inline float *new_noise(size_t size, uint64_t seed) {
   float *samples = new_samples(size);
   for (size_t at = 0; at < size; at++) samples[at] = (float)next_noise(&seed);
   return samples;
+}
+
+static inline double convolved_at(const float *input, size_t input_size, int room, size_t time) {
+  double sum = 0;
+  for (size_t delay = time < input_size ? 0 : time + 1 - input_size; delay <= time && delay < rooms[room].size; delay++)
+    sum += (double)rooms[room].data[delay] * input[time - delay];
+  return sum;
 }
 
 #endif

@@ -5,10 +5,6 @@ set -eu
 . hosts/c/build.sh
 
 # These replace the allocator, which takes the runtime's C file.
-check_memory() {
-  for name in audio_thread sharing; do run_test $name $dist/reverb_rt.c; done
-  $dist/sharing counts
-}
 
 # No audio thread may reach the system's allocator, in a program or in a plug-in among copies of itself.
 check_plug_in() {
@@ -46,7 +42,12 @@ stet release reverb.stet --lib c -o $dist
 
 started=""
 for name in steady_rooms changes refusals page_faults any_show ring_outs silence; do start run_test $name; done
-start check_memory
+
+# These replace the allocator, which takes the runtime's C file.
+for name in audio_thread sharing starting_at_once memory_sizes fresh_pages; do
+  start run_test $name $dist/reverb_rt.c
+done
+
 start check_plug_in
 start check_examples
 

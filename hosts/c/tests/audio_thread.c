@@ -8,10 +8,11 @@
 #error "The release says that process, cue or ring_out may stop. `stet release -v` says why."
 #endif
 
-// README.md gives these two numbers. They leave room, since any edit can move the frames by a few KB.
+// README.md asks the mixer for the first of these. The second is this test's own limit on the library's frames,
+// which leaves the rest as a margin. Both have room to spare, since any edit can move the frames by a few KB.
 enum { STACK_ASKED = 128 << 10, STACK_USED = 64 << 10 };
 _Static_assert(reverb_stet_stack <= STACK_ASKED, "A call asks for more stack than README.md says.");
-_Static_assert(reverb_stet_own_stack <= STACK_USED, "A call uses more stack than README.md says.");
+_Static_assert(reverb_stet_own_stack <= STACK_USED, "A call's own frames leave too little margin.");
 
 static _Thread_local size_t heap_calls;
 static void *allocate(size_t size) { return heap_calls++, malloc(size); }

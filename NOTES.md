@@ -18,12 +18,13 @@
 ## Other rules
 - In the last period of its wait, a cue can't be called back. It's heard for a period, and then the next one takes over.
 - A cue for the room that's already steady doesn't change the sound, except that an ordinary one moves any tails that are ringing out. It still returns a wait, and can be repeated. Starting in a room isn't a cue, so a performer's first cue is never a repeat.
-- A performer has finished changing to a room, so that a ring-out to it needs no place, once all that they sing goes to that room alone. Earlier tails may still be ringing, or being moved.
+- A performer has finished changing to a room once all that they sing goes to that room alone, though earlier tails may still be ringing or being moved. A ring-out that would start after that needs no place if it's to the same room. It leaves the sound alone, and counts as ringing out.
 - An ordinary cue moves each ring-out's share by itself, from the gains that it had reached. So a share that's already steady in the cue's room stays as it is.
-- A bad block size is reported before a bad number of places.
+- A place comes free before its time only with the place of a later ring-out, which frees all the earlier ones. An ordinary cue frees none. A ring-out can have a place that comes free by its start, even if it's cued before then.
+- Where several refusals apply, a bad block size comes before a bad number of places. For a room it's a bad sample, then the budget, then canceling. For a trim it's an unknown room, then a bad factor, then canceling. `cancels_room` gives the lowest such room, going by the rooms as they're now trimmed.
+- A room that's trimmed by 0 keeps its length, so it still counts as the longest. With only one room, places add nothing to the budget.
 - Interrupting a quick change leaves a faint tick, since the gains stop short before they set off for the new room. On a pure 110 Hz tone that one of the rooms returns, its peak above 2 kHz is 58 dB down if a 43 ms change is interrupted at halfway, and 82 dB down for a 0.7 s one. It's louder for a quicker change, and 6 dB louder if both rooms return the tone, in opposite phase.
 - An ordinary change takes the rooms' echoes to be unrelated. So what they have in common, such as their direct sound, swells: by 3 dB at halfway, and by up to the square root of the number of rooms that interrupted changes have left in the mix. Cutting the direct sound off a response avoids that.
-- The work that's counted may change between versions, since it follows what's really done. So choose and time a budget again with each version.
 - An empty response is a silent room, which a cue can use to fade the reverberation out.
 - A sample that's more than 300 dB below full scale (1e-15) counts as silence when it's played. A response's samples are held against that once they're trimmed, so a trim can take a room below it or bring one back. But a room's correlation is that of its samples however faint, so only a room that's empty, all zeros or trimmed by 0 is silent there.
 - The limit of 2^32 is on a response as it's loaded. A trim may take its samples beyond that.

@@ -4,8 +4,6 @@
 set -eu
 . hosts/c/build.sh
 
-# These replace the allocator, which takes the runtime's C file.
-
 # No audio thread may reach the system's allocator, in a program or in a plug-in among copies of itself.
 check_plug_in() {
   compile program -rdynamic hosts/c/tests/plug_in_host.c hosts/c/tests/plug_in.c -ldl
@@ -30,6 +28,15 @@ check_examples() {
   [ "$($dist/musical)" = "The sound's level is 0.1374." ]
 }
 
+# README.md's example, by its own commands. They run in a folder where dist/c is a copy of this release.
+check_readme() {
+  mkdir -p $dist/readme/dist/c
+  cp $dist/*.h $dist/libreverb.a $dist/readme/dist/c
+  sed -n '/^```c$/,/^```$/p' README.md | sed '1d;$d' > $dist/readme/example.c
+  commands=$(grep '^    .*dist/example$' README.md)
+  [ "$(cd $dist/readme && sh -ec "$commands")" = "$(printf '0.50\n0.25')" ]
+}
+
 # The checks run side by side, and all of them finish even if one fails.
 start() {
   "$@" &
@@ -50,6 +57,7 @@ done
 
 start check_plug_in
 start check_examples
+start check_readme
 
 status=0
 for check in $started; do wait "$check" || status=1; done

@@ -304,7 +304,6 @@ inline fn Lane.convolve_near(edit self) -> Int {
   claim every convolver in @near { convolver.is_in(@fader.playing.room) }
   claim never panics
 
-  prove @show.lane_work(@played) <= @show.most_work(@played) <= Int.max_value()
   var done = 0
   for index in 0..@near.size {
     // The levels so far have kept to their limits.

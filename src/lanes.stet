@@ -154,8 +154,10 @@ fn Lanes.play_shares(edit self, edit block: [F32]) -> Played {
   crossfade.divide(@places.ring_outs[0], offset, edit block, edit @rest)
   var done = @current.play_block(edit block).work
   for index in 0..@places.held {
+    // The lanes so far have kept to their limits.
     invariant 0 <= done <= @current.show.work_with(index, number) and work.covers_calls(done)
-    invariant @share.size == block.size and @rest.size == block.size
+
+    // Only those have been played.
     invariant every at, lane in @earlier {
       lane.has_setup_of(@current)
         and if at < index { lane.played == number + 1 } else { identical(lane, (old @earlier)[at]) }

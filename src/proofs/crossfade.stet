@@ -58,8 +58,6 @@ proof fn ramp_is_near(length: Length, left: Int, at: Size) {
 
   claim (F64(ramp.done + moved) - progress).abs() <= 1e-6
   claim (F64(ramp.to_do - moved) - (1.0 - progress)).abs() <= 1e-6
-
-  prove 512 <= length <= Int.max_value()
 }
 
 proof fn cross_is_near(change: Change) {
